@@ -1,0 +1,36 @@
+# Notes
+
+## Open questions about the spec
+- **What is a week?** We take it as any seven days in a row, and weekends are charged like other days. Some suppliers bill five working days as a week, and don't charge for a weekend.
+- **Is there a fee for pick-up too?** The spec names only a delivery fee. We charge it once each time that the machine comes out, so the organiser enters the fee for the round trip. Moving it between neighbours is free.
+- **What would someone "have paid alone"?** We take the cheapest plan for just their days, at the same rates and with their own deliveries.
+- **Does a change of rates clear agreement too?** The spec only says that a change of days does. We clear it, since people agreed to a price.
+
+## Rules that must always hold
+The price
+- The plan covers every claimed day, and no other way of hiring at those rates costs less.
+- The shares add up to the plan's cost, to the cent.
+- Each share is in proportion to what that builder would have paid alone, to within a cent.
+- Nobody pays more than they would have alone, and someone with no days pays nothing.
+
+The days
+- Only one builder holds a day.
+- Nobody claims a day for someone else, or takes theirs. A builder only loses a day by giving it up, by leaving, or by being removed by the organiser.
+- Nobody claims a day that has passed, or that's outside the hire's dates.
+
+Agreement
+- Any change to the days or the rates clears everyone's agreement.
+- Nobody agrees for someone else, or to a price that they weren't shown.
+- A hire is only booked once everyone who has a day has agreed. Its days and rates then stay as they are.
+
+Who may do what
+- **A visitor** can create an account and sign in.
+- **Anyone who's signed in** can start a hire, and is then its organiser. With a hire's invitation link, they see its machine, dates, rates and organiser, and can join. They see nothing else of a hire that they're not in.
+- **A builder,** who is anyone in a hire, sees all of it. They claim and give up their own days, agree to the price or take that back, post messages, and can leave.
+- **The organiser** is a builder too. Only they change the details and rates, replace the link, remove a builder, mark the hire as booked, reopen it, record payments and delete it.
+- **Staff and admins** look after accounts. That gives them no way into a hire.
+
+## Other rules that a user would notice
+- Amounts are Australian dollars, entered with GST. A rate or a fee is at most $20,000.
+- A hire's dates span at most 366 days, and it has at most 30 builders.
+- "Today" is the date in the hire's state or territory.
