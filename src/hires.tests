@@ -1,0 +1,55 @@
+import test_tabs { css, open_tab }
+import server/scenarios { anonymous, kill, wait }
+import ../share/details { Period }
+import ./account { join_by_form, joined }
+import ./main { play }
+import ./samples { digger, march }
+
+with scenarios
+
+test "a hire is started once, even if it's sent again after the server is killed" {
+  play(() => {
+    ann = joined("ann")
+    same_call = ann.with_header("idempotency-key", "k1")
+    id = same_call.send(Server.hires.start(digger()))
+    kill()
+    scenarios.start([])
+    expect same_call.send(Server.hires.start(digger())) == id
+    expect ann.send(Server.hires.mine()).map(hire => hire.id) == [id]
+    expect joined("bo").send(Server.hires.mine()).is_empty()
+    expect anonymous().send(Server.hires.mine()) fails e and e.kind is :signed_out
+  })
+}
+
+test "a hire can't be started for dates that have passed" {
+  play(() => {
+    wait(24h)
+    past = Details { ..digger(), period: Period { first: march(1), last: march(1) } }
+    expect joined("ann").send(Server.hires.start(past)) fails e
+      and e.message == "Those dates have already passed."
+  })
+}
+
+test "an organiser starts a hire, and is told of each mistake on the way" with test_tabs {
+  play(() => {
+    tab = open_tab("/")
+    join_by_form(tab, "ann")
+    expect tab.is_visible("No hires yet")
+    tab.click("Start a hire")
+    tab.type("Machine", "Bobcat")
+    tab.type("Daily rate", "0")
+    tab.type("Weekly rate", "990.50")
+    tab.type("Delivery fee", "0")
+    tab.type("First day", "2027-03-08")
+    tab.type("Last day", "2027-03-07")
+    tab.click("Start the hire")
+    expect tab.is_visible("Enter a rate from $0.01 to $20,000.")
+    tab.type("Daily rate", "280")
+    tab.click("Start the hire")
+    expect tab.is_visible("The last day has to be on or after the first, and within a year of it.")
+    tab.type("Last day", "2027-04-02")
+    tab.click("Start the hire")
+    tab.visit("/")
+    expect tab.texts(css(".hire-card h2")) == ["Bobcat"]
+  })
+}
