@@ -36,10 +36,13 @@ pub spec fn covers_all(plan: [Booking], days: [DayNumber]) -> Bool {
   every day in days { covers(plan, day) }
 }
 
-// No bookings that cover these days cost less than `price`, in any order or overlap.
+// Any bookings at all, however many, and in any order or overlap.
+pub spec data Rival { bookings: [Booking] }
+
+// Nothing that covers these days costs less than `price`.
 pub spec fn is_unbeatable(rates: Rates, days: [DayNumber], price: Int) -> Bool {
-  every other: List<Booking> {
-    if covers_all(other, days) { price <= cost(rates, other) }
+  every rival: Rival {
+    if covers_all(rival.bookings, days) { price <= cost(rates, rival.bookings) }
   }
 }
 
@@ -104,16 +107,18 @@ fn best_ending(rates: Rates, days: [DayNumber], prices: [Int]) -> Ending {
   })
 
   best = endings.min_by(ending => ending.price) else never
-  prove every other: List<Booking> {
-    if covers_all(other, days) { best.price <= cost(rates, other) }
+  prove every rival: Rival {
+    if covers_all(rival.bookings, days) { best.price <= cost(rates, rival.bookings) }
   } by {
+    other = rival.bookings
     if covers_all(other, days) {
       // Some booking has the last day, and the rest have to cover the days before that one begins.
       at = other.find_where(it => includes(it, last)) else never
       start = days.find_where(day => day >= other[at].first) else never
       rest_covers_earlier_days(other, at, days, start)
       prove is_unbeatable(rates, days[..start], prices[start])
-      prove prices[start] <= cost(rates, other.without(at))
+      rest = Rival { bookings: other.without(at) }
+      prove prices[start] <= cost(rates, rest.bookings)
       prove charge(rates, bookings[start]) <= charge(rates, other[at])
       prove best.price <= endings[start].price
       sum_without(other, at, it => charge(rates, it))

@@ -1,0 +1,163 @@
+// What a hire costs, and each builder's share of that, in cents. The server's quote is the one
+// that counts, and the page uses the same code to show what a change would do.
+import decimal
+import time { Date, DayNumber }
+import ./plan { Booking, Rival, charge, cheapest, cost, covers, covers_all, is_unbeatable }
+import ./rates { Rates }
+
+// The id of the builder who holds each claimed day. A day can't have two.
+pub type Holders = Map<Date, Text>
+
+// `alone` is what the builder would have paid for their days with nobody to share with.
+pub data Share { key builder_id: Text, alone: Int, pays: Int }
+
+// There's a share for each builder who holds a day.
+pub data Quote { plan: List<Booking>, total: Int, shares: List<Share> }
+
+pub fn quote(rates: Rates, holders: Holders) -> Quote {
+  // The plan covers every claimed day, and nothing that does so costs less.
+  claim every day, _ in holders { covers(result.plan, day.day_number()) }
+  claim result.total == cost(rates, result.plan)
+  claim is_unbeatable(rates, all_days(holders), result.total)
+
+  // The shares add up to that, and those who hold a day have one each.
+  claim result.shares.sum(share => share.pays) == result.total
+  claim result.shares.map(share => share.builder_id) == builders_of(holders)
+
+  // Each is less than a cent from its exact proportion.
+  spec all_alone = result.shares.sum(share => share.alone)
+  claim every share in result.shares {
+    is_lowest_price(rates, days_of(holders, share.builder_id), share.alone)
+  }
+
+  claim every share in result.shares {
+    -all_alone < share.pays * all_alone - result.total * share.alone < all_alone
+  }
+
+  // Nobody is worse off for sharing, and nobody is paid to take part.
+  claim every share in result.shares { 0 <= share.pays <= share.alone }
+
+  plan = cheapest(rates, all_days(holders))
+  total = price_of(rates, plan)
+  ids = builders_of(holders)
+  own_plans = ids.map(id => cheapest(rates, days_of(holders, id)))
+  alone = own_plans.map(own => price_of(rates, own))
+
+  // Everyone's own plans together are one way to cover the days, so the total is no more than that.
+  prove every day, _ in holders {
+    any own in own_plans { covers(own, day.day_number()) }
+  }
+
+  proof no_dearer_than_apart(rates, all_days(holders), total, own_plans)
+  prove every i in 0..ids.size { alone[i] > 0 } by { covering_costs(rates, own_plans[i]) }
+  proof covering_costs(rates, plan)
+
+  pays = split(total, alone)
+  shares =
+    List.filled_by(ids.size, i => Share { builder_id: ids[i], alone: alone[i], pays: pays[i] })
+  Quote { plan, total, shares }
+}
+
+pub fn Quote.share_of(self, builder_id: Str) -> Share? {
+  @shares.first_where(share => share.builder_id == builder_id)
+}
+
+// What a builder pays, which is nothing if they hold no days.
+pub fn Quote.due_from(self, builder_id: Str) -> Int { @share_of(builder_id)?.pays else 0 }
+
+pub fn Quote.saving(self) -> Int { @shares.sum(share => share.alone) - @total }
+
+spec fn is_lowest_price(rates: Rates, days: [DayNumber], price: Int) -> Bool {
+  is_unbeatable(rates, days, price)
+    and (any own: List<Booking> { covers_all(own, days) and cost(rates, own) == price })
+}
+
+fn price_of(rates: Rates, plan: [Booking]) -> Int {
+  claim result == cost(rates, plan)
+
+  plan.sum(booking => booking.price(rates))
+}
+
+fn all_days(holders: Holders) -> List<DayNumber> {
+  claim every day, _ in holders { result.has(day.day_number()) }
+  claim every number in result {
+    any day, _ in holders { day.day_number() == number }
+  }
+
+  holders.keys().map(day => day.day_number())
+}
+
+fn days_of(holders: Holders, id: Str) -> List<DayNumber> {
+  claim every day, holder in holders {
+    if holder == id { result.has(day.day_number()) }
+  }
+
+  claim every number in result {
+    any day, holder in holders { holder == id and day.day_number() == number }
+  }
+
+  all_days(holders.filter((_, holder) => holder == id))
+}
+
+// These are sorted so that who gets an odd cent doesn't depend on who claimed first.
+fn builders_of(holders: Holders) -> List<Text> {
+  claim every _, holder in holders { result.has(holder) }
+  claim every id in result {
+    any _, holder in holders { holder == id }
+  }
+
+  claim every j in 0..result.size {
+    every i in 0..j { result[i] != result[j] }
+  }
+
+  var ids = List<Text>()
+  for id in holders.values().sorted() {
+    if not ids.has(id) { ids.push(id) }
+  }
+
+  ids
+}
+
+// The odd cents go to the shares that rounding down cut the most.
+fn split(total: Int, weights: [Int]) -> List<Int> {
+  proved require weights.all(weight => weight > 0) and 0 <= total <= weights.sum()
+  claim result.size == weights.size and result.sum() == total
+  spec whole = weights.sum()
+  claim every i in 0..weights.size { -whole < result[i] * whole - total * weights[i] < whole }
+  claim every i in 0..weights.size { 0 <= result[i] <= weights[i] }
+
+  if weights.is_empty() { return [] }
+  decimal.split_by_weights(total, weights) else never
+}
+
+proof fn covering_costs(rates: Rates, plan: [Booking]) {
+  claim cost(rates, plan) >= 0
+  claim every day: Int {
+    if covers(plan, day) { cost(rates, plan) > 0 }
+  }
+}
+
+proof fn no_dearer_than_apart(rates: Rates, days: [DayNumber], price: Int, plans: [List<Booking>]) {
+  require is_unbeatable(rates, days, price)
+  require every day in days {
+    any own in plans { covers(own, day) }
+  }
+
+  claim price <= plans.sum(own => cost(rates, own))
+
+  costs_add_up(rates, plans)
+  together = Rival { bookings: plans.flat_map(own => own) }
+  prove covers_all(together.bookings, days)
+  prove price <= cost(rates, together.bookings)
+}
+
+proof fn costs_add_up(rates: Rates, plans: [List<Booking>]) {
+  claim cost(rates, plans.flat_map(own => own)) == plans.sum(own => cost(rates, own))
+
+  if plans.size > 0 {
+    rest = plans[1..]
+    costs_add_up(rates, rest)
+    prove plans.flat_map(own => own) == plans[0] + rest.flat_map(own => own)
+    sum_join(plans[0], rest.flat_map(own => own), it => charge(rates, it))
+  }
+}
