@@ -26,7 +26,7 @@ Agreement
 Who may do what
 - **A visitor** can create an account and sign in.
 - **Anyone who's signed in** can start a hire, and is then its organiser. With a hire's invitation link, they see its machine, dates, rates and organiser, and can join. They see nothing else of a hire that they're not in.
-- **A builder,** who is anyone in a hire, sees all of it. They claim and give up their own days, agree to the price or take that back, post messages, and can leave.
+- **A builder,** who is anyone in a hire, sees all of it but the link. They claim and give up their own days, agree to the price or take that back, post messages, and can leave.
 - **The organiser** is a builder too. Only they change the details and rates, replace the link, remove a builder, mark the hire as booked, reopen it, record payments and delete it.
 - **Staff and admins** look after accounts. That gives them no way into a hire.
 

@@ -1,5 +1,6 @@
 // Who may see and do what. Queries and mutations get their rows from these functions, and don't
 // test the user themselves.
+import calls
 import server/backend { User }
 import server/private_rows
 import ./hire { Hire }
@@ -18,4 +19,35 @@ pub fn find_hire(db: State, user_id: Str, id: Str) -> Hire? {
 pub fn own_hires(db: State, user: User) -> List<(Text, Hire)> {
   ids = db.hires.all_with_key(it => it.builder, user.id).keys()
   ids.reversed().filter_map(id => (id, try find_hire(db, user.id, id)))
+}
+
+// An outsider gets the same answer whether or not there's such a hire.
+pub fn hire(db: State, user: User, id: Str) -> Hire {
+  find_hire(db, user.id, id)
+    else fail calls.not_found("That hire has been deleted, or you're not in it.")
+}
+
+pub fn may_organise(user: User, found: Hire) -> Bool { found.organiser_id == user.id }
+
+pub fn organised_hire(db: State, user: User, id: Str) -> Hire {
+  found = hire(db, user, id)
+  if not may_organise(user, found) { fail calls.forbidden("Only the organiser can do that.") }
+  found
+}
+
+pub fn invite_code(user: User, found: Hire) -> Text? {
+  if may_organise(user, found) { found.invite_code } else { none }
+}
+
+// The hire that a link invites people to, and its id.
+pub fn invited_to(db: State, code: Str) -> (Text, Hire) {
+  claim if succeeds { result.1.invite_code == code }
+
+  for id in db.hires.all_with_key(it => it.invite_code, code).keys() {
+    stored = db.hires.get(id) else continue
+    found = stored.read(private_rows.read_as(id)) else continue
+    if found.invite_code == code { return (id, found) }
+  }
+
+  fail calls.not_found("That invitation no longer works. Ask the organiser for a new link.")
 }

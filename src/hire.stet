@@ -7,6 +7,7 @@ pub data Builder { id: Text, site: ShortText = "" }
 pub data Hire {
   organiser_id: Text,
   details: Details,
+  invite_code: Text,        // Anyone who has this can join.
   builders: List<Builder>,  // in the order that they joined, so the organiser is first
 }
 

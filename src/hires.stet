@@ -1,8 +1,9 @@
-// Starting a hire, and the list of someone's own.
+// Starting a hire, and reading the ones that someone is in.
 import calls
 import server/backend { Now, Tx, User }
 import server/private_rows { Private }
 import ../share/details { Details }
+import ../share/overview { Neighbour, Overview }
 import ./access
 import ./account
 import ./clock
@@ -19,6 +20,27 @@ export query mine(user: User, db: State) -> List<ListedHire> {
   })
 }
 
+export query one(user: User, db: State, now: Now, id: Text) -> Overview {
+  hire = access.hire(db, user, id)
+  Overview {
+    id,
+    details: hire.details,
+    today: clock.today_in(hire.details.region, now),
+    builders: neighbours(db, hire),
+    my_id: user.id,
+    organiser_id: hire.organiser_id,
+    may_organise: access.may_organise(user, hire),
+    invite_code: access.invite_code(user, hire),
+  }
+}
+
+fn neighbours(db: State, hire: Hire) -> List<Neighbour> {
+  List.filled_by(hire.builders.size, i => {
+    Builder { id, site } = hire.builders[i]
+    Neighbour { id, name: account.name_of(db, id), site, colour: i }
+  })
+}
+
 // Returns the new hire's id.
 export mutation start(user: User, edit db: State, edit tx: Tx, now: Now, details: Details) -> Text {
   if details.period.last < clock.today_in(details.region, now) {
@@ -26,7 +48,8 @@ export mutation start(user: User, edit db: State, edit tx: Tx, now: Now, details
   }
 
   id = tx.new_id()
-  hire = Hire { organiser_id: user.id, details, builders: [Builder { id: user.id }] }
+  builders: List<Builder> = [Builder { id: user.id }]
+  hire = Hire { organiser_id: user.id, details, invite_code: tx.new_id(), builders }
   db.hires.insert(id, Private(id, hire))
   id
 }

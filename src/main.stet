@@ -18,7 +18,11 @@ import ./routes
 import ./state { database }
 
 // A query or a mutation can only look inside a hire through access.stet, which asks who it's for.
-claim never uses private_rows.read_as except [access.find_hire, state.State.rules]
+claim never uses private_rows.read_as except [
+  access.find_hire,
+  access.invited_to,
+  state.State.rules,
+]
 
 fn main() {
   system.private_file_modes()  // so that this machine's other users can't read what it saves

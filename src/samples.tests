@@ -1,7 +1,12 @@
 // Values that several files' tests share. A scene starts on Monday 1 March 2027.
 import time { Date }
-import ../share/details { Details, Period }
+import server/scenarios { TestClient }
+import ../share/details { Details, Period, ShortText }
+import ../share/overview { Overview }
 import ../share/rates { Rates }
+import ./account { joined }
+import ./crew
+import ./hires
 
 pub const usual_rates = Rates { daily: 300, weekly: 1_000, delivery: 150 }
 
@@ -13,4 +18,25 @@ pub fn digger() -> Details {
     rates: usual_rates,
     period: Period { first: march(1), last: march(31) },
   }
+}
+
+// A hire that Ann organises, and that Bo and Cy have joined.
+pub data Street { id: Text, ann: TestClient, bo: TestClient, cy: TestClient }
+
+pub fn street() -> Street {
+  ann = joined("Ann")
+  id = ann.send(Server.hires.start(digger()))
+  Street { id, bo: let_in(ann, id, "Bo", "Lot 2"), cy: let_in(ann, id, "Cy", "Lot 3"), ann }
+}
+
+pub fn overview(builder: TestClient, id: Str) -> Overview { builder.send(Server.hires.one(id)) }
+
+pub fn code_of(organiser: TestClient, id: Str) -> Text {
+  overview(organiser, id).invite_code else panic("an organiser sees the code")
+}
+
+pub fn let_in(organiser: TestClient, id: Str, name: Str, site: ShortText = "") -> TestClient {
+  newcomer = joined(name)
+  _ = newcomer.send(Server.crew.join(code_of(organiser, id), site))
+  newcomer
 }

@@ -6,17 +6,20 @@ import server/saved_state
 import server/store
 import ./hire { Hire }
 import ./roles { Role }
+import ./rules
 
 // A form shows the message that follows each `where`.
 pub type UserName = Text
   where not it.is_blank() and it.char_count() <= 100, "Enter a name of up to 100 characters."
 
-pub data HireIndexes { builder: store.Index<Text> }
+pub data HireIndexes { builder: store.Index<Text>, invite_code: store.Index<Text> }
 
 pub HireIndexes is store.Indexes<Text, Private<Hire>> {
   fn add_keys(edit self, _id: Text, stored: Private<Hire>) {
     ids = stored.read_for_index(@builder).builders.map(builder => builder.id)
     for id in ids { @builder.add(id) }
+    code = copy stored.read_for_index(@invite_code).invite_code
+    @invite_code.add(code)
   }
 }
 
@@ -60,12 +63,40 @@ pub State is saved_state.Stored {
       only_own_name or tx.role >= Role.staff.rank(),
     )
 
-    starts_as_own = hires.all_changes(before.hires, (_, was, now) => {
-      was is not none or open(now)?.organiser_id == tx.user_id
+    user = tx.user_id
+    is_fresh = hires.all_changes(before.hires, (_, was, now) => {
+      was is not none or rules.starts_fresh(open(now) else return true, user)
     })
 
-    tx.guard_rule("nobody starts a hire in someone else's name", starts_as_own)
+    kept_fresh = tx.keeps_rule("a new hire has only its organiser in it", is_fresh)
+    proved require kept_fresh
+
+    kept_outsiders_out = tx.keeps_rule(
+      "only its builders can change a hire",
+      all_edits(before, after, (was, now) => rules.is_by_a_builder(was, now, user)),
+    )
+    proved require kept_outsiders_out
+
+    kept_own_joining = tx.keeps_rule(
+      "nobody is put in a hire by someone else",
+      all_edits(before, after, (was, now) => rules.nobody_is_signed_up(was, now, user)),
+    )
+    proved require kept_own_joining
+
+    kept_organiser = tx.keeps_rule(
+      "only the organiser manages a hire",
+      all_edits(before, after, (was, now) => rules.only_organiser_manages(was, now, user)),
+    )
+    proved require kept_organiser
   }
+}
+
+// Tests each hire that's there both before and after a change.
+fn all_edits(before: State, after: State, rule: fn(Hire, Hire) -> Bool) -> Bool {
+  after.hires.all_changes(before.hires, (_, was, now) => match (open(was), open(now)) {
+    (some(earlier), some(later)) => rule(earlier, later)
+    else => true
+  })
 }
 
 // The rules have to look inside every hire.
@@ -73,3 +104,5 @@ fn open(row: Private<Hire>?) -> Hire? {
   stored = try row
   stored.read(private_rows.read_as(stored.owner))
 }
+
+pub fn State.save_hire(edit self, id: Str, take hire: Hire) { @hires.put(id, Private(id, hire)) }

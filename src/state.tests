@@ -17,8 +17,41 @@ test "only staff can set someone else's name" {
   expect broken_rule(State {}, "bo", Role.staff.rank(), db => db.names.put("ann", "Ann")) is none
 }
 
-test "nobody starts a hire in someone else's name" {
-  anns = Hire { organiser_id: "ann", details: digger(), builders: [Builder { id: "ann" }] }
-  expect broken_rule(State {}, "ann", db => db.hires.put("1", Private("1", anns))) is none
-  expect broken_rule(State {}, "bo", db => db.hires.put("1", Private("1", anns))) is not none
+// Ann organises it, and Bo has joined.
+fn sample_hire() -> Hire {
+  builders = ["ann", "bo"].map(id => Builder { id })
+  Hire { organiser_id: "ann", details: digger(), invite_code: "code", builders }
+}
+
+// Returns whether the rules let `user_id` make this edit to a saved hire.
+fn allows(user_id: Str, saved: Hire = sample_hire(), make_edit: fn(edit Hire)) -> Bool {
+  var before = State {}, edited = copy saved
+  before.save_hire("1", saved)
+  make_edit(edit edited)
+  broken_rule(before, user_id, db => db.save_hire("1", copy edited)) is none
+}
+
+test "a new hire has only its organiser in it" {
+  anns = Hire { ..sample_hire(), builders: [Builder { id: "ann" }] }
+  expect broken_rule(State {}, "ann", db => db.save_hire("1", anns)) is none
+  expect broken_rule(State {}, "bo", db => db.save_hire("1", anns)) is not none
+  expect broken_rule(State {}, "ann", db => db.save_hire("1", sample_hire())) is not none
+}
+
+test "only its builders can change a hire" {
+  expect allows("bo", hire => hire.builders[1].site = "Lot 2")
+  expect not allows("mal", hire => hire.builders[1].site = "Lot 2")
+}
+
+test "nobody is put in a hire by someone else" {
+  expect allows("cy", hire => hire.builders.push(Builder { id: "cy" }))
+  expect not allows("ann", hire => hire.builders.push(Builder { id: "cy" }))
+}
+
+test "only the organiser manages a hire" {
+  user = each("ann", "bo")
+  expect allows(user, hire => hire.details.pay_to = "Me") == (user == "ann")
+  expect allows(user, hire => hire.invite_code = "other") == (user == "ann")
+  expect not allows("bo", hire => _ = hire.builders.remove(0))
+  expect not allows(user, hire => hire.organiser_id = "bo")
 }

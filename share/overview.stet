@@ -1,0 +1,23 @@
+// A hire as one of its builders sees it.
+import time { Date }
+import ./details { Details }
+
+// `colour` is their place in the list, and picks the colour that marks their days.
+pub data Neighbour { key id: Text, name: Text, site: Text, colour: Int }
+
+pub data Overview {
+  id: Text,
+  details: Details,
+  today: Date,
+  builders: List<Neighbour>,
+  my_id: Text,
+  organiser_id: Text,
+  may_organise: Bool,
+  invite_code: Text?,  // Only the organiser gets this.
+}
+
+pub fn Overview.builder(self, id: Str) -> Neighbour? {
+  @builders.first_where(builder => builder.id == id)
+}
+
+pub fn Overview.name_of(self, id: Str) -> Text { @builder(id)?.name else "Someone" }
