@@ -1,9 +1,9 @@
 // A hire as one of its builders sees it.
 import time { Date }
-import ./details { Details }
+import ./details { Details, ShortText }
 
 // `colour` is their place in the list, and picks the colour that marks their days.
-pub data Neighbour { key id: Text, name: Text, site: Text, colour: Int }
+pub data Neighbour { key id: Text, name: Text, site: ShortText, colour: Int }
 
 pub data Overview {
   id: Text,

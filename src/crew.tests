@@ -1,6 +1,7 @@
 import calls { Edit }
-import server/scenarios
-import ./account { joined, signed_in }
+import test_tabs { css, open_tab }
+import server/scenarios { becomes_true }
+import ./account { join_by_form, joined, signed_in }
 import ./hires
 import ./main { play }
 import ./samples { Street, code_of, let_in, overview, street }
@@ -51,5 +52,36 @@ test "a hire takes thirty builders, and no more" {
     for number in 4..=30 { _ = let_in(ann, id, "builder{number}") }
     expect joined("Late").send(Server.crew.join(code_of(ann, id), "")) fails e
       and e.message.contains("This hire is full")
+  })
+}
+
+test "a newcomer follows the copied link, creates an account and joins" with test_tabs {
+  play(() => {
+    Street { id, ann, .. } = street()
+    organiser = ann.open_tab("/hires/{id}?tab=builders")
+    organiser.click("Copy link")
+    path: Text = "/join/{code_of(ann, id)}"
+    expect organiser.copied() is some(link) and link.starts_with("http") and link.ends_with(path)
+
+    tab = open_tab(path, browser: "phone")
+    join_by_form(tab, "Di")
+    expect tab.is_visible("Ann has invited you to share")
+    expect tab.texts(css(".rates li")) == ["$300 a day", "$1,000 a week", "$150 a delivery"]
+    tab.type("Your site (optional)", "Lot 4")
+    tab.click("Join this hire")
+    expect tab.address() == "/hires/{id}"
+    expect becomes_true(5s, () => organiser.is_visible("4 builders"))
+    expect organiser.texts(css(".builders small")) == ["No site given", "Lot 2", "Lot 3", "Lot 4"]
+  })
+}
+
+test "a builder changes their own site, and isn't shown the link" with test_tabs {
+  play(() => {
+    Street { id, bo, .. } = street()
+    tab = bo.open_tab("/hires/{id}?tab=builders")
+    tab.type("Your site", "14 Wattle Rise")
+    tab.click("Save site")
+    expect tab.texts(css(".builders small")) == ["No site given", "14 Wattle Rise", "Lot 3"]
+    expect not tab.is_visible("Copy link")
   })
 }

@@ -4,14 +4,16 @@ import calls { CallError }
 import site
 import ./layout { Layout }
 import ./account_screen
+import ./hire_screen
 import ./home_screen
+import ./join_screen
 import ./new_hire_screen
 import ./people_screen
 import ./reset_screens
 import ./sign_in { SignInForm }
 
-// The page's settings, which an ordinary app leaves as they are.
-const config = site.Config {}
+// Every screen needs a sign-in, and an invitation link needs the browser's address.
+const config = site.Config { render: :in_browser }
 
 // This takes a screen's place if there's no such address, or if a query that the screen awaits is
 // refused.

@@ -25,8 +25,8 @@ view HomeScreen() at "/" in Shell {
 }
 
 view HireCard(hire: ListedHire) {
-  <div class="card hire-card">
+  <a class="card hire-card" href="/hires/{hire.id}">
     <h2>{hire.details.machine}</h2>
     <p class="muted">"Organised by {hire.organiser}"</p>
-  </div>
+  </a>
 }

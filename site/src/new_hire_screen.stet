@@ -20,8 +20,8 @@ view NewHireScreen() at "/new" in Shell {
       edits={edit @draft}
       key={1}
       on.submit={
-        _ = await Server.hires.start(form)
-        router.push("/")
+        id = await Server.hires.start(form)
+        router.replace("/hires/{id}")
       }
     >
       <DetailsFields details={edit @draft}/>
