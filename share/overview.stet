@@ -1,6 +1,7 @@
 // A hire as one of its builders sees it.
 import time { Date }
 import ./details { Details, ShortText }
+import ./quote { Holders, Quote }
 
 // `colour` is their place in the list, and picks the colour that marks their days.
 pub data Neighbour { key id: Text, name: Text, site: ShortText, colour: Int }
@@ -10,6 +11,8 @@ pub data Overview {
   details: Details,
   today: Date,
   builders: List<Neighbour>,
+  holders: Holders,
+  quote: Quote,
   my_id: Text,
   organiser_id: Text,
   may_organise: Bool,
@@ -21,3 +24,7 @@ pub fn Overview.builder(self, id: Str) -> Neighbour? {
 }
 
 pub fn Overview.name_of(self, id: Str) -> Text { @builder(id)?.name else "Someone" }
+
+pub fn Overview.days_of(self, id: Str) -> List<Date> {
+  @holders.filter((_, holder) => holder == id).keys().sorted()
+}

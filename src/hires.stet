@@ -27,6 +27,8 @@ export query one(user: User, db: State, now: Now, id: Text) -> Overview {
     details: hire.details,
     today: clock.today_in(hire.details.region, now),
     builders: neighbours(db, hire),
+    holders: hire.holders,
+    quote: hire.quote(),
     my_id: user.id,
     organiser_id: hire.organiser_id,
     may_organise: access.may_organise(user, hire),

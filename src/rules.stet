@@ -1,13 +1,18 @@
 // What each change to a hire has to obey, where `was` is the hire before it, `now` is the hire
 // after it, and `user` made it. State.rules applies these. They don't call the mutations' helpers,
 // since a mistake in one would then be in the rule too.
+import ./clock
 import ./hire { Hire }
 
 fn is_in(hire: Hire, id: Str) -> Bool { hire.builders.any(builder => builder.id == id) }
 
 pub fn starts_fresh(now: Hire, user: Str) -> Bool {
-  now.organiser_id == user and now.builders.all(builder => builder.id == user)
+  now.organiser_id == user
+    and now.holders.is_empty()
+    and now.builders.all(builder => builder.id == user)
 }
+
+// ## People
 
 pub fn is_by_a_builder(was: Hire, now: Hire, user: Str) -> Bool {
   is_in(was, user) or is_in(now, user)
@@ -22,4 +27,28 @@ pub fn only_organiser_manages(was: Hire, now: Hire, user: Str) -> Bool {
     and now.invite_code == was.invite_code
     and was.builders.all(builder => builder.id == user or is_in(now, builder.id))
   now.organiser_id == was.organiser_id and (user == was.organiser_id or is_untouched)
+}
+
+// ## Days
+
+// A day is only claimed by its new holder, and only if nobody had it.
+pub fn only_free_days_are_claimed(was: Hire, now: Hire, user: Str) -> Bool {
+  now.holders.all((day, holder) => {
+    was.holders.get(day) == holder or (holder == user and not was.holders.has(day))
+  })
+}
+
+// A builder who stays in the hire only loses a day by giving it up.
+pub fn days_are_kept(was: Hire, now: Hire, user: Str) -> Bool {
+  was.holders.all((day, holder) => {
+    now.holders.get(day) == holder or holder == user or not is_in(now, holder)
+  })
+}
+
+pub fn new_days_are_open(was: Hire, now: Hire, moment: Moment) -> Bool {
+  period = now.details.period
+  now.holders.all((day, _) => {
+    was.holders.has(day)
+      or (period.first <= day <= period.last and clock.today_in(was.details.region, moment) <= day)
+  })
 }

@@ -6,6 +6,7 @@ import ../share/overview { Overview }
 import ../share/rates { Rates }
 import ./account { joined }
 import ./crew
+import ./days
 import ./hires
 
 pub const usual_rates = Rates { daily: 300, weekly: 1_000, delivery: 150 }
@@ -39,4 +40,17 @@ pub fn let_in(organiser: TestClient, id: Str, name: Str, site: ShortText = "") -
   newcomer = joined(name)
   _ = newcomer.send(Server.crew.join(code_of(organiser, id), site))
   newcomer
+}
+
+pub fn claim_days(builder: TestClient, id: Str, in_march: [Int]) {
+  builder.send(Server.days.change(id, in_march.map(march), []))
+}
+
+// Ann has 8 to 10 March, and Bo has the 12th and the 14th. That's one week, for $1,150. Alone, Ann
+// would pay $1,050 and Bo $900, so their shares are $619.23 and $530.77. Cy has no days.
+pub fn busy_street() -> Street {
+  people = street()
+  claim_days(people.ann, people.id, [8, 9, 10])
+  claim_days(people.bo, people.id, [12, 14])
+  people
 }

@@ -63,7 +63,7 @@ pub State is saved_state.Stored {
       only_own_name or tx.role >= Role.staff.rank(),
     )
 
-    user = tx.user_id
+    (user, moment) = (tx.user_id, tx.now)
     is_fresh = hires.all_changes(before.hires, (_, was, now) => {
       was is not none or rules.starts_fresh(open(now) else return true, user)
     })
@@ -88,6 +88,24 @@ pub State is saved_state.Stored {
       all_edits(before, after, (was, now) => rules.only_organiser_manages(was, now, user)),
     )
     proved require kept_organiser
+
+    kept_one_holder = tx.keeps_rule(
+      "nobody claims a day for someone else, or one that's held",
+      all_edits(before, after, (was, now) => rules.only_free_days_are_claimed(was, now, user)),
+    )
+    proved require kept_one_holder
+
+    kept_days = tx.keeps_rule(
+      "nobody gives up someone else's day",
+      all_edits(before, after, (was, now) => rules.days_are_kept(was, now, user)),
+    )
+    proved require kept_days
+
+    // The prover can't see into time zones, so this one is only checked as the server runs.
+    tx.guard_rule(
+      "nobody claims a day that has passed or is outside the hire's dates",
+      all_edits(before, after, (was, now) => rules.new_days_are_open(was, now, moment)),
+    )
   }
 }
 

@@ -1,11 +1,11 @@
 // These tests break each rule in `State.rules` on purpose. The mutations never do, so nothing else
 // would notice if a rule were weakened or removed.
 import ./hire { Builder }
-import ./samples { digger }
+import ./samples { digger, march }
 
 // Returns the name of the rule that refuses `user_id` this edit, or none if it's allowed.
 fn broken_rule(before: State, user_id: Str, role: Int = 0, make_edit: fn(edit State)) -> Text? {
-  var after = copy before, tx = saved_state.fake_tx(user_id, Moment.epoch(), role)
+  var after = copy before, tx = saved_state.fake_tx(user_id, march(2).start_of_day(), role)
   make_edit(edit after)
   saved_state.run_rules(before, after, edit tx)
   tx.broken_rule.map(error => "{error.text()}")
@@ -17,10 +17,12 @@ test "only staff can set someone else's name" {
   expect broken_rule(State {}, "bo", Role.staff.rank(), db => db.names.put("ann", "Ann")) is none
 }
 
-// Ann organises it, and Bo has joined.
+// Ann organises it, and Bo has joined and holds 8 March.
 fn sample_hire() -> Hire {
   builders = ["ann", "bo"].map(id => Builder { id })
-  Hire { organiser_id: "ann", details: digger(), invite_code: "code", builders }
+  var hire = Hire { organiser_id: "ann", details: digger(), invite_code: "code", builders }
+  hire.holders[march(8)] = "bo"
+  hire
 }
 
 // Returns whether the rules let `user_id` make this edit to a saved hire.
@@ -32,7 +34,7 @@ fn allows(user_id: Str, saved: Hire = sample_hire(), make_edit: fn(edit Hire)) -
 }
 
 test "a new hire has only its organiser in it" {
-  anns = Hire { ..sample_hire(), builders: [Builder { id: "ann" }] }
+  anns = Hire { ..sample_hire(), builders: [Builder { id: "ann" }], holders: Map() }
   expect broken_rule(State {}, "ann", db => db.save_hire("1", anns)) is none
   expect broken_rule(State {}, "bo", db => db.save_hire("1", anns)) is not none
   expect broken_rule(State {}, "ann", db => db.save_hire("1", sample_hire())) is not none
@@ -54,4 +56,21 @@ test "only the organiser manages a hire" {
   expect allows(user, hire => hire.invite_code = "other") == (user == "ann")
   expect not allows("bo", hire => _ = hire.builders.remove(0))
   expect not allows(user, hire => hire.organiser_id = "bo")
+}
+
+test "nobody claims a day for someone else, or one that's held" {
+  expect allows("ann", hire => hire.holders[march(9)] = "ann")
+  expect not allows("ann", hire => hire.holders[march(9)] = "bo")
+  expect not allows(each("ann", "bo"), hire => hire.holders[march(8)] = "ann")
+}
+
+test "nobody gives up someone else's day" {
+  expect allows("bo", hire => hire.holders.clear())
+  expect not allows("ann", hire => hire.holders.clear())
+}
+
+test "nobody claims a day that has passed or is outside the hire's dates" {
+  expect allows("bo", hire => hire.holders[march(each(2, 31))] = "bo")
+  expect not allows("bo", hire => hire.holders[march(1)] = "bo")
+  expect not allows("bo", hire => hire.holders[march(31).plus_days(1) else never] = "bo")
 }
