@@ -59,3 +59,53 @@ h1, h2, p, li { overflow-wrap: anywhere }
 .hire-cards { display: grid; gap: 1rem; grid-template-columns: repeat(auto-fill, minmax(min(20rem, 100%), 1fr)) }
 .hire-card { display: grid; gap: 0.75rem; align-content: start; color: inherit; text-decoration: none }
 .hire-card:hover { border-color: var(--primary) }
+
+/* ## The calendar */
+
+.month { display: grid; grid-template-columns: repeat(7, minmax(0, 1fr)); gap: 4px }
+.month h3 { grid-column: 1 / -1; font-size: 1rem }
+.weekday { padding-inline: 0.5rem; font-size: 0.75rem; color: var(--muted-foreground) }
+
+.day {
+  position: relative; display: grid; grid-template: auto 1fr / 1fr auto; align-items: start; gap: 0;
+  height: 4.25rem; min-width: 0; padding: 0.35rem 0.5rem 0.6rem; text-align: start; font-size: 0.85rem;
+  border: 1px solid var(--border); border-radius: 0.4rem; background: var(--card); opacity: 1;
+}
+.day:enabled:hover { border-color: var(--foreground) }
+.day.outside, .day.past:not(.held) { border-color: transparent; background: none; color: var(--muted-foreground) }
+.day.outside { opacity: 0.5 }
+.day.past:not(.held) .day-number { text-decoration: line-through }
+.day[aria-current] .day-number { font-weight: 750; text-decoration: underline 2px; text-underline-offset: 3px }
+.day .caption {
+  grid-column: 1 / -1; align-self: end; overflow: hidden; white-space: nowrap; text-overflow: ellipsis;
+  color: var(--muted-foreground);
+}
+.day.on_site { background: repeating-linear-gradient(135deg, var(--muted) 0 6px, var(--card) 6px 12px) }
+.day.held { border-color: transparent; background: var(--tint); color: var(--ink) }
+.day.held .caption { color: inherit; font-weight: 600 }
+.day.unsaved { outline: 2px dashed var(--foreground); outline-offset: -2px }
+
+/* A track runs under the days that the machine is on site for. */
+.day:is(.arriving, .on_site, .spare)::after { content: ""; position: absolute; inset: auto -3px -1px; height: 5px }
+.day:is(.arriving, .on_site)::after, .swatch.on_site { background: var(--foreground) }
+.day.spare::after, .swatch.spare {
+  background: repeating-linear-gradient(90deg, var(--muted-foreground) 0 4px, transparent 4px 8px);
+}
+
+.legend { display: flex; flex-wrap: wrap; gap: 0.25rem 1.25rem; margin: 0; padding: 0; list-style: none }
+.legend li { display: flex; align-items: center; gap: 0.4rem; margin: 0; font-size: 0.8rem; color: var(--muted-foreground) }
+.swatch { width: 1.25rem; height: 5px }
+
+.save-bar {
+  position: sticky; bottom: 0.75rem; z-index: 5; display: flex; flex-wrap: wrap; gap: 0.5rem 1rem;
+  align-items: center; justify-content: space-between; margin-top: 1rem; padding-block: 0.75rem;
+  border: 2px solid var(--primary); box-shadow: 0 6px 24px rgb(0 0 0 / 0.18);
+}
+
+@media (width < 40rem) {
+  .hire .card { padding-inline: 0.75rem }
+  .month { gap: 2px }
+  .weekday { padding-inline: 0.2rem }
+  .day { height: 3.5rem; padding-inline: 0.2rem; font-size: 0.75rem }
+  .day .caption { font-size: 0.68rem; text-overflow: clip }
+}

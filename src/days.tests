@@ -1,8 +1,11 @@
 import tasks
-import server/scenarios { TestClient, kill, start, wait }
+import test_tabs { BrowserTab, css }
+import server/scenarios { TestClient, becomes_true, kill, start, wait }
+import ../share/details { Details, Period }
 import ./account { joined }
 import ./main { play }
-import ./samples { Street, busy_street, claim_days, march, overview, street }
+import ./samples { Street, busy_street, claim_days, digger, march, overview, street }
+import ./hires
 
 with scenarios
 
@@ -83,5 +86,85 @@ test "a claim is saved whole or not at all, even if the server crashes or its di
 
     saved = own_days(ann, id)
     expect saved == [8, 9] or (saved.is_empty() and was_saved != true)
+  })
+}
+
+// ## Through the page
+
+// What's written under the dates, in order.
+fn captions(tab: BrowserTab) -> List<Text> {
+  tab.texts(css(".day .caption")).filter(text => not text.is_empty())
+}
+
+test "taps are priced at once, and change nothing until they're saved" with test_tabs {
+  play(() => {
+    Street { id, ann, bo, .. } = street()
+    claim_days(ann, id, [8, 9, 10])
+    tab = bo.open_tab("/hires/{id}")
+    expect tab.is_disabled("Mon 8 Mar: Ann")
+    for label in ["Fri 12 Mar: Free", "Sat 13 Mar: Spare", "Sun 14 Mar: Spare", "Sat 13 Mar: You"] {
+      tab.click(label)
+    }
+
+    expect tab.is_visible("Claiming 2 days. Your share would be $530.77.")
+    expect captions(tab) == ["Ann", "Ann", "Ann", "Idle", "You", "Idle", "You"]
+    expect own_days(bo, id).is_empty()
+    tab.click("Save my days")
+    expect own_days(bo, id) == [12, 14] and not tab.is_visible("Save my days")
+
+    tab.click("Sun 14 Mar: You")
+    expect tab.is_visible("Giving up 1 day. Your share would be $345.")
+    expect captions(tab) == ["Ann", "Ann", "Ann", "Idle", "You", "Spare", "Spare"]
+    tab.click("Discard")
+    expect tab.is_visible("Sun 14 Mar: You") and own_days(bo, id) == [12, 14]
+  })
+}
+
+test "the calendar starts each week on a Monday, and days that have passed can't be tapped"
+    with test_tabs {
+  play(() => {
+    ann = joined("Ann")
+    period = Period { first: march(2), last: Date.of(2027, 4, 2) else never }
+    id = ann.send(Server.hires.start(Details { ..digger(), period }))
+    wait(48h)
+    tab = ann.open_tab("/hires/{id}")
+    expect tab.texts(css(".month h3")) == ["March 2027", "April 2027"]
+    expect tab.texts(css(".day.outside")) == ["1", "3", "4"]
+    expect tab.count(css(".month > span:empty")) == 4 + 3
+    expect tab.is_disabled("Tue 2 Mar: Free") and not tab.is_disabled("Wed 3 Mar: Free")
+  })
+}
+
+test "a builder is told if a day that they've tapped goes to someone else" with test_tabs {
+  play(() => {
+    Street { id, ann, bo, .. } = street()
+    tab = bo.open_tab("/hires/{id}")
+    tab.click("Mon 8 Mar: Free")
+    tab.click("Tue 9 Mar: Free")
+    tab.set_network(:late_request(2s))
+    tab.click("Save my days")
+    claim_days(ann, id, [9])
+    tab.set_network(:ok)
+    expect becomes_true(
+      10s,
+      () => tab.is_visible("Tue 9 Mar is held by Ann, so your days weren't changed."),
+    )
+    expect becomes_true(10s, () => tab.is_visible("You can no longer have Tue 9 Mar."))
+    expect own_days(bo, id).is_empty()
+    wait(1s)
+    tab.click("Save my days")
+    expect own_days(bo, id) == [8] and own_days(ann, id) == [9]
+  })
+}
+
+test "days are saved whatever the network does" with test_tabs {
+  play(() => {
+    Street { id, bo, .. } = street()
+    tab = bo.open_tab("/hires/{id}")
+    tab.click("Mon 8 Mar: Free")
+    tab.set_network(each(:lost_request(1), :lost_reply(1), :repeat(5s)))
+    tab.click("Save my days")
+    wait(45s)
+    expect own_days(bo, id) == [8] and not tab.is_visible("Save my days")
   })
 }

@@ -1,18 +1,41 @@
 // One hire.
+import widgets/tabs
 import ../../share/overview { Overview }
 import ../../share/wording
 import ../../src/hires
 import ./builders_tab { BuildersTab }
+import ./days_tab { DaysTab }
 import ./layout { Shell }
 import ./parts { RateList }
+import ./picks { Picks }
 
-view HireScreen(id: Text) at "/hires/{id}" in Shell {
+table Tab  | label: Str {
+  days     | "Days and price"
+  builders | "Builders"
+}
+
+view HireScreen(id: Text, edit tab: Tab = :days) at "/hires/{id}" in Shell {
   live hire = await Server.hires.one(id)
+  var picks = Picks()
 
   <title>{@hire.details.machine}</title>
   <main class="flow hire">
     <Heading hire={@hire}/>
-    <BuildersTab hire={@hire}/>
+    <tabs.Tabs
+      id="hire"
+      aria-label="This hire"
+      items={Tab.all}
+      selected={@tab}
+      on.select={@tab = value}
+    >
+      view label(choice) { {choice.label} }
+    </tabs.Tabs>
+    <tabs.Panel id="hire">
+      match @tab {
+        :days => <DaysTab hire={@hire} picks={edit @picks}/>
+        :builders => <BuildersTab hire={@hire}/>
+      }
+    </tabs.Panel>
   </main>
 }
 

@@ -1,0 +1,74 @@
+// Where a builder picks their days, and sees what that does to the price.
+import widgets/toasts
+import ../../share/overview { Overview }
+import ../../share/wording { money }
+import ../../src/days
+import ./calendar { Calendar }
+import ./picks { Change, Picks, preview, toggle }
+
+pub view DaysTab(hire: Overview, edit picks: Picks) {
+  live change = Change(hire, @picks)
+  live shown = preview(hire, @change)
+
+  <div class="with-aside">
+    <div class="stack">
+      <section class="card stack" aria-label="Calendar">
+        <p class="muted">"Tap the days that you need, or tap one of yours to give it up."</p>
+        <Calendar
+          saved={hire}
+          shown={@shown}
+          change={@change}
+          on.pick={toggle(edit @picks, hire, value)}
+        />
+      </section>
+    </div>
+  </div>
+  if not @change.is_empty() or not @change.missed.is_empty() {
+    <SaveBar
+      saved={hire}
+      shown={@shown}
+      change={@change}
+      on.discard={@picks.clear()}
+      on.save={
+        sent = copy @picks
+        await Server.days.change(hire.id, @change.claiming, @change.giving_up)
+        @picks.retain((day, is_wanted) => sent.get(day) != is_wanted)
+        toasts.show("Your days are saved", kind: :success)
+      }
+    />
+  }
+}
+
+view SaveBar(saved: Overview, shown: Overview, change: Change, on.discard, on.save) {
+  <section class="card save-bar" aria-label="Unsaved days">
+    <div role="status">
+      if not change.is_empty() {
+        <p>
+          <b>"{summary(change)} Your share would be {money(shown.quote.due_from(saved.my_id))}."</b>
+        </p>
+      }
+      if not change.missed.is_empty() {
+        <p class="danger">
+          "You can no longer have {wording.list(change.missed.map(wording.date))}."
+        </p>
+      }
+    </div>
+    <div class="row">
+      <button on.click={on.discard()}>"Discard"</button>
+      <button class="primary" disabled={change.is_empty()} on.click={await on.save()}>
+        "Save my days"
+      </button>
+    </div>
+  </section>
+}
+
+fn summary(change: Change) -> Text {
+  more = change.claiming.size.with_noun("day", "days")
+  fewer = change.giving_up.size.with_noun("day", "days")
+  if change.giving_up.is_empty() { return "Claiming {more}." }
+  if change.claiming.is_empty() {
+    "Giving up {fewer}."
+  } else {
+    "Claiming {more} and giving up {fewer}."
+  }
+}

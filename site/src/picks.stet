@@ -1,0 +1,43 @@
+// The changes that a builder has tapped on the calendar, but hasn't saved. Saving them clears
+// everyone's agreement, so a stray tap mustn't.
+import time { Date }
+import ../../share/overview { Overview }
+import ../../share/quote { quote }
+
+// Whether the builder wants each day that they've tapped.
+pub type Picks = Map<Date, Bool>
+
+pub fn can_pick(hire: Overview, day: Date) -> Bool {
+  if hire.holders.get(day) is some(holder) { return holder == hire.my_id }
+  hire.details.period.has(day) and hire.today <= day
+}
+
+pub fn toggle(edit picks: Picks, hire: Overview, day: Date) {
+  is_mine = hire.holders.get(day) == hire.my_id
+  is_wanted = not (picks.get(day) else is_mine)
+  if is_wanted == is_mine { picks.swap_remove(day) } else { picks[day] = is_wanted }
+}
+
+// The picks, as they apply to the hire now. `missed` are wanted days that can no longer be had.
+pub data Change { claiming: List<Date>, giving_up: List<Date>, missed: List<Date> }
+
+pub fn Change.new(hire: Overview, picks: Picks) -> Change {
+  wanted = picks.filter((_, is_wanted) => is_wanted).keys().sorted()
+  Change {
+    claiming: wanted.filter(day => can_pick(hire, day) and not hire.holders.has(day)),
+    giving_up: hire.days_of(hire.my_id).filter(day => picks.get(day) == false),
+    missed: wanted.filter(day => not can_pick(hire, day)),
+  }
+}
+
+pub fn Change.is_empty(self) -> Bool { @claiming.is_empty() and @giving_up.is_empty() }
+
+// The hire as it would be once the change was saved.
+pub fn preview(hire: Overview, change: Change) -> Overview {
+  var changed = copy hire
+  if change.is_empty() { return changed }
+  for day in change.giving_up { changed.holders.swap_remove(day) }
+  for day in change.claiming { changed.holders[day] = hire.my_id }
+  changed.quote = quote(hire.details.rates, changed.holders)
+  changed
+}
