@@ -27,6 +27,7 @@ h1, h2, p, li { overflow-wrap: anywhere }
   .with-aside { grid-template-columns: minmax(0, 1fr) 22rem }
 }
 
+.details-form { max-width: none }
 .details-form .columns { --column-width: 9rem; --gap: 1rem }
 .details-form legend { font-weight: 650; margin-bottom: 0.5rem }
 
@@ -102,10 +103,23 @@ h1, h2, p, li { overflow-wrap: anywhere }
   border: 2px solid var(--primary); box-shadow: 0 6px 24px rgb(0 0 0 / 0.18);
 }
 
+.save-bar p { margin: 0 }
+
 @media (width < 40rem) {
   .hire .card { padding-inline: 0.75rem }
   .month { gap: 2px }
   .weekday { padding-inline: 0.2rem }
   .day { height: 3.5rem; padding-inline: 0.2rem; font-size: 0.75rem }
   .day .caption { font-size: 0.68rem; text-overflow: clip }
+}
+
+/* ## The price */
+
+.your-share { --gap: 0.35rem }
+.amount { font-size: 2.25rem; font-weight: 700; line-height: 1.1; font-variant-numeric: tabular-nums }
+.typed { white-space: pre-wrap }
+
+/* A phone has no room for the last column, which is only the difference of the two before it. */
+@media (width < 40rem) {
+  .shares :is(th, td):nth-child(5) { display: none }
 }

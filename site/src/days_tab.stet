@@ -5,6 +5,7 @@ import ../../share/wording { money }
 import ../../src/days
 import ./calendar { Calendar }
 import ./picks { Change, Picks, preview, toggle }
+import ./price_cards { PlanCard, SharesCard, YourShare }
 
 pub view DaysTab(hire: Overview, edit picks: Picks) {
   live change = Change(hire, @picks)
@@ -21,7 +22,18 @@ pub view DaysTab(hire: Overview, edit picks: Picks) {
           on.pick={toggle(edit @picks, hire, value)}
         />
       </section>
+      <SharesCard hire={@shown}/>
     </div>
+    <aside class="stack">
+      <YourShare hire={@shown} is_preview={not @change.is_empty()}/>
+      <PlanCard hire={@shown}/>
+      if not hire.details.notes.is_blank() {
+        <section class="card stack">
+          <h2>"Notes from {hire.name_of(hire.organiser_id)}"</h2>
+          <p class="typed">{hire.details.notes}</p>
+        </section>
+      }
+    </aside>
   </div>
   if not @change.is_empty() or not @change.missed.is_empty() {
     <SaveBar

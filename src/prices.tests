@@ -1,0 +1,44 @@
+// These read the figures back from the page, and compare them with sums that were done by hand.
+import test_tabs { css }
+import server/scenarios
+import ./main { play }
+import ./samples { Street, busy_street, claim_days, street }
+
+with scenarios, test_tabs
+
+test "with no days, the page says that there's nothing to pay" {
+  play(() => {
+    Street { id, bo, .. } = street()
+    tab = bo.open_tab("/hires/{id}")
+    expect tab.texts(css(".your-share p")) == ["$0", "You have no days, so you pay nothing."]
+    expect tab.is_visible("There's nothing to hire until someone claims a day.")
+    expect tab.is_visible("Nobody has claimed a day yet.")
+  })
+}
+
+test "the page shows each booking, each share and the saving" {
+  play(() => {
+    Street { id, bo, cy, .. } = busy_street()
+    claim_days(cy, id, [15, 29])
+    tab = bo.open_tab("/hires/{id}")
+
+    // The 8th to the 15th is $1,000 + $300 + $150, and the 29th is $300 + $150. Alone they'd pay
+    // $1,050, $900 and $900, which is $2,850, so each pays two thirds of that.
+    expect tab.texts(css(".bill small"))
+      == ["1 week + 1 day + delivery, with 2 idle days", "1 day + delivery"]
+    expect tab.texts(css(".bill .number")) == ["$1,450", "$450", "$1,900"]
+    expect tab.has_text(css(".bill"), "Mon 8 Mar to Mon 15 Mar")
+    expect tab.texts(css(".shares td")) == [
+      "Ann", "3", "$1,050", "$700", "$350",
+      "Bo", "2", "$900", "$600", "$300",
+      "Cy", "2", "$900", "$600", "$300",
+    ]
+    expect tab.has_text(
+      css(".shares"),
+      "would cost $2,850, and this one costs $1,900. The $950 saved",
+    )
+    expect tab.texts(css(".your-share p"))
+      == ["$600", "For 2 days. Alone you'd pay $900, so you save $300."]
+    expect tab.texts(css(".day.arriving .day-number")) == ["8", "29"]
+  })
+}
