@@ -2,9 +2,13 @@
 import time { Date }
 import ./details { Details, ShortText }
 import ./quote { Holders, Quote }
+import ./rates { Rates }
 
 // `colour` is their place in the list, and picks the colour that marks their days.
 pub data Neighbour { key id: Text, name: Text, site: ShortText, colour: Int }
+
+// All that the price depends on. A builder agrees to these, as they were shown.
+pub data Terms { key id: Text, rates: Rates, holders: Holders }
 
 pub data Overview {
   id: Text,
@@ -13,6 +17,7 @@ pub data Overview {
   builders: List<Neighbour>,
   holders: Holders,
   quote: Quote,
+  agreed: List<Text>,
   my_id: Text,
   organiser_id: Text,
   may_organise: Bool,
@@ -27,4 +32,12 @@ pub fn Overview.name_of(self, id: Str) -> Text { @builder(id)?.name else "Someon
 
 pub fn Overview.days_of(self, id: Str) -> List<Date> {
   @holders.filter((_, holder) => holder == id).keys().sorted()
+}
+
+pub fn Overview.terms(self) -> Terms { Terms { id: @id, rates: @details.rates, holders: @holders } }
+
+pub fn Overview.yet_to_agree(self) -> List<Neighbour> {
+  @builders.filter(
+    builder => @quote.share_of(builder.id) is not none and not @agreed.has(builder.id)
+  )
 }

@@ -26,6 +26,7 @@ export mutation change(
   }
 
   if hire.holders == saved.holders { return }
+  hire.agreed.clear()
   db.save_hire(id, hire)
 }
 

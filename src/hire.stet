@@ -12,9 +12,12 @@ pub data Hire {
   invite_code: Text,        // Anyone who has this can join.
   builders: List<Builder>,  // in the order that they joined, so the organiser is first
   holders: Holders = Map(),
+  agreed: List<Text> = [],  // the ids of those who have agreed to the price as it stands
 }
 
 pub fn Hire.has_builder(self, id: Str) -> Bool { @builders.any(builder => builder.id == id) }
+
+pub fn Hire.has_days(self, id: Str) -> Bool { @holders.any((_, holder) => holder == id) }
 
 // The price is never saved, so it can't fall behind the days or the rates.
 pub fn Hire.quote(self) -> Quote { quote.quote(@details.rates, @holders) }

@@ -29,6 +29,7 @@ export query one(user: User, db: State, now: Now, id: Text) -> Overview {
     builders: neighbours(db, hire),
     holders: hire.holders,
     quote: hire.quote(),
+    agreed: hire.agreed,
     my_id: user.id,
     organiser_id: hire.organiser_id,
     may_organise: access.may_organise(user, hire),

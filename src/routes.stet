@@ -3,6 +3,7 @@ import server/backend
 import server/http
 import ./account
 import ./account_mail
+import ./agreement
 import ./crew
 import ./days
 import ./hires
@@ -20,6 +21,7 @@ pub fn config() -> http.Config {
 // A file's add_routes serves its queries and mutations.
 pub fn add(edit router: backend.Router) {
   account.add_routes(edit router)
+  agreement.add_routes(edit router)
   crew.add_routes(edit router)
   days.add_routes(edit router)
   hires.add_routes(edit router)

@@ -9,6 +9,7 @@ fn is_in(hire: Hire, id: Str) -> Bool { hire.builders.any(builder => builder.id 
 pub fn starts_fresh(now: Hire, user: Str) -> Bool {
   now.organiser_id == user
     and now.holders.is_empty()
+    and now.agreed.is_empty()
     and now.builders.all(builder => builder.id == user)
 }
 
@@ -51,4 +52,20 @@ pub fn new_days_are_open(was: Hire, now: Hire, moment: Moment) -> Bool {
     was.holders.has(day)
       or (period.first <= day <= period.last and clock.today_in(was.details.region, moment) <= day)
   })
+}
+
+// ## Agreement
+
+fn has_same_terms(was: Hire, now: Hire) -> Bool {
+  now.holders == was.holders and now.details.rates == was.details.rates
+}
+
+pub fn a_change_clears_agreement(was: Hire, now: Hire) -> Bool {
+  has_same_terms(was, now) or now.agreed.is_empty()
+}
+
+pub fn each_speaks_for_themselves(was: Hire, now: Hire, user: Str) -> Bool {
+  none_added = now.agreed.all(id => id == user or was.agreed.has(id))
+  none_removed = was.agreed.all(id => id == user or now.agreed.has(id))
+  none_added and (none_removed or not has_same_terms(was, now))
 }

@@ -1,10 +1,12 @@
 // Values that several files' tests share. A scene starts on Monday 1 March 2027.
+import calls { Seen }
 import time { Date }
 import server/scenarios { TestClient }
 import ../share/details { Details, Period, ShortText }
 import ../share/overview { Overview }
 import ../share/rates { Rates }
 import ./account { joined }
+import ./agreement
 import ./crew
 import ./days
 import ./hires
@@ -53,4 +55,8 @@ pub fn busy_street() -> Street {
   claim_days(people.ann, people.id, [8, 9, 10])
   claim_days(people.bo, people.id, [12, 14])
   people
+}
+
+pub fn agree_now(builder: TestClient, id: Str) {
+  builder.send(Server.agreement.agree(Seen.of(overview(builder, id).terms())))
 }

@@ -106,6 +106,18 @@ pub State is saved_state.Stored {
       "nobody claims a day that has passed or is outside the hire's dates",
       all_edits(before, after, (was, now) => rules.new_days_are_open(was, now, moment)),
     )
+
+    kept_clearing = tx.keeps_rule(
+      "any change to the days or the rates clears everyone's agreement",
+      all_edits(before, after, (was, now) => rules.a_change_clears_agreement(was, now)),
+    )
+    proved require kept_clearing
+
+    kept_own_agreement = tx.keeps_rule(
+      "nobody agrees for someone else, or takes their agreement back",
+      all_edits(before, after, (was, now) => rules.each_speaks_for_themselves(was, now, user)),
+    )
+    proved require kept_own_agreement
   }
 }
 

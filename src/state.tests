@@ -74,3 +74,21 @@ test "nobody claims a day that has passed or is outside the hire's dates" {
   expect not allows("bo", hire => hire.holders[march(1)] = "bo")
   expect not allows("bo", hire => hire.holders[march(31).plus_days(1) else never] = "bo")
 }
+
+fn agreed_hire() -> Hire { Hire { ..sample_hire(), agreed: ["bo"] } }
+
+test "any change to the days or the rates clears everyone's agreement" {
+  (changes_rates, clears) = (each(true, false), each(true, false))
+  is_allowed = allows("ann", saved: agreed_hire(), hire => {
+    if changes_rates { hire.details.rates.delivery = 0 } else { hire.holders[march(9)] = "ann" }
+    if clears { hire.agreed.clear() }
+  })
+
+  expect is_allowed == clears
+}
+
+test "nobody agrees for someone else, or takes their agreement back" {
+  user = each("ann", "bo")
+  expect allows(user, hire => hire.agreed.push("bo")) == (user == "bo")
+  expect allows(user, saved: agreed_hire(), hire => hire.agreed.clear()) == (user == "bo")
+}

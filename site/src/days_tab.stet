@@ -52,12 +52,19 @@ pub view DaysTab(hire: Overview, edit picks: Picks) {
 }
 
 view SaveBar(saved: Overview, shown: Overview, change: Change, on.discard, on.save) {
+  live others_agreed = saved.agreed.filter(id => id != saved.my_id).map(id => saved.name_of(id))
+
   <section class="card save-bar" aria-label="Unsaved days">
     <div role="status">
       if not change.is_empty() {
         <p>
           <b>"{summary(change)} Your share would be {money(shown.quote.due_from(saved.my_id))}."</b>
         </p>
+        if not @others_agreed.is_empty() {
+          <p>
+            "Saving clears everyone's agreement, so {wording.list(@others_agreed)} will be asked again."
+          </p>
+        }
       }
       if not change.missed.is_empty() {
         <p class="danger">

@@ -6,8 +6,9 @@ import ../../src/hires
 import ./builders_tab { BuildersTab }
 import ./days_tab { DaysTab }
 import ./layout { Shell }
+import ./next_step { NextStep }
 import ./parts { RateList }
-import ./picks { Picks }
+import ./picks { Change, Picks }
 
 table Tab  | label: Str {
   days     | "Days and price"
@@ -21,6 +22,7 @@ view HireScreen(id: Text, edit tab: Tab = :days) at "/hires/{id}" in Shell {
   <title>{@hire.details.machine}</title>
   <main class="flow hire">
     <Heading hire={@hire}/>
+    <NextStep hire={@hire} has_unsaved_days={not Change(@hire, @picks).is_empty()}/>
     <tabs.Tabs
       id="hire"
       aria-label="This hire"

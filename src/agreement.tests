@@ -1,0 +1,114 @@
+import tasks
+import test_tabs { css }
+import server/scenarios { becomes_true, wait }
+import ./account { joined }
+import ./days
+import ./main { play }
+import ./samples { Street, agree_now, busy_street, claim_days, let_in, march, overview }
+
+with scenarios
+
+test "claiming a day or giving one up clears everyone's agreement, even if the total is the same" {
+  play(() => {
+    Street { id, ann, bo, cy } = busy_street()
+    for builder in [copy ann, copy bo] { agree_now(builder, id) }
+    expect overview(cy, id).agreed.size == 2
+    if each(true, false) {
+      claim_days(cy, id, [11])
+    } else {
+      ann.send(Server.days.change(id, [], [march(9)]))
+    }
+
+    expect overview(cy, id).agreed.is_empty() and overview(cy, id).quote.total == 115_000
+  })
+}
+
+test "an agreement outlasts a newcomer, a refused claim and a save that changes nothing" {
+  play(() => {
+    Street { id, ann, bo, cy } = busy_street()
+    agree_now(ann, id)
+    agree_now(ann, id)
+    _ = let_in(ann, id, "Di")
+    expect claim_days(cy, id, [20, 8]) fails _
+    claim_days(bo, id, [12])
+    expect overview(cy, id).agreed == [overview(ann, id).my_id]
+  })
+}
+
+test "nobody agrees to a price that they weren't shown, or without days of their own" {
+  play(() => {
+    Street { id, ann, bo, cy } = busy_street()
+    agreeing = Server.agreement.agree(Seen.of(overview(ann, id).terms()))
+    expect cy.send(agreeing) fails e and e.message.contains("You have no days")
+    expect joined("Mal").send(agreeing) fails e and e.kind is :not_found
+    bo.send(Server.days.change(id, [], [march(12), march(14)]))
+    expect ann.send(agreeing) fails e and e.message.contains("Check the new price")
+    expect overview(ann, id).agreed.is_empty()
+  })
+}
+
+test "an agreement that races with a change of days never stands" {
+  play(() => {
+    Street { id, ann, cy, .. } = busy_street()
+    agreeing = Server.agreement.agree(Seen.of(overview(ann, id).terms()))
+    simulate(only: [], () => {
+      _ = tasks.map_index(2, i => {
+        if i == 0 { _ = ann.post_call(agreeing) } else { claim_days(cy, id, [20]) }
+      })
+
+      expect overview(ann, id).agreed.is_empty()
+    })
+  })
+}
+
+// ## Through the page
+
+test "builders agree, see who is left, and are asked again after a change" with test_tabs {
+  play(() => {
+    Street { id, ann, bo, cy } = busy_street()
+    (tab, cys) = (ann.open_tab("/hires/{id}"), cy.open_tab("/hires/{id}"))
+    expect tab.is_visible("0 of 2 agreed. Waiting on you and Bo.")
+    tab.click("Agree to $619.23")
+    expect tab.is_visible("You've agreed to pay $619.23")
+      and tab.is_visible("1 of 2 agreed. Waiting on Bo.")
+    agree_now(bo, id)
+    expect becomes_true(5s, () => cys.has_text(css(".next-step"), "Everyone has agreed."))
+
+    // Another day and delivery make $1,600, which is split 1,050 : 900 : 450.
+    wait(1s)
+    cys.click("Mon 22 Mar: Free")
+    expect cys.is_visible("Saving clears everyone's agreement, so Ann and Bo will be asked again.")
+    cys.click("Save my days")
+    cys.click("Agree to $300")
+    expect becomes_true(5s, () => tab.is_visible("1 of 3 agreed. Waiting on you and Bo."))
+    cys.click("Take that back")
+    expect cys.is_visible("0 of 3 agreed. Waiting on Ann, Bo and you.")
+  })
+}
+
+test "a press on an old price is refused, and the new one is shown" with test_tabs {
+  play(() => {
+    Street { id, ann, bo, .. } = busy_street()
+    tab = ann.open_tab("/hires/{id}")
+    tab.set_network(:late_request(2s))
+    tab.click("Agree to $619.23")
+    bo.send(Server.days.change(id, [], [march(12), march(14)]))
+    tab.set_network(:ok)
+    expect becomes_true(10s, () => tab.has_text(css("body"), "Check the new price"))
+    expect overview(ann, id).agreed.is_empty()
+    wait(2s)
+    tab.click("Agree to $1,050")
+    expect overview(ann, id).agreed.size == 1
+  })
+}
+
+test "nobody can agree while the page shows the price of unsaved days" with test_tabs {
+  play(() => {
+    Street { id, ann, .. } = busy_street()
+    tab = ann.open_tab("/hires/{id}")
+    tab.click("Mon 22 Mar: Free")
+    expect tab.is_disabled("Agree to $619.23")
+    tab.click("Discard")
+    expect not tab.is_disabled("Agree to $619.23")
+  })
+}
