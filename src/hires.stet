@@ -1,9 +1,10 @@
-// Starting a hire, and reading the ones that someone is in.
-import calls
+// Starting and editing a hire, and reading the ones that someone is in.
+import calls { Edit }
 import server/backend { Now, Tx, User }
 import server/private_rows { Private }
 import ../share/details { Details }
 import ../share/overview { Neighbour, Overview }
+import ../share/wording
 import ./access
 import ./account
 import ./clock
@@ -55,4 +56,21 @@ export mutation start(user: User, edit db: State, edit tx: Tx, now: Now, details
   hire = Hire { organiser_id: user.id, details, invite_code: tx.new_id(), builders }
   db.hires.insert(id, Private(id, hire))
   id
+}
+
+export query details_to_edit(user: User, db: State, id: Text) -> Details {
+  access.organised_hire(db, user, id).details
+}
+
+export mutation update(user: User, edit db: State, id: Text, change: Edit<Details>) -> Details {
+  var hire = access.organised_hire(db, user, id)
+  details = change.over(hire.details)
+  if hire.holders.keys().first_where(day => not details.period.has(day)) is some(day) {
+    fail calls.invalid("{wording.date(day)} is claimed, so the dates have to include it.")
+  }
+
+  if details.rates != hire.details.rates { hire.agreed.clear() }
+  hire.details = copy details
+  db.save_hire(id, hire)
+  details
 }

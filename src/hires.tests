@@ -3,7 +3,7 @@ import server/scenarios { anonymous, kill, wait }
 import ../share/details { Period }
 import ./account { join_by_form, joined }
 import ./main { play }
-import ./samples { digger, march }
+import ./samples { Street, agree_now, busy_street, digger, march, overview }
 
 with scenarios
 
@@ -51,5 +51,43 @@ test "an organiser starts a hire, and is told of each mistake on the way" with t
     tab.click("Start the hire")
     tab.visit("/")
     expect tab.texts(css(".hire-card h2")) == ["Bobcat"]
+  })
+}
+
+test "a new rate changes the price and clears agreement, but a new note doesn't" with test_tabs {
+  play(() => {
+    Street { id, ann, bo, .. } = busy_street()
+    agree_now(bo, id)
+    tab = ann.open_tab("/hires/{id}")
+    tab.click("Edit")
+    tab.type("Notes for the group (optional)", "Refuel it before you pass it on.")
+    tab.click("Save")
+    expect tab.is_visible("Refuel it before you pass it on.")
+    expect tab.is_visible("1 of 2 agreed. Waiting on you.")
+    tab.click("Edit")
+    tab.type("Weekly rate", "1150")
+    tab.click("Save")
+    expect tab.is_visible("0 of 2 agreed. Waiting on you and Bo.")
+    expect tab.texts(css(".bill .number")) == ["$1,300", "$1,300"]
+  })
+}
+
+test "only the organiser edits a hire, and not over another edit or so as to strand a day"
+    with test_tabs {
+  play(() => {
+    Street { id, ann, bo, .. } = busy_street()
+    renaming = Server.hires.update(id, Edit.of(digger(), Details { ..digger(), machine: "Bobcat" }))
+    expect bo.send(renaming) fails e and e.kind is :forbidden
+    expect not bo.open_tab("/hires/{id}").is_visible("Edit")
+    expect bo.open_tab("/hires/{id}/edit").is_visible("Only the organiser can do that.")
+
+    shorter = Details { ..digger(), period: Period { first: march(1), last: march(13) } }
+    expect ann.send(Server.hires.update(id, Edit.of(digger(), shorter))) fails e
+      and e.message == "Sun 14 Mar is claimed, so the dates have to include it."
+
+    _ = ann.send(renaming)
+    stale = Edit.of(digger(), Details { ..digger(), machine: "Tipper" })
+    expect ann.send(Server.hires.update(id, stale)) fails e and e.code == "changed_elsewhere"
+    expect overview(bo, id).details.machine == "Bobcat"
   })
 }

@@ -53,6 +53,11 @@ view Heading(hire: Overview) {
         " · {wording.dates(@details.period.first, @details.period.last)}"
       </p>
     </hgroup>
-    <RateList rates={@details.rates}/>
+    <div class="row">
+      <RateList rates={@details.rates}/>
+      if hire.may_organise {
+        <a class="button small" href="/hires/{hire.id}/edit">"Edit"</a>
+      }
+    </div>
   </header>
 }
