@@ -34,3 +34,10 @@ Who may do what
 - Amounts are Australian dollars, entered with GST. A rate or a fee is at most $20,000.
 - A hire's dates span at most 366 days, and it has at most 30 builders.
 - "Today" is the date in the hire's state or territory.
+- A claim of several days is saved whole or not at all. A save that changes nothing clears no agreement.
+- Only those who hold a day are asked to agree, and that includes the organiser if they hold one.
+- If keeping the machine costs the same as sending it back, the plan keeps it.
+- The odd cents go to the shares that rounding down cut the most.
+- The organiser can't move a hire's dates so that they leave out a claimed day.
+- A booked hire can be reopened until its first claimed day has passed. Agreement stands until something changes.
+- Until a hire is booked, a day that has passed can still be given up, since the machine may never have come. The organiser can also mark such a hire as booked late.

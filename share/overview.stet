@@ -18,6 +18,8 @@ pub data Overview {
   holders: Holders,
   quote: Quote,
   agreed: List<Text>,
+  is_booked: Bool,
+  has_begun: Bool,  // whether a claimed day has passed
   my_id: Text,
   organiser_id: Text,
   may_organise: Bool,
@@ -40,4 +42,8 @@ pub fn Overview.yet_to_agree(self) -> List<Neighbour> {
   @builders.filter(
     builder => @quote.share_of(builder.id) is not none and not @agreed.has(builder.id)
   )
+}
+
+pub fn Overview.has_everyone_agreed(self) -> Bool {
+  not @holders.is_empty() and @yet_to_agree().is_empty()
 }

@@ -129,3 +129,4 @@ h1, h2, p, li { overflow-wrap: anywhere }
 .next-step { display: flex; flex-wrap: wrap; gap: 0.75rem 1rem; align-items: center; justify-content: space-between; padding-block: 1rem }
 .next-step :is(h2, p) { margin: 0 }
 .next-step.urgent { border-color: var(--primary); background: color-mix(in oklab, var(--primary) 14%, var(--card)) }
+.next-step.booked { border-color: var(--success); background: color-mix(in oklab, var(--success) 9%, var(--card)) }

@@ -1,8 +1,9 @@
-// Agreeing to the price.
+// Agreeing to the price, and booking the hire once everyone has.
 import calls { Seen }
-import server/backend { User }
+import server/backend { Now, User }
 import ../share/overview { Terms }
 import ./access
+import ./clock
 import ./hire { Hire }
 import ./state { State }
 
@@ -16,6 +17,7 @@ export mutation agree(user: User, edit db: State, seen: Seen<Terms>) {
   }
 
   if hire.agreed.has(user.id) { return }
+  hire.check_not_booked()
   hire.agreed.push(user.id)
   db.save_hire(id, hire)
 }
@@ -23,7 +25,37 @@ export mutation agree(user: User, edit db: State, seen: Seen<Terms>) {
 export mutation take_back(user: User, edit db: State, id: Text) {
   var hire = access.hire(db, user, id)
   if not hire.agreed.has(user.id) { return }
+  hire.check_not_booked()
   hire.agreed.retain(builder_id => builder_id != user.id)
+  db.save_hire(id, hire)
+}
+
+// The organiser says that they've ordered this plan from the supplier.
+export mutation book(user: User, edit db: State, seen: Seen<Terms>) {
+  id = seen.value.id
+  var hire = access.organised_hire(db, user, id)
+  check_terms(hire, seen)
+  if hire.is_booked { return }
+  if hire.holders.is_empty() { fail calls.invalid("Nobody has claimed a day yet.") }
+  if hire.holders.any((_, holder) => not hire.agreed.has(holder)) {
+    fail calls.invalid("It can't be booked until everyone who has a day has agreed.")
+  }
+
+  hire.is_booked = true
+  db.save_hire(id, hire)
+}
+
+// Everyone's agreement stands until something changes.
+export mutation reopen(user: User, edit db: State, now: Now, id: Text) {
+  var hire = access.organised_hire(db, user, id)
+  if not hire.is_booked { return }
+  if hire.has_begun(clock.today_in(hire.details.region, now)) {
+    fail calls.invalid(
+      "Its first day has passed, so it can't be reopened. Start a new hire for any more days."
+    )
+  }
+
+  hire.is_booked = false
   db.save_hire(id, hire)
 }
 

@@ -1,10 +1,15 @@
+import calls { Edit }
 import tasks
 import test_tabs { css }
 import server/scenarios { becomes_true, wait }
 import ./account { joined }
 import ./days
+import ./hires
 import ./main { play }
-import ./samples { Street, agree_now, busy_street, claim_days, let_in, march, overview }
+import ./samples {
+  Street, agree_now, book_now, booked_street, busy_street, claim_days, digger, let_in, march,
+  overview, street,
+}
 
 with scenarios
 
@@ -61,6 +66,54 @@ test "an agreement that races with a change of days never stands" {
   })
 }
 
+test "only the organiser books, and only when there are days and their holders have agreed" {
+  play(() => {
+    Street { id, ann, bo, .. } = street()
+    expect book_now(ann, id) fails e and e.message == "Nobody has claimed a day yet."
+    claim_days(bo, id, [8])
+    expect book_now(ann, id) fails e
+      and e.message.contains("until everyone who has a day has agreed")
+    agree_now(bo, id)
+    expect book_now(bo, id) fails e and e.kind is :forbidden
+    book_now(ann, id)
+    expect overview(bo, id).is_booked
+    expect bo.send(Server.agreement.reopen(id)) fails e and e.kind is :forbidden
+  })
+}
+
+test "a booked hire is fixed until it's reopened" {
+  play(() => {
+    Street { id, ann, bo, cy } = booked_street()
+    var dearer = digger()
+    dearer.rates.weekly = 2_000
+    expect claim_days(cy, id, [11]) fails e and e.message.contains("This hire is booked")
+    expect bo.send(Server.agreement.take_back(id)) fails e and e.message.contains("is booked")
+    expect ann.send(Server.hires.update(id, Edit.of(digger(), dearer))) fails e
+      and e.message.contains("is booked")
+    ann.send(Server.agreement.reopen(id))
+    expect overview(cy, id).agreed.size == 2
+    claim_days(cy, id, [11])
+  })
+}
+
+test "if a booking races with a change of mind, exactly one of them wins" {
+  play(() => {
+    Street { id, ann, bo, .. } = booked_street()
+    ann.send(Server.agreement.reopen(id))
+    simulate(only: [], () => {
+      worked = tasks.map_index(2, i => {
+        if i == 0 {
+          not (book_now(ann, id) fails _)
+        } else {
+          not (bo.send(Server.agreement.take_back(id)) fails _)
+        }
+      })
+
+      expect worked[0] != worked[1] and overview(ann, id).is_booked == worked[0]
+    })
+  })
+}
+
 // ## Through the page
 
 test "builders agree, see who is left, and are asked again after a change" with test_tabs {
@@ -110,5 +163,37 @@ test "nobody can agree while the page shows the price of unsaved days" with test
     expect tab.is_disabled("Agree to $619.23")
     tab.click("Discard")
     expect not tab.is_disabled("Agree to $619.23")
+  })
+}
+
+test "the organiser books, and can reopen until the first day has passed" with test_tabs {
+  play(() => {
+    Street { id, ann, bo, .. } = busy_street()
+    agree_now(bo, id)
+    tab = ann.open_tab("/hires/{id}")
+    expect not tab.is_visible("Mark as booked")
+    tab.click("Agree to $619.23")
+    tab.click("Mark as booked")
+    tab.click("It's booked")
+    expect tab.is_visible("Booked, from Mon 8 Mar") and tab.is_disabled("Thu 11 Mar: Idle")
+    tab.click("Reopen")
+    tab.click("Reopen it")
+    expect not tab.is_disabled("Thu 11 Mar: Idle")
+    tab.close()
+
+    book_now(ann, id)
+    wait(7 * 24h)
+    expect ann.open_tab("/hires/{id}", browser: "phone").is_visible("Reopen")
+  })
+}
+
+test "a hire whose first day has passed can't be reopened" with test_tabs {
+  play(() => {
+    Street { id, ann, .. } = booked_street()
+    wait(7 * 24h + 5h)
+    expect ann.send(Server.agreement.reopen(id)) fails e
+      and e.message.contains("first day has passed")
+    tab = ann.open_tab("/hires/{id}")
+    expect tab.is_visible("Booked, from Mon 8 Mar") and not tab.is_visible("Reopen")
   })
 }

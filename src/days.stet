@@ -19,6 +19,7 @@ export mutation change(
   giving_up: List<Date>,
 ) {
   saved = access.hire(db, user, id)
+  saved.check_not_booked()
   var hire = copy saved
   today = clock.today_in(saved.details.region, tx.now)
   hire.change_days(user.id, claiming, giving_up, today) catch refusal {

@@ -1,4 +1,5 @@
 // One shared hire, as it's saved.
+import calls
 import time { Date }
 import ../share/details { Details, ShortText }
 import ../share/quote { Holders, Quote }
@@ -13,6 +14,7 @@ pub data Hire {
   builders: List<Builder>,  // in the order that they joined, so the organiser is first
   holders: Holders = Map(),
   agreed: List<Text> = [],  // the ids of those who have agreed to the price as it stands
+  is_booked: Bool = false,
 }
 
 pub fn Hire.has_builder(self, id: Str) -> Bool { @builders.any(builder => builder.id == id) }
@@ -21,6 +23,18 @@ pub fn Hire.has_days(self, id: Str) -> Bool { @holders.any((_, holder) => holder
 
 // The price is never saved, so it can't fall behind the days or the rates.
 pub fn Hire.quote(self) -> Quote { quote.quote(@details.rates, @holders) }
+
+// Call this before changing the days, the rates or who has agreed.
+pub fn Hire.check_not_booked(self) {
+  if @is_booked {
+    fail calls.invalid(
+      "This hire is booked, so its days and price are fixed unless the organiser reopens it."
+    )
+  }
+}
+
+// Once the machine has been out, a new plan could rewrite what has already happened.
+pub fn Hire.has_begun(self, today: Date) -> Bool { @holders.any((day, _) => day < today) }
 
 pub type DayRefusal = held(day: Date, holder: Text) | passed(Date) | outside_period(Date)
 

@@ -23,14 +23,17 @@ export query mine(user: User, db: State) -> List<ListedHire> {
 
 export query one(user: User, db: State, now: Now, id: Text) -> Overview {
   hire = access.hire(db, user, id)
+  today = clock.today_in(hire.details.region, now)
   Overview {
     id,
     details: hire.details,
-    today: clock.today_in(hire.details.region, now),
+    today,
     builders: neighbours(db, hire),
     holders: hire.holders,
     quote: hire.quote(),
     agreed: hire.agreed,
+    is_booked: hire.is_booked,
+    has_begun: hire.has_begun(today),
     my_id: user.id,
     organiser_id: hire.organiser_id,
     may_organise: access.may_organise(user, hire),
@@ -69,7 +72,11 @@ export mutation update(user: User, edit db: State, id: Text, change: Edit<Detail
     fail calls.invalid("{wording.date(day)} is claimed, so the dates have to include it.")
   }
 
-  if details.rates != hire.details.rates { hire.agreed.clear() }
+  if details.rates != hire.details.rates {
+    hire.check_not_booked()
+    hire.agreed.clear()
+  }
+
   hire.details = copy details
   db.save_hire(id, hire)
   details

@@ -10,6 +10,7 @@ pub fn starts_fresh(now: Hire, user: Str) -> Bool {
   now.organiser_id == user
     and now.holders.is_empty()
     and now.agreed.is_empty()
+    and not now.is_booked
     and now.builders.all(builder => builder.id == user)
 }
 
@@ -26,6 +27,7 @@ pub fn nobody_is_signed_up(was: Hire, now: Hire, user: Str) -> Bool {
 pub fn only_organiser_manages(was: Hire, now: Hire, user: Str) -> Bool {
   is_untouched = now.details == was.details
     and now.invite_code == was.invite_code
+    and now.is_booked == was.is_booked
     and was.builders.all(builder => builder.id == user or is_in(now, builder.id))
   now.organiser_id == was.organiser_id and (user == was.organiser_id or is_untouched)
 }
@@ -68,4 +70,12 @@ pub fn each_speaks_for_themselves(was: Hire, now: Hire, user: Str) -> Bool {
   none_added = now.agreed.all(id => id == user or was.agreed.has(id))
   none_removed = was.agreed.all(id => id == user or now.agreed.has(id))
   none_added and (none_removed or not has_same_terms(was, now))
+}
+
+pub fn is_only_booked_by_consent(was: Hire, now: Hire) -> Bool {
+  was.is_booked or not now.is_booked or now.holders.all((_, holder) => now.agreed.has(holder))
+}
+
+pub fn a_booking_is_fixed(was: Hire, now: Hire) -> Bool {
+  not was.is_booked or (has_same_terms(was, now) and now.agreed == was.agreed)
 }

@@ -60,3 +60,15 @@ pub fn busy_street() -> Street {
 pub fn agree_now(builder: TestClient, id: Str) {
   builder.send(Server.agreement.agree(Seen.of(overview(builder, id).terms())))
 }
+
+pub fn book_now(organiser: TestClient, id: Str) {
+  organiser.send(Server.agreement.book(Seen.of(overview(organiser, id).terms())))
+}
+
+pub fn booked_street() -> Street {
+  people = busy_street()
+  agree_now(people.ann, people.id)
+  agree_now(people.bo, people.id)
+  book_now(people.ann, people.id)
+  people
+}

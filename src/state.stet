@@ -118,6 +118,18 @@ pub State is saved_state.Stored {
       all_edits(before, after, (was, now) => rules.each_speaks_for_themselves(was, now, user)),
     )
     proved require kept_own_agreement
+
+    kept_consent = tx.keeps_rule(
+      "a hire is only booked once everyone who has a day has agreed",
+      all_edits(before, after, (was, now) => rules.is_only_booked_by_consent(was, now)),
+    )
+    proved require kept_consent
+
+    kept_booking = tx.keeps_rule(
+      "a booked hire's days, rates and agreement don't change",
+      all_edits(before, after, (was, now) => rules.a_booking_is_fixed(was, now)),
+    )
+    proved require kept_booking
   }
 }
 

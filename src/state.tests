@@ -92,3 +92,21 @@ test "nobody agrees for someone else, or takes their agreement back" {
   expect allows(user, hire => hire.agreed.push("bo")) == (user == "bo")
   expect allows(user, saved: agreed_hire(), hire => hire.agreed.clear()) == (user == "bo")
 }
+
+test "a hire is only booked once everyone who has a day has agreed, and by its organiser" {
+  expect allows("ann", saved: agreed_hire(), hire => hire.is_booked = true)
+  expect not allows("ann", hire => hire.is_booked = true)
+  expect not allows("bo", saved: agreed_hire(), hire => hire.is_booked = true)
+}
+
+test "a booked hire's days, rates and agreement don't change" {
+  booked = Hire { ..agreed_hire(), is_booked: true }
+  expect allows("ann", saved: booked, hire => hire.details.notes = "Bring fuel")
+  expect not allows("bo", saved: booked, hire => hire.agreed.clear())
+  expect not allows(
+    "ann",
+    saved: Hire { ..booked, agreed: [] },
+    hire => hire.details.rates.daily = 1,
+  )
+  expect not allows("bo", saved: Hire { ..booked, agreed: [] }, hire => hire.holders.clear())
+}

@@ -14,7 +14,13 @@ pub view DaysTab(hire: Overview, edit picks: Picks) {
   <div class="with-aside">
     <div class="stack">
       <section class="card stack" aria-label="Calendar">
-        <p class="muted">"Tap the days that you need, or tap one of yours to give it up."</p>
+        <p class="muted">
+          if hire.is_booked {
+            "This hire is booked, so its days are fixed."
+          } else {
+            "Tap the days that you need, or tap one of yours to give it up."
+          }
+        </p>
         <Calendar
           saved={hire}
           shown={@shown}

@@ -1,25 +1,42 @@
 // The banner that says where a hire stands, and what this builder has to do next.
 import calls
+import widgets/dialog
 import ../../share/overview { Overview }
 import ../../share/wording { money }
 import ../../src/agreement
 
 // While days are unsaved the page shows two prices, so nothing can be decided.
 pub view NextStep(hire: Overview, has_unsaved_days: Bool) {
+  if hire.is_booked {
+    <Booked hire={hire}/>
+  } else {
+    <Deciding hire={hire} has_unsaved_days={has_unsaved_days}/>
+  }
+}
+
+view Deciding(hire: Overview, has_unsaved_days: Bool) {
   live decision = calls.deciding_on(hire.terms())
   live share = money(hire.quote.due_from(hire.my_id))
   live must_agree = hire.yet_to_agree().any(builder => builder.id == hire.my_id)
+  live must_book = hire.may_organise and hire.has_everyone_agreed()
 
-  <section class="card next-step" class.urgent={@must_agree} aria-label="Next step">
+  <section class="card next-step" class.urgent={@must_agree or @must_book} aria-label="Next step">
     <div>
       if @must_agree {
         <h2>"Do you agree to pay {@share}?"</h2>
+      } else if @must_book {
+        <h2>"Book it with the supplier for {money(hire.quote.total)}"</h2>
       } else if hire.agreed.has(hire.my_id) {
         <h2>"You've agreed to pay {@share}"</h2>
       } else {
         <h2>"Pick the days that you need"</h2>
       }
       <p class="muted">{progress(hire)}</p>
+      if hire.has_begun {
+        <p class="warning">
+          "Some claimed days have passed. If the machine didn't come, their holders should give them up."
+        </p>
+      }
     </div>
     <div class="row">
       if hire.agreed.has(hire.my_id) {
@@ -34,7 +51,52 @@ pub view NextStep(hire: Overview, has_unsaved_days: Bool) {
           "Agree to {@share}"
         </button>
       }
+      if @must_book { <BookButton hire={hire} disabled={has_unsaved_days}/> }
     </div>
+  </section>
+}
+
+view BookButton(hire: Overview, ...button) {
+  live decision = calls.deciding_on(hire.terms())
+  live detail = if hire.has_begun {
+    "This fixes the days and the price for good, since the first day has passed."
+  } else {
+    "This fixes the days and the price. You can reopen it until the first day has passed."
+  }
+
+  <button
+    class="primary"
+    on.click={
+      if await dialog.confirm(
+        "Has the supplier confirmed it?",
+        detail: @detail,
+        accept: "It's booked",
+      ) {
+        await Server.agreement.book(@decision.seen)
+      }
+    }
+    ...
+  >
+    "Mark as booked"
+  </button>
+}
+
+view Booked(hire: Overview) {
+  action reopen() {
+    skip if running
+
+    detail =
+      "Builders will be able to change their days. If they do, remember to tell the supplier."
+    if await dialog.confirm("Reopen this hire?", detail: detail, accept: "Reopen it") {
+      await Server.agreement.reopen(hire.id)
+    }
+  }
+
+  <section class="card next-step booked" aria-label="Next step">
+    <div>
+      if hire.holders.keys().min() is some(first) { <h2>"Booked, from {wording.date(first)}"</h2> }
+    </div>
+    if hire.may_organise and not hire.has_begun { <button on.click={reopen()}>"Reopen"</button> }
   </section>
 }
 
@@ -45,6 +107,10 @@ fn progress(hire: Overview) -> Text {
 
   waiting: List<Text> =
     hire.yet_to_agree().map(it => if it.id == hire.my_id { "you" } else { it.name })
-  if waiting.is_empty() { return "Everyone has agreed." }
+  if waiting.is_empty() {
+    if hire.may_organise { return "Everyone has agreed." }
+    return "Everyone has agreed. {hire.name_of(hire.organiser_id)} can now book it."
+  }
+
   "{hire.agreed.size} of {hire.quote.shares.size} agreed. Waiting on {wording.list(waiting)}."
 }

@@ -8,6 +8,7 @@ import ../../share/quote { quote }
 pub type Picks = Map<Date, Bool>
 
 pub fn can_pick(hire: Overview, day: Date) -> Bool {
+  if hire.is_booked { return false }
   if hire.holders.get(day) is some(holder) { return holder == hire.my_id }
   hire.details.period.has(day) and hire.today <= day
 }
@@ -23,10 +24,11 @@ pub data Change { claiming: List<Date>, giving_up: List<Date>, missed: List<Date
 
 pub fn Change.new(hire: Overview, picks: Picks) -> Change {
   wanted = picks.filter((_, is_wanted) => is_wanted).keys().sorted()
+  own = hire.days_of(hire.my_id)
   Change {
     claiming: wanted.filter(day => can_pick(hire, day) and not hire.holders.has(day)),
-    giving_up: hire.days_of(hire.my_id).filter(day => picks.get(day) == false),
-    missed: wanted.filter(day => not can_pick(hire, day)),
+    giving_up: own.filter(day => can_pick(hire, day) and picks.get(day) == false),
+    missed: wanted.filter(day => not can_pick(hire, day) and not own.has(day)),
   }
 }
 
