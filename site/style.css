@@ -129,4 +129,21 @@ h1, h2, p, li { overflow-wrap: anywhere }
 .next-step { display: flex; flex-wrap: wrap; gap: 0.75rem 1rem; align-items: center; justify-content: space-between; padding-block: 1rem }
 .next-step :is(h2, p) { margin: 0 }
 .next-step.urgent { border-color: var(--primary); background: color-mix(in oklab, var(--primary) 14%, var(--card)) }
-.next-step.booked { border-color: var(--success); background: color-mix(in oklab, var(--success) 9%, var(--card)) }
+.next-step.booked { border-color: var(--success); background: var(--success-soft) }
+
+/* ## The run sheet */
+
+/* The line down the side is solid while the machine is on site, like the calendar's track. */
+.legs { margin: 0; padding: 0; list-style: none }
+.legs > li {
+  display: flex; flex-wrap: wrap; gap: 0.15rem 1rem; align-items: start; margin: 0;
+  padding: 0.7rem 0.75rem; border-inline-start: 5px solid var(--foreground);
+}
+.legs > .gap { background: var(--muted) }
+.legs > .sent-back { border-inline-start: 5px dotted var(--border); background: none; color: var(--muted-foreground) }
+.when { flex: 0 0 13rem; font-variant-numeric: tabular-nums }
+.when .badge { margin-inline-start: 0.5rem }
+.what { flex: 1 1 11rem; display: grid }
+.what small { color: var(--muted-foreground) }
+.trucks { --gap: 0.35rem }
+.order { padding: 0.75rem; border-radius: var(--radius); background: var(--muted) }

@@ -13,6 +13,8 @@ test "with no days, the page says that there's nothing to pay" {
     expect tab.texts(css(".your-share p")) == ["$0", "You have no days, so you pay nothing."]
     expect tab.is_visible("There's nothing to hire until someone claims a day.")
     expect tab.is_visible("Nobody has claimed a day yet.")
+    tab.click("Run sheet")
+    expect tab.has_text(css(".empty"), "Once days are claimed")
   })
 }
 
@@ -40,5 +42,58 @@ test "the page shows each booking, each share and the saving" {
     expect tab.texts(css(".your-share p"))
       == ["$600", "For 2 days. Alone you'd pay $900, so you save $300."]
     expect tab.texts(css(".day.arriving .day-number")) == ["8", "29"]
+  })
+}
+
+test "the run sheet gives each turn, explains each gap, and words the order" {
+  play(() => {
+    Street { id, ann, cy, .. } = busy_street()
+    claim_days(cy, id, [15, 29])
+    tab = ann.open_tab("/hires/{id}")
+    tab.click("Run sheet")
+    expect tab.texts(css(".when")) == [
+      "Mon 8 Mar to Wed 10 Mar",
+      "Thu 11 Mar",
+      "Fri 12 Mar",
+      "Sat 13 Mar",
+      "Sun 14 Mar",
+      "Mon 15 Mar",
+      "Tue 16 Mar to Sun 28 Mar",
+      "Mon 29 Mar",
+    ]
+    expect tab.texts(css(".what > span")) == [
+      "Ann (you)",
+      "Kept idle for 1 day",
+      "Bo",
+      "Kept idle for 1 day",
+      "Bo",
+      "Cy",
+      "Back at the yard for 13 days",
+      "Cy",
+    ]
+
+    // The first booking is $1,450. Split at the 11th it would be $1,050 + $1,150, and at the 13th,
+    // $1,150 + $750. One booking to the 29th would be $3,450, against $1,900.
+    expect tab.texts(css(".gap small")) == [
+      "Sending it back would cost $750 more.",
+      "Sending it back would cost $450 more.",
+      "Keeping it would cost $1,550 more.",
+    ]
+    expect tab.texts(css(".trucks .badge")) == ["Delivery", "Pick-up", "Delivery", "Pick-up"]
+
+    tab.click("Copy order")
+    expect tab.copied() == """
+      1.7 t digger
+
+      Deliver on Mon 8 Mar to Ann.
+      Collect after Mon 15 Mar from Cy at Lot 3.
+      1 week + 1 day + delivery: $1,450
+
+      Deliver on Mon 29 Mar to Cy at Lot 3.
+      Collect after Mon 29 Mar from Cy at Lot 3.
+      1 day + delivery: $450
+
+      Total: $1,900
+      """
   })
 }

@@ -1,14 +1,13 @@
 // Who is in a hire, and how to bring in more.
 import browser
 import editing { Draft }
-import icons { Icon }
 import widgets/dialog
 import widgets/toasts
 import ../../share/details { ShortText }
 import ../../share/overview { Neighbour, Overview }
 import ../../src/crew
 import ./layout { Field }
-import ./parts { BuilderName }
+import ./parts { BuilderName, CopyButton }
 
 pub view BuildersTab(hire: Overview) {
   <div class="with-aside">
@@ -41,16 +40,6 @@ pub view InviteCard(id: Text, code: Text) {
   var origin = window.location.origin
   live link = "{@origin}/join/{code}"
 
-  action copy_link() {
-    skip if running
-
-    if await Clipboard.write(@link) {
-      toasts.show("Link copied", kind: :success)
-    } else {
-      toasts.show("This browser wouldn't copy it. Select the link and copy it yourself.")
-    }
-  }
-
   action replace_link() {
     skip if running
 
@@ -65,7 +54,7 @@ pub view InviteCard(id: Text, code: Text) {
     <p class="muted">"Anyone with this link can join, and will see the days, sites and prices."</p>
     <input aria-label="Invitation link" readonly value={@link}/>
     <div class="row">
-      <button on.click={copy_link()}><Icon name={icons.link}/>"Copy link"</button>
+      <CopyButton what="link" text={@link}/>
       <button class="ghost" on.click={replace_link()}>"Replace link"</button>
     </div>
   </section>

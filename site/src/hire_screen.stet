@@ -9,10 +9,12 @@ import ./layout { Shell }
 import ./next_step { NextStep }
 import ./parts { RateList }
 import ./picks { Change, Picks }
+import ./run_sheet_tab { RunSheetTab }
 
-table Tab  | label: Str {
-  days     | "Days and price"
-  builders | "Builders"
+table Tab   | label: Str {
+  days      | "Days"
+  run_sheet | "Run sheet"
+  builders  | "Builders"
 }
 
 view HireScreen(id: Text, edit tab: Tab = :days) at "/hires/{id}" in Shell {
@@ -35,6 +37,7 @@ view HireScreen(id: Text, edit tab: Tab = :days) at "/hires/{id}" in Shell {
     <tabs.Panel id="hire">
       match @tab {
         :days => <DaysTab hire={@hire} picks={edit @picks}/>
+        :run_sheet => <RunSheetTab hire={@hire}/>
         :builders => <BuildersTab hire={@hire}/>
       }
     </tabs.Panel>

@@ -1,4 +1,6 @@
 // Small pieces that several screens draw.
+import icons { Icon }
+import widgets/toasts
 import ../../share/overview { Neighbour }
 import ../../share/rates { Rates }
 import ../../share/wording { money }
@@ -19,4 +21,18 @@ pub view RateList(rates: Rates) {
     <li><b>{money(rates.weekly.units)}</b> " a week"</li>
     <li><b>{money(rates.delivery.units)}</b> " a delivery"</li>
   </ul>
+}
+
+pub view CopyButton(what: Str, text: Str) {
+  action copy_text() {
+    skip if running
+
+    if await Clipboard.write(text) {
+      toasts.show("The {what} is copied", kind: :success)
+    } else {
+      toasts.show("This browser wouldn't copy it. Select the {what} and copy it yourself.")
+    }
+  }
+
+  <button on.click={copy_text()}><Icon name={icons.clipboard}/>"Copy {what}"</button>
 }

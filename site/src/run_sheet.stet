@@ -1,0 +1,89 @@
+// The plan as a list of who has the machine when, and why it's kept or sent back over each gap.
+import time { Date }
+import ../../share/overview { Overview }
+import ../../share/plan { booking_for }
+import ../../share/rates { Rates }
+import ../../share/wording { money }
+import ./stays { Stay, stays_of }
+
+// A gap's `saving` is how much more the other choice would cost, if nothing else were changed.
+pub type Use = turn(builder_id: Text) | kept(saving: Int) | sent_back(saving: Int)
+
+pub data Leg {
+  key first: Date,
+  last: Date,
+  use: Use,
+  is_delivered: Bool = false,
+  is_collected: Bool = false,
+}
+
+pub fn Leg.length(self) -> Int { time.days_between(@first, @last) + 1 }
+
+pub fn legs_of(hire: Overview) -> List<Leg> {
+  (stays, rates) = (stays_of(hire), hire.details.rates)
+  var legs = List<Leg>()
+  for i, stay in stays {
+    if i > 0 {
+      earlier = stays[i - 1]
+      apart = earlier.booking.price(rates) + stay.booking.price(rates)
+      legs.push(
+        gap(earlier.last, stay.first, :sent_back(price(rates, earlier.first, stay.last) - apart))
+      )
+    }
+
+    legs.append(legs_in(hire, stay))
+  }
+
+  legs
+}
+
+fn legs_in(hire: Overview, stay: Stay) -> List<Leg> {
+  rates = hire.details.rates
+  var legs = List<Leg>()
+  for i, day in stay.days {
+    if i > 0 and time.days_between(stay.days[i - 1], day) > 1 {
+      previous = stay.days[i - 1]
+      apart = price(rates, stay.first, previous) + price(rates, day, stay.last)
+      legs.push(gap(previous, day, :kept(apart - stay.booking.price(rates))))
+    }
+
+    turn = Use.turn(copy hire.holders[day])
+    if legs.last()?.use == turn {
+      legs[legs.size - 1].last = day
+    } else {
+      legs.push(Leg { first: day, last: day, use: turn, is_delivered: i == 0 })
+    }
+  }
+
+  legs[legs.size - 1].is_collected = true
+  legs
+}
+
+// The days between two claimed ones.
+fn gap(before: Date, after: Date, take use: Use) -> Leg {
+  Leg { first: before.plus_days(1) else after, last: after.plus_days(-1) else before, use }
+}
+
+fn price(rates: Rates, first: Date, last: Date) -> Int {
+  booking_for(rates, first.day_number(), last.day_number()).price(rates)
+}
+
+// What the organiser asks the supplier for.
+pub fn order_text(hire: Overview) -> Text {
+  var lines: List<Text> = [copy hire.details.machine]
+  for stay in stays_of(hire) {
+    cost = money(stay.booking.price(hire.details.rates))
+    lines.push("")
+    lines.push("Deliver on {wording.date(stay.first)} to {address(hire, stay.first)}.")
+    lines.push("Collect after {wording.date(stay.last)} from {address(hire, stay.last)}.")
+    lines.push("{stay.terms()} + delivery: {cost}")
+  }
+
+  lines.push("\nTotal: {money(hire.quote.total)}")
+  lines.join("\n")
+}
+
+fn address(hire: Overview, day: Date) -> Text {
+  builder = hire.builder(hire.holders[day]) else panic("a day's holder is in the hire")
+  if builder.site.is_blank() { builder.name } else { "{builder.name} at {builder.site}" }
+}
