@@ -41,3 +41,4 @@ Who may do what
 - The organiser can't move a hire's dates so that they leave out a claimed day.
 - A booked hire can be reopened until its first claimed day has passed. Agreement stands until something changes.
 - Until a hire is booked, a day that has passed can still be given up, since the machine may never have come. The organiser can also mark such a hire as booked late.
+- Builders pay the organiser outside the app, once the hire is booked. The organiser records the whole of what's owed, and can undo that. If a paid share changes after a reopening, the difference is owed one way or the other.

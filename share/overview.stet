@@ -10,6 +10,17 @@ pub data Neighbour { key id: Text, name: Text, site: ShortText, colour: Int }
 // All that the price depends on. A builder agrees to these, as they were shown.
 pub data Terms { key id: Text, rates: Rates, holders: Holders }
 
+// A builder's share and what they've paid the organiser, in cents.
+pub data Balance { hire_id: Text, key builder_id: Text, due: Int, paid: Int, has_records: Bool }
+
+// This is negative if they're owed money back.
+pub fn Balance.owing(self) -> Int { @due - @paid }
+
+// Nothing is due before a hire is booked, but what's overpaid can go back at any time.
+pub fn Balance.can_settle(self, is_booked: Bool) -> Bool {
+  @paid > @due or (is_booked and @paid < @due)
+}
+
 pub data Overview {
   id: Text,
   details: Details,
@@ -20,6 +31,7 @@ pub data Overview {
   agreed: List<Text>,
   is_booked: Bool,
   has_begun: Bool,  // whether a claimed day has passed
+  balances: List<Balance>,
   my_id: Text,
   organiser_id: Text,
   may_organise: Bool,

@@ -2,10 +2,14 @@
 import calls
 import time { Date }
 import ../share/details { Details, ShortText }
+import ../share/overview { Balance }
 import ../share/quote { Holders, Quote }
 
 // `site` is where the machine has to go on their days, such as a lot number.
 pub data Builder { id: Text, site: ShortText = "" }
+
+// Money that the organiser has had from a builder. It's negative for a refund.
+pub data Payment { builder_id: Text, cents: Int }
 
 pub data Hire {
   organiser_id: Text,
@@ -15,6 +19,7 @@ pub data Hire {
   holders: Holders = Map(),
   agreed: List<Text> = [],  // the ids of those who have agreed to the price as it stands
   is_booked: Bool = false,
+  payments: List<Payment> = [],
 }
 
 pub fn Hire.has_builder(self, id: Str) -> Bool { @builders.any(builder => builder.id == id) }
@@ -23,6 +28,21 @@ pub fn Hire.has_days(self, id: Str) -> Bool { @holders.any((_, holder) => holder
 
 // The price is never saved, so it can't fall behind the days or the rates.
 pub fn Hire.quote(self) -> Quote { quote.quote(@details.rates, @holders) }
+
+pub fn Hire.paid_by(self, builder_id: Str) -> Int {
+  @payments.filter(payment => payment.builder_id == builder_id).sum(payment => payment.cents)
+}
+
+// There's one for each builder who has a share or has made a payment, apart from the organiser.
+pub fn Hire.balances(self, hire_id: Str) -> List<Balance> {
+  priced = @quote()
+  @builders.filter_map(builder => {
+    id = builder.id
+    has_records = @payments.any(payment => payment.builder_id == id)
+    if id == @organiser_id or not (has_records or @has_days(id)) { return none }
+    Balance { hire_id, builder_id: id, due: priced.due_from(id), paid: @paid_by(id), has_records }
+  })
+}
 
 // Call this before changing the days, the rates or who has agreed.
 pub fn Hire.check_not_booked(self) {

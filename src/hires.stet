@@ -34,6 +34,7 @@ export query one(user: User, db: State, now: Now, id: Text) -> Overview {
     agreed: hire.agreed,
     is_booked: hire.is_booked,
     has_begun: hire.has_begun(today),
+    balances: hire.balances(id),
     my_id: user.id,
     organiser_id: hire.organiser_id,
     may_organise: access.may_organise(user, hire),

@@ -7,6 +7,7 @@ import ./agreement
 import ./crew
 import ./days
 import ./hires
+import ./payments
 import ./people
 import ./reset
 import ./state { database }
@@ -25,6 +26,7 @@ pub fn add(edit router: backend.Router) {
   crew.add_routes(edit router)
   days.add_routes(edit router)
   hires.add_routes(edit router)
+  payments.add_routes(edit router)
   people.add_routes(edit router)
   reset.add_routes(edit router)
   backend.add_sign_out(edit router, database)

@@ -11,6 +11,7 @@ pub fn starts_fresh(now: Hire, user: Str) -> Bool {
     and now.holders.is_empty()
     and now.agreed.is_empty()
     and not now.is_booked
+    and now.payments.is_empty()
     and now.builders.all(builder => builder.id == user)
 }
 
@@ -28,6 +29,7 @@ pub fn only_organiser_manages(was: Hire, now: Hire, user: Str) -> Bool {
   is_untouched = now.details == was.details
     and now.invite_code == was.invite_code
     and now.is_booked == was.is_booked
+    and now.payments == was.payments
     and was.builders.all(builder => builder.id == user or is_in(now, builder.id))
   now.organiser_id == was.organiser_id and (user == was.organiser_id or is_untouched)
 }

@@ -1,6 +1,6 @@
 // These tests break each rule in `State.rules` on purpose. The mutations never do, so nothing else
 // would notice if a rule were weakened or removed.
-import ./hire { Builder }
+import ./hire { Builder, Payment }
 import ./samples { digger, march }
 
 // Returns the name of the rule that refuses `user_id` this edit, or none if it's allowed.
@@ -54,6 +54,8 @@ test "only the organiser manages a hire" {
   user = each("ann", "bo")
   expect allows(user, hire => hire.details.pay_to = "Me") == (user == "ann")
   expect allows(user, hire => hire.invite_code = "other") == (user == "ann")
+  expect allows(user, hire => hire.payments.push(Payment { builder_id: "bo", cents: 1 }))
+    == (user == "ann")
   expect not allows("bo", hire => _ = hire.builders.remove(0))
   expect not allows(user, hire => hire.organiser_id = "bo")
 }

@@ -8,12 +8,14 @@ import ./days_tab { DaysTab }
 import ./layout { Shell }
 import ./next_step { NextStep }
 import ./parts { RateList }
+import ./payments_tab { PaymentsTab }
 import ./picks { Change, Picks }
 import ./run_sheet_tab { RunSheetTab }
 
 table Tab   | label: Str {
   days      | "Days"
   run_sheet | "Run sheet"
+  payments  | "Payments"
   builders  | "Builders"
 }
 
@@ -38,6 +40,7 @@ view HireScreen(id: Text, edit tab: Tab = :days) at "/hires/{id}" in Shell {
       match @tab {
         :days => <DaysTab hire={@hire} picks={edit @picks}/>
         :run_sheet => <RunSheetTab hire={@hire}/>
+        :payments => <PaymentsTab hire={@hire}/>
         :builders => <BuildersTab hire={@hire}/>
       }
     </tabs.Panel>

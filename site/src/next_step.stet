@@ -95,6 +95,7 @@ view Booked(hire: Overview) {
   <section class="card next-step booked" aria-label="Next step">
     <div>
       if hire.holders.keys().min() is some(first) { <h2>"Booked, from {wording.date(first)}"</h2> }
+      <p>{money_left(hire)}</p>
     </div>
     if hire.may_organise and not hire.has_begun { <button on.click={reopen()}>"Reopen"</button> }
   </section>
@@ -113,4 +114,32 @@ fn progress(hire: Overview) -> Text {
   }
 
   "{hire.agreed.size} of {hire.quote.shares.size} agreed. Waiting on {wording.list(waiting)}."
+}
+
+fn money_left(hire: Overview) -> Text {
+  if hire.may_organise {
+    to_come = hire.balances.sum(balance => max(balance.owing(), 0))
+    to_refund = hire.balances.sum(balance => max(-balance.owing(), 0))
+    incoming: Text = if to_come > 0 {
+      "{money(to_come)} is still to come in."
+    } else {
+      "Everyone has paid you."
+    }
+
+    return if to_refund > 0 {
+      "{incoming} You have {money(to_refund)} to give back."
+    } else {
+      incoming
+    }
+  }
+
+  organiser = hire.name_of(hire.organiser_id)
+  own = hire.balances.first_where(balance => balance.builder_id == hire.my_id)
+    else return "You have no days, so you pay nothing."
+  if own.owing() > 0 { return "You owe {organiser} {money(own.owing())}." }
+  if own.owing() < 0 {
+    "{organiser} owes you {money(-own.owing())}."
+  } else {
+    "You've paid your {money(own.due)}."
+  }
 }

@@ -1,0 +1,40 @@
+// The organiser pays the supplier, and keeps a record of what the others have paid them. No money
+// passes through the app.
+import calls { Seen }
+import server/backend { User }
+import ../share/overview { Balance }
+import ./access
+import ./hire { Hire, Payment }
+import ./state { State }
+
+// Records whatever makes a builder square, which is a refund if their share has dropped.
+export mutation settle(user: User, edit db: State, seen: Seen<Balance>) {
+  var hire = access.organised_hire(db, user, seen.value.hire_id)
+  balance = confirmed(hire, seen)
+  if not balance.can_settle(hire.is_booked) {
+    fail calls.invalid("Nothing is due from them at the moment.")
+  }
+
+  hire.payments.push(Payment { builder_id: balance.builder_id, cents: balance.owing() })
+  db.save_hire(balance.hire_id, hire)
+}
+
+// Removes the latest record for a builder.
+export mutation undo(user: User, edit db: State, seen: Seen<Balance>) {
+  var hire = access.organised_hire(db, user, seen.value.hire_id)
+  balance = confirmed(hire, seen)
+  at = hire.payments.find_last_where(payment => payment.builder_id == balance.builder_id)
+    else fail calls.invalid("No payment has been recorded for them.")
+  _ = hire.payments.remove(at)
+  db.save_hire(balance.hire_id, hire)
+}
+
+// The saved balance, if it's still what the organiser saw. That stops a payment being recorded
+// twice.
+fn confirmed(hire: Hire, seen: Seen<Balance>) -> Balance {
+  balance = hire.balances(seen.value.hire_id)
+      .first_where(it => it.builder_id == seen.value.builder_id)
+    else fail calls.invalid("They have nothing to pay in this hire.")
+  seen.check_unchanged(balance, message: "What they owe has just changed. Check it, and try again.")
+  balance
+}

@@ -1,0 +1,85 @@
+import test_tabs { css }
+import server/scenarios { becomes_true, wait }
+import ./agreement
+import ./days
+import ./main { play }
+import ./samples {
+  Street, agree_now, book_now, booked_street, busy_street, claim_days, march, overview,
+}
+
+with scenarios
+
+test "only the organiser records a payment, and only once the hire is booked" {
+  play(() => {
+    Street { id, ann, bo, .. } = busy_street()
+    seen = Seen.of(overview(bo, id).balances[0])
+    expect ann.send(Server.payments.settle(seen)) fails e and e.message.contains("Nothing is due")
+    expect ann.send(Server.payments.undo(seen)) fails e
+      and e.message.contains("No payment has been")
+    for builder in [copy ann, copy bo] { agree_now(builder, id) }
+    book_now(ann, id)
+    expect bo.send(Server.payments.settle(seen)) fails e and e.kind is :forbidden
+    ann.send(Server.payments.settle(seen))
+    expect bo.send(Server.payments.undo(Seen.of(overview(bo, id).balances[0]))) fails e
+      and e.kind is :forbidden
+  })
+}
+
+test "a payment isn't recorded twice from two devices, or for an amount that the browser makes up" {
+  play(() => {
+    Street { id, ann, .. } = booked_street()
+    balance = copy overview(ann, id).balances[0]
+    expect ann.send(Server.payments.settle(Seen.of(Balance { ..balance, due: 1 }))) fails _
+    ann.send(Server.payments.settle(Seen.of(balance)))
+    expect ann.send(Server.payments.settle(Seen.of(balance))) fails e
+      and e.message.contains("just changed")
+    expect overview(ann, id).balances.map(it => it.paid) == [53_077]
+  })
+}
+
+test "a builder sees what they owe, and the organiser ticks it off and can undo that"
+    with test_tabs {
+  play(() => {
+    Street { id, ann, bo, .. } = booked_street()
+    (tab, bos) = (ann.open_tab("/hires/{id}?tab=payments"), bo.open_tab("/hires/{id}?tab=payments"))
+    expect bos.is_visible("You owe Ann $530.77.") and not bos.is_visible("Record payment for Bo")
+    expect tab.is_visible("$530.77 is still to come in.")
+    expect tab.has_text(
+      css("aside"),
+      "pays the supplier $1,150, of which $619.23 is their own share",
+    )
+    tab.click("Record payment for Bo")
+    expect tab.texts(css(".balances .badge")) == ["Settled"]
+      and tab.is_visible("Everyone has paid you.")
+    expect becomes_true(5s, () => bos.is_visible("You've paid your $530.77."))
+    wait(1s)
+    tab.click("Undo for Bo")
+    expect tab.texts(css(".balances .badge")) == ["Owes $530.77"]
+  })
+}
+
+test "if a share drops after it's paid, the difference is owed back" with test_tabs {
+  play(() => {
+    Street { id, ann, bo, cy } = booked_street()
+    ann.send(Server.payments.settle(Seen.of(overview(ann, id).balances[0])))
+    ann.send(Server.agreement.reopen(id))
+    bo.send(Server.days.change(id, [], [march(14)]))
+    claim_days(cy, id, [13, 14])
+
+    // The week is still $1,150, and is now split 1,050 : 450 : 750.
+    tab = ann.open_tab("/hires/{id}?tab=payments")
+    expect tab.texts(css(".balances small"))
+      == ["Share $230, paid $530.77", "Share $383.33, paid $0"]
+    expect tab.texts(css(".balances .badge")) == ["Is owed $300.77"]
+    for builder in [copy ann, copy bo, cy] { agree_now(builder, id) }
+    book_now(ann, id)
+    expect becomes_true(
+      5s,
+      () => tab.is_visible("$383.33 is still to come in. You have $300.77 to give back."),
+    )
+    expect bo.open_tab("/hires/{id}").is_visible("Ann owes you $300.77.")
+    wait(1s)
+    tab.click("Record refund for Bo")
+    expect tab.texts(css(".balances small"))[0] == "Share $230, paid $230"
+  })
+}
