@@ -42,3 +42,5 @@ Who may do what
 - A booked hire can be reopened until its first claimed day has passed. Agreement stands until something changes.
 - Until a hire is booked, a day that has passed can still be given up, since the machine may never have come. The organiser can also mark such a hire as booked late.
 - Builders pay the organiser outside the app, once the hire is booked. The organiser records the whole of what's owed, and can undo that. If a paid share changes after a reopening, the difference is owed one way or the other.
+- Removing a builder frees their days and replaces the link. The organiser can't leave.
+- Nobody leaves or is removed while they hold days in a booked hire, or while the organiser has their money. A hire isn't deleted while it's booked or the organiser has anyone's money.

@@ -4,14 +4,12 @@ import server/backend { Now, User }
 import ../share/overview { Terms }
 import ./access
 import ./clock
-import ./hire { Hire }
 import ./state { State }
 
-// The terms come from the browser, so they're only compared with the saved ones.
 export mutation agree(user: User, edit db: State, seen: Seen<Terms>) {
   id = seen.value.id
   var hire = access.hire(db, user, id)
-  check_terms(hire, seen)
+  hire.check_terms(seen)
   if not hire.has_days(user.id) {
     fail calls.invalid("You have no days, so there's nothing for you to agree to.")
   }
@@ -34,7 +32,7 @@ export mutation take_back(user: User, edit db: State, id: Text) {
 export mutation book(user: User, edit db: State, seen: Seen<Terms>) {
   id = seen.value.id
   var hire = access.organised_hire(db, user, id)
-  check_terms(hire, seen)
+  hire.check_terms(seen)
   if hire.is_booked { return }
   if hire.holders.is_empty() { fail calls.invalid("Nobody has claimed a day yet.") }
   if hire.holders.any((_, holder) => not hire.agreed.has(holder)) {
@@ -57,11 +55,4 @@ export mutation reopen(user: User, edit db: State, now: Now, id: Text) {
 
   hire.is_booked = false
   db.save_hire(id, hire)
-}
-
-fn check_terms(hire: Hire, seen: Seen<Terms>) {
-  seen.check_unchanged(
-    Terms { id: seen.value.id, rates: hire.details.rates, holders: hire.holders },
-    message: "The days or rates have just changed. Check the new price, and try again.",
-  )
 }

@@ -1,8 +1,8 @@
 // One shared hire, as it's saved.
-import calls
+import calls { Seen }
 import time { Date }
 import ../share/details { Details, ShortText }
-import ../share/overview { Balance }
+import ../share/overview { Balance, Terms }
 import ../share/quote { Holders, Quote }
 
 // `site` is where the machine has to go on their days, such as a lot number.
@@ -51,6 +51,14 @@ pub fn Hire.check_not_booked(self) {
       "This hire is booked, so its days and price are fixed unless the organiser reopens it."
     )
   }
+}
+
+// The terms come from the browser, so they're only compared with the saved ones.
+pub fn Hire.check_terms(self, seen: Seen<Terms>) {
+  seen.check_unchanged(
+    Terms { id: seen.value.id, rates: @details.rates, holders: @holders },
+    message: "The days or rates have just changed. Check the new price, and try again.",
+  )
 }
 
 // Once the machine has been out, a new plan could rewrite what has already happened.

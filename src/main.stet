@@ -22,6 +22,7 @@ claim never uses private_rows.read_as except [
   access.find_hire,
   access.invited_to,
   state.State.rules,
+  state.State.invariants,
 ]
 
 fn main() {

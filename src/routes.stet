@@ -7,6 +7,7 @@ import ./agreement
 import ./crew
 import ./days
 import ./hires
+import ./leaving
 import ./payments
 import ./people
 import ./reset
@@ -26,6 +27,7 @@ pub fn add(edit router: backend.Router) {
   crew.add_routes(edit router)
   days.add_routes(edit router)
   hires.add_routes(edit router)
+  leaving.add_routes(edit router)
   payments.add_routes(edit router)
   people.add_routes(edit router)
   reset.add_routes(edit router)

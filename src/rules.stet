@@ -15,6 +15,21 @@ pub fn starts_fresh(now: Hire, user: Str) -> Bool {
     and now.builders.all(builder => builder.id == user)
 }
 
+pub fn may_be_deleted(was: Hire, user: Str) -> Bool {
+  was.organiser_id == user and not was.is_booked
+}
+
+// Its parts agree with one another.
+pub fn is_whole(hire: Hire) -> Bool {
+  is_in(hire, hire.organiser_id)
+    and Set.of(hire.builders.map(builder => builder.id)).size == hire.builders.size
+    and hire.holders.all((day, holder) => is_in(hire, holder) and hire.details.period.has(day))
+    and hire.agreed.all(id => hire.holders.any((_, holder) => holder == id))
+    and hire.payments.all(
+      payment => is_in(hire, payment.builder_id) or hire.paid_by(payment.builder_id) == 0
+    )
+}
+
 // ## People
 
 pub fn is_by_a_builder(was: Hire, now: Hire, user: Str) -> Bool {

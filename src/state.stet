@@ -71,6 +71,14 @@ pub State is saved_state.Stored {
     kept_fresh = tx.keeps_rule("a new hire has only its organiser in it", is_fresh)
     proved require kept_fresh
 
+    may_delete = hires.all_changes(before.hires, (_, was, now) => {
+      now is not none or rules.may_be_deleted(open(was) else return true, user)
+    })
+
+    kept_deleting =
+      tx.keeps_rule("only its organiser deletes a hire, and not once it's booked", may_delete)
+    proved require kept_deleting
+
     kept_outsiders_out = tx.keeps_rule(
       "only its builders can change a hire",
       all_edits(before, after, (was, now) => rules.is_by_a_builder(was, now, user)),
@@ -130,6 +138,18 @@ pub State is saved_state.Stored {
       all_edits(before, after, (was, now) => rules.a_booking_is_fixed(was, now)),
     )
     proved require kept_booking
+  }
+
+  // This is checked after every change, and on the rows that a new release starts with.
+  fn invariants(before: State, after: State, edit checks: saved_state.Checks) {
+    is_whole = after.hires.all_changes(before.hires, (_, _, now) => {
+      rules.is_whole(open(now) else return true)
+    })
+
+    checks.guard_rule(
+      "a hire's days, agreement and money belong to builders who are in it",
+      is_whole,
+    )
   }
 }
 

@@ -112,3 +112,23 @@ test "a booked hire's days, rates and agreement don't change" {
   )
   expect not allows("bo", saved: Hire { ..booked, agreed: [] }, hire => hire.holders.clear())
 }
+
+test "only its organiser deletes a hire, and not once it's booked" {
+  (user, is_booked) = (each("ann", "bo"), each(true, false))
+  var before = State {}
+  before.save_hire("1", Hire { ..agreed_hire(), is_booked })
+  is_allowed = broken_rule(before, user, db => db.hires.remove("1")) is none
+  expect is_allowed == (user == "ann" and not is_booked)
+}
+
+test "a hire's days, agreement and money belong to builders who are in it" {
+  no_days = Hire { ..sample_hire(), holders: Map() }
+  paid = Hire { ..no_days, payments: [Payment { builder_id: "bo", cents: 100 }] }
+  expect allows("bo", saved: no_days, hire => _ = hire.builders.pop())
+  expect not allows("bo", hire => _ = hire.builders.pop())
+  expect not allows("bo", saved: paid, hire => _ = hire.builders.pop())
+  expect not allows("ann", hire => _ = hire.builders.remove(0))
+  expect not allows("ann", hire => hire.agreed.push("ann"))
+  expect not allows("ann", hire => hire.details.period.first = march(9))
+  expect not allows("bo", hire => hire.builders.push(Builder { id: "bo" }))
+}

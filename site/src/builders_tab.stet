@@ -7,6 +7,7 @@ import ../../share/details { ShortText }
 import ../../share/overview { Neighbour, Overview }
 import ../../src/crew
 import ./layout { Field }
+import ./leaving_buttons { DeleteButton, LeaveButton, RemoveButton }
 import ./parts { BuilderName, CopyButton }
 
 pub view BuildersTab(hire: Overview) {
@@ -20,11 +21,15 @@ pub view BuildersTab(hire: Overview) {
     <aside class="stack">
       if hire.invite_code is some(code) { <InviteCard id={hire.id} code={code}/> }
       if hire.builder(hire.my_id) is some(me) { <SiteForm id={hire.id} site={me.site}/> }
+      if hire.may_organise and not hire.is_booked { <div><DeleteButton hire={hire}/></div> }
     </aside>
   </div>
 }
 
 view BuilderRow(hire: Overview, builder: Neighbour) {
+  live day_count = hire.days_of(builder.id).size
+  live can_go = builder.id != hire.organiser_id and not (hire.is_booked and @day_count > 0)
+
   <li>
     <div>
       <BuilderName builder={builder} is_me={builder.id == hire.my_id}/>
@@ -33,6 +38,18 @@ view BuilderRow(hire: Overview, builder: Neighbour) {
       </small>
     </div>
     if builder.id == hire.organiser_id { <span class="badge">"Organiser"</span> }
+    if @day_count == 0 {
+      <span class="status">"No days"</span>
+    } else if hire.agreed.has(builder.id) {
+      <span class="status success">"{@day_count.with_noun("day", "days")}, agreed"</span>
+    } else {
+      <span class="status warning">"{@day_count.with_noun("day", "days")}, yet to agree"</span>
+    }
+    if @can_go and builder.id == hire.my_id {
+      <LeaveButton hire={hire}/>
+    } else if @can_go and hire.may_organise {
+      <RemoveButton hire={hire} builder={builder}/>
+    }
   </li>
 }
 

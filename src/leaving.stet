@@ -1,0 +1,65 @@
+// Leaving a hire, removing someone from it, and deleting it.
+import calls { Seen }
+import server/backend { Tx, User }
+import ../share/overview { Terms }
+import ./access
+import ./hire { Hire }
+import ./state { State }
+
+export mutation leave(user: User, edit db: State, id: Text) {
+  var hire = access.hire(db, user, id)
+  take_out(edit hire, user.id)
+  db.save_hire(id, hire)
+}
+
+// This replaces the link too, or they could use it to come straight back.
+export mutation remove(
+  user: User,
+  edit db: State,
+  edit tx: Tx,
+  seen: Seen<Terms>,
+  builder_id: Text,
+) {
+  id = seen.value.id
+  var hire = access.organised_hire(db, user, id)
+  if not hire.has_builder(builder_id) { return }
+  hire.check_terms(seen)
+  take_out(edit hire, builder_id)
+  hire.invite_code = tx.new_id()
+  db.save_hire(id, hire)
+}
+
+fn take_out(edit hire: Hire, builder_id: Str) {
+  if builder_id == hire.organiser_id {
+    fail calls.invalid("The organiser can't leave a hire, but can delete it.")
+  }
+
+  if hire.has_days(builder_id) {
+    hire.check_not_booked()
+    hire.holders.retain((_, holder) => holder != builder_id)
+    hire.agreed.clear()
+  }
+
+  if hire.paid_by(builder_id) != 0 {
+    fail calls.invalid(
+      "Nobody can leave while the organiser has their money. Give up the days, and have the refund recorded first."
+    )
+  }
+
+  hire.builders.retain(builder => builder.id != builder_id)
+}
+
+export mutation delete(user: User, edit db: State, seen: Seen<Terms>) {
+  id = seen.value.id
+  hire = access.organised_hire(db, user, id)
+  hire.check_terms(seen)
+  if hire.is_booked {
+    fail calls.invalid("A booked hire can't be deleted, since it's everyone's record.")
+  }
+
+  if hire.builders.any(builder => hire.paid_by(builder.id) != 0) {
+    fail calls.invalid("You still have someone's money. Give it back and undo their payment first.")
+  }
+
+  db.hires.remove(id)
+}

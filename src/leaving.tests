@@ -1,0 +1,89 @@
+import test_tabs { css }
+import server/scenarios { becomes_true }
+import ./agreement
+import ./crew
+import ./days
+import ./hires
+import ./main { play }
+import ./payments
+import ./samples {
+  Street, agree_now, booked_street, busy_street, claim_days, code_of, march, overview,
+}
+
+with scenarios
+
+test "leaving clears agreement only if it frees days" with test_tabs {
+  play(() => {
+    Street { id, ann, bo, cy } = busy_street()
+    agree_now(ann, id)
+    cy.send(Server.leaving.leave(id))
+    expect overview(ann, id).agreed.size == 1
+
+    tab = bo.open_tab("/hires/{id}?tab=builders")
+    expect tab.texts(css(".builders .status")) == ["3 days, agreed", "2 days, yet to agree"]
+    tab.click("Leave")
+    expect tab.has_text(css("dialog"), "This frees 2 days")
+    tab.click("Leave it")
+    expect tab.is_visible("No hires yet")
+    left = overview(ann, id)
+    expect left.agreed.is_empty() and left.quote.total == 105_000 and left.builders.size == 1
+    expect ann.send(Server.leaving.leave(id)) fails e
+      and e.message.contains("The organiser can't leave")
+  })
+}
+
+test "a removed builder loses their days, their open page and the old link" with test_tabs {
+  play(() => {
+    Street { id, ann, bo, cy } = busy_street()
+    (code, bos) = (code_of(ann, id), bo.open_tab("/hires/{id}?tab=builders"))
+    expect not bos.is_visible("Remove Cy") and not bos.is_visible("Delete this hire")
+    removing = Server.leaving.remove(Seen.of(overview(bo, id).terms()), overview(cy, id).my_id)
+    expect bo.send(removing) fails e and e.kind is :forbidden
+
+    tab = ann.open_tab("/hires/{id}?tab=builders")
+    tab.click("Remove Bo")
+    tab.click(css("dialog .danger"))
+    expect tab.is_visible("2 builders") and overview(cy, id).holders.size == 3
+    expect becomes_true(
+      5s,
+      () => bos.is_visible("That hire has been deleted, or you're not in it."),
+    )
+    expect bo.send(Server.crew.join(code, "")) fails e and e.kind is :not_found
+  })
+}
+
+test "nobody walks away from a booking, or loses money that they've paid" with test_tabs {
+  play(() => {
+    Street { id, ann, bo, .. } = booked_street()
+    seen = Seen.of(overview(ann, id).terms())
+    removing = Server.leaving.remove(seen, overview(bo, id).my_id)
+    expect not bo.open_tab("/hires/{id}?tab=builders").is_visible("Leave")
+    expect bo.send(Server.leaving.leave(id)) fails e and e.message.contains("is booked")
+    expect ann.send(removing) fails e and e.message.contains("is booked")
+    expect ann.send(Server.leaving.delete(seen)) fails e and e.message.contains("A booked hire")
+
+    ann.send(Server.payments.settle(Seen.of(overview(ann, id).balances[0])))
+    ann.send(Server.agreement.reopen(id))
+    expect ann.send(removing) fails e and e.message.contains("has their money")
+    expect ann.send(Server.leaving.delete(seen)) fails e and e.message.contains("someone's money")
+
+    bo.send(Server.days.change(id, [], [march(12), march(14)]))
+    ann.send(Server.payments.settle(Seen.of(overview(ann, id).balances[0])))
+    bo.send(Server.leaving.leave(id))
+  })
+}
+
+test "only the organiser deletes a hire, and not from a page that's behind" with test_tabs {
+  play(() => {
+    Street { id, ann, bo, cy } = busy_street()
+    deleting = Server.leaving.delete(Seen.of(overview(ann, id).terms()))
+    expect bo.send(deleting) fails e and e.kind is :forbidden
+    claim_days(cy, id, [20])
+    expect ann.send(deleting) fails e and e.code == "changed_elsewhere"
+
+    tab = ann.open_tab("/hires/{id}?tab=builders")
+    tab.click("Delete this hire")
+    tab.click("Delete")
+    expect tab.is_visible("No hires yet") and bo.send(Server.hires.mine()).is_empty()
+  })
+}
