@@ -44,3 +44,4 @@ Who may do what
 - Builders pay the organiser outside the app, once the hire is booked. The organiser records the whole of what's owed, and can undo that. If a paid share changes after a reopening, the difference is owed one way or the other.
 - Removing a builder frees their days and replaces the link. The organiser can't leave.
 - Nobody leaves or is removed while they hold days in a booked hire, or while the organiser has their money. A hire isn't deleted while it's booked or the organiser has anyone's money.
+- A hire's messages and history can't be edited, and go only when the hire is deleted. Someone who joins later can read them all.

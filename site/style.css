@@ -147,3 +147,13 @@ h1, h2, p, li { overflow-wrap: anywhere }
 .what small { color: var(--muted-foreground) }
 .trucks { --gap: 0.35rem }
 .order { padding: 0.75rem; border-radius: var(--radius); background: var(--muted) }
+
+/* ## Messages */
+
+.messages { max-width: 48rem }
+.history { display: grid; gap: 0.6rem; margin: 0; padding: 0; list-style: none }
+.history li { display: flex; gap: 0.75rem; align-items: start; margin: 0; padding-inline: 0.75rem; color: var(--muted-foreground) }
+.history .message { padding-block: 0.75rem; border-radius: var(--radius); background: var(--muted); color: inherit }
+.history .entry { flex: 1; min-width: 0 }
+.history p { margin: 0; max-width: none }
+.history time { font-size: 0.8rem; white-space: nowrap; color: var(--muted-foreground) }

@@ -3,6 +3,8 @@
 import calls
 import server/backend { User }
 import server/private_rows
+import server/store
+import ./event { Event }
 import ./hire { Hire }
 import ./state { State }
 
@@ -50,4 +52,20 @@ pub fn invited_to(db: State, code: Str) -> (Text, Hire) {
   }
 
   fail calls.not_found("That invitation no longer works. Ask the organiser for a new link.")
+}
+
+const page_size = 50
+
+// A page of a hire's history, newest first, with each event's id.
+pub fn events(db: State, user: User, id: Str, cursor: Str) -> store.Page<(Text, Event)> {
+  claim if succeeds { find_hire(db, user.id, id) is not none }
+
+  _ = hire(db, user, id)
+  reader = private_rows.read_as(id)
+  newest_first = db.events.all().under(id).reversed()
+  newest_first.page(
+    cursor,
+    page_size,
+    (key, stored) => (copy key.1, copy (try stored.read(reader))),
+  )
 }

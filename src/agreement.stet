@@ -1,12 +1,13 @@
 // Agreeing to the price, and booking the hire once everyone has.
 import calls { Seen }
-import server/backend { Now, User }
+import server/backend { Tx, User }
 import ../share/overview { Terms }
 import ./access
+import ./changes
 import ./clock
 import ./state { State }
 
-export mutation agree(user: User, edit db: State, seen: Seen<Terms>) {
+export mutation agree(user: User, edit db: State, edit tx: Tx, seen: Seen<Terms>) {
   id = seen.value.id
   var hire = access.hire(db, user, id)
   hire.check_terms(seen)
@@ -17,19 +18,19 @@ export mutation agree(user: User, edit db: State, seen: Seen<Terms>) {
   if hire.agreed.has(user.id) { return }
   hire.check_not_booked()
   hire.agreed.push(user.id)
-  db.save_hire(id, hire)
+  changes.save(edit db, edit tx, id, hire, :agreed(hire.quote().due_from(user.id)))
 }
 
-export mutation take_back(user: User, edit db: State, id: Text) {
+export mutation take_back(user: User, edit db: State, edit tx: Tx, id: Text) {
   var hire = access.hire(db, user, id)
   if not hire.agreed.has(user.id) { return }
   hire.check_not_booked()
   hire.agreed.retain(builder_id => builder_id != user.id)
-  db.save_hire(id, hire)
+  changes.save(edit db, edit tx, id, hire, :took_back)
 }
 
 // The organiser says that they've ordered this plan from the supplier.
-export mutation book(user: User, edit db: State, seen: Seen<Terms>) {
+export mutation book(user: User, edit db: State, edit tx: Tx, seen: Seen<Terms>) {
   id = seen.value.id
   var hire = access.organised_hire(db, user, id)
   hire.check_terms(seen)
@@ -40,19 +41,19 @@ export mutation book(user: User, edit db: State, seen: Seen<Terms>) {
   }
 
   hire.is_booked = true
-  db.save_hire(id, hire)
+  changes.save(edit db, edit tx, id, hire, :booked(hire.quote().total))
 }
 
 // Everyone's agreement stands until something changes.
-export mutation reopen(user: User, edit db: State, now: Now, id: Text) {
+export mutation reopen(user: User, edit db: State, edit tx: Tx, id: Text) {
   var hire = access.organised_hire(db, user, id)
   if not hire.is_booked { return }
-  if hire.has_begun(clock.today_in(hire.details.region, now)) {
+  if hire.has_begun(clock.today_in(hire.details.region, tx.now)) {
     fail calls.invalid(
       "Its first day has passed, so it can't be reopened. Start a new hire for any more days."
     )
   }
 
   hire.is_booked = false
-  db.save_hire(id, hire)
+  changes.save(edit db, edit tx, id, hire, :reopened)
 }

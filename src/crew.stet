@@ -5,6 +5,7 @@ import ../share/details { Period, ShortText }
 import ../share/rates { Rates }
 import ./access
 import ./account
+import ./changes
 import ./hire { Builder }
 import ./state { State }
 
@@ -31,7 +32,7 @@ export query invitation(user: User, db: State, code: Text) -> Invitation {
 }
 
 // Returns the hire's id.
-export mutation join(user: User, edit db: State, code: Text, site: ShortText) -> Text {
+export mutation join(user: User, edit db: State, edit tx: Tx, code: Text, site: ShortText) -> Text {
   (id, found) = access.invited_to(db, code)
   if found.has_builder(user.id) { return id }
   if found.builders.size >= max_builders {
@@ -40,7 +41,7 @@ export mutation join(user: User, edit db: State, code: Text, site: ShortText) ->
 
   var hire = found
   hire.builders.push(Builder { id: user.id, site })
-  db.save_hire(id, hire)
+  changes.save(edit db, edit tx, id, hire, :joined)
   id
 }
 

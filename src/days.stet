@@ -5,8 +5,9 @@ import server/backend { Tx, User }
 import ../share/wording
 import ./access
 import ./account
+import ./changes
 import ./clock
-import ./hire { DayRefusal }
+import ./hire { DayRefusal, Hire }
 import ./state { State }
 
 // All of it is saved or none is, since half of someone's days may be no use to them.
@@ -28,7 +29,17 @@ export mutation change(
 
   if hire.holders == saved.holders { return }
   hire.agreed.clear()
-  db.save_hire(id, hire)
+  changes.save(
+    edit db,
+    edit tx,
+    id,
+    hire,
+    :changed_days(days_only_in(hire, saved), days_only_in(saved, hire)),
+  )
+}
+
+fn days_only_in(hire: Hire, other: Hire) -> List<Date> {
+  hire.holders.keys().filter(day => not other.holders.has(day)).sorted()
 }
 
 fn explain(db: State, refusal: DayRefusal) -> Text {

@@ -53,10 +53,12 @@ pub fn Hire.check_not_booked(self) {
   }
 }
 
+pub fn Hire.terms(self, id: Str) -> Terms { Terms { id, rates: @details.rates, holders: @holders } }
+
 // The terms come from the browser, so they're only compared with the saved ones.
 pub fn Hire.check_terms(self, seen: Seen<Terms>) {
   seen.check_unchanged(
-    Terms { id: seen.value.id, rates: @details.rates, holders: @holders },
+    @terms(seen.value.id),
     message: "The days or rates have just changed. Check the new price, and try again.",
   )
 }

@@ -7,6 +7,7 @@ import ../share/overview { Neighbour, Overview }
 import ../share/wording
 import ./access
 import ./account
+import ./changes
 import ./clock
 import ./hire { Builder, Hire }
 import ./state { State }
@@ -59,6 +60,7 @@ export mutation start(user: User, edit db: State, edit tx: Tx, now: Now, details
   builders: List<Builder> = [Builder { id: user.id }]
   hire = Hire { organiser_id: user.id, details, invite_code: tx.new_id(), builders }
   db.hires.insert(id, Private(id, hire))
+  changes.record(edit db, edit tx, id, :started)
   id
 }
 
@@ -66,19 +68,28 @@ export query details_to_edit(user: User, db: State, id: Text) -> Details {
   access.organised_hire(db, user, id).details
 }
 
-export mutation update(user: User, edit db: State, id: Text, change: Edit<Details>) -> Details {
+export mutation update(
+  user: User,
+  edit db: State,
+  edit tx: Tx,
+  id: Text,
+  change: Edit<Details>,
+) -> Details {
   var hire = access.organised_hire(db, user, id)
   details = change.over(hire.details)
   if hire.holders.keys().first_where(day => not details.period.has(day)) is some(day) {
     fail calls.invalid("{wording.date(day)} is claimed, so the dates have to include it.")
   }
 
-  if details.rates != hire.details.rates {
+  if details == hire.details { return details }
+  new_rates = if details.rates != hire.details.rates { some(details.rates) } else { none }
+  is_new_pay_to = details.pay_to != hire.details.pay_to
+  if new_rates is not none {
     hire.check_not_booked()
     hire.agreed.clear()
   }
 
   hire.details = copy details
-  db.save_hire(id, hire)
+  changes.save(edit db, edit tx, id, hire, :changed_details(new_rates, is_new_pay_to))
   details
 }

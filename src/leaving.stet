@@ -3,13 +3,14 @@ import calls { Seen }
 import server/backend { Tx, User }
 import ../share/overview { Terms }
 import ./access
+import ./changes
 import ./hire { Hire }
 import ./state { State }
 
-export mutation leave(user: User, edit db: State, id: Text) {
+export mutation leave(user: User, edit db: State, edit tx: Tx, id: Text) {
   var hire = access.hire(db, user, id)
   take_out(edit hire, user.id)
-  db.save_hire(id, hire)
+  changes.save(edit db, edit tx, id, hire, :left)
 }
 
 // This replaces the link too, or they could use it to come straight back.
@@ -26,7 +27,7 @@ export mutation remove(
   hire.check_terms(seen)
   take_out(edit hire, builder_id)
   hire.invite_code = tx.new_id()
-  db.save_hire(id, hire)
+  changes.save(edit db, edit tx, id, hire, :removed(builder_id))
 }
 
 fn take_out(edit hire: Hire, builder_id: Str) {
@@ -62,4 +63,5 @@ export mutation delete(user: User, edit db: State, seen: Seen<Terms>) {
   }
 
   db.hires.remove(id)
+  for key in db.events.all().under(id).keys() { db.events.remove(key) }
 }

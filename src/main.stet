@@ -19,6 +19,7 @@ import ./state { database }
 
 // A query or a mutation can only look inside a hire through access.stet, which asks who it's for.
 claim never uses private_rows.read_as except [
+  access.events,
   access.find_hire,
   access.invited_to,
   state.State.rules,

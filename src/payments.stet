@@ -1,14 +1,15 @@
 // The organiser pays the supplier, and keeps a record of what the others have paid them. No money
 // passes through the app.
 import calls { Seen }
-import server/backend { User }
+import server/backend { Tx, User }
 import ../share/overview { Balance }
 import ./access
+import ./changes
 import ./hire { Hire, Payment }
 import ./state { State }
 
 // Records whatever makes a builder square, which is a refund if their share has dropped.
-export mutation settle(user: User, edit db: State, seen: Seen<Balance>) {
+export mutation settle(user: User, edit db: State, edit tx: Tx, seen: Seen<Balance>) {
   var hire = access.organised_hire(db, user, seen.value.hire_id)
   balance = confirmed(hire, seen)
   if not balance.can_settle(hire.is_booked) {
@@ -16,17 +17,23 @@ export mutation settle(user: User, edit db: State, seen: Seen<Balance>) {
   }
 
   hire.payments.push(Payment { builder_id: balance.builder_id, cents: balance.owing() })
-  db.save_hire(balance.hire_id, hire)
+  changes.save(
+    edit db,
+    edit tx,
+    balance.hire_id,
+    hire,
+    :recorded_payment(balance.builder_id, balance.owing()),
+  )
 }
 
 // Removes the latest record for a builder.
-export mutation undo(user: User, edit db: State, seen: Seen<Balance>) {
+export mutation undo(user: User, edit db: State, edit tx: Tx, seen: Seen<Balance>) {
   var hire = access.organised_hire(db, user, seen.value.hire_id)
   balance = confirmed(hire, seen)
   at = hire.payments.find_last_where(payment => payment.builder_id == balance.builder_id)
     else fail calls.invalid("No payment has been recorded for them.")
   _ = hire.payments.remove(at)
-  db.save_hire(balance.hire_id, hire)
+  changes.save(edit db, edit tx, balance.hire_id, hire, :undid_payment(balance.builder_id))
 }
 
 // The saved balance, if it's still what the organiser saw. That stops a payment being recorded

@@ -7,6 +7,7 @@ import ./agreement
 import ./crew
 import ./days
 import ./hires
+import ./history
 import ./leaving
 import ./payments
 import ./people
@@ -27,6 +28,7 @@ pub fn add(edit router: backend.Router) {
   crew.add_routes(edit router)
   days.add_routes(edit router)
   hires.add_routes(edit router)
+  history.add_routes(edit router)
   leaving.add_routes(edit router)
   payments.add_routes(edit router)
   people.add_routes(edit router)

@@ -4,6 +4,7 @@ import server/members
 import server/private_rows { Private }
 import server/saved_state
 import server/store
+import ./event { Event }
 import ./hire { Hire }
 import ./roles { Role }
 import ./rules
@@ -29,6 +30,9 @@ pub type State {
 
   // By id, which is also the row's owner. Only access.stet and the rules can look inside one.
   pub hires: store.Table<Text, Private<Hire>, store.InMemory, HireIndexes> = store.Table(),
+
+  // By the hire's id, which is the row's owner, and then by an id that sorts by time.
+  pub events: store.Table<(Text, Text), Private<Event>> = store.Table(),
 }
 
 pub State is store.Tables
@@ -55,7 +59,7 @@ pub State is saved_state.Stored {
   // nothing is saved.
   fn rules(before: State, after: State, edit tx: saved_state.Tx) {
     // A new table won't compile until it's listed here. Give it a rule, or write `name: _`.
-    State { names, hires } = after
+    State { names, hires, events } = after
 
     only_own_name = names.all_changes(before.names, (member_id, _, _) => member_id == tx.user_id)
     tx.guard_rule(
@@ -138,6 +142,13 @@ pub State is saved_state.Stored {
       all_edits(before, after, (was, now) => rules.a_booking_is_fixed(was, now)),
     )
     proved require kept_booking
+
+    is_honest = events.all_changes(before.events, ((hire_id, _), was, now) => {
+      if now is none { return not hires.has(hire_id) }
+      was is none and hires.has(hire_id) and open(now)?.author_id == user
+    })
+
+    tx.guard_rule("a hire's history is only added to, and in one's own name", is_honest)
   }
 
   // This is checked after every change, and on the rows that a new release starts with.
@@ -161,8 +172,8 @@ fn all_edits(before: State, after: State, rule: fn(Hire, Hire) -> Bool) -> Bool 
   })
 }
 
-// The rules have to look inside every hire.
-fn open(row: Private<Hire>?) -> Hire? {
+// The rules have to look inside every row.
+fn open<T: Copy + Owned>(row: Private<T>?) -> T? {
   stored = try row
   stored.read(private_rows.read_as(stored.owner))
 }

@@ -132,3 +132,16 @@ test "a hire's days, agreement and money belong to builders who are in it" {
   expect not allows("ann", hire => hire.details.period.first = march(9))
   expect not allows("bo", hire => hire.builders.push(Builder { id: "bo" }))
 }
+
+test "a hire's history is only added to, and in one's own name" {
+  bos = Private("1", Event { author_id: "bo", at: Moment.epoch(), what: :said("Hello") })
+  var before = State {}
+  before.save_hire("1", sample_hire())
+  before.events.put(("1", "a"), copy bos)
+  expect broken_rule(before, "bo", db => db.events.put(("1", "b"), copy bos)) is none
+  expect broken_rule(before, "ann", db => db.events.put(("1", "b"), copy bos)) is not none
+  expect broken_rule(before, each("ann", "bo"), db => db.events.remove(("1", "a"))) is not none
+
+  edited = Private("1", Event { author_id: "bo", at: Moment.epoch(), what: :joined })
+  expect broken_rule(before, "bo", db => db.events.put(("1", "a"), copy edited)) is not none
+}

@@ -6,6 +6,7 @@ import ../../src/hires
 import ./builders_tab { BuildersTab }
 import ./days_tab { DaysTab }
 import ./layout { Shell }
+import ./messages_tab { MessagesTab }
 import ./next_step { NextStep }
 import ./parts { RateList }
 import ./payments_tab { PaymentsTab }
@@ -17,6 +18,7 @@ table Tab   | label: Str {
   run_sheet | "Run sheet"
   payments  | "Payments"
   builders  | "Builders"
+  messages  | "Messages"
 }
 
 view HireScreen(id: Text, edit tab: Tab = :days) at "/hires/{id}" in Shell {
@@ -42,6 +44,7 @@ view HireScreen(id: Text, edit tab: Tab = :days) at "/hires/{id}" in Shell {
         :run_sheet => <RunSheetTab hire={@hire}/>
         :payments => <PaymentsTab hire={@hire}/>
         :builders => <BuildersTab hire={@hire}/>
+        :messages => <MessagesTab id={id}/>
       }
     </tabs.Panel>
   </main>

@@ -1,0 +1,23 @@
+// An entry in a hire's history, as it's saved. Amounts are in cents.
+import time { Date }
+import ../share/rates { Rates }
+
+pub type Message = Text
+  where not it.is_blank() and it.char_count() <= 1_000, "Write a message of up to 1,000 characters."
+
+pub type Happening =
+  | said(Message)
+  | started
+  | joined
+  | left
+  | removed(builder_id: Text)
+  | changed_days(claimed: List<Date>, given_up: List<Date>)
+  | changed_details(new_rates: Rates?, is_new_pay_to: Bool)
+  | agreed(share: Int)
+  | took_back
+  | booked(total: Int)
+  | reopened
+  | recorded_payment(builder_id: Text, cents: Int)
+  | undid_payment(builder_id: Text)
+
+pub data Event { author_id: Text, at: Moment, what: Happening, cleared_agreement: Bool = false }

@@ -1,0 +1,83 @@
+// A hire's messages, and the record of who changed what.
+import time { Date }
+import server/backend { Tx, User }
+import ../share/rates { Rates }
+import ../share/wording { money }
+import ./access
+import ./account
+import ./changes
+import ./event { Event, Happening }
+import ./state { State }
+
+pub type Message = event.Message
+
+// Unless it's a message, `text` goes on from the author's name.
+pub data Entry {
+  key id: Text,
+  author: Text,
+  at: Moment,
+  text: Text,
+  is_message: Bool,
+  cleared_agreement: Bool,
+}
+
+// `next` is what to pass as `before` for older entries, if there are any.
+pub data EntryPage { entries: List<Entry>, next: Text? }
+
+export query list(user: User, db: State, id: Text, before: Text?) -> EntryPage {
+  page = access.events(db, user, id, before else "")
+  entries = page.items.map(((event_id, event)) => Entry {
+    id: event_id,
+    author: account.name_of(db, event.author_id),
+    at: event.at,
+    text: describe(db, event.what),
+    is_message: event.what is :said(_),
+    cleared_agreement: event.cleared_agreement,
+  })
+
+  EntryPage { entries, next: page.next }
+}
+
+export mutation post(user: User, edit db: State, edit tx: Tx, id: Text, message: Message) {
+  _ = access.hire(db, user, id)
+  changes.record(edit db, edit tx, id, :said(message))
+}
+
+fn describe(db: State, what: Happening) -> Text {
+  match what {
+    :said(message) => message
+    :started => "started the hire."
+    :joined => "joined."
+    :left => "left."
+    :removed(id) => "removed {account.name_of(db, id)}."
+    :changed_days(claimed, given_up) => describe_days(claimed, given_up)
+    :changed_details(new_rates, is_new_pay_to) => describe_edit(new_rates, is_new_pay_to)
+    :agreed(share) => "agreed to pay {money(share)}."
+    :took_back => "took back their agreement."
+    :booked(total) => "booked it for {money(total)}."
+    :reopened => "reopened the hire."
+    :recorded_payment(id, cents) if cents < 0 =>
+      "refunded {money(-cents)} to {account.name_of(db, id)}."
+    :recorded_payment(id, cents) => "received {money(cents)} from {account.name_of(db, id)}."
+    :undid_payment(id) => "undid the last payment recorded for {account.name_of(db, id)}."
+  }
+}
+
+fn describe_days(claimed: [Date], given_up: [Date]) -> Text {
+  (more, fewer) =
+    (wording.list(claimed.map(wording.date)), wording.list(given_up.map(wording.date)))
+  if given_up.is_empty() { return "claimed {more}." }
+  if claimed.is_empty() { "gave up {fewer}." } else { "claimed {more}, and gave up {fewer}." }
+}
+
+fn describe_edit(new_rates: Rates?, is_new_pay_to: Bool) -> Text {
+  var parts = List<Text>()
+  if is_new_pay_to { parts.push("how to pay") }
+  if new_rates is some(Rates { daily, weekly, delivery }) {
+    parts.push(
+      "the rates to {money(daily.units)} a day, {money(weekly.units)} a week and {money(delivery.units)} a delivery"
+    )
+  }
+
+  if parts.is_empty() { "edited the details." } else { "changed {parts.join(", and ")}." }
+}

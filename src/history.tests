@@ -1,0 +1,75 @@
+import calls { Edit, Seen }
+import test_tabs { css }
+import server/scenarios
+import ./account { joined }
+import ./agreement
+import ./days
+import ./hires
+import ./leaving
+import ./main { play }
+import ./payments
+import ./samples { Street, booked_street, digger, march, overview, street }
+
+with scenarios
+
+test "the history says who did what, newest first, and what cleared the agreement" with test_tabs {
+  play(() => {
+    Street { id, ann, bo, cy } = booked_street()
+    ann.send(Server.payments.settle(Seen.of(overview(ann, id).balances[0])))
+    ann.send(Server.payments.undo(Seen.of(overview(ann, id).balances[0])))
+    ann.send(Server.agreement.reopen(id))
+    ann.send(Server.agreement.take_back(id))
+    bo.send(Server.days.change(id, [march(12), march(11)], [march(14), march(20)]))
+    var edited = digger()
+    edited.rates.daily = 310
+    edited.pay_to = "PayID 0400 000 000"
+    _ = ann.send(Server.hires.update(id, Edit.of(digger(), edited)))
+    ann.send(Server.leaving.remove(Seen.of(overview(ann, id).terms()), overview(cy, id).my_id))
+    expect cy.send(Server.history.list(id, none)) fails e and e.kind is :not_found
+
+    expect bo.open_tab("/hires/{id}?tab=messages").texts(css(".entry")) == [
+      "Ann removed Cy.",
+      "Ann changed how to pay, and the rates to $310 a day, $1,000 a week and $150 a delivery.",
+      "Bo claimed Thu 11 Mar, and gave up Sun 14 Mar. That cleared everyone's agreement.",
+      "Ann took back their agreement.",
+      "Ann reopened the hire.",
+      "Ann undid the last payment recorded for Bo.",
+      "Ann received $530.77 from Bo.",
+      "Ann booked it for $1,150.",
+      "Bo agreed to pay $530.77.",
+      "Ann agreed to pay $619.23.",
+      "Bo claimed Fri 12 Mar and Sun 14 Mar.",
+      "Ann claimed Mon 8 Mar, Tue 9 Mar and Wed 10 Mar.",
+      "Cy joined.",
+      "Bo joined.",
+      "Ann started the hire.",
+    ]
+  })
+}
+
+test "a message is posted once though its reply is lost, and only by a builder" with test_tabs {
+  play(() => {
+    Street { id, bo, .. } = street()
+    expect joined("Mal").send(Server.history.post(id, "Hello")) fails e and e.kind is :not_found
+    tab = bo.open_tab("/hires/{id}?tab=messages")
+    tab.type("Message everyone in this hire", " ")
+    tab.click("Post")
+    expect tab.is_visible("Write a message of up to 1,000 characters.")
+    tab.type("Message everyone in this hire", "Can I have Thursday?")
+    tab.set_network(:lost_reply(1))
+    tab.click("Post")
+    scenarios.wait(45s)
+    expect tab.texts(css(".message p")) == ["Can I have Thursday?"]
+  })
+}
+
+test "older entries start where the newer ones end" with test_tabs {
+  play(() => {
+    Street { id, bo, .. } = street()
+    for number in 1..=51 { bo.send(Server.history.post(id, "{number}")) }
+    tab = bo.open_tab("/hires/{id}?tab=messages")
+    expect tab.texts(css(".message p")).last() == "2"
+    tab.click("Older")
+    expect tab.texts(css(".message p")) == ["1"] and not tab.is_visible("Older")
+  })
+}
