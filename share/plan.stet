@@ -116,12 +116,10 @@ fn best_ending(rates: Rates, days: [DayNumber], prices: [Int]) -> Ending {
       at = other.find_where(it => includes(it, last)) else never
       start = days.find_where(day => day >= other[at].first) else never
       rest_covers_earlier_days(other, at, days, start)
-      prove is_unbeatable(rates, days[..start], prices[start])
       rest = Rival { bookings: other.without(at) }
       prove prices[start] <= cost(rates, rest.bookings)
       prove charge(rates, bookings[start]) <= charge(rates, other[at])
       prove best.price <= endings[start].price
-      sum_without(other, at, it => charge(rates, it))
     }
   }
 

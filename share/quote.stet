@@ -148,7 +148,6 @@ proof fn no_dearer_than_apart(rates: Rates, days: [DayNumber], price: Int, plans
   costs_add_up(rates, plans)
   together = Rival { bookings: plans.flat_map(own => own) }
   prove covers_all(together.bookings, days)
-  prove price <= cost(rates, together.bookings)
 }
 
 proof fn costs_add_up(rates: Rates, plans: [List<Booking>]) {
@@ -158,6 +157,5 @@ proof fn costs_add_up(rates: Rates, plans: [List<Booking>]) {
     rest = plans[1..]
     costs_add_up(rates, rest)
     prove plans.flat_map(own => own) == plans[0] + rest.flat_map(own => own)
-    sum_join(plans[0], rest.flat_map(own => own), it => charge(rates, it))
   }
 }

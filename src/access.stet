@@ -12,6 +12,8 @@ import ./state { State }
 pub fn find_hire(db: State, user_id: Str, id: Str) -> Hire? {
   claim if result is some(found) { found.builders.any(builder => builder.id == user_id) }
 
+  claim if result is some(found) { db.holds(id, found) }
+
   stored = try db.hires.get(id)
   hire = try stored.read(private_rows.read_as(id))
   if hire.has_builder(user_id) { hire } else { none }
@@ -25,6 +27,8 @@ pub fn own_hires(db: State, user: User) -> List<(Text, Hire)> {
 
 // An outsider gets the same answer whether or not there's such a hire.
 pub fn hire(db: State, user: User, id: Str) -> Hire {
+  claim if succeeds { db.holds(id, result) and result.has_builder(user.id) }
+
   find_hire(db, user.id, id)
     else fail calls.not_found("That hire has been deleted, or you're not in it.")
 }
@@ -32,6 +36,10 @@ pub fn hire(db: State, user: User, id: Str) -> Hire {
 pub fn may_organise(user: User, found: Hire) -> Bool { found.organiser_id == user.id }
 
 pub fn organised_hire(db: State, user: User, id: Str) -> Hire {
+  claim if succeeds {
+    db.holds(id, result) and result.has_builder(user.id) and result.organiser_id == user.id
+  }
+
   found = hire(db, user, id)
   if not may_organise(user, found) { fail calls.forbidden("Only the organiser can do that.") }
   found
@@ -43,7 +51,9 @@ pub fn invite_code(user: User, found: Hire) -> Text? {
 
 // The hire that a link invites people to, and its id.
 pub fn invited_to(db: State, code: Str) -> (Text, Hire) {
-  claim if succeeds { result.1.invite_code == code }
+  claim if succeeds {
+    result.1.invite_code == code and db.holds(result.0, result.1)
+  }
 
   for id in db.hires.all_with_key(it => it.invite_code, code).keys() {
     stored = db.hires.get(id) else continue

@@ -1,17 +1,27 @@
 // How a mutation saves a hire, along with a line in its history.
 import server/backend { Tx }
 import server/private_rows { Private }
-import ./access
 import ./event { Event, Happening }
 import ./hire { Hire }
 import ./state { State }
 
-pub fn save(edit db: State, edit tx: Tx, id: Str, hire: Hire, take what: Happening) {
-  was = access.find_hire(db, tx.user_id, id)
+// `cleared` are the builders whose agreement the change has cleared.
+pub fn save(
+  edit db: State,
+  edit tx: Tx,
+  id: Str,
+  hire: Hire,
+  take what: Happening,
+  cleared: [Text] = [],
+) {
+  claim if succeeds {
+    db.holds(id, hire)
+      and db.hires.differs_only_at(old db.hires, id)
+      and identical(db.names, old db.names)
+  }
+
   db.save_hire(id, hire)
-  cleared =
-    was is some(earlier) and not earlier.agreed.is_empty() and earlier.terms(id) != hire.terms(id)
-  record(edit db, edit tx, id, what, cleared_agreement: cleared)
+  record(edit db, edit tx, id, what, cleared_agreement: not cleared.is_empty())
 }
 
 pub fn record(

@@ -7,6 +7,7 @@ import ./access
 import ./account
 import ./changes
 import ./hire { Builder }
+import ./rules
 import ./state { State }
 
 const max_builders = 30
@@ -39,8 +40,9 @@ export mutation join(user: User, edit db: State, edit tx: Tx, code: Text, site: 
     fail calls.invalid("This hire is full, since it already has {max_builders} builders.")
   }
 
-  var hire = found
+  var hire = copy found
   hire.builders.push(Builder { id: user.id, site })
+  prove rules.may_be_edited(found, hire, user.id)
   changes.save(edit db, edit tx, id, hire, :joined)
   id
 }

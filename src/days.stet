@@ -7,7 +7,9 @@ import ./access
 import ./account
 import ./changes
 import ./clock
+import ./event { Happening }
 import ./hire { DayRefusal, Hire }
+import ./rules
 import ./state { State }
 
 // All of it is saved or none is, since half of someone's days may be no use to them.
@@ -28,14 +30,10 @@ export mutation change(
   }
 
   if hire.holders == saved.holders { return }
-  hire.agreed.clear()
-  changes.save(
-    edit db,
-    edit tx,
-    id,
-    hire,
-    :changed_days(days_only_in(hire, saved), days_only_in(saved, hire)),
-  )
+  cleared = hire.clear_agreement()
+  what = Happening.changed_days(days_only_in(hire, saved), days_only_in(saved, hire))
+  prove rules.may_be_edited(saved, hire, user.id)
+  changes.save(edit db, edit tx, id, hire, what, cleared: cleared)
 }
 
 fn days_only_in(hire: Hire, other: Hire) -> List<Date> {

@@ -53,12 +53,13 @@ pub fn Hire.check_not_booked(self) {
   }
 }
 
-pub fn Hire.terms(self, id: Str) -> Terms { Terms { id, rates: @details.rates, holders: @holders } }
+// Returns the builders who had agreed.
+pub fn Hire.clear_agreement(edit self) -> List<Text> { replace(edit @agreed, []) }
 
 // The terms come from the browser, so they're only compared with the saved ones.
 pub fn Hire.check_terms(self, seen: Seen<Terms>) {
   seen.check_unchanged(
-    @terms(seen.value.id),
+    Terms { id: seen.value.id, rates: @details.rates, holders: @holders },
     message: "The days or rates have just changed. Check the new price, and try again.",
   )
 }
@@ -142,4 +143,13 @@ fn Hire.check_not_anothers(self, builder_id: Str, day: Date) {
   if @holders.get(day) is some(holder) and holder != builder_id {
     fail DayRefusal.held(day, holder)
   }
+}
+
+pub fn Hire.free_days_of(edit self, builder_id: Str) {
+  spec held = old @holders
+  claim identical(self, Hire { ..old self, holders: @holders })
+  claim every day, holder in held { holder == builder_id or @holders.get(day) == holder }
+  claim every day, holder in @holders { holder != builder_id and held.get(day) == holder }
+
+  @holders.retain((_, holder) => holder != builder_id)
 }

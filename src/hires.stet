@@ -9,7 +9,9 @@ import ./access
 import ./account
 import ./changes
 import ./clock
+import ./event { Happening }
 import ./hire { Builder, Hire }
+import ./rules
 import ./state { State }
 
 pub data ListedHire { key id: Text, details: Details, organiser: Text }
@@ -76,20 +78,23 @@ export mutation update(
   change: Edit<Details>,
 ) -> Details {
   var hire = access.organised_hire(db, user, id)
+  spec saved = hire
   details = change.over(hire.details)
   if hire.holders.keys().first_where(day => not details.period.has(day)) is some(day) {
     fail calls.invalid("{wording.date(day)} is claimed, so the dates have to include it.")
   }
 
   if details == hire.details { return details }
-  new_rates = if details.rates != hire.details.rates { some(details.rates) } else { none }
-  is_new_pay_to = details.pay_to != hire.details.pay_to
-  if new_rates is not none {
-    hire.check_not_booked()
-    hire.agreed.clear()
-  }
+  has_new_rates = details.rates != hire.details.rates
+  if has_new_rates { hire.check_not_booked() }
+  cleared = if has_new_rates { hire.clear_agreement() } else { [] }
+  what = Happening.changed_details(
+    if has_new_rates { details.rates } else { none },
+    details.pay_to != hire.details.pay_to,
+  )
 
   hire.details = copy details
-  changes.save(edit db, edit tx, id, hire, :changed_details(new_rates, is_new_pay_to))
+  prove rules.may_be_edited(saved, hire, user.id)
+  changes.save(edit db, edit tx, id, hire, what, cleared: cleared)
   details
 }

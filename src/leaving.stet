@@ -5,12 +5,15 @@ import ../share/overview { Terms }
 import ./access
 import ./changes
 import ./hire { Hire }
+import ./rules
 import ./state { State }
 
 export mutation leave(user: User, edit db: State, edit tx: Tx, id: Text) {
   var hire = access.hire(db, user, id)
-  take_out(edit hire, user.id)
-  changes.save(edit db, edit tx, id, hire, :left)
+  spec saved = hire
+  cleared = take_out(edit hire, user.id)
+  prove rules.may_be_edited(saved, hire, user.id)
+  changes.save(edit db, edit tx, id, hire, :left, cleared: cleared)
 }
 
 // This replaces the link too, or they could use it to come straight back.
@@ -25,22 +28,21 @@ export mutation remove(
   var hire = access.organised_hire(db, user, id)
   if not hire.has_builder(builder_id) { return }
   hire.check_terms(seen)
-  take_out(edit hire, builder_id)
+  spec saved = hire
+  cleared = take_out(edit hire, builder_id)
   hire.invite_code = tx.new_id()
-  changes.save(edit db, edit tx, id, hire, :removed(builder_id))
+  prove rules.may_be_edited(saved, hire, user.id)
+  changes.save(edit db, edit tx, id, hire, :removed(builder_id), cleared: cleared)
 }
 
-fn take_out(edit hire: Hire, builder_id: Str) {
+// Returns the builders whose agreement this clears.
+fn take_out(edit hire: Hire, builder_id: Str) -> List<Text> {
   if builder_id == hire.organiser_id {
     fail calls.invalid("The organiser can't leave a hire, but can delete it.")
   }
 
-  if hire.has_days(builder_id) {
-    hire.check_not_booked()
-    hire.holders.retain((_, holder) => holder != builder_id)
-    hire.agreed.clear()
-  }
-
+  has_days = hire.has_days(builder_id)
+  if has_days { hire.check_not_booked() }
   if hire.paid_by(builder_id) != 0 {
     fail calls.invalid(
       "Nobody can leave while the organiser has their money. Give up the days, and have the refund recorded first."
@@ -48,6 +50,9 @@ fn take_out(edit hire: Hire, builder_id: Str) {
   }
 
   hire.builders.retain(builder => builder.id != builder_id)
+  if not has_days { return [] }
+  hire.free_days_of(builder_id)
+  hire.clear_agreement()
 }
 
 export mutation delete(user: User, edit db: State, seen: Seen<Terms>) {

@@ -10,30 +10,26 @@ import ./state { State }
 
 // Records whatever makes a builder square, which is a refund if their share has dropped.
 export mutation settle(user: User, edit db: State, edit tx: Tx, seen: Seen<Balance>) {
-  var hire = access.organised_hire(db, user, seen.value.hire_id)
+  id = seen.value.hire_id
+  var hire = access.organised_hire(db, user, id)
   balance = confirmed(hire, seen)
   if not balance.can_settle(hire.is_booked) {
     fail calls.invalid("Nothing is due from them at the moment.")
   }
 
   hire.payments.push(Payment { builder_id: balance.builder_id, cents: balance.owing() })
-  changes.save(
-    edit db,
-    edit tx,
-    balance.hire_id,
-    hire,
-    :recorded_payment(balance.builder_id, balance.owing()),
-  )
+  changes.save(edit db, edit tx, id, hire, :recorded_payment(balance.builder_id, balance.owing()))
 }
 
 // Removes the latest record for a builder.
 export mutation undo(user: User, edit db: State, edit tx: Tx, seen: Seen<Balance>) {
-  var hire = access.organised_hire(db, user, seen.value.hire_id)
+  id = seen.value.hire_id
+  var hire = access.organised_hire(db, user, id)
   balance = confirmed(hire, seen)
   at = hire.payments.find_last_where(payment => payment.builder_id == balance.builder_id)
     else fail calls.invalid("No payment has been recorded for them.")
   _ = hire.payments.remove(at)
-  changes.save(edit db, edit tx, balance.hire_id, hire, :undid_payment(balance.builder_id))
+  changes.save(edit db, edit tx, id, hire, :undid_payment(balance.builder_id))
 }
 
 // The saved balance, if it's still what the organiser saw. That stops a payment being recorded

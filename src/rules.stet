@@ -15,6 +15,19 @@ pub fn starts_fresh(now: Hire, user: Str) -> Bool {
     and now.builders.all(builder => builder.id == user)
 }
 
+// Where a mutation has a `prove` line that names this, that helps the proof for every mutation.
+pub fn may_be_edited(was: Hire, now: Hire, user: Str) -> Bool {
+  is_by_a_builder(was, now, user)
+    and nobody_is_signed_up(was, now, user)
+    and only_organiser_manages(was, now, user)
+    and only_free_days_are_claimed(was, now, user)
+    and days_are_kept(was, now, user)
+    and a_change_clears_agreement(was, now)
+    and each_speaks_for_themselves(was, now, user)
+    and is_only_booked_by_consent(was, now)
+    and a_booking_is_fixed(was, now)
+}
+
 pub fn may_be_deleted(was: Hire, user: Str) -> Bool {
   was.organiser_id == user and not was.is_booked
 }
@@ -32,15 +45,13 @@ pub fn is_whole(hire: Hire) -> Bool {
 
 // ## People
 
-pub fn is_by_a_builder(was: Hire, now: Hire, user: Str) -> Bool {
-  is_in(was, user) or is_in(now, user)
-}
+fn is_by_a_builder(was: Hire, now: Hire, user: Str) -> Bool { is_in(was, user) or is_in(now, user) }
 
-pub fn nobody_is_signed_up(was: Hire, now: Hire, user: Str) -> Bool {
+fn nobody_is_signed_up(was: Hire, now: Hire, user: Str) -> Bool {
   now.builders.all(builder => builder.id == user or is_in(was, builder.id))
 }
 
-pub fn only_organiser_manages(was: Hire, now: Hire, user: Str) -> Bool {
+fn only_organiser_manages(was: Hire, now: Hire, user: Str) -> Bool {
   is_untouched = now.details == was.details
     and now.invite_code == was.invite_code
     and now.is_booked == was.is_booked
@@ -52,14 +63,14 @@ pub fn only_organiser_manages(was: Hire, now: Hire, user: Str) -> Bool {
 // ## Days
 
 // A day is only claimed by its new holder, and only if nobody had it.
-pub fn only_free_days_are_claimed(was: Hire, now: Hire, user: Str) -> Bool {
+fn only_free_days_are_claimed(was: Hire, now: Hire, user: Str) -> Bool {
   now.holders.all((day, holder) => {
     was.holders.get(day) == holder or (holder == user and not was.holders.has(day))
   })
 }
 
 // A builder who stays in the hire only loses a day by giving it up.
-pub fn days_are_kept(was: Hire, now: Hire, user: Str) -> Bool {
+fn days_are_kept(was: Hire, now: Hire, user: Str) -> Bool {
   was.holders.all((day, holder) => {
     now.holders.get(day) == holder or holder == user or not is_in(now, holder)
   })
@@ -79,20 +90,20 @@ fn has_same_terms(was: Hire, now: Hire) -> Bool {
   now.holders == was.holders and now.details.rates == was.details.rates
 }
 
-pub fn a_change_clears_agreement(was: Hire, now: Hire) -> Bool {
+fn a_change_clears_agreement(was: Hire, now: Hire) -> Bool {
   has_same_terms(was, now) or now.agreed.is_empty()
 }
 
-pub fn each_speaks_for_themselves(was: Hire, now: Hire, user: Str) -> Bool {
+fn each_speaks_for_themselves(was: Hire, now: Hire, user: Str) -> Bool {
   none_added = now.agreed.all(id => id == user or was.agreed.has(id))
   none_removed = was.agreed.all(id => id == user or now.agreed.has(id))
   none_added and (none_removed or not has_same_terms(was, now))
 }
 
-pub fn is_only_booked_by_consent(was: Hire, now: Hire) -> Bool {
+fn is_only_booked_by_consent(was: Hire, now: Hire) -> Bool {
   was.is_booked or not now.is_booked or now.holders.all((_, holder) => now.agreed.has(holder))
 }
 
-pub fn a_booking_is_fixed(was: Hire, now: Hire) -> Bool {
+fn a_booking_is_fixed(was: Hire, now: Hire) -> Bool {
   not was.is_booked or (has_same_terms(was, now) and now.agreed == was.agreed)
 }

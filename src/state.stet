@@ -83,65 +83,13 @@ pub State is saved_state.Stored {
       tx.keeps_rule("only its organiser deletes a hire, and not once it's booked", may_delete)
     proved require kept_deleting
 
-    kept_outsiders_out = tx.keeps_rule(
-      "only its builders can change a hire",
-      all_edits(before, after, (was, now) => rules.is_by_a_builder(was, now, user)),
-    )
-    proved require kept_outsiders_out
-
-    kept_own_joining = tx.keeps_rule(
-      "nobody is put in a hire by someone else",
-      all_edits(before, after, (was, now) => rules.nobody_is_signed_up(was, now, user)),
-    )
-    proved require kept_own_joining
-
-    kept_organiser = tx.keeps_rule(
-      "only the organiser manages a hire",
-      all_edits(before, after, (was, now) => rules.only_organiser_manages(was, now, user)),
-    )
-    proved require kept_organiser
-
-    kept_one_holder = tx.keeps_rule(
-      "nobody claims a day for someone else, or one that's held",
-      all_edits(before, after, (was, now) => rules.only_free_days_are_claimed(was, now, user)),
-    )
-    proved require kept_one_holder
-
-    kept_days = tx.keeps_rule(
-      "nobody gives up someone else's day",
-      all_edits(before, after, (was, now) => rules.days_are_kept(was, now, user)),
-    )
-    proved require kept_days
+    is_allowed = all_edits(before, after, (was, now) => rules.may_be_edited(was, now, user))
+    kept_editing = tx.keeps_rule("an edit to a hire obeys each rule in rules.stet", is_allowed)
+    proved require kept_editing
 
     // The prover can't see into time zones, so this one is only checked as the server runs.
-    tx.guard_rule(
-      "nobody claims a day that has passed or is outside the hire's dates",
-      all_edits(before, after, (was, now) => rules.new_days_are_open(was, now, moment)),
-    )
-
-    kept_clearing = tx.keeps_rule(
-      "any change to the days or the rates clears everyone's agreement",
-      all_edits(before, after, (was, now) => rules.a_change_clears_agreement(was, now)),
-    )
-    proved require kept_clearing
-
-    kept_own_agreement = tx.keeps_rule(
-      "nobody agrees for someone else, or takes their agreement back",
-      all_edits(before, after, (was, now) => rules.each_speaks_for_themselves(was, now, user)),
-    )
-    proved require kept_own_agreement
-
-    kept_consent = tx.keeps_rule(
-      "a hire is only booked once everyone who has a day has agreed",
-      all_edits(before, after, (was, now) => rules.is_only_booked_by_consent(was, now)),
-    )
-    proved require kept_consent
-
-    kept_booking = tx.keeps_rule(
-      "a booked hire's days, rates and agreement don't change",
-      all_edits(before, after, (was, now) => rules.a_booking_is_fixed(was, now)),
-    )
-    proved require kept_booking
+    are_open = all_edits(before, after, (was, now) => rules.new_days_are_open(was, now, moment))
+    tx.guard_rule("nobody claims a day that has passed or is outside the hire's dates", are_open)
 
     is_honest = events.all_changes(before.events, ((hire_id, _), was, now) => {
       if now is none { return not hires.has(hire_id) }
@@ -178,4 +126,16 @@ fn open<T: Copy + Owned>(row: Private<T>?) -> T? {
   stored.read(private_rows.read_as(stored.owner))
 }
 
-pub fn State.save_hire(edit self, id: Str, take hire: Hire) { @hires.put(id, Private(id, hire)) }
+pub fn State.save_hire(edit self, id: Str, hire: Hire) {
+  claim @holds(id, hire) and @hires.differs_only_at(old @hires, id)
+  claim identical(self, State { ..old self, hires: @hires })
+
+  @hires.put(id, Private(id, hire))
+}
+
+// For proofs: this is the hire that's saved under that id.
+pub spec fn State.holds(self, id: Str, hire: Hire) -> Bool {
+  @hires.row(id) is some(stored)
+    and stored.read(private_rows.read_as(stored.owner)) is some(saved)
+    and identical(saved, hire)
+}
