@@ -45,3 +45,4 @@ Who may do what
 - Removing a builder frees their days and replaces the link. The organiser can't leave.
 - Nobody leaves or is removed while they hold days in a booked hire, or while the organiser has their money. A hire isn't deleted while it's booked or the organiser has anyone's money.
 - A hire's messages and history can't be edited, and go only when the hire is deleted. Someone who joins later can read them all.
+- Mail goes to a builder when someone else's change clears their agreement and when the hire is booked, and to the organiser when everyone has agreed. Messages aren't mailed.

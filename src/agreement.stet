@@ -5,6 +5,7 @@ import ../share/overview { Terms }
 import ./access
 import ./changes
 import ./clock
+import ./notices
 import ./state { State }
 
 export mutation agree(user: User, edit db: State, edit tx: Tx, seen: Seen<Terms>) {
@@ -19,6 +20,9 @@ export mutation agree(user: User, edit db: State, edit tx: Tx, seen: Seen<Terms>
   hire.check_not_booked()
   hire.agreed.push(user.id)
   changes.save(edit db, edit tx, id, hire, :agreed(hire.quote().due_from(user.id)))
+  if hire.has_everyone_agreed() {
+    notices.queue(edit tx, id, [copy hire.organiser_id], :ready_to_book)
+  }
 }
 
 export mutation take_back(user: User, edit db: State, edit tx: Tx, id: Text) {
@@ -36,12 +40,13 @@ export mutation book(user: User, edit db: State, edit tx: Tx, seen: Seen<Terms>)
   hire.check_terms(seen)
   if hire.is_booked { return }
   if hire.holders.is_empty() { fail calls.invalid("Nobody has claimed a day yet.") }
-  if hire.holders.any((_, holder) => not hire.agreed.has(holder)) {
+  if not hire.has_everyone_agreed() {
     fail calls.invalid("It can't be booked until everyone who has a day has agreed.")
   }
 
   hire.is_booked = true
   changes.save(edit db, edit tx, id, hire, :booked(hire.quote().total))
+  notices.queue(edit tx, id, hire.agreed, :booked)
 }
 
 // Everyone's agreement stands until something changes.

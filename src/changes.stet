@@ -3,9 +3,10 @@ import server/backend { Tx }
 import server/private_rows { Private }
 import ./event { Event, Happening }
 import ./hire { Hire }
+import ./notices
 import ./state { State }
 
-// `cleared` are the builders whose agreement the change has cleared.
+// `cleared` are the builders whose agreement the change has cleared, who are mailed.
 pub fn save(
   edit db: State,
   edit tx: Tx,
@@ -22,6 +23,7 @@ pub fn save(
 
   db.save_hire(id, hire)
   record(edit db, edit tx, id, what, cleared_agreement: not cleared.is_empty())
+  notices.queue(edit tx, id, cleared, :agree_again)
 }
 
 pub fn record(

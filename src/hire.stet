@@ -26,6 +26,10 @@ pub fn Hire.has_builder(self, id: Str) -> Bool { @builders.any(builder => builde
 
 pub fn Hire.has_days(self, id: Str) -> Bool { @holders.any((_, holder) => holder == id) }
 
+pub fn Hire.has_everyone_agreed(self) -> Bool {
+  not @holders.is_empty() and @holders.all((_, holder) => @agreed.has(holder))
+}
+
 // The price is never saved, so it can't fall behind the days or the rates.
 pub fn Hire.quote(self) -> Quote { quote.quote(@details.rates, @holders) }
 

@@ -9,6 +9,7 @@ import ./days
 import ./hires
 import ./history
 import ./leaving
+import ./notices
 import ./payments
 import ./people
 import ./reset
@@ -36,6 +37,7 @@ pub fn add(edit router: backend.Router) {
   backend.add_sign_out(edit router, database)
   router.background(() => account_mail.send_codes(database))
   router.background(() => account_mail.send_links(database))
+  router.background(() => notices.send_queued())
 }
 
 // Says who sent each request.
