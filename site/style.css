@@ -3,7 +3,10 @@
 /* Machinery yellow, on the warm greys of a building site. */
 @palette { color: #f5b301; gray: warm }
 
-:root { --radius: 0.6rem }
+:root {
+  --radius: 0.6rem;
+  --hatching: repeating-linear-gradient(135deg, var(--muted) 0 6px, var(--card) 6px 12px);
+}
 
 /* ## Accounts */
 
@@ -60,6 +63,30 @@ h1, h2, p, li { overflow-wrap: anywhere }
 .hire-cards { display: grid; gap: 1rem; grid-template-columns: repeat(auto-fill, minmax(min(20rem, 100%), 1fr)) }
 .hire-card { display: grid; gap: 0.75rem; align-content: start; color: inherit; text-decoration: none }
 .hire-card:hover { border-color: var(--primary) }
+.hire-card dl { display: flex; gap: 1.75rem; margin: 0; padding-top: 0.75rem; border-top: 1px solid var(--border) }
+.hire-card dt { font-size: 0.8rem; color: var(--muted-foreground) }
+.hire-card dd { margin: 0; font-size: 1.15rem; font-weight: 650 }
+
+/* ## The welcome */
+
+.welcome { display: grid; gap: 2.5rem 4rem; align-items: center; max-width: 62rem; margin-inline: auto; padding: clamp(1.5rem, 9vh, 6rem) 1.25rem }
+@media (width > 50rem) {
+  .welcome { grid-template-columns: minmax(0, 1fr) 24rem }
+}
+.welcome > :first-child h1 { font-size: clamp(1.9rem, 5vw, 2.9rem); line-height: 1.08 }
+.wordmark { display: flex; align-items: center; gap: 0.6rem; font-size: 1.1rem; font-weight: 700 }
+.wordmark svg { box-sizing: content-box; padding: 0.4rem; border-radius: 0.6rem; background: var(--primary); color: var(--primary-foreground) }
+
+.example { margin: 0.5rem 0 0 }
+.example figcaption { margin: 0; font-size: inherit; color: inherit }
+.example-week { display: grid; grid-template-columns: repeat(7, 1fr); gap: 4px; border-bottom: 5px solid var(--foreground) }
+.example-week span { padding-block: 1rem; border-radius: 0.4rem 0.4rem 0 0; text-align: center; font-weight: 600; background: var(--tint); color: var(--ink) }
+.example-week .idle { background: var(--hatching); font-weight: 400; color: var(--muted-foreground) }
+
+.steps { grid-column: 1 / -1; display: grid; grid-template-columns: repeat(auto-fit, minmax(14rem, 1fr)); gap: 1.5rem; padding: 0; list-style: none; counter-reset: step }
+.steps li { display: grid; gap: 0.25rem; align-content: start; margin: 0; padding-top: 0.75rem; border-top: 3px solid var(--primary); color: var(--muted-foreground) }
+.steps b { color: var(--foreground) }
+.steps b::before { counter-increment: step; content: counter(step) ". " }
 
 /* ## The calendar */
 
@@ -81,7 +108,7 @@ h1, h2, p, li { overflow-wrap: anywhere }
   grid-column: 1 / -1; align-self: end; overflow: hidden; white-space: nowrap; text-overflow: ellipsis;
   color: var(--muted-foreground);
 }
-.day.on_site { background: repeating-linear-gradient(135deg, var(--muted) 0 6px, var(--card) 6px 12px) }
+.day.on_site { background: var(--hatching) }
 .day.held { border-color: transparent; background: var(--tint); color: var(--ink) }
 .day.held .caption { color: inherit; font-weight: 600 }
 .day.unsaved { outline: 2px dashed var(--foreground); outline-offset: -2px }

@@ -1,4 +1,4 @@
-// Starting and editing a hire, and reading the ones that someone is in.
+// Starting and editing a hire, and reading one.
 import calls { Edit }
 import server/backend { Now, Tx, User }
 import server/private_rows { Private }
@@ -13,16 +13,6 @@ import ./event { Happening }
 import ./hire { Builder, Hire }
 import ./rules
 import ./state { State }
-
-pub data ListedHire { key id: Text, details: Details, organiser: Text }
-
-export query mine(user: User, db: State) -> List<ListedHire> {
-  access.own_hires(db, user).map(((id, hire)) => ListedHire {
-    id,
-    details: hire.details,
-    organiser: account.name_of(db, hire.organiser_id),
-  })
-}
 
 export query one(user: User, db: State, now: Now, id: Text) -> Overview {
   hire = access.hire(db, user, id)

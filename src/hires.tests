@@ -2,6 +2,7 @@ import test_tabs { css, open_tab }
 import server/scenarios { anonymous, kill, wait }
 import ../share/details { Period }
 import ./account { join_by_form, joined }
+import ./home
 import ./main { play }
 import ./samples { Street, agree_now, busy_street, digger, march, overview }
 
@@ -15,9 +16,9 @@ test "a hire is started once, even if it's sent again after the server is killed
     kill()
     scenarios.start([])
     expect same_call.send(Server.hires.start(digger())) == id
-    expect ann.send(Server.hires.mine()).map(hire => hire.id) == [id]
-    expect joined("bo").send(Server.hires.mine()).is_empty()
-    expect anonymous().send(Server.hires.mine()) fails e and e.kind is :signed_out
+    expect ann.send(Server.home.list()).map(hire => hire.id) == [id]
+    expect joined("bo").send(Server.home.list()).is_empty()
+    expect anonymous().send(Server.home.list()) fails e and e.kind is :signed_out
   })
 }
 

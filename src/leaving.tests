@@ -3,7 +3,7 @@ import server/scenarios { becomes_true }
 import ./agreement
 import ./crew
 import ./days
-import ./hires
+import ./home
 import ./main { play }
 import ./payments
 import ./samples {
@@ -84,6 +84,6 @@ test "only the organiser deletes a hire, and not from a page that's behind" with
     tab = ann.open_tab("/hires/{id}?tab=builders")
     tab.click("Delete this hire")
     tab.click("Delete")
-    expect tab.is_visible("No hires yet") and bo.send(Server.hires.mine()).is_empty()
+    expect tab.is_visible("No hires yet") and bo.send(Server.home.list()).is_empty()
   })
 }

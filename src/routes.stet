@@ -8,6 +8,7 @@ import ./crew
 import ./days
 import ./hires
 import ./history
+import ./home
 import ./leaving
 import ./notices
 import ./payments
@@ -30,6 +31,7 @@ pub fn add(edit router: backend.Router) {
   days.add_routes(edit router)
   hires.add_routes(edit router)
   history.add_routes(edit router)
+  home.add_routes(edit router)
   leaving.add_routes(edit router)
   payments.add_routes(edit router)
   people.add_routes(edit router)

@@ -1,0 +1,49 @@
+import test_tabs { css, open_tab }
+import server/scenarios { TestClient, wait }
+import ../share/details { Details }
+import ./hires
+import ./main { play }
+import ./samples { Street, agree_now, book_now, busy_street, claim_days, digger, overview, street }
+
+with scenarios, test_tabs
+
+fn standing_of(builder: TestClient) -> Standing { builder.send(Server.home.list())[0].standing }
+
+test "each card has the builder's own days, share and saving, newest hire first" {
+  play(() => {
+    bo = busy_street().bo
+    _ = bo.send(Server.hires.start(Details { ..digger(), machine: "Bobcat" }))
+    tab = bo.open_tab("/")
+    expect tab.texts(css(".hire-card h2")) == ["Bobcat", "1.7 t digger"]
+    expect tab.texts(css(".hire-card .badge")) == ["Pick your days", "Needs your agreement"]
+    expect tab.texts(css(".hire-card dd")) == ["0", "$0", "$0", "2", "$530.77", "$369.23"]
+    expect tab.has_text(css(".hire-cards"), "Organised by Ann · 3 builders")
+  })
+}
+
+test "a hire's standing follows it from agreement to its last day" {
+  play(() => {
+    Street { id, ann, bo, .. } = busy_street()
+    agree_now(bo, id)
+    expect standing_of(bo) is :waiting and standing_of(ann) is :must_agree
+    agree_now(ann, id)
+    expect standing_of(ann) is :ready_to_book
+    book_now(ann, id)
+    wait(13 * 24h)
+    expect standing_of(ann) is :booked
+    wait(24h)
+    expect standing_of(ann) is :finished
+  })
+}
+
+test "the welcome's example is what the app would charge" {
+  play(() => {
+    Street { id, ann, bo, .. } = street()
+    claim_days(ann, id, [8, 9, 10])
+    claim_days(bo, id, [12, 13, 14])
+    expect overview(ann, id).quote.shares
+      .all(share => share.alone == 105_000 and share.pays == 57_500)
+    expect open_tab("/")
+      .has_text(css(".example"), "$1,050 each. Sharing one $1,000 week, they pay $575 each.")
+  })
+}
