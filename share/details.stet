@@ -1,6 +1,7 @@
 // What an organiser enters about a hire.
 import time { Date }
 import ./rates { Rates }
+import ./wording
 
 pub type MachineName = Text
   where not it.is_blank() and it.char_count() <= 60, "Name the machine in up to 60 characters."
@@ -26,6 +27,8 @@ pub data Period { first: Date, last: Date }
     "The last day has to be on or after the first, and within a year of it."
 
 pub fn Period.has(self, day: Date) -> Bool { @first <= day <= @last }
+
+pub fn Period.text(self) -> Text { "{wording.dates(@first, @last)} {@last.year}" }
 
 pub data Details {
   machine: MachineName,

@@ -30,6 +30,16 @@ h1, h2, p, li { overflow-wrap: anywhere }
   .with-aside { grid-template-columns: minmax(0, 1fr) 22rem }
 }
 
+.hire > header { margin-bottom: 0 }
+.people li { flex-wrap: wrap; row-gap: 0.4rem }
+.people li > div { flex: 1 1 11rem }
+.people small { white-space: normal }
+
+@media (width < 40rem) {
+  .hire .card { padding-inline: 0.75rem }
+  .hire [role=tablist] { justify-content: space-between; gap: 0.5rem }
+}
+
 .details-form { max-width: none }
 .details-form .columns { --column-width: 9rem; --gap: 1rem }
 .details-form legend { font-weight: 650; margin-bottom: 0.5rem }
@@ -62,6 +72,7 @@ h1, h2, p, li { overflow-wrap: anywhere }
 
 .hire-cards { display: grid; gap: 1rem; grid-template-columns: repeat(auto-fill, minmax(min(20rem, 100%), 1fr)) }
 .hire-card { display: grid; gap: 0.75rem; align-content: start; color: inherit; text-decoration: none }
+.hire-card > * { margin: 0 }
 .hire-card:hover { border-color: var(--primary) }
 .hire-card dl { display: flex; gap: 1.75rem; margin: 0; padding-top: 0.75rem; border-top: 1px solid var(--border) }
 .hire-card dt { font-size: 0.8rem; color: var(--muted-foreground) }
@@ -130,10 +141,9 @@ h1, h2, p, li { overflow-wrap: anywhere }
   border: 2px solid var(--primary); box-shadow: 0 6px 24px rgb(0 0 0 / 0.18);
 }
 
-.save-bar p { margin: 0 }
+.save-bar :is(div, p) { margin: 0 }
 
 @media (width < 40rem) {
-  .hire .card { padding-inline: 0.75rem }
   .month { gap: 2px }
   .weekday { padding-inline: 0.2rem }
   .day { height: 3.5rem; padding-inline: 0.2rem; font-size: 0.75rem }
@@ -149,12 +159,14 @@ h1, h2, p, li { overflow-wrap: anywhere }
 /* A phone has no room for the last column, which is only the difference of the two before it. */
 @media (width < 40rem) {
   .shares :is(th, td):nth-child(5) { display: none }
+  .shares :is(th, td) { min-width: 0; padding-inline: 0.25rem; overflow-wrap: normal }
+  .shares .builder-name { overflow-wrap: anywhere }
 }
 
 /* ## What to do next */
 
 .next-step { display: flex; flex-wrap: wrap; gap: 0.75rem 1rem; align-items: center; justify-content: space-between; padding-block: 1rem }
-.next-step :is(h2, p) { margin: 0 }
+.next-step :is(div, h2, p, button) { margin: 0 }
 .next-step.urgent { border-color: var(--primary); background: color-mix(in oklab, var(--primary) 14%, var(--card)) }
 .next-step.booked { border-color: var(--success); background: var(--success-soft) }
 
@@ -178,6 +190,7 @@ h1, h2, p, li { overflow-wrap: anywhere }
 /* ## Messages */
 
 .messages { max-width: 48rem }
+.messages form { max-width: none; gap: 0.5rem }
 .history { display: grid; gap: 0.6rem; margin: 0; padding: 0; list-style: none }
 .history li { display: flex; gap: 0.75rem; align-items: start; margin: 0; padding-inline: 0.75rem; color: var(--muted-foreground) }
 .history .message { padding-block: 0.75rem; border-radius: var(--radius); background: var(--muted); color: inherit }

@@ -161,6 +161,9 @@ test "nobody can agree while the page shows the price of unsaved days" with test
     tab = ann.open_tab("/hires/{id}")
     tab.click("Mon 22 Mar: Free")
     expect tab.is_disabled("Agree to $619.23")
+    tab.click("Builders")
+    expect tab.has_text(css(".alert"), "You've picked days that aren't saved yet.")
+    tab.click("Days")
     tab.click("Discard")
     expect not tab.is_disabled("Agree to $619.23")
   })

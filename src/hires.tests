@@ -50,7 +50,10 @@ test "an organiser starts a hire, and is told of each mistake on the way" with t
     expect tab.is_visible("The last day has to be on or after the first, and within a year of it.")
     tab.type("Last day", "2027-04-02")
     tab.click("Start the hire")
-    tab.visit("/")
+    expect tab.texts(css(".rates li")) == ["$280 a day", "$990.50 a week", "$0 a delivery"]
+    expect tab.is_visible("Copy link")
+      and tab.has_text(css("hgroup"), "Mon 8 Mar to Fri 2 Apr 2027")
+    tab.click("Your hires")
     expect tab.texts(css(".hire-card h2")) == ["Bobcat"]
   })
 }

@@ -2,7 +2,7 @@
 import test_tabs { css }
 import server/scenarios
 import ./main { play }
-import ./samples { Street, busy_street, claim_days, street }
+import ./samples { Street, busy_street, claim_days, let_in, street }
 
 with scenarios, test_tabs
 
@@ -95,5 +95,23 @@ test "the run sheet gives each turn, explains each gap, and words the order" {
 
       Total: $1,900
       """
+  })
+}
+
+test "each tab fits a phone, even with a long name in it" {
+  set_time_limit(2m)
+  play(() => {
+    Street { id, ann, .. } = busy_street()
+    claim_days(let_in(ann, id, "Christopher-Papadopoulos", "27 Ironbark Road, Mudgee"), id, [
+      15, 29,
+    ])
+    tab = ann.open_tab("/hires/{id}")
+    tab.resize(375, 800)
+    last_share = tab.bounding_box(css(".shares tr:last-child td b"))
+    expect last_share.x + last_share.width < 360.0
+    for label in ["Run sheet", "Payments", "Builders", "Messages", "Days"] {
+      tab.click(label)
+      expect not tab.overflows_horizontally(css("html"))
+    }
   })
 }

@@ -14,7 +14,7 @@ pub view BuildersTab(hire: Overview) {
   <div class="with-aside">
     <section class="card stack">
       <h2>{hire.builders.size.with_noun("builder", "builders")}</h2>
-      <ul class="list builders">
+      <ul class="list people builders">
         for builder in hire.builders { <BuilderRow hire={hire} builder={builder}/> }
       </ul>
     </section>

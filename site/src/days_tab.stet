@@ -3,6 +3,7 @@ import widgets/toasts
 import ../../share/overview { Overview }
 import ../../share/wording { money }
 import ../../src/days
+import ./builders_tab { InviteCard }
 import ./calendar { Calendar }
 import ./picks { Change, Picks, preview, toggle }
 import ./price_cards { PlanCard, SharesCard, YourShare }
@@ -31,6 +32,9 @@ pub view DaysTab(hire: Overview, edit picks: Picks) {
       <SharesCard hire={@shown}/>
     </div>
     <aside class="stack">
+      if hire.builders.size == 1 and hire.invite_code is some(code) {
+        <InviteCard id={hire.id} code={code}/>
+      }
       <YourShare hire={@shown} is_preview={not @change.is_empty()}/>
       <PlanCard hire={@shown}/>
       if not hire.details.notes.is_blank() {

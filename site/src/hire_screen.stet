@@ -1,7 +1,6 @@
 // One hire.
 import widgets/tabs
 import ../../share/overview { Overview }
-import ../../share/wording
 import ../../src/hires
 import ./builders_tab { BuildersTab }
 import ./days_tab { DaysTab }
@@ -24,11 +23,17 @@ table Tab   | label: Str {
 view HireScreen(id: Text, edit tab: Tab = :days) at "/hires/{id}" in Shell {
   live hire = await Server.hires.one(id)
   var picks = Picks()
+  live has_unsaved_days = not Change(@hire, @picks).is_empty()
 
   <title>{@hire.details.machine}</title>
   <main class="flow hire">
     <Heading hire={@hire}/>
-    <NextStep hire={@hire} has_unsaved_days={not Change(@hire, @picks).is_empty()}/>
+    <NextStep hire={@hire} has_unsaved_days={@has_unsaved_days}/>
+    if @has_unsaved_days and @tab is not :days {
+      <p class="alert warning">
+        "You've picked days that aren't saved yet. Save or discard them under Days."
+      </p>
+    }
     <tabs.Tabs
       id="hire"
       aria-label="This hire"
@@ -59,14 +64,10 @@ view Heading(hire: Overview) {
       <p>
         "Organised by {hire.name_of(hire.organiser_id)}"
         if not @details.supplier.is_blank() { " · From {@details.supplier}" }
-        " · {wording.dates(@details.period.first, @details.period.last)}"
+        " · {@details.period.text()}"
+        if hire.may_organise { " · " <a href="/hires/{hire.id}/edit">"Edit"</a> }
       </p>
     </hgroup>
-    <div class="row">
-      <RateList rates={@details.rates}/>
-      if hire.may_organise {
-        <a class="button small" href="/hires/{hire.id}/edit">"Edit"</a>
-      }
-    </div>
+    <RateList rates={@details.rates}/>
   </header>
 }

@@ -45,7 +45,7 @@ view HireCard(hire: ListedHire) {
       <span class="end badge {tone}">{status}</span>
     </div>
     <p class="muted">
-      {wording.dates(hire.period.first, hire.period.last)}
+      {hire.period.text()}
       <br/>
       "Organised by {hire.organiser} · {hire.builder_count.with_noun("builder", "builders")}"
     </p>

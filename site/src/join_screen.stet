@@ -1,6 +1,5 @@
 // Where an invitation link leads.
 import router
-import ../../share/wording
 import ../../src/crew
 import ./layout { Field, Shell }
 import ./parts { RateList }
@@ -15,9 +14,7 @@ view JoinScreen(code: Text) at "/join/{code}" in Shell {
       <h1>{@invitation.machine}</h1>
     </hgroup>
     <div class="card stack">
-      <p>
-        "Days to choose from: {wording.dates(@invitation.period.first, @invitation.period.last)}"
-      </p>
+      <p>"Days to choose from: {@invitation.period.text()}"</p>
       <RateList rates={@invitation.rates}/>
       if @invitation.joined_id is some(id) {
         <p>"You're already in this hire."</p>

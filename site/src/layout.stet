@@ -31,6 +31,7 @@ pub view Shell(children: view()) in Root {
     <header>
       <a class="brand" href="/"><Icon name={icons.shovel}/>"One Digger"</a>
       <div class="row end">
+        <a class="button ghost wide-only" href="/">"Your hires"</a>
         <a class="row me" href="/account" aria-label="Your account">
           <Avatar name={@name}/>
           <span class="wide-only">{@name}</span>

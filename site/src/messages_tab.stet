@@ -7,7 +7,7 @@ pub view MessagesTab(id: Text) {
   var before: Text? = none
   live loaded = Server.history.list(id, @before)
 
-  <section class="card stack messages">
+  <div class="card stack messages">
     <form
       on.submit={
         await Server.history.post(id, form)
@@ -32,7 +32,7 @@ pub view MessagesTab(id: Text) {
         }
       </nav>
     }
-  </section>
+  </div>
 }
 
 view EntryRow(entry: Entry) {

@@ -18,7 +18,7 @@ pub view PaymentsTab(hire: Overview) {
           "Nothing is due until the hire is booked, since the shares may still change."
         </p>
       }
-      <ul class="list balances">
+      <ul class="list people balances">
         for balance in hire.balances { <BalanceRow hire={hire} balance={balance}/> }
       </ul>
     </section>
