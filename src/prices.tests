@@ -1,8 +1,13 @@
 // These read the figures back from the page, and compare them with sums that were done by hand.
 import test_tabs { css }
 import server/scenarios
+import ../share/details { Details, Period }
+import ../share/rates { Rates }
+import ./account { joined }
+import ./days
+import ./hires
 import ./main { play }
-import ./samples { Street, busy_street, claim_days, let_in, street }
+import ./samples { Street, busy_street, claim_days, digger, let_in, march, street }
 
 with scenarios, test_tabs
 
@@ -113,5 +118,33 @@ test "each tab fits a phone, even with a long name in it" {
       tab.click(label)
       expect not tab.overflows_horizontally(css("html"))
     }
+  })
+}
+
+test "the page prices a tap in a whole year at the highest rates" {
+  set_time_limit(2m)
+  play(() => {
+    ann = joined("Ann")
+    year = march(1).through(march(1).plus_days(365) else never)
+    rates = Rates { daily: 20_000, weekly: 20_000, delivery: 20_000 }
+    period = Period { first: year[0], last: year[365] }
+    id = ann.send(Server.hires.start(Details { ..digger(), rates, period }))
+    bo = let_in(ann, id, "Bo")
+    ann.send(Server.days.change(id, year[..183], []))
+    bo.send(Server.days.change(id, year[183..365], []))
+
+    // Each then has 183 days, so they halve 53 weeks and a delivery.
+    tab = bo.open_tab("/hires/{id}")
+    tab.click("Tue 29 Feb: Spare")
+    expect tab.is_visible("Claiming 1 day. Your share would be $540,000.")
+  })
+}
+
+test "random clicks and typing never break the page" {
+  set_time_limit(2m)
+  play(() => {
+    Street { id, ann, bo, .. } = busy_street()
+    tab = (if each(true, false) { ann } else { bo }).open_tab("/hires/{id}")
+    tab.run_random_steps(80)
   })
 }
