@@ -44,10 +44,7 @@ fn neighbours(db: State, hire: Hire) -> List<Neighbour> {
 
 // Returns the new hire's id.
 export mutation start(user: User, edit db: State, edit tx: Tx, now: Now, details: Details) -> Text {
-  if details.period.last < clock.today_in(details.region, now) {
-    fail calls.invalid("Those dates have already passed.")
-  }
-
+  check_not_over(details, now)
   id = tx.new_id()
   builders: List<Builder> = [Builder { id: user.id }]
   hire = Hire { organiser_id: user.id, details, invite_code: tx.new_id(), builders }
@@ -75,6 +72,7 @@ export mutation update(
   }
 
   if details == hire.details { return details }
+  if details.period != hire.details.period { check_not_over(details, tx.now) }
   has_new_rates = details.rates != hire.details.rates
   if has_new_rates { hire.check_not_booked() }
   cleared = if has_new_rates { hire.clear_agreement() } else { [] }
@@ -87,4 +85,10 @@ export mutation update(
   prove rules.may_be_edited(saved, hire, user.id)
   changes.save(edit db, edit tx, id, hire, what, cleared: cleared)
   details
+}
+
+fn check_not_over(details: Details, now: Moment) {
+  if details.period.last < clock.today_in(details.region, now) {
+    fail calls.invalid("Those dates have already passed.")
+  }
 }

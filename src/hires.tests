@@ -22,11 +22,15 @@ test "a hire is started once, even if it's sent again after the server is killed
   })
 }
 
-test "a hire can't be started for dates that have passed" {
+test "a hire can't be started for, or moved to, dates that have passed" {
   play(() => {
     wait(24h)
     past = Details { ..digger(), period: Period { first: march(1), last: march(1) } }
-    expect joined("ann").send(Server.hires.start(past)) fails e
+    ann = joined("ann")
+    expect ann.send(Server.hires.start(past)) fails e
+      and e.message == "Those dates have already passed."
+    id = ann.send(Server.hires.start(digger()))
+    expect ann.send(Server.hires.update(id, Edit.of(digger(), past))) fails e
       and e.message == "Those dates have already passed."
   })
 }
