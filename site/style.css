@@ -30,7 +30,7 @@ h1, h2, p, li { overflow-wrap: anywhere }
   .with-aside { grid-template-columns: minmax(0, 1fr) 22rem }
 }
 
-.hire > header { margin-bottom: 0 }
+.hire .edit { margin-inline-start: 0.25rem; font-weight: 550 }
 .people li { flex-wrap: wrap; row-gap: 0.4rem }
 .people li > div { flex: 1 1 11rem }
 .people small { white-space: normal }
@@ -38,6 +38,8 @@ h1, h2, p, li { overflow-wrap: anywhere }
 @media (width < 40rem) {
   .hire .card { padding-inline: 0.75rem }
   .hire [role=tablist] { justify-content: space-between; gap: 0.5rem }
+  .people li > div { flex-basis: 100% }
+  .people li > button:first-of-type { margin-inline-start: auto }
 }
 
 .details-form { max-width: none }

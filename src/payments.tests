@@ -44,10 +44,8 @@ test "a builder sees what they owe, and the organiser ticks it off and can undo 
     (tab, bos) = (ann.open_tab("/hires/{id}?tab=payments"), bo.open_tab("/hires/{id}?tab=payments"))
     expect bos.is_visible("You owe Ann $530.77.") and not bos.is_visible("Record payment for Bo")
     expect tab.is_visible("$530.77 is still to come in.")
-    expect tab.has_text(
-      css("aside"),
-      "pays the supplier $1,150, of which $619.23 is their own share",
-    )
+    expect tab.has_text(css("aside"), "pay the supplier $1,150, of which $619.23 is your own share")
+    expect bos.has_text(css("aside"), "Ann pays the supplier $1,150")
     tab.click("Record payment for Bo")
     expect tab.texts(css(".balances .badge")) == ["Settled"]
       and tab.is_visible("Everyone has paid you.")

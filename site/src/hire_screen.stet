@@ -64,8 +64,8 @@ view Heading(hire: Overview) {
       <p>
         "Organised by {hire.name_of(hire.organiser_id)}"
         if not @details.supplier.is_blank() { " · From {@details.supplier}" }
-        " · {@details.period.text()}"
-        if hire.may_organise { " · " <a href="/hires/{hire.id}/edit">"Edit"</a> }
+        " · {@details.period.text()} "
+        if hire.may_organise { <a class="edit" href="/hires/{hire.id}/edit">"Edit"</a> }
       </p>
     </hgroup>
     <RateList rates={@details.rates}/>

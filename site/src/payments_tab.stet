@@ -6,11 +6,9 @@ import ../../src/payments
 import ./parts { BuilderName }
 
 pub view PaymentsTab(hire: Overview) {
-  live organiser = hire.name_of(hire.organiser_id)
-
   <div class="with-aside">
     <section class="card stack">
-      <h2>"Payments to {@organiser}"</h2>
+      <h2>"Payments to {hire.name_of(hire.organiser_id)}"</h2>
       if hire.balances.is_empty() {
         <p class="muted">"Nobody else has claimed a day, so there's nothing to collect."</p>
       } else if not hire.is_booked {
@@ -22,18 +20,32 @@ pub view PaymentsTab(hire: Overview) {
         for balance in hire.balances { <BalanceRow hire={hire} balance={balance}/> }
       </ul>
     </section>
-    <aside class="card stack">
-      <h2>"How to pay"</h2>
-      if hire.details.pay_to.is_blank() {
-        <p class="muted">"{@organiser} hasn't added payment details yet."</p>
-      } else {
-        <p class="typed order">{hire.details.pay_to}</p>
-      }
-      <p class="muted">
-        "{@organiser} pays the supplier {money(hire.quote.total)}, of which {money(hire.quote.due_from(hire.organiser_id))} is their own share, and ticks off the rest as it arrives."
-      </p>
-    </aside>
+    <HowToPay hire={hire}/>
   </div>
+}
+
+view HowToPay(hire: Overview) {
+  live organiser = hire.name_of(hire.organiser_id)
+  live total = money(hire.quote.total)
+  live own_share = money(hire.quote.due_from(hire.organiser_id))
+
+  <aside class="card stack">
+    <h2>"How to pay"</h2>
+    if not hire.details.pay_to.is_blank() {
+      <p class="typed order">{hire.details.pay_to}</p>
+    } else if hire.may_organise {
+      <a href="/hires/{hire.id}/edit">"Add your PayID or bank details"</a>
+    } else {
+      <p>"{@organiser} hasn't added payment details yet."</p>
+    }
+    <p class="muted">
+      if hire.may_organise {
+        "You pay the supplier {@total}, of which {@own_share} is your own share. Record the rest as it arrives."
+      } else {
+        "{@organiser} pays the supplier {@total}, and records each share as it arrives."
+      }
+    </p>
+  </aside>
 }
 
 view BalanceRow(hire: Overview, balance: Balance) {
