@@ -4,7 +4,7 @@
 - **What is a week?** We take it as any seven days in a row, and weekends are charged like other days. Some suppliers bill five working days as a week, and don't charge for a weekend.
 - **Is there a fee for pick-up too?** The spec names only a delivery fee. We charge it once each time that the machine comes out, so the organiser enters the fee for the round trip. Moving it between neighbours is free.
 - **What would someone "have paid alone"?** We take the cheapest plan for just their days, at the same rates and with their own deliveries.
-- **Does a change of rates clear agreement too?** The spec only says that a change of days does. We clear it, since people agreed to a price.
+- **Does a change of rates clear agreement too?** The spec only says that a change of days does. We clear it, since people agreed to a price. Other edits, such as to the machine's name, don't.
 
 ## Rules that must always hold
 The price
@@ -38,7 +38,7 @@ Who may do what
 - Only those who hold a day are asked to agree, and that includes the organiser if they hold one.
 - If keeping the machine costs the same as sending it back, the plan keeps it.
 - The odd cents go to the shares that rounding down cut the most.
-- The organiser can't move a hire's dates so that they leave out a claimed day.
+- A hire's dates can't be set wholly in the past, or moved so that they leave out a claimed day.
 - A booked hire can be reopened until its first claimed day has passed. Agreement stands until something changes.
 - Until a hire is booked, a day that has passed can still be given up, since the machine may never have come. The organiser can also mark such a hire as booked late.
 - Builders pay the organiser outside the app, once the hire is booked. The organiser records the whole of what's owed, and can undo that. If a paid share changes after a reopening, the difference is owed one way or the other.
@@ -46,3 +46,5 @@ Who may do what
 - Nobody leaves or is removed while they hold days in a booked hire, or while the organiser has their money. A hire isn't deleted while it's booked or the organiser has anyone's money.
 - A hire's messages and history can't be edited, and go only when the hire is deleted. Someone who joins later can read them all.
 - Mail goes to a builder when someone else's change clears their agreement and when the hire is booked, and to the organiser when everyone has agreed. Messages aren't mailed.
+- Someone can join a booked hire, but can't claim a day unless it's reopened.
+- A hire's organiser never changes.
