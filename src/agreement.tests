@@ -176,6 +176,7 @@ test "the organiser books, and can reopen until the first day has passed" with t
     tab = ann.open_tab("/hires/{id}")
     expect not tab.is_visible("Mark as booked")
     tab.click("Agree to $619.23")
+    expect tab.is_visible("Book it with the supplier for $1,150")
     tab.click("Mark as booked")
     tab.click("It's booked")
     expect tab.is_visible("Booked, from Mon 8 Mar") and tab.is_disabled("Thu 11 Mar: Idle")

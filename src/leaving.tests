@@ -48,6 +48,7 @@ test "a removed builder loses their days, their open page and the old link" with
       5s,
       () => bos.is_visible("That hire has been deleted, or you're not in it."),
     )
+    expect bo.send(removing) fails e and e.kind is :not_found
     expect bo.send(Server.crew.join(code, "")) fails e and e.kind is :not_found
   })
 }

@@ -81,3 +81,15 @@ test "if a share drops after it's paid, the difference is owed back" with test_t
     expect tab.texts(css(".balances small"))[0] == "Share $230, paid $230"
   })
 }
+
+test "builders see how to pay, once the organiser has said" with test_tabs {
+  play(() => {
+    Street { id, ann, bo, .. } = booked_street()
+    (tab, bos) = (ann.open_tab("/hires/{id}?tab=payments"), bo.open_tab("/hires/{id}?tab=payments"))
+    expect bos.is_visible("Ann hasn't added payment details yet.")
+    tab.click("Add your PayID or bank details")
+    tab.type("How to pay you (optional)", "PayID 0400 000 000")
+    tab.click("Save")
+    expect becomes_true(5s, () => bos.is_visible("PayID 0400 000 000"))
+  })
+}

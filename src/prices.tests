@@ -103,6 +103,29 @@ test "the run sheet gives each turn, explains each gap, and words the order" {
   })
 }
 
+test "a tap reprices the shares, the plan and the saving before it's saved" {
+  play(() => {
+    Street { id, bo, .. } = street()
+    claim_days(bo, id, [8])
+    tab = bo.open_tab("/hires/{id}")
+    tab.click("Tue 9 Mar: Free")
+    expect tab.texts(css(".shares td")) == ["Bo", "2", "$750", "$750", "$0"]
+    expect tab.texts(css(".bill .number")) == ["$750", "$750"]
+    expect tab.texts(css(".your-share :is(h2, .amount)")) == ["Your share would be", "$750"]
+    expect tab.has_text(css(".your-share"), "For 2 days. That's the same as alone.")
+  })
+}
+
+test "the run sheet marks today's turn" {
+  play(() => {
+    Street { id, ann, bo, .. } = street()
+    claim_days(bo, id, [1])
+    claim_days(ann, id, [2])
+    tab = ann.open_tab("/hires/{id}?tab=run_sheet")
+    expect tab.texts(css(".legs li:has(.when .badge) .builder-name")) == ["Bo"]
+  })
+}
+
 test "each tab fits a phone, even with a long name in it" {
   set_time_limit(2m)
   play(() => {
