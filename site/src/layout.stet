@@ -18,10 +18,10 @@ pub view Root(children: view()) {
   if Server.session_ended { <title>"Sign in again"</title> }
 }
 
-// Goes around the screens for accounts.
+// Goes around the screens for choosing a password, which need no sign-in.
 pub view Layout(children: view()) in Root { <main class="flow narrow">children()</main> }
 
-// Goes around the screens for hires.
+// Goes around the screens that need a sign-in.
 pub view Shell(children: view()) in Root {
   live name = await Server.account.my_name()
 
@@ -44,6 +44,9 @@ pub view Shell(children: view()) in Root {
   <dialog.ConfirmDialog/>
   <toasts.ToastList/>
 }
+
+// Goes around the screens for looking after accounts.
+pub view AccountLayout(children: view()) in Shell { <main class="flow narrow">children()</main> }
 
 // An input and its label. If what's typed is refused, Stet puts the reason after the label, inside
 // the div.
