@@ -19,6 +19,7 @@ pub fn starts_fresh(now: Hire, user: Str) -> Bool {
 pub fn may_be_edited(was: Hire, now: Hire, user: Str) -> Bool {
   is_by_a_builder(was, now, user)
     and nobody_is_signed_up(was, now, user)
+    and each_sets_their_own_site(was, now, user)
     and only_organiser_manages(was, now, user)
     and only_free_days_are_claimed(was, now, user)
     and days_are_kept(was, now, user)
@@ -49,6 +50,13 @@ fn is_by_a_builder(was: Hire, now: Hire, user: Str) -> Bool { is_in(was, user) o
 
 fn nobody_is_signed_up(was: Hire, now: Hire, user: Str) -> Bool {
   now.builders.all(builder => builder.id == user or is_in(was, builder.id))
+}
+
+// A site is where the supplier is told to deliver.
+fn each_sets_their_own_site(was: Hire, now: Hire, user: Str) -> Bool {
+  now.builders.all(builder => {
+    builder.id == user or was.builders.any(it => it.id == builder.id and it.site == builder.site)
+  })
 }
 
 fn only_organiser_manages(was: Hire, now: Hire, user: Str) -> Bool {
@@ -101,7 +109,8 @@ fn each_speaks_for_themselves(was: Hire, now: Hire, user: Str) -> Bool {
 }
 
 fn is_only_booked_by_consent(was: Hire, now: Hire) -> Bool {
-  was.is_booked or not now.is_booked or now.holders.all((_, holder) => now.agreed.has(holder))
+  if was.is_booked or not now.is_booked { return true }
+  not now.holders.is_empty() and now.holders.all((_, holder) => now.agreed.has(holder))
 }
 
 fn a_booking_is_fixed(was: Hire, now: Hire) -> Bool {

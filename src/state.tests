@@ -50,6 +50,16 @@ test "nobody is put in a hire by someone else" {
   expect not allows("ann", hire => hire.builders.push(Builder { id: "cy" }))
 }
 
+test "nobody changes someone else's site, even while joining" {
+  user = each("ann", "bo")
+  expect allows(user, hire => hire.builders[0].site = "Lot 9") == (user == "ann")
+  expect allows(user, hire => hire.builders[1].site = "Lot 9") == (user == "bo")
+  expect not allows("cy", hire => {
+    hire.builders.push(Builder { id: "cy" })
+    hire.builders[1].site = "Lot 9"
+  })
+}
+
 test "only the organiser manages a hire" {
   user = each("ann", "bo")
   expect allows(user, hire => hire.details.pay_to = "Me") == (user == "ann")
@@ -99,6 +109,19 @@ test "a hire is only booked once everyone who has a day has agreed, and by its o
   expect allows("ann", saved: agreed_hire(), hire => hire.is_booked = true)
   expect not allows("ann", hire => hire.is_booked = true)
   expect not allows("bo", saved: agreed_hire(), hire => hire.is_booked = true)
+}
+
+test "a hire with no claimed days isn't booked, even by the change that frees the last one" {
+  expect not allows(
+    "ann",
+    saved: Hire { ..sample_hire(), holders: Map() },
+    hire => hire.is_booked = true,
+  )
+  expect not allows("ann", hire => {
+    _ = hire.builders.pop()
+    hire.holders.clear()
+    hire.is_booked = true
+  })
 }
 
 test "a booked hire's days, rates and agreement don't change" {
