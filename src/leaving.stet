@@ -63,7 +63,7 @@ export mutation delete(user: User, edit db: State, seen: Seen<Terms>) {
     fail calls.invalid("A booked hire can't be deleted, since it's everyone's record.")
   }
 
-  if hire.builders.any(builder => hire.paid_by(builder.id) != 0) {
+  if hire.payments.any(payment => hire.paid_by(payment.builder_id) != 0) {
     fail calls.invalid("You still have someone's money. Give it back and undo their payment first.")
   }
 

@@ -1,8 +1,9 @@
 // What each change to a hire has to obey, where `was` is the hire before it, `now` is the hire
 // after it, and `user` made it. State.rules applies these. They don't call the mutations' helpers,
 // since a mistake in one would then be in the rule too.
+import ../share/quote { quote }
 import ./clock
-import ./hire { Hire }
+import ./hire { Hire, Payment }
 
 fn is_in(hire: Hire, id: Str) -> Bool { hire.builders.any(builder => builder.id == id) }
 
@@ -30,7 +31,9 @@ pub fn may_be_edited(was: Hire, now: Hire, user: Str) -> Bool {
 }
 
 pub fn may_be_deleted(was: Hire, user: Str) -> Bool {
-  was.organiser_id == user and not was.is_booked
+  was.organiser_id == user
+    and not was.is_booked
+    and was.payments.all(payment => paid(was, payment.builder_id) == 0)
 }
 
 // Its parts agree with one another.
@@ -40,7 +43,7 @@ pub fn is_whole(hire: Hire) -> Bool {
     and hire.holders.all((day, holder) => is_in(hire, holder) and hire.details.period.has(day))
     and hire.agreed.all(id => hire.holders.any((_, holder) => holder == id))
     and hire.payments.all(
-      payment => is_in(hire, payment.builder_id) or hire.paid_by(payment.builder_id) == 0
+      payment => is_in(hire, payment.builder_id) or paid(hire, payment.builder_id) == 0
     )
 }
 
@@ -115,4 +118,36 @@ fn is_only_booked_by_consent(was: Hire, now: Hire) -> Bool {
 
 fn a_booking_is_fixed(was: Hire, now: Hire) -> Bool {
   not was.is_booked or (has_same_terms(was, now) and now.agreed == was.agreed)
+}
+
+// ## Money
+
+// How much of this builder's money the organiser has.
+fn paid(hire: Hire, id: Str) -> Int {
+  hire.payments.filter(payment => payment.builder_id == id).sum(payment => payment.cents)
+}
+
+// One payment is recorded or undone at a time, and never along with a new price.
+pub fn payments_are_in_order(was: Hire, now: Hire) -> Bool {
+  now.payments == was.payments
+    or (has_same_terms(was, now) and (is_settlement(was, now) or is_undoing(was, now)))
+}
+
+// A new record leaves a builder having paid exactly their share. Until the hire is booked, it can
+// only be a refund.
+fn is_settlement(was: Hire, now: Hire) -> Bool {
+  Payment { builder_id: id, cents } = now.payments.last() else return false
+  now.payments[..now.payments.size - 1] == was.payments
+    and is_in(was, id)
+    and id != was.organiser_id
+    and (cents < 0 or (cents > 0 and was.is_booked))
+    and paid(was, id) + cents == quote(was.details.rates, was.holders).due_from(id)
+}
+
+// Only a builder's latest record can go.
+fn is_undoing(was: Hire, now: Hire) -> Bool {
+  was.builders.any(builder => {
+    at = was.payments.find_last_where(it => it.builder_id == builder.id) else return false
+    now.payments == was.payments[..at] + was.payments[at + 1..]
+  })
 }

@@ -79,13 +79,20 @@ pub State is saved_state.Stored {
       now is not none or rules.may_be_deleted(open(was) else return true, user)
     })
 
-    kept_deleting =
-      tx.keeps_rule("only its organiser deletes a hire, and not once it's booked", may_delete)
+    kept_deleting = tx.keeps_rule(
+      "only its organiser deletes a hire, and not while it's booked or they have anyone's money",
+      may_delete,
+    )
     proved require kept_deleting
 
     is_allowed = all_edits(before, after, (was, now) => rules.may_be_edited(was, now, user))
     kept_editing = tx.keeps_rule("an edit to a hire obeys each rule in rules.stet", is_allowed)
     proved require kept_editing
+
+    are_in_order = all_edits(before, after, (was, now) => rules.payments_are_in_order(was, now))
+    kept_payments =
+      tx.keeps_rule("a payment is for what's owed, and only the latest is undone", are_in_order)
+    proved require kept_payments
 
     // The prover can't see into time zones, so this one is only checked as the server runs.
     are_open = all_edits(before, after, (was, now) => rules.new_days_are_open(was, now, moment))

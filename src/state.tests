@@ -64,8 +64,7 @@ test "only the organiser manages a hire" {
   user = each("ann", "bo")
   expect allows(user, hire => hire.details.pay_to = "Me") == (user == "ann")
   expect allows(user, hire => hire.invite_code = "other") == (user == "ann")
-  expect allows(user, hire => hire.payments.push(Payment { builder_id: "bo", cents: 1 }))
-    == (user == "ann")
+  expect allows(user, saved: booked_hire(), hire => pay(edit hire, "bo", 45_000)) == (user == "ann")
   expect not allows("bo", hire => _ = hire.builders.remove(0))
   expect not allows(user, hire => hire.organiser_id = "bo")
 }
@@ -88,6 +87,8 @@ test "nobody claims a day that has passed or is outside the hire's dates" {
 }
 
 fn agreed_hire() -> Hire { Hire { ..sample_hire(), agreed: ["bo"] } }
+
+fn booked_hire() -> Hire { Hire { ..agreed_hire(), is_booked: true } }
 
 test "any change to the days or the rates clears everyone's agreement" {
   (changes_rates, clears) = (each(true, false), each(true, false))
@@ -125,7 +126,7 @@ test "a hire with no claimed days isn't booked, even by the change that frees th
 }
 
 test "a booked hire's days, rates and agreement don't change" {
-  booked = Hire { ..agreed_hire(), is_booked: true }
+  booked = booked_hire()
   expect allows("ann", saved: booked, hire => hire.details.notes = "Bring fuel")
   expect not allows("bo", saved: booked, hire => hire.agreed.clear())
   expect not allows(
@@ -136,12 +137,72 @@ test "a booked hire's days, rates and agreement don't change" {
   expect not allows("bo", saved: Hire { ..booked, agreed: [] }, hire => hire.holders.clear())
 }
 
+fn may_delete(user_id: Str, saved: Hire) -> Bool {
+  var before = State {}
+  before.save_hire("1", saved)
+  broken_rule(before, user_id, db => db.hires.remove("1")) is none
+}
+
 test "only its organiser deletes a hire, and not once it's booked" {
   (user, is_booked) = (each("ann", "bo"), each(true, false))
-  var before = State {}
-  before.save_hire("1", Hire { ..agreed_hire(), is_booked })
-  is_allowed = broken_rule(before, user, db => db.hires.remove("1")) is none
-  expect is_allowed == (user == "ann" and not is_booked)
+  expect may_delete(user, Hire { ..agreed_hire(), is_booked }) == (user == "ann" and not is_booked)
+}
+
+fn pay(edit hire: Hire, builder_id: Str, cents: Int) {
+  hire.payments.push(Payment { builder_id, cents })
+}
+
+// Bo's share is $450, for a day and a delivery. Cy is in the hire too, with no days.
+fn hire_with_payments(records: [(Str, Int)], is_booked: Bool = false) -> Hire {
+  var hire = Hire { ..agreed_hire(), is_booked }
+  hire.builders.push(Builder { id: "cy" })
+  for (builder_id, cents) in records { pay(edit hire, builder_id, cents) }
+  hire
+}
+
+test "a payment is for all that's owed and no more, and only once the hire is booked" {
+  (cents, is_booked) = (each(-45_000, 0, 34_999, 35_000, 35_001, 45_000), each(true, false))
+  saved = hire_with_payments([("bo", 10_000), ("cy", 700)], is_booked)
+  expect allows("ann", saved: saved, hire => pay(edit hire, "bo", cents))
+    == (is_booked and cents == 35_000)
+}
+
+test "a refund is for all that was overpaid and no more, whether or not the hire is booked" {
+  cents = each(-50_000, -5_001, -5_000, -4_999, 5_000)
+  saved = hire_with_payments([("bo", 50_000)], each(true, false))
+  expect allows("ann", saved: saved, hire => pay(edit hire, "bo", cents)) == (cents == -5_000)
+}
+
+test "no payment is recorded for nothing, for the organiser, or along with another change" {
+  booked = hire_with_payments([], is_booked: true)
+  expect not allows("ann", saved: booked, hire => pay(edit hire, each("cy", "mal"), 0))
+  expect not allows("ann", saved: booked, hire => {
+    pay(edit hire, "cy", 700)
+    pay(edit hire, "bo", 45_000)
+  })
+
+  var anns = Hire { ..booked, agreed: ["ann"] }
+  anns.holders[march(8)] = "ann"
+  expect not allows("ann", saved: anns, hire => pay(edit hire, "ann", 45_000))
+  expect not allows("ann", saved: hire_with_payments([("bo", 50_000)]), hire => {
+    pay(edit hire, "bo", -5_000)
+    hire.details.rates.daily = 400
+    hire.agreed.clear()
+  })
+}
+
+test "only a builder's latest payment is undone, and none is edited" {
+  (saved, at) = (hire_with_payments([("bo", 50_000), ("cy", 700), ("bo", -5_000)]), each(0..3))
+  expect allows("ann", saved: saved, hire => _ = hire.payments.remove(at)) == (at != 0)
+  expect not allows("ann", saved: saved, hire => hire.payments[at].cents = 1)
+  expect not allows("ann", saved: saved, hire => hire.payments.clear())
+}
+
+test "a hire isn't deleted while the organiser has anyone's money" {
+  expect may_delete("ann", hire_with_payments([("bo", 45_000), ("bo", -45_000)]))
+  expect not may_delete("ann", hire_with_payments([("bo", 45_000)]))
+  expect not may_delete("ann", hire_with_payments([("bo", 45_000), ("cy", 1), ("bo", -45_000)]))
+  expect not may_delete("ann", hire_with_payments([("bo", 700), ("cy", -700)]))
 }
 
 test "a hire's days, agreement and money belong to builders who are in it" {
