@@ -40,6 +40,7 @@ Who may do what
 - The odd cents go to the shares that rounding down cut the most.
 - A hire's dates can't be set wholly in the past, or moved so that they leave out a claimed day.
 - A booked hire can be reopened until its first claimed day has passed. Agreement stands until something changes.
+- Once a booked hire's first day has passed, it can't be moved to a state where that day hasn't ended yet.
 - Until a hire is booked, a day that has passed can still be given up, since the machine may never have come. The organiser can also mark such a hire as booked late.
 - Builders pay the organiser outside the app, once the hire is booked. The organiser records the whole of what's owed, and can undo that. If a paid share changes after a reopening, the difference is owed one way or the other.
 - Removing a builder frees their days and replaces the link. The organiser can't leave.

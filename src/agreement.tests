@@ -2,6 +2,7 @@ import calls { Edit }
 import tasks
 import test_tabs { css }
 import server/scenarios { becomes_true, wait }
+import ../share/details { Details }
 import ./account { joined }
 import ./days
 import ./hires
@@ -199,5 +200,23 @@ test "a hire whose first day has passed can't be reopened" with test_tabs {
       and e.message.contains("first day has passed")
     tab = ann.open_tab("/hires/{id}")
     expect tab.is_visible("Booked, from Mon 8 Mar") and not tab.is_visible("Reopen")
+  })
+}
+
+test "the organiser can't turn the clock back on a booking by moving it to another state" {
+  play(() => {
+    Street { id, ann, .. } = booked_street()
+    in_perth = Details { ..digger(), region: :wa }
+    _ = ann.send(Server.hires.update(id, Edit.of(digger(), in_perth)))
+    _ = ann.send(Server.hires.update(id, Edit.of(in_perth, digger())))
+
+    // It's then 1 am on the 9th in Sydney, and still the 8th in Perth.
+    wait(7 * 24h + 5h)
+    expect ann.send(Server.hires.update(id, Edit.of(digger(), in_perth))) fails e
+      and e.message.contains("first day has passed")
+    expect ann.send(Server.agreement.reopen(id)) fails e
+      and e.message.contains("first day has passed")
+    wait(3h)
+    _ = ann.send(Server.hires.update(id, Edit.of(digger(), in_perth)))
   })
 }

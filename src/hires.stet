@@ -2,7 +2,7 @@
 import calls { Edit }
 import server/backend { Now, Tx, User }
 import server/private_rows { Private }
-import ../share/details { Details }
+import ../share/details { Details, Region }
 import ../share/overview { Neighbour, Overview }
 import ../share/wording
 import ./access
@@ -73,6 +73,7 @@ export mutation update(
 
   if details == hire.details { return details }
   if details.period != hire.details.period { check_not_over(details, tx.now) }
+  check_stays_begun(hire, details.region, tx.now)
   has_new_rates = details.rates != hire.details.rates
   if has_new_rates { hire.check_not_booked() }
   cleared = if has_new_rates { hire.clear_agreement() } else { [] }
@@ -85,6 +86,14 @@ export mutation update(
   prove rules.may_be_edited(saved, hire, user.id)
   changes.save(edit db, edit tx, id, hire, what, cleared: cleared)
   details
+}
+
+// Just after midnight, it's still yesterday further west, where the hire could be reopened.
+fn check_stays_begun(hire: Hire, new_region: Region, now: Moment) {
+  has_begun = hire.is_booked and hire.has_begun(clock.today_in(hire.details.region, now))
+  if has_begun and not hire.has_begun(clock.today_in(new_region, now)) {
+    fail calls.invalid("Its first day has passed, but not yet in that state. Try again in the morning.")
+  }
 }
 
 fn check_not_over(details: Details, now: Moment) {

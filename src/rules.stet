@@ -120,6 +120,16 @@ fn a_booking_is_fixed(was: Hire, now: Hire) -> Bool {
   not was.is_booked or (has_same_terms(was, now) and now.agreed == was.agreed)
 }
 
+fn has_begun(hire: Hire, moment: Moment) -> Bool {
+  today = clock.today_in(hire.details.region, moment)
+  hire.holders.any((day, _) => day < today)
+}
+
+// Once a booked day has passed, the hire isn't reopened, or moved to a state where it could be.
+pub fn a_begun_booking_stands(was: Hire, now: Hire, moment: Moment) -> Bool {
+  not (was.is_booked and has_begun(was, moment)) or (now.is_booked and has_begun(now, moment))
+}
+
 // ## Money
 
 // How much of this builder's money the organiser has.

@@ -94,9 +94,14 @@ pub State is saved_state.Stored {
       tx.keeps_rule("a payment is for what's owed, and only the latest is undone", are_in_order)
     proved require kept_payments
 
-    // The prover can't see into time zones, so this one is only checked as the server runs.
+    stands = all_edits(before, after, (was, now) => rules.a_begun_booking_stands(was, now, moment))
+    kept_booked = tx.keeps_rule("a hire isn't reopened once its first day has passed", stands)
+    proved require kept_booked
+
     are_open = all_edits(before, after, (was, now) => rules.new_days_are_open(was, now, moment))
-    tx.guard_rule("nobody claims a day that has passed or is outside the hire's dates", are_open)
+    kept_open =
+      tx.keeps_rule("nobody claims a day that has passed or is outside the hire's dates", are_open)
+    proved require kept_open
 
     is_honest = events.all_changes(before.events, ((hire_id, _), was, now) => {
       if now is none { return not hires.has(hire_id) }

@@ -1,11 +1,20 @@
 // These tests break each rule in `State.rules` on purpose. The mutations never do, so nothing else
 // would notice if a rule were weakened or removed.
+import ../share/details { Region }
 import ./hire { Builder, Payment }
 import ./samples { digger, march }
 
+const usual_time = march(2).start_of_day()  // That's 11 am in Sydney.
+
 // Returns the name of the rule that refuses `user_id` this edit, or none if it's allowed.
-fn broken_rule(before: State, user_id: Str, role: Int = 0, make_edit: fn(edit State)) -> Text? {
-  var after = copy before, tx = saved_state.fake_tx(user_id, march(2).start_of_day(), role)
+fn broken_rule(
+  before: State,
+  user_id: Str,
+  role: Int = 0,
+  at: Moment = usual_time,
+  make_edit: fn(edit State),
+) -> Text? {
+  var after = copy before, tx = saved_state.fake_tx(user_id, at, role)
   make_edit(edit after)
   saved_state.run_rules(before, after, edit tx)
   tx.broken_rule.map(error => "{error.text()}")
@@ -26,11 +35,16 @@ fn sample_hire() -> Hire {
 }
 
 // Returns whether the rules let `user_id` make this edit to a saved hire.
-fn allows(user_id: Str, saved: Hire = sample_hire(), make_edit: fn(edit Hire)) -> Bool {
+fn allows(
+  user_id: Str,
+  saved: Hire = sample_hire(),
+  at: Moment = usual_time,
+  make_edit: fn(edit Hire),
+) -> Bool {
   var before = State {}, edited = copy saved
   before.save_hire("1", saved)
   make_edit(edit edited)
-  broken_rule(before, user_id, db => db.save_hire("1", copy edited)) is none
+  broken_rule(before, user_id, at: at, db => db.save_hire("1", copy edited)) is none
 }
 
 test "a new hire has only its organiser in it" {
@@ -135,6 +149,21 @@ test "a booked hire's days, rates and agreement don't change" {
     hire => hire.details.rates.daily = 1,
   )
   expect not allows("bo", saved: Hire { ..booked, agreed: [] }, hire => hire.holders.clear())
+}
+
+test "a hire isn't reopened once its first day has passed" {
+  var booked = booked_hire()
+  first = each(1, 2, 3)
+  booked.holders[march(first)] = "bo"
+  expect allows("ann", saved: booked, hire => hire.is_booked = false) == (first >= 2)
+}
+
+test "a booking that has begun isn't moved to a state where it hasn't" {
+  // It's half past midnight on 9 March in Sydney, and just after it in Adelaide.
+  moment = march(8).start_of_day() + 13h + 31m
+  region = each(Region.all)
+  is_allowed = allows("ann", saved: booked_hire(), at: moment, hire => hire.details.region = region)
+  expect is_allowed == (region is not (:qld | :nt | :wa))
 }
 
 fn may_delete(user_id: Str, saved: Hire) -> Bool {
