@@ -33,6 +33,8 @@ export mutation change(
   cleared = hire.clear_agreement()
   what = Happening.changed_days(days_only_in(hire, saved), days_only_in(saved, hire))
   prove rules.may_be_edited(saved, hire, user.id)
+  prove if rules.is_whole(saved) { rules.days_belong(hire) }
+  prove if rules.is_whole(saved) { rules.is_whole(hire) }
   changes.save(edit db, edit tx, id, hire, what, cleared: cleared)
 }
 

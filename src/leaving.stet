@@ -37,6 +37,30 @@ export mutation remove(
 
 // Returns the builders whose agreement this clears.
 fn take_out(edit hire: Hire, builder_id: Str) -> List<Text> {
+  spec was = old hire
+  claim if succeeds {
+    builder_id != was.organiser_id
+      and was.paid_by(builder_id) == 0
+      and not (was.is_booked and was.has_days(builder_id))
+  }
+
+  // They and their days go, and nothing else does but the agreement to a price that they were in.
+  claim if succeeds {
+    identical(hire, Hire {
+      ..was,
+      builders: was.builders.filter(builder => builder.id != builder_id),
+      holders: if was.has_days(builder_id) { hire.holders } else { was.holders },
+      agreed: if was.has_days(builder_id) { [] } else { was.agreed },
+    })
+  }
+
+  claim every day, holder in was.holders { holder == builder_id or hire.holders.get(day) == holder }
+  claim if succeeds {
+    every day, holder in hire.holders { holder != builder_id and was.holders.get(day) == holder }
+  }
+
+  claim if succeeds and rules.is_whole(was) { rules.is_whole(hire) }
+
   if builder_id == hire.organiser_id {
     fail calls.invalid("The organiser can't leave a hire, but can delete it.")
   }

@@ -6,6 +6,7 @@ import ../share/overview { Balance }
 import ./access
 import ./changes
 import ./hire { Hire, Payment }
+import ./rules
 import ./state { State }
 
 // Records whatever makes a builder square, which is a refund if their share has dropped.
@@ -28,6 +29,7 @@ export mutation undo(user: User, edit db: State, edit tx: Tx, seen: Seen<Balance
   balance = confirmed(hire, seen)
   at = hire.payments.find_last_where(payment => payment.builder_id == balance.builder_id)
     else fail calls.invalid("No payment has been recorded for them.")
+  proof rules.undoing_keeps_whole(hire, at)
   _ = hire.payments.remove(at)
   changes.save(edit db, edit tx, id, hire, :undid_payment(balance.builder_id))
 }
@@ -35,6 +37,8 @@ export mutation undo(user: User, edit db: State, edit tx: Tx, seen: Seen<Balance
 // The saved balance, if it's still what the organiser saw. That stops a payment being recorded
 // twice.
 fn confirmed(hire: Hire, seen: Seen<Balance>) -> Balance {
+  claim if succeeds { hire.has_builder(result.builder_id) }
+
   balance = hire.balances(seen.value.hire_id)
       .first_where(it => it.builder_id == seen.value.builder_id)
     else fail calls.invalid("They have nothing to pay in this hire.")

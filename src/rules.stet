@@ -39,15 +39,27 @@ pub fn may_be_deleted(was: Hire, user: Str) -> Bool {
 // Its parts agree with one another.
 pub fn is_whole(hire: Hire) -> Bool {
   is_in(hire, hire.organiser_id)
-    and Set.of(hire.builders.map(builder => builder.id)).size == hire.builders.size
-    and hire.holders.all((day, holder) => is_in(hire, holder) and hire.details.period.has(day))
+    and is_nobody_in_twice(hire)
+    and days_belong(hire)
     and hire.agreed.all(id => hire.holders.any((_, holder) => holder == id))
-    and hire.payments.all(
-      payment => is_in(hire, payment.builder_id) or paid(hire, payment.builder_id) == 0
-    )
+    and money_belongs(hire)
+}
+
+pub fn days_belong(hire: Hire) -> Bool {
+  hire.holders.all((day, holder) => is_in(hire, holder) and hire.details.period.has(day))
+}
+
+fn money_belongs(hire: Hire) -> Bool {
+  hire.payments.all(it => is_in(hire, it.builder_id) or paid(hire, it.builder_id) == 0)
 }
 
 // ## People
+
+fn is_nobody_in_twice(hire: Hire) -> Bool {
+  every j in 0..hire.builders.size {
+    every i in 0..j { hire.builders[i].id != hire.builders[j].id }
+  }
+}
 
 fn is_by_a_builder(was: Hire, now: Hire, user: Str) -> Bool { is_in(was, user) or is_in(now, user) }
 
@@ -160,4 +172,16 @@ fn is_undoing(was: Hire, now: Hire) -> Bool {
     at = was.payments.find_last_where(it => it.builder_id == builder.id) else return false
     now.payments == was.payments[..at] + was.payments[at + 1..]
   })
+}
+
+// Undoing a payment leaves alone what was paid by those who have since left.
+pub proof fn undoing_keeps_whole(was: Hire, at: Int) {
+  require 0 <= at < was.payments.size and is_in(was, was.payments[at].builder_id)
+  claim every now: Hire {
+    if is_whole(was)
+        and identical(now, Hire { ..was, payments: now.payments })
+        and now.payments == was.payments.without(at) {
+      is_whole(now)
+    }
+  }
 }

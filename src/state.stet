@@ -103,6 +103,13 @@ pub State is saved_state.Stored {
       tx.keeps_rule("nobody claims a day that has passed or is outside the hire's dates", are_open)
     proved require kept_open
 
+    // A proof starts from any rows at all. State.invariants checks the ones that were there.
+    stays_whole =
+      hires.all_changes(before.hires, (_, was, now) => is_sound(now) or not is_sound(was))
+    kept_whole =
+      tx.keeps_rule("no change leaves a hire's parts at odds with one another", stays_whole)
+    proved require kept_whole
+
     is_honest = events.all_changes(before.events, ((hire_id, _), was, now) => {
       if now is none { return not hires.has(hire_id) }
       was is none and hires.has(hire_id) and open(now)?.author_id == user
@@ -113,10 +120,7 @@ pub State is saved_state.Stored {
 
   // This is checked after every change, and on the rows that a new release starts with.
   fn invariants(before: State, after: State, edit checks: saved_state.Checks) {
-    is_whole = after.hires.all_changes(before.hires, (_, _, now) => {
-      rules.is_whole(open(now) else return true)
-    })
-
+    is_whole = after.hires.all_changes(before.hires, (_, _, now) => is_sound(now))
     checks.guard_rule(
       "a hire's days, agreement and money belong to builders who are in it",
       is_whole,
@@ -131,6 +135,8 @@ fn all_edits(before: State, after: State, rule: fn(Hire, Hire) -> Bool) -> Bool 
     else => true
   })
 }
+
+fn is_sound(row: Private<Hire>?) -> Bool { rules.is_whole(open(row) else return true) }
 
 // The rules have to look inside every row.
 fn open<T: Copy + Owned>(row: Private<T>?) -> T? {

@@ -246,6 +246,12 @@ test "a hire's days, agreement and money belong to builders who are in it" {
   expect not allows("bo", hire => hire.builders.push(Builder { id: "bo" }))
 }
 
+test "a saved hire whose parts disagree can't be edited and left that way" {
+  var stray = sample_hire()
+  stray.holders[march(9)] = "mal"
+  expect not allows("ann", saved: stray, hire => hire.details.notes = "Bring fuel")
+}
+
 test "a hire's history is only added to, and in one's own name" {
   bos = Private("1", Event { author_id: "bo", at: Moment.epoch(), what: :said("Hello") })
   var before = State {}
