@@ -38,6 +38,11 @@ pub data Overview {
   invite_code: Text?,  // Only the organiser gets this.
 }
 
+// Its quote is the one for the rates and days that it shows.
+pub spec fn Overview.is_priced(self) -> Bool {
+  identical(@quote, quote.quote(@details.rates, @holders))
+}
+
 pub fn Overview.builder(self, id: Str) -> Neighbour? {
   @builders.first_where(builder => builder.id == id)
 }

@@ -59,11 +59,32 @@ pub fn quote(rates: Rates, holders: Holders) -> Quote {
 }
 
 pub fn Quote.share_of(self, builder_id: Str) -> Share? {
+  claim if result is some(found) { @shares.has(found) and found.builder_id == builder_id }
+  claim if result is none {
+    every share in @shares { share.builder_id != builder_id }
+  }
+
   @shares.first_where(share => share.builder_id == builder_id)
 }
 
 // What a builder pays, which is nothing if they hold no days.
-pub fn Quote.due_from(self, builder_id: Str) -> Int { @share_of(builder_id)?.pays else 0 }
+pub fn Quote.due_from(self, builder_id: Str) -> Int {
+  claim if are_distinct(@shares.map(share => share.builder_id)) {
+    result == share_in(@shares, builder_id)
+  }
+
+  @share_of(builder_id)?.pays else 0
+}
+
+pub spec fn share_in(shares: [Share], builder_id: Str) -> Int {
+  shares.sum(share => if share.builder_id == builder_id { share.pays } else { 0 })
+}
+
+pub spec fn are_distinct(ids: [Text]) -> Bool {
+  every j in 0..ids.size {
+    every i in 0..j { ids[i] != ids[j] }
+  }
+}
 
 pub fn Quote.saving(self) -> Int { @shares.sum(share => share.alone) - @total }
 
@@ -106,9 +127,7 @@ fn builders_of(holders: Holders) -> List<Text> {
     any _, holder in holders { holder == id }
   }
 
-  claim every j in 0..result.size {
-    every i in 0..j { result[i] != result[j] }
-  }
+  claim are_distinct(result)
 
   var ids = List<Text>()
   for id in holders.values().sorted() {
@@ -158,4 +177,22 @@ proof fn costs_add_up(rates: Rates, plans: [List<Booking>]) {
     costs_add_up(rates, rest)
     prove plans.flat_map(own => own) == plans[0] + rest.flat_map(own => own)
   }
+}
+
+// Going by the people and going by the shares come to the same total.
+pub proof fn shares_are_all_counted(shares: [Share], ids: [Text]) {
+  require are_distinct(ids)
+  require every share in shares { ids.has(share.builder_id) }
+  claim ids.sum(id => share_in(shares, id)) == shares.sum(share => share.pays)
+
+  if shares.last() is some(last) {
+    shares_are_all_counted(shares[..shares.size - 1], ids)
+    counted_once(ids, last)
+  }
+}
+
+proof fn counted_once(ids: [Text], share: Share) {
+  require are_distinct(ids)
+  claim ids.sum(id => if share.builder_id == id { share.pays } else { 0 })
+    == if ids.has(share.builder_id) { share.pays } else { 0 }
 }

@@ -21,6 +21,8 @@ pub fn find_hire(db: State, user_id: Str, id: Str) -> Hire? {
 
 // The hires that the user is in, by id, newest first.
 pub fn own_hires(db: State, user: User) -> List<(Text, Hire)> {
+  claim every own in result { identical(find_hire(db, user.id, own.0), some(own.1)) }
+
   ids = db.hires.all_with_key(it => it.builder, user.id).keys()
   ids.reversed().filter_map(id => (id, try find_hire(db, user.id, id)))
 }

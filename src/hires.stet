@@ -4,6 +4,7 @@ import server/backend { Now, Tx, User }
 import server/private_rows { Private }
 import ../share/details { Details, Region }
 import ../share/overview { Neighbour, Overview }
+import ../share/quote { Quote, share_in }
 import ../share/wording
 import ./access
 import ./account
@@ -15,6 +16,13 @@ import ./rules
 import ./state { State }
 
 export query one(user: User, db: State, now: Now, id: Text) -> Overview {
+  claim if succeeds {
+    access.find_hire(db, user.id, id) is some(saved)
+      and shows(result, saved)
+      and result.id == id
+      and result.my_id == user.id
+  }
+
   hire = access.hire(db, user, id)
   today = clock.today_in(hire.details.region, now)
   Overview {
@@ -33,6 +41,20 @@ export query one(user: User, db: State, now: Now, id: Text) -> Overview {
     may_organise: access.may_organise(user, hire),
     invite_code: access.invite_code(user, hire),
   }
+}
+
+// These are the saved hire's days and rates, their price, and what's due from each builder.
+spec fn shows(shown: Overview, saved: Hire) -> Bool {
+  Quote { shares, total, .. } = shown.quote
+  shown.details == saved.details
+    and identical(shown.holders, saved.holders)
+    and shown.organiser_id == saved.organiser_id
+    and shown.is_priced()
+    and (every id: Text { shown.quote.due_from(id) == share_in(shares, id) })
+    and identical(shown.balances, saved.balances(shown.id))
+    and (not rules.is_whole(saved)
+      or shown.balances.sum(balance => balance.due) + shown.quote.due_from(shown.organiser_id)
+        == total)
 }
 
 fn neighbours(db: State, hire: Hire) -> List<Neighbour> {

@@ -2,6 +2,7 @@
 import time { Date }
 import server/backend { Now, User }
 import ../share/details { Period }
+import ../share/quote
 import ./access
 import ./account
 import ./clock
@@ -24,20 +25,35 @@ pub data ListedHire {
 }
 
 export query list(user: User, db: State, now: Now) -> List<ListedHire> {
-  access.own_hires(db, user).map(((id, hire)) => {
-    share = hire.quote().share_of(user.id)
-    ListedHire {
-      id,
-      machine: hire.details.machine,
-      period: hire.details.period,
-      organiser: account.name_of(db, hire.organiser_id),
-      builder_count: hire.builders.size,
-      standing: standing(hire, user.id, clock.today_in(hire.details.region, now)),
-      day_count: hire.holders.count((_, holder) => holder == user.id),
-      share: share?.pays else 0,
-      saving: share.map(it => it.alone - it.pays) else 0,
+  claim if succeeds {
+    every listed in result {
+      access.find_hire(db, user.id, listed.id) is some(saved)
+        and listed.share == share_in(saved, user.id)
     }
-  })
+  }
+
+  access.own_hires(db, user).map(((id, hire)) => listing(db, user.id, id, hire, now))
+}
+
+fn listing(db: State, builder_id: Str, id: Str, hire: Hire, now: Moment) -> ListedHire {
+  claim result.id == id and result.share == share_in(hire, builder_id)
+
+  priced = hire.quote()
+  ListedHire {
+    id,
+    machine: hire.details.machine,
+    period: hire.details.period,
+    organiser: account.name_of(db, hire.organiser_id),
+    builder_count: hire.builders.size,
+    standing: standing(hire, builder_id, clock.today_in(hire.details.region, now)),
+    day_count: hire.holders.count((_, holder) => holder == builder_id),
+    share: priced.due_from(builder_id),
+    saving: priced.share_of(builder_id).map(it => it.alone - it.pays) else 0,
+  }
+}
+
+spec fn share_in(hire: Hire, builder_id: Str) -> Int {
+  quote.share_in(quote.quote(hire.details.rates, hire.holders).shares, builder_id)
 }
 
 fn standing(hire: Hire, builder_id: Str, today: Date) -> Standing {
