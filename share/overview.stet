@@ -55,6 +55,19 @@ pub fn Overview.days_of(self, id: Str) -> List<Date> {
 
 pub fn Overview.terms(self) -> Terms { Terms { id: @id, rates: @details.rates, holders: @holders } }
 
+// If a page's terms are the saved ones, then so is every share that it shows.
+pub proof fn terms_fix_the_price(shown: Overview, saved: Terms) {
+  require shown.is_priced() and shown.terms() == saved
+  claim if quote.quote(shown.details.rates, shown.holders) returns _
+      and quote.quote(saved.rates, saved.holders) returns price {
+    shown.quote.shares == price.shares and shown.quote.total == price.total
+  }
+
+  prove identical(shown.details.rates, saved.rates)
+
+  quote.same_days_cost_the_same(saved.rates, shown.holders, saved.holders)
+}
+
 pub fn Overview.yet_to_agree(self) -> List<Neighbour> {
   @builders.filter(
     builder => @quote.share_of(builder.id) is not none and not @agreed.has(builder.id)

@@ -129,12 +129,20 @@ fn builders_of(holders: Holders) -> List<Text> {
 
   claim are_distinct(result)
 
-  var ids = List<Text>()
-  for id in holders.values().sorted() {
-    if not ids.has(id) { ids.push(id) }
+  without_repeats(holders.values().sorted())
+}
+
+fn without_repeats(ids: [Text]) -> List<Text> {
+  claim every id in ids { result.has(id) }
+  claim every id in result { ids.has(id) }
+  claim are_distinct(result)
+
+  var kept = List<Text>()
+  for id in ids {
+    if not kept.has(id) { kept.push(id) }
   }
 
-  ids
+  kept
 }
 
 // The odd cents go to the shares that rounding down cut the most.
@@ -195,4 +203,51 @@ proof fn counted_once(ids: [Text], share: Share) {
   require are_distinct(ids)
   claim ids.sum(id => if share.builder_id == id { share.pays } else { 0 })
     == if ids.has(share.builder_id) { share.pays } else { 0 }
+}
+
+// Two sets of terms are compared with `==`, which ignores the order that days were claimed in. So
+// that order mustn't move a cent.
+pub proof fn same_days_cost_the_same(rates: Rates, shown: Holders, saved: Holders) {
+  require shown == saved
+  claim quote(rates, shown).total == quote(rates, saved).total
+  claim quote(rates, shown).shares == quote(rates, saved).shares
+
+  (first, second) = (quote(rates, shown), quote(rates, saved))
+  permutation_of_equal_maps(shown, saved)
+  prove identical(shown.values().sorted(), saved.values().sorted())
+  prove identical(builders_of(shown), builders_of(saved))
+  one_lowest_price(rates, all_days(shown), first.total, all_days(saved), second.total)
+  prove every i in 0..first.shares.size { first.shares[i].alone == second.shares[i].alone } by {
+    id = builders_of(shown)[i]
+    one_lowest_price(
+      rates,
+      days_of(shown, id),
+      first.shares[i].alone,
+      days_of(saved, id),
+      second.shares[i].alone,
+    )
+  }
+
+  prove identical(first.shares.map(share => share.alone), second.shares.map(share => share.alone))
+  prove identical(first.shares.map(share => share.pays), second.shares.map(share => share.pays))
+}
+
+proof fn one_lowest_price(
+  rates: Rates,
+  days: [DayNumber],
+  price: Int,
+  same_days: [DayNumber],
+  other_price: Int,
+) {
+  require is_lowest_price(rates, days, price) and is_lowest_price(rates, same_days, other_price)
+  require (every day in days { same_days.has(day) }) and every day in same_days { days.has(day) }
+  claim price == other_price
+
+  prove every own: List<Booking> {
+    if covers_all(own, days) { other_price <= cost(rates, Rival { bookings: own }.bookings) }
+  }
+
+  prove every own: List<Booking> {
+    if covers_all(own, same_days) { price <= cost(rates, Rival { bookings: own }.bookings) }
+  }
 }

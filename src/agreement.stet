@@ -19,7 +19,7 @@ export mutation agree(user: User, edit db: State, edit tx: Tx, seen: Seen<Terms>
   if hire.agreed.has(user.id) { return }
   hire.check_not_booked()
   hire.agreed.push(user.id)
-  changes.save(edit db, edit tx, id, hire, :agreed(hire.quote().due_from(user.id)))
+  changes.save(edit db, edit tx, id, hire, :agreed(hire.quote().due_from(user.id)), seen: seen)
   if hire.has_everyone_agreed() {
     notices.queue(edit tx, id, [copy hire.organiser_id], :ready_to_book)
   }
@@ -45,7 +45,7 @@ export mutation book(user: User, edit db: State, edit tx: Tx, seen: Seen<Terms>)
   }
 
   hire.is_booked = true
-  changes.save(edit db, edit tx, id, hire, :booked(hire.quote().total))
+  changes.save(edit db, edit tx, id, hire, :booked(hire.quote().total), seen: seen)
   notices.queue(edit tx, id, hire.agreed, :booked)
 }
 

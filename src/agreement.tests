@@ -53,6 +53,33 @@ test "nobody agrees to a price that they weren't shown, or without days of their
   })
 }
 
+test "nobody agrees or books at rates that they weren't shown" {
+  play(() => {
+    Street { id, ann, bo, .. } = busy_street()
+    seen = Seen.of(overview(ann, id).terms())
+    var dearer = digger()
+    dearer.rates.delivery = 150.01
+    _ = ann.send(Server.hires.update(id, Edit.of(digger(), dearer)))
+    expect bo.send(Server.agreement.agree(seen)) fails e
+      and e.message.contains("Check the new price")
+    for builder in [copy ann, copy bo] { agree_now(builder, id) }
+    expect ann.send(Server.agreement.book(seen)) fails e
+      and e.message.contains("Check the new price")
+    expect not overview(ann, id).is_booked
+  })
+}
+
+test "a price that was shown still holds once a day has been given up and claimed again" {
+  play(() => {
+    Street { id, ann, bo, .. } = busy_street()
+    shown = overview(bo, id)
+    ann.send(Server.days.change(id, [], [march(8)]))
+    claim_days(ann, id, [8])
+    bo.send(Server.agreement.agree(Seen.of(shown.terms())))
+    expect overview(bo, id).agreed == [shown.my_id] and overview(bo, id).quote == shown.quote
+  })
+}
+
 test "an agreement that races with a change of days never stands" {
   play(() => {
     Street { id, ann, cy, .. } = busy_street()

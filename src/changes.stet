@@ -1,12 +1,15 @@
 // How a mutation saves a hire, along with a line in its history.
+import calls { Seen }
 import server/backend { Tx }
 import server/private_rows { Private }
+import ../share/overview { Terms }
 import ./event { Event, Happening }
 import ./hire { Hire }
 import ./notices
 import ./state { State }
 
-// `cleared` are the builders whose agreement the change has cleared, who are mailed.
+// `cleared` are the builders whose agreement the change has cleared, who are mailed. To agree
+// or to book takes the terms that were `seen`.
 pub fn save(
   edit db: State,
   edit tx: Tx,
@@ -14,14 +17,16 @@ pub fn save(
   hire: Hire,
   take what: Happening,
   cleared: [Text] = [],
+  seen: Seen<Terms>? = none,
 ) {
+  proved require db.decides_only_on(seen, id, hire)
   claim if succeeds {
     db.holds(id, hire)
       and db.hires.differs_only_at(old db.hires, id)
       and identical(db.names, old db.names)
   }
 
-  db.save_hire(id, hire)
+  db.save_hire(id, hire, seen: seen)
   record(edit db, edit tx, id, what, cleared_agreement: not cleared.is_empty())
   notices.queue(edit tx, id, cleared, :agree_again)
 }

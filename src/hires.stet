@@ -1,7 +1,6 @@
 // Starting and editing a hire, and reading one.
 import calls { Edit }
 import server/backend { Now, Tx, User }
-import server/private_rows { Private }
 import ../share/details { Details, Region }
 import ../share/overview { Neighbour, Overview }
 import ../share/quote { Quote, share_in }
@@ -70,7 +69,7 @@ export mutation start(user: User, edit db: State, edit tx: Tx, now: Now, details
   id = tx.new_id()
   builders: List<Builder> = [Builder { id: user.id }]
   hire = Hire { organiser_id: user.id, details, invite_code: tx.new_id(), builders }
-  db.hires.insert(id, Private(id, hire))
+  db.add_hire(id, hire)
   changes.record(edit db, edit tx, id, :started)
   id
 }

@@ -91,6 +91,6 @@ export mutation delete(user: User, edit db: State, seen: Seen<Terms>) {
     fail calls.invalid("You still have someone's money. Give it back and undo their payment first.")
   }
 
-  db.hires.remove(id)
+  db.remove_hire(id)
   for key in db.events.all().under(id).keys() { db.events.remove(key) }
 }

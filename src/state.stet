@@ -1,9 +1,11 @@
 // What the server saves, and the rules that it follows. Rows are held in memory, and each change is
 // synced to a log on disk before the reply is sent.
+import calls { Seen }
 import server/members
 import server/private_rows { Private }
 import server/saved_state
 import server/store
+import ../share/overview { Terms }
 import ./event { Event }
 import ./hire { Hire }
 import ./roles { Role }
@@ -29,7 +31,8 @@ pub type State {
   pub names: store.Table<Text, UserName> = store.Table(),
 
   // By id, which is also the row's owner. Only access.stet and the rules can look inside one.
-  pub hires: store.Table<Text, Private<Hire>, store.InMemory, HireIndexes> = store.Table(),
+  // Only the methods below write to it.
+  pub readonly hires: store.Table<Text, Private<Hire>, store.InMemory, HireIndexes> = store.Table(),
 
   // By the hire's id, which is the row's owner, and then by an id that sorts by time.
   pub events: store.Table<(Text, Text), Private<Event>> = store.Table(),
@@ -144,11 +147,35 @@ fn open<T: Copy + Owned>(row: Private<T>?) -> T? {
   stored.read(private_rows.read_as(stored.owner))
 }
 
-pub fn State.save_hire(edit self, id: Str, hire: Hire) {
+pub fn State.add_hire(edit self, id: Str, hire: Hire) {
+  proved require hire.agreed.is_empty() and not hire.is_booked
+
+  @hires.insert(id, Private(id, hire))
+}
+
+// `seen` are the terms that the user's page was showing. State.rules can't see a request, so the
+// rule about them is here.
+pub fn State.save_hire(edit self, id: Str, hire: Hire, seen: Seen<Terms>? = none) {
+  proved require @decides_only_on(seen, id, hire)
   claim @holds(id, hire) and @hires.differs_only_at(old @hires, id)
   claim identical(self, State { ..old self, hires: @hires })
 
   @hires.put(id, Private(id, hire))
+}
+
+pub fn State.remove_hire(edit self, id: Str) { @hires.remove(id) }
+
+// Saving this hire adds no agreement and no booking, unless it has the terms that were seen.
+pub spec fn State.decides_only_on(self, seen: Seen<Terms>?, id: Str, hire: Hire) -> Bool {
+  is_as_seen = seen is some(shown)
+    and shown.value.id == id
+    and shown.value.rates == hire.details.rates
+    and shown.value.holders == hire.holders
+  is_as_seen
+    or (@hires.row(id) is some(stored)
+      and stored.read(private_rows.read_as(stored.owner)) is some(saved)
+      and (every builder_id in hire.agreed { saved.agreed.has(builder_id) })
+      and (saved.is_booked or not hire.is_booked))
 }
 
 // For proofs: this is the hire that's saved under that id.
