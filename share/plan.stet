@@ -46,6 +46,45 @@ pub spec fn is_unbeatable(rates: Rates, days: [DayNumber], price: Int) -> Bool {
   }
 }
 
+// ## What the run sheet relies on
+
+pub spec fn starts_on_days(plan: [Booking], days: [DayNumber]) -> Bool {
+  every booking in plan { days.has(booking.first) and includes(booking, booking.first) }
+}
+
+// Each booking ends before the next, with at least a day between them that isn't paid for.
+pub spec fn is_apart(plan: [Booking]) -> Bool {
+  every j in 0..plan.size {
+    every i in 0..j { plan[i].first + length_of(plan[i]) < plan[j].first }
+  }
+}
+
+// No one booking could take the place of two of these for the same money or less.
+pub spec fn only_goes_back_to_save(rates: Rates, plan: [Booking], days: [DayNumber]) -> Bool {
+  every j in 0..plan.size {
+    every i in 0..j { beats_keeping(rates, plan[i], plan[j], days) }
+  }
+}
+
+spec fn beats_keeping(rates: Rates, earlier: Booking, later: Booking, days: [DayNumber]) -> Bool {
+  earlier.first <= later.first and any day in days {
+    includes(later, day)
+      and is_under_one_booking(
+        rates,
+        charge(rates, earlier) + charge(rates, later),
+        earlier.first,
+        day,
+      )
+  }
+}
+
+// Any one booking that's long enough to run from `first` to `last` costs more than `price`.
+spec fn is_under_one_booking(rates: Rates, price: Int, first: Int, last: Int) -> Bool {
+  every other: Booking {
+    if length_of(other) > last - first { price < charge(rates, other) }
+  }
+}
+
 // ## The search
 
 // The cheapest single booking that runs from `first` to `last`, or beyond if that's cheaper.
@@ -72,6 +111,8 @@ data Ending { start: Size, booking: Booking, price: Int }
 pub fn cheapest(rates: Rates, days: [DayNumber]) -> List<Booking> {
   claim covers_all(result, days)
   claim is_unbeatable(rates, days, cost(rates, result))
+  claim starts_on_days(result, days) and is_apart(result)
+  claim only_goes_back_to_save(rates, result, days)
 
   in_order = days.sorted()
 
@@ -82,12 +123,16 @@ pub fn cheapest(rates: Rates, days: [DayNumber]) -> List<Booking> {
     invariant every n in 0..=at { prices[n] == cost(rates, plans[n]) }
     invariant every n in 0..=at { covers_all(plans[n], in_order[..n]) }
     invariant every n in 0..=at { is_unbeatable(rates, in_order[..n], prices[n]) }
+    invariant every n in 0..=at { starts_on_days(plans[n], in_order[..n]) }
+    invariant every n in 0..=at { only_goes_back_to_save(rates, plans[n], in_order) }
 
     ending = best_ending(rates, in_order[..at + 1], prices)
+    proof ending_beats_keeping(rates, in_order, at, prices, plans[ending.start], ending)
     plans.push(plans[ending.start] + [ending.booking])
     prices.push(ending.price)
   }
 
+  proof touching_saves_nothing(rates, plans[in_order.size], in_order)
   plans[in_order.size]
 }
 
@@ -99,6 +144,10 @@ fn best_ending(rates: Rates, days: [DayNumber], prices: [Int]) -> Ending {
   claim every i in result.start..days.size { includes(result.booking, days[i]) }
   claim result.price == prices[result.start] + charge(rates, result.booking)
   claim is_unbeatable(rates, days, result.price)
+  claim result.booking.first == days[result.start]
+  claim every i in 0..result.start {
+    is_under_one_booking(rates, result.price - prices[i], days[i], days[days.size - 1])
+  }
 
   last = days[days.size - 1]
   bookings = days.map(first => booking_for(rates, first, last))
@@ -136,4 +185,62 @@ proof fn rest_covers_earlier_days(plan: [Booking], at: Int, days: [DayNumber], c
   require covers_all(plan, days) and 0 <= at < plan.size and 0 <= count <= days.size
   require every i in 0..count { days[i] < plan[at].first }
   claim covers_all(plan.without(at), days[..count])
+}
+
+// If keeping the machine from an earlier booking were as cheap, best_ending would have chosen that.
+proof fn ending_beats_keeping(
+  rates: Rates,
+  days: [DayNumber],
+  at: Int,
+  prices: [Int],
+  plan: [Booking],
+  ending: Ending,
+) {
+  require is_in_order(days) and ending.start <= at < days.size and prices.size == at + 1
+  require every n in 0..=at { is_unbeatable(rates, days[..n], prices[n]) }
+  require covers_all(plan, days[..ending.start]) and starts_on_days(plan, days[..ending.start])
+  require only_goes_back_to_save(rates, plan, days)
+  require ending.booking.first == days[ending.start] and includes(ending.booking, days[at])
+  require ending.price == cost(rates, plan) + charge(rates, ending.booking)
+  require every i in 0..ending.start {
+    is_under_one_booking(rates, ending.price - prices[i], days[i], days[at])
+  }
+
+  claim only_goes_back_to_save(rates, plan + [ending.booking], days)
+
+  prove every i in 0..plan.size { beats_keeping(rates, plan[i], ending.booking, days) } by {
+    start = days[..ending.start].find_where(day => day >= plan[i].first) else never
+    prove days[start] == plan[i].first
+    rest_covers_earlier_days(plan, i, days[..ending.start], start)
+    rest = Rival { bookings: plan.without(i) }
+    prove covers_all(rest.bookings, days[..start])
+    prove prices[start] <= cost(rates, rest.bookings)
+    prove is_under_one_booking(
+      rates,
+      charge(rates, plan[i]) + charge(rates, ending.booking),
+      plan[i].first,
+      days[at],
+    )
+  }
+}
+
+// Two bookings that touch or overlap could be one, with all of their weeks and days.
+proof fn touching_saves_nothing(rates: Rates, plan: [Booking], days: [DayNumber]) {
+  require only_goes_back_to_save(rates, plan, days)
+  claim is_apart(plan)
+
+  prove every j in 0..plan.size {
+    every i in 0..j { plan[i].first + length_of(plan[i]) < plan[j].first }
+  } by {
+    (earlier, later) = (plan[i], plan[j])
+
+    // No two dates are ten million days apart.
+    both = Booking {
+      first: earlier.first,
+      weeks: min(earlier.weeks + later.weeks, 10_000_000),
+      days: min(earlier.days + later.days, 10_000_000),
+    }
+
+    prove charge(rates, both) <= charge(rates, earlier) + charge(rates, later)
+  }
 }

@@ -2,7 +2,10 @@
 // that counts, and the page uses the same code to show what a change would do.
 import decimal
 import time { Date, DayNumber }
-import ./plan { Booking, Rival, charge, cheapest, cost, covers, covers_all, is_unbeatable }
+import ./plan {
+  Booking, Rival, charge, cheapest, cost, covers, covers_all, includes, is_apart, is_unbeatable,
+  only_goes_back_to_save,
+}
 import ./rates { Rates }
 
 // The id of the builder who holds each claimed day. A day can't have two.
@@ -20,7 +23,12 @@ pub fn quote(rates: Rates, holders: Holders) -> Quote {
   claim result.total == cost(rates, result.plan)
   claim is_unbeatable(rates, all_days(holders), result.total)
 
-  // The shares add up to that, and those who hold a day have one each.
+  // Its bookings are in order and apart, and each starts on a claimed day. The machine only goes
+  // back if that's cheaper than keeping it.
+  claim fits(result.plan, holders)
+  claim only_goes_back_to_save(rates, result.plan, all_days(holders))
+
+  // The shares add up to the total, and those who hold a day have one each.
   claim result.shares.sum(share => share.pays) == result.total
   claim result.shares.map(share => share.builder_id) == builders_of(holders)
 
@@ -87,6 +95,16 @@ pub spec fn are_distinct(ids: [Text]) -> Bool {
 }
 
 pub fn Quote.saving(self) -> Int { @shares.sum(share => share.alone) - @total }
+
+// All that the run sheet takes for granted about a plan.
+pub spec fn fits(plan: [Booking], holders: Holders) -> Bool {
+  is_apart(plan)
+    and (every day, _ in holders { covers(plan, day.day_number()) })
+    and every booking in plan {
+      includes(booking, booking.first)
+        and any day, _ in holders { day.day_number() == booking.first }
+    }
+}
 
 spec fn is_lowest_price(rates: Rates, days: [DayNumber], price: Int) -> Bool {
   is_unbeatable(rates, days, price)

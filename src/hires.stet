@@ -3,7 +3,7 @@ import calls { Edit }
 import server/backend { Now, Tx, User }
 import ../share/details { Details, Region }
 import ../share/overview { Neighbour, Overview }
-import ../share/quote { Quote, share_in }
+import ../share/quote { Quote, fits, share_in }
 import ../share/wording
 import ./access
 import ./account
@@ -49,6 +49,7 @@ spec fn shows(shown: Overview, saved: Hire) -> Bool {
     and identical(shown.holders, saved.holders)
     and shown.organiser_id == saved.organiser_id
     and shown.is_priced()
+    and fits(shown.quote.plan, shown.holders)
     and (every id: Text { shown.quote.due_from(id) == share_in(shares, id) })
     and identical(shown.balances, saved.balances(shown.id))
     and (not rules.is_whole(saved)
