@@ -2,7 +2,7 @@
 // everyone's agreement, so a stray tap mustn't.
 import time { Date }
 import ../../share/overview { Overview }
-import ../../share/quote { quote }
+import ../../share/quote { fits, quote }
 
 // Whether the builder wants each day that they've tapped.
 pub type Picks = Map<Date, Bool>
@@ -36,6 +36,8 @@ pub fn Change.is_empty(self) -> Bool { @claiming.is_empty() and @giving_up.is_em
 
 // The hire as it would be once the change was saved.
 pub fn preview(hire: Overview, change: Change) -> Overview {
+  claim if fits(hire.quote.plan, hire.holders) { fits(result.quote.plan, result.holders) }
+
   var changed = copy hire
   if change.is_empty() { return changed }
   for day in change.giving_up { changed.holders.swap_remove(day) }

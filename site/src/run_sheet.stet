@@ -2,6 +2,7 @@
 import time { Date }
 import ../../share/overview { Overview }
 import ../../share/plan { booking_for }
+import ../../share/quote { Holders, fits }
 import ../../share/rates { Rates }
 import ../../share/wording { money }
 import ./stays { Stay, stays_of }
@@ -19,10 +20,50 @@ pub data Leg {
 
 pub fn Leg.length(self) -> Int { time.days_between(@first, @last) + 1 }
 
+// It's a turn of the builder who holds all of its days, or a gap whose days nobody holds.
+spec fn Leg.is_true_to(self, holders: Holders) -> Bool {
+  @first.day_number() <= @last.day_number() and every day: Date {
+    if @has(day) {
+      if @use is :turn(id) { holders.get(day) == id } else { not holders.has(day) }
+    }
+  }
+}
+
+spec fn Leg.has(self, day: Date) -> Bool {
+  @first.day_number() <= day.day_number() <= @last.day_number()
+}
+
+// Each leg is true, and starts the day after the one before.
+spec fn are_true_to(legs: [Leg], holders: Holders) -> Bool {
+  (every leg in legs { leg.is_true_to(holders) }) and every i in 1..legs.size {
+    legs[i].first.day_number() == legs[i - 1].last.day_number() + 1
+  }
+}
+
+spec fn span(legs: [Leg], first: Date, last: Date) -> Bool {
+  legs.size > 0 and legs[0].first == first and legs[legs.size - 1].last == last
+}
+
 pub fn legs_of(hire: Overview) -> List<Leg> {
+  claim if fits(hire.quote.plan, hire.holders) { are_true_to(result, hire.holders) }
+  claim if fits(hire.quote.plan, hire.holders) {
+    every day, _ in hire.holders {
+      result.size > 0
+        and result[0].first.day_number()
+          <= day.day_number()
+          <= result[result.size - 1].last.day_number()
+    }
+  }
+
   (stays, rates) = (stays_of(hire), hire.details.rates)
   var legs = List<Leg>()
+  spec is_sound = fits(hire.quote.plan, hire.holders)
   for i, stay in stays {
+    invariant if is_sound { are_true_to(legs, hire.holders) }
+    invariant if is_sound {
+      if i == 0 { legs.is_empty() } else { span(legs, stays[0].first, stays[i - 1].last) }
+    }
+
     if i > 0 {
       earlier = stays[i - 1]
       apart = earlier.booking.price(rates) + stay.booking.price(rates)
@@ -38,9 +79,16 @@ pub fn legs_of(hire: Overview) -> List<Leg> {
 }
 
 fn legs_in(hire: Overview, stay: Stay) -> List<Leg> {
+  claim if stay.is_true_to(hire.holders) {
+    are_true_to(result, hire.holders) and span(result, stay.first, stay.last)
+  }
+
   rates = hire.details.rates
   var legs = List<Leg>()
   for i, day in stay.days {
+    invariant if stay.is_true_to(hire.holders) { are_true_to(legs, hire.holders) }
+    invariant if i == 0 { legs.is_empty() } else { span(legs, stay.days[0], stay.days[i - 1]) }
+
     if i > 0 and time.days_between(stay.days[i - 1], day) > 1 {
       previous = stay.days[i - 1]
       apart = price(rates, stay.first, previous) + price(rates, day, stay.last)
@@ -61,6 +109,12 @@ fn legs_in(hire: Overview, stay: Stay) -> List<Leg> {
 
 // The days between two claimed ones.
 fn gap(before: Date, after: Date, take use: Use) -> Leg {
+  claim result.use == old use
+  claim if before.day_number() < after.day_number() {
+    result.first.day_number() == before.day_number() + 1
+      and result.last.day_number() == after.day_number() - 1
+  }
+
   Leg { first: before.plus_days(1) else after, last: after.plus_days(-1) else before, use }
 }
 
