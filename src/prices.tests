@@ -1,9 +1,11 @@
 // These read the figures back from the page, and compare them with sums that were done by hand.
+import calls { Edit }
 import test_tabs { css }
 import server/scenarios
 import ../share/details { Details, Period }
 import ../share/rates { Rates }
 import ./account { joined }
+import ./crew
 import ./days
 import ./hires
 import ./main { play }
@@ -99,6 +101,77 @@ test "the run sheet gives each turn, explains each gap, and words the order" {
       1 day + delivery: $450
 
       Total: $1,900
+      """
+  })
+}
+
+test "the run sheet says when keeping the machine costs the same, and orders to the latest site" {
+  play(() => {
+    Street { id, ann, bo, cy } = street()
+    rates = Rates { daily: 200, weekly: 1_500, delivery: 200 }
+    _ = ann.send(Server.hires.update(id, Edit.of(digger(), Details { ..digger(), rates })))
+    claim_days(bo, id, [8, 13])
+    claim_days(cy, id, [10])
+    _ = bo.send(Server.crew.set_site(id, Edit.of("Lot 2", "14 Wattle Rise")))
+    tab = ann.open_tab("/hires/{id}?tab=run_sheet")
+
+    // An idle day costs as much as a delivery, so one is a tie, and two cost $200 more.
+    expect tab.texts(css(".when"))
+      == ["Mon 8 Mar", "Tue 9 Mar", "Wed 10 Mar", "Thu 11 Mar to Fri 12 Mar", "Sat 13 Mar"]
+    expect tab.texts(css(".what > span"))
+      == ["Bo", "Kept idle for 1 day", "Cy", "Back at the yard for 2 days", "Bo"]
+    expect tab.texts(css(".gap small"))
+      == ["Sending it back would cost the same.", "Keeping it would cost $200 more."]
+    tab.click("Copy order")
+    expect tab.copied() == """
+      1.7 t digger
+
+      Deliver on Mon 8 Mar to Bo at 14 Wattle Rise.
+      Collect after Wed 10 Mar from Cy at Lot 3.
+      3 days + delivery: $800
+
+      Deliver on Sat 13 Mar to Bo at 14 Wattle Rise.
+      Collect after Sat 13 Mar from Bo at 14 Wattle Rise.
+      1 day + delivery: $400
+
+      Total: $1,200
+      """
+  })
+}
+
+test "the run sheet has the machine collected after the last claimed day, though a week is paid for" {
+  play(() => {
+    Street { id, ann, bo, cy } = street()
+    rates = Rates { daily: 310.50, weekly: 999.95, delivery: 120.25 }
+    _ = ann.send(Server.hires.update(id, Edit.of(digger(), Details { ..digger(), rates })))
+    claim_days(cy, id, [2, 3, 4, 5])
+    claim_days(bo, id, [20, 21, 22, 23, 28, 29, 30, 31])
+    tab = ann.open_tab("/hires/{id}?tab=run_sheet")
+    expect tab.texts(css(".when")) == [
+      "Tue 2 Mar to Fri 5 Mar",
+      "Sat 6 Mar to Fri 19 Mar",
+      "Sat 20 Mar to Tue 23 Mar",
+      "Wed 24 Mar to Sat 27 Mar",
+      "Sun 28 Mar to Wed 31 Mar",
+    ]
+
+    // One booking for all 30 days would be 4 weeks, 2 days and a delivery, which is $4,741.05,
+    // against $3,240.35. Bo's two weeks would each need a delivery.
+    expect tab.texts(css(".gap small"))
+      == ["Keeping it would cost $1,500.70 more.", "Sending it back would cost $120.25 more."]
+    tab.click("Copy order")
+    expect tab.copied() == """
+      1.7 t digger
+
+      Deliver on Tue 2 Mar to Cy at Lot 3.
+      Collect after Fri 5 Mar from Cy at Lot 3.
+      1 week + delivery: $1,120.20
+
+      Deliver on Sat 20 Mar to Bo at Lot 2.
+      Collect after Wed 31 Mar from Bo at Lot 2.
+      2 weeks + delivery: $2,120.15
+
+      Total: $3,240.35
       """
   })
 }
