@@ -34,6 +34,10 @@ export query invitation(user: User, db: State, code: Text) -> Invitation {
 
 // Returns the hire's id.
 export mutation join(user: User, edit db: State, edit tx: Tx, code: Text, site: ShortText) -> Text {
+  claim if succeeds {
+    access.find_hire(db, user.id, result) is some(joined) and joined.invite_code == code
+  }
+
   (id, found) = access.invited_to(db, code)
   if found.has_builder(user.id) { return id }
   if found.builders.size >= max_builders {

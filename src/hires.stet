@@ -20,6 +20,7 @@ export query one(user: User, db: State, now: Now, id: Text) -> Overview {
       and shows(result, saved)
       and result.id == id
       and result.my_id == user.id
+      and (result.invite_code is none or user.id == saved.organiser_id)
   }
 
   hire = access.hire(db, user, id)

@@ -16,6 +16,7 @@ import server/saved_state
 import ./access
 import ./people
 import ./routes
+import ./secrecy  // so that its claims are proved
 import ./state { database }
 
 // A query or a mutation can only look inside a hire through access.stet, which asks who it's for.
