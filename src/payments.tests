@@ -1,3 +1,4 @@
+import tasks
 import test_tabs { css }
 import server/scenarios { becomes_true, wait }
 import ./agreement
@@ -34,6 +35,25 @@ test "a payment isn't recorded twice from two devices, or for an amount that the
     expect ann.send(Server.payments.settle(Seen.of(balance))) fails e
       and e.message.contains("just changed")
     expect overview(ann, id).balances.map(it => it.paid) == [53_077]
+  })
+}
+
+test "if two devices record a payment as the hire is reopened, it's recorded at most once" {
+  play(() => {
+    Street { id, ann, .. } = booked_street()
+    seen = Seen.of(overview(ann, id).balances[0])
+    simulate(only: [], () => {
+      worked = tasks.map_index(3, i => {
+        if i == 2 {
+          not (ann.send(Server.agreement.reopen(id)) fails _)
+        } else {
+          not (ann.send(Server.payments.settle(seen)) fails _)
+        }
+      })
+
+      expect worked[2] and not (worked[0] and worked[1])
+      expect overview(ann, id).balances[0].paid == if worked[0] or worked[1] { 53_077 } else { 0 }
+    })
   })
 }
 
