@@ -1,6 +1,7 @@
 // What each change to a hire has to obey, where `was` is the hire before it, `now` is the hire
 // after it, and `user` made it. State.rules applies these. They don't call the mutations' helpers,
-// since a mistake in one would then be in the rule too.
+// since a mistake in one would then be in the rule too. They do share the quote, which has its own
+// claims, and the clock.
 import ../share/quote { quote }
 import ./clock
 import ./hire { Hire, Payment }

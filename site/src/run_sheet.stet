@@ -55,6 +55,10 @@ pub fn legs_of(hire: Overview) -> List<Leg> {
     }
   }
 
+  claim if fits(hire.quote.plan, hire.holders) and result.size > 0 {
+    hire.holders.has(result[0].first) and hire.holders.has(result[result.size - 1].last)
+  }
+
   (stays, rates) = (stays_of(hire), hire.details.rates)
   var legs = List<Leg>()
   spec is_sound = fits(hire.quote.plan, hire.holders)
