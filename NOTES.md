@@ -9,6 +9,7 @@
 ## Rules that must always hold
 The price
 - The plan covers every claimed day, and no other way of hiring at those rates costs less.
+- Its bookings are in order and apart, and each starts on a claimed day.
 - The shares add up to the plan's cost, to the cent.
 - Each share is in proportion to what that builder would have paid alone, to within a cent.
 - Nobody pays more than they would have alone, and someone with no days pays nothing.
@@ -21,12 +22,18 @@ The days
 Agreement
 - Any change to the days or the rates clears everyone's agreement.
 - Nobody agrees for someone else, or to a price that they weren't shown.
-- A hire is only booked once everyone who has a day has agreed. Its days and rates then stay as they are.
+- A hire is only booked once it has a claimed day, and everyone who has one has agreed. Its days and rates then stay as they are.
+- A booked hire isn't reopened once its first claimed day has passed.
+
+The money
+- What each builder is shown as due is their share. With the organiser's own share, it all comes to the total.
+- A payment or a refund is for exactly what's owed, and a payment is only recorded while the hire is booked.
+- Nobody leaves or is removed, and no hire is deleted, while the organiser has their money.
 
 Who may do what
 - **A visitor** can create an account and sign in.
 - **Anyone who's signed in** can start a hire, and is then its organiser. With a hire's invitation link, they see its machine, dates, rates and organiser, and can join. They see nothing else of a hire that they're not in.
-- **A builder,** who is anyone in a hire, sees all of it but the link. They claim and give up their own days, agree to the price or take that back, post messages, and can leave.
+- **A builder,** who is anyone in a hire, sees all of it but the link. They claim and give up their own days, set their own site, agree to the price or take that back, post messages, and can leave.
 - **The organiser** is a builder too. Only they change the details and rates, replace the link, remove a builder, mark the hire as booked, reopen it, record payments and delete it.
 - **Staff and admins** look after accounts. That gives them no way into a hire.
 
@@ -39,12 +46,12 @@ Who may do what
 - If keeping the machine costs the same as sending it back, the plan keeps it.
 - The odd cents go to the shares that rounding down cut the most.
 - A hire's dates can't be set wholly in the past, or moved so that they leave out a claimed day.
-- A booked hire can be reopened until its first claimed day has passed. Agreement stands until something changes.
+- When a hire is reopened, agreement stands until something changes.
 - Once a booked hire's first day has passed, it can't be moved to a state where that day hasn't ended yet.
 - Until a hire is booked, a day that has passed can still be given up, since the machine may never have come. The organiser can also mark such a hire as booked late.
-- Builders pay the organiser outside the app, once the hire is booked. The organiser records the whole of what's owed, and can undo that. If a paid share changes after a reopening, the difference is owed one way or the other.
+- Builders pay the organiser outside the app, once the hire is booked. The organiser records that, and can undo a builder's latest record, even a refund. If a paid share changes after a reopening, the difference is owed one way or the other.
 - Removing a builder frees their days and replaces the link. The organiser can't leave.
-- Nobody leaves or is removed while they hold days in a booked hire, or while the organiser has their money. A hire isn't deleted while it's booked or the organiser has anyone's money.
+- Nobody leaves or is removed while they hold days in a booked hire, and a hire isn't deleted while it's booked.
 - A hire's messages and history can't be edited, and go only when the hire is deleted. Someone who joins later can read them all.
 - Mail goes to a builder when someone else's change clears their agreement and when the hire is booked, and to the organiser when everyone has agreed. Messages aren't mailed.
 - Someone can join a booked hire, but can't claim a day unless it's reopened.

@@ -9,31 +9,50 @@ A web app for Australian owner-builders who share one equipment hire. An organis
 It starts with no settings and no data. Create an account with the code that's printed, and start a hire. NOTES.md has the rules, and the questions that the brief leaves open.
 
 ## What's proved
+Each of these says that an answer or a save is right. That one always comes, with no overflow or panic, is only tested, up to a whole year at the highest rates.
+
 For any rates and any claimed days (share/plan.stet and share/quote.stet):
 - The plan covers every claimed day, and no other bookings that cover them cost less.
+- Its bookings are in order, with at least a day between them, and each starts on a claimed day. The machine only goes back if that's cheaper than keeping it.
 - The shares add up to the plan's cost, and each builder who holds a day has one.
 - Each share is less than a cent from its exact proportion, going by the lowest price for that builder's days alone.
 - Nobody pays more than they would have alone, or less than nothing.
+- The order that the days were claimed in changes no share.
 
-Those say that an answer is right. That one always comes, with no overflow, is only tested, up to a whole year at the highest rates.
-
-For every mutation, including any that's added later (src/rules.stet):
-- A day has one holder. Nobody claims a day for someone else, or one that's held. A builder who stays in a hire only loses a day by giving it up.
+For every mutation, including any that's added later (src/rules.stet and src/state.stet):
+- A day has one holder. Nobody claims a day for someone else, or one that's held, has passed or is outside the hire's dates. A builder who stays in a hire only loses a day by giving it up.
 - Any change to the days or the rates clears everyone's agreement, and nobody agrees for someone else.
-- A hire is only booked once everyone who has a day has agreed. While it's booked, its days and rates don't change and it isn't deleted.
-- Someone outside a hire can't change it without joining, and nobody is put in one by someone else. Only its organiser changes its details, its link or its payments, removes someone else, books it, reopens it or deletes it.
+- Nobody agrees or books unless the hire has the days and rates that came with their request, which fix every share. That the page sends the ones whose price it's showing is only tested.
+- A hire is only booked if it has a claimed day, and everyone who has one has agreed. While it's booked, its days and rates don't change and it isn't deleted. Once its first claimed day has passed, it isn't reopened.
+- A payment or a refund leaves that builder having paid exactly their share, and a payment is only recorded while the hire is booked. No record is edited, and only a builder's latest is undone.
+- While the organiser has a builder's money, that builder stays in the hire and it isn't deleted. Its days and agreement belong to builders who are in it.
+- Someone outside a hire can't change it without joining, nobody is put in one by someone else, and nobody changes another's site. Only its organiser changes its details, its link or its payments, removes someone else, books it, reopens it or deletes it.
 
-It's also proved that a query or a mutation can only look inside a hire or its history through src/access.stet. That gives a hire only for the id of one of its builders, or for its invitation code. That each caller passes the signed-in user's id, and how little an invitation shows, are only tested.
+Those are about changes, so they don't speak for what an earlier release saved. Where they say that a day has passed, working out the date in each state is only tested.
+
+For the figures that the server sends (src/hire.stet, src/hires.stet and src/home.stet):
+- A hire's page gets its saved days and rates, and their price. What it's told is due from each builder is their share, and what they've paid is the sum of their records. The home screen gets the same share.
+- Nobody is asked twice, and what's due from everyone, with the organiser's own share, is the total.
+
+For the run sheet (site/src/run_sheet.stet and stays.stet):
+- Its rows run from the first claimed day to the last, with no day missed or repeated. Each is a turn of the builder who holds its days, or a gap whose days nobody holds.
+- For each booking, the days found for its delivery and its pick-up are claimed days that it pays for. Every claimed day falls between just one such pair.
+
+For who sees what (src/access.stet and src/secrecy.stet):
+- A query or a mutation can only look inside a hire or its history through src/access.stet. That gives a hire only for the id of one of its builders, or for its invitation code. The mutation for joining takes that code.
+- The query for a hire's page sends nobody but the organiser anything that depends on the link, and answers an outsider as if there were no such hire.
 
 ## What's checked at every save, and tested
-- Nobody claims a day that has passed, or one outside the hire's dates.
-- A hire's days, agreement and money belong to builders who are in it.
-- Its history is only added to, until the hire is deleted.
+- A hire's history is only added to, in one's own name, until the hire is deleted.
+- Only staff can set someone else's name.
+- A hire's days, agreement and money belong to builders who are in it. That's proved of each change, and this check also covers the hires that a new release starts with. The proof that what's due adds up rests on it.
 
 ## What's only tested
-- That nobody agrees to a price that they weren't shown, that joining takes the link, and that a fair request is accepted.
-- Everything on the page, including the run sheet's comparisons and what each person owes. The tests read the figures back, and compare them with sums that were done by hand.
-- The mail, and the date in each state.
+- That a fair request is accepted. Generated steps are played against the server and a plain model, which have to agree (src/routes.tests).
+- That the other queries pass the signed-in user's id and show no link, and how little an invitation shows.
+- What the run sheet says that each gap saves, whether it's marked as kept or sent back, its delivery and pick-up marks, and the words of the order. Those are compared with a slow model on generated hires.
+- How the page draws each figure, and the sums that it does itself, such as what's still to come in. The tests read those back, and compare them with sums that were done by hand.
+- The mail, the amounts in the history, the limit of 30 builders, and that removing one replaces the link.
 - Races, out-of-date screens, lost replies, crashes, and outsiders who call the server directly.
 
 ## Finding your way
