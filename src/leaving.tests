@@ -1,5 +1,5 @@
 import test_tabs { css }
-import server/scenarios { becomes_true }
+import server/scenarios { becomes_true, wait }
 import ./agreement
 import ./crew
 import ./days
@@ -50,6 +50,22 @@ test "a removed builder loses their days, their open page and the old link" with
     )
     expect bo.send(removing) fails e and e.kind is :not_found
     expect bo.send(Server.crew.join(code, "")) fails e and e.kind is :not_found
+  })
+}
+
+test "a builder who leaves just as they're being removed can't use the old link" with test_tabs {
+  play(() => {
+    Street { id, ann, cy, .. } = busy_street()
+    (code, tab) = (code_of(ann, id), ann.open_tab("/hires/{id}?tab=builders"))
+    tab.click("Remove Cy")
+    expect tab.has_text(css("dialog"), "so that they can't rejoin")
+    tab.set_network(:late_request(2s))
+    tab.click(css("dialog .danger"))
+    cy.send(Server.leaving.leave(id))
+    tab.set_network(:ok)
+    wait(10s)
+    expect tab.is_visible("2 builders")
+    expect cy.send(Server.crew.join(code, "")) fails e and e.kind is :not_found
   })
 }
 
