@@ -24,6 +24,13 @@ export mutation remove(
   seen: Seen<Terms>,
   builder_id: Text,
 ) {
+  // Once it has succeeded, they're out of the hire and its link is a new one.
+  claim if succeeds {
+    access.find_hire(db, user.id, seen.value.id) is some(left)
+      and not left.has_builder(builder_id)
+      and Tx.new_id returned left.invite_code
+  }
+
   id = seen.value.id
   var hire = access.organised_hire(db, user, id)
   if not hire.has_builder(builder_id) { return }

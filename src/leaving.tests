@@ -69,6 +69,36 @@ test "a builder who leaves just as they're being removed can't use the old link"
   })
 }
 
+type Move = leave | rejoin | claim_a_day | give_it_up
+type Moves = List<Move> where it.size <= 4
+
+test "whatever someone did since the page was drawn, a removal shuts them out or is refused" (
+  moves: Moves,
+) {
+  play(() => {
+    Street { id, ann, cy, .. } = busy_street()
+    (code, shown) = (code_of(ann, id), overview(cy, id))
+    for move in moves {
+      // A move that's refused, such as leaving twice, changes nothing.
+      _ = match move {
+        :leave => cy.post_call(Server.leaving.leave(id))
+        :rejoin => cy.post_call(Server.crew.join(code, ""))
+        :claim_a_day => cy.post_call(Server.days.change(id, [march(20)], []))
+        :give_it_up => cy.post_call(Server.days.change(id, [], [march(20)]))
+      }
+    }
+
+    removing = Server.leaving.remove(Seen.of(shown.terms()), shown.my_id)
+    if overview(ann, id).holders.has(march(20)) {
+      expect ann.send(removing) fails e and e.code == "changed_elsewhere"
+    } else {
+      ann.send(removing)
+      expect cy.send(Server.crew.join(code, "")) fails e and e.kind is :not_found
+      expect overview(cy, id) fails e and e.kind is :not_found
+    }
+  })
+}
+
 test "nobody walks away from a booking, or loses money that they've paid" with test_tabs {
   play(() => {
     Street { id, ann, bo, .. } = booked_street()
