@@ -50,7 +50,7 @@ Who may do what
 - Once a booked hire's first day has passed, it can't be moved to a state where that day hasn't ended yet.
 - Until a hire is booked, a day that has passed can still be given up, since the machine may never have come. The organiser can also mark such a hire as booked late.
 - Builders pay the organiser outside the app, once the hire is booked. The organiser records that, and can undo a builder's latest record, even a refund. If a paid share changes after a reopening, the difference is owed one way or the other.
-- Removing a builder frees their days and replaces the link. The organiser can't leave.
+- Removing a builder frees their days and replaces the link, even if they left a moment before. The organiser can't leave.
 - Nobody leaves or is removed while they hold days in a booked hire, and a hire isn't deleted while it's booked.
 - A hire's messages and history can't be edited, and go only when the hire is deleted. Someone who joins later can read them all.
 - Mail goes to a builder when someone else's change clears their agreement and when the hire is booked, and to the organiser when everyone has agreed. Messages aren't mailed.

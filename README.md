@@ -38,9 +38,10 @@ For the run sheet (site/src/run_sheet.stet and stays.stet):
 - Its rows run from the first claimed day to the last, with no day missed or repeated. Each is a turn of the builder who holds its days, or a gap whose days nobody holds.
 - For each booking, the days found for its delivery and its pick-up are claimed days that it pays for. Every claimed day falls between just one such pair.
 
-For who sees what (src/access.stet and src/secrecy.stet):
+For who sees what (src/access.stet, src/secrecy.stet and src/leaving.stet):
 - A query or a mutation can only look inside a hire or its history through src/access.stet. That gives a hire only for the id of one of its builders, or for its invitation code. The mutation for joining takes that code.
 - The query for a hire's page sends nobody but the organiser anything that depends on the link, and answers an outsider as if there were no such hire.
+- Once the mutation for removing a builder has succeeded, they're out of the hire and it has a new link.
 
 ## What's checked at every save, and tested
 - A hire's history is only added to, in one's own name, until the hire is deleted.
@@ -52,7 +53,7 @@ For who sees what (src/access.stet and src/secrecy.stet):
 - That the other queries pass the signed-in user's id and show no link, and how little an invitation shows.
 - What the run sheet says that each gap saves, whether it's marked as kept or sent back, its delivery and pick-up marks, and the words of the order. Those are compared with a slow model on generated hires.
 - How the page draws each figure, and the sums that it does itself, such as what's still to come in. The tests read those back, and compare them with sums that were done by hand.
-- The mail, the amounts in the history, the limit of 30 builders, and that removing one replaces the link.
+- The mail, the amounts in the history, and the limit of 30 builders.
 - Races, out-of-date screens, lost replies, crashes, and outsiders who call the server directly.
 
 ## Finding your way

@@ -8,8 +8,7 @@ import ./hire { Hire }
 import ./notices
 import ./state { State }
 
-// `cleared` are the builders whose agreement the change has cleared, who are mailed. To agree
-// or to book takes the terms that were `seen`.
+// To agree or to book takes the terms that were `seen`.
 pub fn save(
   edit db: State,
   edit tx: Tx,
@@ -27,17 +26,13 @@ pub fn save(
   }
 
   db.save_hire(id, hire, seen: seen)
-  record(edit db, edit tx, id, what, cleared_agreement: not cleared.is_empty())
-  notices.queue(edit tx, id, cleared, :agree_again)
+  record(edit db, edit tx, id, what, cleared: cleared)
 }
 
-pub fn record(
-  edit db: State,
-  edit tx: Tx,
-  id: Str,
-  take what: Happening,
-  cleared_agreement: Bool = false,
-) {
+// `cleared` are the builders whose agreement the change has cleared, who are mailed.
+pub fn record(edit db: State, edit tx: Tx, id: Str, take what: Happening, cleared: [Text] = []) {
+  cleared_agreement = not cleared.is_empty()
   event = Event { author_id: tx.user_id, at: tx.now, what, cleared_agreement }
   db.events.insert((id, tx.new_id()), Private(id, event))
+  notices.queue(edit tx, id, cleared, :agree_again)
 }

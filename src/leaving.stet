@@ -16,7 +16,8 @@ export mutation leave(user: User, edit db: State, edit tx: Tx, id: Text) {
   changes.save(edit db, edit tx, id, hire, :left, cleared: cleared)
 }
 
-// This replaces the link too, or they could use it to come straight back.
+// This replaces the link too, even if they've just left, or they could use it to come straight
+// back.
 export mutation remove(
   user: User,
   edit db: State,
@@ -33,13 +34,16 @@ export mutation remove(
 
   id = seen.value.id
   var hire = access.organised_hire(db, user, id)
-  if not hire.has_builder(builder_id) { return }
-  hire.check_terms(seen)
   spec saved = hire
-  cleared = take_out(edit hire, builder_id)
+  if hire.has_builder(builder_id) {
+    hire.check_terms(seen)
+    cleared = take_out(edit hire, builder_id)
+    changes.record(edit db, edit tx, id, :removed(builder_id), cleared: cleared)
+  }
+
   hire.invite_code = tx.new_id()
   prove rules.may_be_edited(saved, hire, user.id)
-  changes.save(edit db, edit tx, id, hire, :removed(builder_id), cleared: cleared)
+  db.save_hire(id, hire)
 }
 
 // Returns the builders whose agreement this clears.
