@@ -4,7 +4,9 @@ import server/scenarios { TestClient, becomes_true, kill, start, wait }
 import ../share/details { Details, Period }
 import ./account { joined }
 import ./main { play }
-import ./samples { Street, busy_street, claim_days, digger, march, overview, street }
+import ./samples {
+  Street, agree_now, book_now, busy_street, claim_days, digger, march, overview, street,
+}
 import ./hires
 
 with scenarios
@@ -154,6 +156,30 @@ test "a builder is told if a day that they've tapped goes to someone else" with 
     wait(1s)
     tab.click("Save my days")
     expect own_days(bo, id) == [8] and own_days(ann, id) == [9]
+  })
+}
+
+test "tapped days aren't lost by following a link" with test_tabs {
+  play(() => {
+    Street { id, ann, .. } = busy_street()
+    tab = ann.open_tab("/hires/{id}")
+    tab.click("Mon 22 Mar: Free")
+    tab.click("Edit")  // A test's tab says no when it's asked whether to leave.
+    expect tab.is_visible("Mon 22 Mar: You")
+  })
+}
+
+test "a builder is told if the hire is booked before they've given up a day" with test_tabs {
+  play(() => {
+    Street { id, ann, bo, .. } = busy_street()
+    for builder in [copy ann, copy bo] { agree_now(builder, id) }
+    tab = bo.open_tab("/hires/{id}")
+    tab.click("Sun 14 Mar: You")
+    book_now(ann, id)
+    expect becomes_true(5s, () => tab.is_visible("You can no longer give up Sun 14 Mar."))
+    wait(1s)
+    tab.click("Discard")
+    expect tab.count(css(".save-bar")) == 0 and own_days(bo, id) == [12, 14]
   })
 }
 
