@@ -1,5 +1,5 @@
 import tasks
-import test_tabs { BrowserTab, css }
+import test_tabs { BrowserTab, css, role }
 import server/scenarios { TestClient, becomes_true, kill, start, wait }
 import ../share/details { Details, Period }
 import ./account { joined }
@@ -166,6 +166,28 @@ test "tapped days aren't lost by following a link" with test_tabs {
     tab.click("Mon 22 Mar: Free")
     tab.click("Edit")  // A test's tab says no when it's asked whether to leave.
     expect tab.is_visible("Mon 22 Mar: You")
+  })
+}
+
+type Exit = link | back | reload | sign_out
+
+test "the page asks before it's left, just when there are unsaved days" with test_tabs {
+  play(() => {
+    tab = busy_street().bo.open_tab("/")
+    tab.click(css(".hire-card"))
+    tab.click(each("Mon 22 Mar: Free", "Sun 14 Mar: You"))
+    ending = each(none, some("Save my days"), some("Discard"))
+    if ending is some(button) { tab.click(button) }
+    tab.click(role(:tab, each("Days", "Messages")))
+    expect tab.browser_messages().is_empty()
+    match each(Exit.all) {
+      :link => tab.click("Your hires")
+      :back => tab.back()
+      :reload => tab.reload()
+      :sign_out => tab.click("Sign out")
+    }
+
+    expect tab.browser_messages().is_empty() == (ending is not none)
   })
 }
 

@@ -23,6 +23,13 @@ pub fn toggle(edit picks: Picks, hire: Overview, day: Date) {
 pub data Change { claiming: List<Date>, giving_up: List<Date>, missed: List<Date> }
 
 pub fn Change.new(hire: Overview, picks: Picks) -> Change {
+  // Each tap that would change something is either sent or reported, and nothing else is.
+  claim every day: Date {
+    is_mine = hire.holders.get(day) == hire.my_id
+    is_sent = if is_mine { result.giving_up.has(day) } else { result.claiming.has(day) }
+    (picks.get(day) == (not is_mine)) == (is_sent or result.missed.has(day))
+  }
+
   wanted = picks.filter((_, is_wanted) => is_wanted).keys().sorted()
   own = hire.days_of(hire.my_id)
   Change {
