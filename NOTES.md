@@ -42,6 +42,7 @@ Who may do what
 - A hire's dates span at most 366 days, and it has at most 30 builders.
 - "Today" is the date in the hire's state or territory.
 - A claim of several days is saved whole or not at all. A save that changes nothing clears no agreement.
+- Tapped days are only on that page until they're saved, so it asks before it's left or reloaded. It says so if it becomes too late to have one, or to give one up.
 - Only those who hold a day are asked to agree, and that includes the organiser if they hold one.
 - If keeping the machine costs the same as sending it back, the plan keeps it.
 - The odd cents go to the shares that rounding down cut the most.

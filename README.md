@@ -38,6 +38,9 @@ For the run sheet (site/src/run_sheet.stet and stays.stet):
 - Its rows run from the first claimed day to the last, with no day missed or repeated. Each is a turn of the builder who holds its days, or a gap whose days nobody holds.
 - For each booking, the days found for its delivery and its pick-up are claimed days that it pays for. Every claimed day falls between just one such pair.
 
+For the calendar (site/src/picks.stet):
+- Each tap that would change a builder's days is listed either to be saved or as too late. Which of the two, and that the page shows it, are only tested.
+
 For who sees what (src/access.stet, src/secrecy.stet and src/leaving.stet):
 - A query or a mutation can only look inside a hire or its history through src/access.stet. That gives a hire only for the id of one of its builders, or for its invitation code. The mutation for joining takes that code.
 - The query for a hire's page sends nobody but the organiser anything that depends on the link, and answers an outsider as if there were no such hire.

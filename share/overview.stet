@@ -49,6 +49,8 @@ pub fn Overview.builder(self, id: Str) -> Neighbour? {
 
 pub fn Overview.name_of(self, id: Str) -> Text { @builder(id)?.name else "Someone" }
 
+pub fn Overview.is_mine(self, day: Date) -> Bool { @holders.get(day) == @my_id }
+
 pub fn Overview.days_of(self, id: Str) -> List<Date> {
   @holders.filter((_, holder) => holder == id).keys().sorted()
 }

@@ -1,4 +1,5 @@
 // Where a builder picks their days, and sees what that does to the price.
+import time { Date }
 import widgets/toasts
 import ../../share/overview { Overview }
 import ../../share/wording { money }
@@ -76,11 +77,8 @@ view SaveBar(saved: Overview, shown: Overview, change: Change, on.discard, on.sa
           </p>
         }
       }
-      if not change.missed.is_empty() {
-        <p class="danger">
-          "You can no longer have {wording.list(change.missed.map(wording.date))}."
-        </p>
-      }
+      <TooLate verb="have" days={change.missed.filter(day => not saved.is_mine(day))}/>
+      <TooLate verb="give up" days={change.missed.filter(day => saved.is_mine(day))}/>
     </div>
     <div class="row">
       <button on.click={on.discard()}>"Discard"</button>
@@ -89,6 +87,12 @@ view SaveBar(saved: Overview, shown: Overview, change: Change, on.discard, on.sa
       </button>
     </div>
   </section>
+}
+
+view TooLate(verb: Str, days: [Date]) {
+  if not days.is_empty() {
+    <p class="danger">"You can no longer {verb} {wording.list(days.map(wording.date))}."</p>
+  }
 }
 
 fn summary(change: Change) -> Text {

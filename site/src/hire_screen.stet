@@ -1,4 +1,5 @@
 // One hire.
+import router
 import widgets/tabs
 import ../../share/overview { Overview }
 import ../../src/hires
@@ -24,6 +25,12 @@ view HireScreen(id: Text, edit tab: Tab = :days) at "/hires/{id}" in Shell {
   live hire = await Server.hires.one(id)
   var picks = Picks()
   live has_unsaved_days = not Change(@hire, @picks).is_empty()
+
+  task keep_picks {
+    run while @has_unsaved_days
+
+    await router.ask_before_leaving("The days that you picked aren't saved. Leave without them?")
+  }
 
   <title>{@hire.details.machine}</title>
   <main class="flow hire">

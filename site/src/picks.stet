@@ -14,12 +14,12 @@ pub fn can_pick(hire: Overview, day: Date) -> Bool {
 }
 
 pub fn toggle(edit picks: Picks, hire: Overview, day: Date) {
-  is_mine = hire.holders.get(day) == hire.my_id
+  is_mine = hire.is_mine(day)
   is_wanted = not (picks.get(day) else is_mine)
   if is_wanted == is_mine { picks.swap_remove(day) } else { picks[day] = is_wanted }
 }
 
-// The picks, as they apply to the hire now. `missed` are wanted days that can no longer be had.
+// The picks, as they apply to the hire now. `missed` can no longer be had, or be given up.
 pub data Change { claiming: List<Date>, giving_up: List<Date>, missed: List<Date> }
 
 pub fn Change.new(hire: Overview, picks: Picks) -> Change {
@@ -30,12 +30,12 @@ pub fn Change.new(hire: Overview, picks: Picks) -> Change {
     (picks.get(day) == (not is_mine)) == (is_sent or result.missed.has(day))
   }
 
-  wanted = picks.filter((_, is_wanted) => is_wanted).keys().sorted()
-  own = hire.days_of(hire.my_id)
+  changed = picks.filter((day, is_wanted) => is_wanted != hire.is_mine(day)).keys().sorted()
+  prove every day: Date { changed.has(day) == (picks.get(day) == (not hire.is_mine(day))) }
   Change {
-    claiming: wanted.filter(day => can_pick(hire, day) and not hire.holders.has(day)),
-    giving_up: own.filter(day => can_pick(hire, day) and picks.get(day) == false),
-    missed: wanted.filter(day => not can_pick(hire, day) and not own.has(day)),
+    claiming: changed.filter(day => can_pick(hire, day) and not hire.is_mine(day)),
+    giving_up: changed.filter(day => can_pick(hire, day) and hire.is_mine(day)),
+    missed: changed.filter(day => not can_pick(hire, day)),
   }
 }
 
