@@ -102,6 +102,18 @@ test "if a share drops after it's paid, the difference is owed back" with test_t
   })
 }
 
+test "a stray tap doesn't erase a payment that can't be recorded again" with test_tabs {
+  play(() => {
+    Street { id, ann, cy, .. } = booked_street()
+    ann.send(Server.payments.settle(Seen.of(overview(ann, id).balances[0])))
+    ann.send(Server.agreement.reopen(id))
+    claim_days(cy, id, [11])
+    tab = ann.open_tab("/hires/{id}?tab=payments")
+    tab.click("Undo for Bo")
+    expect overview(ann, id).balances[0].paid == 53_077
+  })
+}
+
 test "builders see how to pay, once the organiser has said" with test_tabs {
   play(() => {
     Street { id, ann, bo, .. } = booked_street()
