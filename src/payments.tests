@@ -3,6 +3,7 @@ import test_tabs { css }
 import server/scenarios { becomes_true, wait }
 import ./agreement
 import ./days
+import ./leaving
 import ./main { play }
 import ./samples {
   Street, agree_now, book_now, booked_street, busy_street, claim_days, march, overview,
@@ -111,6 +112,32 @@ test "a stray tap doesn't erase a payment that can't be recorded again" with tes
     tab = ann.open_tab("/hires/{id}?tab=payments")
     tab.click("Undo for Bo")
     expect overview(ann, id).balances[0].paid == 53_077
+  })
+}
+
+// This finds the buttons itself, so it covers any that are added later.
+test "one press among the payments or the builders changes nothing that can't be put back"
+    with test_tabs {
+  play(() => {
+    Street { id, ann, bo, cy } = booked_street()
+    cy.send(Server.leaving.leave(id))
+    ann.send(Server.payments.settle(Seen.of(overview(ann, id).balances[0])))
+    if each(true, false) {
+      ann.send(Server.agreement.reopen(id))
+      bo.send(Server.days.change(id, [], [march(14)]))
+    }
+
+    (before, buttons) = (overview(ann, id), "[role=tabpanel] button")
+    tab = ann.open_tab("/hires/{id}?tab={each("payments", "builders")}")
+    labels = tab.texts(css(buttons))
+    expect not labels.is_empty()
+    tab.click(css(buttons, text: labels[each(0..labels.size)]))
+    after = overview(ann, id)
+    if after == before { return }
+
+    // It can only have recorded some money, which Undo takes back.
+    ann.send(Server.payments.undo(Seen.of(after.balances[0])))
+    expect overview(ann, id) == before
   })
 }
 
