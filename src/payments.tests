@@ -73,6 +73,7 @@ test "a builder sees what they owe, and the organiser ticks it off and can undo 
     expect becomes_true(5s, () => bos.is_visible("You've paid your $530.77."))
     wait(1s)
     tab.click("Undo for Bo")
+    tab.click("Undo it")
     expect tab.texts(css(".balances .badge")) == ["Owes $530.77"]
   })
 }

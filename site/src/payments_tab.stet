@@ -1,5 +1,6 @@
 // Who has paid the organiser.
 import calls
+import widgets/dialog
 import ../../share/overview { Balance, Overview }
 import ../../share/wording { money }
 import ../../src/payments
@@ -79,7 +80,17 @@ view BalanceRow(hire: Overview, balance: Balance) {
       <button
         class="ghost"
         aria-label="Undo for {@name}"
-        on.click={await Server.payments.undo(@decision.seen)}
+        on.click={
+          detail = "Only do this if it was a mistake. A payment can only be recorded while the hire is booked, and for what's owed then."
+          if await dialog.confirm(
+            "Undo the latest record for {@name}?",
+            detail: detail,
+            accept: "Undo it",
+            is_destructive: true,
+          ) {
+            await Server.payments.undo(@decision.seen)
+          }
+        }
       >
         "Undo"
       </button>
