@@ -1,5 +1,6 @@
 import calls { Seen }
 import server/scenarios { Checkpoint, checkpoint, last_as_reply, wait }
+import ./agreement
 import ./leaving
 import ./main { play }
 import ./samples { Street, agree_now, book_now, busy_street, claim_days, overview }
@@ -52,5 +53,20 @@ test "someone who has been removed is mailed nothing" {
     ann.send(Server.leaving.remove(Seen.of(seen.terms()), seen.my_id))
     wait(1m)
     expect mail_count(since, "Bo") == 0
+  })
+}
+
+test "a builder who keeps changing their mind doesn't flood the organiser with mail" {
+  play(() => {
+    Street { id, ann, bo, .. } = busy_street()
+    agree_now(ann, id)
+    since = checkpoint()
+    for _ in 0..30 {
+      agree_now(bo, id)
+      wait(1s)
+      bo.send(Server.agreement.take_back(id))
+    }
+
+    expect 1 <= mail_count(since, "Ann") <= 6
   })
 }
