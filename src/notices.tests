@@ -1,9 +1,10 @@
 import calls { Seen }
-import server/scenarios { Checkpoint, checkpoint, last_as_reply, wait }
+import server/scenarios { Checkpoint, checkpoint, last_as_reply, set_peer, wait }
 import ./agreement
+import ./days
 import ./leaving
 import ./main { play }
-import ./samples { Street, agree_now, book_now, busy_street, claim_days, overview }
+import ./samples { Street, agree_now, book_now, busy_street, claim_days, march, overview }
 
 with scenarios
 
@@ -68,5 +69,69 @@ test "a builder who keeps changing their mind doesn't flood the organiser with m
     }
 
     expect 1 <= mail_count(since, "Ann") <= 6
+  })
+}
+
+// Ends a round of changes with a reason to mail someone. Returns who, and what they're to be told.
+// Cy's day comes and goes, and the price with it.
+fn cause(occasion: Occasion, people: Street) -> (Text, Text) {
+  Street { id, ann, bo, cy } = people
+  ann.send(Server.agreement.reopen(id))
+  cy_has_day = overview(cy, id).holders.has(march(22))
+  if cy_has_day { agree_now(cy, id) }
+  for builder in [copy ann, copy bo] { agree_now(builder, id) }
+  match occasion {
+    :ready_to_book => {
+      bo.send(Server.agreement.take_back(id))
+      agree_now(bo, id)
+      ("Ann", "with the supplier for {if cy_has_day { "$1,600" } else { "$1,150" }}.")
+    }
+    :booked => {
+      book_now(ann, id)
+      ("Bo", "It's booked, and your share is {if cy_has_day { "$600" } else { "$530.77" }}.")
+    }
+    :agree_again if cy_has_day => {
+      cy.send(Server.days.change(id, [], [march(22)]))
+      ("Bo", "Your share is now $530.77.")
+    }
+    :agree_again => {
+      claim_days(cy, id, [22])
+      ("Bo", "Your share is now $600.")
+    }
+  }
+}
+
+test "however often there's news, a builder gets a few mails, and then just the latest" {
+  set_time_limit(2m)
+  play(() => {
+    (people, repeated) = (busy_street(), each(Occasion.all))
+    var since = checkpoint()
+    for _ in 0..7 {
+      _ = cause(repeated, people)
+      wait(1s)
+    }
+
+    (name, news) = cause(each(Occasion.all), people)
+    expect ["Ann", "Bo"].all(it => mail_count(since, it) <= 5)
+    wait(11m, jumps: 20)
+    expect mail_count(since, name) <= 6 and latest_mail(since, name).contains(news)
+    since = checkpoint()
+    wait(1h, jumps: 10)
+    expect since.outgoing_calls("MAIL").is_empty()
+  })
+}
+
+test "news that piled up while the relay was down is mailed once" {
+  set_time_limit(2m)
+  play(() => {
+    (people, occasion) = (busy_street(), each(Occasion.all))
+    set_peer("smtp", :down)
+    _ = cause(occasion, people)
+    (name, news) = cause(occasion, people)
+    wait(5m, jumps: 20)
+    since = checkpoint()
+    set_peer("smtp", :ok)
+    wait(30m, jumps: 30)
+    expect mail_count(since, name) == 1 and latest_mail(since, name).contains(news)
   })
 }
