@@ -5,6 +5,7 @@ import smtp
 import server/backend { Tx }
 import server/jobs
 import server/mail
+import server/rate
 import ../share/wording { money }
 import ./access
 import ./hire { Hire }
@@ -25,11 +26,20 @@ Notices is jobs.Queue {
   Value = Notice
 }
 
-// Nobody is told about what they did themselves.
+// A builder's mail about one hire is queued and counted under this.
+fn Notice.mailbox(self) -> Text { "{@hire_id}/{@builder_id}" }
+
+// Any builder can cause mail as often as they like, so past this it has to wait.
+const mail_rate = rate.Rate { name: "notices", n: 1, per: 10m, burst: 5 }
+
+// Nobody is told about what they did themselves. Only one occasion is true at a time, so a notice
+// replaces any that's still waiting.
 pub fn queue(edit tx: Tx, hire_id: Str, builder_ids: [Text], occasion: Occasion) {
   for builder_id in builder_ids {
     if builder_id == tx.user_id { continue }
-    Notices {}.add(edit tx, hire_id, Notice { hire_id, builder_id, occasion })
+    notice = Notice { hire_id, builder_id, occasion }
+    Notices {}.remove_for(edit tx, notice.mailbox())
+    Notices {}.add(edit tx, notice.mailbox(), notice)
   }
 }
 
@@ -55,7 +65,15 @@ fn send(mailer: Mailer, site_url: Href, notice: Notice) {
     text: "{hire.details.machine}\n\n{body}\n\n{link}\n",
   }
 
-  with mail.Transport = mailer.relay { jobs.require_sent(mail.try_send("", message)) }
+  receipt = rate.try_charge(mail_rate, notice.mailbox(), 1) else fail jobs.again_in(mail_rate.per)
+  with mail.Transport = mailer.relay {
+    jobs.require_sent(mail.try_send("", message)) catch failure {
+      rate.refund(mail_rate, take receipt)
+      fail failure
+    }
+  }
+
+  rate.commit(take receipt)
 }
 
 // Returns the subject and the text, or none if the notice is no longer true.

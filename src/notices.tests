@@ -1,5 +1,5 @@
 import calls { Seen }
-import server/scenarios { Checkpoint, checkpoint, last_as_reply, set_peer, wait }
+import server/scenarios { Checkpoint, becomes_true, checkpoint, last_as_reply, set_peer, wait }
 import ./agreement
 import ./days
 import ./leaving
@@ -69,6 +69,12 @@ test "a builder who keeps changing their mind doesn't flood the organiser with m
     }
 
     expect 1 <= mail_count(since, "Ann") <= 6
+
+    // The mail that's waiting for Ann holds up nobody else's.
+    agree_now(bo, id)
+    wait(1s)
+    book_now(ann, id)
+    expect becomes_true(5s, () => mail_count(since, "Bo") == 1)
   })
 }
 
