@@ -73,3 +73,13 @@ test "older entries start where the newer ones end" with test_tabs {
     expect tab.texts(css(".message p")) == ["1"] and not tab.is_visible("Older")
   })
 }
+
+test "one account can't fill the server with messages" {
+  set_time_limit(2m)
+  play(() => {
+    Street { id, bo, .. } = street()
+    var saved = 0
+    while saved < 600 and not (bo.send(Server.history.post(id, "Hello")) fails _) { saved += 1 }
+    expect saved < 600
+  })
+}
