@@ -1,6 +1,7 @@
 // These tests break each rule in `State.rules` on purpose. The mutations never do, so nothing else
 // would notice if a rule were weakened or removed.
 import ../share/details { Region }
+import ./event { Happening }
 import ./hire { Builder, Payment }
 import ./samples { digger, march }
 
@@ -263,4 +264,22 @@ test "a hire's history is only added to, and in one's own name" {
 
   edited = Private("1", Event { author_id: "bo", at: Moment.epoch(), what: :joined })
   expect broken_rule(before, "bo", db => db.events.put(("1", "a"), copy edited)) is not none
+}
+
+// Whatever makes the store grow adds to a history, even starting a hire.
+test "someone adds 500 entries of any kind in 24 hours, across all their hires, and no more" (
+  what: Happening,
+) {
+  (count, age) = (each(499, 500), each(0s, 24h - 1ms, 24h))
+  var before = State {}
+  for id in ["1", "2"] { before.save_hire(id, sample_hire()) }
+  for i in 0..count {
+    (id, at) = ("{i % 2 + 1}", usual_time - age)
+    before.events.put((id, "{i}"), Private(id, Event { author_id: "bo", at, what }))
+  }
+
+  user = each("ann", "bo")
+  entry = Private("1", Event { author_id: user, at: usual_time, what })
+  is_allowed = broken_rule(before, user, db => db.events.put(("1", "new"), copy entry)) is none
+  expect is_allowed == (user == "ann" or count < 500 or age == 24h)
 }
