@@ -40,6 +40,7 @@ Who may do what
 ## Other rules that a user would notice
 - Amounts are Australian dollars, entered with GST. A rate or a fee is at most $20,000.
 - A hire's dates span at most 366 days, and it has at most 30 builders.
+- In any 24 hours, someone adds at most 500 entries to the histories of their hires. Messages count, and so does starting a hire. A deleted hire's entries don't.
 - "Today" is the date in the hire's state or territory.
 - A claim of several days is saved whole or not at all. A save that changes nothing clears no agreement.
 - Tapped days are only on that page until they're saved, so it asks before it's left or reloaded. It says so if it becomes too late to have one, or to give one up.

@@ -1,6 +1,7 @@
 import calls { Edit, Seen }
 import test_tabs { css }
 import server/scenarios
+import ../share/details { Details, Period }
 import ./account { joined }
 import ./agreement
 import ./days
@@ -8,7 +9,7 @@ import ./hires
 import ./leaving
 import ./main { play }
 import ./payments
-import ./samples { Street, booked_street, digger, march, overview, street }
+import ./samples { Street, booked_street, digger, let_in, march, overview, street }
 
 with scenarios
 
@@ -81,5 +82,28 @@ test "one account can't fill the server with messages" {
     var saved = 0
     while saved < 600 and not (bo.send(Server.history.post(id, "Hello")) fails _) { saved += 1 }
     expect saved < 600
+  })
+}
+
+test "a year can be claimed a day at a time, and whoever reaches the limit is told to wait" {
+  set_time_limit(2m)
+  play(() => {
+    year = List.filled_by(366, i => march(2).plus_days(i) else never)
+    ann = joined("Ann")
+    period = Period { first: year[0], last: year[365] }
+    id = ann.send(Server.hires.start(Details { ..digger(), period }))
+    bo = let_in(ann, id, "Bo")
+    for day in year { ann.send(Server.days.change(id, [day], [])) }
+    for _ in 367..500 { ann.send(Server.history.post(id, "Hello")) }
+
+    // The count outlasts a restart, and is only Ann's.
+    scenarios.kill()
+    scenarios.start([])
+    expect ann.send(Server.hires.start(digger())) fails e
+      and e.kind is :invalid
+      and e.message.contains("Try again tomorrow")
+    bo.send(Server.history.post(id, "Hello"))
+    scenarios.move_clock(24h)
+    _ = ann.send(Server.hires.start(digger()))
   })
 }

@@ -26,6 +26,18 @@ pub HireIndexes is store.Indexes<Text, Private<Hire>> {
   }
 }
 
+pub data EventIndexes { author_and_time: store.Index<(Text, Moment)> }
+
+pub EventIndexes is store.Indexes<(Text, Text), Private<Event>> {
+  fn add_keys(edit self, _key: (Text, Text), stored: Private<Event>) {
+    Event { author_id, at, .. } = copy stored.read_for_index(@author_and_time)
+    @author_and_time.add((author_id, at))
+  }
+}
+
+// That's enough to claim a whole year, a day at a time.
+const max_daily_entries = 500
+
 pub type State {
   // By user id. Show these to others, and not email addresses.
   pub names: store.Table<Text, UserName> = store.Table(),
@@ -35,7 +47,8 @@ pub type State {
   pub readonly hires: store.Table<Text, Private<Hire>, store.InMemory, HireIndexes> = store.Table(),
 
   // By the hire's id, which is the row's owner, and then by an id that sorts by time.
-  pub events: store.Table<(Text, Text), Private<Event>> = store.Table(),
+  pub events: store.Table<(Text, Text), Private<Event>, store.InMemory, EventIndexes> =
+    store.Table(),
 }
 
 pub State is store.Tables
@@ -119,6 +132,15 @@ pub State is saved_state.Stored {
     })
 
     tx.guard_rule("a hire's history is only added to, and in one's own name", is_honest)
+
+    // Whatever makes the store grow adds to a history, so this stops one account from filling it.
+    adds_none = events.all_changes(before.events, (_, _, now) => now is none)
+    recent = events.all_by(it => it.author_and_time).under(user).after((user, moment - 24h))
+    tx.guard_rule(
+      "nobody adds more than a day's entries to their hires' histories",
+      adds_none or recent.count() <= max_daily_entries,
+      message: "That's too many changes and messages for one day. Try again tomorrow.",
+    )
   }
 
   // This is checked after every change, and on the rows that a new release starts with.

@@ -31,7 +31,10 @@ pub fn Change.new(hire: Overview, picks: Picks) -> Change {
   }
 
   changed = picks.filter((day, is_wanted) => is_wanted != hire.is_mine(day)).keys().sorted()
-  prove every day: Date { changed.has(day) == (picks.get(day) == (not hire.is_mine(day))) }
+  prove every day: Date {
+    changed.has(day) == (picks.get(day) == (not hire.is_mine(day)))
+  }
+
   Change {
     claiming: changed.filter(day => can_pick(hire, day) and not hire.is_mine(day)),
     giving_up: changed.filter(day => can_pick(hire, day) and hire.is_mine(day)),
