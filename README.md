@@ -47,7 +47,7 @@ For who sees what (src/access.stet, src/secrecy.stet and src/leaving.stet):
 - Once the mutation for removing a builder has succeeded, they're out of the hire and it has a new link.
 
 ## What's checked at every save, and tested
-- A hire's history is only added to, in one's own name, until the hire is deleted.
+- A hire's history is only added to, by its builders in their own names, until the hire is deleted. That covers its messages.
 - Nobody goes over the daily limit on changes and messages.
 - Only staff can set someone else's name.
 - A hire's days, agreement and money belong to builders who are in it. That's proved of each change, and this check also covers the hires that a new release starts with. The proof that what's due adds up rests on it.

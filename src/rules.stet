@@ -6,7 +6,7 @@ import ../share/quote { quote }
 import ./clock
 import ./hire { Hire, Payment }
 
-fn is_in(hire: Hire, id: Str) -> Bool { hire.builders.any(builder => builder.id == id) }
+pub fn is_in(hire: Hire, id: Str) -> Bool { hire.builders.any(builder => builder.id == id) }
 
 pub fn starts_fresh(now: Hire, user: Str) -> Bool {
   now.organiser_id == user

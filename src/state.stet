@@ -128,10 +128,16 @@ pub State is saved_state.Stored {
 
     is_honest = events.all_changes(before.events, ((hire_id, _), was, now) => {
       if now is none { return not hires.has(hire_id) }
-      was is none and hires.has(hire_id) and open(now)?.author_id == user
+      was is none
+        and hires.has(hire_id)
+        and open(now)?.author_id == user
+        and (is_in(before, hire_id, user) or is_in(after, hire_id, user))
     })
 
-    tx.guard_rule("a hire's history is only added to, and in one's own name", is_honest)
+    tx.guard_rule(
+      "a hire's history is only added to, by its builders in their own names",
+      is_honest,
+    )
 
     // Whatever makes the store grow adds to a history, so this stops one account from filling it.
     adds_none = events.all_changes(before.events, (_, _, now) => now is none)
@@ -159,6 +165,10 @@ fn all_edits(before: State, after: State, rule: fn(Hire, Hire) -> Bool) -> Bool 
     (some(earlier), some(later)) => rule(earlier, later)
     else => true
   })
+}
+
+fn is_in(db: State, hire_id: Str, user: Str) -> Bool {
+  rules.is_in(open(db.hires.get(hire_id)) else return false, user)
 }
 
 fn is_sound(row: Private<Hire>?) -> Bool { rules.is_whole(open(row) else return true) }

@@ -266,6 +266,24 @@ test "a hire's history is only added to, and in one's own name" {
   expect broken_rule(before, "bo", db => db.events.put(("1", "a"), copy edited)) is not none
 }
 
+test "only someone who's in a hire adds to its history, even as they join or leave" {
+  (was_in, is_in) = (each(true, false), each(true, false))
+  var with_cy = sample_hire()
+  with_cy.builders.push(Builder { id: "cy" })
+  var before = State {}
+  before.save_hire("1", if was_in { copy with_cy } else { sample_hire() })
+  cys = Private("1", Event { author_id: "cy", at: usual_time, what: :said("Hello") })
+  broken = broken_rule(before, "cy", db => {
+    if was_in != is_in {
+      db.save_hire("1", if is_in { copy with_cy } else { sample_hire() })
+    }
+
+    db.events.put(("1", "a"), copy cys)
+  })
+
+  expect (broken is none) == (was_in or is_in)
+}
+
 // Whatever makes the store grow adds to a history, even starting a hire.
 test "someone adds 500 entries of any kind in 24 hours, across all their hires, and no more" (
   what: Happening,
