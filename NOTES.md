@@ -4,7 +4,13 @@
 - **What is a week?** We take it as any seven days in a row, and weekends are charged like other days. Some suppliers bill five working days as a week, and don't charge for a weekend.
 - **Is there a fee for pick-up too?** The spec names only a delivery fee. We charge it once each time that the machine comes out, so the organiser enters the fee for the round trip. Moving it between neighbours is free.
 - **What would someone "have paid alone"?** We take the cheapest plan for just their days, at the same rates and with their own deliveries.
-- **Does a change of rates clear agreement too?** The spec only says that a change of days does. We clear it, since people agreed to a price. Other edits, such as to the machine's name, don't.
+- **Does a change of rates clear agreement too?** The spec only says that a change of days does. We clear it, since people agreed to a price.
+- **Should a different machine need a new agreement?** Today it doesn't. The organiser can swap the machine or the supplier even once it's booked, and the history doesn't say what it was. We could clear agreement, at the cost of doing so for a typo.
+- **Can someone give up a day that they've used?** Today they can, unless the hire is booked. If it's reopened as late as its first day and not booked again, a builder can use the machine, leave and owe nothing. We could fix a day once it has passed, but then people would pay for a machine that never came.
+- **Is the organiser trusted with the record of money?** Today they are. They can undo a real payment, reopen the hire and delete it, history and all. We could keep any hire that has ever had a payment.
+- **Who is told when a booking changes?** Nobody is mailed when a hire is reopened or deleted, when they're removed, or when the details for paying change. A builder can also change their site after the order has gone, with nothing in the history. We could mail or record each of those.
+- **What if the organiser disappears?** Nobody can take over, so the hire can't be booked or settled, and a builder who has paid can't leave. The organiser or an admin could be allowed to hand it on.
+- **Should anyone be able to create an account?** Today they can. Each account's saves are limited, but someone with a hundred addresses could fill a 512 MB server in a day, or one account in a few months, and admins can't delete hires. share/joining.stet can make it by invitation only.
 
 ## Rules that must always hold
 The price
@@ -28,7 +34,7 @@ Agreement
 The money
 - What each builder is shown as due is their share. With the organiser's own share, it all comes to the total.
 - A payment or a refund is for exactly what's owed, and a payment is only recorded while the hire is booked.
-- Nobody leaves or is removed, and no hire is deleted, while the organiser has their money.
+- Nobody leaves or is removed, and no hire is deleted, while the records say that the organiser has their money.
 
 Who may do what
 - **A visitor** can create an account and sign in.
@@ -46,6 +52,7 @@ Who may do what
 - Tapped days are only on that page until they're saved, so it asks before it's left or reloaded. It says so if it becomes too late to have one, or to give one up.
 - Only those who hold a day are asked to agree, and that includes the organiser if they hold one.
 - If keeping the machine costs the same as sending it back, the plan keeps it.
+- The run sheet prices each gap's other choice with the rest of the plan left as it is. Changing several gaps together may cost less than that.
 - The odd cents go to the shares that rounding down cut the most.
 - A hire's dates can't be set wholly in the past, or moved so that they leave out a claimed day.
 - When a hire is reopened, agreement stands until something changes.

@@ -25,7 +25,7 @@ For every mutation, including any that's added later (src/rules.stet and src/sta
 - Nobody agrees or books unless the hire has the days and rates that came with their request, which fix every share. That the page sends the ones whose price it's showing is only tested.
 - A hire is only booked if it has a claimed day, and everyone who has one has agreed. While it's booked, its days and rates don't change and it isn't deleted. Once its first claimed day has passed, it isn't reopened.
 - A payment or a refund leaves that builder having paid exactly their share, and a payment is only recorded while the hire is booked. No record is edited, and only a builder's latest is undone.
-- While the organiser has a builder's money, that builder stays in the hire and it isn't deleted. Its days and agreement belong to builders who are in it.
+- While the records say that the organiser has a builder's money, that builder stays in the hire and it isn't deleted. The organiser can undo those records. A hire's days and agreement belong to builders who are in it.
 - Someone outside a hire can't change it without joining, nobody is put in one by someone else, and nobody changes another's site. Only its organiser changes its details, its link or its payments, removes someone else, books it, reopens it or deletes it.
 
 Those are about changes, so they don't speak for what an earlier release saved. Where they say that a day has passed, working out the date in each state is only tested.
