@@ -6,10 +6,11 @@ import ../share/details { Details }
 import ./account { joined }
 import ./days
 import ./hires
+import ./leaving
 import ./main { play }
 import ./samples {
-  Street, agree_now, book_now, booked_street, busy_street, claim_days, digger, let_in, march,
-  overview, street,
+  Street, agree_now, book_now, booked_street, busy_street, claim_days, digger, edit_details,
+  hill_street, let_in, march, overview, street, wait_until,
 }
 
 with scenarios
@@ -245,5 +246,65 @@ test "the organiser can't turn the clock back on a booking by moving it to anoth
       and e.message.contains("first day has passed")
     wait(3h)
     _ = ann.send(Server.hires.update(id, Edit.of(digger(), in_perth)))
+  })
+}
+
+// ## The first day
+
+test "until its first day it can be reopened, with a warning to put the order on hold"
+    with test_tabs {
+  play(() => {
+    Street { id, ann, .. } = hill_street()
+    wait_until(7, 23h + 59m)
+    tab = ann.open_tab("/hires/{id}")
+    tab.click("Reopen")
+    expect tab.has_text(css("dialog"), "drop out, so put the order on hold")
+    tab.click("Reopen it")
+    expect not overview(ann, id).is_booked
+  })
+}
+
+test "from the start of its first day it isn't reopened, so a builder still owes their share"
+    with test_tabs {
+  play(() => {
+    Street { id, ann, bo, .. } = hill_street()
+    wait_until(8)
+    expect ann.send(Server.agreement.reopen(id)) fails e
+      and e.message.contains("first day has begun")
+    tab = ann.open_tab("/hires/{id}")
+    expect tab.is_visible("Booked, from Mon 8 Mar") and not tab.is_visible("Reopen")
+    tab.close()
+
+    expect bo.send(Server.leaving.leave(id)) fails e and e.message.contains("is booked")
+    expect bo.send(Server.days.change(id, [], [march(8)])) fails e
+      and e.message.contains("is booked")
+    wait_until(10, 9h)
+    expect bo.open_tab("/hires/{id}", browser: "phone").is_visible("You owe Ann $479.17.")
+  })
+}
+
+test "before booking, the organiser is told how long it can be reopened, or that it's for good"
+    with test_tabs {
+  play(() => {
+    (Street { id, ann, .. }, day) = (hill_street(is_booked: false), each(7, 8, 9))
+    wait_until(day)
+    tab = ann.open_tab("/hires/{id}")
+    expect tab.has_text(css(".next-step"), "Some claimed days have passed.") == (day == 9)
+    tab.click("Mark as booked")
+    expect tab.has_text(css("dialog"), "for good") == (day >= 8)
+    expect tab.has_text(css("dialog"), "can't reopen it once Mon 8 Mar has begun") == (day == 7)
+  })
+}
+
+test "on its first day, it isn't moved to a state where that day hasn't begun" {
+  play(() => {
+    Street { id, ann, .. } = hill_street()
+    wait_until(8, 1h)  // It's then 10 pm on the 7th in Perth.
+    expect edit_details(ann, id, it => it.region = :wa) fails e
+      and e.message.contains("not yet in that state")
+    wait_until(8, 4h)
+    edit_details(ann, id, it => it.region = :wa)
+    expect ann.send(Server.agreement.reopen(id)) fails e
+      and e.message.contains("first day has begun")
   })
 }

@@ -1,7 +1,7 @@
 // Values that several files' tests share. A scene starts on Monday 1 March 2027.
-import calls { Seen }
+import calls { Edit, Seen }
 import time { Date }
-import server/scenarios { TestClient }
+import server/scenarios { TestClient, checkpoint, wait }
 import ../share/details { Details, Period, ShortText }
 import ../share/overview { Overview }
 import ../share/rates { Rates }
@@ -71,4 +71,31 @@ pub fn booked_street() -> Street {
   agree_now(people.bo, people.id)
   book_now(people.ann, people.id)
   people
+}
+
+// The organiser saves the form for the details, with this change made to it.
+pub fn edit_details(organiser: TestClient, id: Str, make_edit: fn(edit Details)) {
+  saved = organiser.send(Server.hires.details_to_edit(id))
+  var edited = copy saved
+  make_edit(edit edited)
+  _ = organiser.send(Server.hires.update(id, Edit.of(saved, edited)))
+}
+
+// It's from Hill Hire. Bo has 8 and 9 March, Ann has the 10th to the 12th, and Cy has no days.
+// That's one week, for $1,150, of which Bo's share is $479.17. Both have agreed.
+pub fn hill_street(is_booked: Bool = true) -> Street {
+  people = street()
+  edit_details(people.ann, people.id, it => it.supplier = "Hill Hire")
+  claim_days(people.bo, people.id, [8, 9])
+  claim_days(people.ann, people.id, [10, 11, 12])
+  agree_now(people.bo, people.id)
+  agree_now(people.ann, people.id)
+  if is_booked { book_now(people.ann, people.id) }
+  people
+}
+
+// Waits until Sydney's clocks show this much past the start of a day in March.
+pub fn wait_until(day: Int, time_of_day: Duration = 0s) {
+  moment = march(day).start_of_day() - 11h + time_of_day
+  wait(Duration.from_ms(moment.ms() - checkpoint().at))
 }
