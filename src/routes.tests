@@ -79,7 +79,7 @@ fn Model.take_step(edit self, step: Step, ids: [Text]) -> Bool {
       @is_booked = true
     }
     :reopen(who) => {
-      if who != :ann or (@is_booked and @holders.keys().any(day => day < @today)) { return false }
+      if who != :ann or (@is_booked and @holders.keys().any(day => day <= @today)) { return false }
       @is_booked = false
     }
     :settle(who) => {

@@ -135,10 +135,10 @@ fn a_booking_is_fixed(was: Hire, now: Hire) -> Bool {
 
 fn has_begun(hire: Hire, moment: Moment) -> Bool {
   today = clock.today_in(hire.details.region, moment)
-  hire.holders.any((day, _) => day < today)
+  hire.holders.any((day, _) => day <= today)
 }
 
-// Once a booked day has passed, the hire isn't reopened, or moved to a state where it could be.
+// From the start of a booked day, the hire isn't reopened, or moved to a state where it could be.
 pub fn a_begun_booking_stands(was: Hire, now: Hire, moment: Moment) -> Bool {
   not (was.is_booked and has_begun(was, moment)) or (now.is_booked and has_begun(now, moment))
 }

@@ -111,7 +111,7 @@ pub State is saved_state.Stored {
     proved require kept_payments
 
     stands = all_edits(before, after, (was, now) => rules.a_begun_booking_stands(was, now, moment))
-    kept_booked = tx.keeps_rule("a hire isn't reopened once its first day has passed", stands)
+    kept_booked = tx.keeps_rule("a hire isn't reopened once its first day has begun", stands)
     proved require kept_booked
 
     are_open = all_edits(before, after, (was, now) => rules.new_days_are_open(was, now, moment))

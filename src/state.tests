@@ -152,16 +152,34 @@ test "a booked hire's days, rates and agreement don't change" {
   expect not allows("bo", saved: Hire { ..booked, agreed: [] }, hire => hire.holders.clear())
 }
 
-test "a hire isn't reopened once its first day has passed" {
+test "a hire isn't reopened once its first day has begun" {
   var booked = booked_hire()
   first = each(1, 2, 3)
   booked.holders[march(first)] = "bo"
-  expect allows("ann", saved: booked, hire => hire.is_booked = false) == (first >= 2)
+  expect allows("ann", saved: booked, hire => hire.is_booked = false) == (first > 2)
+}
+
+// In March, these are the states' clocks, ahead of UTC.
+table offset_of(region: Region) -> Duration {
+  :act or :nsw or :tas or :vic => 11h
+  :sa                          => 10h + 30m
+  :qld                         => 10h
+  :nt                          => 9h + 30m
+  :wa                          => 8h
+}
+
+test "in every state, a booking stands from the very start of its first day" {
+  (region, since_midnight) = (each(Region.all), each(-1ms, 0ms, 12h, 48h))
+  var booked = booked_hire()
+  booked.details.region = region
+  moment = march(8).start_of_day() - offset_of(region) + since_midnight
+  expect allows("ann", saved: booked, at: moment, hire => hire.is_booked = false)
+    == (since_midnight < 0ms)
 }
 
 test "a booking that has begun isn't moved to a state where it hasn't" {
-  // It's half past midnight on 9 March in Sydney, and just after it in Adelaide.
-  moment = march(8).start_of_day() + 13h + 31m
+  // It's half past midnight on 8 March in Sydney, and just after it in Adelaide.
+  moment = march(7).start_of_day() + 13h + 31m
   region = each(Region.all)
   is_allowed = allows("ann", saved: booked_hire(), at: moment, hire => hire.details.region = region)
   expect is_allowed == (region is not (:qld | :nt | :wa))
