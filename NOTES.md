@@ -6,7 +6,6 @@
 - **What would someone "have paid alone"?** We take the cheapest plan for just their days, at the same rates and with their own deliveries.
 - **Does a change of rates clear agreement too?** The spec only says that a change of days does. We clear it, since people agreed to a price.
 - **Should a different machine need a new agreement?** Today it doesn't. The organiser can swap the machine or the supplier even once it's booked, and the history doesn't say what it was. We could clear agreement, at the cost of doing so for a typo.
-- **Can someone give up a day that they've used?** Today they can, unless the hire is booked. If it's reopened as late as its first day and not booked again, a builder can use the machine, leave and owe nothing. We could fix a day once it has passed, but then people would pay for a machine that never came.
 - **Is the organiser trusted with the record of money?** Today they are. They can undo a real payment, reopen the hire and delete it, history and all. We could keep any hire that has ever had a payment.
 - **Who is told when a booking changes?** Nobody is mailed when a hire is reopened or deleted, when they're removed, or when the details for paying change. A builder can also change their site after the order has gone, with nothing in the history. We could mail or record each of those.
 - **What if the organiser disappears?** Nobody can take over, so the hire can't be booked or settled, and a builder who has paid can't leave. The organiser or an admin could be allowed to hand it on.
@@ -29,7 +28,7 @@ Agreement
 - Any change to the days or the rates clears everyone's agreement.
 - Nobody agrees for someone else, or to a price that they weren't shown.
 - A hire is only booked once it has a claimed day, and everyone who has one has agreed. Its days and rates then stay as they are.
-- A booked hire isn't reopened once its first claimed day has passed.
+- From the start of a booked hire's first claimed day, in its own state, it isn't reopened, or moved to a state where that day hasn't begun.
 
 The money
 - What each builder is shown as due is their share. With the organiser's own share, it all comes to the total.
@@ -56,7 +55,7 @@ Who may do what
 - The odd cents go to the shares that rounding down cut the most.
 - A hire's dates can't be set wholly in the past, or moved so that they leave out a claimed day.
 - When a hire is reopened, agreement stands until something changes.
-- Once a booked hire's first day has passed, it can't be moved to a state where that day hasn't ended yet.
+- Before a reopening, the page warns the organiser to put the order on hold. Before a booking, it says when reopening ends, or that it already has.
 - Until a hire is booked, a day that has passed can still be given up, since the machine may never have come. The organiser can also mark such a hire as booked late.
 - Builders pay the organiser outside the app, once the hire is booked. The organiser records that, and can undo a builder's latest record, even a refund. If a paid share changes after a reopening, the difference is owed one way or the other.
 - Removing a builder frees their days and replaces the link, even if they left a moment before. The organiser can't leave.

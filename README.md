@@ -8,6 +8,9 @@ A web app for Australian owner-builders who share one equipment hire. An organis
 
 It starts with no settings and no data. Create an account with the code that's printed, and start a hire. NOTES.md has the rules, and the questions that the brief leaves open.
 
+## Limits
+- **Only a booking holds builders to their shares.** The app can't know whether a machine came, so in an unbooked hire even a day that has passed can be given up. If a reopened hire's machine comes anyway, a builder can use it, drop out and owe nothing. So put the order on hold until it's booked again.
+
 ## What's proved
 Each of these says that an answer or a save is right. That one always comes, with no overflow or panic, is only tested, up to a whole year at the highest rates.
 
@@ -23,12 +26,12 @@ For every mutation, including any that's added later (src/rules.stet and src/sta
 - A day has one holder. Nobody claims a day for someone else, or one that's held, has passed or is outside the hire's dates. A builder who stays in a hire only loses a day by giving it up.
 - Any change to the days or the rates clears everyone's agreement, and nobody agrees for someone else.
 - Nobody agrees or books unless the hire has the days and rates that came with their request, which fix every share. That the page sends the ones whose price it's showing is only tested.
-- A hire is only booked if it has a claimed day, and everyone who has one has agreed. While it's booked, its days and rates don't change and it isn't deleted. Once its first claimed day has passed, it isn't reopened.
+- A hire is only booked if it has a claimed day, and everyone who has one has agreed. While it's booked, its days and rates don't change and it isn't deleted. From the start of its first claimed day, it isn't reopened, or moved to a state where that day hasn't begun.
 - A payment or a refund leaves that builder having paid exactly their share, and a payment is only recorded while the hire is booked. No record is edited, and only a builder's latest is undone.
 - While the records say that the organiser has a builder's money, that builder stays in the hire and it isn't deleted. The organiser can undo those records. A hire's days and agreement belong to builders who are in it.
 - Someone outside a hire can't change it without joining, nobody is put in one by someone else, and nobody changes another's site. Only its organiser changes its details, its link or its payments, removes someone else, books it, reopens it or deletes it.
 
-Those are about changes, so they don't speak for what an earlier release saved. Where they say that a day has passed, working out the date in each state is only tested.
+Those are about changes, so they don't speak for what an earlier release saved. Where they say that a day has begun or passed, working out the date in each state is only tested.
 
 For the figures that the server sends (src/hire.stet, src/hires.stet and src/home.stet):
 - A hire's page gets its saved days and rates, and their price. What it's told is due from each builder is their share, and what they've paid is the sum of their records. The home screen gets the same share.

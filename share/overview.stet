@@ -30,7 +30,7 @@ pub data Overview {
   quote: Quote,
   agreed: List<Text>,
   is_booked: Bool,
-  has_begun: Bool,  // whether a claimed day has passed
+  has_begun: Bool,  // whether a claimed day has begun
   balances: List<Balance>,
   my_id: Text,
   organiser_id: Text,

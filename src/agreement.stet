@@ -55,7 +55,7 @@ export mutation reopen(user: User, edit db: State, edit tx: Tx, id: Text) {
   if not hire.is_booked { return }
   if hire.has_begun(clock.today_in(hire.details.region, tx.now)) {
     fail calls.invalid(
-      "Its first day has passed, so it can't be reopened. Start a new hire for any more days."
+      "Its first day has begun, so it can't be reopened. Start a new hire for any more days."
     )
   }
 

@@ -198,7 +198,7 @@ test "nobody can agree while the page shows the price of unsaved days" with test
   })
 }
 
-test "the organiser books, and can reopen until the first day has passed" with test_tabs {
+test "the organiser books, and can reopen until the first day has begun" with test_tabs {
   play(() => {
     Street { id, ann, bo, .. } = busy_street()
     agree_now(bo, id)
@@ -215,7 +215,7 @@ test "the organiser books, and can reopen until the first day has passed" with t
     tab.close()
 
     book_now(ann, id)
-    wait(7 * 24h)
+    wait(6 * 24h)
     expect ann.open_tab("/hires/{id}", browser: "phone").is_visible("Reopen")
   })
 }
@@ -225,7 +225,7 @@ test "a hire whose first day has passed can't be reopened" with test_tabs {
     Street { id, ann, .. } = booked_street()
     wait(7 * 24h + 5h)
     expect ann.send(Server.agreement.reopen(id)) fails e
-      and e.message.contains("first day has passed")
+      and e.message.contains("first day has begun")
     tab = ann.open_tab("/hires/{id}")
     expect tab.is_visible("Booked, from Mon 8 Mar") and not tab.is_visible("Reopen")
   })
@@ -238,12 +238,12 @@ test "the organiser can't turn the clock back on a booking by moving it to anoth
     _ = ann.send(Server.hires.update(id, Edit.of(digger(), in_perth)))
     _ = ann.send(Server.hires.update(id, Edit.of(in_perth, digger())))
 
-    // It's then 1 am on the 9th in Sydney, and still the 8th in Perth.
-    wait(7 * 24h + 5h)
+    // It's then 1 am on the 8th in Sydney, and still the 7th in Perth.
+    wait(6 * 24h + 5h)
     expect ann.send(Server.hires.update(id, Edit.of(digger(), in_perth))) fails e
-      and e.message.contains("first day has passed")
+      and e.message.contains("first day has begun")
     expect ann.send(Server.agreement.reopen(id)) fails e
-      and e.message.contains("first day has passed")
+      and e.message.contains("first day has begun")
     wait(3h)
     _ = ann.send(Server.hires.update(id, Edit.of(digger(), in_perth)))
   })

@@ -116,7 +116,7 @@ fn check_stays_begun(hire: Hire, new_region: Region, now: Moment) {
   has_begun = hire.is_booked and hire.has_begun(clock.today_in(hire.details.region, now))
   if has_begun and not hire.has_begun(clock.today_in(new_region, now)) {
     fail calls.invalid(
-      "Its first day has passed, but not yet in that state. Try again in the morning."
+      "Its first day has begun, but not yet in that state. Try again in the morning."
     )
   }
 }

@@ -32,7 +32,7 @@ view Deciding(hire: Overview, has_unsaved_days: Bool) {
         <h2>"Pick the days that you need"</h2>
       }
       <p class="muted">{progress(hire)}</p>
-      if hire.has_begun {
+      if hire.holders.any((day, _) => day < hire.today) {
         <p class="warning">
           "Some claimed days have passed. If the machine didn't come, their holders should give them up."
         </p>
@@ -58,10 +58,12 @@ view Deciding(hire: Overview, has_unsaved_days: Bool) {
 
 view BookButton(hire: Overview, ...button) {
   live decision = calls.deciding_on(hire.terms())
-  live detail = if hire.has_begun {
-    "This fixes the days and the price for good, since the first day has passed."
-  } else {
-    "This fixes the days and the price. You can reopen it until the first day has passed."
+
+  // This names the day, since the page may have been open since before midnight.
+  live detail = match hire.holders.keys().min() {
+    some(first) if not hire.has_begun =>
+      "This fixes the days and the price. You can't reopen it once {wording.date(first)} has begun."
+    else => "This fixes the days and the price for good, since the first day has begun."
   }
 
   <button
@@ -85,8 +87,7 @@ view Booked(hire: Overview) {
   action reopen() {
     skip if running
 
-    detail =
-      "Builders will be able to change their days. If they do, remember to tell the supplier."
+    detail = "Builders will be able to change their days or drop out, so put the order on hold with the supplier."
     if await dialog.confirm("Reopen this hire?", detail: detail, accept: "Reopen it") {
       await Server.agreement.reopen(hire.id)
     }
