@@ -1,7 +1,7 @@
 // Values that several files' tests share. A scene starts on Monday 1 March 2027.
 import calls { Edit, Seen }
 import time { Date }
-import server/scenarios { TestClient, checkpoint, wait }
+import server/scenarios { Checkpoint, TestClient, checkpoint, wait }
 import ../share/details { Details, Period, ShortText }
 import ../share/overview { Overview }
 import ../share/rates { Rates }
@@ -98,4 +98,11 @@ pub fn hill_street(is_booked: Bool = true) -> Street {
 pub fn wait_until(day: Int, time_of_day: Duration = 0s) {
   moment = march(day).start_of_day() - 11h + time_of_day
   wait(Duration.from_ms(moment.ms() - checkpoint().at))
+}
+
+// The paragraphs of each mail that someone has been sent.
+pub fn mail_to(since: Checkpoint, name: Str) -> List<List<Text>> {
+  since.outgoing_calls("MAIL {name}@example.com").map(mail => {
+    mail.body.lines().filter(line => not line.is_blank()).map(line => Text(line))
+  })
 }

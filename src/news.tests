@@ -1,0 +1,160 @@
+// What a builder is mailed when their booking changes or goes.
+import calls { Seen }
+import server/scenarios { Checkpoint, checkpoint, kill, start, wait }
+import ./agreement
+import ./days
+import ./history
+import ./leaving
+import ./main { play }
+import ./payments
+import ./samples { Street, book_now, edit_details, hill_street, mail_to, march, overview }
+
+with scenarios
+
+// The booked hire, with no mail waiting.
+fn quiet_street() -> (Street, Checkpoint) {
+  people = hill_street()
+  wait(1m)
+  (people, checkpoint())
+}
+
+// The same, and Bo has just had his five mails.
+fn street_at_the_limit() -> (Street, Checkpoint) {
+  (people, since) = quiet_street()
+  while mail_to(since, "Bo").size < 4 {
+    people.ann.send(Server.agreement.reopen(people.id))
+    wait(1s)
+    book_now(people.ann, people.id)
+    wait(1s)
+  }
+
+  (people, checkpoint())
+}
+
+fn settle(people: Street) {
+  people.ann.send(Server.payments.settle(Seen.of(overview(people.ann, people.id).balances[0])))
+}
+
+fn undo(people: Street) {
+  people.ann.send(Server.payments.undo(Seen.of(overview(people.ann, people.id).balances[0])))
+}
+
+const reopened = "It's been reopened, so it's no longer booked, and the days and shares may change."
+
+test "a builder who holds a day is mailed when the hire is reopened, and when it's deleted" {
+  play(() => {
+    (Street { id, ann, .. }, since) = quiet_street()
+    ann.send(Server.agreement.reopen(id))
+    wait(1m)
+    ann.send(Server.leaving.delete(Seen.of(overview(ann, id).terms())))
+    wait(1h)
+    expect mail_to(since, "Bo") == [
+      ["1.7 t digger", reopened, "https://app.example/hires/{id}"],
+      ["1.7 t digger, organised by Ann", "It's been deleted, and your days with it."],
+    ]
+    expect since.outgoing_calls("MAIL").size == 2
+  })
+}
+
+test "a new machine and supplier come in one mail and clear nothing, and notes aren't mailed" {
+  play(() => {
+    (Street { id, ann, .. }, since) = quiet_street()
+    edit_details(ann, id, it => {
+      it.machine = "1 t digger"
+      it.supplier = "Vale Hire"
+    })
+
+    wait(1m)
+    expect overview(ann, id).is_booked and overview(ann, id).agreed.size == 2
+    edit_details(ann, id, it => it.notes = "Bring fuel")
+    wait(1h)
+    expect mail_to(since, "Bo") == [
+      [
+        "1 t digger",
+        `The machine is now "1 t digger".`,
+        `The supplier is now "Vale Hire".`,
+        "https://app.example/hires/{id}",
+      ],
+    ]
+    expect since.outgoing_calls("MAIL").size == 1
+  })
+}
+
+test "news that had to wait comes together, less what's no longer true" {
+  play(() => {
+    (Street { id, ann, .. }, since) = street_at_the_limit()
+    edit_details(ann, id, it => it.pay_to = "PayID 0400 000 000")
+    edit_details(ann, id, it => it.machine = "1 t digger")
+    edit_details(ann, id, it => it.machine = "2 t digger")
+    ann.send(Server.agreement.reopen(id))
+    wait(30s)
+    book_now(ann, id)
+    wait(8m)
+    expect mail_to(since, "Bo").is_empty()
+    wait(2m)
+    expect mail_to(since, "Bo") == [
+      [
+        "2 t digger",
+        "How to pay has changed, so check the link before you pay.",
+        `The machine is now "2 t digger".`,
+        "It's booked, and your share is $479.17. The link has your days, and how to pay.",
+        "https://app.example/hires/{id}",
+      ],
+    ]
+    wait(1h)
+    expect since.outgoing_calls("MAIL").size == 1
+  })
+}
+
+test "an undone record and a removal outlast a restart, and nothing later is told" {
+  play(() => {
+    (people, since) = street_at_the_limit()
+    Street { id, ann, bo, .. } = copy people
+    settle(people)
+    undo(people)
+    ann.send(Server.agreement.reopen(id))
+    ann.send(Server.leaving.remove(Seen.of(overview(ann, id).terms()), overview(bo, id).my_id))
+    edit_details(ann, id, it => it.machine = "2 t digger")
+    kill()
+    start([])
+    wait(1h)
+    expect mail_to(since, "Bo") == [
+      [
+        "1.7 t digger, organised by Ann",
+        "The record of your payment of $479.17 was undone.",
+        "You were removed from this hire.",
+      ],
+    ]
+    expect ann.send(Server.history.list(id, none)).entries
+      .any(entry => entry.text == "undid the record of a payment of $479.17 from Bo.")
+  })
+}
+
+test "an undone refund is called a refund, in the mail and in the history" {
+  play(() => {
+    (people, since) = quiet_street()
+    Street { id, ann, bo, .. } = copy people
+    settle(people)
+    ann.send(Server.agreement.reopen(id))
+    wait(1m)
+    bo.send(Server.days.change(id, [], [march(8), march(9)]))
+    settle(people)
+    undo(people)
+    wait(1m)
+    expect mail_to(since, "Bo").map(mail => mail[1])
+      == [reopened, "The record of your refund of $479.17 was undone."]
+    expect ann.send(Server.history.list(id, none)).entries[0].text
+      == "undid the record of a refund of $479.17 to Bo."
+  })
+}
+
+test "someone with no days is told that they're removed, unless they had already left" {
+  play(() => {
+    ((Street { id, ann, cy, .. }, since), has_left) = (quiet_street(), each(true, false))
+    shown = overview(cy, id)
+    if has_left { cy.send(Server.leaving.leave(id)) }
+    ann.send(Server.leaving.remove(Seen.of(shown.terms()), shown.my_id))
+    wait(1h)
+    expect mail_to(since, "Cy").size == if has_left { 0 } else { 1 }
+  })
+}
