@@ -62,6 +62,8 @@ Who may do what
 - Nobody leaves or is removed while they hold days in a booked hire, and a hire isn't deleted while it's booked.
 - A hire's messages and history can't be edited, and go only when the hire is deleted. Someone who joins later can read them all.
 - Mail goes to a builder when someone else's change clears their agreement and when the hire is booked, and to the organiser when everyone has agreed. Messages aren't mailed.
-- A builder gets up to five mails about a hire at once, and then one every ten minutes. If news has to wait, they only get the latest.
+- Each builder who holds a day is mailed when the hire is reopened, and when its machine, its supplier or how to pay changes, whether or not it's booked.
+- A builder gets up to five mails about a hire at once, and then one every ten minutes. News that has to wait goes out together in the next mail: the latest of each kind, less what's no longer true. Being asked to agree again, being ready to book and being booked are one kind.
+- Mail waits for as long as the relay is down. One that the relay refuses for good is logged and dropped.
 - Someone can join a booked hire, but can't claim a day unless it's reopened.
 - A hire's organiser never changes.

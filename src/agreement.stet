@@ -21,7 +21,7 @@ export mutation agree(user: User, edit db: State, edit tx: Tx, seen: Seen<Terms>
   hire.agreed.push(user.id)
   changes.save(edit db, edit tx, id, hire, :agreed(hire.quote().due_from(user.id)), seen: seen)
   if hire.has_everyone_agreed() {
-    notices.queue(edit tx, id, [copy hire.organiser_id], :ready_to_book)
+    notices.queue(edit db, edit tx, id, [copy hire.organiser_id], :next_step(:ready_to_book))
   }
 }
 
@@ -46,7 +46,7 @@ export mutation book(user: User, edit db: State, edit tx: Tx, seen: Seen<Terms>)
 
   hire.is_booked = true
   changes.save(edit db, edit tx, id, hire, :booked(hire.quote().total), seen: seen)
-  notices.queue(edit tx, id, hire.agreed, :booked)
+  notices.queue(edit db, edit tx, id, hire.agreed, :next_step(:booked))
 }
 
 // Everyone's agreement stands until something changes.
@@ -61,4 +61,5 @@ export mutation reopen(user: User, edit db: State, edit tx: Tx, id: Text) {
 
   hire.is_booked = false
   changes.save(edit db, edit tx, id, hire, :reopened)
+  notices.queue(edit db, edit tx, id, hire.holder_ids(), :reopened)
 }

@@ -34,5 +34,5 @@ pub fn record(edit db: State, edit tx: Tx, id: Str, take what: Happening, cleare
   cleared_agreement = not cleared.is_empty()
   event = Event { author_id: tx.user_id, at: tx.now, what, cleared_agreement }
   db.events.insert((id, tx.new_id()), Private(id, event))
-  notices.queue(edit tx, id, cleared, :agree_again)
+  notices.queue(edit db, edit tx, id, cleared, :next_step(:agree_again))
 }

@@ -27,6 +27,10 @@ pub fn Hire.has_builder(self, id: Str) -> Bool { @builders.any(builder => builde
 
 pub fn Hire.has_days(self, id: Str) -> Bool { @holders.any((_, holder) => holder == id) }
 
+pub fn Hire.holder_ids(self) -> List<Text> {
+  @builders.map(builder => builder.id).filter(id => @has_days(id))
+}
+
 pub fn Hire.has_everyone_agreed(self) -> Bool {
   not @holders.is_empty() and @holders.all((_, holder) => @agreed.has(holder))
 }

@@ -11,6 +11,7 @@ import ./changes
 import ./clock
 import ./event { Happening }
 import ./hire { Builder, Hire }
+import ./notices
 import ./rules
 import ./state { State }
 
@@ -105,10 +106,22 @@ export mutation update(
     details.pay_to != hire.details.pay_to,
   )
 
+  announce(edit db, edit tx, id, hire, details)
   hire.details = copy details
   prove rules.may_be_edited(saved, hire, user.id)
   changes.save(edit db, edit tx, id, hire, what, cleared: cleared)
   details
+}
+
+// Mails those who hold a day about the new details that they rely on.
+fn announce(edit db: State, edit tx: Tx, id: Str, hire: Hire, details: Details) {
+  (was, readers) = (hire.details, hire.holder_ids())
+  if details.machine != was.machine { notices.queue(edit db, edit tx, id, readers, :new_machine) }
+  if details.supplier != was.supplier {
+    notices.queue(edit db, edit tx, id, readers, :new_supplier)
+  }
+
+  if details.pay_to != was.pay_to { notices.queue(edit db, edit tx, id, readers, :new_pay_to) }
 }
 
 // Just after midnight, it's still yesterday further west, where the hire could be reopened.

@@ -1,22 +1,19 @@
-// The mail that tells a builder when a hire needs them.
-import error
+// The mail that tells a builder when a hire needs them, or has changed under them.
 import json { Json }
+import logging
 import smtp
 import server/backend { Tx }
 import server/jobs
 import server/mail
 import server/rate
-import ../share/wording { money }
-import ./access
-import ./hire { Hire }
+import ./letters
 import ./mail_settings { Mailer }
-import ./state { database }
+import ./news { Item, Mailbox, News, Occasion }
+import ./state { State, database }
 
-pub type Occasion = agree_again | ready_to_book | booked
-Occasion is Json
-
-// The words are written as it's sent, since the hire may have moved on by then.
-data Notice { hire_id: Text, builder_id: Text, occasion: Occasion }
+// The job of sending what's in a mailbox. One that has news has one such job, so its mails go in
+// order. Only a job that an earlier release queued has an `occasion`, which is its news.
+data Notice { hire_id: Text, builder_id: Text, occasion: Occasion? = none }
 Notice is Json { is_saved = true }
 
 data Notices {}
@@ -27,19 +24,24 @@ Notices is jobs.Queue {
 }
 
 // A builder's mail about one hire is queued and counted under this.
-fn Notice.mailbox(self) -> Text { "{@hire_id}/{@builder_id}" }
+fn Notice.owner(self) -> Text { "{@hire_id}/{@builder_id}" }
 
 // Any builder can cause mail as often as they like, so past this it has to wait.
 const mail_rate = rate.Rate { name: "notices", n: 1, per: 10m, burst: 5 }
 
-// Nobody is told about what they did themselves. Only one occasion is true at a time, so a notice
-// replaces any that's still waiting.
-pub fn queue(edit tx: Tx, hire_id: Str, builder_ids: [Text], occasion: Occasion) {
+// Nobody is told about what they did themselves.
+pub fn queue(edit db: State, edit tx: Tx, hire_id: Str, builder_ids: [Text], news: News) {
+  claim identical(db.hires, old db.hires) and identical(db.names, old db.names)
+
   for builder_id in builder_ids {
     if builder_id == tx.user_id { continue }
-    notice = Notice { hire_id, builder_id, occasion }
-    Notices {}.remove_for(edit tx, notice.mailbox())
-    Notices {}.add(edit tx, notice.mailbox(), notice)
+    var mailbox = db.mailboxes.get((hire_id, builder_id)) else Mailbox {}
+    mailbox.add(Item { id: tx.new_id(), news })
+    db.mailboxes.put((hire_id, builder_id), mailbox)
+    notice = Notice { hire_id, builder_id }
+    if Notices {}.count_for(tx, notice.owner()) == 0 {
+      Notices {}.add(edit tx, notice.owner(), notice)
+    }
   }
 }
 
@@ -47,53 +49,77 @@ pub fn queue(edit tx: Tx, hire_id: Str, builder_ids: [Text], occasion: Occasion)
 pub fn send_queued() {
   mailer = mail_settings.mailer() catch _ { return }
   site_url = mail_settings.site_url() catch _ { return }
-  Notices {}.run_calls(database, :one_peer, job => send(mailer, site_url, job.value))
+  Notices {}.run(
+    database,
+    :one_peer,
+    job => send(mailer, site_url, job.value),
+    forget,
+    // Giving up on a job for its age would lose the news that has only just joined it.
+    options: jobs.Options { give_up: :not_ever },
+  )
 }
 
-fn send(mailer: Mailer, site_url: Href, notice: Notice) {
-  hire = access.find_hire(database.state(), notice.builder_id, notice.hire_id) else return
-  (headline, body) = words_for(hire, notice) else return
+// Returns the ids of the news that it has dealt with.
+fn send(mailer: Mailer, site_url: Href, notice: Notice) -> List<Text> {
+  (ids, letter) = compose(database.state(), site_url, notice)
+  if letter is some(words) { deliver(mailer, notice, words) }
+  ids
+}
+
+fn compose(db: State, site_url: Href, notice: Notice) -> (List<Text>, letters.Letter?) {
+  Notice { hire_id, builder_id, occasion } = notice
+  items = db.mailboxes.get((hire_id, builder_id))?.items else []
+  var waiting = items.map(item => item.news)
+  if occasion is some(earlier) and not waiting.any(it => it is :next_step(_)) {
+    waiting.insert(0, :next_step(earlier))
+  }
+
+  (items.map(item => item.id), letters.write(db, site_url, hire_id, builder_id, waiting))
+}
+
+// Fails if it's to be tried again. A mail that can never go is logged and dropped.
+fn deliver(mailer: Mailer, notice: Notice, letter: letters.Letter) {
   member = database.members().get(notice.builder_id) else return
   if member.disabled { return }
-  address =
-    smtp.Address.parse_international(member.name) else fail jobs.give_up(error.other("bad address"))
-  link: Href = "{site_url}/hires/{notice.hire_id}"
+  address = smtp.Address.parse_international(member.name) else {
+    logging.warn("a notice was dropped, since its reader's address isn't valid")
+    return
+  }
+
   message = smtp.Mail {
     sender: smtp.Mailbox { name: "One Digger", address: mailer.sender },
     to: [smtp.Mailbox { name: "", address }],
-    subject: headline,
-    text: "{hire.details.machine}\n\n{body}\n\n{link}\n",
+    subject: letter.subject,
+    text: letter.text,
   }
 
-  receipt = rate.try_charge(mail_rate, notice.mailbox(), 1) else fail jobs.again_in(mail_rate.per)
+  receipt = rate.try_charge(mail_rate, notice.owner(), 1)
+    else fail jobs.again_in(rate.over_limit_error(mail_rate, notice.owner()).wait())
   with mail.Transport = mailer.relay {
-    jobs.require_sent(mail.try_send("", message)) catch failure {
+    verdict = mail.try_send("", message)
+    if verdict is :done(_) {
+      rate.commit(take receipt)
+    } else {
       rate.refund(mail_rate, take receipt)
-      fail failure
+    }
+
+    if verdict is :give_up(refusal, _) {
+      logging.warn("a notice was dropped, since the relay refused it: {refusal}")
+    } else {
+      jobs.require_sent(verdict)
     }
   }
-
-  rate.commit(take receipt)
 }
 
-// Returns the subject and the text, or none if the notice is no longer true.
-fn words_for(hire: Hire, notice: Notice) -> (Text, Text)? {
-  quote = hire.quote()
-  id = notice.builder_id
-  (share, total) = (money(quote.due_from(id)), money(quote.total))
-  match notice.occasion {
-    :agree_again if hire.has_days(id) and not hire.agreed.has(id) => (
-      "Please check your share again",
-      "The days or rates have changed, so everyone has to agree again. Your share is now {share}.",
-    )
-    :ready_to_book if hire.has_everyone_agreed() and not hire.is_booked => (
-      "Your hire is ready to book",
-      "Everyone has agreed, so you can book it with the supplier for {total}.",
-    )
-    :booked if hire.is_booked and hire.has_days(id) => (
-      "Your hire is booked",
-      "It's booked, and your share is {share}. The link has your days, and how to pay.",
-    )
-    else => none
+// News that came while the mail was going stays for the next one.
+fn forget(edit db: State, edit tx: Tx, notice: Notice, sent_ids: List<Text>) {
+  key = (copy notice.hire_id, copy notice.builder_id)
+  var mailbox = db.mailboxes.get(key) else return
+  mailbox.forget(sent_ids)
+  if mailbox.items.is_empty() {
+    db.mailboxes.remove(key)
+  } else {
+    db.mailboxes.put(key, mailbox)
+    Notices {}.add(edit tx, notice.owner(), Notice { ..notice, occasion: none })
   }
 }

@@ -1,10 +1,16 @@
 import calls { Seen }
-import server/scenarios { Checkpoint, becomes_true, checkpoint, last_as_reply, set_peer, wait }
+import server/scenarios {
+  Checkpoint, becomes_true, checkpoint, last_as_reply, set_peer, stored_rows, wait,
+}
+import ../share/details { ShortText }
 import ./agreement
 import ./days
 import ./leaving
 import ./main { play }
-import ./samples { Street, agree_now, book_now, busy_street, claim_days, march, overview }
+import ./samples {
+  Street, agree_now, book_now, busy_street, claim_days, edit_details, hill_street, mail_to, march,
+  overview,
+}
 
 with scenarios
 
@@ -140,4 +146,80 @@ test "news that piled up while the relay was down is mailed once" {
     wait(30m, jumps: 30)
     expect mail_count(since, name) == 1 and latest_mail(since, name).contains(news)
   })
+}
+
+test "news that comes while a mail is going is sent next, and the first isn't sent again" {
+  play(() => {
+    Street { id, ann, .. } = hill_street()
+    wait(1m)
+    since = checkpoint()
+    set_peer("smtp", :slow(5s))
+    edit_details(ann, id, it => it.machine = "1 t digger")
+    edit_details(ann, id, it => it.pay_to = "PayID 0400 000 000")
+    wait(1s)
+    edit_details(ann, id, it => it.machine = "2 t digger")
+    wait(5m)
+    expect mail_to(since, "Bo").map(lines => lines[1..lines.size - 1].join(" ")) == [
+      `The machine is now "1 t digger".`,
+      `How to pay has changed, so check the link before you pay. The machine is now "2 t digger".`,
+    ]
+    expect stored_rows("mailboxes").is_empty()
+  })
+}
+
+test "news outlasts a relay that's down for days" {
+  set_time_limit(2m)
+  play(() => {
+    Street { id, ann, .. } = hill_street()
+    wait(1m)
+    set_peer("smtp", :down)
+    ann.send(Server.agreement.reopen(id))
+    wait(4 * 24h, jumps: 40)
+    since = checkpoint()
+    set_peer("smtp", :ok)
+    wait(30m, jumps: 30)
+    expect mail_count(since, "Bo") == 1 and latest_mail(since, "Bo").contains("reopened")
+  })
+}
+
+test "a mail that the relay refuses for good is logged, and isn't kept" {
+  play(() => {
+    Street { id, ann, .. } = hill_street()
+    wait(1m)
+    since = checkpoint()
+    set_peer("smtp", :status(550))
+    ann.send(Server.agreement.reopen(id))
+    wait(1m)
+    expect since.was_logged("the relay refused it") and stored_rows("mailboxes").is_empty()
+  })
+}
+
+test "whatever is typed as the supplier, the mail goes" (supplier: ShortText) {
+  play(() => {
+    Street { id, ann, .. } = hill_street()
+    wait(1m)
+    since = checkpoint()
+    typed: ShortText = each(copy supplier, " ", "a\r.\r\n.\n\u{0}é")
+    edit_details(ann, id, it => it.supplier = typed)
+    wait(1m)
+    expect mail_count(since, "Bo") == if typed == "Hill Hire" { 0 } else { 1 }
+  })
+}
+
+test "a job that an earlier release queued is still sent, along with any later news" {
+  notice = json.decode_saved<Notice>(`{"hire_id":"1","builder_id":"bo","occasion":"booked"}`)
+  var db = state.with_booked_hire()
+  (site_url, booked): (Href, Text) = (
+    "https://app.example",
+    "It's booked, and your share is $450. The link has your days, and how to pay.",
+  )
+
+  expect compose(db, site_url, notice).1?.text
+    == "1.7 t digger\n\n{booked}\n\nhttps://app.example/hires/1\n"
+
+  items: List<Item> = [Item { id: "a", news: each(News.new_machine, :next_step(:booked)) }]
+  db.mailboxes.put(("1", "bo"), Mailbox { items })
+  lines = (compose(db, site_url, notice).1?.text else "").lines()
+  expect lines.count(line => line == booked) == 1
+  expect lines.has(`The machine is now "1.7 t digger".`) == (items[0].news is :new_machine)
 }

@@ -8,6 +8,7 @@ import server/store
 import ../share/overview { Terms }
 import ./event { Event }
 import ./hire { Hire }
+import ./news { Mailbox }
 import ./roles { Role }
 import ./rules
 
@@ -49,6 +50,9 @@ pub type State {
   // By the hire's id, which is the row's owner, and then by an id that sorts by time.
   pub events: store.Table<(Text, Text), Private<Event>, store.InMemory, EventIndexes> =
     store.Table(),
+
+  // The news that's waiting to be mailed, by the hire's id and then its reader's.
+  pub mailboxes: store.Table<(Text, Text), Mailbox> = store.Table(),
 }
 
 pub State is store.Tables
@@ -75,7 +79,7 @@ pub State is saved_state.Stored {
   // nothing is saved.
   fn rules(before: State, after: State, edit tx: saved_state.Tx) {
     // A new table won't compile until it's listed here. Give it a rule, or write `name: _`.
-    State { names, hires, events } = after
+    State { names, hires, events, mailboxes: _ } = after
 
     only_own_name = names.all_changes(before.names, (member_id, _, _) => member_id == tx.user_id)
     tx.guard_rule(

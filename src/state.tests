@@ -105,6 +105,12 @@ fn agreed_hire() -> Hire { Hire { ..sample_hire(), agreed: ["bo"] } }
 
 fn booked_hire() -> Hire { Hire { ..agreed_hire(), is_booked: true } }
 
+pub fn with_booked_hire() -> State {
+  var db = State {}
+  db.save_hire("1", booked_hire())
+  db
+}
+
 test "any change to the days or the rates clears everyone's agreement" {
   (changes_rates, clears) = (each(true, false), each(true, false))
   is_allowed = allows("ann", saved: agreed_hire(), hire => {

@@ -1,0 +1,56 @@
+// The words of a mail about a hire.
+import ../share/wording { money }
+import ./access
+import ./hire { Hire }
+import ./news { News }
+import ./state { State }
+
+pub data Letter { subject: Text, text: Text }
+
+// Puts all that's still true in one mail, or returns none if nothing is.
+pub fn write(db: State, site_url: Href, hire_id: Str, reader_id: Str, waiting: [News]) -> Letter? {
+  hire = try access.find_hire(db, reader_id, hire_id)
+  parts = waiting.filter_map(it => words_for(hire, reader_id, it))
+  latest = try parts.last()
+  body = parts.map(part => copy part.text).join("\n\n")
+  link: Href = "{site_url}/hires/{hire_id}"
+  Letter {
+    subject: if parts.size == 1 { latest.subject } else { "{latest.subject}, and other news" },
+    text: "{hire.details.machine}\n\n{body}\n\n{link}\n",
+  }
+}
+
+// Returns none if the news is no longer true.
+fn words_for(hire: Hire, id: Str, told: News) -> Letter? {
+  quote = hire.quote()
+  (share, total) = (money(quote.due_from(id)), money(quote.total))
+  (subject, text): (Text, Text) = match told {
+    :next_step(:agree_again) if hire.has_days(id) and not hire.agreed.has(id) => (
+      "Please check your share again",
+      "The days or rates have changed, so everyone has to agree again. Your share is now {share}.",
+    )
+    :next_step(:ready_to_book) if hire.has_everyone_agreed() and not hire.is_booked => (
+      "Your hire is ready to book",
+      "Everyone has agreed, so you can book it with the supplier for {total}.",
+    )
+    :next_step(:booked) if hire.is_booked and hire.has_days(id) => (
+      "Your hire is booked",
+      "It's booked, and your share is {share}. The link has your days, and how to pay.",
+    )
+    :reopened if not hire.is_booked => (
+      "Your hire has been reopened",
+      "It's been reopened, so it's no longer booked, and the days and shares may change.",
+    )
+    :next_step(_) | :reopened => return none
+    :new_machine =>
+      ("Your hire has a different machine", "The machine is now \"{hire.details.machine}\".")
+    :new_supplier if hire.details.supplier.is_blank() =>
+      ("Your hire's supplier has changed", "It no longer names a supplier.")
+    :new_supplier =>
+      ("Your hire's supplier has changed", "The supplier is now \"{hire.details.supplier}\".")
+    :new_pay_to =>
+      ("How to pay has changed", "How to pay has changed, so check the link before you pay.")
+  }
+
+  Letter { subject, text }
+}
