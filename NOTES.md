@@ -35,6 +35,12 @@ The money
 - A payment or a refund is for exactly what's owed, and a payment is only recorded while the hire is booked.
 - Nobody leaves or is removed, and no hire is deleted, while the records say that the organiser has their money.
 
+The mail
+- News of a removal, a deletion or an undone record is never lost behind news of another kind.
+- No mail tells someone what happened in a hire after they were out of it. Someone who rejoins is in it again.
+- Nobody is mailed about what they did themselves.
+- No mail carries the details for paying or the invitation link.
+
 Who may do what
 - **A visitor** can create an account and sign in.
 - **Anyone who's signed in** can start a hire, and is then its organiser. With a hire's invitation link, they see its machine, dates, rates and organiser, and can join. They see nothing else of a hire that they're not in.
@@ -62,8 +68,10 @@ Who may do what
 - Nobody leaves or is removed while they hold days in a booked hire, and a hire isn't deleted while it's booked.
 - A hire's messages and history can't be edited, and go only when the hire is deleted. Someone who joins later can read them all.
 - Mail goes to a builder when someone else's change clears their agreement and when the hire is booked, and to the organiser when everyone has agreed. Messages aren't mailed.
-- Each builder who holds a day is mailed when the hire is reopened, and when its machine, its supplier or how to pay changes, whether or not it's booked.
-- A builder gets up to five mails about a hire at once, and then one every ten minutes. News that has to wait goes out together in the next mail: the latest of each kind, less what's no longer true. Being asked to agree again, being ready to book and being booked are one kind.
+- Each builder who holds a day is mailed when the hire is reopened or deleted, and when its machine, its supplier or how to pay changes, whether or not it's booked.
+- A builder is mailed when they're removed, unless they had already left, and when the record of their payment or refund is undone. That mail and the history give the amount.
+- A mail about a hire that its reader can no longer open names the machine and the organiser, and has no link. It only tells of a removal, a deletion or an undone record.
+- A builder gets up to five mails about a hire at once, and then one every ten minutes. News that has to wait goes out together in the next mail: the latest of each kind, less what's no longer true. A removal, a deletion and an undone record always stay true. Being asked to agree again, being ready to book and being booked are one kind.
 - Mail waits for as long as the relay is down. One that the relay refuses for good is logged and dropped.
 - Someone can join a booked hire, but can't claim a day unless it's reopened.
 - A hire's organiser never changes.

@@ -18,6 +18,7 @@ pub type Happening =
   | booked(total: Int)
   | reopened
   | recorded_payment(builder_id: Text, cents: Int)
-  | undid_payment(builder_id: Text)
+  | undid_payment(builder_id: Text)  // Only earlier releases saved this.
+  | undid_record(builder_id: Text, cents: Int)
 
 pub data Event { author_id: Text, at: Moment, what: Happening, cleared_agreement: Bool = false }

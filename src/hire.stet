@@ -4,6 +4,7 @@ import time { Date }
 import ../share/details { Details, ShortText }
 import ../share/overview { Balance, Terms }
 import ../share/quote { Holders, Quote, are_distinct, share_in }
+import ./news { Label }
 import ./rules
 
 // `site` is where the machine has to go on their days, such as a lot number.
@@ -29,6 +30,10 @@ pub fn Hire.has_days(self, id: Str) -> Bool { @holders.any((_, holder) => holder
 
 pub fn Hire.holder_ids(self) -> List<Text> {
   @builders.map(builder => builder.id).filter(id => @has_days(id))
+}
+
+pub fn Hire.label(self) -> Label {
+  Label { machine: @details.machine, organiser_id: @organiser_id }
 }
 
 pub fn Hire.has_everyone_agreed(self) -> Bool {

@@ -59,6 +59,10 @@ fn describe(db: State, what: Happening) -> Text {
     :recorded_payment(id, cents) if cents < 0 =>
       "refunded {money(-cents)} to {account.name_of(db, id)}."
     :recorded_payment(id, cents) => "received {money(cents)} from {account.name_of(db, id)}."
+    :undid_record(id, cents) if cents < 0 =>
+      "undid the record of a refund of {money(-cents)} to {account.name_of(db, id)}."
+    :undid_record(id, cents) =>
+      "undid the record of a payment of {money(cents)} from {account.name_of(db, id)}."
     :undid_payment(id) => "undid the last payment recorded for {account.name_of(db, id)}."
   }
 }

@@ -34,7 +34,7 @@ test "the history says who did what, newest first, and what cleared the agreemen
       "Bo claimed Thu 11 Mar, and gave up Sun 14 Mar. That cleared everyone's agreement.",
       "Ann took back their agreement.",
       "Ann reopened the hire.",
-      "Ann undid the last payment recorded for Bo.",
+      "Ann undid the record of a payment of $530.77 from Bo.",
       "Ann received $530.77 from Bo.",
       "Ann booked it for $1,150.",
       "Bo agreed to pay $530.77.",

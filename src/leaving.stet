@@ -5,6 +5,7 @@ import ../share/overview { Terms }
 import ./access
 import ./changes
 import ./hire { Hire }
+import ./notices
 import ./rules
 import ./state { State }
 
@@ -39,6 +40,7 @@ export mutation remove(
     hire.check_terms(seen)
     cleared = take_out(edit hire, builder_id)
     changes.record(edit db, edit tx, id, :removed(builder_id), cleared: cleared)
+    notices.queue(edit db, edit tx, id, [copy builder_id], :lasting(:removed, hire.label()))
   }
 
   hire.invite_code = tx.new_id()
@@ -90,7 +92,7 @@ fn take_out(edit hire: Hire, builder_id: Str) -> List<Text> {
   hire.clear_agreement()
 }
 
-export mutation delete(user: User, edit db: State, seen: Seen<Terms>) {
+export mutation delete(user: User, edit db: State, edit tx: Tx, seen: Seen<Terms>) {
   id = seen.value.id
   hire = access.organised_hire(db, user, id)
   hire.check_terms(seen)
@@ -104,4 +106,5 @@ export mutation delete(user: User, edit db: State, seen: Seen<Terms>) {
 
   db.remove_hire(id)
   for key in db.events.all().under(id).keys() { db.events.remove(key) }
+  notices.queue(edit db, edit tx, id, hire.holder_ids(), :lasting(:deleted, hire.label()))
 }

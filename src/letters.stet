@@ -1,22 +1,37 @@
 // The words of a mail about a hire.
 import ../share/wording { money }
 import ./access
+import ./account
 import ./hire { Hire }
-import ./news { News }
+import ./news { Fact, News }
 import ./state { State }
 
 pub data Letter { subject: Text, text: Text }
 
 // Puts all that's still true in one mail, or returns none if nothing is.
 pub fn write(db: State, site_url: Href, hire_id: Str, reader_id: Str, waiting: [News]) -> Letter? {
-  hire = try access.find_hire(db, reader_id, hire_id)
-  parts = waiting.filter_map(it => words_for(hire, reader_id, it))
-  latest = try parts.last()
-  body = parts.map(part => copy part.text).join("\n\n")
+  hire = access.find_hire(db, reader_id, hire_id) else return write_to_outsider(db, waiting)
   link: Href = "{site_url}/hires/{hire_id}"
+  gather(
+    hire.details.machine,
+    waiting.filter_map(it => words_for(hire, reader_id, it)),
+    "\n{link}\n",
+  )
+}
+
+// Someone who can't open the hire is only told what was saved for them while they could.
+fn write_to_outsider(db: State, waiting: [News]) -> Letter? {
+  facts = waiting.filter_map(it => if it is :lasting(fact, label) { (fact, label) } else { none })
+  (_, latest) = try facts.last()
+  heading = "{latest.machine}, organised by {account.name_of(db, latest.organiser_id)}"
+  gather(heading, facts.map(((fact, _)) => words_for_fact(fact)), "")
+}
+
+fn gather(heading: Str, parts: [Letter], ending: Str) -> Letter? {
+  latest = try parts.last()
   Letter {
     subject: if parts.size == 1 { latest.subject } else { "{latest.subject}, and other news" },
-    text: "{hire.details.machine}\n\n{body}\n\n{link}\n",
+    text: "{heading}\n\n{parts.map(part => copy part.text).join("\n\n")}\n{ending}",
   }
 }
 
@@ -42,6 +57,7 @@ fn words_for(hire: Hire, id: Str, told: News) -> Letter? {
       "It's been reopened, so it's no longer booked, and the days and shares may change.",
     )
     :next_step(_) | :reopened => return none
+    :lasting(fact, _) => return words_for_fact(fact)
     :new_machine =>
       ("Your hire has a different machine", "The machine is now \"{hire.details.machine}\".")
     :new_supplier if hire.details.supplier.is_blank() =>
@@ -50,6 +66,19 @@ fn words_for(hire: Hire, id: Str, told: News) -> Letter? {
       ("Your hire's supplier has changed", "The supplier is now \"{hire.details.supplier}\".")
     :new_pay_to =>
       ("How to pay has changed", "How to pay has changed, so check the link before you pay.")
+  }
+
+  Letter { subject, text }
+}
+
+fn words_for_fact(fact: Fact) -> Letter {
+  (subject, text): (Text, Text) = match fact {
+    :undone(cents) if cents < 0 =>
+      ("A refund's record was undone", "The record of your refund of {money(-cents)} was undone.")
+    :undone(cents) =>
+      ("A payment's record was undone", "The record of your payment of {money(cents)} was undone.")
+    :removed => ("You've been removed from a hire", "You were removed from this hire.")
+    :deleted => ("Your hire has been deleted", "It's been deleted, and your days with it.")
   }
 
   Letter { subject, text }

@@ -5,12 +5,28 @@ import json { Json }
 pub type Occasion = agree_again | ready_to_book | booked
 pub Occasion is Json
 
-// The words are written as it's sent, since the hire may have moved on by then.
-pub type News = next_step(Occasion) | reopened | new_machine | new_supplier | new_pay_to
+// What stays true, whatever happens next. An undone refund is negative.
+pub type Fact = undone(cents: Int) | removed | deleted
 
-table are_same_kind(one: News, other: News) -> Bool {
-  :next_step(_) | :next_step(_) => true
-  _             | _             => one == other
+// How the hire was known while the reader was still in it.
+pub data Label { machine: Text, organiser_id: Text }
+
+// The words are written as it's sent, since the hire may have moved on by then.
+pub type News =
+  | next_step(Occasion)
+  | reopened
+  | new_machine
+  | new_supplier
+  | new_pay_to
+  | lasting(Fact, Label)
+
+pub fn are_same_kind(one: News, other: News) -> Bool {
+  match (one, other) {
+    (:next_step(_), :next_step(_)) => true
+    (:lasting(:undone(_), _), :lasting(:undone(_), _)) => true
+    (:lasting(fact, _), :lasting(other_fact, _)) => fact == other_fact
+    else => one == other
+  }
 }
 
 // The id tells news that has been sent from the same news that came again meanwhile.
@@ -27,6 +43,15 @@ pub fn Mailbox.add(edit self, item: Item) {
 
   claim every kept in @items {
     kept == item or ((old @items).has(kept) and not are_same_kind(kept.news, item.news))
+  }
+
+  // Whatever the kinds are, a removal or a deletion is still there, and so is an undone record
+  // unless this is a later one.
+  claim every earlier in old @items {
+    if earlier.news is :lasting(fact, _)
+        and not (fact is :undone(_) and item.news is :lasting(:undone(_), _)) {
+      @items.any(kept => kept.news is :lasting(same, _) and same == fact)
+    }
   }
 
   @items.retain(earlier => not are_same_kind(earlier.news, item.news))

@@ -52,14 +52,15 @@ test "the organiser hears when everyone has agreed, and those with days hear whe
   })
 }
 
-test "someone who has been removed is mailed nothing" {
+test "someone who has been removed is told only that, and isn't asked to agree again" {
   play(() => {
     Street { id, ann, bo, .. } = busy_street()
     agree_now(bo, id)
     (since, seen) = (checkpoint(), overview(bo, id))
     ann.send(Server.leaving.remove(Seen.of(seen.terms()), seen.my_id))
     wait(1m)
-    expect mail_count(since, "Bo") == 0
+    expect mail_to(since, "Bo")
+      == [["1.7 t digger, organised by Ann", "You were removed from this hire."]]
   })
 }
 

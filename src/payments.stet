@@ -6,6 +6,7 @@ import ../share/overview { Balance }
 import ./access
 import ./changes
 import ./hire { Hire, Payment }
+import ./notices
 import ./rules
 import ./state { State }
 
@@ -30,8 +31,9 @@ export mutation undo(user: User, edit db: State, edit tx: Tx, seen: Seen<Balance
   at = hire.payments.find_last_where(payment => payment.builder_id == balance.builder_id)
     else fail calls.invalid("No payment has been recorded for them.")
   proof rules.undoing_keeps_whole(hire, at)
-  _ = hire.payments.remove(at)
-  changes.save(edit db, edit tx, id, hire, :undid_payment(balance.builder_id))
+  Payment { builder_id, cents } = hire.payments.remove(at)
+  changes.save(edit db, edit tx, id, hire, :undid_record(builder_id, cents))
+  notices.queue(edit db, edit tx, id, [builder_id], :lasting(:undone(cents), hire.label()))
 }
 
 // The saved balance, if it's still what the organiser saw. That stops a payment being recorded
