@@ -1,4 +1,5 @@
 // The words of a mail about a hire.
+import ../share/details { Details }
 import ../share/wording { money }
 import ./access
 import ./account
@@ -69,6 +70,19 @@ fn words_for(hire: Hire, id: Str, told: News) -> Letter? {
   }
 
   Letter { subject, text }
+}
+
+// The words are the same, whatever the details for paying and the invitation link are.
+pub proof fn words_hide_secrets(hire: Hire, other: Hire, id: Str, told: News) {
+  require identical(other, Hire {
+    ..hire,
+    invite_code: other.invite_code,
+    details: Details { ..hire.details, pay_to: other.details.pay_to },
+  })
+
+  claim if words_for(hire, id, told) returns words and words_for(other, id, told) returns others {
+    words == others
+  }
 }
 
 fn words_for_fact(fact: Fact) -> Letter {

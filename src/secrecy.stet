@@ -1,8 +1,10 @@
-// Proves that a hire's page gives away nothing that it shouldn't, even by a refusal. Each function
-// asks for the page, changes the secret, and asks again. Nothing calls them.
+// Proves that a hire's page and its mail give away nothing that they shouldn't, even by a refusal.
+// Each function asks for one, changes the secret, and asks again. Nothing calls them.
 import server/backend { Now, User }
 import ./access
 import ./hires
+import ./letters
+import ./news { News }
 import ./state { State }
 
 type Outcome<T, E> = replied(T) | refused(E)
@@ -51,4 +53,22 @@ pub fn hides_the_hire(
   db.remove_hire(id)
   after = outcome(() => hires.one(user, db, now, id))
   proof_only(identical(before, after))
+}
+
+// Someone who is out of a hire is mailed the same as if there were no such hire.
+pub fn mail_hides_the_hire(
+  edit db: State,
+  site_url: Href,
+  id: Text,
+  reader_id: Text,
+  waiting: List<News>,
+  member_id: Text,
+) -> ProofOnly<Bool> fails nothing {
+  claim result
+
+  hire = access.find_hire(db, member_id, id) else return proof_only(true)
+  if hire.builders.any(builder => builder.id == reader_id) { return proof_only(true) }
+  before = letters.write(db, site_url, id, reader_id, waiting)
+  db.remove_hire(id)
+  proof_only(identical(before, letters.write(db, site_url, id, reader_id, waiting)))
 }

@@ -8,7 +8,7 @@ import server/store
 import ../share/overview { Terms }
 import ./event { Event }
 import ./hire { Hire }
-import ./news { Mailbox }
+import ./news { Mailbox, are_same_kind }
 import ./roles { Role }
 import ./rules
 
@@ -79,7 +79,7 @@ pub State is saved_state.Stored {
   // nothing is saved.
   fn rules(before: State, after: State, edit tx: saved_state.Tx) {
     // A new table won't compile until it's listed here. Give it a rule, or write `name: _`.
-    State { names, hires, events, mailboxes: _ } = after
+    State { names, hires, events, mailboxes } = after
 
     only_own_name = names.all_changes(before.names, (member_id, _, _) => member_id == tx.user_id)
     tx.guard_rule(
@@ -141,6 +141,21 @@ pub State is saved_state.Stored {
     tx.guard_rule(
       "a hire's history is only added to, by its builders in their own names",
       is_honest,
+    )
+
+    is_fair = mailboxes.all_changes(before.mailboxes, ((hire_id, reader), was, now) => {
+      (earlier, later) = (was?.items else [], now?.items else [])
+
+      // The job that sends the mail has no user.
+      if user == "" { return later.all(item => earlier.has(item)) }
+      reader != user
+        and is_in(before, hire_id, reader)
+        and earlier.all(item => later.any(it => are_same_kind(it.news, item.news)))
+    })
+
+    tx.guard_rule(
+      "news is only left for another builder who's in the hire, and stays until it's sent",
+      is_fair,
     )
 
     // Whatever makes the store grow adds to a history, so this stops one account from filling it.

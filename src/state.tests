@@ -3,6 +3,7 @@
 import ../share/details { Region }
 import ./event { Happening }
 import ./hire { Builder, Payment }
+import ./news { Fact, Item, News }
 import ./samples { digger, march }
 
 const usual_time = march(2).start_of_day()  // That's 11 am in Sydney.
@@ -306,6 +307,28 @@ test "only someone who's in a hire adds to its history, even as they join or lea
   })
 
   expect (broken is none) == (was_in or is_in)
+}
+
+fn mailbox_of(all: [News]) -> Mailbox { Mailbox { items: all.map(news => Item { id: "a", news }) } }
+
+test "news is only left for someone else who's in the hire" (told: News) {
+  (user, reader) = (each("ann", ""), each("ann", "bo", "cy"))
+  broken =
+    broken_rule(with_booked_hire(), user, db => db.mailboxes.put(("1", reader), mailbox_of([told])))
+  expect (broken is none) == (user == "ann" and reader == "bo")
+}
+
+test "a removal, a deletion or an undone record waits until it's sent, or another like it comes" {
+  facts: List<Fact> = [:removed, :deleted, :undone(100)]
+  lasting = facts.map(fact => News.lasting(fact, sample_hire().label()))
+  (first, second) = (each(0..3), each(0..4))
+  later = lasting.get(second) else News.reopened
+  var before = with_booked_hire()
+  before.mailboxes.put(("1", "bo"), mailbox_of([lasting[first]]))
+  replaced = broken_rule(before, "ann", db => db.mailboxes.put(("1", "bo"), mailbox_of([later])))
+  expect (replaced is none) == (first == second)
+  expect broken_rule(before, "ann", db => db.mailboxes.remove(("1", "bo"))) is not none
+  expect broken_rule(before, "", db => db.mailboxes.remove(("1", "bo"))) is none
 }
 
 // Whatever makes the store grow adds to a history, even starting a hire.
