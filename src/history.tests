@@ -9,7 +9,9 @@ import ./hires
 import ./leaving
 import ./main { play }
 import ./payments
-import ./samples { Street, booked_street, digger, let_in, march, overview, street }
+import ./samples {
+  Street, booked_street, digger, edit_details, hill_street, let_in, march, overview, street,
+}
 
 with scenarios
 
@@ -44,6 +46,24 @@ test "the history says who did what, newest first, and what cleared the agreemen
       "Cy joined.",
       "Bo joined.",
       "Ann started the hire.",
+    ]
+  })
+}
+
+test "the history gives the old and the new machine, and likewise the supplier" with test_tabs {
+  play(() => {
+    Street { id, ann, bo, .. } = hill_street()
+    edit_details(ann, id, it => {
+      it.machine = "1 t digger"
+      it.supplier = "Vale Hire"
+    })
+
+    edit_details(ann, id, it => it.notes = "Bring fuel")
+    edit_details(ann, id, it => it.supplier = "")
+    expect bo.open_tab("/hires/{id}?tab=messages").texts(css(".entry"))[..3] == [
+      `Ann changed the supplier from "Vale Hire" to none.`,
+      "Ann edited the details.",
+      `Ann changed the machine from "1.7 t digger" to "1 t digger", and the supplier from "Hill Hire" to "Vale Hire".`,
     ]
   })
 }
