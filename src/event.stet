@@ -5,6 +5,17 @@ import ../share/rates { Rates }
 pub type Message = Text
   where not it.is_blank() and it.char_count() <= 1_000, "Write a message of up to 1,000 characters."
 
+// A name that was changed. Either may be blank.
+pub data Swap { was: Text, now: Text }
+
+// What an edit to the details changed, of the things that the history gives.
+pub data Revision {
+  machine: Swap? = none,
+  supplier: Swap? = none,
+  new_rates: Rates? = none,
+  is_new_pay_to: Bool = false,
+}
+
 pub type Happening =
   | said(Message)
   | started
@@ -20,5 +31,6 @@ pub type Happening =
   | recorded_payment(builder_id: Text, cents: Int)
   | undid_payment(builder_id: Text)  // Only earlier releases saved this.
   | undid_record(builder_id: Text, cents: Int)
+  | revised(Revision)
 
 pub data Event { author_id: Text, at: Moment, what: Happening, cleared_agreement: Bool = false }

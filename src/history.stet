@@ -6,7 +6,7 @@ import ../share/wording { money }
 import ./access
 import ./account
 import ./changes
-import ./event { Event, Happening }
+import ./event { Event, Happening, Revision, Swap }
 import ./state { State }
 
 pub type Message = event.Message
@@ -51,7 +51,8 @@ fn describe(db: State, what: Happening) -> Text {
     :left => "left."
     :removed(id) => "removed {account.name_of(db, id)}."
     :changed_days(claimed, given_up) => describe_days(claimed, given_up)
-    :changed_details(new_rates, is_new_pay_to) => describe_edit(new_rates, is_new_pay_to)
+    :changed_details(new_rates, is_new_pay_to) => describe_edit(Revision { new_rates, is_new_pay_to })
+    :revised(revision) => describe_edit(revision)
     :agreed(share) => "agreed to pay {money(share)}."
     :took_back => "took back their agreement."
     :booked(total) => "booked it for {money(total)}."
@@ -74,8 +75,11 @@ fn describe_days(claimed: [Date], given_up: [Date]) -> Text {
   if claimed.is_empty() { "gave up {fewer}." } else { "claimed {more}, and gave up {fewer}." }
 }
 
-fn describe_edit(new_rates: Rates?, is_new_pay_to: Bool) -> Text {
+fn describe_edit(revision: Revision) -> Text {
+  Revision { machine, supplier, new_rates, is_new_pay_to } = revision
   var parts = List<Text>()
+  if machine is some(swap) { parts.push("the machine {describe_swap(swap)}") }
+  if supplier is some(swap) { parts.push("the supplier {describe_swap(swap)}") }
   if is_new_pay_to { parts.push("how to pay") }
   if new_rates is some(Rates { daily, weekly, delivery }) {
     parts.push(
@@ -85,3 +89,7 @@ fn describe_edit(new_rates: Rates?, is_new_pay_to: Bool) -> Text {
 
   if parts.is_empty() { "edited the details." } else { "changed {parts.join(", and ")}." }
 }
+
+fn describe_swap(swap: Swap) -> Text { "from {quoted(swap.was)} to {quoted(swap.now)}" }
+
+fn quoted(name: Str) -> Text { if name.is_blank() { "none" } else { "\"{name}\"" } }

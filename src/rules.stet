@@ -4,6 +4,7 @@
 // claims, and the clock.
 import ../share/quote { quote }
 import ./clock
+import ./event { Happening, Revision, Swap }
 import ./hire { Hire, Payment }
 
 pub fn is_in(hire: Hire, id: Str) -> Bool { hire.builders.any(builder => builder.id == id) }
@@ -141,6 +142,19 @@ fn has_begun(hire: Hire, moment: Moment) -> Bool {
 // From the start of a booked day, the hire isn't reopened, or moved to a state where it could be.
 pub fn a_begun_booking_stands(was: Hire, now: Hire, moment: Moment) -> Bool {
   not (was.is_booked and has_begun(was, moment)) or (now.is_booked and has_begun(now, moment))
+}
+
+// ## History
+
+// `entry` is what the change added to the hire's history.
+pub fn swaps_are_recorded(was: Hire, now: Hire, entry: Happening?) -> Bool {
+  revision = if entry is some(:revised(it)) { it } else { Revision {} }
+  is_recorded(was.details.machine, now.details.machine, revision.machine)
+    and is_recorded(was.details.supplier, now.details.supplier, revision.supplier)
+}
+
+fn is_recorded(was: Str, now: Str, swap: Swap?) -> Bool {
+  if swap is some(recorded) { recorded.was == was and recorded.now == now } else { was == now }
 }
 
 // ## Money

@@ -6,7 +6,7 @@ import server/private_rows { Private }
 import server/saved_state
 import server/store
 import ../share/overview { Terms }
-import ./event { Event }
+import ./event { Event, Happening }
 import ./hire { Hire }
 import ./news { Mailbox, are_same_kind }
 import ./roles { Role }
@@ -143,6 +143,14 @@ pub State is saved_state.Stored {
       is_honest,
     )
 
+    are_recorded = hires.all_changes(before.hires, (id, was, now) => match (open(was), open(now)) {
+      (some(earlier), some(later)) =>
+        rules.swaps_are_recorded(earlier, later, new_entry(before, after, id))
+      else => true
+    })
+
+    tx.guard_rule("the history gives the old and the new name of what's swapped", are_recorded)
+
     is_fair = mailboxes.all_changes(before.mailboxes, ((hire_id, reader), was, now) => {
       (earlier, later) = (was?.items else [], now?.items else [])
 
@@ -184,6 +192,12 @@ fn all_edits(before: State, after: State, rule: fn(Hire, Hire) -> Bool) -> Bool 
     (some(earlier), some(later)) => rule(earlier, later)
     else => true
   })
+}
+
+// The latest entry in a hire's history, if this change added it.
+fn new_entry(before: State, after: State, hire_id: Str) -> Happening? {
+  key = try after.events.all().under(hire_id).reversed().limit(1).keys().first()
+  if before.events.has(key) { none } else { open(after.events.get(key))?.what }
 }
 
 fn is_in(db: State, hire_id: Str, user: Str) -> Bool {

@@ -1,7 +1,7 @@
 // These tests break each rule in `State.rules` on purpose. The mutations never do, so nothing else
 // would notice if a rule were weakened or removed.
 import ../share/details { Region }
-import ./event { Happening }
+import ./event { Happening, Revision, Swap }
 import ./hire { Builder, Payment }
 import ./news { Fact, Item, News }
 import ./samples { digger, march }
@@ -307,6 +307,35 @@ test "only someone who's in a hire adds to its history, even as they join or lea
   })
 
   expect (broken is none) == (was_in or is_in)
+}
+
+// Returns whether the rules let `user_id` make this edit along with this entry in the history.
+fn allows_with(entry: Happening, user_id: Str, saved: Hire, make_edit: fn(edit Hire)) -> Bool {
+  var before = State {}, edited = copy saved
+  before.save_hire("1", saved)
+  make_edit(edit edited)
+  event = Private("1", Event { author_id: user_id, at: usual_time, what: entry })
+  broken = broken_rule(before, user_id, db => {
+    db.save_hire("1", copy edited)
+    db.events.put(("1", "a"), copy event)
+  })
+
+  broken is none
+}
+
+test "the machine or the supplier only changes along with an entry that gives both names" {
+  saved = each(sample_hire(), booked_hire())
+  expect not allows("ann", saved: saved, hire => hire.details.machine = "Spade")
+  expect not allows("ann", saved: saved, hire => hire.details.supplier = "Vale")
+
+  machine = each(none, some(Swap { was: each("1.7 t digger", "Spade"), now: "Spade" }))
+  supplier = each(none, some(Swap { was: "", now: each("Vale", "Hill") }))
+  is_allowed = allows_with(:revised(Revision { machine, supplier }), "ann", saved, hire => {
+    hire.details.machine = "Spade"
+    hire.details.supplier = "Vale"
+  })
+
+  expect is_allowed == (machine?.was == "1.7 t digger" and supplier?.now == "Vale")
 }
 
 fn mailbox_of(all: [News]) -> Mailbox { Mailbox { items: all.map(news => Item { id: "a", news }) } }
