@@ -5,7 +5,6 @@
 - **Is there a fee for pick-up too?** The spec names only a delivery fee. We charge it once each time that the machine comes out, so the organiser enters the fee for the round trip. Moving it between neighbours is free.
 - **What would someone "have paid alone"?** We take the cheapest plan for just their days, at the same rates and with their own deliveries.
 - **Does a change of rates clear agreement too?** The spec only says that a change of days does. We clear it, since people agreed to a price.
-- **Should a different machine need a new agreement?** Today it doesn't. The organiser can swap the machine or the supplier even once it's booked, and the history doesn't say what it was. We could clear agreement, at the cost of doing so for a typo.
 - **Is the organiser trusted with the record of money?** Today they are. They can undo a real payment, reopen the hire and delete it, history and all. We could keep any hire that has ever had a payment.
 - **Who is told when a booking changes?** Nobody is mailed when a hire is reopened or deleted, when they're removed, or when the details for paying change. A builder can also change their site after the order has gone, with nothing in the history. We could mail or record each of those.
 - **What if the organiser disappears?** Nobody can take over, so the hire can't be booked or settled, and a builder who has paid can't leave. The organiser or an admin could be allowed to hand it on.
@@ -60,6 +59,7 @@ Who may do what
 - The run sheet prices each gap's other choice with the rest of the plan left as it is. Changing several gaps together may cost less than that.
 - The odd cents go to the shares that rounding down cut the most.
 - A hire's dates can't be set wholly in the past, or moved so that they leave out a claimed day.
+- The organiser can change the machine or the supplier even once it's booked, and the history gives the old and the new. Agreement stands, since yards do substitute machines.
 - When a hire is reopened, agreement stands until something changes.
 - Before a reopening, the page warns the organiser to put the order on hold. Before a booking, it says when reopening ends, or that it already has.
 - Until a hire is booked, a day that has passed can still be given up, since the machine may never have come. The organiser can also mark such a hire as booked late.

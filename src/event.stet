@@ -8,6 +8,10 @@ pub type Message = Text
 // A name that was changed. Either may be blank.
 pub data Swap { was: Text, now: Text }
 
+pub fn Swap.between(was: Str, now: Str) -> Swap? {
+  if was == now { none } else { Swap { was, now } }
+}
+
 // What an edit to the details changed, of the things that the history gives.
 pub data Revision {
   machine: Swap? = none,
@@ -23,13 +27,13 @@ pub type Happening =
   | left
   | removed(builder_id: Text)
   | changed_days(claimed: List<Date>, given_up: List<Date>)
-  | changed_details(new_rates: Rates?, is_new_pay_to: Bool)
+  | changed_details(new_rates: Rates?, is_new_pay_to: Bool)  // only from earlier releases
   | agreed(share: Int)
   | took_back
   | booked(total: Int)
   | reopened
   | recorded_payment(builder_id: Text, cents: Int)
-  | undid_payment(builder_id: Text)  // Only earlier releases saved this.
+  | undid_payment(builder_id: Text)  // only from earlier releases
   | undid_record(builder_id: Text, cents: Int)
   | revised(Revision)
 

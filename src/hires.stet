@@ -9,7 +9,7 @@ import ./access
 import ./account
 import ./changes
 import ./clock
-import ./event { Happening }
+import ./event { Revision, Swap }
 import ./hire { Builder, Hire }
 import ./notices
 import ./rules
@@ -101,27 +101,32 @@ export mutation update(
   has_new_rates = details.rates != hire.details.rates
   if has_new_rates { hire.check_not_booked() }
   cleared = if has_new_rates { hire.clear_agreement() } else { [] }
-  what = Happening.changed_details(
-    if has_new_rates { details.rates } else { none },
-    details.pay_to != hire.details.pay_to,
-  )
+  revision = Revision {
+    machine: Swap.between(hire.details.machine, details.machine),
+    supplier: Swap.between(hire.details.supplier, details.supplier),
+    new_rates: if has_new_rates { details.rates } else { none },
+    is_new_pay_to: details.pay_to != hire.details.pay_to,
+  }
 
-  announce(edit db, edit tx, id, hire, details)
   hire.details = copy details
   prove rules.may_be_edited(saved, hire, user.id)
-  changes.save(edit db, edit tx, id, hire, what, cleared: cleared)
+  changes.save(edit db, edit tx, id, hire, :revised(revision), cleared: cleared)
+  announce(edit db, edit tx, id, hire.holder_ids(), revision)
   details
 }
 
 // Mails those who hold a day about the new details that they rely on.
-fn announce(edit db: State, edit tx: Tx, id: Str, hire: Hire, details: Details) {
-  (was, readers) = (hire.details, hire.holder_ids())
-  if details.machine != was.machine { notices.queue(edit db, edit tx, id, readers, :new_machine) }
-  if details.supplier != was.supplier {
-    notices.queue(edit db, edit tx, id, readers, :new_supplier)
+fn announce(edit db: State, edit tx: Tx, id: Str, holder_ids: [Text], revision: Revision) {
+  Revision { machine, supplier, is_new_pay_to, .. } = revision
+  if machine is not none {
+    notices.queue(edit db, edit tx, id, holder_ids, :new_machine)
   }
 
-  if details.pay_to != was.pay_to { notices.queue(edit db, edit tx, id, readers, :new_pay_to) }
+  if supplier is not none {
+    notices.queue(edit db, edit tx, id, holder_ids, :new_supplier)
+  }
+
+  if is_new_pay_to { notices.queue(edit db, edit tx, id, holder_ids, :new_pay_to) }
 }
 
 // Just after midnight, it's still yesterday further west, where the hire could be reopened.

@@ -51,7 +51,8 @@ fn describe(db: State, what: Happening) -> Text {
     :left => "left."
     :removed(id) => "removed {account.name_of(db, id)}."
     :changed_days(claimed, given_up) => describe_days(claimed, given_up)
-    :changed_details(new_rates, is_new_pay_to) => describe_edit(Revision { new_rates, is_new_pay_to })
+    :changed_details(new_rates, is_new_pay_to) =>
+      describe_edit(Revision { new_rates, is_new_pay_to })
     :revised(revision) => describe_edit(revision)
     :agreed(share) => "agreed to pay {money(share)}."
     :took_back => "took back their agreement."
@@ -92,4 +93,6 @@ fn describe_edit(revision: Revision) -> Text {
 
 fn describe_swap(swap: Swap) -> Text { "from {quoted(swap.was)} to {quoted(swap.now)}" }
 
-fn quoted(name: Str) -> Text { if name.is_blank() { "none" } else { "\"{name}\"" } }
+fn quoted(name: Str) -> Text {
+  if name.is_blank() { "none" } else { "\"{name}\"" }
+}

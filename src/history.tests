@@ -11,6 +11,7 @@ import ./main { play }
 import ./payments
 import ./samples {
   Street, booked_street, digger, edit_details, hill_street, let_in, march, overview, street,
+  usual_rates,
 }
 
 with scenarios
@@ -66,6 +67,14 @@ test "the history gives the old and the new machine, and likewise the supplier" 
       `Ann changed the machine from "1.7 t digger" to "1 t digger", and the supplier from "Hill Hire" to "Vale Hire".`,
     ]
   })
+}
+
+test "entries that an earlier release saved read as they did" {
+  db = state.with_booked_hire()
+  expect describe(db, :changed_details(none, false)) == "edited the details."
+  expect describe(db, :changed_details(usual_rates, true))
+    == "changed how to pay, and the rates to $300 a day, $1,000 a week and $150 a delivery."
+  expect describe(db, :undid_payment("bo")) == "undid the last payment recorded for Bo."
 }
 
 test "a message is posted once though its reply is lost, and only by a builder" with test_tabs {

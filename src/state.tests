@@ -109,6 +109,7 @@ fn booked_hire() -> Hire { Hire { ..agreed_hire(), is_booked: true } }
 pub fn with_booked_hire() -> State {
   var db = State {}
   db.save_hire("1", booked_hire())
+  db.names.put("bo", "Bo")
   db
 }
 
