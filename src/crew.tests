@@ -1,10 +1,11 @@
 import calls { Edit }
 import test_tabs { css, open_tab }
-import server/scenarios { becomes_true }
+import server/scenarios { becomes_true, checkpoint, wait }
 import ./account { join_by_form, joined, signed_in }
 import ./hires
+import ./history
 import ./main { play }
-import ./samples { Street, code_of, let_in, overview, street }
+import ./samples { Street, code_of, hill_street, let_in, mail_to, overview, street }
 
 with scenarios
 
@@ -83,5 +84,38 @@ test "a builder changes their own site, and isn't shown the link" with test_tabs
     tab.click("Save site")
     expect tab.texts(css(".builders small")) == ["No site given", "14 Wattle Rise", "Lot 3"]
     expect not tab.is_visible("Copy link")
+  })
+}
+
+test "a new site for a booked day is in the history, and the organiser is mailed" {
+  play(() => {
+    is_booked = each(true, false)
+    Street { id, ann, bo, cy } = hill_street(is_booked: is_booked)
+    wait(1m)
+    (since, before) = (checkpoint(), ann.send(Server.history.list(id, none)).entries.size)
+    _ = bo.send(Server.crew.set_site(id, Edit.of("Lot 2", "Lot 9")))
+    _ = bo.send(Server.crew.set_site(id, Edit.of("Lot 9", "Lot 9")))
+    _ = cy.send(Server.crew.set_site(id, Edit.of("Lot 3", "Lot 4")))
+    _ = ann.send(Server.crew.set_site(id, Edit.of("", "Lot 1")))
+    wait(1h)
+    entries = ann.send(Server.history.list(id, none)).entries
+    added = entries[..entries.size - before].map(entry => "{entry.author} {entry.text}")
+    if not is_booked {
+      expect added.is_empty() and since.outgoing_calls("MAIL").is_empty()
+      return
+    }
+
+    expect added == [
+      `Ann changed their site from none to "Lot 1".`,
+      `Bo changed their site from "Lot 2" to "Lot 9".`,
+    ]
+    expect mail_to(since, "Ann") == [
+      [
+        "1.7 t digger",
+        `Bo has changed their site to "Lot 9", so check the order with the supplier.`,
+        "https://app.example/hires/{id}",
+      ],
+    ]
+    expect since.outgoing_calls("MAIL").size == 1
   })
 }
