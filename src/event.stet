@@ -36,5 +36,6 @@ pub type Happening =
   | undid_payment(builder_id: Text)  // only from earlier releases
   | undid_record(builder_id: Text, cents: Int)
   | revised(Revision)
+  | changed_site(Swap)
 
 pub data Event { author_id: Text, at: Moment, what: Happening, cleared_agreement: Bool = false }

@@ -54,6 +54,7 @@ fn describe(db: State, what: Happening) -> Text {
     :changed_details(new_rates, is_new_pay_to) =>
       describe_edit(Revision { new_rates, is_new_pay_to })
     :revised(revision) => describe_edit(revision)
+    :changed_site(swap) => "changed their site {describe_swap(swap)}."
     :agreed(share) => "agreed to pay {money(share)}."
     :took_back => "took back their agreement."
     :booked(total) => "booked it for {money(total)}."

@@ -1,7 +1,7 @@
 // This plays generated steps while the relay is down, so that their news has to wait. A plain model
 // of NOTES.md works out who is owed what by comparing the hire before and after each call,
 // whichever call that was. Once the relay is back, everyone's mail has to say just that.
-import calls { CallError, Seen }
+import calls { CallError, Edit, Seen }
 import server/scenarios { TestClient, checkpoint, set_peer, wait }
 import ../share/overview as views { Balance, Overview }
 import ../share/wording { money }
@@ -26,6 +26,7 @@ type Field = machine | supplier | pay_to | notes
 // Those that a booking would stop begin by reopening it.
 type Step =
   | change(Field)
+  | change_site(Who)
   | book
   | reopen
   | settle
@@ -47,6 +48,7 @@ type Topic =
   | booked
   | reopened
   | changed(Field)
+  | new_site(builder_id: Text)
   | undone(cents: Int)
   | removed
   | deleted
@@ -55,6 +57,7 @@ table kind_of(topic: Topic) -> Text {
   :agree_again or :ready_to_book or :booked => "the next step"
   :reopened                                 => "reopened"
   :changed(field)                           => field.name
+  :new_site(id)                             => "{id}'s site"
   :undone(_)                                => "undone"
   :removed                                  => "removed"
   :deleted                                  => "deleted"
@@ -83,6 +86,7 @@ fn sentence(topic: Topic, reader: Str, open: Overview?) -> Text? {
       "It's been reopened, so it's no longer booked, and the days and shares may change."
     :changed(:machine) => "The machine is now \"{hire.details.machine}\"."
     :changed(:supplier) => "The supplier is now \"{hire.details.supplier}\"."
+    :new_site(id) if hire.builder(id) is some(builder) => "{builder.name} has changed their site to \"{builder.site}\", so check the order with the supplier."
     :changed(:pay_to) => "How to pay has changed, so check the link before you pay."
     else => none
   }
@@ -112,7 +116,14 @@ fn topics(was: Overview, after: Overview?, reader: Str, is_undoing: Bool) -> Lis
     (:undone(undone), is_undoing and undone != 0),
   ]
 
-  all.filter(it => it.1).map(it => it.0)
+  moved = now.builders.filter(builder => {
+    reader == now.organiser_id
+      and now.is_booked
+      and not now.days_of(builder.id).is_empty()
+      and was.builder(builder.id)?.site != builder.site
+  })
+
+  all.filter(it => it.1).map(it => it.0) + moved.map(builder => Topic.new_site(copy builder.id))
 }
 
 // News that has lapsed was untrue for a while, so the server may have dropped it by now.
@@ -175,6 +186,14 @@ fn Model.take_step(edit self, step: Step) {
         :notes => it.notes = text
       }))
     }
+    :change_site(who) => {
+      @edit_count += 1
+      site: Text = "Site {@edit_count}"
+      @call(who, (builder, hire) => {
+        saved = hire.builder(ids[Int(who)])?.site else ""
+        _ = builder.send(Server.crew.set_site(hire.id, Edit.of(saved, site)))
+      })
+    }
     :book => {
       for who in Who.all { @call(who, (builder, hire) => agree_now(builder, hire.id)) }
       @call(:ann, (ann, hire) => book_now(ann, hire.id))
@@ -200,7 +219,7 @@ fn Model.take_step(edit self, step: Step) {
       ann.send(Server.leaving.remove(Seen.of(hire.terms()), ids[Int(who)]))
     })
     :rejoin(who) => @call(who, (builder, hire) => {
-      _ = builder.send(Server.crew.join(code_of(organiser, hire.id), ""))
+      _ = builder.send(Server.crew.join(code_of(organiser, hire.id), "Lot 7"))
     })
     :delete => @call(:ann, (ann, hire) => ann.send(Server.leaving.delete(Seen.of(hire.terms()))))
   }

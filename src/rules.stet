@@ -146,11 +146,18 @@ pub fn a_begun_booking_stands(was: Hire, now: Hire, moment: Moment) -> Bool {
 
 // ## History
 
-// `entry` is what the change added to the hire's history.
+// A change to the machine, the supplier or a booked day's site comes with an `entry` in the history
+// that gives the old and the new.
 pub fn swaps_are_recorded(was: Hire, now: Hire, entry: Happening?) -> Bool {
   revision = if entry is some(:revised(it)) { it } else { Revision {} }
+  site = if entry is some(:changed_site(it)) { some(it) } else { none }
   is_recorded(was.details.machine, now.details.machine, revision.machine)
     and is_recorded(was.details.supplier, now.details.supplier, revision.supplier)
+    and was.builders.all(builder => {
+      is_on_order = was.is_booked and was.holders.any((_, holder) => holder == builder.id)
+      later = now.builders.first_where(it => it.id == builder.id) else return true
+      not is_on_order or later.site == builder.site or is_recorded(builder.site, later.site, site)
+    })
 }
 
 fn is_recorded(was: Str, now: Str, swap: Swap?) -> Bool {

@@ -339,6 +339,17 @@ test "the machine or the supplier only changes along with an entry that gives bo
   expect is_allowed == (machine?.was == "1.7 t digger" and supplier?.now == "Vale")
 }
 
+test "a booked day's site only changes along with an entry that gives both sites" {
+  (user, is_booked) = (each("ann", "bo"), each(true, false))
+  (saved, at) = (Hire { ..agreed_hire(), is_booked }, if user == "ann" { 0 } else { 1 })
+  is_on_order = is_booked and user == "bo"
+  expect allows(user, saved: saved, hire => hire.builders[at].site = "Lot 9") == not is_on_order
+
+  swap = Swap { was: each("", "Lot 2"), now: each("Lot 9", "Lot 8") }
+  expect allows_with(:changed_site(swap), user, saved, hire => hire.builders[at].site = "Lot 9")
+    == (not is_on_order or swap == Swap { was: "", now: "Lot 9" })
+}
+
 fn mailbox_of(all: [News]) -> Mailbox { Mailbox { items: all.map(news => Item { id: "a", news }) } }
 
 test "news is only left for someone else who's in the hire" (told: News) {
