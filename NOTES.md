@@ -6,7 +6,6 @@
 - **What would someone "have paid alone"?** We take the cheapest plan for just their days, at the same rates and with their own deliveries.
 - **Does a change of rates clear agreement too?** The spec only says that a change of days does. We clear it, since people agreed to a price.
 - **Is the organiser trusted with the record of money?** Today they are. They can undo a real payment, reopen the hire and delete it, history and all. We could keep any hire that has ever had a payment.
-- **Who is told when a booking changes?** Nobody is mailed when a hire is reopened or deleted, when they're removed, or when the details for paying change. A builder can also change their site after the order has gone, with nothing in the history. We could mail or record each of those.
 - **What if the organiser disappears?** Nobody can take over, so the hire can't be booked or settled, and a builder who has paid can't leave. The organiser or an admin could be allowed to hand it on.
 - **Should anyone be able to create an account?** Today they can. Each account's saves are limited, but someone with a hundred addresses could fill a 512 MB server in a day, or one account in a few months, and admins can't delete hires. share/joining.stet can make it by invitation only.
 
@@ -69,6 +68,7 @@ Who may do what
 - A hire's messages and history can't be edited, and go only when the hire is deleted. Someone who joins later can read them all.
 - Mail goes to a builder when someone else's change clears their agreement and when the hire is booked, and to the organiser when everyone has agreed. Messages aren't mailed.
 - Each builder who holds a day is mailed when the hire is reopened or deleted, and when its machine, its supplier or how to pay changes, whether or not it's booked.
+- When someone who holds a day in a booked hire changes their site, the history gives both sites, and the organiser is mailed. If that has to wait, they hear of each such builder who is still in the hire.
 - A builder is mailed when they're removed, unless they had already left, and when the record of their payment or refund is undone. That mail and the history give the amount.
 - A mail about a hire that its reader can no longer open names the machine and the organiser, and has no link. It only tells of a removal, a deletion or an undone record.
 - A builder gets up to five mails about a hire at once, and then one every ten minutes. News that has to wait goes out together in the next mail: the latest of each kind, less what's no longer true. A removal, a deletion and an undone record always stay true. Being asked to agree again, being ready to book and being booked are one kind.

@@ -19,6 +19,11 @@ pub fn money(cents: Int) -> Text {
   "{sign}${dollars.with_commas()}" + if rest == 0 { "" } else { ".{rest.zero_pad(2)}" }
 }
 
+// Sets what someone typed apart from the sentence around it.
+pub fn quoted(name: Str) -> Text {
+  if name.is_blank() { "none" } else { "\"{name}\"" }
+}
+
 // Joins names as in "Ann, Bo and Cy".
 pub fn list(items: [Text]) -> Text {
   last = items.last() else return ""

@@ -6,7 +6,9 @@ import ../share/rates { Rates }
 import ./access
 import ./account
 import ./changes
+import ./event { Swap }
 import ./hire { Builder }
+import ./notices
 import ./rules
 import ./state { State }
 
@@ -54,14 +56,23 @@ export mutation join(user: User, edit db: State, edit tx: Tx, code: Text, site: 
 export mutation set_site(
   user: User,
   edit db: State,
+  edit tx: Tx,
   id: Text,
   site: calls.Edit<ShortText>,
 ) -> ShortText {
   var hire = access.hire(db, user, id)
   at = hire.builders.find_where(builder => builder.id == user.id) else panic("they're in the hire")
   new_site = site.over(hire.builders[at].site)
+  change = Swap.between(hire.builders[at].site, new_site)
   hire.builders[at].site = new_site
   db.save_hire(id, hire)
+
+  // The order has gone to the supplier with the old site.
+  if change is some(swap) and hire.is_booked and hire.has_days(user.id) {
+    changes.record(edit db, edit tx, id, :changed_site(swap))
+    notices.queue(edit db, edit tx, id, [copy hire.organiser_id], :new_site(user.id))
+  }
+
   new_site
 }
 

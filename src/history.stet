@@ -2,7 +2,7 @@
 import time { Date }
 import server/backend { Tx, User }
 import ../share/rates { Rates }
-import ../share/wording { money }
+import ../share/wording { money, quoted }
 import ./access
 import ./account
 import ./changes
@@ -93,7 +93,3 @@ fn describe_edit(revision: Revision) -> Text {
 }
 
 fn describe_swap(swap: Swap) -> Text { "from {quoted(swap.was)} to {quoted(swap.now)}" }
-
-fn quoted(name: Str) -> Text {
-  if name.is_blank() { "none" } else { "\"{name}\"" }
-}

@@ -1,6 +1,6 @@
 // The words of a mail about a hire.
 import ../share/details { Details }
-import ../share/wording { money }
+import ../share/wording { money, quoted }
 import ./access
 import ./account
 import ./hire { Hire }
@@ -15,7 +15,7 @@ pub fn write(db: State, site_url: Href, hire_id: Str, reader_id: Str, waiting: [
   link: Href = "{site_url}/hires/{hire_id}"
   gather(
     hire.details.machine,
-    waiting.filter_map(it => words_for(hire, reader_id, it)),
+    waiting.filter_map(it => words_for(db, hire, reader_id, it)),
     "\n{link}\n",
   )
 }
@@ -37,7 +37,7 @@ fn gather(heading: Str, parts: [Letter], ending: Str) -> Letter? {
 }
 
 // Returns none if the news is no longer true.
-fn words_for(hire: Hire, id: Str, told: News) -> Letter? {
+fn words_for(db: State, hire: Hire, id: Str, told: News) -> Letter? {
   quote = hire.quote()
   (share, total) = (money(quote.due_from(id)), money(quote.total))
   (subject, text): (Text, Text) = match told {
@@ -60,27 +60,36 @@ fn words_for(hire: Hire, id: Str, told: News) -> Letter? {
     :next_step(_) | :reopened => return none
     :lasting(fact, _) => return words_for_fact(fact)
     :new_machine =>
-      ("Your hire has a different machine", "The machine is now \"{hire.details.machine}\".")
+      ("Your hire has a different machine", "The machine is now {quoted(hire.details.machine)}.")
     :new_supplier if hire.details.supplier.is_blank() =>
       ("Your hire's supplier has changed", "It no longer names a supplier.")
     :new_supplier =>
-      ("Your hire's supplier has changed", "The supplier is now \"{hire.details.supplier}\".")
+      ("Your hire's supplier has changed", "The supplier is now {quoted(hire.details.supplier)}.")
     :new_pay_to =>
       ("How to pay has changed", "How to pay has changed, so check the link before you pay.")
+    :new_site(builder_id) => {
+      builder = try hire.builders.first_where(it => it.id == builder_id)
+      (name, site) = (account.name_of(db, builder_id), quoted(builder.site))
+      (
+        "A builder's site has changed",
+        "{name} has changed their site to {site}, so check the order with the supplier.",
+      )
+    }
   }
 
   Letter { subject, text }
 }
 
 // The words are the same, whatever the details for paying and the invitation link are.
-pub proof fn words_hide_secrets(hire: Hire, other: Hire, id: Str, told: News) {
+pub proof fn words_hide_secrets(db: State, hire: Hire, other: Hire, id: Str, told: News) {
   require identical(other, Hire {
     ..hire,
     invite_code: other.invite_code,
     details: Details { ..hire.details, pay_to: other.details.pay_to },
   })
 
-  claim if words_for(hire, id, told) returns words and words_for(other, id, told) returns others {
+  claim if words_for(db, hire, id, told) returns words
+      and words_for(db, other, id, told) returns others {
     words == others
   }
 }

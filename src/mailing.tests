@@ -250,10 +250,7 @@ fn Reader.check_mail(self, mails: [List<Text>], hire: Overview?) {
   expect lines.filter(line => not may_say.has(line)) == []
 }
 
-test "everyone is mailed the latest of each kind of news that's still true, and nothing else" (
-  rounds: Rounds,
-) with scenarios {
-  set_time_limit(2m)
+fn play_rounds(rounds: [List<Step>]) {
   play(() => {
     Street { id, ann, bo, cy } = hill_street()
     readers = [copy ann, bo, cy].map(client => Reader { id: overview(client, id).my_id, client })
@@ -271,4 +268,40 @@ test "everyone is mailed the latest of each kind of news that's still true, and 
       }
     }
   })
+}
+
+test "everyone is mailed the latest of each kind of news that's still true, and nothing else" (
+  rounds: Rounds,
+) with scenarios {
+  set_time_limit(2m)
+  play_rounds(rounds)
+}
+
+// Generated rounds are seldom this busy.
+test "every kind of news waits beside the others, however the hire ends for its reader"
+    with scenarios {
+  set_time_limit(2m)
+  busy: List<Step> = [
+    :claim_day(:cy),
+    :book,
+    :settle_and_undo,
+    :change_site(:bo),
+    :change_site(:cy),
+    :change_site(:bo),
+    :change(:machine),
+    :change(:supplier),
+    :change(:pay_to),
+  ]
+
+  endings: List<List<Step>> = [
+    [],
+    [:reopen],
+    [:give_up_all(:cy), :book, :settle_and_undo],
+    [:leave(:bo), :remove(:bo), :change(:machine), :delete],
+    [:remove(:bo), :change(:machine), :give_up_all(:cy), :delete],
+    [:remove(:bo), :rejoin(:bo)],
+    [:remove(:bo), :rejoin(:bo), :claim_day(:bo), :delete],
+  ]
+
+  play_rounds([busy + endings[each(0..endings.size)], [:change(:notes)]])
 }

@@ -18,6 +18,7 @@ pub type News =
   | new_machine
   | new_supplier
   | new_pay_to
+  | new_site(builder_id: Text)  // Each builder's is a kind of its own.
   | lasting(Fact, Label)
 
 pub fn are_same_kind(one: News, other: News) -> Bool {
