@@ -105,6 +105,24 @@ test "the run sheet gives each turn, explains each gap, and words the order" {
   })
 }
 
+const gap_alone = "Each figure is for that gap alone, with the rest of the plan left as it is."
+
+// Sending it back at both gaps would make three bookings of $450, which is only $200 more.
+test "the run sheet says that each gap is priced alone, until there's only one" {
+  play(() => {
+    Street { id, ann, .. } = street()
+    claim_days(ann, id, [8, 11, 14])
+    tab = ann.open_tab("/hires/{id}?tab=run_sheet")
+    expect tab.has_text(css(".order"), "Total: $1,150") and tab.is_visible(gap_alone)
+    expect tab.texts(css(".gap small"))
+      == ["Sending it back would cost $450 more.", "Sending it back would cost $450 more."]
+
+    ann.send(Server.days.change(id, [], [march(14)]))
+    tab.reload()
+    expect tab.count(css(".gap")) == 1 and not tab.is_visible(gap_alone)
+  })
+}
+
 test "the run sheet says when keeping the machine costs the same, and orders to the latest site" {
   play(() => {
     Street { id, ann, bo, cy } = street()
