@@ -123,6 +123,23 @@ test "the run sheet says that each gap is priced alone, until there's only one" 
   })
 }
 
+type Day = Int where 2 <= it <= 31
+
+test "the run sheet says that each gap is priced alone whenever it has several, kept or not" (
+  claims: List<(Day, Bool)>,
+) {
+  play(() => {
+    Street { id, ann, bo, .. } = street()
+    is_bos = Map.of_pairs(claims)
+    claim_days(ann, id, is_bos.keys().filter(day => not is_bos[day]).map(day => Int(day)))
+    claim_days(bo, id, is_bos.keys().filter(day => is_bos[day]).map(day => Int(day)))
+    run_count = is_bos.keys().count(day => not claims.any(it => it.0 == day - 1))
+    tab = ann.open_tab("/hires/{id}?tab=run_sheet")
+    expect tab.count(css(".gap small")) == max(run_count - 1, 0)
+    expect tab.is_visible(gap_alone) == (run_count > 2)
+  })
+}
+
 test "the run sheet says when keeping the machine costs the same, and orders to the latest site" {
   play(() => {
     Street { id, ann, bo, cy } = street()
