@@ -55,7 +55,7 @@ Who may do what
 - Tapped days are only on that page until they're saved, so it asks before it's left or reloaded. It says so if it becomes too late to have one, or to give one up.
 - Only those who hold a day are asked to agree, and that includes the organiser if they hold one.
 - If keeping the machine costs the same as sending it back, the plan keeps it.
-- The run sheet prices each gap's other choice with the rest of the plan left as it is. Changing several gaps together may cost less than that.
+- The run sheet prices each gap's other choice with the rest of the plan left as it is. Changing several gaps together may cost less than that, so where there are several, the page says that each figure is for that gap alone.
 - The odd cents go to the shares that rounding down cut the most.
 - A hire's dates can't be set wholly in the past, or moved so that they leave out a claimed day.
 - The organiser can change the machine or the supplier even once it's booked, and the history gives the old and the new. Agreement stands, since yards do substitute machines.

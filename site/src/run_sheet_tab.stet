@@ -13,12 +13,18 @@ pub view RunSheetTab(hire: Overview) {
     return
   }
 
+  legs = legs_of(hire)
   <div class="with-aside">
     <section class="card stack">
       <h2>"Where it goes"</h2>
       <ol class="legs">
-        for leg in legs_of(hire) { <LegRow hire={hire} leg={leg}/> }
+        for leg in legs { <LegRow hire={hire} leg={leg}/> }
       </ol>
+      if legs.count(leg => leg.use is not :turn(_)) > 1 {
+        <p class="muted">
+          "Each figure is for that gap alone, with the rest of the plan left as it is."
+        </p>
+      }
     </section>
     <aside class="card stack">
       <h2>"For the supplier"</h2>
