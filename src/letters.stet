@@ -4,7 +4,7 @@ import ../share/wording { money, quoted }
 import ./access
 import ./account
 import ./hire { Hire }
-import ./news { Fact, News }
+import ./news { Fact, News, Occasion }
 import ./state { State }
 
 pub data Letter { subject: Text, text: Text }
@@ -38,27 +38,14 @@ fn gather(heading: Str, parts: [Letter], ending: Str) -> Letter? {
 
 // Returns none if the news is no longer true.
 fn words_for(db: State, hire: Hire, id: Str, told: News) -> Letter? {
-  quote = hire.quote()
-  (share, total) = (money(quote.due_from(id)), money(quote.total))
   (subject, text): (Text, Text) = match told {
-    :next_step(:agree_again) if hire.has_days(id) and not hire.agreed.has(id) => (
-      "Please check your share again",
-      "The days or rates have changed, so everyone has to agree again. Your share is now {share}.",
-    )
-    :next_step(:ready_to_book) if hire.has_everyone_agreed() and not hire.is_booked => (
-      "Your hire is ready to book",
-      "Everyone has agreed, so you can book it with the supplier for {total}.",
-    )
-    :next_step(:booked) if hire.is_booked and hire.has_days(id) => (
-      "Your hire is booked",
-      "It's booked, and your share is {share}. The link has your days, and how to pay.",
-    )
-    :reopened if not hire.is_booked => (
+    :next_step(occasion) => return words_for_step(hire, id, occasion)
+    :lasting(fact, _) => return words_for_fact(fact)
+    :reopened if hire.is_booked => return none
+    :reopened => (
       "Your hire has been reopened",
       "It's been reopened, so it's no longer booked, and the days and shares may change.",
     )
-    :next_step(_) | :reopened => return none
-    :lasting(fact, _) => return words_for_fact(fact)
     :new_machine =>
       ("Your hire has a different machine", "The machine is now {quoted(hire.details.machine)}.")
     :new_supplier if hire.details.supplier.is_blank() =>
@@ -92,6 +79,28 @@ pub proof fn words_hide_secrets(db: State, hire: Hire, other: Hire, id: Str, tol
       and words_for(db, other, id, told) returns others {
     words == others
   }
+}
+
+fn words_for_step(hire: Hire, id: Str, occasion: Occasion) -> Letter? {
+  quote = hire.quote()
+  (share, total) = (money(quote.due_from(id)), money(quote.total))
+  (subject, text): (Text, Text) = match occasion {
+    :agree_again if hire.has_days(id) and not hire.agreed.has(id) => (
+      "Please check your share again",
+      "The days or rates have changed, so everyone has to agree again. Your share is now {share}.",
+    )
+    :ready_to_book if hire.has_everyone_agreed() and not hire.is_booked => (
+      "Your hire is ready to book",
+      "Everyone has agreed, so you can book it with the supplier for {total}.",
+    )
+    :booked if hire.is_booked and hire.has_days(id) => (
+      "Your hire is booked",
+      "It's booked, and your share is {share}. The link has your days, and how to pay.",
+    )
+    else => return none
+  }
+
+  Letter { subject, text }
 }
 
 fn words_for_fact(fact: Fact) -> Letter {

@@ -11,7 +11,7 @@ import ./mail_settings { Mailer }
 import ./news { Item, Mailbox, News, Occasion }
 import ./state { State, database }
 
-// The job of sending what's in a mailbox. One that has news has one such job, so its mails go in
+// The job of sending what's in a mailbox. A mailbox with news has just one, so its mails go in
 // order. Only a job that an earlier release queued has an `occasion`, which is its news.
 data Notice { hire_id: Text, builder_id: Text, occasion: Occasion? = none }
 Notice is Json { is_saved = true }

@@ -14,6 +14,7 @@ pub view RunSheetTab(hire: Overview) {
   }
 
   legs = legs_of(hire)
+
   <div class="with-aside">
     <section class="card stack">
       <h2>"Where it goes"</h2>
