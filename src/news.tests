@@ -1,13 +1,17 @@
 // What a builder is mailed when their booking changes or goes.
-import calls { Seen }
+import calls { Edit, Seen }
+import tasks
 import server/scenarios { Checkpoint, checkpoint, kill, start, wait }
 import ./agreement
+import ./crew
 import ./days
 import ./history
 import ./leaving
 import ./main { play }
 import ./payments
-import ./samples { Street, book_now, edit_details, hill_street, mail_to, march, overview }
+import ./samples {
+  Street, agree_now, book_now, claim_days, edit_details, hill_street, mail_to, march, overview,
+}
 
 with scenarios
 
@@ -156,5 +160,37 @@ test "someone with no days is told that they're removed, unless they had already
     ann.send(Server.leaving.remove(Seen.of(shown.terms()), shown.my_id))
     wait(1h)
     expect mail_to(since, "Cy").size == if has_left { 0 } else { 1 }
+  })
+}
+
+test "news from several people at once all arrives, even across a crash" {
+  set_time_limit(2m)
+  play(() => {
+    Street { id, ann, bo, cy } = hill_street(is_booked: false)
+    claim_days(cy, id, [13])
+    for builder in [copy ann, copy bo, copy cy] { agree_now(builder, id) }
+    book_now(ann, id)
+    wait(1h)
+    (since, crashes) = (checkpoint(), each(false, true))
+    simulate(only: [], () => {
+      _ = tasks.map_index(3, i => match i {
+        0 => edit_details(ann, id, it => it.machine = "1 t digger")
+        1 => _ = bo.send(Server.crew.set_site(id, Edit.of("Lot 2", "Lot 9")))
+        else => _ = cy.send(Server.crew.set_site(id, Edit.of("Lot 3", "Lot 8")))
+      })
+
+      if crashes {
+        kill()
+        start([])
+      }
+
+      wait(1m)
+      for (name, news) in [("Ann", "Lot 9"), ("Ann", "Lot 8"), ("Bo", "is now"), ("Cy", "is now")] {
+        times = mail_to(since, name).count(mail => mail.any(line => line.contains(news)))
+
+        // A crash just after the relay has taken a mail can repeat it.
+        expect times == 1 or (crashes and times == 2)
+      }
+    })
   })
 }
