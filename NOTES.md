@@ -1,13 +1,7 @@
 # Notes
 
 ## Open questions about the spec
-- **What is a week?** We take it as any seven days in a row, and weekends are charged like other days. Some suppliers bill five working days as a week, and don't charge for a weekend.
-- **Is there a fee for pick-up too?** The spec names only a delivery fee. We charge it once each time that the machine comes out, so the organiser enters the fee for the round trip. Moving it between neighbours is free.
-- **What would someone "have paid alone"?** We take the cheapest plan for just their days, at the same rates and with their own deliveries.
-- **Does a change of rates clear agreement too?** The spec only says that a change of days does. We clear it, since people agreed to a price.
-- **Is the organiser trusted with the record of money?** Today they are. They can undo a real payment, reopen the hire and delete it, history and all. We could keep any hire that has ever had a payment.
-- **What if the organiser disappears?** Nobody can take over, so the hire can't be booked or settled, and a builder who has paid can't leave. The organiser or an admin could be allowed to hand it on.
-- **Should anyone be able to create an account?** Today they can. Each account's saves are limited, but someone with a hundred addresses could fill a 512 MB server in a day, or one account in a few months, and admins can't delete hires. share/joining.stet can make it by invitation only.
+- **Should every undone record be mailed?** Waiting news keeps the latest of each kind, and we count an undone payment and an undone refund as one kind. So if two of a builder's records are undone while their mail waits, it gives only the later. The history has both.
 
 ## Rules that must always hold
 The price
@@ -23,7 +17,7 @@ The days
 - Nobody claims a day that has passed, or that's outside the hire's dates.
 
 Agreement
-- Any change to the days or the rates clears everyone's agreement.
+- Any change to the days or the rates clears everyone's agreement, since people agreed to a price.
 - Nobody agrees for someone else, or to a price that they weren't shown.
 - A hire is only booked once it has a claimed day, and everyone who has one has agreed. Its days and rates then stay as they are.
 - From the start of a booked hire's first claimed day, in its own state, it isn't reopened, or moved to a state where that day hasn't begun.
@@ -39,6 +33,9 @@ The mail
 - Nobody is mailed about what they did themselves.
 - No mail carries the details for paying or the invitation link.
 
+The history
+- A change to the machine, the supplier or a booked day's site is in the history, with the old and the new.
+
 Who may do what
 - **A visitor** can create an account and sign in.
 - **Anyone who's signed in** can start a hire, and is then its organiser. With a hire's invitation link, they see its machine, dates, rates and organiser, and can join. They see nothing else of a hire that they're not in.
@@ -48,6 +45,9 @@ Who may do what
 
 ## Other rules that a user would notice
 - Amounts are Australian dollars, entered with GST. A rate or a fee is at most $20,000.
+- A week is any seven days in a row, and weekends are charged like other days.
+- There's one fee, charged each time that the machine comes out, so the organiser enters it for the round trip. Moving it between neighbours is free.
+- What someone would have paid alone is the cheapest plan for just their days, at the same rates and with their own deliveries.
 - A hire's dates span at most 366 days, and it has at most 30 builders.
 - In any 24 hours, someone adds at most 500 entries to the histories of their hires. Messages count, and so does starting a hire. A deleted hire's entries don't.
 - "Today" is the date in the hire's state or territory.
@@ -58,7 +58,7 @@ Who may do what
 - The run sheet prices each gap's other choice with the rest of the plan left as it is. Changing several gaps together may cost less than that, so where there are several, the page says that each figure is for that gap alone.
 - The odd cents go to the shares that rounding down cut the most.
 - A hire's dates can't be set wholly in the past, or moved so that they leave out a claimed day.
-- The organiser can change the machine or the supplier even once it's booked, and the history gives the old and the new. Agreement stands, since yards do substitute machines.
+- The organiser can change the machine or the supplier even once it's booked. Agreement stands, since yards do substitute machines.
 - When a hire is reopened, agreement stands until something changes.
 - Before a reopening, the page warns the organiser to put the order on hold. Before a booking, it says when reopening ends, or that it already has.
 - Until a hire is booked, a day that has passed can still be given up, since the machine may never have come. The organiser can also mark such a hire as booked late.
@@ -68,7 +68,7 @@ Who may do what
 - A hire's messages and history can't be edited, and go only when the hire is deleted. Someone who joins later can read them all.
 - Mail goes to a builder when someone else's change clears their agreement and when the hire is booked, and to the organiser when everyone has agreed. Messages aren't mailed.
 - Each builder who holds a day is mailed when the hire is reopened or deleted, and when its machine, its supplier or how to pay changes, whether or not it's booked.
-- When someone who holds a day in a booked hire changes their site, the history gives both sites, and the organiser is mailed. If that has to wait, they hear of each such builder who is still in the hire.
+- When someone who holds a day in a booked hire changes their site, the organiser is mailed. If that has to wait, they hear of each such builder who is still in the hire.
 - A builder is mailed when they're removed, unless they had already left, and when the record of their payment or refund is undone. That mail and the history give the amount.
 - A mail about a hire that its reader can no longer open names the machine and the organiser, and has no link. It only tells of a removal, a deletion or an undone record.
 - A builder gets up to five mails about a hire at once, and then one every ten minutes. News that has to wait goes out together in the next mail: the latest of each kind, less what's no longer true. A removal, a deletion and an undone record always stay true. Being asked to agree again, being ready to book and being booked are one kind.

@@ -6,10 +6,14 @@ A web app for Australian owner-builders who share one equipment hire. An organis
     stet test --scripts   # runs the tests, which need Node 22.15 or later and Chromium
     stet prove            # proves the claims
 
-It starts with no settings and no data. Create an account with the code that's printed, and start a hire. NOTES.md has the rules, and the questions that the brief leaves open.
+It starts with no settings and no data. Create an account with the code that's printed, and start a hire. NOTES.md has the rules, and any question that's still open.
 
 ## Limits
 - **Only a booking holds builders to their shares.** The app can't know whether a machine came, so in an unbooked hire even a day that has passed can be given up. If a reopened hire's machine comes anyway, a builder can use it, drop out and owe nothing. So put the order on hold until it's booked again.
+- **The first day goes by the state that the hire names.** Until that day begins, the organiser can name one further west, which leaves up to three more hours to reopen it.
+- **The organiser is trusted with the record of money.** They can undo a real payment, reopen the hire and delete it, history and all. The builder is mailed, but the app keeps nothing.
+- **A hire can't be handed over.** If its organiser disappears, it can't be booked or settled, and a builder who has paid can't leave.
+- **Anyone can sign up.** Each account's saves are limited, but someone with a hundred addresses could fill a 512 MB server in a day, or one account in a few months, and admins can't delete hires. share/joining.stet can make it by invitation only.
 
 ## What's proved
 Each of these says that an answer or a save is right. That one always comes, with no overflow or panic, is only tested, up to a whole year at the highest rates.
@@ -44,6 +48,11 @@ For the run sheet (site/src/run_sheet.stet and stays.stet):
 For the calendar (site/src/picks.stet):
 - Each tap that would change a builder's days is listed either to be saved or as too late. Which of the two, and that the page shows it, are only tested.
 
+For the mail (src/news.stet, src/letters.stet and src/secrecy.stet):
+- Adding news to what's waiting keeps a removal, a deletion and an undone record, though a later undone record replaces an earlier one. Clearing away what was sent keeps the rest.
+- Someone who is out of a hire is mailed the same as if there were no such hire, so it all comes from the news that was left for them.
+- The words for a piece of news don't depend on the details for paying or the invitation link. That the heading and the link around them don't either is only tested.
+
 For who sees what (src/access.stet, src/secrecy.stet and src/leaving.stet):
 - A query or a mutation can only look inside a hire or its history through src/access.stet. That gives a hire only for the id of one of its builders, or for its invitation code. The mutation for joining takes that code.
 - The query for a hire's page sends nobody but the organiser anything that depends on the link, and answers an outsider as if there were no such hire.
@@ -51,6 +60,8 @@ For who sees what (src/access.stet, src/secrecy.stet and src/leaving.stet):
 
 ## What's checked at every save, and tested
 - A hire's history is only added to, by its builders in their own names, until the hire is deleted. That covers its messages.
+- A change to the machine, the supplier or a booked day's site comes with an entry that has the old and the new.
+- News is only left for someone who is in the hire, and never for whoever made the change. No user's change takes any away, except by news of the same kind.
 - Nobody goes over the daily limit on changes and messages.
 - Only staff can set someone else's name.
 - A hire's days, agreement and money belong to builders who are in it. That's proved of each change, and this check also covers the hires that a new release starts with. The proof that what's due adds up rests on it.
@@ -60,12 +71,14 @@ For who sees what (src/access.stet, src/secrecy.stet and src/leaving.stet):
 - That the other queries pass the signed-in user's id and show no link, and how little an invitation shows.
 - What the run sheet says that each gap saves, whether it's marked as kept or sent back, its delivery and pick-up marks, and the words of the order. Those are compared with a slow model on generated hires.
 - How the page draws each figure, and the sums that it does itself, such as what's still to come in. The tests read those back, and compare them with sums that were done by hand.
-- The mail, the amounts in the history, and the limit of 30 builders.
+- Who is mailed what, and that waiting news goes out together, less what's no longer true. Generated steps are compared with a plain model (src/mailing.tests).
+- That no query shows waiting news, which has its own copy of a machine's name and an undone amount.
+- The limit on mail, the words and amounts in the history, and the limit of 30 builders.
 - Races, out-of-date screens, lost replies, crashes, and outsiders who call the server directly.
 
 ## Finding your way
 - share/ has the pricing, which the server and the page both run, so that a tap is priced before it's saved.
-- src/ is the server. Start at hire.stet for the data, rules.stet for how it may change, and access.stet for who may see it. The files that routes.stet lists export what the page calls.
+- src/ is the server. Start at hire.stet for the data, rules.stet for how it may change, and access.stet for who may see it. For the mail, news.stet is what's waiting, letters.stet words it and notices.stet sends it. The files that routes.stet lists export what the page calls.
 - site/src/ is the page, which starts at app.stet. Most of its tests are beside the server's, since they run both.
 
 The page uses Stet's look, tabs, dialogs, toasts, avatars and icons, and extra/data_table for the shares. The builders, the payments and the run sheet are short lists of sentences and buttons, so they aren't data tables. Stet has no calendar part, so that's our own.
