@@ -305,3 +305,7 @@ test "every kind of news waits beside the others, however the hire ends for its 
 
   play_rounds([busy + endings[each(0..endings.size)], [:change(:notes)]])
 }
+
+test "a removal doesn't ask that builder to agree again, even if they rejoin" with scenarios {
+  play_rounds([[:remove(:bo), :rejoin(:bo), :claim_day(:bo)]])
+}
