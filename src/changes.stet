@@ -29,10 +29,11 @@ pub fn save(
   record(edit db, edit tx, id, what, cleared: cleared)
 }
 
-// `cleared` are the builders whose agreement the change has cleared, who are mailed.
+// `cleared` are the builders whose agreement the change has cleared. Those who stay are mailed.
 pub fn record(edit db: State, edit tx: Tx, id: Str, take what: Happening, cleared: [Text] = []) {
   cleared_agreement = not cleared.is_empty()
+  staying = cleared.filter(builder_id => what != :removed(builder_id))
   event = Event { author_id: tx.user_id, at: tx.now, what, cleared_agreement }
   db.events.insert((id, tx.new_id()), Private(id, event))
-  notices.queue(edit db, edit tx, id, cleared, :next_step(:agree_again))
+  notices.queue(edit db, edit tx, id, staying, :next_step(:agree_again))
 }
