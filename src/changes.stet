@@ -31,6 +31,8 @@ pub fn save(
 
 // `cleared` are the builders whose agreement the change has cleared. Those who stay are mailed.
 pub fn record(edit db: State, edit tx: Tx, id: Str, take what: Happening, cleared: [Text] = []) {
+  claim identical(db.hires, old db.hires) and identical(db.names, old db.names)
+
   cleared_agreement = not cleared.is_empty()
   staying = cleared.filter(builder_id => what != :removed(builder_id))
   event = Event { author_id: tx.user_id, at: tx.now, what, cleared_agreement }

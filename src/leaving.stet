@@ -44,6 +44,7 @@ export mutation remove(
   }
 
   hire.invite_code = tx.new_id()
+  prove identical(db.hires, old db.hires) and db.holds(id, saved)
   prove rules.may_be_edited(saved, hire, user.id)
   db.save_hire(id, hire)
 }
