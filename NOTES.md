@@ -1,26 +1,30 @@
 # Notes
 
 ## Open questions about the spec
-- **Should every undone record be mailed?** Waiting news keeps the latest of each kind, and we count an undone payment and an undone refund as one kind. So if two of a builder's records are undone while their mail waits, it gives only the later. The history has both.
+- **Who should hear when a proposal ends without being turned down or confirmed?** If a change leaves its days matching the booking's, we count that as a change, and mail those who had to agree. A reopening is only mailed to those who hold a booked day, so someone who only had proposed days isn't told. Nobody is mailed about a lapse.
 
 ## Rules that must always hold
 The price
-- The plan covers every claimed day, and no other way of hiring at those rates costs less.
-- Its bookings are in order and apart, and each starts on a claimed day.
+- The plan covers every claimed day, and no other way of hiring at those rates costs less. After a confirmed change, that's of the ways that keep to where the machine was on each passed day.
+- The machine's stays are in order and apart, and each starts on a claimed day.
 - The shares add up to the plan's cost, to the cent.
 - Each share is in proportion to what that builder would have paid alone, to within a cent.
-- Nobody pays more than they would have alone, and someone with no days pays nothing.
+- Nobody pays more than they would have alone, and someone with no days pays nothing. A proposal in which anyone would can't be agreed or confirmed.
 
 The days
 - Only one builder holds a day.
 - Nobody claims a day for someone else, or takes theirs. A builder only loses a day by giving it up, by leaving, or by being removed by the organiser.
 - Nobody claims a day that has passed, or that's outside the hire's dates.
+- Those hold in a proposal too, and the hire's dates include every proposed day.
+- No confirmed change alters who held a passed day, or whether the machine was on site.
 
 Agreement
-- Any change to the days or the rates clears everyone's agreement, since people agreed to a price.
+- Any change to the days or the rates clears everyone's agreement, since people agreed to a price. Any change to a proposal clears all agreement to it, and a confirmed one is agreed by its holders.
 - Nobody agrees for someone else, or to a price that they weren't shown.
-- A hire is only booked once it has a claimed day, and everyone who has one has agreed. Its days and rates then stay as they are.
-- From the start of a booked hire's first claimed day, in its own state, it isn't reopened, or moved to a state where that day hasn't begun.
+- A hire is only booked once it has a claimed day, and everyone who has one has agreed. Its rates then stay as they are.
+- A booked hire's days and shares change only when everyone who holds a day, before or after, has agreed to the price that they were shown, even $0.
+- Only a booked hire has a proposal, and it has at most one. One that has lapsed never comes back.
+- From the start of a booked hire's first claimed day, in its own state, it isn't reopened, or moved to a state where that day hasn't begun. Only a confirmed change can put off its first day, or end the booking.
 
 The money
 - What each builder is shown as due is their share. With the organiser's own share, it all comes to the total.
@@ -39,8 +43,8 @@ The history
 Who may do what
 - **A visitor** can create an account and sign in.
 - **Anyone who's signed in** can start a hire, and is then its organiser. With a hire's invitation link, they see its machine, dates, rates and organiser, and can join. They see nothing else of a hire that they're not in.
-- **A builder,** who is anyone in a hire, sees all of it but the link. They claim and give up their own days, set their own site, agree to the price or take that back, post messages, and can leave.
-- **The organiser** is a builder too. Only they change the details and rates, replace the link, remove a builder, mark the hire as booked, reopen it, record payments and delete it.
+- **A builder,** who is anyone in a hire, sees all of it but the link. They claim and give up their own days, in a proposal if it's booked. They set their own site, agree to the price or take that back, post messages, and can leave. If they hold a day in the booking or the proposal, they agree to the proposal or turn it down.
+- **The organiser** is a builder too. Only they change the details and rates, replace the link, remove a builder, mark the hire as booked, confirm a proposal, reopen it, record payments and delete it. They can turn a proposal down even if they hold no day.
 - **Staff and admins** look after accounts. That gives them no way into a hire.
 
 ## Other rules that a user would notice
@@ -62,7 +66,7 @@ Who may do what
 - When a hire is reopened, agreement stands until something changes.
 - Before a reopening, the page warns the organiser to put the order on hold. Before a booking, it says when reopening ends, or that it already has.
 - Until a hire is booked, a day that has passed can still be given up, since the machine may never have come. The organiser can also mark such a hire as booked late.
-- Builders pay the organiser outside the app, once the hire is booked. The organiser records that, and can undo a builder's latest record, even a refund. If a paid share changes after a reopening, the difference is owed one way or the other.
+- Builders pay the organiser outside the app, once the hire is booked. The organiser records that, and can undo a builder's latest record, even a refund. If a paid share changes after a reopening or a confirmed change, the difference is owed one way or the other.
 - Removing a builder frees their days and replaces the link, even if they left a moment before. The organiser can't leave.
 - Nobody leaves or is removed while they hold days in a booked hire, and a hire isn't deleted while it's booked.
 - A hire's messages and history can't be edited, and go only when the hire is deleted. Someone who joins later can read them all.
@@ -71,7 +75,22 @@ Who may do what
 - When someone who holds a day in a booked hire changes their site, the organiser is mailed. If that has to wait, they hear of each such builder who is still in the hire.
 - A builder is mailed when they're removed, unless they had already left, and when the record of their payment or refund is undone. That mail and the history give the amount.
 - A mail about a hire that its reader can no longer open names the machine and the organiser, and has no link. It only tells of a removal, a deletion or an undone record.
-- A builder gets up to five mails about a hire at once, and then one every ten minutes. News that has to wait goes out together in the next mail: the latest of each kind, less what's no longer true. A removal, a deletion and an undone record always stay true. Being asked to agree again, being ready to book and being booked are one kind.
+- A builder gets up to five mails about a hire at once, and then one every ten minutes. News that has to wait goes out together in the next mail: the latest of each kind, less what's no longer true. A removal, a deletion and an undone record always stay true. Being asked to agree again, being ready to book and being booked are one kind. So is all news of a proposal, and so are an undone payment and an undone refund.
 - Mail waits for as long as the relay is down. One that the relay refuses for good is logged and dropped.
-- Someone can join a booked hire, but can't claim a day unless it's reopened.
+- Someone can join a booked hire, but can only propose days unless it's reopened.
 - A hire's organiser never changes.
+
+Changing a booked hire
+- A proposal starts from the booked days. Today can change, but no passed day. Once its days match the booking's, it's gone.
+- Until it's confirmed, the run sheet, what's owed and the home screen's figures follow the booking.
+- On each passed day the machine was on site or away, as the run sheet said, and on a spare day it was away. If it was on site yesterday, it can stay with no new fee or go back now, and its whole stay is priced afresh. If it was away, it needs a new delivery. Passed idle days are still paid for.
+- What someone would have paid alone goes by all of their new days, passed or not, and takes no account of where the machine was.
+- A machine that goes back after an idle day is collected from whoever had it last. The run sheet prices no other choice for a gap that had begun when the change was proposed.
+- Proposing isn't agreeing. Agreement to a proposal can't be taken back, but whoever gave it can still turn the proposal down.
+- If a confirmed change leaves no days, the hire is no longer booked. If its first day is now still to come, it can be reopened.
+- The last day to confirm a proposal is the first on which it differs from the booking, in its holder or in whether the machine is on site. After that it has lapsed, and the page says so until there's a new one or the hire is reopened.
+- Reopening ends a proposal. Someone who leaves or is removed loses their proposed days, which is a change to it.
+- Once a booked hire has begun or while it has a proposal, it isn't moved to a state where it's still yesterday, since a passed day could then change.
+- Those who have to agree are mailed their share when a proposal is made, changed, turned down or confirmed. The organiser is mailed when all have agreed.
+- The home screen says when a proposal is waiting for you to agree or to confirm. One that can't be agreed waits on nobody.
+- The history has each step of a proposal but a lapse, and a confirmation's old and new totals.
