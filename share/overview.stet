@@ -1,6 +1,7 @@
 // A hire as one of its builders sees it.
 import time { Date }
 import ./details { Details, ShortText }
+import ./past { Past }
 import ./quote { Holders, Quote }
 import ./rates { Rates }
 
@@ -8,7 +9,7 @@ import ./rates { Rates }
 pub data Neighbour { key id: Text, name: Text, site: ShortText, colour: Int }
 
 // All that the price depends on. A builder agrees to these, as they were shown.
-pub data Terms { key id: Text, rates: Rates, holders: Holders }
+pub data Terms { key id: Text, rates: Rates, holders: Holders, past: Past = Past {} }
 
 // A builder's share and what they've paid the organiser, in cents.
 pub data Balance { hire_id: Text, key builder_id: Text, due: Int, paid: Int, has_records: Bool }
@@ -27,6 +28,7 @@ pub data Overview {
   today: Date,
   builders: List<Neighbour>,
   holders: Holders,
+  past: Past,
   quote: Quote,
   agreed: List<Text>,
   is_booked: Bool,
@@ -40,7 +42,14 @@ pub data Overview {
 
 // Its quote is the one for the rates and days that it shows.
 pub spec fn Overview.is_priced(self) -> Bool {
-  identical(@quote, quote.quote(@details.rates, @holders))
+  identical(@quote, quote.quote(@details.rates, @holders, @past))
+}
+
+pub spec fn Overview.has_sound_plan(self) -> Bool { quote.fits(@quote.plan, @holders, @past) }
+
+// The machine goes back after a claimed day, or after one on which it had already stood idle.
+pub spec fn Overview.can_end_on(self, day: Date) -> Bool {
+  @holders.has(day) or @past.on_site.has(day.day_number())
 }
 
 pub fn Overview.builder(self, id: Str) -> Neighbour? {
@@ -55,19 +64,21 @@ pub fn Overview.days_of(self, id: Str) -> List<Date> {
   @holders.filter((_, holder) => holder == id).keys().sorted()
 }
 
-pub fn Overview.terms(self) -> Terms { Terms { id: @id, rates: @details.rates, holders: @holders } }
+pub fn Overview.terms(self) -> Terms {
+  Terms { id: @id, rates: @details.rates, holders: @holders, past: @past }
+}
 
 // If a page's terms are the saved ones, then so is every share that it shows.
 pub proof fn terms_fix_the_price(shown: Overview, saved: Terms) {
   require shown.is_priced() and shown.terms() == saved
-  claim if quote.quote(shown.details.rates, shown.holders) returns _
-      and quote.quote(saved.rates, saved.holders) returns price {
+  claim if quote.quote(shown.details.rates, shown.holders, shown.past) returns _
+      and quote.quote(saved.rates, saved.holders, saved.past) returns price {
     shown.quote.shares == price.shares and shown.quote.total == price.total
   }
 
-  prove identical(shown.details.rates, saved.rates)
+  prove identical(shown.details.rates, saved.rates) and identical(shown.past, saved.past)
 
-  quote.same_days_cost_the_same(saved.rates, shown.holders, saved.holders)
+  quote.same_days_cost_the_same(saved.rates, shown.holders, saved.holders, saved.past)
 }
 
 pub fn Overview.yet_to_agree(self) -> List<Neighbour> {

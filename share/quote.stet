@@ -2,11 +2,15 @@
 // that counts, and the page uses the same code to show what a change would do.
 import decimal
 import time { Date, DayNumber }
+import ./past { Past }
 import ./plan {
-  Booking, Rival, charge, cheapest, cost, covers, covers_all, includes, is_apart, is_unbeatable,
+  Booking, Rival, cheapest, cost, covers, covers_all, is_apart, is_unbeatable,
   only_goes_back_to_save,
 }
 import ./rates { Rates }
+import ./visits {
+  OtherPlan, Visit, are_apart, cheapest_from, cost_of, is_there, keeps_to, none_is_cheaper,
+}
 
 // The id of the builder who holds each claimed day. A day can't have two.
 pub type Holders = Map<Date, Text>
@@ -15,21 +19,32 @@ pub type Holders = Map<Date, Text>
 pub data Share { key builder_id: Text, alone: Int, pays: Int }
 
 // There's a share for each builder who holds a day.
-pub data Quote { plan: List<Booking>, total: Int, shares: List<Share> }
+pub data Quote { plan: List<Visit>, total: Int, shares: List<Share> }
 
-pub fn quote(rates: Rates, holders: Holders) -> Quote {
-  // The plan covers every claimed day, and nothing that does so costs less.
-  claim every day, _ in holders { covers(result.plan, day.day_number()) }
-  claim result.total == cost(rates, result.plan)
-  claim is_unbeatable(rates, all_days(holders), result.total)
+pub fn quote(rates: Rates, holders: Holders, past: Past) -> Quote {
+  // The plan covers every claimed day and keeps to the past, and nothing that does so costs less.
+  claim every day, _ in holders { is_there(result.plan, day.day_number()) }
+  claim keeps_to(result.plan, needed_days(holders, past), past.today)
+  claim result.total == cost_of(rates, result.plan)
+  claim none_is_cheaper(rates, needed_days(holders, past), past.today, result.total)
 
-  // Its bookings are in order and apart, and each starts on a claimed day. The machine only goes
-  // back if that's cheaper than keeping it.
-  claim fits(result.plan, holders)
-  claim only_goes_back_to_save(rates, result.plan, all_days(holders))
+  // Its visits are in order and apart, and each starts on a claimed day.
+  claim if past.suits(holders) { fits(result.plan, holders, past) }
+
+  // With no past, no bookings at all cost less, and the machine only goes back if that's cheaper
+  // than keeping it.
+  spec bookings = result.plan.map(visit => visit.booking)
+  claim if past.is_empty() {
+    is_unbeatable(rates, all_days(holders), result.total)
+      and is_apart(bookings)
+      and only_goes_back_to_save(rates, bookings, all_days(holders))
+  }
 
   // The shares add up to the total, and those who hold a day have one each.
-  claim result.shares.sum(share => share.pays) == result.total
+  claim if past.is_empty() or not holders.is_empty() {
+    result.shares.sum(share => share.pays) == result.total
+  }
+
   claim result.shares.map(share => share.builder_id) == builders_of(holders)
 
   // Each is less than a cent from its exact proportion.
@@ -42,11 +57,15 @@ pub fn quote(rates: Rates, holders: Holders) -> Quote {
     -all_alone < share.pays * all_alone - result.total * share.alone < all_alone
   }
 
-  // Nobody is worse off for sharing, and nobody is paid to take part.
-  claim every share in result.shares { 0 <= share.pays <= share.alone }
+  // Nobody is paid to take part, and only the past can leave someone worse off for sharing.
+  claim every share in result.shares { 0 <= share.pays }
+  claim if past.is_empty() or result.total <= all_alone {
+    every share in result.shares { share.pays <= share.alone }
+  }
 
-  plan = cheapest(rates, all_days(holders))
-  total = price_of(rates, plan)
+  plan = cheapest_from(rates, needed_days(holders, past), past.today)
+  booked = plan.map(visit => visit.booking)
+  total = price_of(rates, booked)
   ids = builders_of(holders)
   own_plans = ids.map(id => cheapest(rates, days_of(holders, id)))
   alone = own_plans.map(own => price_of(rates, own))
@@ -56,9 +75,12 @@ pub fn quote(rates: Rates, holders: Holders) -> Quote {
     any own in own_plans { covers(own, day.day_number()) }
   }
 
-  proof no_dearer_than_apart(rates, all_days(holders), total, own_plans)
+  prove if past.is_empty() { total <= alone.sum() } by {
+    no_dearer_than_apart(rates, all_days(holders), total, own_plans)
+  }
+
   prove every i in 0..ids.size { alone[i] > 0 } by { covering_costs(rates, own_plans[i]) }
-  proof covering_costs(rates, plan)
+  proof covering_costs(rates, booked)
 
   pays = split(total, alone)
   shares =
@@ -94,15 +116,18 @@ pub spec fn are_distinct(ids: [Text]) -> Bool {
   }
 }
 
+// Those who would pay more than they would have alone.
+pub fn Quote.worse_off(self) -> List<Share> { @shares.filter(share => share.pays > share.alone) }
+
 pub fn Quote.saving(self) -> Int { @shares.sum(share => share.alone) - @total }
 
 // All that the run sheet takes for granted about a plan.
-pub spec fn fits(plan: [Booking], holders: Holders) -> Bool {
-  is_apart(plan)
-    and (every day, _ in holders { covers(plan, day.day_number()) })
-    and every booking in plan {
-      includes(booking, booking.first)
-        and any day, _ in holders { day.day_number() == booking.first }
+pub spec fn fits(plan: [Visit], holders: Holders, past: Past) -> Bool {
+  are_apart(plan)
+    and (every day, _ in holders { is_there(plan, day.day_number()) })
+    and every visit in plan {
+      holders.has(Date.from_day_number(visit.booking.first))
+        and (holders.has(Date.from_day_number(visit.last)) or past.on_site.has(visit.last))
     }
 }
 
@@ -124,6 +149,17 @@ fn all_days(holders: Holders) -> List<DayNumber> {
   }
 
   holders.keys().map(day => day.day_number())
+}
+
+// The claimed days, and the passed ones on which the machine stood idle.
+pub fn needed_days(holders: Holders, past: Past) -> List<DayNumber> {
+  claim every day: DayNumber {
+    result.has(day) == (holders.has(Date.from_day_number(day)) or past.on_site.has(day))
+  }
+
+  claim if past.is_empty() { result == all_days(holders) }
+
+  all_days(holders) + past.on_site.filter(day => not holders.has(Date.from_day_number(day)))
 }
 
 fn days_of(holders: Holders, id: Str) -> List<DayNumber> {
@@ -165,11 +201,13 @@ fn without_repeats(ids: [Text]) -> List<Text> {
 
 // The odd cents go to the shares that rounding down cut the most.
 fn split(total: Int, weights: [Int]) -> List<Int> {
-  proved require weights.all(weight => weight > 0) and 0 <= total <= weights.sum()
-  claim result.size == weights.size and result.sum() == total
+  proved require weights.all(weight => weight > 0) and 0 <= total
+  claim result.size == weights.size and (weights.is_empty() or result.sum() == total)
   spec whole = weights.sum()
   claim every i in 0..weights.size { -whole < result[i] * whole - total * weights[i] < whole }
-  claim every i in 0..weights.size { 0 <= result[i] <= weights[i] }
+  claim every i in 0..weights.size {
+    0 <= result[i] and (total > whole or result[i] <= weights[i])
+  }
 
   if weights.is_empty() { return [] }
   decimal.split_by_weights(total, weights) else never
@@ -225,16 +263,18 @@ proof fn counted_once(ids: [Text], share: Share) {
 
 // Two sets of terms are compared with `==`, which ignores the order that days were claimed in. So
 // that order mustn't move a cent.
-pub proof fn same_days_cost_the_same(rates: Rates, shown: Holders, saved: Holders) {
+pub proof fn same_days_cost_the_same(rates: Rates, shown: Holders, saved: Holders, past: Past) {
   require shown == saved
-  claim quote(rates, shown).total == quote(rates, saved).total
-  claim quote(rates, shown).shares == quote(rates, saved).shares
+  claim quote(rates, shown, past).total == quote(rates, saved, past).total
+  claim quote(rates, shown, past).shares == quote(rates, saved, past).shares
 
-  (first, second) = (quote(rates, shown), quote(rates, saved))
+  (first, second) = (quote(rates, shown, past), quote(rates, saved, past))
   permutation_of_equal_maps(shown, saved)
   prove identical(shown.values().sorted(), saved.values().sorted())
   prove identical(builders_of(shown), builders_of(saved))
-  one_lowest_price(rates, all_days(shown), first.total, all_days(saved), second.total)
+  prove keeps_to(OtherPlan { visits: first.plan }.visits, needed_days(saved, past), past.today)
+  prove keeps_to(OtherPlan { visits: second.plan }.visits, needed_days(shown, past), past.today)
+  prove first.total == second.total
   prove every i in 0..first.shares.size { first.shares[i].alone == second.shares[i].alone } by {
     id = builders_of(shown)[i]
     one_lowest_price(

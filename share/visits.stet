@@ -16,6 +16,15 @@ pub fn is_on_site(plan: [Visit], day: Int) -> Bool {
   plan.any(visit => visit.has(day))
 }
 
+pub fn days_on_site(plan: [Visit]) -> List<DayNumber> {
+  claim every day: DayNumber { result.has(day) == is_there(plan, day) }
+
+  plan.flat_map(visit => {
+    first = visit.booking.first
+    List.filled_by(visit.last - first + 1, i => DayNumber(first + i))
+  })
+}
+
 // ## What "cheapest" means
 
 pub spec fn is_there(plan: [Visit], day: Int) -> Bool {

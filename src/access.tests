@@ -124,6 +124,9 @@ fn set_up_users(name: Str) -> Customer {
   expect signed_out.post("/_calls/sign_out", "").status() == 204
   ((clerk, _), (leaver, leaver_id)) =
     (invited("clerk-{name}", :staff), invited("left-{name}", :staff))
+
+  // Without a request to copy, the test may disable the organiser, who then can't remove anyone.
+  admin.send(Server.people.set_disabled(invited("spare-{name}").1, true))
   (builder, removed) = (joined("next-{name}"), joined("out-{name}"))
   id = hire_with(user, name, [copy builder, copy removed, copy leaver])
   claim_days(user, id, [10, 11])

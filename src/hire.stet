@@ -3,6 +3,7 @@ import calls { Seen }
 import time { Date }
 import ../share/details { Details, ShortText }
 import ../share/overview { Balance, Terms }
+import ../share/past { Past }
 import ../share/quote { Holders, Quote, are_distinct, share_in }
 import ./news { Label }
 import ./rules
@@ -22,6 +23,7 @@ pub data Hire {
   agreed: List<Text> = [],  // the ids of those who have agreed to the price as it stands
   is_booked: Bool = false,
   payments: List<Payment> = [],
+  past: Past = Past {},  // what the latest confirmed change had to keep to
 }
 
 pub fn Hire.has_builder(self, id: Str) -> Bool { @builders.any(builder => builder.id == id) }
@@ -41,7 +43,7 @@ pub fn Hire.has_everyone_agreed(self) -> Bool {
 }
 
 // The price is never saved, so it can't fall behind the days or the rates.
-pub fn Hire.quote(self) -> Quote { quote.quote(@details.rates, @holders) }
+pub fn Hire.quote(self) -> Quote { quote.quote(@details.rates, @holders, @past) }
 
 pub fn Hire.paid_by(self, builder_id: Str) -> Int {
   @payments.filter(payment => payment.builder_id == builder_id).sum(payment => payment.cents)
@@ -49,7 +51,7 @@ pub fn Hire.paid_by(self, builder_id: Str) -> Int {
 
 // There's one for each builder who has a share or has made a payment, apart from the organiser.
 pub fn Hire.balances(self, hire_id: Str) -> List<Balance> {
-  spec price = quote.quote(@details.rates, @holders)
+  spec price = quote.quote(@details.rates, @holders, @past)
   spec shares = price.shares
   claim every balance in result {
     balance.hire_id == hire_id
@@ -112,7 +114,7 @@ pub fn Hire.clear_agreement(edit self) -> List<Text> { replace(edit @agreed, [])
 // The terms come from the browser, so they're only compared with the saved ones.
 pub fn Hire.check_terms(self, seen: Seen<Terms>) {
   seen.check_unchanged(
-    Terms { id: seen.value.id, rates: @details.rates, holders: @holders },
+    Terms { id: seen.value.id, rates: @details.rates, holders: @holders, past: @past },
     message: "The days or rates have just changed. Check the new price, and try again.",
   )
 }

@@ -3,7 +3,7 @@ import calls { Edit }
 import server/backend { Now, Tx, User }
 import ../share/details { Details, Region }
 import ../share/overview { Neighbour, Overview }
-import ../share/quote { Quote, fits, share_in }
+import ../share/quote { Quote, share_in }
 import ../share/wording
 import ./access
 import ./account
@@ -32,6 +32,7 @@ export query one(user: User, db: State, now: Now, id: Text) -> Overview {
     today,
     builders: neighbours(db, hire),
     holders: hire.holders,
+    past: hire.past,
     quote: hire.quote(),
     agreed: hire.agreed,
     is_booked: hire.is_booked,
@@ -49,9 +50,10 @@ spec fn shows(shown: Overview, saved: Hire) -> Bool {
   Quote { shares, total, .. } = shown.quote
   shown.details == saved.details
     and identical(shown.holders, saved.holders)
+    and identical(shown.past, saved.past)
     and shown.organiser_id == saved.organiser_id
     and shown.is_priced()
-    and fits(shown.quote.plan, shown.holders)
+    and (not rules.is_whole(saved) or shown.has_sound_plan())
     and (every id: Text { shown.quote.due_from(id) == share_in(shares, id) })
     and identical(shown.balances, saved.balances(shown.id))
     and (not rules.is_whole(saved)

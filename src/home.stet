@@ -53,7 +53,7 @@ fn listing(db: State, builder_id: Str, id: Str, hire: Hire, now: Moment) -> List
 }
 
 spec fn share_in(hire: Hire, builder_id: Str) -> Int {
-  quote.share_in(quote.quote(hire.details.rates, hire.holders).shares, builder_id)
+  quote.share_in(quote.quote(hire.details.rates, hire.holders, hire.past).shares, builder_id)
 }
 
 fn standing(hire: Hire, builder_id: Str, today: Date) -> Standing {

@@ -4,6 +4,7 @@ import calls { Seen }
 import time { Date }
 import server/scenarios { TestClient, wait }
 import ../share/overview as views { Balance }
+import ../share/past { Past }
 import ../share/quote { quote }
 import ./main { play }
 import ./samples {
@@ -83,7 +84,7 @@ fn Model.take_step(edit self, step: Step, ids: [Text]) -> Bool {
       @is_booked = false
     }
     :settle(who) => {
-      share = quote(usual_rates, @holders_by_id(ids)).due_from(ids[Int(who)])
+      share = quote(usual_rates, @holders_by_id(ids), Past {}).due_from(ids[Int(who)])
       if who == :ann or share == @has_paid(who) or (share > @has_paid(who) and not @is_booked) {
         return false
       }

@@ -12,6 +12,7 @@ pub fn is_in(hire: Hire, id: Str) -> Bool { hire.builders.any(builder => builder
 pub fn starts_fresh(now: Hire, user: Str) -> Bool {
   now.organiser_id == user
     and now.holders.is_empty()
+    and now.past.is_empty()
     and now.agreed.is_empty()
     and not now.is_booked
     and now.payments.is_empty()
@@ -45,10 +46,16 @@ pub fn is_whole(hire: Hire) -> Bool {
     and days_belong(hire)
     and hire.agreed.all(id => hire.holders.any((_, holder) => holder == id))
     and money_belongs(hire)
+    and past_belongs(hire)
 }
 
 pub fn days_belong(hire: Hire) -> Bool {
   hire.holders.all((day, holder) => is_in(hire, holder) and hire.details.period.has(day))
+}
+
+fn past_belongs(hire: Hire) -> Bool {
+  hire.past.is_empty()
+    or (hire.is_booked and not hire.holders.is_empty() and hire.past.suits(hire.holders))
 }
 
 fn money_belongs(hire: Hire) -> Bool {
@@ -112,7 +119,7 @@ pub fn new_days_are_open(was: Hire, now: Hire, moment: Moment) -> Bool {
 // ## Agreement
 
 fn has_same_terms(was: Hire, now: Hire) -> Bool {
-  now.holders == was.holders and now.details.rates == was.details.rates
+  now.holders == was.holders and now.past == was.past and now.details.rates == was.details.rates
 }
 
 fn a_change_clears_agreement(was: Hire, now: Hire) -> Bool {
@@ -185,7 +192,7 @@ fn is_settlement(was: Hire, now: Hire) -> Bool {
     and is_in(was, id)
     and id != was.organiser_id
     and (cents < 0 or (cents > 0 and was.is_booked))
-    and paid(was, id) + cents == quote(was.details.rates, was.holders).due_from(id)
+    and paid(was, id) + cents == quote(was.details.rates, was.holders, was.past).due_from(id)
 }
 
 // Only a builder's latest record can go.

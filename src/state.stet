@@ -236,6 +236,7 @@ pub spec fn State.decides_only_on(self, seen: Seen<Terms>?, id: Str, hire: Hire)
     and shown.value.id == id
     and shown.value.rates == hire.details.rates
     and shown.value.holders == hire.holders
+    and shown.value.past == hire.past
   is_as_seen
     or (@hires.row(id) is some(stored)
       and stored.read(private_rows.read_as(stored.owner)) is some(saved)

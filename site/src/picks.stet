@@ -2,7 +2,7 @@
 // everyone's agreement, so a stray tap mustn't.
 import time { Date }
 import ../../share/overview { Overview }
-import ../../share/quote { fits, quote }
+import ../../share/quote { quote }
 
 // Whether the builder wants each day that they've tapped.
 pub type Picks = Map<Date, Bool>
@@ -46,12 +46,12 @@ pub fn Change.is_empty(self) -> Bool { @claiming.is_empty() and @giving_up.is_em
 
 // The hire as it would be once the change was saved.
 pub fn preview(hire: Overview, change: Change) -> Overview {
-  claim if fits(hire.quote.plan, hire.holders) { fits(result.quote.plan, result.holders) }
+  claim if hire.has_sound_plan() and result.past.suits(result.holders) { result.has_sound_plan() }
 
   var changed = copy hire
   if change.is_empty() { return changed }
   for day in change.giving_up { changed.holders.swap_remove(day) }
   for day in change.claiming { changed.holders[day] = hire.my_id }
-  changed.quote = quote(hire.details.rates, changed.holders)
+  changed.quote = quote(hire.details.rates, changed.holders, hire.past)
   changed
 }

@@ -2,13 +2,14 @@
 import time { Date }
 import ../../share/overview { Overview }
 import ../../share/plan { booking_for }
-import ../../share/quote { Holders, fits }
+import ../../share/quote { Holders }
 import ../../share/rates { Rates }
 import ../../share/wording { money }
 import ./stays { Stay, stays_of }
 
 // A gap's `saving` is how much more the other choice would cost, if nothing else were changed.
-pub type Use = turn(builder_id: Text) | kept(saving: Int) | sent_back(saving: Int)
+// There was no choice about a gap that had begun when the booking was changed.
+pub type Use = turn(builder_id: Text) | kept(saving: Int?) | sent_back(saving: Int?)
 
 pub data Leg {
   key first: Date,
@@ -45,8 +46,8 @@ spec fn span(legs: [Leg], first: Date, last: Date) -> Bool {
 }
 
 pub fn legs_of(hire: Overview) -> List<Leg> {
-  claim if fits(hire.quote.plan, hire.holders) { are_true_to(result, hire.holders) }
-  claim if fits(hire.quote.plan, hire.holders) {
+  claim if hire.has_sound_plan() { are_true_to(result, hire.holders) }
+  claim if hire.has_sound_plan() {
     every day, _ in hire.holders {
       result.size > 0
         and result[0].first.day_number()
@@ -55,13 +56,13 @@ pub fn legs_of(hire: Overview) -> List<Leg> {
     }
   }
 
-  claim if fits(hire.quote.plan, hire.holders) and result.size > 0 {
-    hire.holders.has(result[0].first) and hire.holders.has(result[result.size - 1].last)
+  claim if hire.has_sound_plan() and result.size > 0 {
+    hire.holders.has(result[0].first) and hire.can_end_on(result[result.size - 1].last)
   }
 
   (stays, rates) = (stays_of(hire), hire.details.rates)
   var legs = List<Leg>()
-  spec is_sound = fits(hire.quote.plan, hire.holders)
+  spec is_sound = hire.has_sound_plan()
   for i, stay in stays {
     invariant if is_sound { are_true_to(legs, hire.holders) }
     invariant if is_sound {
@@ -71,9 +72,8 @@ pub fn legs_of(hire: Overview) -> List<Leg> {
     if i > 0 {
       earlier = stays[i - 1]
       apart = earlier.booking.price(rates) + stay.booking.price(rates)
-      legs.push(
-        gap(earlier.last, stay.first, :sent_back(price(rates, earlier.first, stay.last) - apart))
-      )
+      saving = price(rates, earlier.first, stay.last) - apart
+      legs.push(gap(earlier.last, stay.first, :sent_back(if_chosen(hire, earlier.last, saving))))
     }
 
     legs.append(legs_in(hire, stay))
@@ -96,7 +96,8 @@ fn legs_in(hire: Overview, stay: Stay) -> List<Leg> {
     if i > 0 and time.days_between(stay.days[i - 1], day) > 1 {
       previous = stay.days[i - 1]
       apart = price(rates, stay.first, previous) + price(rates, day, stay.last)
-      legs.push(gap(previous, day, :kept(apart - stay.booking.price(rates))))
+      saving = apart - stay.booking.price(rates)
+      legs.push(gap(previous, day, :kept(if_chosen(hire, previous, saving))))
     }
 
     turn = Use.turn(copy hire.holders[day])
@@ -107,11 +108,21 @@ fn legs_in(hire: Overview, stay: Stay) -> List<Leg> {
     }
   }
 
+  if stay.last_claimed() != stay.last {
+    first_idle = stay.last_claimed().plus_days(1) else panic("the stay goes on after it")
+    legs.push(Leg { first: first_idle, last: stay.last, use: :kept(none) })
+  }
+
   legs[legs.size - 1].is_collected = true
   legs
 }
 
-// The days between two claimed ones.
+// Returns none if the gap that follows `before` had already begun.
+fn if_chosen(hire: Overview, before: Date, saving: Int) -> Int? {
+  if before.day_number() + 1 < hire.past.today { none } else { saving }
+}
+
+// The days between these two.
 fn gap(before: Date, after: Date, take use: Use) -> Leg {
   claim result.use == old use
   claim if before.day_number() < after.day_number() {
@@ -133,7 +144,7 @@ pub fn order_text(hire: Overview) -> Text {
     cost = money(stay.booking.price(hire.details.rates))
     lines.push("")
     lines.push("Deliver on {wording.date(stay.first)} to {address(hire, stay.first)}.")
-    lines.push("Collect after {wording.date(stay.last)} from {address(hire, stay.last)}.")
+    lines.push("Collect after {wording.date(stay.last)} from {address(hire, stay.last_claimed())}.")
     lines.push("{stay.terms()} + delivery: {cost}")
   }
 

@@ -2,6 +2,7 @@
 // at a time and prices a booking by trying each number of weeks.
 import ../../share/details { Details, Period }
 import ../../share/overview { Neighbour }
+import ../../share/past { Past }
 import ../../share/quote { quote }
 import ../../share/rates { Dollars }
 import ./stays { Whereabouts, whereabouts }
@@ -34,8 +35,9 @@ fn hire_of(claims: [(SmallDay, Holder)], prices: Prices) -> Overview {
     },
     today: date_at(0),
     builders: Holder.all.map(it => Neighbour { id: it.name, name: it.name, site: "", colour: 0 }),
-    quote: quote(rates, holders),
+    quote: quote(rates, holders, Past {}),
     holders,
+    past: Past {},
     agreed: [],
     is_booked: false,
     has_begun: false,
@@ -61,7 +63,7 @@ fn model_price(hire: Overview, first: Int, last: Int) -> Int {
 fn model_visits(hire: Overview) -> List<List<Int>> {
   var visits = List<List<Int>>()
   for day in 0..40 {
-    if hire.quote.plan.any(booking => booking.first == date_at(day).day_number()) {
+    if hire.quote.plan.any(visit => visit.booking.first == date_at(day).day_number()) {
       visits.push([])
     }
 
@@ -113,8 +115,8 @@ test "no gap is said to save less than nothing, and the machine never goes back 
   prices: Prices,
 ) {
   for leg in legs_of(hire_of(claims, prices)) {
-    if leg.use is :kept(saving) { expect saving >= 0 }
-    if leg.use is :sent_back(saving) { expect saving > 0 }
+    if leg.use is :kept(some(saving)) { expect saving >= 0 }
+    if leg.use is :sent_back(some(saving)) { expect saving > 0 }
   }
 }
 
@@ -129,7 +131,7 @@ test "the order names each delivery and pick-up, and its prices add up to its to
     (delivery, pick_up) = (date_at(first), date_at(last))
     expected += "\nDeliver on {wording.date(delivery)} to {hire.holders[delivery]}."
     expected += "\nCollect after {wording.date(pick_up)} from {hire.holders[pick_up]}.\n"
-    booking = hire.quote.plan[i]
+    booking = hire.quote.plan[i].booking
     if booking.weeks > 0 { expected += "{booking.weeks.with_noun("week", "weeks")} + " }
     if booking.days > 0 { expected += "{booking.days.with_noun("day", "days")} + " }
     expected += "delivery: {money(model_price(hire, first, last))}\n"
@@ -150,7 +152,9 @@ test "the calendar shows the machine on site, and idle, on the same days as the 
     use = model_use(hire, visits, day)
     if use is some(:kept(_)) { idle += 1 }
     number = date_at(day).day_number()
-    is_paid_for = hire.quote.plan.any(it => it.first <= number < it.first + 7 * it.weeks + it.days)
+    is_paid_for = hire.quote.plan
+      .map(it => it.booking)
+      .any(it => it.first <= number < it.first + 7 * it.weeks + it.days)
     expected: Whereabouts = match use {
       some(:turn(_)) if visits.any(visit => visit[0] == day) => :arriving
       some(:turn(_) | :kept(_)) => :on_site
@@ -161,4 +165,63 @@ test "the calendar shows the machine on site, and idle, on the same days as the 
   }
 
   expect stays.sum(stay => stay.idle_days()) == idle
+}
+
+// ## Once a booking has been changed
+
+// The hire once its days from `today` on have become `later`.
+fn changed(booked: Overview, today: Int, later: [(SmallDay, Holder)]) -> Overview {
+  var hire = copy booked
+  hire.holders.retain((day, _) => day < date_at(today))
+  for (day, holder) in later {
+    if day >= today { hire.holders[date_at(day)] = holder.name }
+  }
+
+  hire.past = Past.of(booked.quote.plan, date_at(today))
+  hire.quote = quote(hire.details.rates, hire.holders, hire.past)
+  hire
+}
+
+fn is_here(hire: Overview, day: Int) -> Bool {
+  leg = legs_of(hire).first_where(it => it.first <= date_at(day) <= it.last) else return false
+  leg.use is not :sent_back(_)
+}
+
+test "a change leaves the passed days as they were, and only prices a gap that's still to come" (
+  claims: List<(SmallDay, Holder)>,
+  today: SmallDay,
+  later: List<(SmallDay, Holder)>,
+  prices: Prices,
+) {
+  booked = hire_of(claims, prices)
+  hire = changed(booked, today, later)
+  for day in 0..today { expect is_here(hire, day) == is_here(booked, day) }
+  for day in 0..40 {
+    expect (whereabouts(stays_of(hire), date_at(day)) is :arriving | :on_site) == is_here(hire, day)
+  }
+
+  for leg in legs_of(hire) {
+    if leg.use is :kept(saving) | :sent_back(saving) {
+      expect (saving is none) == (leg.first < date_at(today))
+    }
+
+    if leg.use is :kept(some(saving)) { expect saving >= 0 }
+    if leg.use is :sent_back(some(saving)) { expect saving > 0 }
+  }
+}
+
+test "a machine that goes back after an idle day is collected from whoever had it last" {
+  booked = hire_of([(0, :ann), (1, :bo), (4, :cy)], Prices { daily: 3, weekly: 9, delivery: 3 })
+  hire = changed(booked, 3, [])
+  expect legs_of(hire).last()
+    == Leg { first: date_at(2), last: date_at(2), use: :kept(none), is_collected: true }
+  expect order_text(hire) == """
+    Digger
+
+    Deliver on Wed 15 Dec to ann.
+    Collect after Fri 17 Dec from bo.
+    3 days + delivery: $11
+
+    Total: $11
+    """
 }

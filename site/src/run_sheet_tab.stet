@@ -21,7 +21,7 @@ pub view RunSheetTab(hire: Overview) {
       <ol class="legs">
         for leg in legs { <LegRow hire={hire} leg={leg}/> }
       </ol>
-      if legs.count(leg => leg.use is not :turn(_)) > 1 {
+      if legs.count(leg => leg.use is :kept(some(_)) | :sent_back(some(_))) > 1 {
         <p class="muted">
           "Each figure is for that gap alone, with the rest of the plan left as it is."
         </p>
@@ -70,7 +70,8 @@ view LegRow(hire: Overview, leg: Leg) {
   </li>
 }
 
-fn comparison(alternative: Str, saving: Int) -> Text {
+fn comparison(alternative: Str, found: Int?) -> Text {
+  saving = found else return "This had begun when the booking was changed."
   if saving == 0 {
     "{alternative} would cost the same."
   } else {

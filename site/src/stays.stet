@@ -2,18 +2,25 @@
 import time { Date }
 import ../../share/overview { Overview }
 import ../../share/plan { Booking, includes }
-import ../../share/quote { Holders, fits }
+import ../../share/quote { Holders }
+import ../../share/visits { Visit }
 
-// The machine's time on site for one booking. `days` are the claimed ones, in order. It can go back
-// after the `last` of them, but a weekly rate may have paid for longer.
+// The machine's time on site for one booking. `days` are the claimed ones, in order. It goes back
+// after the last of them, unless a change found it standing idle. A weekly rate may have paid for
+// longer.
 pub data Stay { key first: Date, last: Date, days: List<Date>, booking: Booking }
 
 pub fn stays_of(hire: Overview) -> List<Stay> {
-  claim result.map(stay => stay.booking) == hire.quote.plan
+  claim result.size == hire.quote.plan.size
+  claim every i in 0..result.size {
+    result[i].booking == hire.quote.plan[i].booking
+      and result[i].first.day_number() == hire.quote.plan[i].booking.first
+      and result[i].last.day_number() == hire.quote.plan[i].last
+  }
 
   // Every claimed day is in a stay, and there's at least a day between one stay and the next.
-  claim if fits(hire.quote.plan, hire.holders) {
-    (every stay in result { stay.is_true_to(hire.holders) })
+  claim if hire.has_sound_plan() {
+    (every stay in result { stay.is_true_to(hire.holders) and hire.can_end_on(stay.last) })
       and (every day, _ in hire.holders {
         any stay in result { stay.days.has(day) }
       })
@@ -28,47 +35,44 @@ pub fn stays_of(hire: Overview) -> List<Stay> {
   prove is_in_order(claimed)
   prove (every day in claimed { hire.holders.has(day) })
     and every day, _ in hire.holders { claimed.has(day) }
-  stays = hire.quote.plan.map(booking => stay_for(booking, claimed))
-  prove every i in 0..stays.size {
-    if fits(hire.quote.plan, hire.holders) { stays[i].is_true_to(hire.holders) }
-  } by {
-    stay = stays[i]
-    prove any day in claimed { day.day_number() == stay.booking.first }
-    prove stay.days.first() == stay.first
-    prove every day in stay.days {
-      hire.holders.has(day) and includes(stay.booking, day.day_number())
-    }
-  }
-
-  stays
+  hire.quote.plan.map(visit => stay_for(visit, claimed))
 }
 
-fn stay_for(booking: Booking, claimed: [Date]) -> Stay {
+fn stay_for(visit: Visit, claimed: [Date]) -> Stay {
   proved require is_in_order(claimed)
-  claim result.booking == booking and result.first.day_number() == booking.first
-  claim is_in_order(result.days) and result.days.last() == result.last
-  claim every day in claimed { result.days.has(day) == includes(booking, day.day_number()) }
-  claim every day in result.days { claimed.has(day) and includes(booking, day.day_number()) }
-  claim every day in claimed {
-    if day.day_number() == booking.first { result.first == day and result.days.first() == day }
-  }
+  claim result.booking == visit.booking and result.first.day_number() == visit.booking.first
+  claim is_in_order(result.days) and result.last.day_number() == visit.last
+  claim every day in claimed { result.days.has(day) == visit.has(day.day_number()) }
+  claim every day in result.days { claimed.has(day) and visit.has(day.day_number()) }
+  claim if claimed.has(result.first) { result.days.first() == result.first }
 
-  days = claimed.filter(day => booking.first <= day.day_number() <= booking.last())
-  last = days.last() else panic("a booking starts on a claimed day")
-  Stay { first: Date.from_day_number(booking.first), last, days, booking }
+  Stay {
+    first: Date.from_day_number(visit.booking.first),
+    last: Date.from_day_number(visit.last),
+    days: claimed.filter(day => visit.has(day.day_number())),
+    booking: visit.booking,
+  }
 }
 
-// It's delivered and collected on claimed days that are paid for, and lists just the claimed days
-// from one to the other.
+// It's delivered on a claimed day, is paid for until it's collected, and lists just the claimed
+// days from one to the other.
 pub spec fn Stay.is_true_to(self, holders: Holders) -> Bool {
   @days.first() == @first
-    and @days.last() == @last
+    and includes(@booking, @first.day_number())
+    and includes(@booking, @last.day_number())
     and is_in_order(@days)
-    and (every day in @days { holders.has(day) and includes(@booking, day.day_number()) })
+    and (every day in @days { holders.has(day) and @has(day) })
     and every day, _ in holders {
-      if @first.day_number() <= day.day_number() <= @last.day_number() { @days.has(day) }
+      if @has(day) { @days.has(day) }
     }
 }
+
+fn Stay.has(self, day: Date) -> Bool {
+  @first.day_number() <= day.day_number() <= @last.day_number()
+}
+
+// The last day that anyone has it.
+pub fn Stay.last_claimed(self) -> Date { @days.last() else panic("a stay starts on a claimed day") }
 
 spec fn is_in_order(days: [Date]) -> Bool {
   every j in 0..days.size {
@@ -90,11 +94,10 @@ pub fn Stay.terms(self) -> Text {
 pub type Whereabouts = arriving | on_site | spare | away
 
 pub fn whereabouts(stays: [Stay], day: Date) -> Whereabouts {
-  for stay in stays {
-    if day == stay.first { return :arriving }
-    if stay.first < day <= stay.last { return :on_site }
-    if stay.last < day and day.day_number() <= stay.booking.last() { return :spare }
+  if stays.first_where(it => it.has(day)) is some(stay) {
+    return if day == stay.first { :arriving } else { :on_site }
   }
 
-  :away
+  is_paid_for = stays.any(stay => stay.last < day and day.day_number() <= stay.booking.last())
+  if is_paid_for { :spare } else { :away }
 }
