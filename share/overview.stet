@@ -22,6 +22,9 @@ pub fn Balance.can_settle(self, is_booked: Bool) -> Bool {
   @paid > @due or (is_booked and @paid < @due)
 }
 
+// A change to a booked hire, which can be confirmed until the end of `last_day`.
+pub data Proposed { holders: Holders, past: Past, quote: Quote, agreed: List<Text>, last_day: Date }
+
 pub data Overview {
   id: Text,
   details: Details,
@@ -34,6 +37,8 @@ pub data Overview {
   is_booked: Bool,
   has_begun: Bool,  // whether a claimed day has begun
   balances: List<Balance>,
+  proposal: Proposed? = none,
+  lapsed_after: Date? = none,  // the last day of the latest proposal, if it lapsed
   my_id: Text,
   organiser_id: Text,
   may_organise: Bool,
@@ -89,4 +94,10 @@ pub fn Overview.yet_to_agree(self) -> List<Neighbour> {
 
 pub fn Overview.has_everyone_agreed(self) -> Bool {
   not @holders.is_empty() and @yet_to_agree().is_empty()
+}
+
+// The hire with its proposal's days, price and agreement in place of the booking's.
+pub fn Overview.as_proposed(self) -> Overview? {
+  Proposed { holders, past, quote: price, agreed, .. } = try @proposal
+  Overview { ..self, holders, past, quote: price, agreed }
 }

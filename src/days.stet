@@ -2,13 +2,14 @@
 import calls
 import time { Date }
 import server/backend { Tx, User }
+import ../share/quote { Holders }
 import ../share/wording
 import ./access
 import ./account
 import ./changes
 import ./clock
 import ./event { Happening }
-import ./hire { DayRefusal, Hire }
+import ./hire { DayRefusal }
 import ./rules
 import ./state { State }
 
@@ -31,18 +32,18 @@ export mutation change(
 
   if hire.holders == saved.holders { return }
   cleared = hire.clear_agreement()
-  what = Happening.changed_days(days_only_in(hire, saved), days_only_in(saved, hire))
+  what = Happening.changed_days(only_in(hire.holders, saved.holders), only_in(saved.holders, hire.holders))
   prove rules.may_be_edited(saved, hire, user.id)
   prove if rules.is_whole(saved) { rules.days_belong(hire) }
   prove if rules.is_whole(saved) { rules.is_whole(hire) }
   changes.save(edit db, edit tx, id, hire, what, cleared: cleared)
 }
 
-fn days_only_in(hire: Hire, other: Hire) -> List<Date> {
-  hire.holders.keys().filter(day => not other.holders.has(day)).sorted()
+pub fn only_in(holders: Holders, other: Holders) -> List<Date> {
+  holders.keys().filter(day => not other.has(day)).sorted()
 }
 
-fn explain(db: State, refusal: DayRefusal) -> Text {
+pub fn explain(db: State, refusal: DayRefusal) -> Text {
   match refusal {
     :held(day, holder) => "{wording.date(day)} is held by {account.name_of(db, holder)}"
     :passed(day) => "{wording.date(day)} has already passed"

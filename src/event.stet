@@ -1,6 +1,7 @@
 // An entry in a hire's history, as it's saved. Amounts are in cents.
 import time { Date }
 import ../share/rates { Rates }
+import ./proposal { Outcome }
 
 pub type Message = Text
   where not it.is_blank() and it.char_count() <= 1_000, "Write a message of up to 1,000 characters."
@@ -37,5 +38,6 @@ pub type Happening =
   | undid_record(builder_id: Text, cents: Int)
   | revised(Revision)
   | changed_site(Swap)
+  | proposed(claimed: List<Date>, given_up: List<Date>, outcome: Outcome)
 
 pub data Event { author_id: Text, at: Moment, what: Happening, cleared_agreement: Bool = false }

@@ -6,6 +6,7 @@ import ../share/overview { Balance, Terms }
 import ../share/past { Past }
 import ../share/quote { Holders, Quote, are_distinct, share_in }
 import ./news { Label }
+import ./proposal { Outcome, Proposal, Schedule }
 import ./rules
 
 // `site` is where the machine has to go on their days, such as a lot number.
@@ -24,6 +25,10 @@ pub data Hire {
   is_booked: Bool = false,
   payments: List<Payment> = [],
   past: Past = Past {},  // what the latest confirmed change had to keep to
+
+  // Time alone makes a proposal lapse, so a saved one may have. Read it with `open_proposal`.
+  proposal: Proposal? = none,
+  lapsed_after: Date? = none,  // the last day of a lapsed one that has been cleared away
 }
 
 pub fn Hire.has_builder(self, id: Str) -> Bool { @builders.any(builder => builder.id == id) }
@@ -207,4 +212,58 @@ pub fn Hire.free_days_of(edit self, builder_id: Str) {
   claim every day, holder in @holders { holder != builder_id and held.get(day) == holder }
 
   @holders.retain((_, holder) => holder != builder_id)
+}
+
+// ## Changing a booked hire
+
+pub fn Hire.quote_for(self, proposal: Proposal) -> Quote {
+  quote.quote(@details.rates, proposal.holders, proposal.past)
+}
+
+// The last day to confirm it, which is the first on which it differs from the booking.
+pub fn Hire.last_day_for(self, proposal: Proposal) -> Date {
+  booked = Schedule { holders: @holders, plan: @quote().plan }
+  proposed = Schedule { holders: proposal.holders, plan: @quote_for(proposal).plan }
+  booked.first_difference(proposed) else panic("a proposal's days aren't the booking's")
+}
+
+// Returns none if there's no proposal, or it has lapsed.
+pub fn Hire.open_proposal(self, today: Date) -> Proposal? {
+  proposal = try @proposal
+  if today <= @last_day_for(proposal) { proposal } else { none }
+}
+
+// Call this before changing what a proposal depends on, so that a lapsed one can't come back.
+pub fn Hire.note_lapse(edit self, today: Date) {
+  last_day = @last_day_for(@proposal else return)
+  if today <= last_day { return }
+  @proposal = none
+  @lapsed_after = last_day
+}
+
+pub fn Hire.proposed_days(self) -> Holders { @proposal?.holders else @holders }
+
+// What the proposed days would be once this builder had made this change to them.
+pub fn Hire.proposed_days_after(
+  self,
+  builder_id: Str,
+  claiming: [Date],
+  giving_up: [Date],
+  today: Date,
+) -> Holders {
+  if giving_up.first_where(day => day < today) is some(day) { fail DayRefusal.passed(day) }
+  var draft = Hire { ..self, holders: @proposed_days() }
+  draft.change_days(builder_id, claiming, giving_up, today)
+  draft.holders
+}
+
+// Makes these the proposed days, priced afresh and agreed by nobody.
+pub fn Hire.propose(edit self, holders: Holders, today: Date, new_id: Str) -> Outcome {
+  earlier = @proposal.take()
+  @lapsed_after = none
+  if holders == @holders { return :withdrawn }
+  past = Past.of(@quote().plan, today)
+  @proposal = Proposal { id: earlier?.id else new_id, holders, past }
+  changed = earlier else return :made
+  if changed.agreed.is_empty() { :changed } else { :cleared }
 }

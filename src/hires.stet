@@ -1,8 +1,9 @@
 // Starting and editing a hire, and reading one.
 import calls { Edit }
+import time { Date }
 import server/backend { Now, Tx, User }
 import ../share/details { Details, Region }
-import ../share/overview { Neighbour, Overview }
+import ../share/overview { Neighbour, Overview, Proposed }
 import ../share/quote { Quote, share_in }
 import ../share/wording
 import ./access
@@ -12,6 +13,7 @@ import ./clock
 import ./event { Revision, Swap }
 import ./hire { Builder, Hire }
 import ./notices
+import ./proposal { Proposal }
 import ./rules
 import ./state { State }
 
@@ -26,6 +28,7 @@ export query one(user: User, db: State, now: Now, id: Text) -> Overview {
 
   hire = access.hire(db, user, id)
   today = clock.today_in(hire.details.region, now)
+  (proposal, lapsed_after) = proposal_in(hire, today)
   Overview {
     id,
     details: hire.details,
@@ -38,6 +41,8 @@ export query one(user: User, db: State, now: Now, id: Text) -> Overview {
     is_booked: hire.is_booked,
     has_begun: hire.has_begun(today),
     balances: hire.balances(id),
+    proposal,
+    lapsed_after,
     my_id: user.id,
     organiser_id: hire.organiser_id,
     may_organise: access.may_organise(user, hire),
@@ -59,6 +64,15 @@ spec fn shows(shown: Overview, saved: Hire) -> Bool {
     and (not rules.is_whole(saved)
       or shown.balances.sum(balance => balance.due) + shown.quote.due_from(shown.organiser_id)
         == total)
+}
+
+// The open proposal, or else the last day of one that lapsed.
+fn proposal_in(hire: Hire, today: Date) -> (Proposed?, Date?) {
+  proposal = hire.proposal else return (none, hire.lapsed_after)
+  last_day = hire.last_day_for(proposal)
+  if last_day < today { return (none, last_day) }
+  Proposal { holders, past, agreed, .. } = proposal
+  (Proposed { holders, past, quote: hire.quote_for(proposal), agreed, last_day }, none)
 }
 
 fn neighbours(db: State, hire: Hire) -> List<Neighbour> {

@@ -7,6 +7,7 @@ import ./access
 import ./account
 import ./changes
 import ./event { Event, Happening, Revision, Swap }
+import ./proposal { Outcome }
 import ./state { State }
 
 pub type Message = event.Message
@@ -67,14 +68,30 @@ fn describe(db: State, what: Happening) -> Text {
     :undid_record(id, cents) =>
       "undid the record of a payment of {money(cents)} from {account.name_of(db, id)}."
     :undid_payment(id) => "undid the last payment recorded for {account.name_of(db, id)}."
+    :proposed(claimed, given_up, :made) => "proposed {describe_proposed(claimed, given_up)}."
+    :proposed(claimed, given_up, outcome) =>
+      "changed the proposal by {describe_proposed(claimed, given_up)}.{sequel(outcome)}"
   }
 }
 
+fn listed(days: [Date]) -> Text { wording.list(days.map(wording.date)) }
+
 fn describe_days(claimed: [Date], given_up: [Date]) -> Text {
-  (more, fewer) =
-    (wording.list(claimed.map(wording.date)), wording.list(given_up.map(wording.date)))
+  (more, fewer) = (listed(claimed), listed(given_up))
   if given_up.is_empty() { return "claimed {more}." }
   if claimed.is_empty() { "gave up {fewer}." } else { "claimed {more}, and gave up {fewer}." }
+}
+
+fn describe_proposed(claimed: [Date], given_up: [Date]) -> Text {
+  (more, fewer) = (listed(claimed), listed(given_up))
+  if given_up.is_empty() { return "claiming {more}" }
+  if claimed.is_empty() { "giving up {fewer}" } else { "claiming {more}, and giving up {fewer}" }
+}
+
+table sequel(outcome: Outcome) -> Str {
+  :made or :changed => ""
+  :cleared          => " That cleared everyone's agreement to it."
+  :withdrawn        => " That left the days as they're booked, so it's gone."
 }
 
 fn describe_edit(revision: Revision) -> Text {

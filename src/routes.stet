@@ -13,6 +13,7 @@ import ./leaving
 import ./notices
 import ./payments
 import ./people
+import ./proposals
 import ./reset
 import ./state { database }
 
@@ -35,6 +36,7 @@ pub fn add(edit router: backend.Router) {
   leaving.add_routes(edit router)
   payments.add_routes(edit router)
   people.add_routes(edit router)
+  proposals.add_routes(edit router)
   reset.add_routes(edit router)
   backend.add_sign_out(edit router, database)
   router.background(() => account_mail.send_codes(database))

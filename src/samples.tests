@@ -10,6 +10,8 @@ import ./agreement
 import ./crew
 import ./days
 import ./hires
+import ./payments
+import ./proposals
 
 pub const usual_rates = Rates { daily: 300, weekly: 1_000, delivery: 150 }
 
@@ -92,6 +94,34 @@ pub fn hill_street(is_booked: Bool = true) -> Street {
   agree_now(people.ann, people.id)
   if is_booked { book_now(people.ann, people.id) }
   people
+}
+
+// The same, booked, and Bo has paid.
+pub fn paid_street() -> Street {
+  people = hill_street()
+  people.ann.send(Server.payments.settle(Seen.of(overview(people.ann, people.id).balances[0])))
+  people
+}
+
+// Bo has 8 and 9 March, Cy has the 12th, and Ann has no days. It's booked for $1,150, with the
+// machine kept between them.
+pub fn cy_street() -> Street {
+  people = street()
+  claim_days(people.bo, people.id, [8, 9])
+  claim_days(people.cy, people.id, [12])
+  agree_now(people.bo, people.id)
+  agree_now(people.cy, people.id)
+  book_now(people.ann, people.id)
+  people
+}
+
+pub fn propose(builder: TestClient, id: Str, claiming: [Int] = [], giving_up: [Int] = []) {
+  builder.send(Server.proposals.change(id, claiming.map(march), giving_up.map(march)))
+}
+
+// The hire as its proposal would have it.
+pub fn proposed(builder: TestClient, id: Str) -> Overview {
+  overview(builder, id).as_proposed() else panic("there's a proposal")
 }
 
 // Waits until Sydney's clocks show this much past the start of a day in March.
