@@ -5,6 +5,7 @@ import ../share/overview { Terms }
 import ./access
 import ./changes
 import ./clock
+import ./event { Happening }
 import ./notices
 import ./state { State }
 
@@ -53,13 +54,22 @@ export mutation book(user: User, edit db: State, edit tx: Tx, seen: Seen<Terms>)
 export mutation reopen(user: User, edit db: State, edit tx: Tx, id: Text) {
   var hire = access.organised_hire(db, user, id)
   if not hire.is_booked { return }
-  if hire.has_begun(clock.today_in(hire.details.region, tx.now)) {
+  today = clock.today_in(hire.details.region, tx.now)
+  if hire.has_begun(today) {
     fail calls.invalid(
-      "Its first day has begun, so it can't be reopened. Start a new hire for any more days."
+      "Its first day has begun, so it can't be reopened. Propose a change instead."
     )
   }
 
+  what: Happening = if hire.open_proposal(today) is none {
+    :reopened
+  } else {
+    :reopened_over_proposal
+  }
+
   hire.is_booked = false
-  changes.save(edit db, edit tx, id, hire, :reopened)
+  hire.proposal = none
+  hire.lapsed_after = none
+  changes.save(edit db, edit tx, id, hire, what)
   notices.queue(edit db, edit tx, id, hire.holder_ids(), :reopened)
 }

@@ -39,5 +39,7 @@ pub type Happening =
   | revised(Revision)
   | changed_site(Swap)
   | proposed(claimed: List<Date>, given_up: List<Date>, outcome: Outcome)
+  | freed_proposed(days: List<Date>, outcome: Outcome)  // as their holder left or was removed
+  | reopened_over_proposal
 
 pub data Event { author_id: Text, at: Moment, what: Happening, cleared_agreement: Bool = false }

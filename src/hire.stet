@@ -125,7 +125,9 @@ pub fn Hire.check_terms(self, seen: Seen<Terms>) {
 }
 
 // Once the machine may be out, a new plan could rewrite what has already happened.
-pub fn Hire.has_begun(self, today: Date) -> Bool { @holders.any((day, _) => day <= today) }
+pub fn Hire.has_begun(self, today: Date) -> Bool {
+  @holders.any((day, _) => day <= today) or not @past.is_empty()
+}
 
 pub type DayRefusal = held(day: Date, holder: Text) | passed(Date) | outside_period(Date)
 

@@ -112,8 +112,14 @@ export mutation update(
   }
 
   if details == hire.details { return details }
+  hire.note_lapse(clock.today_in(hire.details.region, tx.now))
+  if hire.proposed_days().keys().first_where(day => not details.period.has(day)) is some(day) {
+    fail calls.invalid("{wording.date(day)} is proposed, so the dates have to include it.")
+  }
+
   if details.period != hire.details.period { check_not_over(details, tx.now) }
   check_stays_begun(hire, details.region, tx.now)
+  check_days_stay_passed(hire, details.region, tx.now)
   has_new_rates = details.rates != hire.details.rates
   if has_new_rates { hire.check_not_booked() }
   cleared = if has_new_rates { hire.clear_agreement() } else { [] }
@@ -152,6 +158,15 @@ fn check_stays_begun(hire: Hire, new_region: Region, now: Moment) {
     fail calls.invalid(
       "Its first day has begun, but not yet in that state. Try again in the morning."
     )
+  }
+}
+
+// Further west, a proposal could change a day that has passed, or outlive its last day.
+fn check_days_stay_passed(hire: Hire, new_region: Region, now: Moment) {
+  today = clock.today_in(hire.details.region, now)
+  is_at_stake = hire.is_booked and (hire.has_begun(today) or hire.proposal is not none)
+  if is_at_stake and clock.today_in(new_region, now) < today {
+    fail calls.invalid("It's still yesterday in that state. Try again in the morning.")
   }
 }
 

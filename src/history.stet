@@ -71,6 +71,8 @@ fn describe(db: State, what: Happening) -> Text {
     :proposed(claimed, given_up, :made) => "proposed {describe_proposed(claimed, given_up)}."
     :proposed(claimed, given_up, outcome) =>
       "changed the proposal by {describe_proposed(claimed, given_up)}.{sequel(outcome)}"
+    :freed_proposed(days, outcome) => "took {listed(days)} out of the proposal.{sequel(outcome)}"
+    :reopened_over_proposal => "reopened the hire, which ended the proposal."
   }
 }
 

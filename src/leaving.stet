@@ -6,6 +6,7 @@ import ./access
 import ./changes
 import ./hire { Hire }
 import ./notices
+import ./proposals
 import ./rules
 import ./state { State }
 
@@ -13,8 +14,10 @@ export mutation leave(user: User, edit db: State, edit tx: Tx, id: Text) {
   var hire = access.hire(db, user, id)
   spec saved = hire
   cleared = take_out(edit hire, user.id)
+  changes.record(edit db, edit tx, id, :left, cleared: cleared)
+  proposals.free_days_of(edit db, edit tx, id, edit hire, user.id)
   prove rules.may_be_edited(saved, hire, user.id)
-  changes.save(edit db, edit tx, id, hire, :left, cleared: cleared)
+  db.save_hire(id, hire)
 }
 
 // This replaces the link too, even if they've just left, or they could use it to come straight
@@ -41,6 +44,7 @@ export mutation remove(
     cleared = take_out(edit hire, builder_id)
     changes.record(edit db, edit tx, id, :removed(builder_id), cleared: cleared)
     notices.queue(edit db, edit tx, id, [copy builder_id], :lasting(:removed, hire.label()))
+    proposals.free_days_of(edit db, edit tx, id, edit hire, builder_id)
   }
 
   hire.invite_code = tx.new_id()

@@ -7,6 +7,7 @@ import ./changes
 import ./clock
 import ./days
 import ./event { Happening }
+import ./hire { Hire }
 import ./state { State }
 
 // Claims days and gives them up in the proposal, which starts from the booked days. This is apart
@@ -35,4 +36,16 @@ export mutation change(
   outcome = hire.propose(later, today, tx.new_id())
   what = Happening.proposed(days.only_in(later, earlier), days.only_in(earlier, later), outcome)
   changes.save(edit db, edit tx, id, hire, what)
+}
+
+// For a builder who is on their way out of the hire, which the caller then saves.
+pub fn free_days_of(edit db: State, edit tx: Tx, id: Str, edit hire: Hire, builder_id: Str) {
+  if hire.proposal is none { return }
+  today = clock.today_in(hire.details.region, tx.now)
+  hire.note_lapse(today)
+  earlier = hire.proposal?.holders else return
+  later = earlier.filter((_, holder) => holder != builder_id)
+  if later == earlier { return }
+  outcome = hire.propose(later, today, tx.new_id())
+  changes.record(edit db, edit tx, id, :freed_proposed(days.only_in(earlier, later), outcome))
 }

@@ -1,12 +1,15 @@
 // The ticket's cases for changing a booked hire, through the server.
+import calls { Seen }
 import server/scenarios { TestClient }
 import ../share/wording { money }
 import ./account { joined }
 import ./agreement
 import ./history
+import ./leaving
 import ./main { play }
 import ./samples {
-  Street, cy_street, hill_street, march, overview, paid_street, propose, proposed, wait_until,
+  Street, cy_street, edit_details, hill_street, march, overview, paid_street, propose, proposed,
+  wait_until,
 }
 
 with scenarios
@@ -106,5 +109,79 @@ test "passed idle days are still paid for" {
     total = if day == 10 { "$750" } else { "$1,050" }
     expect prices(cy, id) == [total, "$0", total, "$0"]
     expect overview(cy, id).proposal?.last_day == march(day)
+  })
+}
+
+// ## Other ways that it ends
+
+// Cy leaves, or Ann removes her.
+fn lose_cy(people: Street) {
+  shown = overview(people.cy, people.id)
+  if each(true, false) {
+    people.cy.send(Server.leaving.leave(people.id))
+  } else {
+    people.ann.send(Server.leaving.remove(Seen.of(shown.terms()), shown.my_id))
+  }
+}
+
+test "someone who leaves or is removed loses their proposed days, and the rest stand" {
+  play(() => {
+    (people, has_others) = (paid_street(), each(false, true))
+    Street { id, bo, cy, .. } = copy people
+    wait_until(each(13, 14))
+    propose(cy, id, [14])
+    if has_others { propose(bo, id, [20]) }
+    lose_cy(people)
+    expect latest_entries(bo, id, 1)[0].contains("took Sun 14 Mar out of the proposal.")
+    if has_others {
+      expect prices(bo, id) == ["$1,600", "$746.67", "$853.33"]
+      expect overview(bo, id).proposal?.last_day == march(20)
+    } else {
+      expect overview(bo, id).proposal is none and overview(bo, id).lapsed_after is none
+    }
+  })
+}
+
+test "a lapsed proposal holds up nothing, and doesn't come back when its first day's holder goes" {
+  play(() => {
+    people = hill_street()
+    Street { id, ann, bo, cy } = copy people
+    propose(cy, id, [3])
+    propose(bo, id, [20])
+    wait_until(4)
+    if each(true, false) { edit_details(ann, id, it => it.period.last = march(19)) }
+    lose_cy(people)
+    expect overview(bo, id).proposal is none and overview(bo, id).lapsed_after == march(3)
+    ann.send(Server.agreement.reopen(id))
+    expect overview(bo, id).lapsed_after is none
+    expect latest_entries(bo, id, 1) == ["Ann reopened the hire."]
+  })
+}
+
+test "the dates include every proposed day, and reopening ends the proposal but not the agreement" {
+  play(() => {
+    Street { id, ann, cy, .. } = paid_street()
+    wait_until(2)
+    propose(cy, id, [20])
+    expect edit_details(ann, id, it => it.period.last = march(19)) fails e
+      and e.message == "Sat 20 Mar is proposed, so the dates have to include it."
+    ann.send(Server.agreement.reopen(id))
+    shown = overview(cy, id)
+    expect shown.proposal is none and not shown.holders.has(march(20))
+    expect shown.has_everyone_agreed() and shown.quote.total == 115_000
+    expect latest_entries(cy, id, 1) == ["Ann reopened the hire, which ended the proposal."]
+  })
+}
+
+test "moving west just after midnight doesn't bring back a passed day or a lapsed proposal" {
+  play(() => {
+    (Street { id, ann, cy, .. }, day) = (hill_street(), each(4, 14))
+    propose(cy, id, [day])
+    wait_until(day, 1h)
+    expect edit_details(ann, id, it => it.region = :wa) fails e
+      and e.message.contains("still yesterday")
+    wait_until(day + 1, if day == 4 { 1h } else { 3h })
+    edit_details(ann, id, it => it.region = :wa)
+    expect overview(ann, id).proposal is none
   })
 }

@@ -2,10 +2,14 @@
 // after it, and `user` made it. State.rules applies these. They don't call the mutations' helpers,
 // since a mistake in one would then be in the rule too. They do share the quote, which has its own
 // claims, and the clock.
-import ../share/quote { quote }
+import time { Date }
+import ../share/past { Past }
+import ../share/quote { Holders, quote }
+import ../share/visits { days_on_site, is_on_site }
 import ./clock
 import ./event { Happening, Revision, Swap }
 import ./hire { Hire, Payment }
+import ./proposal { Proposal }
 
 pub fn is_in(hire: Hire, id: Str) -> Bool { hire.builders.any(builder => builder.id == id) }
 
@@ -13,6 +17,7 @@ pub fn starts_fresh(now: Hire, user: Str) -> Bool {
   now.organiser_id == user
     and now.holders.is_empty()
     and now.past.is_empty()
+    and now.proposal is none
     and now.agreed.is_empty()
     and not now.is_booked
     and now.payments.is_empty()
@@ -47,6 +52,7 @@ pub fn is_whole(hire: Hire) -> Bool {
     and hire.agreed.all(id => hire.holders.any((_, holder) => holder == id))
     and money_belongs(hire)
     and past_belongs(hire)
+    and proposal_belongs(hire)
 }
 
 pub fn days_belong(hire: Hire) -> Bool {
@@ -56,6 +62,14 @@ pub fn days_belong(hire: Hire) -> Bool {
 fn past_belongs(hire: Hire) -> Bool {
   hire.past.is_empty()
     or (hire.is_booked and not hire.holders.is_empty() and hire.past.suits(hire.holders))
+}
+
+pub fn proposal_belongs(hire: Hire) -> Bool {
+  proposal = hire.proposal else return true
+  hire.is_booked
+    and proposal.holders != hire.holders
+    and proposal.holders.all((day, holder) => is_in(hire, holder) and hire.details.period.has(day))
+    and proposal.past.suits(proposal.holders)
 }
 
 fn money_belongs(hire: Hire) -> Bool {
@@ -149,6 +163,50 @@ fn has_begun(hire: Hire, moment: Moment) -> Bool {
 // From the start of a booked day, the hire isn't reopened, or moved to a state where it could be.
 pub fn a_begun_booking_stands(was: Hire, now: Hire, moment: Moment) -> Bool {
   not (was.is_booked and has_begun(was, moment)) or (now.is_booked and has_begun(now, moment))
+}
+
+// ## Changing a booked hire
+
+// With these days and this past, each day before today has the holder that it has in the booking,
+// and the machine is on site on the same ones.
+pub fn keeps_passed_days(booked: Hire, holders: Holders, past: Past, today: Date) -> Bool {
+  plan = quote(booked.details.rates, booked.holders, booked.past).plan
+  new_plan = quote(booked.details.rates, holders, past).plan
+  booked.holders.all((day, holder) => today <= day or holders.get(day) == holder)
+    and holders.all((day, holder) => today <= day or booked.holders.get(day) == holder)
+    and days_on_site(plan).all(day => today.day_number() <= day or is_on_site(new_plan, day))
+    and days_on_site(new_plan).all(day => today.day_number() <= day or is_on_site(plan, day))
+}
+
+// Returns none if there's no proposal, or it has lapsed.
+fn open_proposal(hire: Hire, today: Date) -> Proposal? {
+  proposal = try hire.proposal
+  if keeps_passed_days(hire, proposal.holders, proposal.past, today) { proposal } else { none }
+}
+
+// A proposal starts from the open one, or else from the booking. Nobody claims a day in it for
+// someone else or takes theirs, and no passed day changes.
+pub fn only_own_days_are_proposed(was: Hire, now: Hire, user: Str, moment: Moment) -> Bool {
+  proposal = now.proposal else return true
+  if was.proposal?.holders == proposal.holders and was.proposal?.past == proposal.past { return true }
+  today = clock.today_in(was.details.region, moment)
+  (earlier, later) = (open_proposal(was, today)?.holders else was.holders, proposal.holders)
+  later.all((day, holder) => earlier.get(day) == holder or (holder == user and not earlier.has(day)))
+    and earlier.all((day, holder) => later.get(day) == holder or holder == user or not is_in(now, holder))
+    and keeps_passed_days(was, later, proposal.past, today)
+}
+
+// Only the organiser or someone who has to agree to a proposal can end it.
+pub fn a_proposal_is_ended_fairly(was: Hire, now: Hire, user: Str, moment: Moment) -> Bool {
+  if now.proposal is not none or user == was.organiser_id { return true }
+  ended = open_proposal(was, clock.today_in(was.details.region, moment)) else return true
+  was.holders.any((_, holder) => holder == user) or ended.holders.any((_, holder) => holder == user)
+}
+
+// Once a booking has begun or while it has a proposal, a new state doesn't bring back yesterday.
+pub fn passed_days_stay_passed(was: Hire, now: Hire, moment: Moment) -> Bool {
+  not (was.is_booked and (has_begun(was, moment) or now.proposal is not none))
+    or clock.today_in(was.details.region, moment) <= clock.today_in(now.details.region, moment)
 }
 
 // ## History

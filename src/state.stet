@@ -123,6 +123,22 @@ pub State is saved_state.Stored {
       tx.keeps_rule("nobody claims a day that has passed or is outside the hire's dates", are_open)
     proved require kept_open
 
+    stay_passed =
+      all_edits(before, after, (was, now) => rules.passed_days_stay_passed(was, now, moment))
+    kept_passed =
+      tx.keeps_rule("a new state doesn't bring back a booking's passed day", stay_passed)
+    proved require kept_passed
+
+    are_proposed_fairly = all_edits(before, after, (was, now) => {
+      rules.only_own_days_are_proposed(was, now, user, moment)
+        and rules.a_proposal_is_ended_fairly(was, now, user, moment)
+    })
+
+    tx.guard_rule(
+      "builders only propose their own days from today on, and only end a proposal that needs them",
+      are_proposed_fairly,
+    )
+
     // A proof starts from any rows at all. State.invariants checks the ones that were there.
     stays_whole =
       hires.all_changes(before.hires, (_, was, now) => is_sound(now) or not is_sound(was))

@@ -1,9 +1,11 @@
 // These tests break each rule in `State.rules` on purpose. The mutations never do, so nothing else
 // would notice if a rule were weakened or removed.
 import ../share/details { Region }
+import ../share/past { Past }
 import ./event { Happening, Revision, Swap }
 import ./hire { Builder, Payment }
 import ./news { Fact, Item, News }
+import ./proposal { Proposal }
 import ./samples { digger, march }
 
 const usual_time = march(2).start_of_day()  // That's 11 am in Sydney.
@@ -191,6 +193,55 @@ test "a booking that has begun isn't moved to a state where it hasn't" {
   region = each(Region.all)
   is_allowed = allows("ann", saved: booked_hire(), at: moment, hire => hire.details.region = region)
   expect is_allowed == (region is not (:qld | :nt | :wa))
+}
+
+// Bo's 8 March is booked, and Cy is in the hire too.
+fn proposing(days: [(Int, Str)], agreed: [Text] = []) -> Hire {
+  var hire = booked_hire()
+  hire.builders.push(Builder { id: "cy" })
+  holders = Map.of(days, ((day, holder)) => (march(day), Text(holder)))
+  if holders != hire.holders {
+    hire.proposal = Proposal { id: "p", holders, past: Past {}, agreed }
+  }
+
+  hire
+}
+
+// Returns whether the rules let `user_id` go from one hire to the other on this day in March.
+fn allows_step(user_id: Str, was: Hire, now: Hire, day: Int = 2) -> Bool {
+  allows(user_id, saved: was, at: march(day).start_of_day(), hire => hire = copy now)
+}
+
+test "nobody proposes a day for someone else, takes theirs, or changes one that has passed" {
+  (booked, user) = (proposing([(8, "bo")]), each("ann", "bo", "cy"))
+  expect allows_step(user, booked, proposing([(8, "bo"), (9, "cy")])) == (user == "cy")
+  expect allows_step(user, booked, proposing([])) == (user == "bo")
+  expect not allows_step(user, booked, proposing([(8, "cy")]))
+  expect allows_step(user, proposing([]), proposing([(8, "cy")])) == (user == "cy")
+  expect not allows_step(user, booked, proposing([]), day: 9)
+  expect not allows_step(user, booked, proposing([(1, user), (8, "bo")]))
+}
+
+test "a lapsed proposal isn't carried on, and only those that it needs end an open one" {
+  (open, day) = (proposing([(3, "bo"), (8, "bo"), (20, "bo")]), each(3, 4))
+  expect allows_step("cy", open, proposing([(8, "bo"), (20, "cy")]), day) == (day == 4)
+  expect allows_step("cy", open, proposing([(8, "bo")]), day) == (day == 4)
+  expect allows_step(each("ann", "bo"), open, proposing([(8, "bo")]), day)
+}
+
+test "a proposal belongs to a booked hire, its builders and its dates" {
+  saved = proposing([(8, "bo"), (20, "cy")])
+  expect not allows("ann", saved: saved, hire => hire.is_booked = false)
+  expect not allows("ann", saved: saved, hire => hire.details.period.last = march(19))
+  expect not allows("cy", saved: saved, hire => _ = hire.builders.pop())
+}
+
+test "a booking that has begun or has a proposal isn't moved back to yesterday" {
+  (day, has_proposal) = (each(5, 20), each(true, false))
+  saved = proposing(if has_proposal { [(8, "bo"), (25, "cy")][..] } else { [(8, "bo")][..] })
+  moment = march(day).start_of_day() - 10h  // That's 1 am in Sydney.
+  expect allows("ann", saved: saved, at: moment, hire => hire.details.region = :wa)
+    == (day == 5 and not has_proposal)
 }
 
 fn may_delete(user_id: Str, saved: Hire) -> Bool {
