@@ -23,7 +23,7 @@ pub fn Balance.can_settle(self, is_booked: Bool) -> Bool {
 }
 
 // A change to a booked hire, which can be confirmed until the end of `last_day`.
-pub data Proposed { holders: Holders, past: Past, quote: Quote, agreed: List<Text>, last_day: Date }
+pub data Proposed { holders: Holders, past: Past, quote: Quote, agreed: List<Text>, last_day: Date, may_turn_down: Bool }
 
 pub data Overview {
   id: Text,

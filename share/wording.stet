@@ -19,6 +19,11 @@ pub fn money(cents: Int) -> Text {
   "{sign}${dollars.with_commas()}" + if rest == 0 { "" } else { ".{rest.zero_pad(2)}" }
 }
 
+// Why a proposal can't be agreed, given one builder that it would leave worse off.
+pub fn over_alone(name: Str, pays: Int, alone: Int) -> Text {
+  "{name} would pay {money(pays)}, which is more than {money(alone)} alone."
+}
+
 // Sets what someone typed apart from the sentence around it.
 pub fn quoted(name: Str) -> Text {
   if name.is_blank() { "none" } else { "\"{name}\"" }

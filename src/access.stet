@@ -6,6 +6,7 @@ import server/private_rows
 import server/store
 import ./event { Event }
 import ./hire { Hire }
+import ./proposal { Proposal }
 import ./state { State }
 
 // Returns none unless this person is in the hire.
@@ -45,6 +46,10 @@ pub fn organised_hire(db: State, user: User, id: Str) -> Hire {
   found = hire(db, user, id)
   if not may_organise(user, found) { fail calls.forbidden("Only the organiser can do that.") }
   found
+}
+
+pub fn may_turn_down(user: User, found: Hire, proposal: Proposal) -> Bool {
+  may_organise(user, found) or found.deciders_of(proposal).has(user.id)
 }
 
 pub fn invite_code(user: User, found: Hire) -> Text? {

@@ -41,5 +41,8 @@ pub type Happening =
   | proposed(claimed: List<Date>, given_up: List<Date>, outcome: Outcome)
   | freed_proposed(days: List<Date>, outcome: Outcome)  // as their holder left or was removed
   | reopened_over_proposal
+  | agreed_to_proposal(share: Int)
+  | turned_down
+  | confirmed(old_total: Int, new_total: Int)
 
 pub data Event { author_id: Text, at: Moment, what: Happening, cleared_agreement: Bool = false }

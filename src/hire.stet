@@ -269,3 +269,24 @@ pub fn Hire.propose(edit self, holders: Holders, today: Date, new_id: Str) -> Ou
   changed = earlier else return :made
   if changed.agreed.is_empty() { :changed } else { :cleared }
 }
+
+// Those who hold a day in the booking or in the proposal.
+pub fn Hire.deciders_of(self, proposal: Proposal) -> List<Text> {
+  @builders
+    .map(builder => builder.id)
+    .filter(id => @has_days(id) or proposal.holders.any((_, holder) => holder == id))
+}
+
+pub fn Hire.have_all_agreed_to(self, proposal: Proposal) -> Bool {
+  @holders.all((_, holder) => proposal.agreed.has(holder))
+    and proposal.holders.all((_, holder) => proposal.agreed.has(holder))
+}
+
+// The proposal becomes the booking, agreed by its holders.
+pub fn Hire.adopt(edit self, proposal: Proposal) {
+  @holders = proposal.holders
+  @past = proposal.past
+  @agreed = proposal.agreed.filter(id => proposal.holders.any((_, holder) => holder == id))
+  @is_booked = not proposal.holders.is_empty()
+  @proposal = none
+}

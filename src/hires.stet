@@ -28,7 +28,7 @@ export query one(user: User, db: State, now: Now, id: Text) -> Overview {
 
   hire = access.hire(db, user, id)
   today = clock.today_in(hire.details.region, now)
-  (proposal, lapsed_after) = proposal_in(hire, today)
+  (proposal, lapsed_after) = proposal_in(user, hire, today)
   Overview {
     id,
     details: hire.details,
@@ -67,12 +67,13 @@ spec fn shows(shown: Overview, saved: Hire) -> Bool {
 }
 
 // The open proposal, or else the last day of one that lapsed.
-fn proposal_in(hire: Hire, today: Date) -> (Proposed?, Date?) {
+fn proposal_in(user: User, hire: Hire, today: Date) -> (Proposed?, Date?) {
   proposal = hire.proposal else return (none, hire.lapsed_after)
   last_day = hire.last_day_for(proposal)
   if last_day < today { return (none, last_day) }
   Proposal { holders, past, agreed, .. } = proposal
-  (Proposed { holders, past, quote: hire.quote_for(proposal), agreed, last_day }, none)
+  may_turn_down = access.may_turn_down(user, hire, proposal)
+  (Proposed { holders, past, quote: hire.quote_for(proposal), agreed, last_day, may_turn_down }, none)
 }
 
 fn neighbours(db: State, hire: Hire) -> List<Neighbour> {

@@ -73,6 +73,10 @@ fn describe(db: State, what: Happening) -> Text {
       "changed the proposal by {describe_proposed(claimed, given_up)}.{sequel(outcome)}"
     :freed_proposed(days, outcome) => "took {listed(days)} out of the proposal.{sequel(outcome)}"
     :reopened_over_proposal => "reopened the hire, which ended the proposal."
+    :agreed_to_proposal(share) => "agreed to the proposal, and to pay {money(share)}."
+    :turned_down => "turned down the proposal."
+    :confirmed(old_total, new_total) =>
+      "confirmed the proposal. The total was {money(old_total)}, and is now {money(new_total)}."
   }
 }
 

@@ -1,13 +1,18 @@
 // Changing a booked hire, which takes a proposal that everyone it touches has agreed to.
-import calls
+import calls { Seen }
 import time { Date }
 import server/backend { Tx, User }
+import ../share/overview { Terms }
+import ../share/quote { Quote }
+import ../share/wording
 import ./access
+import ./account
 import ./changes
 import ./clock
 import ./days
 import ./event { Happening }
 import ./hire { Hire }
+import ./proposal { Proposal }
 import ./state { State }
 
 // Claims days and gives them up in the proposal, which starts from the booked days. This is apart
@@ -36,6 +41,76 @@ export mutation change(
   outcome = hire.propose(later, today, tx.new_id())
   what = Happening.proposed(days.only_in(later, earlier), days.only_in(earlier, later), outcome)
   changes.save(edit db, edit tx, id, hire, what)
+}
+
+export mutation agree(user: User, edit db: State, edit tx: Tx, seen: Seen<Terms>) {
+  id = seen.value.id
+  var hire = access.hire(db, user, id)
+  var proposal = as_seen(hire, seen, tx.now)
+  if not hire.deciders_of(proposal).has(user.id) {
+    fail calls.invalid("You have no days, so there's nothing for you to agree to.")
+  }
+
+  price = fair_price(db, hire, proposal)
+  if proposal.agreed.has(user.id) { return }
+  proposal.agreed.push(user.id)
+  hire.proposal = proposal
+  changes.save(edit db, edit tx, id, hire, :agreed_to_proposal(price.due_from(user.id)), seen: seen)
+}
+
+export mutation turn_down(user: User, edit db: State, edit tx: Tx, seen: Seen<Terms>) {
+  id = seen.value.id
+  var hire = access.hire(db, user, id)
+  proposal = as_seen(hire, seen, tx.now)
+  if not access.may_turn_down(user, hire, proposal) {
+    fail calls.forbidden("Only the organiser, or someone who has to agree, can turn it down.")
+  }
+
+  hire.proposal = none
+  changes.save(edit db, edit tx, id, hire, :turned_down)
+}
+
+// The organiser says that the supplier has accepted the new order.
+export mutation confirm(user: User, edit db: State, edit tx: Tx, seen: Seen<Terms>) {
+  id = seen.value.id
+  saved = access.organised_hire(db, user, id)
+  proposal = as_seen(saved, seen, tx.now)
+  price = fair_price(db, saved, proposal)
+  if not saved.have_all_agreed_to(proposal) {
+    fail calls.invalid("It can't be confirmed until everyone who has a day has agreed.")
+  }
+
+  var hire = copy saved
+  hire.adopt(proposal)
+  changes.save(edit db, edit tx, id, hire, :confirmed(saved.quote().total, price.total), seen: seen)
+}
+
+// The hire's open proposal, if it's still the one that the page showed.
+fn as_seen(hire: Hire, seen: Seen<Terms>, now: Moment) -> Proposal {
+  proposal = hire.open_proposal(clock.today_in(hire.details.region, now)) else {
+    has_lapsed = hire.proposal is not none or hire.lapsed_after is not none
+    fail calls.invalid(
+      if has_lapsed { "That proposal has lapsed." } else { "That proposal has ended." }
+    )
+  }
+
+  Proposal { holders, past, .. } = proposal
+  seen.check_unchanged(
+    Terms { id: seen.value.id, rates: hire.details.rates, holders, past },
+    message: "The proposal has just changed. Check the new price, and try again.",
+  )
+
+  proposal
+}
+
+fn fair_price(db: State, hire: Hire, proposal: Proposal) -> Quote {
+  price = hire.quote_for(proposal)
+  if price.worse_off().first() is some(share) {
+    reason = wording.over_alone(account.name_of(db, share.builder_id), share.pays, share.alone)
+    fail calls.invalid("This proposal can't go ahead. {reason}")
+  }
+
+  price
 }
 
 // For a builder who is on their way out of the hire, which the caller then saves.

@@ -1,15 +1,17 @@
 // The ticket's cases for changing a booked hire, through the server.
 import calls { Seen }
-import server/scenarios { TestClient }
+import tasks
+import server/scenarios { TestClient, kill, start }
 import ../share/wording { money }
 import ./account { joined }
 import ./agreement
 import ./history
+import ./home
 import ./leaving
 import ./main { play }
 import ./samples {
-  Street, cy_street, edit_details, hill_street, march, overview, paid_street, propose, proposed,
-  wait_until,
+  Street, agree_to_proposal, confirm, put_through, turn_down, cy_street, edit_details, hill_street,
+  let_in, march, overview, paid_street, propose, proposed, wait_until,
 }
 
 with scenarios
@@ -109,6 +111,211 @@ test "passed idle days are still paid for" {
     total = if day == 10 { "$750" } else { "$1,050" }
     expect prices(cy, id) == [total, "$0", total, "$0"]
     expect overview(cy, id).proposal?.last_day == march(day)
+  })
+}
+
+// ## Agreeing and confirming
+
+fn owing(viewer: TestClient, id: Str) -> List<Text> {
+  overview(viewer, id).balances.map(balance => money(balance.owing()))
+}
+
+test "rain: once both have agreed, only the organiser confirms it, and the difference is owed" {
+  play(() => {
+    Street { id, ann, bo, cy } = paid_street()
+    wait_until(9)
+    propose(bo, id, [13], giving_up: [9])
+    expect agree_to_proposal(cy, id) fails e and e.message.contains("You have no days")
+    for builder in [copy ann, copy bo, copy bo] { agree_to_proposal(builder, id) }
+    kill()
+    start([])
+    expect proposed(cy, id).agreed.size == 2 and owing(cy, id) == ["$0"]
+    expect confirm(bo, id) fails e and e.kind is :forbidden
+    confirming = Server.proposals.confirm(Seen.of(proposed(ann, id).terms()))
+    ann.send(confirming)
+    expect ann.send(confirming) fails e and e.message == "That proposal has ended."
+    shown = overview(bo, id)
+    expect shown.is_booked and shown.has_everyone_agreed() and shown.proposal is none
+    expect shown.days_of(shown.my_id) == [march(8), march(13)] and owing(cy, id) == ["$51.60"]
+  })
+}
+
+test "a longer job: it can be confirmed until its last day ends, and not from an older page" {
+  play(() => {
+    (Street { id, ann, bo, .. }, is_late) = (paid_street(), each(false, true))
+    wait_until(12)
+    propose(ann, id, [15])
+    for builder in [copy ann, copy bo] { agree_to_proposal(builder, id) }
+    confirming = Server.proposals.confirm(Seen.of(proposed(ann, id).terms()))
+    if is_late {
+      wait_until(14)
+      expect ann.send(confirming) fails e and e.message == "That proposal has lapsed."
+    } else {
+      wait_until(13, 23h + 59m)
+      ann.send(confirming)
+    }
+
+    expect overview(bo, id).quote.total == if is_late { 115_000 } else { 145_000 }
+  })
+}
+
+test "the machine has gone back: a second delivery is paid for, and the price then stays put" {
+  play(() => {
+    people = paid_street()
+    Street { id, ann, bo, cy } = copy people
+    wait_until(14)
+    propose(ann, id, [15])
+    expect prices(cy, id) == ["$1,600", "$968.42", "$631.58", "$0"]
+    put_through(people, [copy ann, copy bo])
+    wait_until(16)
+    propose(cy, id, [16])
+    expect prices(cy, id)[0] == "$1,900" and proposed(cy, id).quote.plan.size == 2
+    turn_down(ann, id)
+    expect latest_entries(cy, id, 4) == [
+      "Bo agreed to the proposal, and to pay $631.58.",
+      "Ann confirmed the proposal. The total was $1,150, and is now $1,600.",
+      "Cy proposed claiming Tue 16 Mar.",
+      "Ann turned down the proposal.",
+    ]
+    wait_until(30)
+    kill()
+    start([])
+    expect overview(bo, id).quote.total == 160_000
+      and bo.send(Server.home.list())[0].share == 63_158
+  })
+}
+
+test "nobody agrees from a page that has the same days at an earlier day's price" {
+  play(() => {
+    Street { id, bo, cy, .. } = paid_street()
+    wait_until(13)
+    propose(cy, id, [14])
+    agreeing = Server.proposals.agree(Seen.of(proposed(bo, id).terms()))
+    wait_until(14)
+    propose(cy, id, [14])
+    expect bo.send(agreeing) fails e and e.message.contains("Check the new price")
+  })
+}
+
+test "a swap: any change clears all agreement, and everyone before and after has to agree" {
+  play(() => {
+    Street { id, ann, bo, cy } = paid_street()
+    wait_until(9)
+    propose(ann, id, giving_up: [12])
+    older = Seen.of(proposed(bo, id).terms())
+    agree_to_proposal(bo, id)
+    expect propose(cy, id, [11]) fails _
+    propose(cy, id, [12])
+    expect latest_entries(cy, id, 2) == [
+      "Bo agreed to the proposal, and to pay $575.",
+      "Cy changed the proposal by claiming Fri 12 Mar. That cleared everyone's agreement to it.",
+    ]
+    expect bo.send(Server.proposals.agree(older)) fails e and e.code == "changed_elsewhere"
+    expect bo.send(Server.proposals.turn_down(older)) fails e and e.code == "changed_elsewhere"
+    expect prices(cy, id) == ["$1,150", "$442.31", "$442.31", "$265.38"]
+    for builder in [copy ann, copy cy, copy bo] {
+      expect confirm(ann, id) fails e and e.message.contains("until everyone")
+      agree_to_proposal(builder, id)
+    }
+
+    confirm(ann, id)
+    expect owing(cy, id) == ["−$36.86", "$265.38"]
+  })
+}
+
+test "dropping out in time needs the builder who drops out to agree too" {
+  play(() => {
+    Street { id, ann, bo, cy } = cy_street()
+    wait_until(10)
+    propose(cy, id, giving_up: [12])
+    agree_to_proposal(bo, id)
+    expect confirm(ann, id) fails e and e.message.contains("until everyone")
+    agree_to_proposal(cy, id)
+    confirm(ann, id)
+    expect owing(cy, id) == ["$750"] and overview(cy, id).agreed == [overview(bo, id).my_id]
+    cy.send(Server.leaving.leave(id))
+  })
+}
+
+test "too late to drop out: nobody can agree while someone would pay more than alone" {
+  play(() => {
+    people = cy_street()
+    Street { id, ann, bo, cy } = copy people
+    wait_until(11)
+    propose(cy, id, giving_up: [12])
+    reason = "This proposal can't go ahead. Bo would pay $1,050, which is more than $750 alone."
+    for builder in [copy bo, copy cy] {
+      expect agree_to_proposal(builder, id) fails e and e.message == reason
+    }
+
+    expect confirm(ann, id) fails e and e.message == reason
+    propose(ann, id, [12])
+    expect prices(cy, id) == ["$1,150", "$431.25", "$718.75", "$0"]
+    put_through(people, [ann, bo, cy])
+  })
+}
+
+test "the organiser or anyone who has to agree can turn it down, and nobody else" {
+  play(() => {
+    Street { id, ann, bo, cy } = cy_street()
+    di = let_in(ann, id, "Di")
+    for builder in [ann, copy bo, copy cy] {
+      propose(cy, id, giving_up: [12])
+      expect turn_down(di, id) fails e and e.kind is :forbidden
+      turn_down(builder, id)
+      expect overview(bo, id).proposal is none and overview(bo, id).lapsed_after is none
+    }
+  })
+}
+
+test "the machine never comes: with no days left, the hire isn't booked and Bo is owed his money" {
+  play(() => {
+    people = paid_street()
+    Street { id, ann, bo, .. } = copy people
+    wait_until(8)
+    propose(bo, id, giving_up: [8, 9])
+    turn_down(ann, id)
+    expect overview(bo, id).balances[0].due == 47_917
+    expect bo.send(Server.leaving.leave(id)) fails e and e.message.contains("is booked")
+    propose(bo, id, giving_up: [8, 9])
+    propose(ann, id, giving_up: [10, 11, 12])
+    expect prices(bo, id) == ["$0", "$0", "$0", "$0"]
+    put_through(people, [ann, copy bo])
+    expect not overview(bo, id).is_booked and owing(bo, id) == ["−$479.17"]
+  })
+}
+
+test "a hire whose first day has been put off can be reopened, and its agreement stands" {
+  play(() => {
+    people = hill_street()
+    Street { id, ann, bo, .. } = copy people
+    wait_until(8)
+    propose(bo, id, [13], giving_up: [8])
+    put_through(people, [copy ann, copy bo])
+    confirmed = overview(bo, id).quote
+    ann.send(Server.agreement.reopen(id))
+    expect overview(bo, id).has_everyone_agreed() and overview(bo, id).quote == confirmed
+  })
+}
+
+test "if a confirmation races with a change and a refusal, only what all agreed to is booked" {
+  play(() => {
+    Street { id, ann, bo, cy } = hill_street()
+    propose(bo, id, [13])
+    for builder in [copy ann, copy bo] { agree_to_proposal(builder, id) }
+    seen = Seen.of(proposed(ann, id).terms())
+    simulate(only: [], () => {
+      worked = tasks.map_index(3, i => match i {
+        0 => not (ann.send(Server.proposals.confirm(seen)) fails _)
+        1 => not (bo.send(Server.proposals.turn_down(seen)) fails _)
+        else => not (propose(cy, id, [20]) fails _)
+      })
+
+      expect worked[2] and not (worked[0] and worked[1])
+      expect overview(ann, id).holders.size == if worked[0] { 6 } else { 5 }
+      expect proposed(ann, id).holders.size == if worked[1] { 6 } else { 7 }
+      expect proposed(ann, id).agreed.is_empty()
+    })
   })
 }
 

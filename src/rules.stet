@@ -30,12 +30,17 @@ pub fn may_be_edited(was: Hire, now: Hire, user: Str) -> Bool {
     and nobody_is_signed_up(was, now, user)
     and each_sets_their_own_site(was, now, user)
     and only_organiser_manages(was, now, user)
-    and only_free_days_are_claimed(was, now, user)
-    and days_are_kept(was, now, user)
-    and a_change_clears_agreement(was, now)
-    and each_speaks_for_themselves(was, now, user)
-    and is_only_booked_by_consent(was, now)
-    and a_booking_is_fixed(was, now)
+    and each_agrees_to_a_proposal_themselves(was, now, user)
+    and if changes_a_booking(was, now) {
+      is_confirmed_by_consent(was, now, user)
+    } else {
+      only_free_days_are_claimed(was, now, user)
+        and days_are_kept(was, now, user)
+        and a_change_clears_agreement(was, now)
+        and each_speaks_for_themselves(was, now, user)
+        and is_only_booked_by_consent(was, now)
+        and (not was.is_booked or now.agreed == was.agreed)
+    }
 }
 
 pub fn may_be_deleted(was: Hire, user: Str) -> Bool {
@@ -122,7 +127,9 @@ fn days_are_kept(was: Hire, now: Hire, user: Str) -> Bool {
   })
 }
 
+// A confirmed change has its own rule about passed days, and `is_whole` covers its dates.
 pub fn new_days_are_open(was: Hire, now: Hire, moment: Moment) -> Bool {
+  if changes_a_booking(was, now) { return true }
   period = now.details.period
   now.holders.all((day, _) => {
     was.holders.has(day)
@@ -151,21 +158,51 @@ fn is_only_booked_by_consent(was: Hire, now: Hire) -> Bool {
   not now.holders.is_empty() and now.holders.all((_, holder) => now.agreed.has(holder))
 }
 
-fn a_booking_is_fixed(was: Hire, now: Hire) -> Bool {
-  not was.is_booked or (has_same_terms(was, now) and now.agreed == was.agreed)
-}
-
 fn has_begun(hire: Hire, moment: Moment) -> Bool {
   today = clock.today_in(hire.details.region, moment)
   hire.holders.any((day, _) => day <= today)
 }
 
 // From the start of a booked day, the hire isn't reopened, or moved to a state where it could be.
+// A confirmed change can still give up today.
 pub fn a_begun_booking_stands(was: Hire, now: Hire, moment: Moment) -> Bool {
+  if changes_a_booking(was, now) { return true }
   not (was.is_booked and has_begun(was, moment)) or (now.is_booked and has_begun(now, moment))
 }
 
 // ## Changing a booked hire
+
+fn changes_a_booking(was: Hire, now: Hire) -> Bool { was.is_booked and not has_same_terms(was, now) }
+
+// The organiser makes the proposal the booking, once everyone who holds a day before or after has
+// agreed to it, and only if nobody then pays more than they would have alone.
+fn is_confirmed_by_consent(was: Hire, now: Hire, user: Str) -> Bool {
+  proposal = was.proposal else return false
+  user == was.organiser_id
+    and now.details == was.details
+    and now.holders == proposal.holders
+    and now.past == proposal.past
+    and now.proposal is none
+    and was.holders.all((_, holder) => proposal.agreed.has(holder))
+    and now.holders.all((_, holder) => proposal.agreed.has(holder) and now.agreed.has(holder))
+    and now.is_booked == (not now.holders.is_empty())
+    and quote(now.details.rates, now.holders, now.past).shares.all(it => it.pays <= it.alone)
+}
+
+// Any change to a proposal clears all agreement to it, and nobody agrees for someone else.
+fn each_agrees_to_a_proposal_themselves(was: Hire, now: Hire, user: Str) -> Bool {
+  later = now.proposal else return true
+  earlier = was.proposal else return later.agreed.is_empty()
+  if later.holders != earlier.holders or later.past != earlier.past { return later.agreed.is_empty() }
+  later.agreed.all(id => id == user or earlier.agreed.has(id))
+}
+
+// A confirmed change alters no passed day, and isn't priced as if a later one had passed.
+pub fn a_change_keeps_the_past(was: Hire, now: Hire, moment: Moment) -> Bool {
+  if not changes_a_booking(was, now) { return true }
+  today = clock.today_in(was.details.region, moment)
+  keeps_passed_days(was, now.holders, now.past, today) and now.past.today <= today.day_number()
+}
 
 // With these days and this past, each day before today has the holder that it has in the booking,
 // and the machine is on site on the same ones.

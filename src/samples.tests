@@ -124,6 +124,24 @@ pub fn proposed(builder: TestClient, id: Str) -> Overview {
   overview(builder, id).as_proposed() else panic("there's a proposal")
 }
 
+pub fn agree_to_proposal(builder: TestClient, id: Str) {
+  builder.send(Server.proposals.agree(Seen.of(proposed(builder, id).terms())))
+}
+
+pub fn turn_down(builder: TestClient, id: Str) {
+  builder.send(Server.proposals.turn_down(Seen.of(proposed(builder, id).terms())))
+}
+
+pub fn confirm(organiser: TestClient, id: Str) {
+  organiser.send(Server.proposals.confirm(Seen.of(proposed(organiser, id).terms())))
+}
+
+// Each of these agrees to the proposal, and Ann confirms it.
+pub fn put_through(people: Street, deciders: [TestClient]) {
+  for builder in deciders { agree_to_proposal(builder, people.id) }
+  confirm(people.ann, people.id)
+}
+
 // Waits until Sydney's clocks show this much past the start of a day in March.
 pub fn wait_until(day: Int, time_of_day: Duration = 0s) {
   moment = march(day).start_of_day() - 11h + time_of_day

@@ -6,6 +6,9 @@ import server/private_rows { Private }
 import server/saved_state
 import server/store
 import ../share/overview { Terms }
+import ../share/past { Past }
+import ../share/quote { Holders }
+import ../share/rates { Rates }
 import ./event { Event, Happening }
 import ./hire { Hire }
 import ./news { Mailbox, are_same_kind }
@@ -122,6 +125,11 @@ pub State is saved_state.Stored {
     kept_open =
       tx.keeps_rule("nobody claims a day that has passed or is outside the hire's dates", are_open)
     proved require kept_open
+
+    keep_past =
+      all_edits(before, after, (was, now) => rules.a_change_keeps_the_past(was, now, moment))
+    kept_past = tx.keeps_rule("a confirmed change alters no passed day", keep_past)
+    proved require kept_past
 
     stay_passed =
       all_edits(before, after, (was, now) => rules.passed_days_stay_passed(was, now, moment))
@@ -246,18 +254,33 @@ pub fn State.save_hire(edit self, id: Str, hire: Hire, seen: Seen<Terms>? = none
 
 pub fn State.remove_hire(edit self, id: Str) { @hires.remove(id) }
 
-// Saving this hire adds no agreement and no booking, unless it has the terms that were seen.
+// Saving this hire adds no agreement and no booking, and changes no booking, unless it has the
+// terms that were seen. Likewise it adds no agreement to a proposal, unless that has them.
 pub spec fn State.decides_only_on(self, seen: Seen<Terms>?, id: Str, hire: Hire) -> Bool {
-  is_as_seen = seen is some(shown)
+  stored = @hires.row(id) else return false
+  saved = stored.read(private_rows.read_as(stored.owner)) else return false
+  decides_nothing = (every builder_id in hire.agreed { saved.agreed.has(builder_id) })
+    and if saved.is_booked {
+      hire.holders == saved.holders and hire.past == saved.past
+    } else {
+      not hire.is_booked
+    }
+
+  (decides_nothing or are_seen(seen, id, hire.details.rates, hire.holders, hire.past))
+    and if hire.proposal is some(proposal) {
+      are_seen(seen, id, hire.details.rates, proposal.holders, proposal.past)
+        or every builder_id in proposal.agreed {
+          saved.proposal is some(earlier) and earlier.agreed.has(builder_id)
+        }
+    }
+}
+
+spec fn are_seen(seen: Seen<Terms>?, id: Str, rates: Rates, holders: Holders, past: Past) -> Bool {
+  seen is some(shown)
     and shown.value.id == id
-    and shown.value.rates == hire.details.rates
-    and shown.value.holders == hire.holders
-    and shown.value.past == hire.past
-  is_as_seen
-    or (@hires.row(id) is some(stored)
-      and stored.read(private_rows.read_as(stored.owner)) is some(saved)
-      and (every builder_id in hire.agreed { saved.agreed.has(builder_id) })
-      and (saved.is_booked or not hire.is_booked))
+    and shown.value.rates == rates
+    and shown.value.holders == holders
+    and shown.value.past == past
 }
 
 // For proofs: this is the hire that's saved under that id.

@@ -1,7 +1,6 @@
 // These tests break each rule in `State.rules` on purpose. The mutations never do, so nothing else
 // would notice if a rule were weakened or removed.
 import ../share/details { Region }
-import ../share/past { Past }
 import ./event { Happening, Revision, Swap }
 import ./hire { Builder, Payment }
 import ./news { Fact, Item, News }
@@ -242,6 +241,58 @@ test "a booking that has begun or has a proposal isn't moved back to yesterday" 
   moment = march(day).start_of_day() - 10h  // That's 1 am in Sydney.
   expect allows("ann", saved: saved, at: moment, hire => hire.details.region = :wa)
     == (day == 5 and not has_proposal)
+}
+
+test "nobody agrees to a proposal for someone else, and any change to it clears all agreement" {
+  (days, user) = ([(8, "bo"), (20, "cy")], each("bo", "cy"))
+  expect allows_step(user, proposing(days), proposing(days, ["bo"])) == (user == "bo")
+  expect not allows_step("cy", proposing([(8, "bo")]), proposing(days, ["cy"]))
+
+  (agreed, more) = (proposing(days, ["bo"]), [(8, "bo"), (21, "cy")])
+  expect allows_step("cy", agreed, proposing(more))
+  expect not allows_step("cy", agreed, proposing(more, ["bo"]))
+}
+
+fn confirmed(hire: Hire) -> Hire {
+  var changed = copy hire
+  changed.adopt(hire.proposal else panic("there's a proposal"))
+  changed
+}
+
+test "only the organiser changes a booking, to what everyone before and after has agreed to" {
+  (user, agreed) =
+    (each("ann", "bo"), ["bo", "cy"].filter(_ => each(true, false)).map(id => Text(id)))
+  swap = proposing([(8, "cy")], agreed)
+  var after = Hire { ..confirmed(swap), agreed: ["cy"] }
+  expect allows_step(user, swap, after) == (user == "ann" and agreed.size == 2)
+  match each(0..4) {
+    0 => after.holders[march(9)] = "cy"
+    1 => after.details.rates.daily = 400
+    2 => after.is_booked = false
+    else => after.agreed.clear()
+  }
+
+  expect not allows_step(user, swap, after)
+}
+
+test "a confirmed change can give up today, but alters no passed day's holder or machine" {
+  (none_left, day) = (proposing([], ["bo"]), each(8, 9, 10))
+  expect allows_step("ann", none_left, confirmed(none_left), day) == (day == 8)
+
+  // The machine would stay over the 9th, when the booking has it away.
+  var kept = proposing([(8, "bo"), (10, "bo")], ["bo"])
+  kept.details.rates.delivery = 500
+  expect allows_step("ann", kept, confirmed(kept), day) == (day < 10)
+}
+
+test "no confirmed change leaves someone paying more than they would have alone" {
+  var hire = proposing([(8, "bo")])
+  hire.details.rates.delivery = 500
+  hire.holders[march(10)] = "cy"
+  day = each(9, 10)
+  _ = hire.propose(sample_hire().holders, march(day), "p")
+  if edit hire.proposal is some(proposal) { proposal.agreed = ["bo", "cy"] }
+  expect allows_step("ann", hire, confirmed(hire), day) == (day == 9)
 }
 
 fn may_delete(user_id: Str, saved: Hire) -> Bool {
