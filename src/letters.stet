@@ -3,19 +3,21 @@ import ../share/details { Details }
 import ../share/wording { money, quoted }
 import ./access
 import ./account
+import ./clock
 import ./hire { Hire }
-import ./news { Fact, News, Occasion }
+import ./news { Fact, News, Occasion, Turn }
+import ./proposal { Proposal }
 import ./state { State }
 
 pub data Letter { subject: Text, text: Text }
 
 // Puts all that's still true in one mail, or returns none if nothing is.
-pub fn write(db: State, site_url: Href, hire_id: Str, reader_id: Str, waiting: [News]) -> Letter? {
+pub fn write(db: State, site_url: Href, hire_id: Str, reader_id: Str, waiting: [News], now: Moment) -> Letter? {
   hire = access.find_hire(db, reader_id, hire_id) else return write_to_outsider(db, waiting)
   link: Href = "{site_url}/hires/{hire_id}"
   gather(
     hire.details.machine,
-    waiting.filter_map(it => words_for(db, hire, reader_id, it)),
+    waiting.filter_map(it => words_for(db, hire, reader_id, it, now)),
     "\n{link}\n",
   )
 }
@@ -37,10 +39,11 @@ fn gather(heading: Str, parts: [Letter], ending: Str) -> Letter? {
 }
 
 // Returns none if the news is no longer true.
-fn words_for(db: State, hire: Hire, id: Str, told: News) -> Letter? {
+fn words_for(db: State, hire: Hire, id: Str, told: News, now: Moment) -> Letter? {
   (subject, text): (Text, Text) = match told {
     :next_step(occasion) => return words_for_step(hire, id, occasion)
     :lasting(fact, _) => return words_for_fact(fact)
+    :proposal(turn) => return words_for_turn(hire, id, turn, now)
     :reopened if hire.is_booked => return none
     :reopened => (
       "Your hire has been reopened",
@@ -68,15 +71,15 @@ fn words_for(db: State, hire: Hire, id: Str, told: News) -> Letter? {
 }
 
 // The words are the same, whatever the details for paying and the invitation link are.
-pub proof fn words_hide_secrets(db: State, hire: Hire, other: Hire, id: Str, told: News) {
+pub proof fn words_hide_secrets(db: State, hire: Hire, other: Hire, id: Str, told: News, now: Moment) {
   require identical(other, Hire {
     ..hire,
     invite_code: other.invite_code,
     details: Details { ..hire.details, pay_to: other.details.pay_to },
   })
 
-  claim if words_for(db, hire, id, told) returns words
-      and words_for(db, other, id, told) returns others {
+  claim if words_for(db, hire, id, told, now) returns words
+      and words_for(db, other, id, told, now) returns others {
     words == others
   }
 }
@@ -101,6 +104,52 @@ fn words_for_step(hire: Hire, id: Str, occasion: Occasion) -> Letter? {
   }
 
   Letter { subject, text }
+}
+
+fn words_for_turn(hire: Hire, id: Str, turn: Turn, now: Moment) -> Letter? {
+  due = hire.quote().due_from(id)
+  stands = "so the booking stands. Your share is still {money(due)}."
+  (subject, text): (Text, Text) = match turn {
+    :made(proposal_id) | :changed(proposal_id) | :all_agreed(proposal_id) => {
+      proposal = try hire.open_proposal(clock.today_in(hire.details.region, now))
+      return if proposal.id == proposal_id { words_while_open(hire, proposal, id, turn) } else { none }
+    }
+    :withdrawn(share) if hire.is_booked and share == due =>
+      ("A proposed change has been withdrawn", "A proposal was withdrawn, {stands}")
+    :turned_down(share) if hire.is_booked and share == due =>
+      ("A proposed change has been turned down", "A proposal was turned down, {stands}")
+    :confirmed(share) if share == due =>
+      ("Your booking has changed", "A proposal was confirmed, and your share is now {money(due)}.")
+    :called_off if not hire.is_booked and due == 0 => (
+      "Your hire is no longer booked",
+      "A proposal that left no days was confirmed, so it's no longer booked. Your share is now $0.",
+    )
+    else => return none
+  }
+
+  Letter { subject, text }
+}
+
+fn words_while_open(hire: Hire, proposal: Proposal, id: Str, turn: Turn) -> Letter? {
+  (price, last_day) = (hire.quote_for(proposal), wording.date(hire.last_day_for(proposal)))
+  if turn is :all_agreed(_) {
+    if not hire.have_all_agreed_to(proposal) { return none }
+    return Letter {
+      subject: "A change to your hire is ready to confirm",
+      text: "Everyone has agreed to the proposal, which comes to {money(price.total)}. Check with the supplier, and confirm it by {last_day}.",
+    }
+  }
+
+  if proposal.agreed.has(id) or not hire.deciders_of(proposal).has(id) { return none }
+  opening = if turn is :made(_) { "A change to the booking has been proposed." } else { "The proposed change to the booking has been revised." }
+  shares = "Your share is {money(hire.quote().due_from(id))}, and would be {money(price.due_from(id))}."
+  ending: Text = if price.worse_off().is_empty() {
+    "It needs your agreement, and the last day to confirm it is {last_day}."
+  } else {
+    "It can't be agreed as it is, since someone would pay more than they would have alone."
+  }
+
+  Letter { subject: "Please check a proposed change", text: "{opening} {shares} {ending}" }
 }
 
 fn words_for_fact(fact: Fact) -> Letter {

@@ -3,7 +3,7 @@
 // whichever call that was. Once the relay is back, everyone's mail has to say just that.
 import calls { CallError, Edit, Seen }
 import server/scenarios { TestClient, checkpoint, set_peer, wait }
-import ../share/overview as views { Balance, Overview }
+import ../share/overview as views { Balance, Overview, Terms }
 import ../share/wording { money }
 import ./agreement
 import ./crew
@@ -11,8 +11,10 @@ import ./days
 import ./leaving
 import ./main { play }
 import ./payments
+import ./proposals
 import ./samples {
-  Street, agree_now, book_now, claim_days, code_of, edit_details, hill_street, mail_to, overview,
+  Street, propose, agree_now, book_now, claim_days, code_of, edit_details, hill_street, mail_to,
+  overview,
 }
 
 table Who | title: Str {
@@ -38,6 +40,11 @@ type Step =
   | remove(Who)
   | rejoin(Who)
   | delete
+  | propose_day(Who)
+  | propose_none(Who)
+  | agree_to_it(Who)
+  | turn_down(Who)
+  | put_through
 
 type Steps = List<Step> where it.size <= 8
 type Rounds = List<Steps> where 1 <= it.size <= 3
@@ -52,6 +59,11 @@ type Topic =
   | undone(cents: Int)
   | removed
   | deleted
+  | proposed(is_new: Bool, number: Int)  // Proposals are numbered as they're made.
+  | ready_to_confirm(number: Int)
+  | ended(how: Text, share: Int)
+  | confirmed(share: Int)
+  | called_off
 
 table kind_of(topic: Topic) -> Text {
   :agree_again or :ready_to_book or :booked => "the next step"
@@ -61,10 +73,11 @@ table kind_of(topic: Topic) -> Text {
   :undone(_)                                => "undone"
   :removed                                  => "removed"
   :deleted                                  => "deleted"
+  else                                      => "the proposal"
 }
 
 // Returns none if it's no longer true. `open` is the hire, if this reader can still open it.
-fn sentence(topic: Topic, reader: Str, open: Overview?) -> Text? {
+fn sentence(topic: Topic, reader: Str, open: Overview?, latest: Int) -> Text? {
   match topic {
     :undone(cents) if cents < 0 => return "The record of your refund of {money(-cents)} was undone."
     :undone(cents) => return "The record of your payment of {money(cents)} was undone."
@@ -88,8 +101,66 @@ fn sentence(topic: Topic, reader: Str, open: Overview?) -> Text? {
     :changed(:supplier) => "The supplier is now \"{hire.details.supplier}\"."
     :new_site(id) if hire.builder(id) is some(builder) => "{builder.name} has changed their site to \"{builder.site}\", so check the order with the supplier."
     :changed(:pay_to) => "How to pay has changed, so check the link before you pay."
+    :proposed(is_new, number) if number == latest and deciders(hire).has(reader) => {
+      proposal = try hire.proposal
+      if proposal.agreed.has(reader) { return none }
+      opening = if is_new {
+        "A change to the booking has been proposed."
+      } else {
+        "The proposed change to the booking has been revised."
+      }
+
+      "{opening} Your share is {share}, and would be {money(proposal.quote.due_from(reader))}. It needs your agreement, and the last day to confirm it is {wording.date(proposal.last_day)}."
+    }
+    :ready_to_confirm(number) if number == latest and is_ready_to_confirm(hire) => {
+      proposal = try hire.proposal
+      "Everyone has agreed to the proposal, which comes to {money(proposal.quote.total)}. Check with the supplier, and confirm it by {wording.date(proposal.last_day)}."
+    }
+    :ended(how, cents) if hire.is_booked and money(cents) == share =>
+      "A proposal was {how}, so the booking stands. Your share is still {share}."
+    :confirmed(cents) if money(cents) == share =>
+      "A proposal was confirmed, and your share is now {share}."
+    :called_off if not hire.is_booked and share == "$0" =>
+      "A proposal that left no days was confirmed, so it's no longer booked. Your share is now $0."
     else => none
   }
+}
+
+// Those who have to agree to the proposal, if there is one.
+fn deciders(hire: Overview) -> Set<Text> {
+  proposal = hire.proposal else return Set()
+  Set.of(hire.holders.values() + proposal.holders.values())
+}
+
+fn is_ready_to_confirm(hire: Overview) -> Bool {
+  hire.proposal is some(proposal) and Set.of(proposal.agreed) == deciders(hire)
+}
+
+// The calls whose news can't be told from the hire before and after.
+type Intent = other | undoing | turning_down
+
+fn proposal_topic(
+  was: Overview,
+  now: Overview,
+  reader: Str,
+  intent: Intent,
+  latest: Int,
+) -> Topic? {
+  if now.proposal is some(proposal) {
+    if proposal.holders != was.proposal?.holders and deciders(now).has(reader) {
+      return Topic.proposed(was.proposal is none, latest)
+    }
+
+    is_new = is_ready_to_confirm(now) and not is_ready_to_confirm(was)
+    return if is_new and reader == now.organiser_id { Topic.ready_to_confirm(latest) } else { none }
+  }
+
+  share = now.quote.due_from(reader)
+  if not deciders(was).has(reader) { return none }
+  if now.holders.is_empty() { return Topic.called_off }
+  if not now.is_booked { return none }
+  if now.holders != was.holders { return Topic.confirmed(share) }
+  Topic.ended(if intent is :turning_down { "turned down" } else { "withdrawn" }, share)
 }
 
 fn balance_of(hire: Overview, builder_id: Str) -> Balance {
@@ -98,7 +169,13 @@ fn balance_of(hire: Overview, builder_id: Str) -> Balance {
 }
 
 // What someone else's call gives this reader to hear. `after` is none if it deleted the hire.
-fn topics(was: Overview, after: Overview?, reader: Str, is_undoing: Bool) -> List<Topic> {
+fn topics(
+  was: Overview,
+  after: Overview?,
+  reader: Str,
+  intent: Intent,
+  latest: Int,
+) -> List<Topic> {
   if was.builder(reader) is none { return [] }
   has_days = not was.days_of(reader).is_empty()
   now = after else return if has_days { [:deleted] } else { [] }
@@ -106,14 +183,14 @@ fn topics(was: Overview, after: Overview?, reader: Str, is_undoing: Bool) -> Lis
   undone = balance_of(was, reader).paid - balance_of(now, reader).paid
   is_ready = now.has_everyone_agreed() and not was.has_everyone_agreed()
   all: List<(Topic, Bool)> = [
-    (:agree_again, was.agreed.has(reader) and now.terms() != was.terms()),
+    (:agree_again, was.agreed.has(reader) and not was.is_booked and now.terms() != was.terms()),
     (:ready_to_book, is_ready and reader == now.organiser_id),
     (:booked, has_days and now.is_booked and not was.is_booked),
-    (:reopened, has_days and was.is_booked and not now.is_booked),
+    (:reopened, has_days and was.is_booked and not now.is_booked and not now.holders.is_empty()),
     (:changed(:machine), has_days and now.details.machine != was.details.machine),
     (:changed(:supplier), has_days and now.details.supplier != was.details.supplier),
     (:changed(:pay_to), has_days and now.details.pay_to != was.details.pay_to),
-    (:undone(undone), is_undoing and undone != 0),
+    (:undone(undone), intent is :undoing and undone != 0),
   ]
 
   moved = now.builders.filter(builder => {
@@ -123,7 +200,9 @@ fn topics(was: Overview, after: Overview?, reader: Str, is_undoing: Bool) -> Lis
       and was.builder(builder.id)?.site != builder.site
   })
 
-  all.filter(it => it.1).map(it => it.0) + moved.map(builder => Topic.new_site(copy builder.id))
+  var found = all.filter(it => it.1).map(it => it.0)
+  if proposal_topic(was, now, reader, intent, latest) is some(topic) { found.push(topic) }
+  found + moved.map(builder => Topic.new_site(copy builder.id))
 }
 
 // News that has lapsed was untrue for a while, so the server may have dropped it by now.
@@ -136,7 +215,7 @@ data Reader {
   machines_seen: Set<Text> = Set(),
 }
 
-data Model { hire: Overview?, readers: List<Reader>, edit_count: Int = 0 }
+data Model { hire: Overview?, readers: List<Reader>, edit_count: Int = 0, proposal_count: Int = 0 }
 
 fn open_to(hire: Overview?, reader: Str) -> Overview? {
   if hire?.builder(reader) is none { none } else { hire }
@@ -146,32 +225,40 @@ fn open_to(hire: Overview?, reader: Str) -> Overview? {
 fn Model.call(
   edit self,
   who: Who,
-  is_undoing: Bool = false,
+  intent: Intent = :other,
   send: fn(TestClient, Overview) fails CallError,
 ) {
   was = copy @hire else return
   send(@readers[Int(who)].client, was) catch e {
-    expect e.kind is :invalid | :not_found
+    expect e.kind is :invalid | :not_found or (intent is :turning_down and e.kind is :forbidden)
     return
   }
 
   @hire = some(overview(@readers[0].client, was.id)) catch _ { none }
+  if was.proposal is none and @hire?.proposal is not none { @proposal_count += 1 }
   for i, edit reader in @readers {
     if was.builder(reader.id) is not none { _ = reader.machines_seen.add(was.details.machine) }
-    for topic in topics(was, @hire, reader.id, is_undoing) {
+    for topic in topics(was, @hire, reader.id, intent, @proposal_count) {
       if i != Int(who) { reader.owed[kind_of(topic)] = Owed { topic } }
     }
 
     open = open_to(@hire, reader.id)
     for _, edit owed in reader.owed {
-      if sentence(owed.topic, reader.id, open) is none { owed.has_lapsed = true }
+      if sentence(owed.topic, reader.id, open, @proposal_count) is none { owed.has_lapsed = true }
     }
   }
 }
 
+fn seen(hire: Overview) -> Seen<Terms> { Seen.of(hire.as_proposed()?.terms() else hire.terms()) }
+
 fn Model.take_step(edit self, step: Step) {
   (ids, organiser) = (@readers.map(reader => copy reader.id), copy @readers[0].client)
-  if step is :reopen | :claim_day(_) | :give_up_all(_) | :leave(_) | :remove(_) | :delete {
+  is_stopped = match step {
+    :leave(who) | :remove(who) => @hire?.holders.any((_, holder) => holder == ids[Int(who)]) == true
+    else => step is :reopen | :claim_day(_) | :give_up_all(_) | :delete
+  }
+
+  if is_stopped {
     @call(:ann, (ann, hire) => ann.send(Server.agreement.reopen(hire.id)))
   }
 
@@ -205,7 +292,7 @@ fn Model.take_step(edit self, step: Step) {
       }
 
       if step is not :settle {
-        @call(:ann, is_undoing: true, (ann, hire) => {
+        @call(:ann, intent: :undoing, (ann, hire) => {
           ann.send(Server.payments.undo(Seen.of(balance_of(hire, id))))
         })
       }
@@ -222,14 +309,29 @@ fn Model.take_step(edit self, step: Step) {
       _ = builder.send(Server.crew.join(code_of(organiser, hire.id), "Lot 7"))
     })
     :delete => @call(:ann, (ann, hire) => ann.send(Server.leaving.delete(Seen.of(hire.terms()))))
+    :propose_day(who) => @call(who, (builder, hire) => propose(builder, hire.id, [25 + Int(who)]))
+    :propose_none(who) => @call(who, (builder, hire) => {
+      own_days = (hire.as_proposed() else copy hire).days_of(ids[Int(who)])
+      builder.send(Server.proposals.change(hire.id, [], own_days))
+    })
+    :agree_to_it(who) =>
+      @call(who, (builder, hire) => builder.send(Server.proposals.agree(seen(hire))))
+    :turn_down(who) => @call(who, intent: :turning_down, (builder, hire) => {
+      builder.send(Server.proposals.turn_down(seen(hire)))
+    })
+    :put_through => {
+      for who in Who.all { @take_step(:agree_to_it(who)) }
+      @call(:ann, (ann, hire) => ann.send(Server.proposals.confirm(seen(hire))))
+    }
   }
 }
 
-fn Reader.check_mail(self, mails: [List<Text>], hire: Overview?) {
+fn Reader.check_mail(self, mails: [List<Text>], hire: Overview?, latest: Int) {
   open = open_to(hire, @id)
   owed = @owed.values()
-  may_say = owed.filter_map(it => sentence(it.topic, @id, open))
-  must_say = owed.filter(it => not it.has_lapsed).filter_map(it => sentence(it.topic, @id, open))
+  may_say = owed.filter_map(it => sentence(it.topic, @id, open, latest))
+  must_say =
+    owed.filter(it => not it.has_lapsed).filter_map(it => sentence(it.topic, @id, open, latest))
   if mails.is_empty() {
     expect must_say == []
     return
@@ -263,7 +365,11 @@ fn play_rounds(rounds: [List<Step>]) {
       set_peer("smtp", :ok, optional: true)
       wait(1m)
       for who in Who.all {
-        model.readers[Int(who)].check_mail(mail_to(since, who.title), model.hire)
+        model.readers[Int(who)].check_mail(
+          mail_to(since, who.title),
+          model.hire,
+          model.proposal_count,
+        )
         model.readers[Int(who)].owed.clear()
       }
     }
@@ -308,4 +414,25 @@ test "every kind of news waits beside the others, however the hire ends for its 
 
 test "a removal doesn't ask that builder to agree again, even if they rejoin" with scenarios {
   play_rounds([[:remove(:bo), :rejoin(:bo), :claim_day(:bo)]])
+}
+
+test "news of a proposal is one kind, and waits beside the others" with scenarios {
+  set_time_limit(2m)
+  endings: List<List<Step>> = [
+    [],
+    [:propose_day(:bo)],
+    [:agree_to_it(:ann), :agree_to_it(:bo), :agree_to_it(:cy)],
+    [:turn_down(:ann)],
+    [:turn_down(:bo), :propose_day(:ann), :put_through],
+    [:propose_none(:cy)],
+    [:propose_day(:bo), :remove(:cy)],
+    [:leave(:cy)],
+    [:reopen, :book, :propose_day(:bo)],
+    [:propose_none(:bo), :put_through, :reopen],
+    [:propose_none(:ann), :propose_none(:bo), :propose_none(:cy), :put_through],
+  ]
+
+  start: List<Step> = [:change(:machine), :propose_day(:cy)]
+  ending = endings[each(0..endings.size)]
+  play_rounds(if each(true, false) { [start + ending][..] } else { [start, ending][..] })
 }

@@ -8,6 +8,17 @@ pub Occasion is Json
 // What stays true, whatever happens next. An undone refund is negative.
 pub type Fact = undone(cents: Int) | removed | deleted
 
+// Where a proposal has got to, which is all one kind of news. The id or the reader's share is there
+// to tell whether it's still true.
+pub type Turn =
+  | made(proposal_id: Text)
+  | changed(proposal_id: Text)
+  | all_agreed(proposal_id: Text)
+  | withdrawn(share: Int)
+  | turned_down(share: Int)
+  | confirmed(share: Int)
+  | called_off  // It was confirmed with no days.
+
 // How the hire was known while the reader was still in it.
 pub data Label { machine: Text, organiser_id: Text }
 
@@ -20,10 +31,12 @@ pub type News =
   | new_pay_to
   | new_site(builder_id: Text)  // Each builder's is a kind of its own.
   | lasting(Fact, Label)
+  | proposal(Turn)
 
 pub fn are_same_kind(one: News, other: News) -> Bool {
   match (one, other) {
     (:next_step(_), :next_step(_)) => true
+    (:proposal(_), :proposal(_)) => true
     (:lasting(:undone(_), _), :lasting(:undone(_), _)) => true
     (:lasting(fact, _), :lasting(other_fact, _)) => fact == other_fact
     else => one == other

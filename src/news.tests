@@ -1,7 +1,7 @@
 // What a builder is mailed when their booking changes or goes.
 import calls { Edit, Seen }
 import tasks
-import server/scenarios { Checkpoint, checkpoint, kill, start, wait }
+import server/scenarios { Checkpoint, checkpoint, kill, set_peer, start, wait }
 import ./agreement
 import ./crew
 import ./days
@@ -10,7 +10,8 @@ import ./leaving
 import ./main { play }
 import ./payments
 import ./samples {
-  Street, agree_now, book_now, claim_days, edit_details, hill_street, mail_to, march, overview,
+  Street, agree_to_proposal, confirm, cy_street, propose, turn_down, wait_until, agree_now,
+  book_now, claim_days, edit_details, hill_street, mail_to, march, overview,
 }
 
 with scenarios
@@ -192,5 +193,59 @@ test "news from several people at once all arrives, even across a crash" {
         expect times == 1 or (crashes and times == 2)
       }
     })
+  })
+}
+
+// ## Proposals
+
+fn news_to(since: Checkpoint, name: Str) -> List<Text> { mail_to(since, name).map(mail => mail[1]) }
+
+test "those who have to agree hear of a proposal, and the organiser hears when they all have" {
+  play(() => {
+    (Street { id, ann, bo, .. }, since) = quiet_street()
+    wait_until(9)
+    propose(bo, id, [13], giving_up: [9])
+    for builder in [copy ann, bo] {
+      wait(1m)
+      agree_to_proposal(builder, id)
+    }
+
+    wait(1m)
+    confirm(ann, id)
+    wait(1h)
+    expect news_to(since, "Ann") == [
+      "A change to the booking has been proposed. Your share is $670.83, and would be $619.23. It needs your agreement, and the last day to confirm it is Tue 9 Mar.",
+      "Everyone has agreed to the proposal, which comes to $1,150. Check with the supplier, and confirm it by Tue 9 Mar.",
+    ]
+    expect news_to(since, "Bo") == ["A proposal was confirmed, and your share is now $530.77."]
+    expect news_to(since, "Cy").is_empty()
+  })
+}
+
+test "a builder is mailed when their proposal is turned down" {
+  play(() => {
+    (Street { id, ann, bo, .. }, since) = quiet_street()
+    wait_until(8)
+    propose(bo, id, giving_up: [8, 9])
+    turn_down(ann, id)
+    wait(1h)
+    expect news_to(since, "Bo")
+      == ["A proposal was turned down, so the booking stands. Your share is still $479.17."]
+  })
+}
+
+test "the mail says if a proposal can't be agreed, and isn't sent once it has lapsed" {
+  play(() => {
+    (Street { id, cy, .. }, is_late) = (cy_street(), each(false, true))
+    wait_until(11, 23h + 58m)
+    since = checkpoint()
+    if is_late { set_peer("smtp", :down) }
+    propose(cy, id, giving_up: [12])
+    wait(3m)
+    set_peer("smtp", :ok)
+    wait(1h)
+    told = "A change to the booking has been proposed. Your share is $718.75, and would be $1,050. It can't be agreed as it is, since someone would pay more than they would have alone."
+    expect news_to(since, "Bo") == if is_late { [] } else { [told] }
+    expect news_to(since, "Ann").is_empty()
   })
 }

@@ -12,7 +12,9 @@ import ./clock
 import ./days
 import ./event { Happening }
 import ./hire { Hire }
-import ./proposal { Proposal }
+import ./news { Turn }
+import ./notices
+import ./proposal { Outcome, Proposal }
 import ./state { State }
 
 // Claims days and gives them up in the proposal, which starts from the booked days. This is apart
@@ -41,6 +43,7 @@ export mutation change(
   outcome = hire.propose(later, today, tx.new_id())
   what = Happening.proposed(days.only_in(later, earlier), days.only_in(earlier, later), outcome)
   changes.save(edit db, edit tx, id, hire, what)
+  announce(edit db, edit tx, id, hire, outcome)
 }
 
 export mutation agree(user: User, edit db: State, edit tx: Tx, seen: Seen<Terms>) {
@@ -56,6 +59,9 @@ export mutation agree(user: User, edit db: State, edit tx: Tx, seen: Seen<Terms>
   proposal.agreed.push(user.id)
   hire.proposal = proposal
   changes.save(edit db, edit tx, id, hire, :agreed_to_proposal(price.due_from(user.id)), seen: seen)
+  if hire.have_all_agreed_to(proposal) {
+    notices.queue(edit db, edit tx, id, [copy hire.organiser_id], :proposal(:all_agreed(proposal.id)))
+  }
 }
 
 export mutation turn_down(user: User, edit db: State, edit tx: Tx, seen: Seen<Terms>) {
@@ -68,6 +74,7 @@ export mutation turn_down(user: User, edit db: State, edit tx: Tx, seen: Seen<Te
 
   hire.proposal = none
   changes.save(edit db, edit tx, id, hire, :turned_down)
+  tell_shares(edit db, edit tx, id, hire.deciders_of(proposal), hire.quote(), share => :turned_down(share))
 }
 
 // The organiser says that the supplier has accepted the new order.
@@ -83,6 +90,9 @@ export mutation confirm(user: User, edit db: State, edit tx: Tx, seen: Seen<Term
   var hire = copy saved
   hire.adopt(proposal)
   changes.save(edit db, edit tx, id, hire, :confirmed(saved.quote().total, price.total), seen: seen)
+  tell_shares(edit db, edit tx, id, saved.deciders_of(proposal), price, share => {
+    if hire.is_booked { :confirmed(share) } else { :called_off }
+  })
 }
 
 // The hire's open proposal, if it's still the one that the page showed.
@@ -123,4 +133,26 @@ pub fn free_days_of(edit db: State, edit tx: Tx, id: Str, edit hire: Hire, build
   if later == earlier { return }
   outcome = hire.propose(later, today, tx.new_id())
   changes.record(edit db, edit tx, id, :freed_proposed(days.only_in(earlier, later), outcome))
+  announce(edit db, edit tx, id, hire, outcome)
+}
+
+// Mails those who have to agree about a change to the proposed days.
+fn announce(edit db: State, edit tx: Tx, id: Str, hire: Hire, outcome: Outcome) {
+  claim identical(db.hires, old db.hires) and identical(db.names, old db.names)
+
+  if hire.proposal is some(proposal) {
+    turn: Turn = if outcome is :made { :made(proposal.id) } else { :changed(proposal.id) }
+    notices.queue(edit db, edit tx, id, hire.deciders_of(proposal), :proposal(turn))
+  } else {
+    tell_shares(edit db, edit tx, id, hire.holder_ids(), hire.quote(), share => :withdrawn(share))
+  }
+}
+
+// Mails each reader how a proposal ended, with their own share of `price`.
+fn tell_shares(edit db: State, edit tx: Tx, id: Str, readers: [Text], price: Quote, turn: fn(Int) -> Turn) {
+  claim identical(db.hires, old db.hires) and identical(db.names, old db.names)
+
+  for reader in readers {
+    notices.queue(edit db, edit tx, id, [copy reader], :proposal(turn(price.due_from(reader))))
+  }
 }

@@ -62,13 +62,14 @@ pub fn mail_hides_the_hire(
   id: Text,
   reader_id: Text,
   waiting: List<News>,
+  now: Moment,
   member_id: Text,
 ) -> ProofOnly<Bool> fails nothing {
   claim result
 
   hire = access.find_hire(db, member_id, id) else return proof_only(true)
   if hire.builders.any(builder => builder.id == reader_id) { return proof_only(true) }
-  before = letters.write(db, site_url, id, reader_id, waiting)
+  before = letters.write(db, site_url, id, reader_id, waiting, now)
   db.remove_hire(id)
-  proof_only(identical(before, letters.write(db, site_url, id, reader_id, waiting)))
+  proof_only(identical(before, letters.write(db, site_url, id, reader_id, waiting, now)))
 }
