@@ -10,7 +10,15 @@ import ./hire { Hire }
 import ./state { State }
 
 // Where a hire has got to, for one of its builders.
-pub type Standing = no_days | must_agree | waiting | ready_to_book | booked | finished
+pub type Standing =
+  | no_days
+  | must_agree
+  | waiting
+  | ready_to_book
+  | booked
+  | must_agree_to_change
+  | ready_to_confirm
+  | finished
 
 pub data ListedHire {
   key id: Text,
@@ -57,6 +65,17 @@ spec fn share_in(hire: Hire, builder_id: Str) -> Int {
 }
 
 fn standing(hire: Hire, builder_id: Str, today: Date) -> Standing {
+  if hire.open_proposal(today) is some(proposal)
+      and hire.quote_for(proposal).worse_off().is_empty() {
+    if hire.deciders_of(proposal).has(builder_id) and not proposal.agreed.has(builder_id) {
+      return :must_agree_to_change
+    }
+
+    if hire.have_all_agreed_to(proposal) and builder_id == hire.organiser_id {
+      return :ready_to_confirm
+    }
+  }
+
   if hire.is_booked {
     return if hire.holders.all((day, _) => day < today) { :finished } else { :booked }
   }

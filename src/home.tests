@@ -3,7 +3,10 @@ import server/scenarios { TestClient, wait }
 import ../share/details { Details }
 import ./hires
 import ./main { play }
-import ./samples { Street, agree_now, book_now, busy_street, claim_days, digger, overview, street }
+import ./samples {
+  Street, agree_to_proposal, cy_street, hill_street, propose, wait_until, agree_now, book_now,
+  busy_street, claim_days, digger, overview, street,
+}
 
 with scenarios, test_tabs
 
@@ -33,6 +36,35 @@ test "a hire's standing follows it from agreement to its last day" {
     expect standing_of(ann) is :booked
     wait(24h)
     expect standing_of(ann) is :finished
+  })
+}
+
+test "a card says when a proposal is waiting on you, even after the last day, until it lapses" {
+  play(() => {
+    Street { id, ann, bo, cy } = hill_street()
+    everyone = [copy ann, copy bo, cy]
+    wait_until(14)
+    propose(ann, id, [15])
+    expect everyone.map(standing_of) == [:must_agree_to_change, :must_agree_to_change, :finished]
+    tab = bo.open_tab("/")
+    expect tab.texts(css(".hire-card :is(.badge, dd)"))
+      == ["A change needs your agreement", "2", "$479.17", "$270.83"]
+    tab.close()
+    agree_to_proposal(ann, id)
+    expect everyone.map(standing_of) == [:finished, :must_agree_to_change, :finished]
+    agree_to_proposal(bo, id)
+    expect everyone.map(standing_of) == [:ready_to_confirm, :finished, :finished]
+    wait_until(16)
+    expect standing_of(ann) is :finished
+  })
+}
+
+test "a proposal that can't be agreed waits on nobody" {
+  play(() => {
+    Street { id, bo, cy, .. } = cy_street()
+    wait_until(11)
+    propose(cy, id, giving_up: [12])
+    expect standing_of(bo) is :booked and standing_of(cy) is :booked
   })
 }
 

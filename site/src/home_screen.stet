@@ -33,6 +33,8 @@ table label(standing: Standing) -> (Str, Literal) {
   :waiting       => ("Waiting on others", "plain")
   :ready_to_book => ("Ready to book", "primary")
   :booked        => ("Booked", "success")
+  :must_agree_to_change => ("A change needs your agreement", "warning")
+  :ready_to_confirm => ("A change is ready to confirm", "primary")
   :finished      => ("Finished", "plain")
 }
 
