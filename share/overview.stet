@@ -101,3 +101,10 @@ pub fn Overview.as_proposed(self) -> Overview? {
   Proposed { holders, past, quote: price, agreed, .. } = try @proposal
   Overview { ..self, holders, past, quote: price, agreed }
 }
+
+// If one is a booking and the other its proposal, these are the builders who have to agree.
+pub fn Overview.holders_in_either(self, other: Overview) -> List<Neighbour> {
+  @builders.filter(
+    builder => @quote.share_of(builder.id) is not none or other.quote.share_of(builder.id) is not none
+  )
+}

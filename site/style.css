@@ -124,6 +124,7 @@ h1, h2, p, li { overflow-wrap: anywhere }
 .day.on_site { background: var(--hatching) }
 .day.held { border-color: transparent; background: var(--tint); color: var(--ink) }
 .day.held .caption { color: inherit; font-weight: 600 }
+.day.changed, .swatch.changed { outline: 3px solid var(--primary); outline-offset: -2px }
 .day.unsaved { outline: 2px dashed var(--foreground); outline-offset: -2px }
 
 /* A track runs under the days that the machine is on site for. */
@@ -136,6 +137,7 @@ h1, h2, p, li { overflow-wrap: anywhere }
 .legend { display: flex; flex-wrap: wrap; gap: 0.25rem 1.25rem; margin: 0; padding: 0; list-style: none }
 .legend li { display: flex; align-items: center; gap: 0.4rem; margin: 0; font-size: 0.8rem; color: var(--muted-foreground) }
 .swatch { width: 1.25rem; height: 5px }
+.swatch.changed { height: 0.85rem; border-radius: 0.2rem }
 
 .save-bar {
   position: sticky; bottom: 0.75rem; z-index: 5; display: flex; flex-wrap: wrap; gap: 0.5rem 1rem;
@@ -171,6 +173,13 @@ h1, h2, p, li { overflow-wrap: anywhere }
 .next-step :is(div, h2, p, button) { margin: 0 }
 .next-step.urgent { border-color: var(--primary); background: color-mix(in oklab, var(--primary) 14%, var(--card)) }
 .next-step.booked { border-color: var(--success); background: var(--success-soft) }
+
+/* ## A proposal */
+
+/* Dashes set what's only proposed apart from what's booked. */
+.proposal .card, .proposal.card { border: 2px dashed var(--muted-foreground); box-shadow: none }
+.changed-days .list { max-height: 24rem; overflow-y: auto }
+.changed-days small { white-space: normal }
 
 /* ## The run sheet */
 

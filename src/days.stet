@@ -32,7 +32,10 @@ export mutation change(
 
   if hire.holders == saved.holders { return }
   cleared = hire.clear_agreement()
-  what = Happening.changed_days(only_in(hire.holders, saved.holders), only_in(saved.holders, hire.holders))
+  what = Happening.changed_days(
+    only_in(hire.holders, saved.holders),
+    only_in(saved.holders, hire.holders),
+  )
   prove rules.may_be_edited(saved, hire, user.id)
   prove if rules.is_whole(saved) { rules.days_belong(hire) }
   prove if rules.is_whole(saved) { rules.is_whole(hire) }

@@ -5,11 +5,11 @@ import ../../share/details { Period }
 import ../../share/overview { Overview }
 import ../../share/wording
 import ./parts { colour_of }
-import ./picks { Change, can_pick }
+import ./picks { Aim, Change, can_pick }
 import ./stays { Whereabouts, stays_of, whereabouts }
 
-// `shown` is the hire with the unsaved `change` made to it.
-pub view Calendar(saved: Overview, shown: Overview, change: Change, on.pick: Date) {
+// `shown` is the hire with the unsaved `change` made to it. `changed` are the days on which a proposal has another holder than the booking.
+pub view Calendar(saved: Overview, shown: Overview, change: Change, aim: Aim, changed: [Date] = [], on.pick: Date) {
   live stays = stays_of(shown)
   live period = saved.details.period
 
@@ -30,7 +30,8 @@ pub view Calendar(saved: Overview, shown: Overview, change: Change, on.pick: Dat
             day={day}
             place={whereabouts(@stays, day)}
             class.unsaved={change.claiming.has(day) or change.giving_up.has(day)}
-            disabled={not can_pick(saved, day)}
+            class.changed={changed.has(day)}
+            disabled={not can_pick(saved, day, aim)}
             on.click={on.pick(day)}
           />
         }
@@ -41,6 +42,7 @@ pub view Calendar(saved: Overview, shown: Overview, change: Change, on.pick: Dat
     <li><Icon name={icons.truck}/>"Delivery"</li>
     <li><span class="swatch on_site"></span>"Machine on site"</li>
     <li><span class="swatch spare"></span>"Paid for, and spare"</li>
+    if aim is :proposal { <li><span class="swatch changed"></span>"Differs from the booking"</li> }
   </ul>
 }
 

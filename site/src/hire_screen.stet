@@ -11,10 +11,12 @@ import ./next_step { NextStep }
 import ./parts { RateList }
 import ./payments_tab { PaymentsTab }
 import ./picks { Change, Picks }
+import ./proposal_tab { ProposalTab, starting_point }
 import ./run_sheet_tab { RunSheetTab }
 
 table Tab   | label: Str {
   days      | "Days"
+  proposal  | "Proposal"
   run_sheet | "Run sheet"
   payments  | "Payments"
   builders  | "Builders"
@@ -24,7 +26,13 @@ table Tab   | label: Str {
 view HireScreen(id: Text, edit tab: Tab = :days) at "/hires/{id}" in Shell {
   live hire = await Server.hires.one(id)
   var picks = Picks()
-  live has_unsaved_days = not Change(@hire, @picks).is_empty()
+  var proposed_picks = Picks()
+  live is_proposing = not Change(starting_point(@hire), @proposed_picks, :proposal).is_empty()
+  live has_unsaved_days = @is_proposing or not Change(@hire, @picks, :days).is_empty()
+  live picking_tab = if @is_proposing { Tab.proposal } else { Tab.days }
+
+  // If it's reopened, this stays for as long as it has to say that picks came too late.
+  live offers_proposal = @hire.is_booked or @tab is :proposal or not @proposed_picks.is_empty()
 
   task keep_picks {
     run while @has_unsaved_days
@@ -36,15 +44,15 @@ view HireScreen(id: Text, edit tab: Tab = :days) at "/hires/{id}" in Shell {
   <main class="flow hire">
     <Heading hire={@hire}/>
     <NextStep hire={@hire} has_unsaved_days={@has_unsaved_days}/>
-    if @has_unsaved_days and @tab is not :days {
+    if @has_unsaved_days and @tab != @picking_tab {
       <p class="alert warning">
-        "You've picked days that aren't saved yet. Save or discard them under Days."
+        "You've picked days that aren't saved yet. Save or discard them under {@picking_tab.label}."
       </p>
     }
     <tabs.Tabs
       id="hire"
       aria-label="This hire"
-      items={Tab.all}
+      items={Tab.all.filter(it => it is not :proposal or @offers_proposal)}
       selected={@tab}
       on.select={@tab = value}
     >
@@ -52,7 +60,8 @@ view HireScreen(id: Text, edit tab: Tab = :days) at "/hires/{id}" in Shell {
     </tabs.Tabs>
     <tabs.Panel id="hire">
       match @tab {
-        :days => <DaysTab hire={@hire} picks={edit @picks}/>
+        :days => <DaysTab hire={@hire} picks={edit @picks} on.propose={@tab = :proposal}/>
+        :proposal => <ProposalTab hire={@hire} picks={edit @proposed_picks}/>
         :run_sheet => <RunSheetTab hire={@hire}/>
         :payments => <PaymentsTab hire={@hire}/>
         :builders => <BuildersTab hire={@hire}/>

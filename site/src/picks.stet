@@ -2,13 +2,17 @@
 // everyone's agreement, so a stray tap mustn't.
 import time { Date }
 import ../../share/overview { Overview }
+import ../../share/past { Past }
 import ../../share/quote { quote }
 
 // Whether the builder wants each day that they've tapped.
 pub type Picks = Map<Date, Bool>
 
-pub fn can_pick(hire: Overview, day: Date) -> Bool {
-  if hire.is_booked { return false }
+// A booked hire's days only change by a proposal, which has a calendar and picks of its own.
+pub type Aim = days | proposal
+
+pub fn can_pick(hire: Overview, day: Date, aim: Aim) -> Bool {
+  if hire.is_booked != (aim is :proposal) or (hire.is_booked and day < hire.today) { return false }
   if hire.holders.get(day) is some(holder) { return holder == hire.my_id }
   hire.details.period.has(day) and hire.today <= day
 }
@@ -22,7 +26,7 @@ pub fn toggle(edit picks: Picks, hire: Overview, day: Date) {
 // The picks, as they apply to the hire now. `missed` can no longer be had, or be given up.
 pub data Change { claiming: List<Date>, giving_up: List<Date>, missed: List<Date> }
 
-pub fn Change.new(hire: Overview, picks: Picks) -> Change {
+pub fn Change.new(hire: Overview, picks: Picks, aim: Aim) -> Change {
   // Each tap that would change something is either sent or reported, and nothing else is.
   claim every day: Date {
     is_mine = hire.holders.get(day) == hire.my_id
@@ -36,22 +40,23 @@ pub fn Change.new(hire: Overview, picks: Picks) -> Change {
   }
 
   Change {
-    claiming: changed.filter(day => can_pick(hire, day) and not hire.is_mine(day)),
-    giving_up: changed.filter(day => can_pick(hire, day) and hire.is_mine(day)),
-    missed: changed.filter(day => not can_pick(hire, day)),
+    claiming: changed.filter(day => can_pick(hire, day, aim) and not hire.is_mine(day)),
+    giving_up: changed.filter(day => can_pick(hire, day, aim) and hire.is_mine(day)),
+    missed: changed.filter(day => not can_pick(hire, day, aim)),
   }
 }
 
 pub fn Change.is_empty(self) -> Bool { @claiming.is_empty() and @giving_up.is_empty() }
 
-// The hire as it would be once the change was saved.
-pub fn preview(hire: Overview, change: Change) -> Overview {
+// The hire as it would be once the change was saved, and priced on this past.
+pub fn preview(hire: Overview, change: Change, past: Past) -> Overview {
   claim if hire.has_sound_plan() and result.past.suits(result.holders) { result.has_sound_plan() }
 
   var changed = copy hire
   if change.is_empty() { return changed }
   for day in change.giving_up { changed.holders.swap_remove(day) }
   for day in change.claiming { changed.holders[day] = hire.my_id }
-  changed.quote = quote(hire.details.rates, changed.holders, hire.past)
+  changed.past = past
+  changed.quote = quote(hire.details.rates, changed.holders, past)
   changed
 }
