@@ -11,6 +11,7 @@ import ./next_step { NextStep }
 import ./parts { RateList }
 import ./payments_tab { PaymentsTab }
 import ./picks { Change, Picks }
+import ./proposal_step { ProposalStep }
 import ./proposal_tab { ProposalTab, starting_point }
 import ./run_sheet_tab { RunSheetTab }
 
@@ -44,6 +45,11 @@ view HireScreen(id: Text, edit tab: Tab = :days) at "/hires/{id}" in Shell {
   <main class="flow hire">
     <Heading hire={@hire}/>
     <NextStep hire={@hire} has_unsaved_days={@has_unsaved_days}/>
+    if @hire.proposal is some(proposal) and @hire.as_proposed() is some(proposed) {
+      <ProposalStep booked={@hire} proposal={proposal} proposed={proposed} has_unsaved_days={@has_unsaved_days}>
+        if @tab is not :proposal { <button on.click={@tab = :proposal}>"See the change"</button> }
+      </ProposalStep>
+    }
     if @has_unsaved_days and @tab != @picking_tab {
       <p class="alert warning">
         "You've picked days that aren't saved yet. Save or discard them under {@picking_tab.label}."

@@ -73,9 +73,12 @@ pub view DeleteButton(hire: Overview) {
 
 fn freed_days(hire: Overview, builder_id: Str) -> Text {
   count = hire.days_of(builder_id).size
-  if count == 0 {
-    ""
-  } else {
+  proposed_count = hire.as_proposed()?.days_of(builder_id).size else 0
+  if count > 0 {
     "This frees {count.with_noun("day", "days")}, and everyone will have to agree again. "
+  } else if proposed_count > 0 {
+    "This takes {proposed_count.with_noun("day", "days")} out of the proposal. "
+  } else {
+    ""
   }
 }

@@ -87,7 +87,8 @@ view Booked(hire: Overview) {
   action reopen() {
     skip if running
 
-    detail = "Builders will be able to change their days or drop out, so put the order on hold with the supplier."
+    var detail = "Builders will be able to change their days or drop out, so put the order on hold with the supplier."
+    if hire.proposal is not none { detail += " This ends the proposal too." }
     if await dialog.confirm("Reopen this hire?", detail: detail, accept: "Reopen it") {
       await Server.agreement.reopen(hire.id)
     }
@@ -97,6 +98,9 @@ view Booked(hire: Overview) {
     <div>
       if hire.holders.keys().min() is some(first) { <h2>"Booked, from {wording.date(first)}"</h2> }
       <p>{money_left(hire)}</p>
+      if hire.lapsed_after is some(last_day) {
+        <p class="muted">"A proposed change lapsed, since it wasn't confirmed by {wording.date(last_day)}."</p>
+      }
     </div>
     if hire.may_organise and not hire.has_begun { <button on.click={reopen()}>"Reopen"</button> }
   </section>
