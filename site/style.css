@@ -37,7 +37,8 @@ h1, h2, p, li { overflow-wrap: anywhere }
 
 @media (width < 40rem) {
   .hire .card { padding-inline: 0.75rem }
-  .hire [role=tablist] { justify-content: space-between; gap: 0.5rem }
+  .hire [role=tablist] { flex-wrap: wrap; justify-content: space-between; gap: 0 0.35rem }
+  .hire [role=tab] { font-size: 0.8rem }
   .people li > div { flex-basis: 100% }
   .people li > button:first-of-type { margin-inline-start: auto }
 }
