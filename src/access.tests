@@ -13,8 +13,10 @@ import ./leaving
 import ./main { play }
 import ./people { invited }
 import ./payments
+import ./proposals
 import ./samples {
-  Street, agree_now, book_now, busy_street, claim_days, code_of, digger, let_in, overview,
+  Street, propose, agree_to_proposal, confirm, turn_down, agree_now, book_now, busy_street,
+  claim_days, code_of, digger, let_in, overview,
 }
 
 // This fails if a user can see or change what's another's, or use what's only for staff. It finds
@@ -69,6 +71,9 @@ test "nothing tells an outsider or an admin what's said in a hire, or whose days
     expect mal.send(Server.agreement.book(seen)) fails e and e.kind is :not_found
     expect mal.send(Server.leaving.remove(seen, "anyone")) fails e and e.kind is :not_found
     expect mal.send(Server.leaving.delete(seen)) fails e and e.kind is :not_found
+    expect mal.send(Server.proposals.agree(seen)) fails e and e.kind is :not_found
+    expect mal.send(Server.proposals.turn_down(seen)) fails e and e.kind is :not_found
+    expect mal.send(Server.proposals.confirm(seen)) fails e and e.kind is :not_found
     expect mal.send(Server.payments.settle(balance)) fails e and e.kind is :not_found
     expect mal.send(Server.payments.undo(balance)) fails e and e.kind is :not_found
   })
@@ -90,12 +95,18 @@ fn hire_with(organiser: TestClient, name: Str, builders: [TestClient]) -> Text {
   id
 }
 
-// Takes one hire as far as a payment, and another to its deletion.
+// Takes one hire as far as a change and a payment, and another to its deletion.
 fn use_each_stage(organiser: TestClient, builder: TestClient, name: Str) {
   booked = hire_with(organiser, name, [copy builder])
   claim_days(builder, booked, [8, 9])
   agree_now(builder, booked)
   book_now(organiser, booked)
+  propose(builder, booked, [10])
+  turn_down(builder, booked)
+  propose(builder, booked, [11])
+  agree_to_proposal(builder, booked)
+  confirm(organiser, booked)
+  propose(builder, booked, [12])
 
   ended = hire_with(organiser, name, [copy builder])
   terms = Seen.of(overview(organiser, ended).terms())
@@ -115,6 +126,7 @@ const only_for_admins = """
 const only_for_organisers = """
   /_calls/payments/* /_calls/hires/update /_calls/hires/details_to_edit /_calls/crew/replace_link
   /_calls/agreement/book /_calls/agreement/reopen /_calls/leaving/remove /_calls/leaving/delete
+  /_calls/proposals/confirm
   """
 
 // This is called for each of two users, on one server. If the test can't make an export work, it
