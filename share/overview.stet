@@ -23,7 +23,14 @@ pub fn Balance.can_settle(self, is_booked: Bool) -> Bool {
 }
 
 // A change to a booked hire, which can be confirmed until the end of `last_day`.
-pub data Proposed { holders: Holders, past: Past, quote: Quote, agreed: List<Text>, last_day: Date, may_turn_down: Bool }
+pub data Proposed {
+  holders: Holders,
+  past: Past,
+  quote: Quote,
+  agreed: List<Text>,
+  last_day: Date,
+  may_turn_down: Bool,
+}
 
 pub data Overview {
   id: Text,
@@ -105,6 +112,7 @@ pub fn Overview.as_proposed(self) -> Overview? {
 // If one is a booking and the other its proposal, these are the builders who have to agree.
 pub fn Overview.holders_in_either(self, other: Overview) -> List<Neighbour> {
   @builders.filter(
-    builder => @quote.share_of(builder.id) is not none or other.quote.share_of(builder.id) is not none
+    builder => @quote.share_of(builder.id) is not none
+      or other.quote.share_of(builder.id) is not none
   )
 }

@@ -34,3 +34,32 @@ pub fn Past.suits(self, holders: Holders) -> Bool {
     day < @today and (holders.has(Date.from_day_number(day)) or @on_site.any(it => it == day - 1))
   })
 }
+
+// What a booking's run sheet says of the past suits any days that keep its passed ones.
+pub proof fn suits_later_days(
+  plan: [Visit],
+  booked: Holders,
+  past: Past,
+  later: Holders,
+  today: Date,
+) {
+  require quote.fits(plan, booked, past)
+  require every day, _ in booked { today <= day or later.has(day) }
+  claim Past.of(plan, today).suits(later)
+  claim Past.of(plan, today).is_empty() or not later.is_empty()
+
+  found = Past.of(plan, today)
+  prove every visit in plan {
+    if visit.booking.first < today.day_number() {
+      later.has(Date.from_day_number(visit.booking.first))
+    }
+  }
+
+  prove every day in found.on_site {
+    not later.is_empty()
+      and (later.has(Date.from_day_number(day)) or found.on_site.any(it => it == day - 1))
+  } by {
+    visit = plan.first_where(it => it.has(day)) else never
+    if visit.booking.first < day { prove found.on_site.has(DayNumber(day - 1)) }
+  }
+}

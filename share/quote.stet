@@ -8,9 +8,7 @@ import ./plan {
   only_goes_back_to_save,
 }
 import ./rates { Rates }
-import ./visits {
-  OtherPlan, Visit, are_apart, cheapest_from, cost_of, is_there, keeps_to, none_is_cheaper,
-}
+import ./visits { Visit, are_apart, cheapest_from, cost_of, is_there, keeps_to, none_is_cheaper }
 
 // The id of the builder who holds each claimed day. A day can't have two.
 pub type Holders = Map<Date, Text>
@@ -63,29 +61,78 @@ pub fn quote(rates: Rates, holders: Holders, past: Past) -> Quote {
     every share in result.shares { share.pays <= share.alone }
   }
 
-  plan = cheapest_from(rates, needed_days(holders, past), past.today)
+  plan = plan_for(rates, holders, past)
   booked = plan.map(visit => visit.booking)
   total = price_of(rates, booked)
+  prove total == cost_of(rates, plan)
+  proof covering_costs(rates, booked)
+  Quote { plan, total, shares: shares_of(rates, holders, total) }
+}
+
+fn plan_for(rates: Rates, holders: Holders, past: Past) -> List<Visit> {
+  claim every day, _ in holders { is_there(result, day.day_number()) }
+  claim keeps_to(result, needed_days(holders, past), past.today)
+  claim none_is_cheaper(rates, needed_days(holders, past), past.today, cost_of(rates, result))
+  claim if past.suits(holders) { fits(result, holders, past) }
+  claim if past.is_empty() {
+    result.map(visit => visit.booking) == cheapest(rates, all_days(holders))
+  }
+
+  days = needed_days(holders, past)
+  plan = cheapest_from(rates, days, past.today)
+
+  // An idle day follows another on site, so a visit that began on one would touch the one before.
+  prove every visit in plan { not is_there(plan, visit.booking.first - 1) }
+  prove every visit in plan {
+    if past.suits(holders) { holders.has(Date.from_day_number(visit.booking.first)) }
+  } by {
+    prove days.has(visit.booking.first)
+    prove every day in past.on_site { days.has(day) and is_there(plan, day) }
+    prove every day in past.on_site { day != visit.booking.first - 1 }
+  }
+
+  plan
+}
+
+fn shares_of(rates: Rates, holders: Holders, total: Int) -> List<Share> {
+  proved require total >= 0
+  spec all_alone = result.sum(share => share.alone)
+  claim result.map(share => share.builder_id) == builders_of(holders)
+  claim holders.is_empty() or result.sum(share => share.pays) == total
+  claim every share in result {
+    is_lowest_price(rates, days_of(holders, share.builder_id), share.alone)
+  }
+
+  claim every share in result {
+    -all_alone < share.pays * all_alone - total * share.alone < all_alone
+  }
+
+  claim every share in result {
+    0 <= share.pays and (total > all_alone or share.pays <= share.alone)
+  }
+
+  claim if is_unbeatable(rates, all_days(holders), total) { total <= all_alone }
+
   ids = builders_of(holders)
   own_plans = ids.map(id => cheapest(rates, days_of(holders, id)))
   alone = own_plans.map(own => price_of(rates, own))
 
-  // Everyone's own plans together are one way to cover the days, so the total is no more than that.
+  // Everyone's own plans together are one way to cover the days, so the cheapest costs no more.
   prove every day, _ in holders {
     any own in own_plans { covers(own, day.day_number()) }
   }
 
-  prove if past.is_empty() { total <= alone.sum() } by {
+  prove if is_unbeatable(rates, all_days(holders), total) { total <= alone.sum() } by {
     no_dearer_than_apart(rates, all_days(holders), total, own_plans)
   }
 
   prove every i in 0..ids.size { alone[i] > 0 } by { covering_costs(rates, own_plans[i]) }
-  proof covering_costs(rates, booked)
 
   pays = split(total, alone)
   shares =
     List.filled_by(ids.size, i => Share { builder_id: ids[i], alone: alone[i], pays: pays[i] })
-  Quote { plan, total, shares }
+  prove shares.sum(share => share.alone) == alone.sum()
+  shares
 }
 
 pub fn Quote.share_of(self, builder_id: Str) -> Share? {
@@ -272,9 +319,10 @@ pub proof fn same_days_cost_the_same(rates: Rates, shown: Holders, saved: Holder
   permutation_of_equal_maps(shown, saved)
   prove identical(shown.values().sorted(), saved.values().sorted())
   prove identical(builders_of(shown), builders_of(saved))
-  prove keeps_to(OtherPlan { visits: first.plan }.visits, needed_days(saved, past), past.today)
-  prove keeps_to(OtherPlan { visits: second.plan }.visits, needed_days(shown, past), past.today)
-  prove first.total == second.total
+  (days, same_days) = (needed_days(shown, past), needed_days(saved, past))
+  prove every day: DayNumber { days.has(day) == same_days.has(day) }
+  visits.no_dearer_for_the_same_days(rates, days, same_days, past.today, first.total, second.plan)
+  visits.no_dearer_for_the_same_days(rates, same_days, days, past.today, second.total, first.plan)
   prove every i in 0..first.shares.size { first.shares[i].alone == second.shares[i].alone } by {
     id = builders_of(shown)[i]
     one_lowest_price(

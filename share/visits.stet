@@ -62,10 +62,26 @@ spec fn start_and_end_on(plan: [Visit], days: [DayNumber]) -> Bool {
   every visit in plan { days.has(visit.booking.first) and days.has(visit.last) }
 }
 
+pub proof fn no_dearer_for_the_same_days(
+  rates: Rates,
+  days: [DayNumber],
+  same_days: [DayNumber],
+  today: Int,
+  price: Int,
+  plan: [Visit],
+) {
+  require none_is_cheaper(rates, days, today, price) and keeps_to(plan, same_days, today)
+  require every day: DayNumber { days.has(day) == same_days.has(day) }
+  claim price <= cost_of(rates, plan)
+
+  prove keeps_to(OtherPlan { visits: plan }.visits, days, today)
+}
+
 // ## The search
 
 // `days` are those that the machine is needed on, and those before `today` that it was on site for.
 pub fn cheapest_from(rates: Rates, days: [DayNumber], today: DayNumber) -> List<Visit> {
+  claim terminates
   claim keeps_to(result, days, today)
   claim none_is_cheaper(rates, days, today, cost_of(rates, result))
   claim are_apart(result) and start_and_end_on(result, days)
@@ -78,6 +94,8 @@ pub fn cheapest_from(rates: Rates, days: [DayNumber], today: DayNumber) -> List<
   // No visit can span a day that the machine was away, so each side of one is planned by itself.
   away = first_day_away(days, today) else return visits_for(rates, days)
   (before, after) = (days.filter(day => day < away), days.filter(day => day > away))
+
+  // allow(deep-input): It goes one deeper for each passed visit, and a hire has at most 366 days.
   (earlier, later) = (cheapest_from(rates, before, today), cheapest_from(rates, after, today))
   spec price = cost_of(rates, earlier) + cost_of(rates, later)
   prove every other: OtherPlan {

@@ -1,7 +1,7 @@
 // An entry in a hire's history, as it's saved. Amounts are in cents.
 import time { Date }
 import ../share/rates { Rates }
-import ./proposal { Outcome }
+import ./proposal { Freed, Outcome }
 
 pub type Message = Text
   where not it.is_blank() and it.char_count() <= 1_000, "Write a message of up to 1,000 characters."
@@ -39,7 +39,7 @@ pub type Happening =
   | revised(Revision)
   | changed_site(Swap)
   | proposed(claimed: List<Date>, given_up: List<Date>, outcome: Outcome)
-  | freed_proposed(days: List<Date>, outcome: Outcome)  // as their holder left or was removed
+  | freed_proposed(Freed)
   | reopened_over_proposal
   | agreed_to_proposal(share: Int)
   | turned_down

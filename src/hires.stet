@@ -60,20 +60,35 @@ spec fn shows(shown: Overview, saved: Hire) -> Bool {
     and shown.is_priced()
     and (not rules.is_whole(saved) or shown.has_sound_plan())
     and (every id: Text { shown.quote.due_from(id) == share_in(shares, id) })
+    and shows_proposal(shown.proposal, saved, shown.today)
     and identical(shown.balances, saved.balances(shown.id))
     and (not rules.is_whole(saved)
       or shown.balances.sum(balance => balance.due) + shown.quote.due_from(shown.organiser_id)
         == total)
 }
 
+// It's the saved proposal and its price, unless that has lapsed.
+spec fn shows_proposal(shown: Proposed?, saved: Hire, today: Date) -> Bool {
+  open = rules.open_proposal(saved, today) else return shown is none
+  shown is some(proposed)
+    and identical(proposed.holders, open.holders)
+    and identical(proposed.past, open.past)
+    and identical(proposed.quote, quote.quote(saved.details.rates, open.holders, open.past))
+}
+
 // The open proposal, or else the last day of one that lapsed.
 fn proposal_in(user: User, hire: Hire, today: Date) -> (Proposed?, Date?) {
+  claim shows_proposal(result.0, hire, today)
+
   proposal = hire.proposal else return (none, hire.lapsed_after)
   last_day = hire.last_day_for(proposal)
   if last_day < today { return (none, last_day) }
   Proposal { holders, past, agreed, .. } = proposal
   may_turn_down = access.may_turn_down(user, hire, proposal)
-  (Proposed { holders, past, quote: hire.quote_for(proposal), agreed, last_day, may_turn_down }, none)
+  (
+    Proposed { holders, past, quote: hire.quote_for(proposal), agreed, last_day, may_turn_down },
+    none,
+  )
 }
 
 fn neighbours(db: State, hire: Hire) -> List<Neighbour> {

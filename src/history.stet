@@ -7,7 +7,7 @@ import ./access
 import ./account
 import ./changes
 import ./event { Event, Happening, Revision, Swap }
-import ./proposal { Outcome }
+import ./proposal { Freed, Outcome }
 import ./state { State }
 
 pub type Message = event.Message
@@ -71,7 +71,8 @@ fn describe(db: State, what: Happening) -> Text {
     :proposed(claimed, given_up, :made) => "proposed {describe_proposed(claimed, given_up)}."
     :proposed(claimed, given_up, outcome) =>
       "changed the proposal by {describe_proposed(claimed, given_up)}.{sequel(outcome)}"
-    :freed_proposed(days, outcome) => "took {listed(days)} out of the proposal.{sequel(outcome)}"
+    :freed_proposed(Freed { days, outcome }) =>
+      "took {listed(days)} out of the proposal.{sequel(outcome)}"
     :reopened_over_proposal => "reopened the hire, which ended the proposal."
     :agreed_to_proposal(share) => "agreed to the proposal, and to pay {money(share)}."
     :turned_down => "turned down the proposal."

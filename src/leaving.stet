@@ -1,11 +1,14 @@
 // Leaving a hire, removing someone from it, and deleting it.
 import calls { Seen }
+import time { Date }
 import server/backend { Tx, User }
 import ../share/overview { Terms }
 import ./access
 import ./changes
+import ./clock
 import ./hire { Hire }
 import ./notices
+import ./proposal { Freed }
 import ./proposals
 import ./rules
 import ./state { State }
@@ -13,11 +16,10 @@ import ./state { State }
 export mutation leave(user: User, edit db: State, edit tx: Tx, id: Text) {
   var hire = access.hire(db, user, id)
   spec saved = hire
-  cleared = take_out(edit hire, user.id)
-  changes.record(edit db, edit tx, id, :left, cleared: cleared)
-  proposals.free_days_of(edit db, edit tx, id, edit hire, user.id)
+  (cleared, freed) = take_out(edit hire, user.id, clock.today_in(hire.details.region, tx.now))
   prove rules.may_be_edited(saved, hire, user.id)
-  db.save_hire(id, hire)
+  changes.save(edit db, edit tx, id, hire, :left, cleared: cleared)
+  proposals.record_freed(edit db, edit tx, id, hire, freed)
 }
 
 // This replaces the link too, even if they've just left, or they could use it to come straight
@@ -39,22 +41,23 @@ export mutation remove(
   id = seen.value.id
   var hire = access.organised_hire(db, user, id)
   spec saved = hire
-  if hire.has_builder(builder_id) {
-    hire.check_terms(seen)
-    cleared = take_out(edit hire, builder_id)
-    changes.record(edit db, edit tx, id, :removed(builder_id), cleared: cleared)
-    notices.queue(edit db, edit tx, id, [copy builder_id], :lasting(:removed, hire.label()))
-    proposals.free_days_of(edit db, edit tx, id, edit hire, builder_id)
+  if not hire.has_builder(builder_id) {
+    hire.invite_code = tx.new_id()
+    db.save_hire(id, hire)
+    return
   }
 
+  hire.check_terms(seen)
+  (cleared, freed) = take_out(edit hire, builder_id, clock.today_in(hire.details.region, tx.now))
   hire.invite_code = tx.new_id()
-  prove identical(db.hires, old db.hires) and db.holds(id, saved)
   prove rules.may_be_edited(saved, hire, user.id)
-  db.save_hire(id, hire)
+  changes.save(edit db, edit tx, id, hire, :removed(builder_id), cleared: cleared)
+  notices.queue(edit db, edit tx, id, [copy builder_id], :lasting(:removed, hire.label()))
+  proposals.record_freed(edit db, edit tx, id, hire, freed)
 }
 
-// Returns the builders whose agreement this clears.
-fn take_out(edit hire: Hire, builder_id: Str) -> List<Text> {
+// Returns the builders whose agreement this clears, and any proposed days that it frees.
+fn take_out(edit hire: Hire, builder_id: Str, today: Date) -> (List<Text>, Freed?) {
   spec was = old hire
   claim if succeeds {
     builder_id != was.organiser_id
@@ -69,7 +72,13 @@ fn take_out(edit hire: Hire, builder_id: Str) -> List<Text> {
       builders: was.builders.filter(builder => builder.id != builder_id),
       holders: if was.has_days(builder_id) { hire.holders } else { was.holders },
       agreed: if was.has_days(builder_id) { [] } else { was.agreed },
+      proposal: hire.proposal,
+      lapsed_after: hire.lapsed_after,
     })
+  }
+
+  claim if hire.proposal is some(left) {
+    was.proposal is some(earlier) and (identical(left, earlier) or left.agreed.is_empty())
   }
 
   claim every day, holder in was.holders { holder == builder_id or hire.holders.get(day) == holder }
@@ -91,10 +100,14 @@ fn take_out(edit hire: Hire, builder_id: Str) -> List<Text> {
     )
   }
 
+  freed = hire.free_proposed_days_of(builder_id, today)
   hire.builders.retain(builder => builder.id != builder_id)
-  if not has_days { return [] }
+  prove if rules.is_whole(was) and not has_days { rules.proposal_belongs(hire) }
+  if not has_days { return ([], freed) }
+  prove if rules.is_whole(was) { hire.proposal is none and hire.past.is_empty() }
   hire.free_days_of(builder_id)
-  hire.clear_agreement()
+  prove if rules.is_whole(was) { rules.days_belong(hire) }
+  (hire.clear_agreement(), freed)
 }
 
 export mutation delete(user: User, edit db: State, edit tx: Tx, seen: Seen<Terms>) {

@@ -12,7 +12,14 @@ import ./state { State }
 pub data Letter { subject: Text, text: Text }
 
 // Puts all that's still true in one mail, or returns none if nothing is.
-pub fn write(db: State, site_url: Href, hire_id: Str, reader_id: Str, waiting: [News], now: Moment) -> Letter? {
+pub fn write(
+  db: State,
+  site_url: Href,
+  hire_id: Str,
+  reader_id: Str,
+  waiting: [News],
+  now: Moment,
+) -> Letter? {
   hire = access.find_hire(db, reader_id, hire_id) else return write_to_outsider(db, waiting)
   link: Href = "{site_url}/hires/{hire_id}"
   gather(
@@ -71,7 +78,14 @@ fn words_for(db: State, hire: Hire, id: Str, told: News, now: Moment) -> Letter?
 }
 
 // The words are the same, whatever the details for paying and the invitation link are.
-pub proof fn words_hide_secrets(db: State, hire: Hire, other: Hire, id: Str, told: News, now: Moment) {
+pub proof fn words_hide_secrets(
+  db: State,
+  hire: Hire,
+  other: Hire,
+  id: Str,
+  told: News,
+  now: Moment,
+) {
   require identical(other, Hire {
     ..hire,
     invite_code: other.invite_code,
@@ -112,7 +126,11 @@ fn words_for_turn(hire: Hire, id: Str, turn: Turn, now: Moment) -> Letter? {
   (subject, text): (Text, Text) = match turn {
     :made(proposal_id) | :changed(proposal_id) | :all_agreed(proposal_id) => {
       proposal = try hire.open_proposal(clock.today_in(hire.details.region, now))
-      return if proposal.id == proposal_id { words_while_open(hire, proposal, id, turn) } else { none }
+      return if proposal.id == proposal_id {
+        words_while_open(hire, proposal, id, turn)
+      } else {
+        none
+      }
     }
     :withdrawn(share) if hire.is_booked and share == due =>
       ("A proposed change has been withdrawn", "A proposal was withdrawn, {stands}")
@@ -141,8 +159,14 @@ fn words_while_open(hire: Hire, proposal: Proposal, id: Str, turn: Turn) -> Lett
   }
 
   if proposal.agreed.has(id) or not hire.deciders_of(proposal).has(id) { return none }
-  opening = if turn is :made(_) { "A change to the booking has been proposed." } else { "The proposed change to the booking has been revised." }
-  shares = "Your share is {money(hire.quote().due_from(id))}, and would be {money(price.due_from(id))}."
+  opening = if turn is :made(_) {
+    "A change to the booking has been proposed."
+  } else {
+    "The proposed change to the booking has been revised."
+  }
+
+  shares =
+    "Your share is {money(hire.quote().due_from(id))}, and would be {money(price.due_from(id))}."
   ending: Text = if price.worse_off().is_empty() {
     "It needs your agreement, and the last day to confirm it is {last_day}."
   } else {

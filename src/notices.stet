@@ -74,7 +74,10 @@ fn compose(db: State, site_url: Href, notice: Notice) -> (List<Text>, letters.Le
     waiting.insert(0, :next_step(earlier))
   }
 
-  (items.map(item => item.id), letters.write(db, site_url, hire_id, builder_id, waiting, Clock.now()))
+  (
+    items.map(item => item.id),
+    letters.write(db, site_url, hire_id, builder_id, waiting, Clock.now()),
+  )
 }
 
 // Fails if it's to be tried again. A mail that can never go is logged and dropped.

@@ -14,7 +14,8 @@ import ./event { Happening }
 import ./hire { Hire }
 import ./news { Turn }
 import ./notices
-import ./proposal { Outcome, Proposal }
+import ./proposal { Freed, Outcome, Proposal }
+import ./rules
 import ./state { State }
 
 // Claims days and gives them up in the proposal, which starts from the booked days. This is apart
@@ -28,6 +29,7 @@ export mutation change(
   giving_up: List<Date>,
 ) {
   var hire = access.hire(db, user, id)
+  spec saved = hire
   if not hire.is_booked {
     fail calls.invalid("This hire isn't booked, so you can change your days without a proposal.")
   }
@@ -40,8 +42,12 @@ export mutation change(
   }
 
   if later == earlier { return }
-  outcome = hire.propose(later, today, tx.new_id())
+  prove rules.keeps_passed_holders(hire.holders, later, today)
+  outcome = hire.propose(hire.proposal?.id else tx.new_id(), later, today)
   what = Happening.proposed(days.only_in(later, earlier), days.only_in(earlier, later), outcome)
+  prove rules.may_be_edited(saved, hire, user.id)
+  prove if rules.is_whole(saved) { rules.proposal_belongs(hire) }
+  prove if rules.is_whole(saved) { rules.is_whole(hire) }
   changes.save(edit db, edit tx, id, hire, what)
   announce(edit db, edit tx, id, hire, outcome)
 }
@@ -60,7 +66,13 @@ export mutation agree(user: User, edit db: State, edit tx: Tx, seen: Seen<Terms>
   hire.proposal = proposal
   changes.save(edit db, edit tx, id, hire, :agreed_to_proposal(price.due_from(user.id)), seen: seen)
   if hire.have_all_agreed_to(proposal) {
-    notices.queue(edit db, edit tx, id, [copy hire.organiser_id], :proposal(:all_agreed(proposal.id)))
+    notices.queue(
+      edit db,
+      edit tx,
+      id,
+      [copy hire.organiser_id],
+      :proposal(:all_agreed(proposal.id)),
+    )
   }
 }
 
@@ -74,7 +86,14 @@ export mutation turn_down(user: User, edit db: State, edit tx: Tx, seen: Seen<Te
 
   hire.proposal = none
   changes.save(edit db, edit tx, id, hire, :turned_down)
-  tell_shares(edit db, edit tx, id, hire.deciders_of(proposal), hire.quote(), share => :turned_down(share))
+  tell_shares(
+    edit db,
+    edit tx,
+    id,
+    hire.deciders_of(proposal),
+    hire.quote(),
+    share => :turned_down(share),
+  )
 }
 
 // The organiser says that the supplier has accepted the new order.
@@ -87,8 +106,17 @@ export mutation confirm(user: User, edit db: State, edit tx: Tx, seen: Seen<Term
     fail calls.invalid("It can't be confirmed until everyone who has a day has agreed.")
   }
 
+  if not saved.is_booked or proposal.holders == saved.holders {
+    panic("a proposal changes a booking")
+  }
+
   var hire = copy saved
   hire.adopt(proposal)
+  prove rules.changes_a_booking(saved, hire)
+  prove rules.is_confirmed_by_consent(saved, hire, user.id)
+  prove rules.may_be_edited(saved, hire, user.id)
+  prove rules.a_change_keeps_the_past(saved, hire, tx.now)
+  prove if rules.is_whole(saved) { rules.is_whole(hire) }
   changes.save(edit db, edit tx, id, hire, :confirmed(saved.quote().total, price.total), seen: seen)
   tell_shares(edit db, edit tx, id, saved.deciders_of(proposal), price, share => {
     if hire.is_booked { :confirmed(share) } else { :called_off }
@@ -97,7 +125,21 @@ export mutation confirm(user: User, edit db: State, edit tx: Tx, seen: Seen<Term
 
 // The hire's open proposal, if it's still the one that the page showed.
 fn as_seen(hire: Hire, seen: Seen<Terms>, now: Moment) -> Proposal {
-  proposal = hire.open_proposal(clock.today_in(hire.details.region, now)) else {
+  claim if succeeds {
+    today = clock.today_in(hire.details.region, now)
+    identical(hire.proposal, some(result))
+      and rules.keeps_passed_days(hire, result.holders, result.past, today)
+      and result.past.today <= today.day_number()
+  }
+
+  claim if succeeds {
+    seen.value.rates == hire.details.rates
+      and seen.value.holders == result.holders
+      and seen.value.past == result.past
+  }
+
+  today = clock.today_in(hire.details.region, now)
+  proposal = hire.open_proposal(today) else {
     has_lapsed = hire.proposal is not none or hire.lapsed_after is not none
     fail calls.invalid(
       if has_lapsed { "That proposal has lapsed." } else { "That proposal has ended." }
@@ -105,6 +147,10 @@ fn as_seen(hire: Hire, seen: Seen<Terms>, now: Moment) -> Proposal {
   }
 
   Proposal { holders, past, .. } = proposal
+  if today.day_number() < past.today {
+    fail calls.invalid("The server's clock has gone back since this was proposed. Try again later.")
+  }
+
   seen.check_unchanged(
     Terms { id: seen.value.id, rates: hire.details.rates, holders, past },
     message: "The proposal has just changed. Check the new price, and try again.",
@@ -114,6 +160,10 @@ fn as_seen(hire: Hire, seen: Seen<Terms>, now: Moment) -> Proposal {
 }
 
 fn fair_price(db: State, hire: Hire, proposal: Proposal) -> Quote {
+  claim if succeeds {
+    hire.quote_for(proposal).shares.all(share => share.pays <= share.alone)
+  }
+
   price = hire.quote_for(proposal)
   if price.worse_off().first() is some(share) {
     reason = wording.over_alone(account.name_of(db, share.builder_id), share.pays, share.alone)
@@ -123,17 +173,13 @@ fn fair_price(db: State, hire: Hire, proposal: Proposal) -> Quote {
   price
 }
 
-// For a builder who is on their way out of the hire, which the caller then saves.
-pub fn free_days_of(edit db: State, edit tx: Tx, id: Str, edit hire: Hire, builder_id: Str) {
-  if hire.proposal is none { return }
-  today = clock.today_in(hire.details.region, tx.now)
-  hire.note_lapse(today)
-  earlier = hire.proposal?.holders else return
-  later = earlier.filter((_, holder) => holder != builder_id)
-  if later == earlier { return }
-  outcome = hire.propose(later, today, tx.new_id())
-  changes.record(edit db, edit tx, id, :freed_proposed(days.only_in(earlier, later), outcome))
-  announce(edit db, edit tx, id, hire, outcome)
+// Tells of the proposed days that someone lost by leaving or being removed, if they had any.
+pub fn record_freed(edit db: State, edit tx: Tx, id: Str, hire: Hire, found: Freed?) {
+  claim identical(db.hires, old db.hires) and identical(db.names, old db.names)
+
+  freed = found else return
+  changes.record(edit db, edit tx, id, :freed_proposed(freed))
+  announce(edit db, edit tx, id, hire, freed.outcome)
 }
 
 // Mails those who have to agree about a change to the proposed days.
@@ -149,7 +195,14 @@ fn announce(edit db: State, edit tx: Tx, id: Str, hire: Hire, outcome: Outcome) 
 }
 
 // Mails each reader how a proposal ended, with their own share of `price`.
-fn tell_shares(edit db: State, edit tx: Tx, id: Str, readers: [Text], price: Quote, turn: fn(Int) -> Turn) {
+fn tell_shares(
+  edit db: State,
+  edit tx: Tx,
+  id: Str,
+  readers: [Text],
+  price: Quote,
+  turn: fn(Int) -> Turn,
+) {
   claim identical(db.hires, old db.hires) and identical(db.names, old db.names)
 
   for reader in readers {

@@ -2,10 +2,10 @@
 // after it, and `user` made it. State.rules applies these. They don't call the mutations' helpers,
 // since a mistake in one would then be in the rule too. They do share the quote, which has its own
 // claims, and the clock.
-import time { Date }
+import time { Date, DayNumber }
 import ../share/past { Past }
-import ../share/quote { Holders, quote }
-import ../share/visits { days_on_site, is_on_site }
+import ../share/quote { Holders, needed_days, quote }
+import ../share/visits { OtherPlan, Visit, cost_of, days_on_site, is_on_site, is_there, keeps_to }
 import ./clock
 import ./event { Happening, Revision, Swap }
 import ./hire { Hire, Payment }
@@ -75,6 +75,7 @@ pub fn proposal_belongs(hire: Hire) -> Bool {
     and proposal.holders != hire.holders
     and proposal.holders.all((day, holder) => is_in(hire, holder) and hire.details.period.has(day))
     and proposal.past.suits(proposal.holders)
+    and (proposal.past.is_empty() or not proposal.holders.is_empty())
 }
 
 fn money_belongs(hire: Hire) -> Bool {
@@ -172,11 +173,13 @@ pub fn a_begun_booking_stands(was: Hire, now: Hire, moment: Moment) -> Bool {
 
 // ## Changing a booked hire
 
-fn changes_a_booking(was: Hire, now: Hire) -> Bool { was.is_booked and not has_same_terms(was, now) }
+pub fn changes_a_booking(was: Hire, now: Hire) -> Bool {
+  was.is_booked and not has_same_terms(was, now)
+}
 
 // The organiser makes the proposal the booking, once everyone who holds a day before or after has
 // agreed to it, and only if nobody then pays more than they would have alone.
-fn is_confirmed_by_consent(was: Hire, now: Hire, user: Str) -> Bool {
+pub fn is_confirmed_by_consent(was: Hire, now: Hire, user: Str) -> Bool {
   proposal = was.proposal else return false
   user == was.organiser_id
     and now.details == was.details
@@ -193,7 +196,10 @@ fn is_confirmed_by_consent(was: Hire, now: Hire, user: Str) -> Bool {
 fn each_agrees_to_a_proposal_themselves(was: Hire, now: Hire, user: Str) -> Bool {
   later = now.proposal else return true
   earlier = was.proposal else return later.agreed.is_empty()
-  if later.holders != earlier.holders or later.past != earlier.past { return later.agreed.is_empty() }
+  if later.holders != earlier.holders or later.past != earlier.past {
+    return later.agreed.is_empty()
+  }
+
   later.agreed.all(id => id == user or earlier.agreed.has(id))
 }
 
@@ -204,19 +210,61 @@ pub fn a_change_keeps_the_past(was: Hire, now: Hire, moment: Moment) -> Bool {
   keeps_passed_days(was, now.holders, now.past, today) and now.past.today <= today.day_number()
 }
 
+// So no plan costs less, of all that cover the new days and have the machine where the booking's
+// run sheet had it on each passed day.
+pub proof fn a_change_is_cheapest(was: Hire, now: Hire, today: Date) {
+  require is_whole(now) and now.details.rates == was.details.rates
+  require keeps_passed_days(was, now.holders, now.past, today)
+    and now.past.today <= today.day_number()
+
+  spec booked = quote(was.details.rates, was.holders, was.past)
+  spec changed = quote(was.details.rates, now.holders, now.past)
+  claim every other: OtherPlan {
+    if (every day, _ in now.holders { is_there(other.visits, day.day_number()) })
+        and every day: DayNumber {
+          day >= today.day_number() or is_there(other.visits, day) == is_there(booked.plan, day)
+        } {
+      changed.total <= cost_of(was.details.rates, other.visits)
+    }
+  } by {
+    days = needed_days(now.holders, now.past)
+    prove keeps_passed_visits(booked.plan, changed.plan, today)
+    prove every day: DayNumber {
+      day >= today.day_number() or is_there(other.visits, day) == is_there(changed.plan, day)
+    }
+
+    prove every day in now.past.on_site { day < now.past.today }
+    prove every day in now.past.on_site { days.has(day) and is_there(other.visits, day) }
+    prove every day in days { is_there(other.visits, day) }
+    prove keeps_to(other.visits, days, now.past.today)
+  }
+}
+
 // With these days and this past, each day before today has the holder that it has in the booking,
 // and the machine is on site on the same ones.
 pub fn keeps_passed_days(booked: Hire, holders: Holders, past: Past, today: Date) -> Bool {
   plan = quote(booked.details.rates, booked.holders, booked.past).plan
   new_plan = quote(booked.details.rates, holders, past).plan
-  booked.holders.all((day, holder) => today <= day or holders.get(day) == holder)
-    and holders.all((day, holder) => today <= day or booked.holders.get(day) == holder)
-    and days_on_site(plan).all(day => today.day_number() <= day or is_on_site(new_plan, day))
-    and days_on_site(new_plan).all(day => today.day_number() <= day or is_on_site(plan, day))
+  keeps_passed_holders(booked.holders, holders, today)
+    and keeps_passed_visits(plan, new_plan, today)
+}
+
+pub fn keeps_passed_visits(earlier: [Visit], later: [Visit], today: Date) -> Bool {
+  claim result == every day: DayNumber {
+    today.day_number() <= day or is_there(earlier, day) == is_there(later, day)
+  }
+
+  days_on_site(earlier).all(day => today.day_number() <= day or is_on_site(later, day))
+    and days_on_site(later).all(day => today.day_number() <= day or is_on_site(earlier, day))
+}
+
+pub fn keeps_passed_holders(earlier: Holders, later: Holders, today: Date) -> Bool {
+  earlier.all((day, holder) => today <= day or later.get(day) == holder)
+    and later.all((day, holder) => today <= day or earlier.get(day) == holder)
 }
 
 // Returns none if there's no proposal, or it has lapsed.
-fn open_proposal(hire: Hire, today: Date) -> Proposal? {
+pub fn open_proposal(hire: Hire, today: Date) -> Proposal? {
   proposal = try hire.proposal
   if keeps_passed_days(hire, proposal.holders, proposal.past, today) { proposal } else { none }
 }
@@ -225,11 +273,18 @@ fn open_proposal(hire: Hire, today: Date) -> Proposal? {
 // someone else or takes theirs, and no passed day changes.
 pub fn only_own_days_are_proposed(was: Hire, now: Hire, user: Str, moment: Moment) -> Bool {
   proposal = now.proposal else return true
-  if was.proposal?.holders == proposal.holders and was.proposal?.past == proposal.past { return true }
+  if was.proposal?.holders == proposal.holders and was.proposal?.past == proposal.past {
+    return true
+  }
+
   today = clock.today_in(was.details.region, moment)
   (earlier, later) = (open_proposal(was, today)?.holders else was.holders, proposal.holders)
-  later.all((day, holder) => earlier.get(day) == holder or (holder == user and not earlier.has(day)))
-    and earlier.all((day, holder) => later.get(day) == holder or holder == user or not is_in(now, holder))
+  later.all(
+    (day, holder) => earlier.get(day) == holder or (holder == user and not earlier.has(day))
+  )
+    and earlier.all(
+      (day, holder) => later.get(day) == holder or holder == user or not is_in(now, holder)
+    )
     and keeps_passed_days(was, later, proposal.past, today)
 }
 

@@ -290,7 +290,7 @@ test "no confirmed change leaves someone paying more than they would have alone"
   hire.details.rates.delivery = 500
   hire.holders[march(10)] = "cy"
   day = each(9, 10)
-  _ = hire.propose(sample_hire().holders, march(day), "p")
+  _ = hire.propose("p", sample_hire().holders, march(day))
   if edit hire.proposal is some(proposal) { proposal.agreed = ["bo", "cy"] }
   expect allows_step("ann", hire, confirmed(hire), day) == (day == 9)
 }

@@ -8,8 +8,16 @@ import ./parts { colour_of }
 import ./picks { Aim, Change, can_pick }
 import ./stays { Whereabouts, stays_of, whereabouts }
 
-// `shown` is the hire with the unsaved `change` made to it. `changed` are the days on which a proposal has another holder than the booking.
-pub view Calendar(saved: Overview, shown: Overview, change: Change, aim: Aim, changed: [Date] = [], on.pick: Date) {
+// `shown` is the hire with the unsaved `change` made to it. `changed` are the days on which a
+// proposal has another holder than the booking.
+pub view Calendar(
+  saved: Overview,
+  shown: Overview,
+  change: Change,
+  aim: Aim,
+  changed: [Date] = [],
+  on.pick: Date,
+) {
   live stays = stays_of(shown)
   live period = saved.details.period
 
@@ -42,7 +50,9 @@ pub view Calendar(saved: Overview, shown: Overview, change: Change, aim: Aim, ch
     <li><Icon name={icons.truck}/>"Delivery"</li>
     <li><span class="swatch on_site"></span>"Machine on site"</li>
     <li><span class="swatch spare"></span>"Paid for, and spare"</li>
-    if aim is :proposal { <li><span class="swatch changed"></span>"Differs from the booking"</li> }
+    if aim is :proposal {
+      <li><span class="swatch changed"></span>"Differs from the booking"</li>
+    }
   </ul>
 }
 

@@ -46,8 +46,15 @@ view HireScreen(id: Text, edit tab: Tab = :days) at "/hires/{id}" in Shell {
     <Heading hire={@hire}/>
     <NextStep hire={@hire} has_unsaved_days={@has_unsaved_days}/>
     if @hire.proposal is some(proposal) and @hire.as_proposed() is some(proposed) {
-      <ProposalStep booked={@hire} proposal={proposal} proposed={proposed} has_unsaved_days={@has_unsaved_days}>
-        if @tab is not :proposal { <button on.click={@tab = :proposal}>"See the change"</button> }
+      <ProposalStep
+        booked={@hire}
+        proposal={proposal}
+        proposed={proposed}
+        has_unsaved_days={@has_unsaved_days}
+      >
+        if @tab is not :proposal {
+          <button on.click={@tab = :proposal}>"See the change"</button>
+        }
       </ProposalStep>
     }
     if @has_unsaved_days and @tab != @picking_tab {

@@ -28,14 +28,14 @@ view HomeScreen() at "/" in Shell {
 }
 
 table label(standing: Standing) -> (Str, Literal) {
-  :no_days       => ("Pick your days", "plain")
-  :must_agree    => ("Needs your agreement", "warning")
-  :waiting       => ("Waiting on others", "plain")
-  :ready_to_book => ("Ready to book", "primary")
-  :booked        => ("Booked", "success")
+  :no_days              => ("Pick your days", "plain")
+  :must_agree           => ("Needs your agreement", "warning")
+  :waiting              => ("Waiting on others", "plain")
+  :ready_to_book        => ("Ready to book", "primary")
+  :booked               => ("Booked", "success")
   :must_agree_to_change => ("A change needs your agreement", "warning")
-  :ready_to_confirm => ("A change is ready to confirm", "primary")
-  :finished      => ("Finished", "plain")
+  :ready_to_confirm     => ("A change is ready to confirm", "primary")
+  :finished             => ("Finished", "plain")
 }
 
 view HireCard(hire: ListedHire) {

@@ -99,7 +99,9 @@ view Booked(hire: Overview) {
       if hire.holders.keys().min() is some(first) { <h2>"Booked, from {wording.date(first)}"</h2> }
       <p>{money_left(hire)}</p>
       if hire.lapsed_after is some(last_day) {
-        <p class="muted">"A proposed change lapsed, since it wasn't confirmed by {wording.date(last_day)}."</p>
+        <p class="muted">
+          "A proposed change lapsed, since it wasn't confirmed by {wording.date(last_day)}."
+        </p>
       }
     </div>
     if hire.may_organise and not hire.has_begun { <button on.click={reopen()}>"Reopen"</button> }

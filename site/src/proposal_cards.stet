@@ -58,6 +58,7 @@ pub view ComparedSharesCard(booked: Overview, proposed: Overview) {
     after: proposed.quote.due_from(builder.id),
     alone: proposed.quote.share_of(builder.id)?.alone else 0,
   })
+
   live columns = [
     data_table.column("name", "Builder", cell_class: "wrap"),
     data_table.column("before", "Booked"),

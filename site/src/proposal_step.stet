@@ -22,7 +22,11 @@ pub view ProposalStep(
   live must_agree = @is_fair and @waiting.any(builder => builder.id == booked.my_id)
   live must_confirm = booked.may_organise and @waiting.is_empty()
 
-  <section class="card next-step proposal" class.urgent={@must_agree or @must_confirm} aria-label="Proposed change">
+  <section
+    class="card next-step proposal"
+    class.urgent={@must_agree or @must_confirm}
+    aria-label="Proposed change"
+  >
     <div>
       if @must_agree {
         <h2>"A change is proposed. Do you agree to pay {@share} in all?"</h2>
@@ -45,7 +49,12 @@ pub view ProposalStep(
         <button
           on.click={
             detail = "This ends the proposal for everyone, and the booking stays as it is."
-            if await dialog.confirm("Turn down this change?", detail: detail, accept: "Turn it down", is_destructive: true) {
+            if await dialog.confirm(
+              "Turn down this change?",
+              detail: detail,
+              accept: "Turn it down",
+              is_destructive: true,
+            ) {
               await Server.proposals.turn_down(@decision.seen)
             }
           }
@@ -73,7 +82,11 @@ pub view ProposalStep(
               "This makes it the booking, and any difference in a share will be owed."
             }
 
-            if await dialog.confirm("Has the supplier accepted the change?", detail: detail, accept: "Confirm it") {
+            if await dialog.confirm(
+              "Has the supplier accepted the change?",
+              detail: detail,
+              accept: "Confirm it",
+            ) {
               await Server.proposals.confirm(@decision.seen)
             }
           }

@@ -25,7 +25,11 @@ pub view ProposalTab(hire: Overview, edit picks: Picks) {
     <div class="stack">
       <section class="card stack" aria-label="Proposed calendar">
         <h2>
-          if hire.proposal is none { "Propose a change" } else { "The proposal, which isn't booked yet" }
+          if hire.proposal is none {
+            "Propose a change"
+          } else {
+            "The proposal, which isn't booked yet"
+          }
         </h2>
         <p class="muted">
           if hire.is_booked {

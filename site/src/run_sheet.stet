@@ -95,6 +95,7 @@ fn legs_in(hire: Overview, stay: Stay) -> List<Leg> {
 
     if i > 0 and time.days_between(stay.days[i - 1], day) > 1 {
       previous = stay.days[i - 1]
+      proof none_is_held_between(stay, hire.holders, i)
       apart = price(rates, stay.first, previous) + price(rates, day, stay.last)
       saving = apart - stay.booking.price(rates)
       legs.push(gap(previous, day, :kept(if_chosen(hire, previous, saving))))
@@ -109,12 +110,28 @@ fn legs_in(hire: Overview, stay: Stay) -> List<Leg> {
   }
 
   if stay.last_claimed() != stay.last {
+    proof none_is_held_between(stay, hire.holders, stay.days.size)
     first_idle = stay.last_claimed().plus_days(1) else panic("the stay goes on after it")
     legs.push(Leg { first: first_idle, last: stay.last, use: :kept(none) })
   }
 
   legs[legs.size - 1].is_collected = true
   legs
+}
+
+// No day of a stay is held after the one at `i - 1`, until the one at `i` if there is one.
+proof fn none_is_held_between(stay: Stay, holders: Holders, i: Int) {
+  require 0 < i <= stay.days.size
+  claim if stay.is_true_to(holders) {
+    every day, _ in holders {
+      day.day_number() <= stay.days[i - 1].day_number()
+        or day.day_number()
+          >= if i < stay.days.size { stay.days[i].day_number() } else { stay.last.day_number() + 1 }
+    }
+  }
+
+  prove if stay.is_true_to(holders) { stay.days.has(stay.days[i - 1]) }
+  prove if stay.is_true_to(holders) and i < stay.days.size { stay.days.has(stay.days[i]) }
 }
 
 // Returns none if the gap that follows `before` had already begun.

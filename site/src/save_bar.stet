@@ -5,7 +5,15 @@ import ../../share/wording { money }
 import ./picks { Change }
 
 // `children` say what else saving would do.
-pub view SaveBar(saved: Overview, shown: Overview, change: Change, label: Str, children: view(), on.discard, on.save) {
+pub view SaveBar(
+  saved: Overview,
+  shown: Overview,
+  change: Change,
+  label: Str,
+  children: view(),
+  on.discard,
+  on.save,
+) {
   live others_agreed = saved.agreed.filter(id => id != saved.my_id).map(id => saved.name_of(id))
 
   if change.is_empty() and change.missed.is_empty() { return }
