@@ -260,8 +260,38 @@ pub fn Hire.note_lapse(edit self, today: Date) {
 
 pub fn Hire.proposed_days(self) -> Holders { @proposal?.holders else @holders }
 
+// Returns the days that it started from and what it did, or none if it changed nothing. A proposal
+// that this starts gets `new_id`.
+pub fn Hire.change_proposed_days(
+  edit self,
+  builder_id: Str,
+  claiming: [Date],
+  giving_up: [Date],
+  today: Date,
+  new_id: Str,
+) -> (Holders, Outcome)? {
+  spec was = old self
+  claim identical(self, Hire { ..was, proposal: @proposal, lapsed_after: @lapsed_after })
+  claim if succeeds and result is not none and @proposal is some(made) { made.agreed.is_empty() }
+  claim if succeeds and rules.is_whole(was) and was.is_booked and was.has_builder(builder_id) {
+    rules.is_whole(self)
+  }
+
+  @note_lapse(today)
+  earlier = @proposed_days()
+  later = @proposed_days_after(builder_id, claiming, giving_up, today)
+  if later == earlier { return none }
+  prove rules.keeps_passed_holders(@holders, later, today)
+  outcome = @propose(@proposal?.id else new_id, later, today)
+  prove if rules.is_whole(was) and was.is_booked and was.has_builder(builder_id) {
+    rules.proposal_belongs(self)
+  }
+
+  (earlier, outcome)
+}
+
 // What the proposed days would be once this builder had made this change to them.
-pub fn Hire.proposed_days_after(
+fn Hire.proposed_days_after(
   self,
   builder_id: Str,
   claiming: [Date],

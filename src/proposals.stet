@@ -28,26 +28,27 @@ export mutation change(
   claiming: List<Date>,
   giving_up: List<Date>,
 ) {
-  var hire = access.hire(db, user, id)
-  spec saved = hire
-  if not hire.is_booked {
+  saved = access.hire(db, user, id)
+  if not saved.is_booked {
     fail calls.invalid("This hire isn't booked, so you can change your days without a proposal.")
   }
 
-  today = clock.today_in(hire.details.region, tx.now)
-  hire.note_lapse(today)
-  earlier = hire.proposed_days()
-  later = hire.proposed_days_after(user.id, claiming, giving_up, today) catch refusal {
+  today = clock.today_in(saved.details.region, tx.now)
+  var hire = copy saved
+  revised = hire.change_proposed_days(
+    user.id,
+    claiming,
+    giving_up,
+    today,
+    tx.new_id(),
+  ) catch refusal {
     fail calls.invalid("{days.explain(db, refusal)}, so nothing was proposed.")
   }
 
-  if later == earlier { return }
-  prove rules.keeps_passed_holders(hire.holders, later, today)
-  outcome = hire.propose(hire.proposal?.id else tx.new_id(), later, today)
+  (earlier, outcome) = revised else return
+  later = hire.proposed_days()
   what = Happening.proposed(days.only_in(later, earlier), days.only_in(earlier, later), outcome)
   prove rules.may_be_edited(saved, hire, user.id)
-  prove if rules.is_whole(saved) { rules.proposal_belongs(hire) }
-  prove if rules.is_whole(saved) { rules.is_whole(hire) }
   changes.save(edit db, edit tx, id, hire, what)
   announce(edit db, edit tx, id, hire, outcome)
 }

@@ -78,13 +78,13 @@ pub fn proposal_belongs(hire: Hire) -> Bool {
     and (proposal.past.is_empty() or not proposal.holders.is_empty())
 }
 
-fn money_belongs(hire: Hire) -> Bool {
+pub fn money_belongs(hire: Hire) -> Bool {
   hire.payments.all(it => is_in(hire, it.builder_id) or paid(hire, it.builder_id) == 0)
 }
 
 // ## People
 
-fn is_nobody_in_twice(hire: Hire) -> Bool {
+pub fn is_nobody_in_twice(hire: Hire) -> Bool {
   every j in 0..hire.builders.size {
     every i in 0..j { hire.builders[i].id != hire.builders[j].id }
   }
@@ -97,7 +97,7 @@ fn nobody_is_signed_up(was: Hire, now: Hire, user: Str) -> Bool {
 }
 
 // A site is where the supplier is told to deliver.
-fn each_sets_their_own_site(was: Hire, now: Hire, user: Str) -> Bool {
+pub fn each_sets_their_own_site(was: Hire, now: Hire, user: Str) -> Bool {
   now.builders.all(builder => {
     builder.id == user or was.builders.any(it => it.id == builder.id and it.site == builder.site)
   })
@@ -122,7 +122,7 @@ fn only_free_days_are_claimed(was: Hire, now: Hire, user: Str) -> Bool {
 }
 
 // A builder who stays in the hire only loses a day by giving it up.
-fn days_are_kept(was: Hire, now: Hire, user: Str) -> Bool {
+pub fn days_are_kept(was: Hire, now: Hire, user: Str) -> Bool {
   was.holders.all((day, holder) => {
     now.holders.get(day) == holder or holder == user or not is_in(now, holder)
   })
@@ -148,7 +148,7 @@ fn a_change_clears_agreement(was: Hire, now: Hire) -> Bool {
   has_same_terms(was, now) or now.agreed.is_empty()
 }
 
-fn each_speaks_for_themselves(was: Hire, now: Hire, user: Str) -> Bool {
+pub fn each_speaks_for_themselves(was: Hire, now: Hire, user: Str) -> Bool {
   none_added = now.agreed.all(id => id == user or was.agreed.has(id))
   none_removed = was.agreed.all(id => id == user or now.agreed.has(id))
   none_added and (none_removed or not has_same_terms(was, now))
@@ -193,7 +193,7 @@ pub fn is_confirmed_by_consent(was: Hire, now: Hire, user: Str) -> Bool {
 }
 
 // Any change to a proposal clears all agreement to it, and nobody agrees for someone else.
-fn each_agrees_to_a_proposal_themselves(was: Hire, now: Hire, user: Str) -> Bool {
+pub fn each_agrees_to_a_proposal_themselves(was: Hire, now: Hire, user: Str) -> Bool {
   later = now.proposal else return true
   earlier = was.proposal else return later.agreed.is_empty()
   if later.holders != earlier.holders or later.past != earlier.past {
