@@ -69,3 +69,10 @@ test "passed idle days are still paid for, which can leave someone worse off" {
   expect requote("bb..c", 3, "bb").worse_off()
     == [Share { builder_id: "b", alone: 75_000, pays: 105_000 }]
 }
+
+test "a year of passed visits at the highest rates doesn't overflow" {
+  dearest = Rates { daily: 20_000, weekly: 20_000, delivery: 20_000 }
+  holders = holders_from("a.b.c.".repeat(61))
+  found = quote(dearest, holders, Past { today: 20_366, on_site: all_days(holders) })
+  expect found.plan.size == 183 and found.shares.sum(it => it.pays) == 183 * 4_000_000
+}

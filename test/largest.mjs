@@ -59,3 +59,30 @@ await withServer(async () => {
   assert.equal(quote.total, 54 * 2_000_000);
   assert.deepEqual(quote.shares.map(share => share.pays), [quote.total]);
 });
+
+// A proposal for the whole year is agreed, and then confirmed after another restart.
+const { rates } = details;
+const seen = ({ holders, past }) => ({ seen: { id, rates, holders, past } });
+
+async function timed(name, args) {
+  const started = performance.now();
+  const reply = await call(name, args);
+  console.log(`${name} took ${Math.round(performance.now() - started)} ms.`);
+  return reply;
+}
+
+await withServer(async () => {
+  const booking = seen(await call("hires/one", { id }));
+  await call("agreement/agree", booking);
+  await call("agreement/book", booking);
+  await timed("proposals/change", { id, claiming: [], giving_up: days.slice(-2) });
+  await timed("proposals/agree", seen((await timed("hires/one", { id })).proposal));
+  await timed("home/list", {});
+});
+
+await withServer(async () => {
+  await timed("proposals/confirm", seen((await call("hires/one", { id })).proposal));
+
+  // Two days fewer make it 52 weeks.
+  assert.equal((await call("hires/one", { id })).quote.total, 53 * 2_000_000);
+});
