@@ -273,6 +273,14 @@ pub fn Hire.change_proposed_days(
   spec was = old self
   claim identical(self, Hire { ..was, proposal: @proposal, lapsed_after: @lapsed_after })
   claim if succeeds and result is not none and @proposal is some(made) { made.agreed.is_empty() }
+  claim if succeeds and result is not none {
+    rules.only_own_days_are_proposed(was, self, builder_id, today)
+  }
+
+  claim if succeeds and result is not none {
+    rules.a_proposal_is_ended_fairly(was, self, builder_id, today)
+  }
+
   claim if succeeds and rules.is_whole(was) and was.is_booked and was.has_builder(builder_id) {
     rules.is_whole(self)
   }
@@ -361,6 +369,13 @@ pub fn Hire.free_proposed_days_of(edit self, builder_id: Str, today: Date) -> Fr
       }
   }
 
+  claim if @proposal is some(left) {
+    rules.open_proposal(was, today) is some(open) and every day, holder in open.holders {
+      holder == builder_id or left.holders.get(day) == holder
+    }
+  }
+
+  claim rules.a_proposal_is_ended_fairly(was, self, builder_id, today)
   claim if rules.is_whole(was) and not was.has_days(builder_id) { rules.proposal_belongs(self) }
 
   @note_lapse(today)

@@ -63,6 +63,12 @@ fn send_off(edit db: State, edit tx: Tx, id: Str, edit hire: Hire, builder_id: S
   claim identical(db.hires, old db.hires) and identical(db.names, old db.names)
   claim if succeeds { is_without(hire, old hire, builder_id) }
   claim if succeeds and rules.is_whole(old hire) { rules.is_whole(hire) }
+  claim if succeeds {
+    today = clock.today_in((old hire).details.region, old tx.now)
+    rules.is_proposed_fairly(old hire, hire, builder_id, today)
+      and rules.is_proposed_fairly(old hire, hire, hire.organiser_id, today)
+  }
+
   claim if succeeds and (old hire).has_builder(builder_id) {
     rules.may_be_edited(old hire, hire, builder_id)
   }
@@ -119,6 +125,14 @@ fn take_out(edit hire: Hire, builder_id: Str, today: Date) -> (List<Text>, Freed
   spec was = old hire
   claim if succeeds { is_without(hire, was, builder_id) }
   claim if succeeds and rules.is_whole(was) { rules.is_whole(hire) }
+  claim if succeeds {
+    rules.a_proposal_is_ended_fairly(was, hire, builder_id, today)
+  }
+
+  claim if succeeds {
+    every user: Text { rules.only_own_days_are_proposed(was, hire, user, today) }
+  }
+
   claim if succeeds and was.has_builder(builder_id) { rules.may_be_edited(was, hire, builder_id) }
 
   if builder_id == hire.organiser_id {
@@ -137,6 +151,15 @@ fn take_out(edit hire: Hire, builder_id: Str, today: Date) -> (List<Text>, Freed
   if not has_days {
     freed = hire.free_proposed_days_of(builder_id, today)
     hire.builders.retain(builder => builder.id != builder_id)
+    prove not rules.is_in(hire, builder_id)
+    prove if hire.proposal is some(left) {
+      rules.open_proposal(was, today) is some(open)
+        and (every day, holder in left.holders { open.holders.get(day) == holder })
+        and every day, holder in open.holders {
+          left.holders.get(day) == holder or not rules.is_in(hire, holder)
+        }
+    }
+
     prove if rules.is_whole(was) { rules.proposal_belongs(hire) }
     return ([], freed)
   }

@@ -269,29 +269,29 @@ pub fn open_proposal(hire: Hire, today: Date) -> Proposal? {
   if keeps_passed_days(hire, proposal.holders, proposal.past, today) { proposal } else { none }
 }
 
-// A proposal starts from the open one, or else from the booking. Nobody claims a day in it for
-// someone else or takes theirs, and no passed day changes.
-pub fn only_own_days_are_proposed(was: Hire, now: Hire, user: Str, moment: Moment) -> Bool {
-  proposal = now.proposal else return true
-  if was.proposal?.holders == proposal.holders and was.proposal?.past == proposal.past {
-    return true
-  }
+pub fn is_proposed_fairly(was: Hire, now: Hire, user: Str, today: Date) -> Bool {
+  only_own_days_are_proposed(was, now, user, today)
+    and a_proposal_is_ended_fairly(was, now, user, today)
+}
 
-  today = clock.today_in(was.details.region, moment)
-  (earlier, later) = (open_proposal(was, today)?.holders else was.holders, proposal.holders)
-  later.all(
-    (day, holder) => earlier.get(day) == holder or (holder == user and not earlier.has(day))
-  )
-    and earlier.all(
-      (day, holder) => later.get(day) == holder or holder == user or not is_in(now, holder)
-    )
-    and keeps_passed_days(was, later, proposal.past, today)
+// A proposal starts from the open one, or else from the booking. Nobody claims a day in it for
+// someone else, takes theirs, or changes one that has passed.
+pub fn only_own_days_are_proposed(was: Hire, now: Hire, user: Str, today: Date) -> Bool {
+  later = now.proposal?.holders else return true
+  if was.proposal?.holders == later and was.proposal?.past == now.proposal?.past { return true }
+  earlier = open_proposal(was, today)?.holders else was.holders
+  later.all((day, holder) => {
+    earlier.get(day) == holder or (holder == user and not earlier.has(day) and today <= day)
+  })
+    and earlier.all((day, holder) => {
+      later.get(day) == holder or (holder == user and today <= day) or not is_in(now, holder)
+    })
 }
 
 // Only the organiser or someone who has to agree to a proposal can end it.
-pub fn a_proposal_is_ended_fairly(was: Hire, now: Hire, user: Str, moment: Moment) -> Bool {
+pub fn a_proposal_is_ended_fairly(was: Hire, now: Hire, user: Str, today: Date) -> Bool {
   if now.proposal is not none or user == was.organiser_id { return true }
-  ended = open_proposal(was, clock.today_in(was.details.region, moment)) else return true
+  ended = open_proposal(was, today) else return true
   was.holders.any((_, holder) => holder == user) or ended.holders.any((_, holder) => holder == user)
 }
 

@@ -9,6 +9,7 @@ import ../share/overview { Terms }
 import ../share/past { Past }
 import ../share/quote { Holders }
 import ../share/rates { Rates }
+import ./clock
 import ./event { Event, Happening }
 import ./hire { Hire }
 import ./news { Mailbox, are_same_kind }
@@ -138,14 +139,14 @@ pub State is saved_state.Stored {
     proved require kept_passed
 
     are_proposed_fairly = all_edits(before, after, (was, now) => {
-      rules.only_own_days_are_proposed(was, now, user, moment)
-        and rules.a_proposal_is_ended_fairly(was, now, user, moment)
+      rules.is_proposed_fairly(was, now, user, clock.today_in(was.details.region, moment))
     })
 
-    tx.guard_rule(
+    kept_proposing = tx.keeps_rule(
       "builders only propose their own days from today on, and only end a proposal that needs them",
       are_proposed_fairly,
     )
+    proved require kept_proposing
 
     // A proof starts from any rows at all. State.invariants checks the ones that were there.
     stays_whole =
