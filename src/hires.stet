@@ -58,7 +58,7 @@ spec fn shows(shown: Overview, saved: Hire) -> Bool {
     and identical(shown.past, saved.past)
     and shown.organiser_id == saved.organiser_id
     and shown.is_priced()
-    and (not rules.is_whole(saved) or shown.has_sound_plan())
+    and (not saved.past.suits(saved.holders) or shown.has_sound_plan())
     and (every id: Text { shown.quote.due_from(id) == share_in(shares, id) })
     and shows_proposal(shown.proposal, saved, shown.today)
     and identical(shown.balances, saved.balances(shown.id))
