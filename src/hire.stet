@@ -108,7 +108,7 @@ fn Hire.has_records(self, builder_id: Str) -> Bool {
 pub fn Hire.check_not_booked(self) {
   if @is_booked {
     fail calls.invalid(
-      "This hire is booked, so its days and price are fixed unless the organiser reopens it."
+      "This hire is booked. Unless it's reopened, its days and price only change by a proposal."
     )
   }
 }
