@@ -56,7 +56,7 @@ Who may do what
 - In any 24 hours, someone adds at most 500 entries to the histories of their hires. Messages count, and so does starting a hire. A deleted hire's entries don't.
 - "Today" is the date in the hire's state or territory.
 - A claim of several days is saved whole or not at all. A save that changes nothing clears no agreement.
-- Tapped days are only on that page until they're saved, so it asks before it's left or reloaded. It says so if it becomes too late to have one, or to give one up.
+- Tapped days are only on that page until they're saved, so it asks before it's left or reloaded. It says so if it becomes too late to have one, or to give one up. A proposal has its own tab and calendar, and taps on one calendar are never saved to the other.
 - Only those who hold a day are asked to agree, and that includes the organiser if they hold one.
 - If keeping the machine costs the same as sending it back, the plan keeps it.
 - The run sheet prices each gap's other choice with the rest of the plan left as it is. Changing several gaps together may cost less than that, so where there are several, the page says that each figure is for that gap alone.
@@ -91,6 +91,6 @@ Changing a booked hire
 - The last day to confirm a proposal is the first on which it differs from the booking, in its holder or in whether the machine is on site. After that it has lapsed, and the page says so until there's a new one or the hire is reopened.
 - Reopening ends a proposal. Someone who leaves or is removed loses their proposed days, which is a change to it.
 - Once a booked hire has begun or while it has a proposal, it isn't moved to a state where it's still yesterday, since a passed day could then change.
-- Those who have to agree are mailed their share when a proposal is made, changed, turned down or confirmed. The organiser is mailed when all have agreed.
+- Those who have to agree are mailed their share when a proposal is made, changed, turned down or confirmed. The organiser is mailed when all have agreed. Waiting news of an open proposal is dropped once it has ended or no longer needs its reader, and news of how one ended is dropped if their share has changed since.
 - The home screen says when a proposal is waiting for you to agree or to confirm. One that can't be agreed waits on nobody.
 - The history has each step of a proposal but a lapse, and a confirmation's old and new totals.

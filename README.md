@@ -1,6 +1,6 @@
 # One Digger, Several Builders
 
-A web app for Australian owner-builders who share one equipment hire. An organiser enters the supplier's daily rate, weekly rate and delivery fee, and sends round a link. Neighbours tap the days that they need. The app finds the cheapest plan, keeping the machine over a gap or sending it back, and splits the cost in proportion to what each would have paid alone. Once everyone has agreed, the organiser books it from a run sheet and ticks off the payments.
+A web app for Australian owner-builders who share one equipment hire. An organiser enters the supplier's daily rate, weekly rate and delivery fee, and sends round a link. Neighbours tap the days that they need. The app finds the cheapest plan, keeping the machine over a gap or sending it back, and splits the cost in proportion to what each would have paid alone. Once everyone has agreed, the organiser books it from a run sheet and ticks off the payments. If plans change after that, even once the machine is on site, builders propose new days, agree to the new shares, and the organiser confirms them.
 
     stet run --watch      # serves it at http://127.0.0.1:8081, and prints the mail that it would send
     stet test --scripts   # runs the tests, which need Node 22.15 or later and Chromium
@@ -10,7 +10,8 @@ It starts with no settings and no data. Create an account with the code that's p
 
 ## Limits
 - **Only a booking holds builders to their shares.** The app can't know whether a machine came, so in an unbooked hire even a day that has passed can be given up. If a reopened hire's machine comes anyway, a builder can use it, drop out and owe nothing. So put the order on hold until it's booked again.
-- **The first day goes by the state that the hire names.** Until that day begins, the organiser can name one further west, which leaves up to three more hours to reopen it.
+- **A change is priced from the run sheet.** The app can't know what the machine really did, or whether today's truck has come. It takes each passed day to have gone as planned, and lets today change. So the organiser has to check with the supplier before confirming.
+- **The first day goes by the state that the hire names.** Until that day begins, the organiser can name one further west if there's no proposal, which leaves up to three more hours to reopen it.
 - **The organiser is trusted with the record of money.** They can undo a real payment, reopen the hire and delete it, history and all. The builder is mailed, but the app keeps nothing.
 - **A hire can't be handed over.** If its organiser disappears, it can't be booked or settled, and a builder who has paid can't leave.
 - **Anyone can sign up.** Each account's saves are limited, but someone with a hundred addresses could fill a 512 MB server in a day, or one account in a few months, and admins can't delete hires. share/joining.stet can make it by invitation only.
@@ -18,19 +19,23 @@ It starts with no settings and no data. Create an account with the code that's p
 ## What's proved
 Each of these says that an answer or a save is right. That one always comes, with no overflow or panic, is only tested, up to a whole year at the highest rates.
 
-For any rates and any claimed days (share/plan.stet and share/quote.stet):
-- The plan covers every claimed day, and no other bookings that cover them cost less.
-- Its bookings are in order, with at least a day between them, and each starts on a claimed day. The machine only goes back if that's cheaper than keeping it.
+For any rates and any claimed days (share/plan.stet, visits.stet and quote.stet):
+- The plan covers every claimed day, and no other bookings that cover them cost less. The machine only goes back if that's cheaper than keeping it, and nobody pays more than they would have alone.
+- For a change that's proposed once the machine has come, the plan instead keeps to where the machine was on each passed day, and nothing that does so and covers the days costs less.
+- The machine's visits are in order, with at least a day between them, and each starts on a claimed day.
 - The shares add up to the plan's cost, and each builder who holds a day has one.
 - Each share is less than a cent from its exact proportion, going by the lowest price for that builder's days alone.
-- Nobody pays more than they would have alone, or less than nothing.
+- Nobody pays less than nothing.
 - The order that the days were claimed in changes no share.
 
 For every mutation, including any that's added later (src/rules.stet and src/state.stet):
-- A day has one holder. Nobody claims a day for someone else, or one that's held, has passed or is outside the hire's dates. A builder who stays in a hire only loses a day by giving it up.
-- Any change to the days or the rates clears everyone's agreement, and nobody agrees for someone else.
-- Nobody agrees or books unless the hire has the days and rates that came with their request, which fix every share. That the page sends the ones whose price it's showing is only tested.
-- A hire is only booked if it has a claimed day, and everyone who has one has agreed. While it's booked, its days and rates don't change and it isn't deleted. From the start of its first claimed day, it isn't reopened, or moved to a state where that day hasn't begun.
+- A day has one holder. In a hire or its proposal, nobody claims a day for someone else, or one that's held, has passed or is outside the hire's dates. A builder who stays in a hire only loses a day by giving it up.
+- Any change to the days or the rates clears everyone's agreement, unless it's a confirmed proposal. Any change to a proposal clears all agreement to it. Nobody agrees for someone else.
+- Nobody agrees, books or confirms unless the hire or its proposal has the days, rates and passed days that came with their request, which fix every share. That the page sends the ones whose price it's showing is only tested.
+- A hire is only booked if it has a claimed day, and everyone who has one has agreed. While it's booked, its rates don't change and it isn't deleted. From the start of its first claimed day, it isn't reopened, or moved to a state where it's still yesterday.
+- A booked hire's days and shares change only when the organiser confirms its proposal, everyone who holds a day before or after has agreed to that, and nobody then pays more than they would have alone. It stays booked unless no days are left.
+- No confirmed change alters who held a passed day or whether the machine was on site, and no plan that keeps to those and covers the new days costs less.
+- Only a booked hire has a proposal, and its days are within the hire's dates and held by its builders. Only the organiser or someone who has to agree can end one. A change never starts from one that has lapsed.
 - A payment or a refund leaves that builder having paid exactly their share, and a payment is only recorded while the hire is booked. No record is edited, and only a builder's latest is undone.
 - While the records say that the organiser has a builder's money, that builder stays in the hire and it isn't deleted. The organiser can undo those records. A hire's days and agreement belong to builders who are in it.
 - Someone outside a hire can't change it without joining, nobody is put in one by someone else, and nobody changes another's site. Only its organiser changes its details, its link or its payments, removes someone else, books it, reopens it or deletes it.
@@ -39,11 +44,12 @@ Those are about changes, so they don't speak for what an earlier release saved. 
 
 For the figures that the server sends (src/hire.stet, src/hires.stet and src/home.stet):
 - A hire's page gets its saved days and rates, and their price. What it's told is due from each builder is their share, and what they've paid is the sum of their records. The home screen gets the same share.
+- It gets the saved proposal's days and their price, unless a day has passed on which that differs from the booking. The last day to confirm it is worked out as the first such day.
 - Nobody is asked twice, and what's due from everyone, with the organiser's own share, is the total.
 
 For the run sheet (site/src/run_sheet.stet and stays.stet):
-- Its rows run from the first claimed day to the last, with no day missed or repeated. Each is a turn of the builder who holds its days, or a gap whose days nobody holds.
-- For each booking, the days found for its delivery and its pick-up are claimed days that it pays for. Every claimed day falls between just one such pair.
+- Its rows run from the first claimed day to the last pick-up, with no day missed or repeated. Each is a turn of the builder who holds its days, or a gap whose days nobody holds.
+- For each booking, the days found for its delivery and its pick-up are days that it pays for. Both are claimed, unless a change sends the machine back after a passed idle day. Every claimed day falls between just one such pair.
 
 For the calendar (site/src/picks.stet):
 - Each tap that would change a builder's days is listed either to be saved or as too late. Which of the two, and that the page shows it, are only tested.
@@ -64,10 +70,11 @@ For who sees what (src/access.stet, src/secrecy.stet and src/leaving.stet):
 - News is only left for someone who is in the hire, and never for whoever made the change. No user's change takes any away, except by news of the same kind.
 - Nobody goes over the daily limit on changes and messages.
 - Only staff can set someone else's name.
-- A hire's days, agreement and money belong to builders who are in it. That's proved of each change, and this check also covers the hires that a new release starts with. The proof that what's due adds up rests on it.
+- A hire's days, agreement and money belong to builders who are in it. That's proved of each change, and this check also covers the hires that a new release starts with. It covers a proposal's days too, and that the machine only ever came on a claimed day. The proofs that what's due adds up, and those about a changed hire's plan, rest on it.
 
 ## What's only tested
-- That a fair request is accepted. Generated steps are played against the server and a plain model, which have to agree (src/routes.tests).
+- That a fair request is accepted. Generated steps are played against the server and a plain model, which have to agree (src/routes.tests). The model prices each proposal afresh every day, by trying every plan.
+- That nobody can agree to a proposal in which someone would pay more than alone, that a changed plan keeps the machine when sending it back saves nothing, and what the home screen says is waiting on you.
 - That the other queries pass the signed-in user's id and show no link, and how little an invitation shows.
 - What the run sheet says that each gap saves, whether it's marked as kept or sent back, its delivery and pick-up marks, and the words of the order. Those are compared with a slow model on generated hires.
 - How the page draws each figure, and the sums that it does itself, such as what's still to come in. The tests read those back, and compare them with sums that were done by hand.
@@ -78,10 +85,10 @@ For who sees what (src/access.stet, src/secrecy.stet and src/leaving.stet):
 
 ## Finding your way
 - share/ has the pricing, which the server and the page both run, so that a tap is priced before it's saved.
-- src/ is the server. Start at hire.stet for the data, rules.stet for how it may change, and access.stet for who may see it. For the mail, news.stet is what's waiting, letters.stet words it and notices.stet sends it. The files that routes.stet lists export what the page calls.
+- src/ is the server. Start at hire.stet for the data, rules.stet for how it may change, and access.stet for who may see it. proposals.stet changes a booked hire, and share/past.stet is what such a change has to keep to. For the mail, news.stet is what's waiting, letters.stet words it and notices.stet sends it. The files that routes.stet lists export what the page calls.
 - site/src/ is the page, which starts at app.stet. Most of its tests are beside the server's, since they run both.
 
-The page uses Stet's look, tabs, dialogs, toasts, avatars and icons, and extra/data_table for the shares. The builders, the payments and the run sheet are short lists of sentences and buttons, so they aren't data tables. Stet has no calendar part, so that's our own.
+The page uses Stet's look, tabs, dialogs, toasts, avatars and icons, and extra/data_table for the shares. The builders, the payments, a proposal's changed days and the run sheet are short lists of sentences and buttons, so they aren't data tables. Stet has no calendar part, so that's our own.
 
 Anyone can create an account, with a code that's mailed to them. Admins give roles at /people, and can demote or disable each other. Staff can invite members and disable them. Neither role opens a hire.
 
