@@ -160,6 +160,7 @@ fn take_out(edit hire: Hire, builder_id: Str, today: Date) -> (List<Text>, Freed
         }
     }
 
+    prove every user: Text { rules.only_own_days_are_proposed(was, hire, user, today) }
     prove if rules.is_whole(was) { rules.proposal_belongs(hire) }
     return ([], freed)
   }
@@ -167,6 +168,8 @@ fn take_out(edit hire: Hire, builder_id: Str, today: Date) -> (List<Text>, Freed
   hire.builders.retain(builder => builder.id != builder_id)
   hire.free_days_of(builder_id)
   cleared = hire.clear_agreement()
+  prove hire.proposal?.holders == was.proposal?.holders
+    and hire.proposal?.past == was.proposal?.past
   prove if rules.is_whole(was) { hire.proposal is none and hire.past.is_empty() }
   prove if rules.is_whole(was) { rules.days_belong(hire) }
   prove if rules.is_whole(was) { rules.money_belongs(hire) }

@@ -177,7 +177,7 @@ test "the machine has gone back: a second delivery is paid for, and the price th
       "Cy proposed claiming Tue 16 Mar.",
       "Ann turned down the proposal.",
     ]
-    wait_until(30)
+    wait_until(31)
     kill()
     start([])
     expect overview(bo, id).quote.total == 160_000

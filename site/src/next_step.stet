@@ -61,8 +61,7 @@ view BookButton(hire: Overview, ...button) {
 
   // This names the day, since the page may have been open since before midnight.
   live detail = match hire.holders.keys().min() {
-    some(first) if not hire.has_begun =>
-      "Any change will then need everyone's agreement. You can't reopen it once {wording.date(first)} has begun."
+    some(first) if not hire.has_begun => "Any change will then need everyone's agreement. You can't reopen it once {wording.date(first)} has begun."
     else => "This books it for good, since the first day has begun. Any change will need everyone's agreement."
   }
 
