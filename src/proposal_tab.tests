@@ -62,6 +62,9 @@ test "before saving, a builder hears whom it clears, and if it ends the proposal
     tab.click("Fri 12 Mar: You")
     expect tab.has_text(css(".save-bar"), "Bo would pay $1,050, which is more than $750 alone.")
     expect not tab.has_text(css(".save-bar"), "clears")
+    tab.click("Sat 20 Mar: Free")
+    expect tab.has_text(css(".save-bar"), "$750 alone. 1 other builder would be worse off too.")
+    tab.click("Sat 20 Mar: You")
     tab.click("Sat 13 Mar: Free")
     tab.click("Propose this")
     agree_to_proposal(bo, id)

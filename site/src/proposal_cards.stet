@@ -92,15 +92,17 @@ pub view ComparedSharesCard(booked: Overview, proposed: Overview) {
   </section>
 }
 
-// Says why a proposal can't be agreed, if it can't.
+// Says why a proposal can't be agreed, if it can't. Naming everyone could fill a phone's screen.
 pub view WorseOff(proposed: Overview) {
-  reasons = proposed.quote.worse_off().map(share => {
-    wording.over_alone(proposed.name_of(share.builder_id), share.pays, share.alone)
-  })
+  worse_off = proposed.quote.worse_off()
+  share = worse_off.first() else return
+  others = worse_off.size - 1
 
-  if not reasons.is_empty() {
-    <p class="danger">
-      "{reasons.join(" ")} The days that have passed still have to be paid for, so nobody can agree to this as it is."
-    </p>
-  }
+  <p class="danger">
+    {wording.over_alone(proposed.name_of(share.builder_id), share.pays, share.alone)}
+    if others > 0 {
+      " {others.with_noun("other builder", "other builders")} would be worse off too."
+    }
+    " The days that have passed still have to be paid for, so nobody can agree to this as it is."
+  </p>
 }
