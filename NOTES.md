@@ -1,7 +1,7 @@
 # Notes
 
 ## Open questions about the spec
-- **Who should hear when a proposal ends without being turned down or confirmed?** If a change leaves its days matching the booking's, we count that as a change, and mail those who had to agree. A reopening is only mailed to those who hold a booked day, so someone who only had proposed days isn't told. Nobody is mailed about a lapse.
+- **Should the mail about a reopening say that the proposed days have gone?** Someone who only had proposed days gets the same words as everyone else. If that mail has to wait and the hire is booked again meanwhile, it's dropped as no longer true, so they don't hear.
 
 ## Rules that must always hold
 The price
@@ -20,6 +20,7 @@ The days
 
 Agreement
 - Any change to the days or the rates clears everyone's agreement, since people agreed to a price. Any change to a proposal clears all agreement to it, and a confirmed one is agreed by its holders.
+- A builder who changes their own days, in a hire or its proposal, can agree to the new price in the same step. That saves both the days and the agreement, or neither, and still clears everyone else's.
 - Nobody agrees for someone else, or to a price that they weren't shown.
 - A hire is only booked once it has a claimed day, and everyone who has one has agreed. Its rates then stay as they are.
 - A booked hire's days and shares change only when everyone who holds a day, before or after, has agreed to the price that they were shown, even $0.
@@ -58,6 +59,8 @@ Who may do what
 - A claim of several days is saved whole or not at all. A save that changes nothing clears no agreement.
 - Tapped days are only on that page until they're saved, so it asks before it's left or reloaded. It says so if it becomes too late to have one, or to give one up. A proposal has its own tab and calendar, and taps on one calendar are never saved to the other.
 - Only those who hold a day are asked to agree, and that includes the organiser if they hold one.
+- The bar for unsaved days offers to save and agree in one tap, just when that builder would be asked to agree after saving. So it doesn't for a proposal that would end, that couldn't be agreed, or that wouldn't need them. The other button agrees to nothing.
+- That tap gives the same two entries in the history, and the same mail, as saving and then agreeing. It never books or confirms. If a day is refused or the price isn't the one that was shown, nothing is saved and the tapped days stay on the page.
 - If keeping the machine costs the same as sending it back, the plan keeps it.
 - The run sheet prices each gap's other choice with the rest of the plan left as it is. Changing several gaps together may cost less than that, so where there are several, the page says that each figure is for that gap alone.
 - The odd cents go to the shares that rounding down cut the most.
@@ -71,7 +74,7 @@ Who may do what
 - Nobody leaves or is removed while they hold days in a booked hire, and a hire isn't deleted while it's booked.
 - A hire's messages and history can't be edited, and go only when the hire is deleted. Someone who joins later can read them all.
 - Mail goes to a builder when someone else's change clears their agreement and when the hire is booked, and to the organiser when everyone has agreed. Messages aren't mailed.
-- Each builder who holds a day is mailed when the hire is reopened or deleted, and when its machine, its supplier or how to pay changes, whether or not it's booked.
+- Each builder who holds a day is mailed when the hire is reopened or deleted, and when its machine, its supplier or how to pay changes, whether or not it's booked. A reopening is also mailed to anyone who only had days in the proposal that it ends, but not in one that had lapsed.
 - When someone who holds a day in a booked hire changes their site, the organiser is mailed. If that has to wait, they hear of each such builder who is still in the hire.
 - A builder is mailed when they're removed, unless they had already left, and when the record of their payment or refund is undone. That mail and the history give the amount.
 - A mail about a hire that its reader can no longer open names the machine and the organiser, and has no link. It only tells of a removal, a deletion or an undone record.
@@ -86,11 +89,11 @@ Changing a booked hire
 - On each passed day the machine was on site or away, as the run sheet said, and on a spare day it was away. If it was on site yesterday, it can stay with no new fee or go back now, and its whole stay is priced afresh. If it was away, it needs a new delivery. Passed idle days are still paid for.
 - What someone would have paid alone goes by all of their new days, passed or not, and takes no account of where the machine was.
 - A machine that goes back after an idle day is collected from whoever had it last. The run sheet prices no other choice for a gap that had begun when the change was proposed.
-- Proposing isn't agreeing. Agreement to a proposal can't be taken back, but whoever gave it can still turn the proposal down.
+- Proposing alone isn't agreeing. Agreement to a proposal can't be taken back, but whoever gave it can still turn the proposal down.
 - If a confirmed change leaves no days, the hire is no longer booked. If its first day is now still to come, it can be reopened.
 - The last day to confirm a proposal is the first on which it differs from the booking, in its holder or in whether the machine is on site. After that it has lapsed, and the page says so until there's a new one or the hire is reopened.
 - Reopening ends a proposal. Someone who leaves or is removed loses their proposed days, which is a change to it.
 - Once a booked hire has begun or while it has a proposal, it isn't moved to a state where it's still yesterday, since a passed day could then change.
-- Those who have to agree are mailed their share when a proposal is made, changed, turned down or confirmed. The organiser is mailed when all have agreed. Waiting news of an open proposal is dropped once it has ended or no longer needs its reader, and news of how one ended is dropped if their share has changed since.
+- Those who have to agree are mailed their share when a proposal is made, changed, withdrawn by a change, turned down or confirmed. The organiser is mailed when all have agreed, and nobody is when it lapses. Waiting news of an open proposal is dropped once it has ended or no longer needs its reader, and news of how one ended is dropped if their share has changed since.
 - The home screen says when a proposal is waiting for you to agree or to confirm. One that can't be agreed waits on nobody.
 - The history has each step of a proposal but a lapse, and a confirmation's old and new totals.
