@@ -61,15 +61,12 @@ export mutation reopen(user: User, edit db: State, edit tx: Tx, id: Text) {
     )
   }
 
-  what: Happening = if hire.open_proposal(today) is none {
-    :reopened
-  } else {
-    :reopened_over_proposal
-  }
-
+  ended = hire.open_proposal(today)
+  what: Happening = if ended is none { :reopened } else { :reopened_over_proposal }
+  readers = if ended is some(proposal) { hire.deciders_of(proposal) } else { hire.holder_ids() }
   hire.is_booked = false
   hire.proposal = none
   hire.lapsed_after = none
   changes.save(edit db, edit tx, id, hire, what)
-  notices.queue(edit db, edit tx, id, hire.holder_ids(), :reopened)
+  notices.queue(edit db, edit tx, id, readers, :reopened)
 }

@@ -182,11 +182,12 @@ fn topics(
   if now.builder(reader) is none { return [:removed] }
   undone = balance_of(was, reader).paid - balance_of(now, reader).paid
   is_ready = now.has_everyone_agreed() and not was.has_everyone_agreed()
+  is_reopened = was.is_booked and not now.is_booked and not now.holders.is_empty()
   all: List<(Topic, Bool)> = [
     (:agree_again, was.agreed.has(reader) and not was.is_booked and now.terms() != was.terms()),
     (:ready_to_book, is_ready and reader == now.organiser_id),
     (:booked, has_days and now.is_booked and not was.is_booked),
-    (:reopened, has_days and was.is_booked and not now.is_booked and not now.holders.is_empty()),
+    (:reopened, is_reopened and (has_days or deciders(was).has(reader))),
     (:changed(:machine), has_days and now.details.machine != was.details.machine),
     (:changed(:supplier), has_days and now.details.supplier != was.details.supplier),
     (:changed(:pay_to), has_days and now.details.pay_to != was.details.pay_to),
@@ -427,6 +428,7 @@ test "news of a proposal is one kind, and waits beside the others" with scenario
     [:propose_none(:cy)],
     [:propose_day(:bo), :remove(:cy)],
     [:leave(:cy)],
+    [:reopen],
     [:reopen, :book, :propose_day(:bo)],
     [:propose_none(:bo), :put_through, :reopen],
     [:propose_none(:ann), :propose_none(:bo), :propose_none(:cy), :put_through],

@@ -234,6 +234,20 @@ test "a builder is mailed when their proposal is turned down" {
   })
 }
 
+test "a reopening is mailed to someone who only had proposed days, unless those had lapsed" {
+  play(() => {
+    (Street { id, ann, cy, .. }, has_lapsed) = (hill_street(), each(false, true))
+    wait_until(2)
+    propose(cy, id, [if has_lapsed { 2 } else { 20 }])
+    wait_until(if has_lapsed { 3 } else { 2 }, 9h)
+    since = checkpoint()
+    ann.send(Server.agreement.reopen(id))
+    wait(1h)
+    expect news_to(since, "Bo") == [reopened] and news_to(since, "Ann").is_empty()
+    expect news_to(since, "Cy") == if has_lapsed { [] } else { [reopened] }
+  })
+}
+
 test "the mail says if a proposal can't be agreed, and isn't sent once it has lapsed" {
   play(() => {
     (Street { id, cy, .. }, is_late) = (cy_street(), each(false, true))
