@@ -7,6 +7,7 @@ import ../share/details { Details, MachineName }
 import ./account { joined, signed_in }
 import ./agreement
 import ./crew
+import ./days
 import ./history
 import ./hires
 import ./leaving
@@ -16,7 +17,7 @@ import ./payments
 import ./proposals
 import ./samples {
   Street, propose, agree_to_proposal, confirm, turn_down, agree_now, book_now, busy_street,
-  claim_days, code_of, digger, let_in, overview,
+  claim_days, code_of, digger, let_in, overview, save_and_agree,
 }
 
 // This fails if a user can see or change what's another's, or use what's only for staff. It finds
@@ -68,6 +69,7 @@ test "nothing tells an outsider or an admin what's said in a hire, or whose days
 
     // The test can't make up the terms that these calls need.
     expect mal.send(Server.agreement.agree(seen)) fails e and e.kind is :not_found
+    expect mal.send(Server.days.change_and_agree(seen, [], [])) fails e and e.kind is :not_found
     expect mal.send(Server.agreement.book(seen)) fails e and e.kind is :not_found
     expect mal.send(Server.leaving.remove(seen, "anyone")) fails e and e.kind is :not_found
     expect mal.send(Server.leaving.delete(seen)) fails e and e.kind is :not_found
@@ -98,7 +100,8 @@ fn hire_with(organiser: TestClient, name: Str, builders: [TestClient]) -> Text {
 // Takes one hire as far as a change and a payment, and another to its deletion.
 fn use_each_stage(organiser: TestClient, builder: TestClient, name: Str) {
   booked = hire_with(organiser, name, [copy builder])
-  claim_days(builder, booked, [8, 9])
+  save_and_agree(builder, booked, [8])
+  claim_days(builder, booked, [9])
   agree_now(builder, booked)
   book_now(organiser, booked)
   propose(builder, booked, [10])

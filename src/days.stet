@@ -1,11 +1,13 @@
 // Claiming days and giving them up.
-import calls
+import calls { Seen }
 import time { Date }
 import server/backend { Tx, User }
+import ../share/overview { Terms }
 import ../share/quote { Holders }
 import ../share/wording
 import ./access
 import ./account
+import ./agreement
 import ./changes
 import ./clock
 import ./event { Happening }
@@ -40,6 +42,20 @@ export mutation change(
   prove if rules.is_whole(saved) { rules.days_belong(hire) }
   prove if rules.is_whole(saved) { rules.is_whole(hire) }
   changes.save(edit db, edit tx, id, hire, what, cleared: cleared)
+}
+
+// `seen` are the terms as the page showed them with this change made. If the agreement is refused,
+// the days aren't saved either.
+export mutation change_and_agree(
+  user: User,
+  edit db: State,
+  edit tx: Tx,
+  seen: Seen<Terms>,
+  claiming: List<Date>,
+  giving_up: List<Date>,
+) {
+  change(user, edit db, edit tx, seen.value.id, claiming, giving_up)
+  agreement.agree(user, edit db, edit tx, seen)
 }
 
 pub fn only_in(holders: Holders, other: Holders) -> List<Date> {

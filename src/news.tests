@@ -11,7 +11,7 @@ import ./main { play }
 import ./payments
 import ./samples {
   Street, agree_to_proposal, confirm, cy_street, propose, turn_down, wait_until, agree_now,
-  book_now, claim_days, edit_details, hill_street, mail_to, march, overview,
+  book_now, claim_days, edit_details, hill_street, mail_to, march, news_to, overview,
 }
 
 with scenarios
@@ -197,8 +197,6 @@ test "news from several people at once all arrives, even across a crash" {
 }
 
 // ## Proposals
-
-fn news_to(since: Checkpoint, name: Str) -> List<Text> { mail_to(since, name).map(mail => mail[1]) }
 
 test "those who have to agree hear of a proposal, and the organiser hears when they all have" {
   play(() => {

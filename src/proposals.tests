@@ -5,13 +5,12 @@ import server/scenarios { TestClient, kill, start }
 import ../share/wording { money }
 import ./account { joined }
 import ./agreement
-import ./history
 import ./home
 import ./leaving
 import ./main { play }
 import ./samples {
   Street, agree_to_proposal, confirm, put_through, turn_down, cy_street, edit_details, hill_street,
-  let_in, march, overview, paid_street, propose, proposed, wait_until,
+  latest_entries, let_in, march, overview, paid_street, propose, proposed, wait_until,
 }
 
 with scenarios
@@ -20,11 +19,6 @@ with scenarios
 fn prices(viewer: TestClient, id: Str) -> List<Text> {
   hire = proposed(viewer, id)
   ([hire.quote.total] + hire.builders.map(builder => hire.quote.due_from(builder.id))).map(money)
-}
-
-fn latest_entries(viewer: TestClient, id: Str, count: Int) -> List<Text> {
-  entries = viewer.send(Server.history.list(id, none)).entries
-  entries[..count].reversed().map(entry => "{entry.author} {entry.text}")
 }
 
 test "today can change but no passed day, and the booking stays as it is meanwhile" {

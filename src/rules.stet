@@ -36,7 +36,7 @@ pub fn may_be_edited(was: Hire, now: Hire, user: Str) -> Bool {
     } else {
       only_free_days_are_claimed(was, now, user)
         and days_are_kept(was, now, user)
-        and a_change_clears_agreement(was, now)
+        and a_change_clears_agreement(was, now, user)
         and each_speaks_for_themselves(was, now, user)
         and is_only_booked_by_consent(was, now)
         and (not was.is_booked or now.agreed == was.agreed)
@@ -144,8 +144,15 @@ fn has_same_terms(was: Hire, now: Hire) -> Bool {
   now.holders == was.holders and now.past == was.past and now.details.rates == was.details.rates
 }
 
-fn a_change_clears_agreement(was: Hire, now: Hire) -> Bool {
-  has_same_terms(was, now) or now.agreed.is_empty()
+fn a_change_clears_agreement(was: Hire, now: Hire, user: Str) -> Bool {
+  has_same_terms(was, now) or is_cleared(now.agreed, was, now, user)
+}
+
+// Nobody has agreed, unless it's a builder who has just changed their own days. With the same rates
+// and builders, the other rules leave no other way to change the price.
+fn is_cleared(agreed: [Text], was: Hire, now: Hire, user: Str) -> Bool {
+  is_own_change = now.details.rates == was.details.rates and now.builders == was.builders
+  agreed.is_empty() or (is_own_change and agreed.all(id => id == user))
 }
 
 pub fn each_speaks_for_themselves(was: Hire, now: Hire, user: Str) -> Bool {

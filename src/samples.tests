@@ -3,12 +3,14 @@ import calls { Edit, Seen }
 import time { Date }
 import server/scenarios { Checkpoint, TestClient, checkpoint, wait }
 import ../share/details { Details, Period, ShortText }
-import ../share/overview { Overview }
+import ../share/overview { Overview, Terms }
+import ../share/past { Past }
 import ../share/rates { Rates }
 import ./account { joined }
 import ./agreement
 import ./crew
 import ./days
+import ./history
 import ./hires
 import ./payments
 import ./proposals
@@ -61,6 +63,21 @@ pub fn busy_street() -> Street {
 
 pub fn agree_now(builder: TestClient, id: Str) {
   builder.send(Server.agreement.agree(Seen.of(overview(builder, id).terms())))
+}
+
+// The terms that a builder's page shows once they've tapped these days.
+pub fn terms_after(hire: Overview, claiming: [Date], giving_up: [Date]) -> Seen<Terms> {
+  var terms = hire.as_proposed()?.terms() else hire.terms()
+  terms.holders.retain((day, _) => not giving_up.has(day))
+  for day in claiming { terms.holders[day] = hire.my_id }
+  terms.past = if hire.is_booked { Past.of(hire.quote.plan, hire.today) } else { Past {} }
+  Seen.of(terms)
+}
+
+pub fn save_and_agree(builder: TestClient, id: Str, claiming: [Int] = [], giving_up: [Int] = []) {
+  (more, fewer) = (claiming.map(march), giving_up.map(march))
+  seen = terms_after(overview(builder, id), more, fewer)
+  builder.send(Server.days.change_and_agree(seen, more, fewer))
 }
 
 pub fn book_now(organiser: TestClient, id: Str) {
@@ -153,4 +170,14 @@ pub fn mail_to(since: Checkpoint, name: Str) -> List<List<Text>> {
   since.outgoing_calls("MAIL {name}@example.com").map(mail => {
     mail.body.lines().filter(line => not line.is_blank()).map(line => Text(line))
   })
+}
+
+// The first piece of news in each of those.
+pub fn news_to(since: Checkpoint, name: Str) -> List<Text> {
+  mail_to(since, name).map(mail => mail[1])
+}
+
+pub fn latest_entries(viewer: TestClient, id: Str, count: Int) -> List<Text> {
+  entries = viewer.send(Server.history.list(id, none)).entries
+  entries[..count].reversed().map(entry => "{entry.author} {entry.text}")
 }

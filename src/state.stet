@@ -256,16 +256,16 @@ pub fn State.save_hire(edit self, id: Str, hire: Hire, seen: Seen<Terms>? = none
 pub fn State.remove_hire(edit self, id: Str) { @hires.remove(id) }
 
 // Saving this hire adds no agreement and no booking, and changes no booking, unless it has the
-// terms that were seen. Likewise it adds no agreement to a proposal, unless that has them.
+// terms that were seen. Likewise it adds no agreement to a proposal, unless that has them. Keeping
+// an agreement at a new price counts as adding it.
 pub spec fn State.decides_only_on(self, seen: Seen<Terms>?, id: Str, hire: Hire) -> Bool {
   stored = @hires.row(id) else return false
   saved = stored.read(private_rows.read_as(stored.owner)) else return false
-  decides_nothing = (every builder_id in hire.agreed { saved.agreed.has(builder_id) })
-    and if saved.is_booked {
-      hire.holders == saved.holders and hire.past == saved.past
-    } else {
-      not hire.is_booked
-    }
+  has_same_days = hire.holders == saved.holders and hire.past == saved.past
+  has_same_price = has_same_days and hire.details.rates == saved.details.rates
+  decides_nothing = (every builder_id in hire.agreed {
+    has_same_price and saved.agreed.has(builder_id)
+  }) and if saved.is_booked { has_same_days } else { not hire.is_booked }
 
   (decides_nothing or are_seen(seen, id, hire.details.rates, hire.holders, hire.past))
     and if hire.proposal is some(proposal) {

@@ -124,6 +124,31 @@ test "any change to the days or the rates clears everyone's agreement" {
   expect is_allowed == clears
 }
 
+test "only a builder who changes their own days can agree in the same change, and only for themselves" {
+  var saved = Hire { ..sample_hire(), agreed: if each(true, false) { ["ann", "bo"] } else { [] } }
+  saved.holders[march(9)] = "ann"
+  expect allows("ann", saved: saved, hire => {
+    hire.holders[march(10)] = "ann"
+    hire.agreed = ["ann"]
+  })
+
+  expect not allows("ann", saved: saved, hire => {
+    hire.holders[march(10)] = "ann"
+    hire.agreed = if each(true, false) { ["ann", "bo"] } else { ["bo"] }
+  })
+
+  expect not allows("ann", saved: saved, hire => {
+    hire.details.rates.delivery = 0
+    hire.agreed = ["ann"]
+  })
+
+  expect not allows("ann", saved: saved, hire => {
+    _ = hire.builders.pop()
+    hire.free_days_of("bo")
+    hire.agreed = ["ann"]
+  })
+}
+
 test "nobody agrees for someone else, or takes their agreement back" {
   user = each("ann", "bo")
   expect allows(user, hire => hire.agreed.push("bo")) == (user == "bo")
