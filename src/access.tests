@@ -17,7 +17,7 @@ import ./payments
 import ./proposals
 import ./samples {
   Street, propose, agree_to_proposal, confirm, turn_down, agree_now, book_now, busy_street,
-  claim_days, code_of, digger, let_in, overview, save_and_agree,
+  claim_days, code_of, digger, let_in, overview, propose_and_agree, save_and_agree,
 }
 
 // This fails if a user can see or change what's another's, or use what's only for staff. It finds
@@ -74,6 +74,8 @@ test "nothing tells an outsider or an admin what's said in a hire, or whose days
     expect mal.send(Server.leaving.remove(seen, "anyone")) fails e and e.kind is :not_found
     expect mal.send(Server.leaving.delete(seen)) fails e and e.kind is :not_found
     expect mal.send(Server.proposals.agree(seen)) fails e and e.kind is :not_found
+    expect mal.send(Server.proposals.change_and_agree(seen, [], [])) fails e
+      and e.kind is :not_found
     expect mal.send(Server.proposals.turn_down(seen)) fails e and e.kind is :not_found
     expect mal.send(Server.proposals.confirm(seen)) fails e and e.kind is :not_found
     expect mal.send(Server.payments.settle(balance)) fails e and e.kind is :not_found
@@ -104,7 +106,7 @@ fn use_each_stage(organiser: TestClient, builder: TestClient, name: Str) {
   claim_days(builder, booked, [9])
   agree_now(builder, booked)
   book_now(organiser, booked)
-  propose(builder, booked, [10])
+  propose_and_agree(builder, booked, [10])
   turn_down(builder, booked)
   propose(builder, booked, [11])
   agree_to_proposal(builder, booked)

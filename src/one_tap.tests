@@ -1,11 +1,14 @@
 // Saving days and agreeing to their price in one call.
 import tasks
 import server/scenarios { TestClient, checkpoint, wait }
+import ../share/overview as views { Overview }
+import ../share/quote { Holders }
 import ./days
 import ./main { play }
+import ./proposals
 import ./samples {
   Street, claim_days, edit_details, hill_street, latest_entries, march, overview, save_and_agree,
-  terms_after,
+  terms_after, cy_street, propose, propose_and_agree, wait_until,
 }
 
 with scenarios
@@ -65,19 +68,31 @@ test "the days aren't saved if they'd leave nothing to agree to, or the hire is 
   })
 }
 
+fn latest_days(viewer: TestClient, id: Str) -> Holders {
+  hire = overview(viewer, id)
+  hire.proposal?.holders else hire.holders
+}
+
+// Claims a day and agrees, on whichever calendar is open on a page that shows this hire.
+fn is_accepted(builder: TestClient, shown: Overview, day: Int) -> Bool {
+  seen = terms_after(shown, [march(day)], [])
+  if shown.is_booked {
+    not (builder.send(Server.proposals.change_and_agree(seen, [march(day)], [])) fails _)
+  } else {
+    not (builder.send(Server.days.change_and_agree(seen, [march(day)], [])) fails _)
+  }
+}
+
 test "of three builders who save and agree at once, only the one who saw the price is saved" {
   play(() => {
-    Street { id, ann, bo, cy } = hill_street(is_booked: false)
+    Street { id, ann, bo, cy } = hill_street(is_booked: each(false, true))
     builders = [copy ann, bo, cy]
-    seen = List.filled_by(3, i => terms_after(overview(builders[i], id), [march(20 + i)], []))
+    shown = builders.map(builder => overview(builder, id))
     simulate(only: [], () => {
-      worked = tasks.map_index(3, i => {
-        not (builders[i].send(Server.days.change_and_agree(seen[i], [march(20 + i)], [])) fails _)
-      })
-
+      worked = tasks.map_index(3, i => is_accepted(builders[i], shown[i], 20 + i))
       expect worked.count(it => it) == 1
       winner = worked.find(true) else never
-      expect overview(ann, id).terms() == seen[winner].value
+      expect latest_days(ann, id).keys().filter(day => day.day >= 20) == [march(20 + winner)]
       expect who_agreed(ann, id) == [["Ann", "Bo", "Cy"][winner]]
     })
   })
@@ -85,14 +100,51 @@ test "of three builders who save and agree at once, only the one who saw the pri
 
 test "both the days and the agreement are saved or neither is, even in a crash or a failed write" {
   play(() => {
-    Street { id, cy, .. } = hill_street(is_booked: false)
-    saving =
-      Server.days.change_and_agree(terms_after(overview(cy, id), [march(13)], []), [march(13)], [])
-
-    was_saved = simulate(() => { not (cy.send(saving) fails _) })
-
-    has_day = overview(cy, id).holders.has(march(13))
+    Street { id, cy, .. } = hill_street(is_booked: each(false, true))
+    shown = overview(cy, id)
+    was_saved = simulate(() => is_accepted(cy, shown, 13))
+    has_day = latest_days(cy, id).has(march(13))
     expect who_agreed(cy, id).join(", ") == if has_day { "Cy" } else { "Bo, Ann" }
     expect has_day or was_saved != true
+  })
+}
+
+// ## Proposals
+
+test "nothing is proposed if the day is refused, or someone would pay more than alone" {
+  play(() => {
+    Street { id, cy, .. } = cy_street()
+    wait_until(11)
+    (before, since) = (overview(cy, id), checkpoint())
+    expect propose_and_agree(cy, id, [10]) fails e
+      and e.message == "Wed 10 Mar has already passed, so nothing was proposed."
+    expect propose_and_agree(cy, id, giving_up: [12]) fails e
+      and e.message.contains("Bo would pay $1,050, which is more than $750 alone.")
+    wait(1m)
+    expect overview(cy, id) == before and since.outgoing_calls("MAIL").is_empty()
+  })
+}
+
+test "a proposal stays as it is if the change would end it, or leave the builder out of it" {
+  play(() => {
+    (Street { id, bo, cy, .. }, has_others) = (hill_street(), each(false, true))
+    if has_others { propose(bo, id, [21]) }
+    propose_and_agree(cy, id, [20])
+    before = overview(cy, id)
+    expect propose_and_agree(cy, id, giving_up: [20]) fails e
+      and e.message.contains(if has_others { "You have no days" } else { "as they're booked" })
+    expect overview(cy, id) == before
+  })
+}
+
+test "nobody proposes and agrees from a page that has yesterday's price" {
+  play(() => {
+    Street { id, cy, .. } = hill_street()
+    wait_until(13, 23h + 59m)
+    seen = terms_after(overview(cy, id), [march(14)], [])
+    wait_until(14)
+    expect cy.send(Server.proposals.change_and_agree(seen, [march(14)], [])) fails e
+      and e.message.contains("Check the new price")
+    expect overview(cy, id).proposal is none
   })
 }

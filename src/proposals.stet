@@ -77,6 +77,25 @@ export mutation agree(user: User, edit db: State, edit tx: Tx, seen: Seen<Terms>
   }
 }
 
+// `seen` are the terms as the page showed them with this change made. If the agreement is refused,
+// nothing is proposed either.
+export mutation change_and_agree(
+  user: User,
+  edit db: State,
+  edit tx: Tx,
+  seen: Seen<Terms>,
+  claiming: List<Date>,
+  giving_up: List<Date>,
+) {
+  id = seen.value.id
+  change(user, edit db, edit tx, id, claiming, giving_up)
+  if access.hire(db, user, id).proposal is none {
+    fail calls.invalid("That would leave the days as they're booked, so there's nothing to agree to.")
+  }
+
+  agree(user, edit db, edit tx, seen)
+}
+
 export mutation turn_down(user: User, edit db: State, edit tx: Tx, seen: Seen<Terms>) {
   id = seen.value.id
   var hire = access.hire(db, user, id)

@@ -199,12 +199,12 @@ pub fn is_confirmed_by_consent(was: Hire, now: Hire, user: Str) -> Bool {
     and quote(now.details.rates, now.holders, now.past).shares.all(it => it.pays <= it.alone)
 }
 
-// Any change to a proposal clears all agreement to it, and nobody agrees for someone else.
+// Any change to a proposal clears the agreement to it, and nobody agrees for someone else.
 pub fn each_agrees_to_a_proposal_themselves(was: Hire, now: Hire, user: Str) -> Bool {
   later = now.proposal else return true
-  earlier = was.proposal else return later.agreed.is_empty()
+  earlier = was.proposal else return is_cleared(later.agreed, was, now, user)
   if later.holders != earlier.holders or later.past != earlier.past {
-    return later.agreed.is_empty()
+    return is_cleared(later.agreed, was, now, user)
   }
 
   later.agreed.all(id => id == user or earlier.agreed.has(id))

@@ -136,6 +136,12 @@ pub fn propose(builder: TestClient, id: Str, claiming: [Int] = [], giving_up: [I
   builder.send(Server.proposals.change(id, claiming.map(march), giving_up.map(march)))
 }
 
+pub fn propose_and_agree(builder: TestClient, id: Str, claiming: [Int] = [], giving_up: [Int] = []) {
+  (more, fewer) = (claiming.map(march), giving_up.map(march))
+  seen = terms_after(overview(builder, id), more, fewer)
+  builder.send(Server.proposals.change_and_agree(seen, more, fewer))
+}
+
 // The hire as its proposal would have it.
 pub fn proposed(builder: TestClient, id: Str) -> Overview {
   overview(builder, id).as_proposed() else panic("there's a proposal")

@@ -271,7 +271,10 @@ pub spec fn State.decides_only_on(self, seen: Seen<Terms>?, id: Str, hire: Hire)
     and if hire.proposal is some(proposal) {
       are_seen(seen, id, hire.details.rates, proposal.holders, proposal.past)
         or every builder_id in proposal.agreed {
-          saved.proposal is some(earlier) and earlier.agreed.has(builder_id)
+          saved.proposal is some(earlier)
+            and earlier.holders == proposal.holders
+            and earlier.past == proposal.past
+            and earlier.agreed.has(builder_id)
         }
     }
 }

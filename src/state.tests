@@ -268,14 +268,23 @@ test "a booking that has begun or has a proposal isn't moved back to yesterday" 
     == (day == 5 and not has_proposal)
 }
 
-test "nobody agrees to a proposal for someone else, and any change to it clears all agreement" {
+test "nobody agrees to a proposal for someone else, and any change to it clears everyone else's" {
   (days, user) = ([(8, "bo"), (20, "cy")], each("bo", "cy"))
   expect allows_step(user, proposing(days), proposing(days, ["bo"])) == (user == "bo")
-  expect not allows_step("cy", proposing([(8, "bo")]), proposing(days, ["cy"]))
+  expect allows_step("cy", proposing([(8, "bo")]), proposing(days, [user])) == (user == "cy")
 
   (agreed, more) = (proposing(days, ["bo"]), [(8, "bo"), (21, "cy")])
   expect allows_step("cy", agreed, proposing(more))
-  expect not allows_step("cy", agreed, proposing(more, ["bo"]))
+  expect allows_step("cy", agreed, proposing(more, [user])) == (user == "cy")
+  expect not allows_step("cy", agreed, proposing(more, ["bo", "cy"]))
+}
+
+test "removing someone who has proposed days clears even the organiser's agreement" {
+  is_kept = each(true, false)
+  var rest = proposing([(8, "bo"), (9, "ann")], if is_kept { ["ann"] } else { [] })
+  _ = rest.builders.pop()
+  saved = proposing([(8, "bo"), (9, "ann"), (20, "cy")], ["ann"])
+  expect allows_step("ann", saved, rest) == not is_kept
 }
 
 fn confirmed(hire: Hire) -> Hire {
