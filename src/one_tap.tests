@@ -8,16 +8,10 @@ import ./main { play }
 import ./proposals
 import ./samples {
   Street, claim_days, edit_details, hill_street, latest_entries, march, overview, save_and_agree,
-  terms_after, cy_street, propose, propose_and_agree, wait_until,
+  terms_after, cy_street, propose, propose_and_agree, wait_until, who_agreed,
 }
 
 with scenarios
-
-// The names of those who have agreed to the proposal, or to the hire if it has none.
-fn who_agreed(viewer: TestClient, id: Str) -> List<Text> {
-  hire = overview(viewer, id)
-  (hire.proposal?.agreed else hire.agreed).map(builder_id => hire.name_of(builder_id))
-}
 
 test "a builder who had agreed to the old price has then agreed to the new one, and nobody else has" {
   play(() => {

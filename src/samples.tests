@@ -187,3 +187,9 @@ pub fn latest_entries(viewer: TestClient, id: Str, count: Int) -> List<Text> {
   entries = viewer.send(Server.history.list(id, none)).entries
   entries[..count].reversed().map(entry => "{entry.author} {entry.text}")
 }
+
+// The names of those who have agreed to the proposal, or to the hire if it has none.
+pub fn who_agreed(viewer: TestClient, id: Str) -> List<Text> {
+  hire = overview(viewer, id)
+  (hire.proposal?.agreed else hire.agreed).map(builder_id => hire.name_of(builder_id))
+}

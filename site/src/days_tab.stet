@@ -1,6 +1,7 @@
 // Where a builder picks their days, and sees what that does to the price.
+import calls { Seen }
 import widgets/toasts
-import ../../share/overview { Overview }
+import ../../share/overview { Overview, Terms }
 import ../../src/days
 import ./builders_tab { InviteCard }
 import ./calendar { Calendar }
@@ -11,6 +12,19 @@ import ./save_bar { SaveBar }
 pub view DaysTab(hire: Overview, edit picks: Picks, on.propose) {
   live change = Change(hire, @picks, :days)
   live shown = preview(hire, @change, hire.past)
+
+  // With the terms that were `seen`, this agrees to them too.
+  fn save(seen: Seen<Terms>?) {
+    sent = copy @picks
+    if seen is some(terms) {
+      await Server.days.change_and_agree(terms, @change.claiming, @change.giving_up)
+    } else {
+      await Server.days.change(hire.id, @change.claiming, @change.giving_up)
+    }
+
+    @picks.retain((day, is_wanted) => sent.get(day) != is_wanted)
+    toasts.show("Your days are saved", kind: :success)
+  }
 
   <div class="with-aside">
     <div class="stack">
@@ -52,12 +66,10 @@ pub view DaysTab(hire: Overview, edit picks: Picks, on.propose) {
     shown={@shown}
     change={@change}
     label="Save my days"
+    verb="Save"
+    would_be_asked={@shown.quote.share_of(hire.my_id) is not none}
     on.discard={@picks.clear()}
-    on.save={
-      sent = copy @picks
-      await Server.days.change(hire.id, @change.claiming, @change.giving_up)
-      @picks.retain((day, is_wanted) => sent.get(day) != is_wanted)
-      toasts.show("Your days are saved", kind: :success)
-    }
+    on.save={await save(none)}
+    on.save_and_agree={await save(value)}
   />
 }

@@ -1,6 +1,7 @@
 // Where builders propose a change to a booked hire, and see what it would do.
+import calls { Seen }
 import widgets/toasts
-import ../../share/overview { Overview }
+import ../../share/overview { Overview, Terms }
 import ../../share/past { Past }
 import ../../src/proposals
 import ./calendar { Calendar }
@@ -20,6 +21,22 @@ pub view ProposalTab(hire: Overview, edit picks: Picks) {
   live change = Change(@start, @picks, :proposal)
   live shown = preview(@start, @change, Past.of(hire.quote.plan, hire.today))
   live changed = changed_days(hire, @shown)
+  live would_be_asked = not @changed.is_empty()
+    and @shown.quote.worse_off().is_empty()
+    and hire.holders_in_either(@shown).any(builder => builder.id == hire.my_id)
+
+  // With the terms that were `seen`, this agrees to them too.
+  fn save(seen: Seen<Terms>?) {
+    sent = copy @picks
+    if seen is some(terms) {
+      await Server.proposals.change_and_agree(terms, @change.claiming, @change.giving_up)
+    } else {
+      await Server.proposals.change(hire.id, @change.claiming, @change.giving_up)
+    }
+
+    @picks.retain((day, is_wanted) => sent.get(day) != is_wanted)
+    toasts.show("Your proposed days are saved", kind: :success)
+  }
 
   <div class="with-aside proposal">
     <div class="stack">
@@ -65,13 +82,11 @@ pub view ProposalTab(hire: Overview, edit picks: Picks) {
     shown={@shown}
     change={@change}
     label="Propose this"
+    verb="Propose"
+    would_be_asked={@would_be_asked}
     on.discard={@picks.clear()}
-    on.save={
-      sent = copy @picks
-      await Server.proposals.change(hire.id, @change.claiming, @change.giving_up)
-      @picks.retain((day, is_wanted) => sent.get(day) != is_wanted)
-      toasts.show("Your proposed days are saved", kind: :success)
-    }
+    on.save={await save(none)}
+    on.save_and_agree={await save(value)}
   >
     if @changed.is_empty() {
       <p>"That leaves the days as they're booked, so it ends the proposal."</p>

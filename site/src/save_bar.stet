@@ -1,19 +1,27 @@
 // The bar that sums up a builder's unsaved days, and saves them.
+import calls { Seen }
 import time { Date }
-import ../../share/overview { Overview }
+import ../../share/overview { Overview, Terms }
 import ../../share/wording { money }
 import ./picks { Change }
 
-// `children` say what else saving would do.
+// `children` say what else saving would do. If this builder `would_be_asked` to agree after saving,
+// a second button does both, and its label starts with `verb`.
 pub view SaveBar(
   saved: Overview,
   shown: Overview,
   change: Change,
   label: Str,
+  verb: Str,
+  would_be_asked: Bool,
   children: view(),
   on.discard,
   on.save,
+  on.save_and_agree: Seen<Terms>,
 ) {
+  live decision = calls.deciding_on(shown.terms())
+  live share = money(shown.quote.due_from(saved.my_id))
+  live can_agree = would_be_asked and not change.is_empty()
   live others_agreed = saved.agreed.filter(id => id != saved.my_id).map(id => saved.name_of(id))
 
   if change.is_empty() and change.missed.is_empty() { return }
@@ -22,7 +30,7 @@ pub view SaveBar(
     <div role="status">
       if not change.is_empty() {
         <p>
-          <b>"{summary(change)} Your share would be {money(shown.quote.due_from(saved.my_id))}."</b>
+          <b>"{summary(change)} Your share would be {@share}."</b>
         </p>
         if not @others_agreed.is_empty() {
           <p>
@@ -36,9 +44,14 @@ pub view SaveBar(
     </div>
     <div class="row">
       <button on.click={on.discard()}>"Discard"</button>
-      <button class="primary" disabled={change.is_empty()} on.click={await on.save()}>
+      <button class.primary={not @can_agree} disabled={change.is_empty()} on.click={await on.save()}>
         {label}
       </button>
+      if @can_agree {
+        <button class="primary" on.click={await on.save_and_agree(@decision.seen)}>
+          "{verb} and agree to {@share}"
+        </button>
+      }
     </div>
   </section>
 }
