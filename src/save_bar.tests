@@ -208,6 +208,24 @@ test "a tap is stopped if someone else has changed the price, and the next agree
   })
 }
 
+test "a change from before the days were tapped doesn't cost a second tap" {
+  play(() => {
+    (Street { id, bo, cy, .. }, _) = street_on(2, is_booked: false)
+    tab = cy.open_tab("/hires/{id}")
+    if each(false, true) {
+      tab.click("Sat 13 Mar: Spare")
+      tab.click("Discard")
+    }
+
+    claim_days(bo, id, [14])
+    expect becomes_true(5s, () => tab.is_visible("Sun 14 Mar: Bo"))
+    wait(2s)
+    tab.click("Sat 13 Mar: Idle")
+    tab.click("Save and agree to $195.28")
+    expect who_agreed(cy, id) == ["Cy"]
+  })
+}
+
 test "one tap is saved once, whatever the network does" {
   play(() => {
     (Street { id, cy, .. }, _) = street_on(2, is_booked: false)
