@@ -149,6 +149,7 @@ h1, h2, p, li { overflow-wrap: anywhere }
 .save-bar :is(div, p) { margin: 0 }
 
 @media (width < 40rem) {
+  .save-bar .row, .save-bar button { flex: auto }
   .month { gap: 2px }
   .weekday { padding-inline: 0.2rem }
   .day { height: 3.5rem; padding-inline: 0.2rem; font-size: 0.75rem }

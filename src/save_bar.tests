@@ -1,11 +1,13 @@
 // The button that saves a builder's days and agrees to their price, on both calendars.
 import test_tabs { BrowserTab, css, role }
 import server/scenarios { Checkpoint, becomes_true, checkpoint, kill, start, wait }
+import ../share/rates { Rates }
 import ./home
 import ./main { play }
 import ./samples {
-  Street, agree_now, agree_to_proposal, book_now, claim_days, confirm, cy_street, hill_street,
-  latest_entries, march, news_to, overview, propose, proposed, street, wait_until, who_agreed,
+  Street, agree_now, agree_to_proposal, book_now, claim_days, confirm, cy_street, edit_details,
+  hill_street, latest_entries, march, news_to, overview, propose, proposed, street, wait_until,
+  who_agreed,
 }
 
 with scenarios, test_tabs
@@ -236,5 +238,31 @@ test "one tap is saved once, whatever the network does" {
     wait(45s)
     expect tab.is_visible("You've agreed to pay $230") and buttons(tab).is_empty()
     expect latest_entries(cy, id, 2) == ["Cy claimed Sat 13 Mar.", "Cy agreed to pay $230."]
+  })
+}
+
+test "the bar fits a small phone, even with a share of six figures" {
+  set_time_limit(2m)
+  play(() => {
+    Street { id, ann, bo, .. } = street()
+    edit_details(ann, id, it => it.rates = Rates {
+      daily: 19_999.99,
+      weekly: 19_999.99,
+      delivery: 19_999.99,
+    })
+
+    claim_days(bo, id, [2, 9, 16, 23])
+    agree_now(bo, id)
+    book_now(ann, id)
+    tab = bo.open_tab("/hires/{id}?tab=proposal")
+    tab.resize(320, 640)
+    tab.click("Tue 30 Mar: Free")
+    expect buttons(tab) == ["Discard", "Propose this", "Propose and agree to $119,999.94"]
+    expect not tab.overflows_horizontally(css("html"))
+    bar = tab.bounding_box(css(".save-bar"))
+    expect bar.y + bar.height <= 640 and bar.height < 640.0 / 3.0
+    for button in tab.bounding_boxes(css(".save-bar button")) {
+      expect bar.x < button.x and button.x + button.width < bar.x + bar.width
+    }
   })
 }
