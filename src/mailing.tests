@@ -14,7 +14,7 @@ import ./payments
 import ./proposals
 import ./samples {
   Street, propose, agree_now, book_now, claim_days, code_of, edit_details, hill_street, mail_to,
-  overview,
+  overview, propose_and_agree, save_and_agree,
 }
 
 table Who | title: Str {
@@ -35,12 +35,14 @@ type Step =
   | undo
   | settle_and_undo
   | claim_day(Who)
+  | claim_and_agree(Who)
   | give_up_all(Who)
   | leave(Who)
   | remove(Who)
   | rejoin(Who)
   | delete
   | propose_day(Who)
+  | propose_and_agree(Who)
   | propose_none(Who)
   | agree_to_it(Who)
   | turn_down(Who)
@@ -151,7 +153,8 @@ fn proposal_topic(
       return Topic.proposed(was.proposal is none, latest)
     }
 
-    is_new = is_ready_to_confirm(now) and not is_ready_to_confirm(was)
+    was_ready = is_ready_to_confirm(was) and proposal.holders == was.proposal?.holders
+    is_new = is_ready_to_confirm(now) and not was_ready
     return if is_new and reader == now.organiser_id { Topic.ready_to_confirm(latest) } else { none }
   }
 
@@ -181,7 +184,8 @@ fn topics(
   now = after else return if has_days { [:deleted] } else { [] }
   if now.builder(reader) is none { return [:removed] }
   undone = balance_of(was, reader).paid - balance_of(now, reader).paid
-  is_ready = now.has_everyone_agreed() and not was.has_everyone_agreed()
+  was_ready = was.has_everyone_agreed() and (was.is_booked or now.terms() == was.terms())
+  is_ready = now.has_everyone_agreed() and not was_ready
   is_reopened = was.is_booked and not now.is_booked and not now.holders.is_empty()
   all: List<(Topic, Bool)> = [
     (:agree_again, was.agreed.has(reader) and not was.is_booked and now.terms() != was.terms()),
@@ -256,7 +260,7 @@ fn Model.take_step(edit self, step: Step) {
   (ids, organiser) = (@readers.map(reader => copy reader.id), copy @readers[0].client)
   is_stopped = match step {
     :leave(who) | :remove(who) => @hire?.holders.any((_, holder) => holder == ids[Int(who)]) == true
-    else => step is :reopen | :claim_day(_) | :give_up_all(_) | :delete
+    else => step is :reopen | :claim_day(_) | :claim_and_agree(_) | :give_up_all(_) | :delete
   }
 
   if is_stopped {
@@ -299,6 +303,8 @@ fn Model.take_step(edit self, step: Step) {
       }
     }
     :claim_day(who) => @call(who, (builder, hire) => claim_days(builder, hire.id, [20 + Int(who)]))
+    :claim_and_agree(who) =>
+      @call(who, (builder, hire) => save_and_agree(builder, hire.id, [16 + Int(who)]))
     :give_up_all(who) => @call(who, (builder, hire) => {
       builder.send(Server.days.change(hire.id, [], hire.days_of(ids[Int(who)])))
     })
@@ -311,6 +317,8 @@ fn Model.take_step(edit self, step: Step) {
     })
     :delete => @call(:ann, (ann, hire) => ann.send(Server.leaving.delete(Seen.of(hire.terms()))))
     :propose_day(who) => @call(who, (builder, hire) => propose(builder, hire.id, [25 + Int(who)]))
+    :propose_and_agree(who) =>
+      @call(who, (builder, hire) => propose_and_agree(builder, hire.id, [28 + Int(who)]))
     :propose_none(who) => @call(who, (builder, hire) => {
       own_days = (hire.as_proposed() else copy hire).days_of(ids[Int(who)])
       builder.send(Server.proposals.change(hire.id, [], own_days))
@@ -415,6 +423,16 @@ test "every kind of news waits beside the others, however the hire ends for its 
 
 test "a removal doesn't ask that builder to agree again, even if they rejoin" with scenarios {
   play_rounds([[:remove(:bo), :rejoin(:bo), :claim_day(:bo)]])
+}
+
+test "the organiser hears again when the only builder changes their days and agrees"
+    with scenarios {
+  play_rounds([
+    [:give_up_all(:ann), :book],
+    [:propose_day(:bo), :agree_to_it(:bo)],
+    [:propose_and_agree(:bo)],
+    [:claim_and_agree(:bo)],
+  ])
 }
 
 test "news of a proposal is one kind, and waits beside the others" with scenarios {

@@ -9,6 +9,7 @@ import ./main { play }
 import ./proposals
 import ./samples {
   Street, agree_now, book_now, booked_street, claim_days, code_of, march, overview, propose,
+  propose_and_agree, save_and_agree,
 }
 
 type Who = ann | bo | cy
@@ -16,6 +17,7 @@ type Day = Int where 8 <= it <= 15
 
 type Step =
   | claim_day(Who, Day)
+  | claim_and_agree(Who, Day)
   | give_up_all(Who)
   | agree(Who)
   | take_back(Who)
@@ -31,6 +33,7 @@ type Step =
 
 type Move =
   | tap(Who, Day)
+  | tap_and_agree(Who, Day)
   | drop_out(Who)
   | agree(Who)
   | turn_down(Who)
@@ -145,6 +148,8 @@ fn Model.make_move(edit self, move: Move) -> Bool {
       if holders.swap_remove(day) is none { holders[day] = who }
       @propose(holders)
     }
+    :tap_and_agree(who, day) =>
+      return @take_both(:proposing(:tap(who, day)), :proposing(:agree(who)))
     :drop_out(who) => {
       if not @is_booked { return false }
       @propose(holders.filter((day, holder) => holder != who or day < @today))
@@ -203,6 +208,7 @@ fn Model.take_step(edit self, step: Step) -> Bool {
       @holders[day] = who
       @agreed.clear()
     }
+    :claim_and_agree(who, day) => return @take_both(:claim_day(who, day), :agree(who))
     :give_up_all(who) => if @is_booked { return false } else { @free_days_of(who) }
     :agree(who) => if @days_of(who).is_empty() { return false } else { _ = @agreed.add(who) }
     :take_back(who) => if @is_booked {
@@ -250,12 +256,21 @@ fn Model.take_step(edit self, step: Step) -> Bool {
   true
 }
 
+// If either step is to be refused, neither is taken.
+fn Model.take_both(edit self, first: Step, second: Step) -> Bool {
+  var later = copy self
+  if not (later.take_step(first) and later.take_step(second)) { return false }
+  self = later
+  true
+}
+
 // Sends what the page would, whether or not it would show the button.
 fn send(step: Step, id: Str, clients: [TestClient], ids: [Text]) {
   ann = clients[0]
   shown = overview(ann, id)
   match step {
     :claim_day(who, day) => claim_days(clients[Int(who)], id, [day])
+    :claim_and_agree(who, day) => save_and_agree(clients[Int(who)], id, [day])
     :give_up_all(who) =>
       clients[Int(who)].send(Server.days.change(id, [], shown.days_of(ids[Int(who)])))
     :agree(who) => agree_now(clients[Int(who)], id)
@@ -297,6 +312,9 @@ fn send_move(move: Move, shown: Overview, clients: [TestClient], ids: [Text]) {
     :tap(who, day) if shown.holders.get(march(day)) == ids[Int(who)] =>
       propose(clients[Int(who)], id, giving_up: [day])
     :tap(who, day) => propose(clients[Int(who)], id, [day])
+    :tap_and_agree(who, day) if shown.holders.get(march(day)) == ids[Int(who)] =>
+      propose_and_agree(clients[Int(who)], id, giving_up: [day])
+    :tap_and_agree(who, day) => propose_and_agree(clients[Int(who)], id, [day])
     :drop_out(who) => {
       days_left = shown.days_of(ids[Int(who)]).filter(day => day >= shown.today)
       clients[Int(who)].send(Server.proposals.change(id, [], days_left))
