@@ -4,6 +4,7 @@ import server/scenarios { TestClient, checkpoint, wait }
 import ../share/overview as views { Overview }
 import ../share/quote { Holders }
 import ./days
+import ./history
 import ./main { play }
 import ./proposals
 import ./samples {
@@ -100,6 +101,17 @@ test "both the days and the agreement are saved or neither is, even in a crash o
     has_day = latest_days(cy, id).has(march(13))
     expect who_agreed(cy, id).join(", ") == if has_day { "Cy" } else { "Bo, Ann" }
     expect has_day or was_saved != true
+  })
+}
+
+test "with room for one more entry that day, the days aren't saved without the agreement" {
+  set_time_limit(2m)
+  play(() => {
+    Street { id, cy, .. } = hill_street(is_booked: false)
+    for _ in 1..499 { cy.send(Server.history.post(id, "Hello")) }  // Joining was her first.
+    expect save_and_agree(cy, id, [13]) fails e and e.message.contains("Try again tomorrow")
+    expect not overview(cy, id).holders.has(march(13))
+    claim_days(cy, id, [13])
   })
 }
 

@@ -71,13 +71,14 @@ async function timed(name, args) {
   return reply;
 }
 
-await withServer(async () => {
+const wholeYear = await withServer(async () => {
   const booking = seen(await call("hires/one", { id }));
   await call("agreement/agree", booking);
   await call("agreement/book", booking);
   await timed("proposals/change", { id, claiming: [], giving_up: days.slice(-2) });
   await timed("proposals/agree", seen((await timed("hires/one", { id })).proposal));
   await timed("home/list", {});
+  return booking.seen;
 });
 
 await withServer(async () => {
@@ -85,4 +86,20 @@ await withServer(async () => {
 
   // Two days fewer make it 52 weeks.
   assert.equal((await call("hires/one", { id })).quote.total, 53 * 2_000_000);
+});
+
+// In one call each, those two days are proposed and agreed, and so is a whole year in a new hire.
+const secondId = await withServer(async () => {
+  await timed("proposals/change_and_agree", { seen: wholeYear, claiming: days.slice(-2), giving_up: [] });
+  const id = await call("hires/start", { details });
+  await timed("days/change_and_agree", { seen: { ...wholeYear, id }, claiming: days, giving_up: [] });
+  return id;
+});
+
+await withServer(async () => {
+  const [first, second] = [await call("hires/one", { id }), await call("hires/one", { id: secondId })];
+  for (const { quote, agreed } of [first.proposal, second]) {
+    assert.equal(quote.total, 54 * 2_000_000);
+    assert.deepEqual(agreed, [first.my_id]);
+  }
 });
