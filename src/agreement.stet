@@ -6,10 +6,24 @@ import ./access
 import ./changes
 import ./clock
 import ./event { Happening }
+import ./hire { Hire }
 import ./notices
+import ./rules
 import ./state { State }
 
 export mutation agree(user: User, edit db: State, edit tx: Tx, seen: Seen<Terms>) {
+  // They have then agreed to the days that they saw, and nothing else has changed.
+  claim if succeeds {
+    db.hires.differs_only_at(old db.hires, seen.value.id)
+      and (old db).saved_hire(seen.value.id) is some(was)
+      and db.saved_hire(seen.value.id) is some(now)
+      and identical(now, Hire { ..was, agreed: now.agreed })
+      and seen.value.holders == now.holders
+      and now.agreed.has(user.id)
+      and (identical(now, was) or (not was.is_booked and now.agreed == was.agreed + [user.id]))
+      and (not rules.is_whole(was) or rules.is_whole(now))
+  }
+
   id = seen.value.id
   var hire = access.hire(db, user, id)
   hire.check_terms(seen)

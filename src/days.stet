@@ -39,6 +39,10 @@ export mutation change(
     only_in(saved.holders, hire.holders),
   )
   prove rules.may_be_edited(saved, hire, user.id)
+  prove every day, _ in hire.holders {
+    saved.holders.has(day) or (hire.details.period.has(day) and today <= day)
+  }
+
   prove if rules.is_whole(saved) { rules.days_belong(hire) }
   prove if rules.is_whole(saved) { rules.is_whole(hire) }
   changes.save(edit db, edit tx, id, hire, what, cleared: cleared)
@@ -54,6 +58,12 @@ export mutation change_and_agree(
   claiming: List<Date>,
   giving_up: List<Date>,
 ) {
+  claim if succeeds {
+    db.saved_hire(seen.value.id) is some(saved)
+      and seen.value.holders == saved.holders
+      and saved.agreed.has(user.id)
+  }
+
   change(user, edit db, edit tx, seen.value.id, claiming, giving_up)
   agreement.agree(user, edit db, edit tx, seen)
 }

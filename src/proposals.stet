@@ -28,6 +28,28 @@ export mutation change(
   claiming: List<Date>,
   giving_up: List<Date>,
 ) {
+  // Only the proposal changes, and nobody has then agreed to it. The proof of State.rules sees only
+  // these claims, so they say that it's kept too.
+  claim if succeeds {
+    db.hires.differs_only_at(old db.hires, id)
+      and (old db).saved_hire(id) is some(was)
+      and db.saved_hire(id) is some(now)
+      and identical(now, Hire { ..was, proposal: now.proposal, lapsed_after: now.lapsed_after })
+      and (identical(now, was) or now.proposal?.agreed.is_empty() != false)
+      and rules.is_in(was, user.id)
+      and rules.may_be_edited(was, now, user.id)
+      and rules.is_proposed_fairly(
+        was,
+        now,
+        user.id,
+        clock.today_in(was.details.region, old tx.now),
+      )
+  }
+
+  claim if succeeds and (old db).saved_hire(id) is some(was) and rules.is_whole(was) {
+    db.saved_hire(id) is some(now) and rules.is_whole(now) and rules.proposal_belongs(now)
+  }
+
   saved = access.hire(db, user, id)
   if not saved.is_booked {
     fail calls.invalid("This hire isn't booked, so you can change your days without a proposal.")
@@ -54,8 +76,24 @@ export mutation change(
 }
 
 export mutation agree(user: User, edit db: State, edit tx: Tx, seen: Seen<Terms>) {
+  // They have then agreed to the days that they saw, and nothing else has changed.
+  claim if succeeds {
+    db.hires.differs_only_at(old db.hires, seen.value.id)
+      and (old db).saved_hire(seen.value.id) is some(was)
+      and was.proposal is some(earlier)
+      and db.saved_hire(seen.value.id) is some(now)
+      and now.proposal is some(later)
+      and identical(now, Hire { ..was, proposal: Proposal { ..earlier, agreed: later.agreed } })
+      and seen.value.holders == later.holders
+      and later.agreed.has(user.id)
+      and (every id in later.agreed { id == user.id or earlier.agreed.has(id) })
+      and rules.may_be_edited(was, now, user.id)
+      and (not rules.is_whole(was) or rules.is_whole(now))
+  }
+
   id = seen.value.id
   var hire = access.hire(db, user, id)
+  spec saved = hire
   var proposal = as_seen(hire, seen, tx.now)
   if not hire.deciders_of(proposal).has(user.id) {
     fail calls.invalid("You have no days, so there's nothing for you to agree to.")
@@ -65,6 +103,8 @@ export mutation agree(user: User, edit db: State, edit tx: Tx, seen: Seen<Terms>
   if proposal.agreed.has(user.id) { return }
   proposal.agreed.push(user.id)
   hire.proposal = proposal
+  prove rules.each_agrees_to_a_proposal_themselves(saved, hire, user.id)
+  prove rules.may_be_edited(saved, hire, user.id)
   changes.save(edit db, edit tx, id, hire, :agreed_to_proposal(price.due_from(user.id)), seen: seen)
   if hire.have_all_agreed_to(proposal) {
     notices.queue(
@@ -87,10 +127,18 @@ export mutation change_and_agree(
   claiming: List<Date>,
   giving_up: List<Date>,
 ) {
+  claim if succeeds {
+    db.saved_hire(seen.value.id)?.proposal is some(saved)
+      and seen.value.holders == saved.holders
+      and saved.agreed.has(user.id)
+  }
+
   id = seen.value.id
   change(user, edit db, edit tx, id, claiming, giving_up)
   if access.hire(db, user, id).proposal is none {
-    fail calls.invalid("That would leave the days as they're booked, so there's nothing to agree to.")
+    fail calls.invalid(
+      "That would leave the days as they're booked, so there's nothing to agree to."
+    )
   }
 
   agree(user, edit db, edit tx, seen)

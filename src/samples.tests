@@ -136,7 +136,12 @@ pub fn propose(builder: TestClient, id: Str, claiming: [Int] = [], giving_up: [I
   builder.send(Server.proposals.change(id, claiming.map(march), giving_up.map(march)))
 }
 
-pub fn propose_and_agree(builder: TestClient, id: Str, claiming: [Int] = [], giving_up: [Int] = []) {
+pub fn propose_and_agree(
+  builder: TestClient,
+  id: Str,
+  claiming: [Int] = [],
+  giving_up: [Int] = [],
+) {
   (more, fewer) = (claiming.map(march), giving_up.map(march))
   seen = terms_after(overview(builder, id), more, fewer)
   builder.send(Server.proposals.change_and_agree(seen, more, fewer))

@@ -293,3 +293,9 @@ pub spec fn State.holds(self, id: Str, hire: Hire) -> Bool {
     and stored.read(private_rows.read_as(stored.owner)) is some(saved)
     and identical(saved, hire)
 }
+
+// For proofs: the hire that's saved under that id, if there is one.
+pub spec fn State.saved_hire(self, id: Str) -> Hire? {
+  stored = try @hires.row(id)
+  stored.read(private_rows.read_as(stored.owner))
+}

@@ -44,7 +44,11 @@ pub view SaveBar(
     </div>
     <div class="row">
       <button on.click={on.discard()}>"Discard"</button>
-      <button class.primary={not @can_agree} disabled={change.is_empty()} on.click={await on.save()}>
+      <button
+        class.primary={not @can_agree}
+        disabled={change.is_empty()}
+        on.click={await on.save()}
+      >
         {label}
       </button>
       if @can_agree {
