@@ -1,6 +1,6 @@
 # One Digger, Several Builders
 
-A web app for Australian owner-builders who share one equipment hire. An organiser enters the supplier's daily rate, weekly rate and delivery fee, and sends round a link. Neighbours tap the days that they need. The app finds the cheapest plan, keeping the machine over a gap or sending it back, and splits the cost in proportion to what each would have paid alone. Once everyone has agreed, the organiser books it from a run sheet and ticks off the payments. If plans change after that, even once the machine is on site, builders propose new days, agree to the new shares, and the organiser confirms them.
+A web app for Australian owner-builders who share one equipment hire. An organiser enters the supplier's daily rate, weekly rate and delivery fee, and sends round a link. Neighbours tap the days that they need, and can save them and agree to their share in one tap. The app finds the cheapest plan, keeping the machine over a gap or sending it back, and splits the cost in proportion to what each would have paid alone. Once everyone has agreed, the organiser books it from a run sheet and ticks off the payments. If plans change after that, even once the machine is on site, builders propose new days, agree to the new shares, and the organiser confirms them.
 
     stet run --watch      # serves it at http://127.0.0.1:8081, and prints the mail that it would send
     stet test --scripts   # runs the tests, which need Node 22.15 or later and Chromium
@@ -30,8 +30,8 @@ For any rates and any claimed days (share/plan.stet, visits.stet and quote.stet)
 
 For every mutation, including any that's added later (src/rules.stet and src/state.stet):
 - A day has one holder. In a hire or its proposal, nobody claims a day for someone else, or one that's held, has passed or is outside the hire's dates. A builder who stays in a hire only loses a day by giving it up.
-- Any change to the days or the rates clears everyone's agreement, unless it's a confirmed proposal. Any change to a proposal clears all agreement to it. Nobody agrees for someone else.
-- Nobody agrees, books or confirms unless the hire or its proposal has the days, rates and passed days that came with their request, which fix every share. That the page sends the ones whose price it's showing is only tested.
+- Any change to the days or the rates clears everyone's agreement, unless it's a confirmed proposal. Any change to a proposal clears all agreement to it. The one exception is a builder who changes their own days and agrees in the same request, which still clears everyone else. Nobody agrees for someone else.
+- Nobody agrees, books or confirms unless the hire or its proposal has the days, rates and passed days that came with their request, which fix every share. No agreement is kept at a new price without them either. That the page sends the ones whose price it's showing is only tested.
 - A hire is only booked if it has a claimed day, and everyone who has one has agreed. While it's booked, its rates don't change and it isn't deleted. From the start of its first claimed day, it isn't reopened, or moved to a state where it's still yesterday.
 - A booked hire's days and shares change only when the organiser confirms its proposal, everyone who holds a day before or after has agreed to that, and nobody then pays more than they would have alone. It stays booked unless no days are left.
 - No confirmed change alters who held a passed day or whether the machine was on site, and no plan that keeps to those and covers the new days costs less.
@@ -41,6 +41,9 @@ For every mutation, including any that's added later (src/rules.stet and src/sta
 - Someone outside a hire can't change it without joining, nobody is put in one by someone else, and nobody changes another's site. Only its organiser changes its details, its link or its payments, removes someone else, books it, reopens it or deletes it.
 
 Those are about changes, so they don't speak for what an earlier release saved. Where they say that a day has begun or passed, working out the date in each state is only tested.
+
+For saving and agreeing in one tap (src/days.stet and src/proposals.stet):
+- Once it has succeeded, the hire or its proposal has the days that the page sent as shown, and that builder has agreed. That a refusal or a crash saves neither comes from the store, and is only tested here.
 
 For the figures that the server sends (src/hire.stet, src/hires.stet and src/home.stet):
 - A hire's page gets its saved days and rates, and their price. What it's told is due from each builder is their share, and what they've paid is the sum of their records. The home screen gets the same share.
@@ -75,6 +78,7 @@ For who sees what (src/access.stet, src/secrecy.stet and src/leaving.stet):
 ## What's only tested
 - That a fair request is accepted. Generated steps are played against the server and a plain model, which have to agree (src/routes.tests). The model prices each proposal afresh every day, by trying every plan.
 - That nobody can agree to a proposal in which someone would pay more than alone, that a changed plan keeps the machine when sending it back saves nothing, and what the home screen says is waiting on you.
+- When the page offers to save and agree in one tap, and that it gives the same history and mail as doing one and then the other.
 - That the other queries pass the signed-in user's id and show no link, and how little an invitation shows.
 - What the run sheet says that each gap saves, whether it's marked as kept or sent back, its delivery and pick-up marks, and the words of the order. Those are compared with a slow model on generated hires.
 - How the page draws each figure, and the sums that it does itself, such as what's still to come in. The tests read those back, and compare them with sums that were done by hand.
