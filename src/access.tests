@@ -120,6 +120,8 @@ fn use_each_stage(organiser: TestClient, builder: TestClient, name: Str) {
   builder.send(Server.leaving.leave(ended))
   organiser.send(Server.leaving.delete(terms))
   organiser.send(Server.payments.settle(Seen.of(overview(organiser, booked).balances[0])))
+  organiser.send(Server.payments.undo(Seen.of(overview(organiser, booked).balances[0])))
+  organiser.send(Server.payments.settle(Seen.of(overview(organiser, booked).balances[0])))
 }
 
 // List what a lower role may use after `except`, so that a route that's added later is refused too.
