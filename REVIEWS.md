@@ -18,7 +18,7 @@ Unless it says otherwise, each case starts from the same hire. Ann organises it 
 - Right answer: nothing is saved or agreed, since she only meant to pick days. NOTES.md says that nobody agrees to a price that they weren't shown, and she had no time to read one.
 - What it did: the bar came up over that week, and her second tap pressed "Save and agree to $230". The history says "Cy claimed Sat 13 Mar" and "Cy agreed to pay $230". Ann's and Bo's agreement was cleared, both were mailed, and Cy doesn't have the 14th.
 - At 390×844, the 29th and 30th do the same. The 25th and 26th press "Save my days", and the 22nd and 23rd press Discard, which loses both taps.
-- It happens under Proposal too, with the week near the foot of the screen. There it cleared a proposal that everyone had agreed to, and Cy's agreement can't be taken back.
+- It happens under Proposal too, with the week near the foot of the screen. There it cleared Ann's and Bo's agreement to a proposal that was ready to confirm. Agreement to a proposal has no button to take it back.
 
 **2. Days that were saved come back as unsaved, and get into the next proposal.**
 - Input: the hire is booked, and replies take a second. Cy taps the 13th under Proposal, presses "Propose and agree to $230", and opens Messages before the reply comes. Bo turns the proposal down, and proposes the 14th. Cy then taps the 22nd under Proposal.
