@@ -17,48 +17,51 @@ It starts with no settings and no data. Create an account with the code that's p
 - **Anyone can sign up.** Each account's saves are limited, but someone with a hundred addresses could fill a 512 MB server in a day, or one account in a few months, and admins can't delete hires. share/joining.stet can make it by invitation only.
 
 ## What's proved
-Each of these says that an answer or a save is right. That one always comes, with no overflow or panic, is only tested, up to a whole year at the highest rates.
+Three things are left out of all of these, and are only tested:
+- That the app always answers, with no overflow or panic. The tests go up to a whole year at the highest rates.
+- What today's date is in each state, which decides whether a day has begun or passed.
+- What the page draws, and which request a tap sends. REVIEWS.md has cases where a tap saves or agrees by mistake.
 
 For any rates and any claimed days (share/plan.stet, visits.stet and quote.stet):
 - The plan covers every claimed day, and no other bookings that cover them cost less. The machine only goes back if that's cheaper than keeping it, and nobody pays more than they would have alone.
-- For a change that's proposed once the machine has come, the plan instead keeps to where the machine was on each passed day, and nothing that does so and covers the days costs less.
+- A change that's proposed once the machine has come has a weaker promise. Its plan covers the days and keeps to where the run sheet had the machine on each passed day, and no other such plan costs less. A share can then be more than alone, in which case the change can't be confirmed.
 - The machine's visits are in order, with at least a day between them, and each starts on a claimed day.
 - The shares add up to the plan's cost, and each builder who holds a day has one.
 - Each share is less than a cent from its exact proportion, going by the lowest price for that builder's days alone.
 - Nobody pays less than nothing.
 - The order that the days were claimed in changes no share.
 
-For every mutation, including any that's added later (src/rules.stet and src/state.stet):
-- A day has one holder. In a hire or its proposal, nobody claims a day for someone else, or one that's held, has passed or is outside the hire's dates. A builder who stays in a hire only loses a day by giving it up.
-- Any change to the days or the rates clears everyone's agreement, unless it's a confirmed proposal. Any change to a proposal clears all agreement to it. The one exception is a builder who changes their own days and agrees in the same request, which still clears everyone else. Nobody agrees for someone else.
-- Nobody agrees, books or confirms unless the hire or its proposal has the days, rates and passed days that came with their request, which fix every share. No agreement is kept at a new price without them either. That the page sends the ones whose price it's showing is only tested.
-- A hire is only booked if it has a claimed day, and everyone who has one has agreed. While it's booked, its rates don't change and it isn't deleted. From the start of its first claimed day, it isn't reopened, or moved to a state where it's still yesterday.
+For every save, even by code that's added later, but not for what an earlier release saved (src/rules.stet and src/state.stet):
+- A day has one holder. In a hire or its proposal, nobody claims a day for someone else, or one that's held, has passed or is outside the hire's dates. A builder who stays in a hire only loses a day by giving it up, though proposed days also go if the proposal lapses, is turned down or ends in a reopening.
+- Any change to the days or the rates clears everyone's agreement, unless it's a confirmed proposal. Any change to a proposal clears all agreement to it. A builder who changes their own days can agree in the same request, but everyone else is still cleared.
+- Nobody agrees for someone else.
+- A request to agree, book or confirm names the days, rates and passed days that it's for, which fix every share. It only takes effect if the hire or its proposal has just those. Nobody's agreement moves to a new price in any other way.
+- A hire is only booked if it has a claimed day, and everyone who has one has agreed. While it's booked, its rates don't change and it isn't deleted. From the start of its first claimed day, it isn't reopened, or moved to a state where it's still yesterday. A confirmed change can still give up that day before it ends, which puts the first day off.
 - A booked hire's days and shares change only when the organiser confirms its proposal, everyone who holds a day before or after has agreed to that, and nobody then pays more than they would have alone. It stays booked unless no days are left.
-- No confirmed change alters who held a passed day or whether the machine was on site, and no plan that keeps to those and covers the new days costs less.
-- Only a booked hire has a proposal, and its days are within the hire's dates and held by its builders. Only the organiser or someone who has to agree can end one. A change never starts from one that has lapsed.
+- No confirmed change alters who held a passed day or whether the run sheet had the machine on site, and no plan that keeps to those and covers the new days costs less.
+- Only a booked hire has a proposal, and its days are within the hire's dates and held by its builders. A change never starts from one that has lapsed.
+- Only the organiser or someone who has to agree to a proposal can end it. But any builder becomes one of those by proposing a day.
 - A payment or a refund leaves that builder having paid exactly their share, and a payment is only recorded while the hire is booked. No record is edited, and only a builder's latest is undone.
 - While the records say that the organiser has a builder's money, that builder stays in the hire and it isn't deleted. The organiser can undo those records. A hire's days and agreement belong to builders who are in it.
 - Someone outside a hire can't change it without joining, nobody is put in one by someone else, and nobody changes another's site. Only its organiser changes its details, its link or its payments, removes someone else, books it, reopens it or deletes it.
 
-Those are about changes, so they don't speak for what an earlier release saved. Where they say that a day has begun or passed, working out the date in each state is only tested.
-
 For saving and agreeing in one tap (src/days.stet and src/proposals.stet):
-- Once it has succeeded, the hire or its proposal has the days that the page sent as shown, and that builder has agreed. That a refusal or a crash saves neither comes from the store, and is only tested here.
+- Once it has succeeded, the hire or its proposal has the days that the request named, and that builder has agreed. That a refusal or a crash saves neither comes from the store, and is only tested here.
 
 For the figures that the server sends (src/hire.stet, src/hires.stet and src/home.stet):
 - A hire's page gets its saved days and rates, and their price. What it's told is due from each builder is their share, and what they've paid is the sum of their records. The home screen gets the same share.
-- It gets the saved proposal's days and their price, unless a day has passed on which that differs from the booking. The last day to confirm it is worked out as the first such day.
-- Nobody is asked twice, and what's due from everyone, with the organiser's own share, is the total.
+- It gets the saved proposal's days and their price, unless a day has passed on which that differs from the booking. The last day to confirm it is the first such day. That the page is sent that date, and who has agreed, is only tested.
+- Nobody is billed twice. What's due from everyone and the organiser's own share add up to the total.
 
 For the run sheet (site/src/run_sheet.stet and stays.stet):
-- Its rows run from the first claimed day to the last pick-up, with no day missed or repeated. Each is a turn of the builder who holds its days, or a gap whose days nobody holds.
-- For each booking, the days found for its delivery and its pick-up are days that it pays for. Both are claimed, unless a change sends the machine back after a passed idle day. Every claimed day falls between just one such pair.
+- Its rows have every day from the first claimed one to the last, with none missed or repeated. Each is a turn of the builder who holds its days, or a gap whose days nobody holds. That it also lists any idle days before the last pick-up is only tested.
+- Each visit's first and last days are paid for. Both are claimed, unless a change sends the machine back after a passed idle day. Every claimed day is in just one visit.
 
 For the calendar (site/src/picks.stet):
-- Each tap that would change a builder's days is listed either to be saved or as too late. Which of the two, and that the page shows it, are only tested.
+- Each tapped day that would change a builder's days is listed either to be saved or as too late. Which of the two is only tested. So is remembering the taps, and forgetting them after a save.
 
 For the mail (src/news.stet, src/letters.stet and src/secrecy.stet):
-- Adding news to what's waiting keeps a removal, a deletion and an undone record, though a later undone record replaces an earlier one. Clearing away what was sent keeps the rest.
+- While news of a removal, a deletion or an undone payment or refund waits to be mailed, later news doesn't push it out. The exception is that a second undone record replaces the first. That waiting news is then mailed, and isn't cleared away before that, is only tested.
 - Someone who is out of a hire is mailed the same as if there were no such hire, so it all comes from the news that was left for them.
 - The words for a piece of news don't depend on the details for paying or the invitation link. That the heading and the link around them don't either is only tested.
 
