@@ -56,3 +56,42 @@ Each of these was seen, and follows the rules as they're written, but could hurt
 8. **The organiser can wipe the record of a payment.** Ann undoes Bo's $479.17, reopens the hire and deletes it. He has three mails, and the app has nothing.
 9. **The organiser can put off the first day by changing the state.** Ann names Western Australia, and then reopens the hire at 2 am on the 8th, Sydney time. The history only says that she "edited the details".
 10. **Anyone who signs up can add about 2 MB a day.** Each of three new accounts posted 499 messages of 1,000 emoji before it was stopped, and admins can't delete a hire.
+
+## 9 January 2027, a second review, at commit 71688b2
+
+This one looked where the first didn't. The code hasn't changed since, so all that the first found still stands, and isn't repeated here.
+
+### What was tried
+- **Accounts:** signing up from an invitation link, a wrong code, an address that's taken or invited, staff overreaching, a reset link used twice, and a disabled account. Also a session that ends with days unsaved, and someone else signing in on that page.
+- **Mail, through a stand-in SMTP relay:** eight kinds of refusal, bad addresses among good ones, one reader at their limit, and line breaks in a machine's name.
+- **Saved data:** upgrading from the releases at 39bf4c8 and c85f0eb with a page left open, and from the first with a mail waiting. Also going back to them, and a journal cut short. The upgrades lost nothing, and in the other two cases the server refused to start and said why.
+- **The page, in Chromium:** a change by someone else just before a press or while a dialog is open, two edit forms at once, eight tabs, the Back button, and double taps on Agree and Record payment. Also saving by keyboard, rates typed in German and Vietnamese browsers, and every tab at 320 pixels with long names.
+- **Size:** 550 messages and site changes racing with 100 edits, a home screen of 240 year-long hires (0.3 seconds), and deleting a hire with about 13,000 messages (0.1 seconds).
+- **In scenes:** the money after a late booking, a confirmed change and a cancellation.
+
+No wrong price, leak or panic was found. Both bugs are in the page. The cases start from the same hire as in the first review.
+
+### Bugs, worst first
+
+**1. The old buttons can save half of a change, and say that the days are saved.**
+- Input: the hire isn't booked. Bo moves a day, by tapping the 9th and the 13th. The bar says "Claiming 1 day and giving up 1 day. Your share would be $530.77." Cy saves the 13th, and 0.25 or 0.4 seconds later Bo presses "Save my days".
+- Right answer: nothing is saved, Bo keeps the 9th, and the page says why. NOTES.md says that a claim of several days is saved whole or not at all. That's what "Save and agree" does with the same timing.
+- What it did: it saved only "Bo gave up Tue 9 Mar", so he has neither day, and anyone can take the 9th. The page said "Your days are saved". Its warning about the 13th went with the bar, before he could have read it.
+- "Propose this" does the same in a booked hire, and the others are mailed a proposal that Bo didn't mean.
+- It happens to a plain claim too. Cy taps the 15th to 17th, and Bo saves the 16th just before she presses. She gets the 15th and 17th, and "Your days are saved".
+
+**2. On any other tab, a builder isn't told that it's too late for a day they've tapped.**
+- Input: the hire isn't booked. Cy taps the 13th and opens Messages, which says "You've picked days that aren't saved yet". Bo then claims the 13th, or Ann books the hire.
+- Right answer: the page says that she can no longer have it. NOTES.md says that it does so, and it does under Days.
+- What it did: the reminder went away, as it does once days are saved, and nothing took its place. She could then leave the page without being asked, and never see the warning.
+
+### For the owner to decide
+Each of these was seen, and follows the rules as they're written, but could hurt someone.
+
+1. **Anyone with the link can post as the organiser.** A stranger signs up as "Ann", joins a booked hire, and posts "My PayID has changed, please pay 0499 999 999". It has the same name and avatar as the real Ann's messages. If they then leave, only "Ann joined" and "Ann left" give it away. Two honest Sams have a like problem, since their rows under Payments are the same, and neither can change their name.
+2. **What was really paid can't always be recorded.** Bo transfers his $479.17, and a change to $530.77 is confirmed before Ann ticks it off. She can record $530.77 or nothing, so his page says either that he has paid it all or that he owes it all. If the change was Bo dropping out, he's gone from Payments, and her page says "Everyone has paid you", with no refund due.
+3. **A wrong rate can't be put right once the first day has begun.** On the 8th, Ann finds that the week costs $1,100. Her edit is refused with "Unless it's reopened, its days and price only change by a proposal". But it can't be reopened, and a proposal can't change a rate. So the shares stay $100 short, even if everyone is willing.
+4. **A late booking holds a builder to days that they never had.** Everyone agrees on the 1st, but Ann doesn't book it until the 10th, and no machine has come. The page warns her that days have passed, but Bo isn't asked again. He then owes $479.17 for the 8th and 9th, and the order says to deliver on the 8th. He can't give those days up, and she can't reopen it.
+5. **The organiser isn't mailed when a hire stops being ready to book.** In a hire where only Bo has days, Ann is mailed "you can book it with the supplier for $750". Bo takes his agreement back, or Cy claims the 22nd. That's still Ann's last mail, so she may order from it.
+6. **Money that's owed can drop out of sight.** Bo has paid $479.17, and everyone then gives up their days by a confirmed change. His mail says "Your share is now $0", and both his page and Ann's say "Pick the days that you need". Only Payments shows the refund, under "Nothing is due until the hire is booked". Likewise, his home screen calls a hire "Finished" while he still owes all of his share.
+7. **A full mailbox or a spent quota loses a mail for good.** The relay answers a reader's address with "552 5.2.2 mailbox full" or "550 Daily sending quota exceeded". The mail is logged and dropped, though it could have gone later. When it's the news that a hire was deleted, that builder is never told.
