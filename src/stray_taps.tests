@@ -1,0 +1,77 @@
+// A tap that comes straight after one on a day, and so may have been meant for another day.
+import test_tabs { BoundingBox, BrowserTab, css }
+import server/scenarios { checkpoint, wait }
+import ./main { play }
+import ./samples {
+  Street, agree_to_proposal, confirm, hill_street, overview, propose, wait_until, who_agreed,
+}
+
+with scenarios, test_tabs
+
+// Touches the middle of this part of the window, whatever is there now.
+fn touch(tab: BrowserTab, place: BoundingBox) {
+  screen = tab.bounding_box(css("main"))
+  (x, y) = (place.x + place.width / 2.0, place.y + place.height / 2.0)
+  tab.finger_down(css("main"), x - screen.x, y - screen.y)
+  tab.finger_up()
+}
+
+test "two quick taps: the second lands on the bar, and saves nothing" {
+  set_time_limit(2m)
+  play(() => {
+    Street { id, ann, cy, .. } = hill_street(is_booked: false)
+    wait_until(2, 9h)
+    since = checkpoint()
+    (width, height, first, second) =
+      each((360, 740, "Sat 20 Mar", "Sun 21 Mar"), (390, 844, "Mon 29 Mar", "Tue 30 Mar"))
+    tab = cy.open_tab("/hires/{id}")
+    tab.resize(width, height)
+    next_day = tab.bounding_box("{second}: Free")
+    touch(tab, tab.bounding_box("{first}: Free"))
+    expect tab.bounding_boxes(css(".save-bar button")).any(button => button.overlaps(next_day))
+    wait(each(150ms, 400ms, 600ms))
+    touch(tab, next_day)
+    wait(5s)
+    expect overview(cy, id).holders.size == 5 and who_agreed(ann, id) == ["Bo", "Ann"]
+    expect since.outgoing_calls("MAIL").is_empty() and tab.is_visible("{first}: You")
+
+    // The bar has covered that day, but it can be scrolled to.
+    tab.scroll_by(css(".month h3"), 0.0, 300.0)
+    touch(tab, tab.bounding_box("{second}: Free"))
+    expect tab.has_text(css(".save-bar"), "Claiming 2 days.")
+  })
+}
+
+test "a second after tapping a day, the first press saves and agrees" {
+  set_time_limit(2m)
+  play(() => {
+    Street { id, cy, .. } = hill_street(is_booked: false)
+    wait_until(2, 9h)
+    tab = cy.open_tab("/hires/{id}")
+    tab.resize(360, 740)
+    touch(tab, tab.bounding_box("Sat 20 Mar: Free"))
+    wait(1s)
+    touch(tab, tab.bounding_box("Save and agree to $320"))
+    wait(1s)
+    expect who_agreed(cy, id) == ["Cy"]
+  })
+}
+
+test "two quick taps on a proposal: it's as it was, and can be confirmed" {
+  set_time_limit(2m)
+  play(() => {
+    Street { id, ann, bo, cy } = hill_street()
+    wait_until(2, 9h)
+    propose(bo, id, [13])
+    for builder in [copy ann, bo] { agree_to_proposal(builder, id) }
+    before = overview(ann, id).proposal
+    tab = cy.open_tab("/hires/{id}?tab=proposal")
+    tab.resize(360, 740)
+    tab.tap("Mon 22 Mar: Free")
+    wait(400ms)
+    touch(tab, tab.bounding_boxes(css(".save-bar button"))[each(0..3)])
+    wait(5s)
+    expect tab.is_visible("Mon 22 Mar: You") and overview(ann, id).proposal == before
+    confirm(ann, id)
+  })
+}
