@@ -3,7 +3,8 @@ import test_tabs { BoundingBox, BrowserTab, css }
 import server/scenarios { checkpoint, wait }
 import ./main { play }
 import ./samples {
-  Street, agree_to_proposal, confirm, hill_street, overview, propose, wait_until, who_agreed,
+  Street, agree_to_proposal, book_now, claim_days, confirm, hill_street, overview, propose,
+  wait_until, who_agreed,
 }
 
 with scenarios, test_tabs
@@ -73,5 +74,59 @@ test "two quick taps on a proposal: it's as it was, and can be confirmed" {
     wait(5s)
     expect tab.is_visible("Mon 22 Mar: You") and overview(ann, id).proposal == before
     confirm(ann, id)
+  })
+}
+
+// ## Whatever is under the finger
+
+type Stage = agreed | asked_again | booked | proposed | ready_to_confirm
+
+// These ask first. Any other may save, agree or discard.
+const harmless: List<Text> = ["Reopen", "Turn down", "Mark as booked", "Confirm the change"]
+
+// Those that can be pressed, but for the days, the tabs and the headings that sort a table.
+fn live_buttons(tab: BrowserTab) -> List<Text> {
+  tab.texts(css("main button:enabled:not(.day):not([role=tab]):not(th *)"))
+}
+
+test "for 0.7 seconds after a day is tapped no button acts, and after a second they all do" {
+  set_time_limit(2m)
+  play(() => {
+    (Street { id, ann, bo, cy }, stage) = (hill_street(is_booked: false), each(Stage.all))
+    is_booked = stage is not (:agreed | :asked_again)
+    if is_booked { book_now(ann, id) }
+    if stage is :asked_again { claim_days(bo, id, [13]) }
+    if stage is :proposed | :ready_to_confirm { propose(bo, id, [13]) }
+    if stage is :ready_to_confirm {
+      for builder in [copy ann, copy bo] { agree_to_proposal(builder, id) }
+    }
+
+    tab = each(ann, cy).open_tab("/hires/{id}?tab={if is_booked { "proposal" } else { "days" }}")
+
+    // The last tap leaves nothing unsaved, so that the buttons above the calendar come back.
+    for day in ["22", "23", "22", "23"] {
+      tab.click(css(".day-number", text: day))
+      for pause in [0ms, 350ms, 349ms] {
+        wait(pause)
+        expect live_buttons(tab).filter(label => not harmless.has(label)) == []
+      }
+
+      wait(301ms)
+      after_a_second = live_buttons(tab)
+      wait(5s)
+      expect live_buttons(tab) == after_a_second
+    }
+  })
+}
+
+test "the 0.7 seconds start again with each day that's tapped" {
+  play(() => {
+    Street { id, cy, .. } = hill_street(is_booked: false)
+    tab = cy.open_tab("/hires/{id}")
+    for day in 20..=24 {
+      tab.click(css(".day-number", text: "{day}"))
+      wait(600ms)
+      expect live_buttons(tab) == []
+    }
   })
 }
