@@ -18,6 +18,9 @@ The days
 - Those hold in a proposal too, and the hire's dates include every proposed day.
 - No confirmed change alters who held a passed day, or whether the machine was on site.
 
+Tapped days
+- On either calendar, a tap within 0.7 seconds of tapping a day never saves, agrees or discards. The buttons work again within a second.
+
 Agreement
 - Any change to the days or the rates clears everyone's agreement, since people agreed to a price. Any change to a proposal clears all agreement to it, and a confirmed one is agreed by its holders.
 - A builder who changes their own days, in a hire or its proposal, can agree to the new price in the same step. That saves both the days and the agreement, or neither, and still clears everyone else's.

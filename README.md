@@ -14,6 +14,7 @@ It starts with no settings and no data. Create an account with the code that's p
 - **The first day goes by the state that the hire names.** Until that day begins, the organiser can name one further west if there's no proposal, which leaves up to three more hours to reopen it.
 - **The organiser is trusted with the record of money.** They can undo a real payment, reopen the hire and delete it, history and all. The builder is mailed, but the app keeps nothing.
 - **A hire can't be handed over.** If its organiser disappears, it can't be booked or settled, and a builder who has paid can't leave.
+- **The page can't know what a finger meant.** It goes by time alone. For 0.85 seconds after a day is picked or unpicked, on either calendar, no button saves, agrees or discards. A slower tap that lands on the bar counts as a press, even if it was meant for a day that the bar has covered. Those days can be scrolled into sight.
 - **Anyone can sign up.** Each account's saves are limited, but someone with a hundred addresses could fill a 512 MB server in a day, or one account in a few months, and admins can't delete hires. share/joining.stet can make it by invitation only.
 
 ## What's proved

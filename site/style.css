@@ -148,6 +148,9 @@ h1, h2, p, li { overflow-wrap: anywhere }
 
 .save-bar :is(div, p) { margin: 0 }
 
+/* However much the bar has to say, it leaves room to scroll the days that it covers into sight. */
+.save-bar [role=status] { max-height: 30dvh; overflow-y: auto }
+
 @media (width < 40rem) {
   .save-bar .row, .save-bar button { flex: auto }
   .month { gap: 2px }

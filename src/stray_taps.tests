@@ -3,8 +3,8 @@ import test_tabs { BoundingBox, BrowserTab, css }
 import server/scenarios { checkpoint, wait }
 import ./main { play }
 import ./samples {
-  Street, agree_to_proposal, book_now, claim_days, confirm, hill_street, overview, propose,
-  wait_until, who_agreed,
+  Street, agree_now, let_in, agree_to_proposal, book_now, claim_days, confirm, hill_street,
+  overview, propose, wait_until, who_agreed,
 }
 
 with scenarios, test_tabs
@@ -77,12 +77,35 @@ test "two quick taps on a proposal: it's as it was, and can be confirmed" {
   })
 }
 
+test "however much the bar has to say, the days that it covers can be reached" {
+  set_time_limit(2m)
+  play(() => {
+    Street { id, ann, cy, .. } = hill_street(is_booked: false)
+    others = [1, 2, 3, 4, 5].map(n => let_in(ann, id, "Builder{n}{"abcdefghij".repeat(5)}"))
+    for i, builder in others { claim_days(builder, id, [13 + i]) }
+    for builder in others { agree_now(builder, id) }
+    tab = cy.open_tab("/hires/{id}")
+    tab.resize(320, 480)
+    tab.tap("Sat 20 Mar: Free")
+    (header, bar) = (tab.bounding_box(css(".shell > header")), tab.bounding_box(css(".save-bar")))
+    expect bar.y - header.height > tab.bounding_box("Sun 21 Mar: Spare").height
+    tab.tap("Sun 21 Mar: Spare")
+    expect tab.has_text(css(".save-bar"), "Claiming 2 days.")
+  })
+}
+
 // ## Whatever is under the finger
 
 type Stage = agreed | asked_again | booked | proposed | ready_to_confirm
 
-// These ask first. Any other may save, agree or discard.
-const harmless: List<Text> = ["Reopen", "Turn down", "Mark as booked", "Confirm the change"]
+// These ask first, or only copy. Any other may save, agree or discard.
+const harmless: List<Text> = [
+  "Reopen",
+  "Turn down",
+  "Mark as booked",
+  "Confirm the change",
+  "Copy proposed order",
+]
 
 // Those that can be pressed, but for the days, the tabs and the headings that sort a table.
 fn live_buttons(tab: BrowserTab) -> List<Text> {

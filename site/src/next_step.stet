@@ -4,6 +4,7 @@ import widgets/dialog
 import ../../share/overview { Overview }
 import ../../share/wording { money }
 import ../../src/agreement
+import ./stray_taps
 
 // While days are unsaved the page shows two prices, so nothing can be decided.
 pub view NextStep(hire: Overview, has_unsaved_days: Bool) {
@@ -40,12 +41,17 @@ view Deciding(hire: Overview, has_unsaved_days: Bool) {
     </div>
     <div class="row">
       if hire.agreed.has(hire.my_id) {
-        <button on.click={await Server.agreement.take_back(hire.id)}>"Take that back"</button>
+        <button
+          disabled={stray_taps.is_too_soon}
+          on.click={await Server.agreement.take_back(hire.id)}
+        >
+          "Take that back"
+        </button>
       }
       if @must_agree {
         <button
           class="primary"
-          disabled={has_unsaved_days}
+          disabled={has_unsaved_days or stray_taps.is_too_soon}
           on.click={await Server.agreement.agree(@decision.seen)}
         >
           "Agree to {@share}"

@@ -5,6 +5,7 @@ import ../../share/overview { Neighbour, Overview, Proposed }
 import ../../share/wording { money }
 import ../../src/proposals
 import ./proposal_cards { WorseOff }
+import ./stray_taps
 
 // `proposed` is the hire as `proposal` would have it. While days are unsaved the page shows another
 // price, so nothing can be agreed or confirmed.
@@ -65,7 +66,7 @@ pub view ProposalStep(
       if @must_agree {
         <button
           class="primary"
-          disabled={has_unsaved_days}
+          disabled={has_unsaved_days or stray_taps.is_too_soon}
           on.click={await Server.proposals.agree(@decision.seen)}
         >
           "Agree to {@share}"

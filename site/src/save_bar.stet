@@ -4,6 +4,7 @@ import time { Date }
 import ../../share/overview { Overview, Terms }
 import ../../share/wording { money }
 import ./picks { Change }
+import ./stray_taps
 
 // `children` say what else saving would do. If this builder `would_be_asked` to agree after saving,
 // a second button does both, and its label starts with `verb`.
@@ -43,16 +44,20 @@ pub view SaveBar(
       <TooLate verb="give up" days={change.missed.filter(day => saved.is_mine(day))}/>
     </div>
     <div class="row">
-      <button on.click={on.discard()}>"Discard"</button>
+      <button disabled={stray_taps.is_too_soon} on.click={on.discard()}>"Discard"</button>
       <button
         class.primary={not @can_agree}
-        disabled={change.is_empty()}
+        disabled={change.is_empty() or stray_taps.is_too_soon}
         on.click={await on.save()}
       >
         {label}
       </button>
       if @can_agree {
-        <button class="primary" on.click={await on.save_and_agree(@decision.seen)}>
+        <button
+          class="primary"
+          disabled={stray_taps.is_too_soon}
+          on.click={await on.save_and_agree(@decision.seen)}
+        >
           "{verb} and agree to {@share}"
         </button>
       }
