@@ -1,0 +1,70 @@
+// What becomes of tapped days when the hire changes under them, or their save is slow.
+import test_tabs { BrowserTab, css }
+import server/scenarios { TestClient, wait }
+import ./main { play }
+import ./samples {
+  Street, claim_days, hill_street, latest_entries, overview, propose, proposed, wait_until,
+  who_agreed,
+}
+
+with scenarios, test_tabs
+
+fn street_on_the_2nd(is_booked: Bool) -> Street {
+  people = hill_street(is_booked: is_booked)
+  wait_until(2, 9h)
+  people
+}
+
+// In the proposal, if there is one.
+fn own_days(builder: TestClient, id: Str) -> List<Int> {
+  hire = overview(builder, id)
+  (hire.as_proposed() else copy hire).days_of(hire.my_id).map(day => Int(day.day))
+}
+
+fn try_to_press(tab: BrowserTab, button: Str) {
+  if tab.is_enabled(button) { tab.click(button) }
+}
+
+// ## Too late
+
+test "a move that came too late: Bo keeps the 9th, and can drop the 13th for another day" {
+  play(() => {
+    Street { id, bo, cy, .. } = street_on_the_2nd(is_booked: false)
+    tab = bo.open_tab("/hires/{id}")
+    tab.click("Tue 9 Mar: You")
+    tab.click("Sat 13 Mar: Spare")
+    wait(1s)
+    claim_days(cy, id, [13])
+    wait(each(0s, 400ms, 1m))
+    try_to_press(tab, css(".save-bar button", showing: each("Save my days", "Save and agree")))
+    wait(2s)
+    expect own_days(bo, id) == [8, 9] and latest_entries(bo, id, 1) == ["Cy claimed Sat 13 Mar."]
+    expect tab.is_visible("You can no longer have Sat 13 Mar.")
+    expect not tab.is_visible("Your days are saved")
+
+    tab.click("Drop Sat 13 Mar")
+    tab.click("Sun 14 Mar: Spare")
+    tab.click("Save and agree to $431.25")
+    expect own_days(bo, id) == [8, 14] and who_agreed(bo, id) == ["Bo"]
+    expect tab.is_visible("Your days are saved")
+  })
+}
+
+test "three days, less one: nothing is proposed until Cy has dropped the day that Bo took" {
+  play(() => {
+    Street { id, bo, cy, .. } = street_on_the_2nd(is_booked: true)
+    tab = cy.open_tab("/hires/{id}?tab=proposal")
+    for day in 15..=17 { tab.click(css(".day-number", text: "{day}")) }
+    wait(1s)
+    propose(bo, id, [16])
+    wait(each(0s, 400ms, 1m))
+    try_to_press(tab, "Propose this")
+    wait(2s)
+    expect own_days(cy, id) == [] and own_days(bo, id) == [8, 9, 16]
+    expect tab.is_visible("You can no longer have Tue 16 Mar.")
+
+    tab.click("Drop Tue 16 Mar")
+    tab.click("Propose this")
+    expect own_days(cy, id) == [15, 17]
+  })
+}
