@@ -34,6 +34,13 @@ pub fn Change.new(hire: Overview, picks: Picks, aim: Aim) -> Change {
     (picks.get(day) == (not is_mine)) == (is_sent or result.missed.has(day))
   }
 
+  // Half of someone's days may be no use to them, so a save has all of those taps.
+  claim every day: Date {
+    if result.can_be_saved() and picks.get(day) == (hire.holders.get(day) != hire.my_id) {
+      result.claiming.has(day) or result.giving_up.has(day)
+    }
+  }
+
   changed = picks.filter((day, is_wanted) => is_wanted != hire.is_mine(day)).keys().sorted()
   prove every day: Date {
     changed.has(day) == (picks.get(day) == (not hire.is_mine(day)))
@@ -47,6 +54,8 @@ pub fn Change.new(hire: Overview, picks: Picks, aim: Aim) -> Change {
 }
 
 pub fn Change.is_empty(self) -> Bool { @claiming.is_empty() and @giving_up.is_empty() }
+
+pub fn Change.can_be_saved(self) -> Bool { not @is_empty() }
 
 // The hire as it would be once the change was saved, and priced on this past.
 pub fn preview(hire: Overview, change: Change, past: Past) -> Overview {

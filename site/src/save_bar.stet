@@ -22,6 +22,7 @@ pub view SaveBar(
 ) {
   live decision = calls.deciding_on(shown.terms())
   live share = money(shown.quote.due_from(saved.my_id))
+  live can_save = change.can_be_saved() and not stray_taps.is_too_soon
   live can_agree = would_be_asked and not change.is_empty()
   live others_agreed = saved.agreed.filter(id => id != saved.my_id).map(id => saved.name_of(id))
 
@@ -45,17 +46,13 @@ pub view SaveBar(
     </div>
     <div class="row">
       <button disabled={stray_taps.is_too_soon} on.click={on.discard()}>"Discard"</button>
-      <button
-        class.primary={not @can_agree}
-        disabled={change.is_empty() or stray_taps.is_too_soon}
-        on.click={await on.save()}
-      >
+      <button class.primary={not @can_agree} disabled={not @can_save} on.click={await on.save()}>
         {label}
       </button>
       if @can_agree {
         <button
           class="primary"
-          disabled={stray_taps.is_too_soon}
+          disabled={not @can_save}
           on.click={await on.save_and_agree(@decision.seen)}
         >
           "{verb} and agree to {@share}"
