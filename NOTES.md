@@ -19,6 +19,8 @@ The days
 - No confirmed change alters who held a passed day, or whether the machine was on site.
 
 Tapped days
+- The days that a builder has tapped on a calendar are saved all together or not at all, and only when they ask.
+- While it's too late for any of them, no button saves the rest. The page names each such day, and offers to drop just that tap.
 - On either calendar, a tap within 0.7 seconds of tapping a day never saves, agrees or discards. The buttons work again within a second.
 
 Agreement

@@ -60,6 +60,7 @@ For the run sheet (site/src/run_sheet.stet and stays.stet):
 
 For the calendar (site/src/picks.stet):
 - Each tapped day that would change a builder's days is listed either to be saved or as too late. Which of the two is only tested. So is remembering the taps, and forgetting them after a save.
+- Taps only count as ready to save if every one that would change something is in the request.
 
 For the mail (src/news.stet, src/letters.stet and src/secrecy.stet):
 - While news of a removal, a deletion or an undone payment or refund waits to be mailed, later news doesn't push it out. The exception is that a second undone record replaces the first. That waiting news is then mailed, and isn't cleared away before that, is only tested.

@@ -150,6 +150,7 @@ h1, h2, p, li { overflow-wrap: anywhere }
 
 /* However much the bar has to say, it leaves room to scroll the days that it covers into sight. */
 .save-bar [role=status] { max-height: 30dvh; overflow-y: auto }
+.save-bar [role=status] .row { padding: 0.4rem 0.25rem }
 
 @media (width < 40rem) {
   .save-bar .row, .save-bar button { flex: auto }

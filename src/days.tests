@@ -154,6 +154,7 @@ test "a builder is told if a day that they've tapped goes to someone else" with 
     expect becomes_true(10s, () => tab.is_visible("You can no longer have Tue 9 Mar."))
     expect own_days(bo, id).is_empty()
     wait(1s)
+    tab.click("Drop Tue 9 Mar")
     tab.click("Save my days")
     expect own_days(bo, id) == [8] and own_days(ann, id) == [9]
   })

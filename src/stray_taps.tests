@@ -153,3 +153,17 @@ test "the 0.7 seconds start again with each day that's tapped" {
     }
   })
 }
+
+test "nor can a stray tap drop a day that it's too late for" {
+  play(() => {
+    Street { id, bo, cy, .. } = hill_street(is_booked: false)
+    tab = cy.open_tab("/hires/{id}")
+    tab.click("Sat 20 Mar: Free")
+    claim_days(bo, id, [20])
+    wait(2s)
+    tab.click("Mon 29 Mar: Free")
+    expect live_buttons(tab) == []
+    wait(1s)
+    expect live_buttons(tab) == ["Drop Sat 20 Mar", "Discard"]
+  })
+}

@@ -68,6 +68,7 @@ pub view DaysTab(hire: Overview, edit picks: Picks, on.propose) {
     label="Save my days"
     verb="Save"
     would_be_asked={@shown.quote.share_of(hire.my_id) is not none}
+    on.drop_day={@picks.swap_remove(value)}
     on.discard={@picks.clear()}
     on.save={await save(none)}
     on.save_and_agree={await save(value)}

@@ -55,7 +55,7 @@ pub fn Change.new(hire: Overview, picks: Picks, aim: Aim) -> Change {
 
 pub fn Change.is_empty(self) -> Bool { @claiming.is_empty() and @giving_up.is_empty() }
 
-pub fn Change.can_be_saved(self) -> Bool { not @is_empty() }
+pub fn Change.can_be_saved(self) -> Bool { not @is_empty() and @missed.is_empty() }
 
 // The hire as it would be once the change was saved, and priced on this past.
 pub fn preview(hire: Overview, change: Change, past: Past) -> Overview {

@@ -84,6 +84,7 @@ pub view ProposalTab(hire: Overview, edit picks: Picks) {
     label="Propose this"
     verb="Propose"
     would_be_asked={@would_be_asked}
+    on.drop_day={@picks.swap_remove(value)}
     on.discard={@picks.clear()}
     on.save={await save(none)}
     on.save_and_agree={await save(value)}

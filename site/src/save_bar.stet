@@ -16,11 +16,11 @@ pub view SaveBar(
   verb: Str,
   would_be_asked: Bool,
   children: view(),
+  on.drop_day: Date,
   on.discard,
   on.save,
   on.save_and_agree: Seen<Terms>,
 ) {
-  live decision = calls.deciding_on(shown.terms())
   live share = money(shown.quote.due_from(saved.my_id))
   live can_save = change.can_be_saved() and not stray_taps.is_too_soon
   live can_agree = would_be_asked and not change.is_empty()
@@ -30,6 +30,9 @@ pub view SaveBar(
 
   <section class="card save-bar" aria-label="Unsaved days">
     <div role="status">
+      if not change.missed.is_empty() {
+        <TooLate saved={saved} change={change} on.drop_day={on.drop_day(value)}/>
+      }
       if not change.is_empty() {
         <p>
           <b>"{summary(change)} Your share would be {@share}."</b>
@@ -41,8 +44,6 @@ pub view SaveBar(
         }
         children()
       }
-      <TooLate verb="have" days={change.missed.filter(day => not saved.is_mine(day))}/>
-      <TooLate verb="give up" days={change.missed.filter(day => saved.is_mine(day))}/>
     </div>
     <div class="row">
       <button disabled={stray_taps.is_too_soon} on.click={on.discard()}>"Discard"</button>
@@ -50,19 +51,45 @@ pub view SaveBar(
         {label}
       </button>
       if @can_agree {
-        <button
-          class="primary"
+        // Dropping a day answers the change that made it too late, so that doesn't stop a press.
+        <AgreeButton
+          key={change.missed.is_empty()}
+          terms={shown.terms()}
           disabled={not @can_save}
-          on.click={await on.save_and_agree(@decision.seen)}
+          on.agree={await on.save_and_agree(value)}
         >
           "{verb} and agree to {@share}"
-        </button>
+        </AgreeButton>
       }
     </div>
   </section>
 }
 
-view TooLate(verb: Str, days: [Date]) {
+view AgreeButton(terms: Terms, children: view(), on.agree: Seen<Terms>, ...button) {
+  live decision = calls.deciding_on(terms)
+
+  <button class="primary" on.click={await on.agree(@decision.seen)} ...>children()</button>
+}
+
+view TooLate(saved: Overview, change: Change, on.drop_day: Date) {
+  <NoLonger verb="have" days={change.missed.filter(day => not saved.is_mine(day))}/>
+  <NoLonger verb="give up" days={change.missed.filter(day => saved.is_mine(day))}/>
+
+  // If it's too late for all of them, there's nothing to keep.
+  if change.is_empty() { return }
+  <p>
+    "Nothing can be saved until you drop {if change.missed.size == 1 { "it" } else { "them" }}."
+  </p>
+  <div class="row">
+    for day in change.missed key "{day}" {
+      <button class="small" disabled={stray_taps.is_too_soon} on.click={on.drop_day(day)}>
+        "Drop {wording.date(day)}"
+      </button>
+    }
+  </div>
+}
+
+view NoLonger(verb: Str, days: [Date]) {
   if not days.is_empty() {
     <p class="danger">"You can no longer {verb} {wording.list(days.map(wording.date))}."</p>
   }
