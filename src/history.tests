@@ -1,17 +1,18 @@
 import calls { Edit, Seen }
-import test_tabs { css }
+import test_tabs { BrowserTab, css }
 import server/scenarios
 import ../share/details { Details, Period }
-import ./account { joined }
+import ./account { joined, joined_as }
 import ./agreement
+import ./crew
 import ./days
 import ./hires
 import ./leaving
 import ./main { play }
 import ./payments
 import ./samples {
-  Street, booked_street, digger, edit_details, hill_street, let_in, march, overview, street,
-  usual_rates,
+  Street, booked_street, code_of, digger, edit_details, hill_street, let_in, march, overview,
+  street, usual_rates,
 }
 
 with scenarios
@@ -136,3 +137,29 @@ test "a year can be claimed a day at a time, and whoever reaches the limit is to
     _ = ann.send(Server.hires.start(digger()))
   })
 }
+
+// ## Who a message is from
+
+const false_pay_id = "My PayID has changed, please pay 0499 999 999"
+
+test "two Anns: only the real one's message has the organiser's mark" with test_tabs {
+  play(() => {
+    Street { id, ann, bo, .. } = hill_street(is_booked: false)
+    names: List<Text> = ["Ann", "Ann (organiser)", "Ann Organiser"]
+    strangers = List.filled_by(3, i => joined_as("stranger{i}", names[i]))
+    ann.send(Server.history.post(id, false_pay_id))
+    for stranger in strangers {
+      _ = stranger.send(Server.crew.join(code_of(ann, id), ""))
+      stranger.send(Server.history.post(id, false_pay_id))
+    }
+
+    tab = bo.open_tab("/hires/{id}?tab=messages")
+    expect tab.texts(css(".message b")) == names.reversed() + ["Ann"]
+    expect marks(tab) == ["Builder", "Builder", "Builder", "Organiser"]
+    strangers[0].send(Server.leaving.leave(id))
+    scenarios.wait(2s)
+    expect marks(tab) == ["Builder", "Builder", "No longer in this hire", "Organiser"]
+  })
+}
+
+fn marks(tab: BrowserTab) -> List<Text> { tab.texts(css(".message .badge")) }
