@@ -2,7 +2,7 @@ import calls { Edit, Seen }
 import test_tabs { BrowserTab, css }
 import server/scenarios
 import ../share/details { Details, Period }
-import ./account { joined, joined_as }
+import ./account { UserName, joined, joined_as }
 import ./agreement
 import ./crew
 import ./days
@@ -163,3 +163,63 @@ test "two Anns: only the real one's message has the organiser's mark" with test_
 }
 
 fn marks(tab: BrowserTab) -> List<Text> { tab.texts(css(".message .badge")) }
+
+// The organiser is 0, and the others are strangers.
+type Person = Int where 0 <= it <= 2
+type Step = post(Person, Message) | join(Person) | leave(Person) | remove(Person) | restart
+type Steps = List<Step> where it.size <= 10
+
+test "whatever people call themselves or write, each message is marked by who its author is now" (
+  name: UserName,
+  other_name: UserName,
+  steps: Steps,
+) with test_tabs {
+  set_time_limit(2m)
+  play(() => {
+    people = [joined_as("ann", name), joined_as("twin", name), joined_as("other", other_name)]
+    organiser = people[0]
+    id = organiser.send(Server.hires.start(digger()))
+    for stranger in people[1..] {
+      _ = stranger.send(Server.crew.join(code_of(organiser, id), ""))
+    }
+
+    ids = people.map(person => overview(person, id).my_id)
+    var is_in = [true, true, true], authors = List<Int>()
+    opening: List<Step> = [:post(0, "Hello"), :post(1, "Hello"), :post(2, "Hello")]
+    for step in opening + steps {
+      match step {
+        :post(who, words) if is_in[who] => {
+          people[who].send(Server.history.post(id, words))
+          authors.push(who)
+        }
+        :join(who) if not is_in[who] => {
+          _ = people[who].send(Server.crew.join(code_of(organiser, id), ""))
+          is_in[who] = true
+        }
+        :leave(who) if is_in[who] and who != 0 => {
+          people[who].send(Server.leaving.leave(id))
+          is_in[who] = false
+        }
+        :remove(who) if who != 0 => {
+          organiser.send(Server.leaving.remove(Seen.of(overview(organiser, id).terms()), ids[who]))
+          is_in[who] = false
+        }
+        :restart => {
+          scenarios.kill()
+          scenarios.start([])
+        }
+        else => {}
+      }
+    }
+
+    expected: List<Text> = authors.reversed().map(who => {
+      if who == 0 { "Organiser" } else if is_in[who] { "Builder" } else { "No longer in this hire" }
+    })
+
+    for who, reader in people {
+      if is_in[who] {
+        expect marks(reader.open_tab("/hires/{id}?tab=messages")) == expected
+      }
+    }
+  })
+}
