@@ -44,6 +44,7 @@ The mail
 - No mail carries the details for paying or the invitation link.
 
 The history
+- Only the organiser's messages carry the organiser's mark. Every other message, however old, is marked as a builder's or as from someone who is no longer in the hire, whichever is true now.
 - A change to the machine, the supplier or a booked day's site is in the history, with the old and the new.
 
 Who may do what

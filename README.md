@@ -15,6 +15,7 @@ It starts with no settings and no data. Create an account with the code that's p
 - **The organiser is trusted with the record of money.** They can undo a real payment, reopen the hire and delete it, history and all. The builder is mailed, but the app keeps nothing.
 - **A hire can't be handed over.** If its organiser disappears, it can't be booked or settled, and a builder who has paid can't leave.
 - **The page can't know what a finger meant.** It goes by time alone. For 0.85 seconds after a day is picked or unpicked, on either calendar, no button saves, agrees or discards. A slower tap that lands on the bar counts as a press, even if it was meant for a day that the bar has covered. Those days can be scrolled into sight.
+- **Names needn't be unique.** Anyone with the link can join under the organiser's name or another builder's. The mark above each message says whether it's the organiser's, whatever the name or the words say. It doesn't tell two builders apart, and the other lines of the history, the calendar, the payments and the mail go by name alone.
 - **Anyone can sign up.** Each account's saves are limited, but someone with a hundred addresses could fill a 512 MB server in a day, or one account in a few months, and admins can't delete hires. share/joining.stet can make it by invitation only.
 
 ## What's proved
@@ -53,6 +54,9 @@ For the figures that the server sends (src/hire.stet, src/hires.stet and src/hom
 - A hire's page gets its saved days and rates, and their price. What it's told is due from each builder is their share, and what they've paid is the sum of their records. The home screen gets the same share.
 - It gets the saved proposal's days and their price, unless a day has passed on which that differs from the booking. The last day to confirm it is the first such day. That the page is sent that date, and who has agreed, is only tested.
 - Nobody is billed twice. What's due from everyone and the organiser's own share add up to the total.
+
+For the messages (src/history.stet):
+- The page is told that a message is the organiser's just when the organiser's account wrote it, and otherwise whether its author is still in the hire. Drawing the mark from that is only tested.
 
 For the run sheet (site/src/run_sheet.stet and stays.stet):
 - Its rows have every day from the first claimed one to the last, with none missed or repeated. Each is a turn of the builder who holds its days, or a gap whose days nobody holds. That it also lists any idle days before the last pick-up is only tested.

@@ -212,5 +212,11 @@ h1, h2, p, li { overflow-wrap: anywhere }
 .history li { display: flex; gap: 0.75rem; align-items: start; margin: 0; padding-inline: 0.75rem; color: var(--muted-foreground) }
 .history .message { padding-block: 0.75rem; border-radius: var(--radius); background: var(--muted); color: inherit }
 .history .entry { flex: 1; min-width: 0 }
+.history .from-organiser { box-shadow: inset 0 0 0 2px var(--primary) }
+.history .badge { margin-bottom: 0.25rem; background: var(--card) }
+.history .from-organiser .badge { background: var(--primary); color: var(--primary-foreground) }
+
+/* Stacked accents in a name or a message could otherwise be drawn over its mark. */
+.history .message :is(b, p) { display: block; overflow: clip }
 .history p { margin: 0; max-width: none }
 .history time { font-size: 0.8rem; white-space: nowrap; color: var(--muted-foreground) }

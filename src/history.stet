@@ -7,15 +7,20 @@ import ./access
 import ./account
 import ./changes
 import ./event { Event, Happening, Revision, Swap }
+import ./hire { Hire }
 import ./proposal { Freed, Outcome }
 import ./state { State }
 
 pub type Message = event.Message
 
+// Who an entry's author is in the hire now. Anyone can choose any name, so that doesn't say.
+pub type AuthorRole = organiser | builder | gone
+
 // Unless it's a message, `text` goes on from the author's name.
 pub data Entry {
   key id: Text,
   author: Text,
+  author_role: AuthorRole,
   at: Moment,
   text: Text,
   is_message: Bool,
@@ -26,10 +31,25 @@ pub data Entry {
 pub data EntryPage { entries: List<Entry>, next: Text? }
 
 export query list(user: User, db: State, id: Text, before: Text?) -> EntryPage {
+  // The role goes by the id of whoever wrote the entry, and by nothing that they typed.
+  claim if succeeds {
+    access.find_hire(db, user.id, id) is some(saved)
+      and last access.events returned found
+      and result.entries.size == found.items.size
+      and every i, entry in result.entries {
+        author_id = found.items[i].1.author_id
+        (entry.author_role is :organiser) == (author_id == saved.organiser_id)
+          and (entry.author_role is :builder)
+            == (entry.author_role is not :organiser and saved.has_builder(author_id))
+      }
+  }
+
+  hire = access.hire(db, user, id)
   page = access.events(db, user, id, before else "")
   entries = page.items.map(((event_id, event)) => Entry {
     id: event_id,
     author: account.name_of(db, event.author_id),
+    author_role: role_of(hire, event.author_id),
     at: event.at,
     text: describe(db, event.what),
     is_message: event.what is :said(_),
@@ -42,6 +62,10 @@ export query list(user: User, db: State, id: Text, before: Text?) -> EntryPage {
 export mutation post(user: User, edit db: State, edit tx: Tx, id: Text, message: Message) {
   _ = access.hire(db, user, id)
   changes.record(edit db, edit tx, id, :said(message))
+}
+
+fn role_of(hire: Hire, id: Str) -> AuthorRole {
+  if id == hire.organiser_id { :organiser } else if hire.has_builder(id) { :builder } else { :gone }
 }
 
 fn describe(db: State, what: Happening) -> Text {

@@ -143,6 +143,7 @@ test "a year can be claimed a day at a time, and whoever reaches the limit is to
 const false_pay_id = "My PayID has changed, please pay 0499 999 999"
 
 test "two Anns: only the real one's message has the organiser's mark" with test_tabs {
+  set_time_limit(2m)
   play(() => {
     Street { id, ann, bo, .. } = hill_street(is_booked: false)
     names: List<Text> = ["Ann", "Ann (organiser)", "Ann Organiser"]
@@ -153,12 +154,15 @@ test "two Anns: only the real one's message has the organiser's mark" with test_
       stranger.send(Server.history.post(id, false_pay_id))
     }
 
+    scenarios.wait(45m)
     tab = bo.open_tab("/hires/{id}?tab=messages")
+    tab.resize(320, 640)
     expect tab.texts(css(".message b")) == names.reversed() + ["Ann"]
     expect marks(tab) == ["Builder", "Builder", "Builder", "Organiser"]
     strangers[0].send(Server.leaving.leave(id))
     scenarios.wait(2s)
     expect marks(tab) == ["Builder", "Builder", "No longer in this hire", "Organiser"]
+    expect tab.count(css(".from-organiser")) == 1 and not tab.overflows_horizontally(css(".entry"))
   })
 }
 

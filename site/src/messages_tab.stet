@@ -1,7 +1,8 @@
 // The builders' messages, among the record of who changed what.
 import avatar { Avatar }
+import icons { Icon }
 import widgets/relative_time { RelativeTime }
-import ../../src/history { Entry }
+import ../../src/history { Entry, AuthorRole }
 
 pub view MessagesTab(id: Text) {
   var before: Text? = none
@@ -36,10 +37,18 @@ pub view MessagesTab(id: Text) {
 }
 
 view EntryRow(entry: Entry) {
-  <li class.message={entry.is_message}>
+  <li
+    class.message={entry.is_message}
+    class.from-organiser={entry.is_message and entry.author_role is :organiser}
+  >
     if entry.is_message {
       <Avatar name={entry.author}/>
-      <div class="entry"><b>{entry.author}</b><p class="typed">{entry.text}</p></div>
+      <div class="entry">
+        // This has the first line to itself, so that no name or words can stand in its place.
+        <Mark role={entry.author_role}/>
+        <b>{entry.author}</b>
+        <p class="typed">{entry.text}</p>
+      </div>
     } else {
       <p class="entry">
         "{entry.author} {entry.text}"
@@ -50,4 +59,12 @@ view EntryRow(entry: Entry) {
     }
     <RelativeTime at={entry.at} is_past={true}/>
   </li>
+}
+
+view Mark(role: AuthorRole) {
+  match role {
+    :organiser => <span class="badge"><Icon name={icons.badge_check}/>"Organiser"</span>
+    :builder => <span class="badge">"Builder"</span>
+    :gone => <span class="badge warning">"No longer in this hire"</span>
+  }
 }
