@@ -1,9 +1,9 @@
 // What becomes of tapped days when the hire changes under them, or their save is slow.
-import test_tabs { BrowserTab, css }
+import test_tabs { BrowserTab, css, role }
 import server/scenarios { TestClient, wait }
 import ./main { play }
 import ./samples {
-  Street, claim_days, hill_street, latest_entries, overview, propose, proposed, wait_until,
+  Street, claim_days, hill_street, latest_entries, overview, propose, turn_down, wait_until,
   who_agreed,
 }
 
@@ -66,5 +66,33 @@ test "three days, less one: nothing is proposed until Cy has dropped the day tha
     tab.click("Drop Tue 16 Mar")
     tab.click("Propose this")
     expect own_days(cy, id) == [15, 17]
+  })
+}
+
+// ## Once they're saved
+
+test "changing tabs during a save: the day isn't unsaved again when the proposal is turned down" {
+  play(() => {
+    Street { id, bo, cy, .. } = street_on_the_2nd(is_booked: true)
+    tab = cy.open_tab("/hires/{id}?tab=proposal")
+    tab.click("Sat 13 Mar: Spare")
+    tab.set_network(:late_reply(1s))
+    tab.click("Propose and agree to $230")
+    tab.click(role(:tab, "Messages"))
+    wait(2s)
+    expect own_days(cy, id) == [13]
+    turn_down(bo, id)
+    propose(bo, id, [14])
+    wait(2s)
+    expect tab.count(css(".alert")) == 0
+    if each(false, true) {
+      tab.click("Your hires")
+      expect tab.browser_messages().is_empty() and tab.address() == "/"
+    } else {
+      tab.click(role(:tab, "Proposal"))
+      tab.click("Mon 22 Mar: Free")
+      expect tab.has_text(css(".save-bar"), "Claiming 1 day.")
+      expect tab.is_visible("Propose and agree to $271.70")
+    }
   })
 }
