@@ -1,9 +1,11 @@
 // What becomes of tapped days when the hire changes under them, or their save is slow.
+import test_server { every_time }
 import test_tabs { BrowserTab, css, role }
 import server/scenarios { TestClient, wait }
+import ./days
 import ./main { play }
 import ./samples {
-  Street, claim_days, hill_street, latest_entries, overview, propose, turn_down, wait_until,
+  Street, claim_days, hill_street, latest_entries, march, overview, propose, turn_down, wait_until,
   who_agreed,
 }
 
@@ -94,5 +96,52 @@ test "changing tabs during a save: the day isn't unsaved again when the proposal
       expect tab.has_text(css(".save-bar"), "Claiming 1 day.")
       expect tab.is_visible("Propose and agree to $271.70")
     }
+  })
+}
+
+type Route = quickly | slow_reply | slow_request | lost_reply | no_replies | offline | other_device
+
+// Saves the 13th, which Cy has tapped on this page. It may not have got there when this returns.
+fn start_saving(people: Street, tab: BrowserTab, route: Route, is_booked: Bool) {
+  Street { id, cy, .. } = people
+  match route {
+    :quickly => {}
+    :slow_reply => tab.set_network(:late_reply(1s))
+    :slow_request => tab.set_network(:late_request(1s))
+    :lost_reply => tab.set_network(:lost_reply(1))
+    :no_replies => tab.set_network(:lost_reply(every_time))
+    :offline => tab.set_network(:offline)
+    :other_device => return if is_booked { propose(cy, id, [13]) } else { claim_days(cy, id, [13]) }
+  }
+
+  tab.click(if is_booked { "Propose and agree to $230" } else { "Save my days" })
+}
+
+test "however a tapped day comes to be saved, and wherever she is by then, it's never unsaved again" {
+  set_time_limit(2m)
+  play(() => {
+    (is_booked, route) = (each(false, true), each(Route.all))
+    people = street_on_the_2nd(is_booked)
+    Street { id, bo, cy, .. } = copy people
+    calendar = role(:tab, if is_booked { "Proposal" } else { "Days" })
+    tab = cy.open_tab("/hires/{id}")
+    tab.click(calendar)
+    tab.click("Sat 13 Mar: Spare")
+    start_saving(people, tab, route, is_booked)
+    if each(false, true) { tab.click(role(:tab, "Messages")) }
+    if each(false, true) { tab.click(calendar) }
+    wait(if route is :no_replies { 1m } else { 3s })
+    tab.set_network(:ok)
+    wait(20s)
+    expect own_days(cy, id) == [13]
+
+    if is_booked { turn_down(bo, id) } else { cy.send(Server.days.change(id, [], [march(13)])) }
+    wait(5s)
+    tab.click(role(:tab, "Run sheet"))
+    expect tab.count(css("main .alert")) == 0
+    tab.click(calendar)
+    expect tab.count(css(".save-bar")) == 0 and tab.is_visible("Sat 13 Mar: Spare")
+    tab.reload()
+    expect tab.browser_messages().is_empty()
   })
 }
