@@ -21,6 +21,7 @@ The days
 Tapped days
 - The days that a builder has tapped on a calendar are saved all together or not at all, and only when they ask.
 - While it's too late for any of them, no button saves the rest. The page names each such day, and offers to drop just that tap.
+- What the page says is saved, unsaved or discarded really is. A tap that has been saved, from this page or another, never counts as unsaved again.
 - On either calendar, a tap within 0.7 seconds of tapping a day never saves, agrees or discards. The buttons work again within a second.
 
 Agreement

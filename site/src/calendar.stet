@@ -7,7 +7,6 @@ import ../../share/wording
 import ./parts { colour_of }
 import ./picks { Aim, Change, can_pick }
 import ./stays { Whereabouts, stays_of, whereabouts }
-import ./stray_taps
 
 // `shown` is the hire with the unsaved `change` made to it. `changed` are the days on which a
 // proposal has another holder than the booking.
@@ -41,10 +40,7 @@ pub view Calendar(
             class.unsaved={change.claiming.has(day) or change.giving_up.has(day)}
             class.changed={changed.has(day)}
             disabled={not can_pick(saved, day, aim)}
-            on.click={
-              stray_taps.note_tap()
-              on.pick(day)
-            }
+            on.click={on.pick(day)}
           />
         }
       }

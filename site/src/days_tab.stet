@@ -1,30 +1,14 @@
 // Where a builder picks their days, and sees what that does to the price.
-import calls { Seen }
-import widgets/toasts
-import ../../share/overview { Overview, Terms }
-import ../../src/days
+import ../../share/overview { Overview }
 import ./builders_tab { InviteCard }
 import ./calendar { Calendar }
-import ./picks { Change, Picks, preview, toggle }
+import ./picking { picking }
+import ./picks { preview }
 import ./price_cards { PlanCard, SharesCard, YourShare }
 import ./save_bar { SaveBar }
 
-pub view DaysTab(hire: Overview, edit picks: Picks, on.propose) {
-  live change = Change(hire, @picks, :days)
-  live shown = preview(hire, @change, hire.past)
-
-  // With the terms that were `seen`, this agrees to them too.
-  fn save(seen: Seen<Terms>?) {
-    sent = copy @picks
-    if seen is some(terms) {
-      await Server.days.change_and_agree(terms, @change.claiming, @change.giving_up)
-    } else {
-      await Server.days.change(hire.id, @change.claiming, @change.giving_up)
-    }
-
-    @picks.retain((day, is_wanted) => sent.get(day) != is_wanted)
-    toasts.show("Your days are saved", kind: :success)
-  }
+pub view DaysTab(hire: Overview, taps: picking, on.propose) {
+  live shown = preview(hire, taps.change, hire.past)
 
   <div class="with-aside">
     <div class="stack">
@@ -40,9 +24,9 @@ pub view DaysTab(hire: Overview, edit picks: Picks, on.propose) {
         <Calendar
           saved={hire}
           shown={@shown}
-          change={@change}
+          change={taps.change}
           aim={:days}
-          on.pick={toggle(edit @picks, hire, value)}
+          on.pick={taps.tap(value)}
         />
       </section>
       <SharesCard hire={@shown}/>
@@ -51,7 +35,7 @@ pub view DaysTab(hire: Overview, edit picks: Picks, on.propose) {
       if hire.builders.size == 1 and hire.invite_code is some(code) {
         <InviteCard id={hire.id} code={code}/>
       }
-      <YourShare hire={@shown} is_preview={not @change.is_empty()}/>
+      <YourShare hire={@shown} is_preview={not taps.change.is_empty()}/>
       <PlanCard hire={@shown}/>
       if not hire.details.notes.is_blank() {
         <section class="card stack">
@@ -64,13 +48,9 @@ pub view DaysTab(hire: Overview, edit picks: Picks, on.propose) {
   <SaveBar
     saved={hire}
     shown={@shown}
-    change={@change}
+    taps={taps}
     label="Save my days"
     verb="Save"
     would_be_asked={@shown.quote.share_of(hire.my_id) is not none}
-    on.drop_day={@picks.swap_remove(value)}
-    on.discard={@picks.clear()}
-    on.save={await save(none)}
-    on.save_and_agree={await save(value)}
   />
 }

@@ -10,7 +10,7 @@ import ./messages_tab { MessagesTab }
 import ./next_step { NextStep }
 import ./parts { RateList }
 import ./payments_tab { PaymentsTab }
-import ./picks { Change, Picks }
+import ./picking { picking }
 import ./proposal_step { ProposalStep }
 import ./proposal_tab { ProposalTab, starting_point }
 import ./run_sheet_tab { RunSheetTab }
@@ -26,14 +26,14 @@ table Tab   | label: Str {
 
 view HireScreen(id: Text, edit tab: Tab = :days) at "/hires/{id}" in Shell {
   live hire = await Server.hires.one(id)
-  var picks = Picks()
-  var proposed_picks = Picks()
-  live is_proposing = not Change(starting_point(@hire), @proposed_picks, :proposal).is_empty()
-  live has_unsaved_days = @is_proposing or not Change(@hire, @picks, :days).is_empty()
+  live taps = picking(@hire, :days)
+  live proposed_taps = picking(starting_point(@hire), :proposal)
+  live is_proposing = not @proposed_taps.change.is_empty()
+  live has_unsaved_days = @is_proposing or not @taps.change.is_empty()
   live picking_tab = if @is_proposing { Tab.proposal } else { Tab.days }
 
   // If it's reopened, this stays for as long as it has to say that picks came too late.
-  live offers_proposal = @hire.is_booked or @tab is :proposal or not @proposed_picks.is_empty()
+  live offers_proposal = @hire.is_booked or @tab is :proposal or @proposed_taps.has_taps
 
   task keep_picks {
     run while @has_unsaved_days
@@ -73,8 +73,8 @@ view HireScreen(id: Text, edit tab: Tab = :days) at "/hires/{id}" in Shell {
     </tabs.Tabs>
     <tabs.Panel id="hire">
       match @tab {
-        :days => <DaysTab hire={@hire} picks={edit @picks} on.propose={@tab = :proposal}/>
-        :proposal => <ProposalTab hire={@hire} picks={edit @proposed_picks}/>
+        :days => <DaysTab hire={@hire} taps={@taps} on.propose={@tab = :proposal}/>
+        :proposal => <ProposalTab hire={@hire} taps={@proposed_taps}/>
         :run_sheet => <RunSheetTab hire={@hire}/>
         :payments => <PaymentsTab hire={@hire}/>
         :builders => <BuildersTab hire={@hire}/>

@@ -1,11 +1,9 @@
 // Where builders propose a change to a booked hire, and see what it would do.
-import calls { Seen }
-import widgets/toasts
-import ../../share/overview { Overview, Terms }
+import ../../share/overview { Overview }
 import ../../share/past { Past }
-import ../../src/proposals
 import ./calendar { Calendar }
-import ./picks { Change, Picks, preview, toggle }
+import ./picking { picking }
+import ./picks { preview }
 import ./proposal_cards {
   ChangedDaysCard, ComparedSharesCard, ProposedOrderCard, WorseOff, changed_days,
 }
@@ -16,27 +14,13 @@ pub fn starting_point(hire: Overview) -> Overview {
   hire.as_proposed() else Overview { ..hire, agreed: [] }
 }
 
-pub view ProposalTab(hire: Overview, edit picks: Picks) {
+pub view ProposalTab(hire: Overview, taps: picking) {
   live start = starting_point(hire)
-  live change = Change(@start, @picks, :proposal)
-  live shown = preview(@start, @change, Past.of(hire.quote.plan, hire.today))
+  live shown = preview(@start, taps.change, Past.of(hire.quote.plan, hire.today))
   live changed = changed_days(hire, @shown)
   live would_be_asked = not @changed.is_empty()
     and @shown.quote.worse_off().is_empty()
     and hire.holders_in_either(@shown).any(builder => builder.id == hire.my_id)
-
-  // With the terms that were `seen`, this agrees to them too.
-  fn save(seen: Seen<Terms>?) {
-    sent = copy @picks
-    if seen is some(terms) {
-      await Server.proposals.change_and_agree(terms, @change.claiming, @change.giving_up)
-    } else {
-      await Server.proposals.change(hire.id, @change.claiming, @change.giving_up)
-    }
-
-    @picks.retain((day, is_wanted) => sent.get(day) != is_wanted)
-    toasts.show("Your proposed days are saved", kind: :success)
-  }
 
   <div class="with-aside proposal">
     <div class="stack">
@@ -58,10 +42,10 @@ pub view ProposalTab(hire: Overview, edit picks: Picks) {
         <Calendar
           saved={@start}
           shown={@shown}
-          change={@change}
+          change={taps.change}
           aim={:proposal}
           changed={@changed}
-          on.pick={toggle(edit @picks, @start, value)}
+          on.pick={taps.tap(value)}
         />
       </section>
       if not @changed.is_empty() { <ComparedSharesCard booked={hire} proposed={@shown}/> }
@@ -80,14 +64,10 @@ pub view ProposalTab(hire: Overview, edit picks: Picks) {
   <SaveBar
     saved={@start}
     shown={@shown}
-    change={@change}
+    taps={taps}
     label="Propose this"
     verb="Propose"
     would_be_asked={@would_be_asked}
-    on.drop_day={@picks.swap_remove(value)}
-    on.discard={@picks.clear()}
-    on.save={await save(none)}
-    on.save_and_agree={await save(value)}
   >
     if @changed.is_empty() {
       <p>"That leaves the days as they're booked, so it ends the proposal."</p>

@@ -3,6 +3,7 @@ import calls { Seen }
 import time { Date }
 import ../../share/overview { Overview, Terms }
 import ../../share/wording { money }
+import ./picking { picking }
 import ./picks { Change }
 import ./stray_taps
 
@@ -11,31 +12,28 @@ import ./stray_taps
 pub view SaveBar(
   saved: Overview,
   shown: Overview,
-  change: Change,
+  taps: picking,
   label: Str,
   verb: Str,
   would_be_asked: Bool,
   children: view(),
-  on.drop_day: Date,
-  on.discard,
-  on.save,
-  on.save_and_agree: Seen<Terms>,
 ) {
+  live change = taps.change
   live share = money(shown.quote.due_from(saved.my_id))
-  live can_save = change.can_be_saved() and not stray_taps.is_too_soon
-  live can_agree = would_be_asked and not change.is_empty()
+  live can_save = @change.can_be_saved() and not stray_taps.is_too_soon
+  live can_agree = would_be_asked and not @change.is_empty()
   live others_agreed = saved.agreed.filter(id => id != saved.my_id).map(id => saved.name_of(id))
 
-  if change.is_empty() and change.missed.is_empty() { return }
+  if @change.is_empty() and @change.missed.is_empty() { return }
 
   <section class="card save-bar" aria-label="Unsaved days">
     <div role="status">
-      if not change.missed.is_empty() {
-        <TooLate saved={saved} change={change} on.drop_day={on.drop_day(value)}/>
+      if not @change.missed.is_empty() {
+        <TooLate saved={saved} change={@change} on.drop_day={taps.drop(value)}/>
       }
-      if not change.is_empty() {
+      if not @change.is_empty() {
         <p>
-          <b>"{summary(change)} Your share would be {@share}."</b>
+          <b>"{summary(@change)} Your share would be {@share}."</b>
         </p>
         if not @others_agreed.is_empty() {
           <p>
@@ -46,17 +44,21 @@ pub view SaveBar(
       }
     </div>
     <div class="row">
-      <button disabled={stray_taps.is_too_soon} on.click={on.discard()}>"Discard"</button>
-      <button class.primary={not @can_agree} disabled={not @can_save} on.click={await on.save()}>
+      <button disabled={stray_taps.is_too_soon} on.click={taps.discard()}>"Discard"</button>
+      <button
+        class.primary={not @can_agree}
+        disabled={not @can_save}
+        on.click={await taps.save(none)}
+      >
         {label}
       </button>
       if @can_agree {
         // Dropping a day answers the change that made it too late, so that doesn't stop a press.
         <AgreeButton
-          key={change.missed.is_empty()}
+          key={@change.missed.is_empty()}
           terms={shown.terms()}
           disabled={not @can_save}
-          on.agree={await on.save_and_agree(value)}
+          on.agree={await taps.save(value)}
         >
           "{verb} and agree to {@share}"
         </AgreeButton>
