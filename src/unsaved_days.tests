@@ -145,3 +145,39 @@ test "however a tapped day comes to be saved, and wherever she is by then, it's 
     expect tab.browser_messages().is_empty()
   })
 }
+
+// ## While they're saving
+
+test "no signal: Cy can't discard a save that may go through, but can once it's refused" {
+  play(() => {
+    (is_booked, is_taken) = (each(false, true), each(false, true))
+    Street { id, bo, cy, .. } = street_on_the_2nd(is_booked)
+    (calendar, verb) = if is_booked { ("Proposal", "Propose") } else { ("Days", "Save") }
+    tab = cy.open_tab("/hires/{id}")
+    tab.click(role(:tab, calendar))
+    tab.click("Sat 13 Mar: Spare")
+    tab.set_network(:offline)
+    tab.click("{verb} and agree to $230")
+    wait(3s)
+    expect tab.is_disabled("Discard") and tab.has_text(css(".save-bar"), "still saving")
+    tab.click(role(:tab, "Messages"))
+    expect tab.texts(css("main .alert")) == ["Your days are still saving."]
+    tab.click(role(:tab, calendar))
+    expect tab.is_disabled("Discard") and tab.has_text(css(".save-bar"), "still saving")
+    if is_taken and is_booked { propose(bo, id, [13]) }
+    if is_taken and not is_booked { claim_days(bo, id, [13]) }
+    wait(4s)
+    tab.set_network(:ok)
+    wait(5s)
+    if is_taken {
+      expect own_days(cy, id) == [] and who_agreed(cy, id) == []
+      expect tab.has_text(css("body"), "Sat 13 Mar is held by Bo")
+      tab.click("Discard")
+    } else {
+      expect own_days(cy, id) == [13] and who_agreed(cy, id) == ["Cy"]
+      expect latest_entries(cy, id, 3).count(entry => entry.starts_with("Cy ")) == 2
+    }
+
+    expect tab.count(css(".save-bar")) == 0
+  })
+}
