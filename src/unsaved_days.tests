@@ -181,3 +181,58 @@ test "no signal: Cy can't discard a save that may go through, but can once it's 
     expect tab.count(css(".save-bar")) == 0
   })
 }
+
+// With `held_up`, the first try arrives after the page has stopped waiting, and the rest are lost.
+type Fault = offline | lost_requests | lost_replies | slow_request | slow_reply | held_up
+
+fn press_over(tab: BrowserTab, button: Str, fault: Fault) {
+  tab.set_network(match fault {
+    :offline => :offline
+    :lost_requests => :lost_request(every_time)
+    :lost_replies => :lost_reply(every_time)
+    :slow_request => :late_request(1.5s)
+    :slow_reply => :late_reply(1.5s)
+    :held_up => :late_request(100s)
+  })
+
+  tab.click(button)
+  if fault is :held_up { tab.set_network(:lost_request(every_time), optional: true) }
+}
+
+test "whatever the network does to a save, a tap that can be taken back is never saved" {
+  set_time_limit(2m)
+  play(() => {
+    is_booked = each(false, true)
+    Street { id, cy, .. } = street_on_the_2nd(is_booked)
+    (calendar, save) = if is_booked {
+      ("Proposal", "Propose this")
+    } else {
+      ("Days", "Save my days")
+    }
+
+    tab = cy.open_tab("/hires/{id}")
+    tab.click(role(:tab, calendar))
+    tab.click("Sat 13 Mar: Spare")
+    press_over(tab, save, each(Fault.all))
+    (before, after) = each((1s, 3s), (70s, 1m))
+    wait(before)
+
+    // She tries Discard, or tapping the day again.
+    way_back = each(css(".save-bar button", text: "Discard"), css(".day.unsaved"))
+    is_saving = tab.count(css(".save-bar"), showing: "still saving") == 1
+    can_take_back = tab.count(way_back) == 1 and tab.is_enabled(way_back)
+    if can_take_back { tab.click(way_back) }
+    wait(after)
+    tab.set_network(:ok)
+    wait(30s)
+
+    is_saved = own_days(cy, id) == [13]
+    expect not (can_take_back and is_saved)
+    expect not (can_take_back and is_saving)
+
+    // In the end the page knows, and a tap that wasn't saved is still there to discard.
+    expect tab.is_visible("Sat 13 Mar: You") == not can_take_back
+    expect tab.count(css(".save-bar")) == if is_saved or can_take_back { 0 } else { 1 }
+    if not is_saved and not can_take_back { tab.click("Discard") }
+  })
+}
