@@ -22,6 +22,7 @@ Tapped days
 - The days that a builder has tapped on a calendar are saved all together or not at all, and only when they ask.
 - While it's too late for any of them, no button saves the rest. The page names each such day, and offers to drop just that tap.
 - What the page says is saved, unsaved or discarded really is. A tap that has been saved, from this page or another, never counts as unsaved again.
+- While a save may still go through, the page says that it's still saving, and its days can't be discarded or tapped again. If it's refused, the taps stay, and can then be discarded.
 - On either calendar, a tap within 0.7 seconds of tapping a day never saves, agrees or discards. The buttons work again within a second.
 
 Agreement
@@ -65,6 +66,7 @@ Who may do what
 - "Today" is the date in the hire's state or territory.
 - A claim of several days is saved whole or not at all. A save that changes nothing clears no agreement.
 - Tapped days are only on that page until they're saved, so it asks before it's left or reloaded. It says so if it becomes too late to have one, or to give one up. A proposal has its own tab and calendar, and taps on one calendar are never saved to the other.
+- Other days can be tapped during a save, and wait for the next one. Leaving the page doesn't stop a save, and the page says so.
 - Only those who hold a day are asked to agree, and that includes the organiser if they hold one.
 - The bar for unsaved days offers to save and agree in one tap, just when that builder would be asked to agree after saving. So it doesn't for a proposal that would end, that couldn't be agreed, or that wouldn't need them. The other button agrees to nothing.
 - That tap gives the same two entries in the history, and the same mail, as saving and then agreeing. It never books or confirms. If a day is refused or the price isn't the one that was shown, nothing is saved and the tapped days stay on the page.

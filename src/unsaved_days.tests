@@ -1,7 +1,7 @@
 // What becomes of tapped days when the hire changes under them, or their save is slow.
 import test_server { every_time }
 import test_tabs { BrowserTab, css, role }
-import server/scenarios { TestClient, wait }
+import server/scenarios { TestClient, becomes_true, wait }
 import ./days
 import ./main { play }
 import ./samples {
@@ -162,6 +162,9 @@ test "no signal: Cy can't discard a save that may go through, but can once it's 
     expect tab.is_disabled("Discard") and tab.has_text(css(".save-bar"), "still saving")
     tab.click(role(:tab, "Messages"))
     expect tab.texts(css("main .alert")) == ["Your days are still saving."]
+    tab.click("Your hires")  // A test's tab says no when it's asked whether to leave.
+    expect tab.browser_messages()
+      == ["Your days are still saving, and leaving won't stop that. Leave anyway?"]
     tab.click(role(:tab, calendar))
     expect tab.is_disabled("Discard") and tab.has_text(css(".save-bar"), "still saving")
     if is_taken and is_booked { propose(bo, id, [13]) }
@@ -179,6 +182,36 @@ test "no signal: Cy can't discard a save that may go through, but can once it's 
     }
 
     expect tab.count(css(".save-bar")) == 0
+  })
+}
+
+test "a day that's tapped during a save isn't part of it, and stays tapped" {
+  play(() => {
+    Street { id, cy, .. } = street_on_the_2nd(is_booked: false)
+    tab = cy.open_tab("/hires/{id}")
+    tab.click("Sat 13 Mar: Spare")
+    tab.set_network(:late_reply(1.5s))
+    tab.click("Save my days")
+    tab.click("Sun 14 Mar: Spare")
+    wait(1s)
+    expect tab.count(css(".save-bar button:enabled")) == 0
+    wait(1s)
+    expect own_days(cy, id) == [13] and tab.texts(css(".day.unsaved .day-number")) == ["14"]
+    tab.click("Discard")
+    expect tab.is_visible("Sat 13 Mar: You") and tab.is_visible("Sun 14 Mar: Spare")
+  })
+}
+
+test "if no reply comes for a minute, the page says at last that the days are saved" {
+  play(() => {
+    Street { id, cy, .. } = street_on_the_2nd(is_booked: false)
+    tab = cy.open_tab("/hires/{id}")
+    tab.click("Sat 13 Mar: Spare")
+    press_over(tab, "Save and agree to $230", :lost_replies)
+    wait(1m)
+    tab.set_network(:ok)
+    expect becomes_true(30s, () => tab.is_visible("Your days are saved"))
+    expect latest_entries(cy, id, 2) == ["Cy claimed Sat 13 Mar.", "Cy agreed to pay $230."]
   })
 }
 
@@ -224,7 +257,7 @@ test "whatever the network does to a save, a tap that can be taken back is never
     if can_take_back { tab.click(way_back) }
     wait(after)
     tab.set_network(:ok)
-    wait(30s)
+    wait(100s)
 
     is_saved = own_days(cy, id) == [13]
     expect not (can_take_back and is_saved)

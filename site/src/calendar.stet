@@ -5,19 +5,13 @@ import ../../share/details { Period }
 import ../../share/overview { Overview }
 import ../../share/wording
 import ./parts { colour_of }
-import ./picks { Aim, Change, can_pick }
+import ./picking { picking }
+import ./picks { Aim, can_pick }
 import ./stays { Whereabouts, stays_of, whereabouts }
 
-// `shown` is the hire with the unsaved `change` made to it. `changed` are the days on which a
+// `shown` is the hire with the unsaved `taps` made to it. `changed` are the days on which a
 // proposal has another holder than the booking.
-pub view Calendar(
-  saved: Overview,
-  shown: Overview,
-  change: Change,
-  aim: Aim,
-  changed: [Date] = [],
-  on.pick: Date,
-) {
+pub view Calendar(saved: Overview, shown: Overview, taps: picking, aim: Aim, changed: [Date] = []) {
   live stays = stays_of(shown)
   live period = saved.details.period
 
@@ -37,10 +31,10 @@ pub view Calendar(
             hire={shown}
             day={day}
             place={whereabouts(@stays, day)}
-            class.unsaved={change.claiming.has(day) or change.giving_up.has(day)}
+            class.unsaved={taps.change.claiming.has(day) or taps.change.giving_up.has(day)}
             class.changed={changed.has(day)}
-            disabled={not can_pick(saved, day, aim)}
-            on.click={on.pick(day)}
+            disabled={not can_pick(saved, day, aim) or taps.days_saving.has(day)}
+            on.click={taps.tap(day)}
           />
         }
       }

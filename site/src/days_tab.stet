@@ -21,13 +21,7 @@ pub view DaysTab(hire: Overview, taps: picking, on.propose) {
             "Tap the days that you need, or tap one of yours to give it up."
           }
         </p>
-        <Calendar
-          saved={hire}
-          shown={@shown}
-          change={taps.change}
-          aim={:days}
-          on.pick={taps.tap(value)}
-        />
+        <Calendar saved={hire} shown={@shown} taps={taps} aim={:days}/>
       </section>
       <SharesCard hire={@shown}/>
     </div>

@@ -28,8 +28,9 @@ view HireScreen(id: Text, edit tab: Tab = :days) at "/hires/{id}" in Shell {
   live hire = await Server.hires.one(id)
   live taps = picking(@hire, :days)
   live proposed_taps = picking(starting_point(@hire), :proposal)
-  live is_proposing = not @proposed_taps.change.is_empty()
-  live has_unsaved_days = @is_proposing or not @taps.change.is_empty()
+  live is_proposing = @proposed_taps.is_pending
+  live has_unsaved_days = @is_proposing or @taps.is_pending
+  live is_saving = @taps.is_saving or @proposed_taps.is_saving
   live picking_tab = if @is_proposing { Tab.proposal } else { Tab.days }
 
   // If it's reopened, this stays for as long as it has to say that picks came too late.
@@ -37,8 +38,15 @@ view HireScreen(id: Text, edit tab: Tab = :days) at "/hires/{id}" in Shell {
 
   task keep_picks {
     run while @has_unsaved_days
+    restart on @is_saving
 
-    await router.ask_before_leaving("The days that you picked aren't saved. Leave without them?")
+    await router.ask_before_leaving(
+      if @is_saving {
+        "Your days are still saving, and leaving won't stop that. Leave anyway?"
+      } else {
+        "The days that you picked aren't saved. Leave without them?"
+      }
+    )
   }
 
   <title>{@hire.details.machine}</title>
@@ -59,7 +67,11 @@ view HireScreen(id: Text, edit tab: Tab = :days) at "/hires/{id}" in Shell {
     }
     if @has_unsaved_days and @tab != @picking_tab {
       <p class="alert warning">
-        "You've picked days that aren't saved yet. Save or discard them under {@picking_tab.label}."
+        if @is_saving {
+          "Your days are still saving."
+        } else {
+          "You've picked days that aren't saved yet. Save or discard them under {@picking_tab.label}."
+        }
       </p>
     }
     <tabs.Tabs

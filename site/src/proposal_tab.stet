@@ -39,14 +39,7 @@ pub view ProposalTab(hire: Overview, taps: picking) {
             "This hire isn't booked, so you can change your days under Days."
           }
         </p>
-        <Calendar
-          saved={@start}
-          shown={@shown}
-          change={taps.change}
-          aim={:proposal}
-          changed={@changed}
-          on.pick={taps.tap(value)}
-        />
+        <Calendar saved={@start} shown={@shown} taps={taps} aim={:proposal} changed={@changed}/>
       </section>
       if not @changed.is_empty() { <ComparedSharesCard booked={hire} proposed={@shown}/> }
     </div>

@@ -20,15 +20,18 @@ pub view SaveBar(
 ) {
   live change = taps.change
   live share = money(shown.quote.due_from(saved.my_id))
-  live can_save = @change.can_be_saved() and not stray_taps.is_too_soon
+  live is_held = taps.is_saving or stray_taps.is_too_soon
+  live can_save = @change.can_be_saved() and not @is_held
   live can_agree = would_be_asked and not @change.is_empty()
   live others_agreed = saved.agreed.filter(id => id != saved.my_id).map(id => saved.name_of(id))
 
-  if @change.is_empty() and @change.missed.is_empty() { return }
+  if not taps.is_pending and @change.missed.is_empty() { return }
 
   <section class="card save-bar" aria-label="Unsaved days">
     <div role="status">
-      if not @change.missed.is_empty() {
+      if taps.is_saving {
+        <p class="warning">"Your days are still saving, so they can't be discarded."</p>
+      } else if not @change.missed.is_empty() {
         <TooLate saved={saved} change={@change} on.drop_day={taps.drop(value)}/>
       }
       if not @change.is_empty() {
@@ -44,12 +47,8 @@ pub view SaveBar(
       }
     </div>
     <div class="row">
-      <button disabled={stray_taps.is_too_soon} on.click={taps.discard()}>"Discard"</button>
-      <button
-        class.primary={not @can_agree}
-        disabled={not @can_save}
-        on.click={await taps.save(none)}
-      >
+      <button disabled={@is_held} on.click={taps.discard()}>"Discard"</button>
+      <button class.primary={not @can_agree} disabled={not @can_save} on.click={taps.save(none)}>
         {label}
       </button>
       if @can_agree {
@@ -58,7 +57,7 @@ pub view SaveBar(
           key={@change.missed.is_empty()}
           terms={shown.terms()}
           disabled={not @can_save}
-          on.agree={await taps.save(value)}
+          on.agree={taps.save(value)}
         >
           "{verb} and agree to {@share}"
         </AgreeButton>
@@ -70,7 +69,7 @@ pub view SaveBar(
 view AgreeButton(terms: Terms, children: view(), on.agree: Seen<Terms>, ...button) {
   live decision = calls.deciding_on(terms)
 
-  <button class="primary" on.click={await on.agree(@decision.seen)} ...>children()</button>
+  <button class="primary" on.click={on.agree(@decision.seen)} ...>children()</button>
 }
 
 view TooLate(saved: Overview, change: Change, on.drop_day: Date) {
