@@ -147,10 +147,12 @@ h1, h2, p, li { overflow-wrap: anywhere }
 }
 
 .save-bar :is(div, p) { margin: 0 }
+.save-bar .refusals { flex-basis: 100% }
 
 /* However much the bar has to say, it leaves room to scroll the days that it covers into sight. */
 .save-bar [role=status] { max-height: 30dvh; overflow-y: auto }
-.save-bar [role=status] .row { padding: 0.4rem 0.25rem }
+.save-bar [role=status] .row { padding-block: 0.4rem }
+.save-bar [role=status] button { outline-offset: -2px }
 
 @media (width < 40rem) {
   .save-bar .row, .save-bar button { flex: auto }

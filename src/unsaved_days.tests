@@ -185,6 +185,25 @@ test "no signal: Cy can't discard a save that may go through, but can once it's 
   })
 }
 
+test "on a phone, a refusal doesn't cover the buttons for dealing with it" {
+  set_time_limit(2m)
+  play(() => {
+    Street { id, bo, cy, .. } = street_on_the_2nd(is_booked: false)
+    tab = cy.open_tab("/hires/{id}")
+    tab.resize(360, 740)
+    tab.click("Sat 13 Mar: Spare")
+    tab.set_network(:offline)
+    tab.click("Save and agree to $230")
+    claim_days(bo, id, [13])
+    tab.set_network(:ok)
+    wait(5s)
+    expect tab.has_text(role(:alert), "Sat 13 Mar is held by Bo")
+    expect not tab.bounding_box(role(:alert)).overlaps(tab.bounding_box("Discard"))
+    tab.tap("Discard")
+    expect tab.count(css(".save-bar")) == 0 and tab.count(role(:alert)) == 0
+  })
+}
+
 test "a day that's tapped during a save isn't part of it, and stays tapped" {
   play(() => {
     Street { id, cy, .. } = street_on_the_2nd(is_booked: false)

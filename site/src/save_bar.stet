@@ -1,5 +1,6 @@
 // The bar that sums up a builder's unsaved days, and saves them.
 import calls { Seen }
+import notices { Notices }
 import time { Date }
 import ../../share/overview { Overview, Terms }
 import ../../share/wording { money }
@@ -28,6 +29,10 @@ pub view SaveBar(
   if not taps.is_pending and @change.missed.is_empty() { return }
 
   <section class="card save-bar" aria-label="Unsaved days">
+    // At the foot of the window, a refusal would cover the buttons for dealing with it.
+    <Notices class="refusals">
+      view show(notice) { <p class="alert danger">{notice.text}</p> }
+    </Notices>
     <div role="status">
       if taps.is_saving {
         <p class="warning">"Your days are still saving, so they can't be discarded."</p>
