@@ -1,7 +1,7 @@
 # Notes
 
 ## Open questions about the spec
-- **Should the mail about a reopening say that the proposed days have gone?** Someone who only had proposed days gets the same words as everyone else. If that mail has to wait and the hire is booked again meanwhile, it's dropped as no longer true, so they don't hear.
+None.
 
 ## Rules that must always hold
 The price
@@ -83,11 +83,11 @@ Who may do what
 - Nobody leaves or is removed while they hold days in a booked hire, and a hire isn't deleted while it's booked.
 - A hire's messages and history can't be edited, and go only when the hire is deleted. Someone who joins later can read them all.
 - Mail goes to a builder when someone else's change clears their agreement and when the hire is booked, and to the organiser when everyone has agreed. Messages aren't mailed.
-- Each builder who holds a day is mailed when the hire is reopened or deleted, and when its machine, its supplier or how to pay changes, whether or not it's booked. A reopening is also mailed to anyone who only had days in the proposal that it ends, but not in one that had lapsed.
+- Each builder who holds a day is mailed when the hire is reopened or deleted, and when its machine, its supplier or how to pay changes, whether or not it's booked. A reopening is also mailed to anyone who only had days in the proposal that it ends, but not in one that had lapsed. When it ends a proposal, its mail also says that any proposed days have gone and have to be claimed again. Either mail is dropped if the hire is booked again while it waits.
 - When someone who holds a day in a booked hire changes their site, the organiser is mailed. If that has to wait, they hear of each such builder who is still in the hire.
 - A builder is mailed when they're removed, unless they had already left, and when the record of their payment or refund is undone. That mail and the history give the amount.
 - A mail about a hire that its reader can no longer open names the machine and the organiser, and has no link. It only tells of a removal, a deletion or an undone record.
-- A builder gets up to five mails about a hire at once, and then one every ten minutes. News that has to wait goes out together in the next mail: the latest of each kind, less what's no longer true. A removal, a deletion and an undone record always stay true. Being asked to agree again, being ready to book and being booked are one kind. So is all news of a proposal, and so are an undone payment and an undone refund.
+- A builder gets up to five mails about a hire at once, and then one every ten minutes. News that has to wait goes out together in the next mail: the latest of each kind, less what's no longer true. A removal, a deletion and an undone record always stay true. Being asked to agree again, being ready to book and being booked are one kind. So is all news of a proposal, so are a reopening that ends one and a reopening that doesn't, and so are an undone payment and an undone refund.
 - Mail waits for as long as the relay is down. One that the relay refuses for good is logged and dropped.
 - Someone can join a booked hire, but can only propose days unless it's reopened.
 - A hire's organiser never changes.
