@@ -83,7 +83,7 @@ Who may do what
 - Nobody leaves or is removed while they hold days in a booked hire, and a hire isn't deleted while it's booked.
 - A hire's messages and history can't be edited, and go only when the hire is deleted. Someone who joins later can read them all.
 - Mail goes to a builder when someone else's change clears their agreement and when the hire is booked, and to the organiser when everyone has agreed. Messages aren't mailed.
-- Each builder who holds a day is mailed when the hire is reopened or deleted, and when its machine, its supplier or how to pay changes, whether or not it's booked. A reopening is also mailed to anyone who only had days in the proposal that it ends, but not in one that had lapsed. When it ends a proposal, its mail also says that any proposed days have gone and have to be claimed again. Either mail is dropped if the hire is booked again while it waits.
+- Each builder who holds a day is mailed when the hire is reopened or deleted, and when its machine, its supplier or how to pay changes, whether or not it's booked. A reopening is also mailed to anyone who only had days in the proposal that it ends, but not in one that had lapsed. When it ends a proposal, its mail also says that any proposed days have gone and have to be claimed again. If it has to wait and the hire is booked again by then, it's dropped.
 - When someone who holds a day in a booked hire changes their site, the organiser is mailed. If that has to wait, they hear of each such builder who is still in the hire.
 - A builder is mailed when they're removed, unless they had already left, and when the record of their payment or refund is undone. That mail and the history give the amount.
 - A mail about a hire that its reader can no longer open names the machine and the organiser, and has no link. It only tells of a removal, a deletion or an undone record.

@@ -7,6 +7,7 @@ import ./changes
 import ./clock
 import ./event { Happening }
 import ./hire { Hire }
+import ./news { News }
 import ./notices
 import ./rules
 import ./state { State }
@@ -77,10 +78,11 @@ export mutation reopen(user: User, edit db: State, edit tx: Tx, id: Text) {
 
   ended = hire.open_proposal(today)
   what: Happening = if ended is none { :reopened } else { :reopened_over_proposal }
+  told: News = if ended is none { :reopened } else { :reopened_over_proposal }
   readers = if ended is some(proposal) { hire.deciders_of(proposal) } else { hire.holder_ids() }
   hire.is_booked = false
   hire.proposal = none
   hire.lapsed_after = none
   changes.save(edit db, edit tx, id, hire, what)
-  notices.queue(edit db, edit tx, id, readers, :reopened)
+  notices.queue(edit db, edit tx, id, readers, told)
 }

@@ -45,16 +45,20 @@ fn gather(heading: Str, parts: [Letter], ending: Str) -> Letter? {
   }
 }
 
+const reopening =
+  "It's been reopened, so it's no longer booked, and the days and shares may change."
+
 // Returns none if the news is no longer true.
 fn words_for(db: State, hire: Hire, id: Str, told: News, now: Moment) -> Letter? {
   (subject, text): (Text, Text) = match told {
     :next_step(occasion) => return words_for_step(hire, id, occasion)
     :lasting(fact, _) => return words_for_fact(fact)
     :proposal(turn) => return words_for_turn(hire, id, turn, now)
-    :reopened if hire.is_booked => return none
-    :reopened => (
+    :reopened | :reopened_over_proposal if hire.is_booked => return none
+    :reopened => ("Your hire has been reopened", reopening)
+    :reopened_over_proposal => (
       "Your hire has been reopened",
-      "It's been reopened, so it's no longer booked, and the days and shares may change.",
+      "{reopening} That ended the proposal, so any proposed days have gone and have to be claimed again.",
     )
     :new_machine =>
       ("Your hire has a different machine", "The machine is now {quoted(hire.details.machine)}.")

@@ -55,7 +55,7 @@ type Topic =
   | agree_again
   | ready_to_book
   | booked
-  | reopened
+  | reopened(had_proposal: Bool)
   | changed(Field)
   | new_site(builder_id: Text)
   | undone(cents: Int)
@@ -69,7 +69,7 @@ type Topic =
 
 table kind_of(topic: Topic) -> Text {
   :agree_again or :ready_to_book or :booked => "the next step"
-  :reopened                                 => "reopened"
+  :reopened(_)                              => "reopened"
   :changed(field)                           => field.name
   :new_site(id)                             => "{id}'s site"
   :undone(_)                                => "undone"
@@ -97,8 +97,9 @@ fn sentence(topic: Topic, reader: Str, open: Overview?, latest: Int) -> Text? {
       "Everyone has agreed, so you can book it with the supplier for {total}."
     :booked if hire.is_booked and not hire.days_of(reader).is_empty() =>
       "It's booked, and your share is {share}. The link has your days, and how to pay."
-    :reopened if not hire.is_booked =>
+    :reopened(false) if not hire.is_booked =>
       "It's been reopened, so it's no longer booked, and the days and shares may change."
+    :reopened(true) if not hire.is_booked => "It's been reopened, so it's no longer booked, and the days and shares may change. That ended the proposal, so any proposed days have gone and have to be claimed again."
     :changed(:machine) => "The machine is now \"{hire.details.machine}\"."
     :changed(:supplier) => "The supplier is now \"{hire.details.supplier}\"."
     :new_site(id) if hire.builder(id) is some(builder) => "{builder.name} has changed their site to \"{builder.site}\", so check the order with the supplier."
@@ -191,7 +192,7 @@ fn topics(
     (:agree_again, was.agreed.has(reader) and not was.is_booked and now.terms() != was.terms()),
     (:ready_to_book, is_ready and reader == now.organiser_id),
     (:booked, has_days and now.is_booked and not was.is_booked),
-    (:reopened, is_reopened and (has_days or deciders(was).has(reader))),
+    (:reopened(was.proposal is not none), is_reopened and (has_days or deciders(was).has(reader))),
     (:changed(:machine), has_days and now.details.machine != was.details.machine),
     (:changed(:supplier), has_days and now.details.supplier != was.details.supplier),
     (:changed(:pay_to), has_days and now.details.pay_to != was.details.pay_to),
@@ -447,7 +448,10 @@ test "news of a proposal is one kind, and waits beside the others" with scenario
     [:propose_day(:bo), :remove(:cy)],
     [:leave(:cy)],
     [:reopen],
+    [:reopen, :book],
+    [:reopen, :book, :reopen],
     [:reopen, :book, :propose_day(:bo)],
+    [:turn_down(:ann), :reopen, :book, :propose_day(:bo), :reopen],
     [:propose_none(:bo), :put_through, :reopen],
     [:propose_none(:ann), :propose_none(:bo), :propose_none(:cy), :put_through],
   ]

@@ -32,11 +32,13 @@ pub type News =
   | new_site(builder_id: Text)  // Each builder's is a kind of its own.
   | lasting(Fact, Label)
   | proposal(Turn)
+  | reopened_over_proposal
 
 pub fn are_same_kind(one: News, other: News) -> Bool {
   match (one, other) {
     (:next_step(_), :next_step(_)) => true
     (:proposal(_), :proposal(_)) => true
+    (:reopened | :reopened_over_proposal, :reopened | :reopened_over_proposal) => true
     (:lasting(:undone(_), _), :lasting(:undone(_), _)) => true
     (:lasting(fact, _), :lasting(other_fact, _)) => fact == other_fact
     else => one == other

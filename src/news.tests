@@ -232,6 +232,9 @@ test "a builder is mailed when their proposal is turned down" {
   })
 }
 
+const days_have_gone =
+  "That ended the proposal, so any proposed days have gone and have to be claimed again."
+
 test "a reopening is mailed to someone who only had proposed days, unless those had lapsed" {
   play(() => {
     (Street { id, ann, cy, .. }, has_lapsed) = (hill_street(), each(false, true))
@@ -241,8 +244,27 @@ test "a reopening is mailed to someone who only had proposed days, unless those 
     since = checkpoint()
     ann.send(Server.agreement.reopen(id))
     wait(1h)
-    expect news_to(since, "Bo") == [reopened] and news_to(since, "Ann").is_empty()
-    expect news_to(since, "Cy") == if has_lapsed { [] } else { [reopened] }
+    told: Text = if has_lapsed { reopened } else { "{reopened} {days_have_gone}" }
+    expect news_to(since, "Bo") == [told] and news_to(since, "Ann").is_empty()
+    expect news_to(since, "Cy") == if has_lapsed { [] } else { [told] }
+  })
+}
+
+test "news that proposed days have gone outlasts a restart, but not a new booking" {
+  play(() => {
+    (Street { id, ann, cy, .. }, is_booked_again) = (hill_street(), each(false, true))
+    propose(cy, id, [20])
+    wait(1m)
+    since = checkpoint()
+    set_peer("smtp", :down)
+    ann.send(Server.agreement.reopen(id))
+    if is_booked_again { book_now(ann, id) }
+    kill()
+    start([])
+    set_peer("smtp", :ok)
+    wait(1h)
+    expect news_to(since, "Cy")
+      == if is_booked_again { [] } else { ["{reopened} {days_have_gone}"] }
   })
 }
 
