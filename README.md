@@ -15,6 +15,7 @@ It starts with no settings and no data. Create an account with the code that's p
 - **The organiser is trusted with the record of money.** They can undo a real payment, reopen the hire and delete it, history and all. The builder is mailed, but the app keeps nothing.
 - **A hire can't be handed over.** If its organiser disappears, it can't be booked or settled, and a builder who has paid can't leave.
 - **The page can't know what a finger meant.** It goes by time alone. For 0.85 seconds after a day is picked or unpicked, on either calendar, no button saves, agrees or discards. A slower tap that lands on the bar counts as a press, even if it was meant for a day that the bar has covered. Those days can be scrolled into sight.
+- **A save can't be called back.** With no signal, the page keeps trying for 30 seconds. If a try may have arrived, it holds those days until the server says what became of it.
 - **Names needn't be unique.** Anyone with the link can join under the organiser's name or another builder's. The mark above each message says whether it's the organiser's, whatever the name or the words say. It doesn't tell two builders apart, and the other lines of the history, the calendar, the payments and the mail go by name alone.
 - **Anyone can sign up.** Each account's saves are limited, but someone with a hundred addresses could fill a 512 MB server in a day, or one account in a few months, and admins can't delete hires. share/joining.stet can make it by invitation only.
 
@@ -22,7 +23,7 @@ It starts with no settings and no data. Create an account with the code that's p
 Three things are left out of all of these, and are only tested:
 - That the app always answers, with no overflow or panic. The tests go up to a whole year at the highest rates.
 - What today's date is in each state, which decides whether a day has begun or passed.
-- What the page draws, and which request a tap sends. REVIEWS.md has cases where a tap saves or agrees by mistake.
+- What the page draws, and which request a tap sends.
 
 For any rates and any claimed days (share/plan.stet, visits.stet and quote.stet):
 - The plan covers every claimed day, and no other bookings that cover them cost less. The machine only goes back if that's cheaper than keeping it, and nobody pays more than they would have alone.
@@ -64,7 +65,7 @@ For the run sheet (site/src/run_sheet.stet and stays.stet):
 
 For the calendar (site/src/picks.stet):
 - Each tapped day that would change a builder's days is listed either to be saved or as too late. Which of the two is only tested. So is remembering the taps, and forgetting them after a save.
-- Taps only count as ready to save if every one that would change something is in the request.
+- Taps only count as ready to save if every one that would change something is listed to be saved. That the buttons go by this, and do work otherwise, is only tested.
 
 For the mail (src/news.stet, src/letters.stet and src/secrecy.stet):
 - While news of a removal, a deletion or an undone payment or refund waits to be mailed, later news doesn't push it out. The exception is that a second undone record replaces the first. That waiting news is then mailed, and isn't cleared away before that, is only tested.
@@ -88,6 +89,7 @@ For who sees what (src/access.stet, src/secrecy.stet and src/leaving.stet):
 - That a fair request is accepted. Generated steps are played against the server and a plain model, which have to agree (src/routes.tests). The model prices each proposal afresh every day, by trying every plan.
 - That nobody can agree to a proposal in which someone would pay more than alone, that a changed plan keeps the machine when sending it back saves nothing, and what the home screen says is waiting on you.
 - When the page offers to save and agree in one tap, and that it gives the same history and mail as doing one and then the other.
+- That no button acts just after a day is tapped, that a save which may still go through can't be discarded, and that a saved tap never comes back as unsaved. Those are tried on both calendars, over slow, lossy and dead networks (src/stray_taps.tests and src/unsaved_days.tests). The touches are Chromium's emulation of a phone.
 - That the other queries pass the signed-in user's id and show no link, and how little an invitation shows.
 - What the run sheet says that each gap saves, whether it's marked as kept or sent back, its delivery and pick-up marks, and the words of the order. Those are compared with a slow model on generated hires.
 - How the page draws each figure, and the sums that it does itself, such as what's still to come in. The tests read those back, and compare them with sums that were done by hand.
@@ -99,7 +101,7 @@ For who sees what (src/access.stet, src/secrecy.stet and src/leaving.stet):
 ## Finding your way
 - share/ has the pricing, which the server and the page both run, so that a tap is priced before it's saved.
 - src/ is the server. Start at hire.stet for the data, rules.stet for how it may change, and access.stet for who may see it. proposals.stet changes a booked hire, and share/past.stet is what such a change has to keep to. For the mail, news.stet is what's waiting, letters.stet words it and notices.stet sends it. The files that routes.stet lists export what the page calls.
-- site/src/ is the page, which starts at app.stet. Most of its tests are beside the server's, since they run both.
+- site/src/ is the page, which starts at app.stet. picking.stet keeps a calendar's taps, and saves them. Most of its tests are beside the server's, since they run both.
 
 The page uses Stet's look, tabs, dialogs, toasts, avatars and icons, and extra/data_table for the shares. The builders, the payments, a proposal's changed days and the run sheet are short lists of sentences and buttons, so they aren't data tables. Stet has no calendar part, so that's our own.
 
