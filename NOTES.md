@@ -1,7 +1,7 @@
 # Notes
 
 ## Open questions about the spec
-None.
+- **Should a tap that came too late also hold up the other buttons?** It stops both buttons for saving on its own calendar. If it's the only tap there, a builder can still agree to the saved price, or save taps on the other calendar, since neither can be half of that change.
 
 ## Rules that must always hold
 The price
