@@ -4,7 +4,9 @@ import ../share/details { Period }
 import ./account { join_by_form, joined }
 import ./home
 import ./main { play }
-import ./samples { Street, agree_now, busy_street, digger, march, overview }
+import ./samples {
+  Street, agree_now, busy_street, digger, edit_details, hill_street, march, overview, wait_until,
+}
 
 with scenarios
 
@@ -97,5 +99,29 @@ test "only the organiser edits a hire, and not over another edit or so as to str
     stale = Edit.of(digger(), Details { ..digger(), machine: "Tipper" })
     expect ann.send(Server.hires.update(id, stale)) fails e and e.code == "changed_elsewhere"
     expect overview(bo, id).details.machine == "Bobcat"
+  })
+}
+
+test "an edit that's wrong in several ways is refused for its dates, then its state, then its rates" {
+  play(() => {
+    Street { id, ann, .. } = hill_street()
+    (day, hour, last_day, reason) = each(
+      (10, 1h, 11, "Fri 12 Mar is claimed, so the dates have to include it."),
+      (8, 1h, 31, "Its first day has begun, but not yet in that state. Try again in the morning."),
+      (10, 1h, 31, "It's still yesterday in that state. Try again in the morning."),
+      (
+        10,
+        9h,
+        31,
+        "This hire is booked. Unless it's reopened, its days and price only change by a proposal.",
+      ),
+    )
+
+    wait_until(day, hour)
+    expect edit_details(ann, id, it => {
+      it.region = :wa
+      it.rates.daily = 310
+      it.period.last = march(last_day)
+    }) fails e and e.message == reason
   })
 }

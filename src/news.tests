@@ -268,6 +268,23 @@ test "news that proposed days have gone outlasts a restart, but not a new bookin
   })
 }
 
+test "of two reopenings that had to wait, each builder hears of the latest that was for them" {
+  play(() => {
+    (Street { id, ann, cy, .. }, since) = quiet_street()
+    set_peer("smtp", :down)
+    propose(cy, id, [20])
+    ann.send(Server.agreement.reopen(id))
+    book_now(ann, id)
+    ann.send(Server.agreement.reopen(id))
+    set_peer("smtp", :ok)
+    wait(1h)
+    link = "https://app.example/hires/{id}"
+    expect mail_to(since, "Bo") == [["1.7 t digger", reopened, link]]
+    expect mail_to(since, "Cy") == [["1.7 t digger", "{reopened} {days_have_gone}", link]]
+    expect mail_to(since, "Ann").is_empty()
+  })
+}
+
 test "the mail says if a proposal can't be agreed, and isn't sent once it has lapsed" {
   play(() => {
     (Street { id, cy, .. }, is_late) = (cy_street(), each(false, true))

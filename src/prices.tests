@@ -1,6 +1,6 @@
 // These read the figures back from the page, and compare them with sums that were done by hand.
 import calls { Edit }
-import test_tabs { css }
+import test_tabs { css, role }
 import server/scenarios
 import ../share/details { Details, Period }
 import ../share/rates { Rates }
@@ -9,7 +9,9 @@ import ./crew
 import ./days
 import ./hires
 import ./main { play }
-import ./samples { Street, busy_street, claim_days, digger, let_in, march, street }
+import ./samples {
+  Street, busy_street, claim_days, digger, hill_street, let_in, march, propose, street, wait_until,
+}
 
 with scenarios, test_tabs
 
@@ -49,6 +51,25 @@ test "the page shows each booking, each share and the saving" {
     expect tab.texts(css(".your-share p"))
       == ["$600", "For 2 days. Alone you'd pay $900, so you save $300."]
     expect tab.texts(css(".day.arriving .day-number")) == ["8", "29"]
+  })
+}
+
+test "the shares start in order of name, and a heading sorts them, in a proposal too" {
+  play(() => {
+    Street { id, bo, cy, .. } = hill_street()
+    wait_until(2, 9h)
+    propose(cy, id, [13])
+    tab = bo.open_tab("/hires/{id}")
+    (names, shares) = (css(".shares .builder-name"), css(".shares td b"))
+    expect tab.texts(names) == ["Ann", "Bo"]
+    tab.click(css(".shares th button", text: "Share"))
+    expect tab.texts(names) == ["Bo", "Ann"] and tab.texts(shares) == ["$479.17", "$670.83"]
+
+    tab.click(role(:tab, "Proposal"))
+    expect tab.texts(names) == ["Ann", "Bo", "Cy"]
+    tab.click(css(".shares th button", text: "Proposed"))
+    expect tab.texts(names) == ["Cy", "Bo", "Ann"]
+    expect tab.texts(shares) == ["$230", "$383.33", "$536.67"]
   })
 }
 

@@ -6,7 +6,7 @@ import ./days
 import ./main { play }
 import ./samples {
   Street, claim_days, hill_street, latest_entries, march, overview, propose, turn_down, wait_until,
-  who_agreed,
+  who_agreed, book_now,
 }
 
 with scenarios, test_tabs
@@ -68,6 +68,56 @@ test "three days, less one: nothing is proposed until Cy has dropped the day tha
     tab.click("Drop Tue 16 Mar")
     tab.click("Propose this")
     expect own_days(cy, id) == [15, 17]
+  })
+}
+
+test "with two late days, nothing can be saved until both have been dropped" {
+  play(() => {
+    Street { id, bo, cy, .. } = street_on_the_2nd(is_booked: false)
+    tab = cy.open_tab("/hires/{id}")
+    for day in 15..=17 { tab.click(css(".day-number", text: "{day}")) }
+    claim_days(bo, id, [15, 17])
+    wait(2s)
+    expect tab.is_visible("You can no longer have Mon 15 Mar and Wed 17 Mar.")
+    expect tab.is_visible("Nothing can be saved until you drop them.")
+    tab.click("Drop Mon 15 Mar")
+    expect tab.is_visible("Nothing can be saved until you drop it.")
+    expect tab.texts(css(".save-bar button:enabled")) == ["Drop Wed 17 Mar", "Discard"]
+    tab.click("Drop Wed 17 Mar")
+    tab.click("Save and agree to $292.86")
+    expect own_days(cy, id) == [16] and overview(cy, id).quote.total == 205_000
+  })
+}
+
+test "a late tap doesn't hold up agreeing to the saved price" {
+  play(() => {
+    Street { id, bo, cy, .. } = street_on_the_2nd(is_booked: false)
+    tab = bo.open_tab("/hires/{id}")
+    tab.click("Sat 13 Mar: Spare")
+    claim_days(cy, id, [13])
+    wait(2s)
+    expect tab.is_visible("You can no longer have Sat 13 Mar.")
+    expect tab.texts(css(".save-bar button")) == ["Discard", "Save my days"]
+    expect tab.texts(css(".save-bar button:enabled")) == ["Discard"]
+    tab.click("Agree to $383.33")
+    expect who_agreed(bo, id) == ["Bo"] and own_days(bo, id) == [8, 9]
+  })
+}
+
+test "a late tap doesn't hold up saving on the other calendar" {
+  play(() => {
+    Street { id, ann, cy, .. } = street_on_the_2nd(is_booked: false)
+    tab = cy.open_tab("/hires/{id}")
+    tab.click("Sat 20 Mar: Free")
+    book_now(ann, id)
+    wait(2s)
+    tab.click(role(:tab, "Proposal"))
+    tab.click("Sat 13 Mar: Spare")
+    tab.click("Propose and agree to $230")
+    expect latest_entries(cy, id, 2)
+      == ["Cy proposed claiming Sat 13 Mar.", "Cy agreed to the proposal, and to pay $230."]
+    tab.click(role(:tab, "Days"))
+    expect tab.is_visible("You can no longer have Sat 20 Mar.")
   })
 }
 
@@ -182,6 +232,43 @@ test "no signal: Cy can't discard a save that may go through, but can once it's 
     }
 
     expect tab.count(css(".save-bar")) == 0
+  })
+}
+
+test "if the signal stays away the save is given up, and pressing again saves it once" {
+  play(() => {
+    Street { id, cy, .. } = street_on_the_2nd(is_booked: false)
+    tab = cy.open_tab("/hires/{id}")
+    tab.click("Sat 13 Mar: Spare")
+    tab.set_network(:offline)
+    tab.click("Save and agree to $230")
+    wait(5m)
+    expect tab.has_text(css(".save-bar"), "The server can't be reached. Please try again.")
+    expect tab.texts(css(".save-bar button:enabled"))
+      == ["Discard", "Save my days", "Save and agree to $230"]
+    tab.set_network(:ok)
+    wait(1m)
+    expect own_days(cy, id) == [] and who_agreed(cy, id) == ["Bo", "Ann"]
+    tab.click("Save and agree to $230")
+    expect latest_entries(cy, id, 3)
+      == ["Ann agreed to pay $670.83.", "Cy claimed Sat 13 Mar.", "Cy agreed to pay $230."]
+  })
+}
+
+test "a builder who has opened another tab is told there that their save was refused" {
+  play(() => {
+    Street { id, bo, cy, .. } = street_on_the_2nd(is_booked: false)
+    tab = cy.open_tab("/hires/{id}")
+    tab.click("Sat 13 Mar: Spare")
+    tab.set_network(:offline)
+    tab.click("Save my days")
+    tab.click(role(:tab, "Messages"))
+    claim_days(bo, id, [13])
+    wait(4s)
+    tab.set_network(:ok)
+    refusal = "Sat 13 Mar is held by Bo, so your days weren't changed."
+    expect becomes_true(10s, () => tab.is_visible(refusal))
+    expect tab.address() == "/hires/{id}?tab=messages"
   })
 }
 
