@@ -63,7 +63,7 @@ For the run sheet (site/src/run_sheet.stet and stays.stet):
 - Its rows have every day from the first claimed one to the last, with none missed or repeated. Each is a turn of the builder who holds its days, or a gap whose days nobody holds. That it also lists any idle days before the last pick-up is only tested.
 - Each visit's first and last days are paid for. Both are claimed, unless a change sends the machine back after a passed idle day. Every claimed day is in just one visit.
 
-For the calendar (site/src/picks.stet):
+For the calendar (site/src/taps.stet):
 - Each tapped day that would change a builder's days is listed either to be saved or as too late. Which of the two is only tested. So is remembering the taps, and forgetting them after a save.
 - Taps only count as ready to save if every one that would change something is listed to be saved. That the buttons go by this, and do work otherwise, is only tested.
 
@@ -101,7 +101,7 @@ For who sees what (src/access.stet, src/secrecy.stet and src/leaving.stet):
 ## Finding your way
 - share/ has the pricing, which the server and the page both run, so that a tap is priced before it's saved.
 - src/ is the server. Start at hire.stet for the data, rules.stet for how it may change, and access.stet for who may see it. proposals.stet changes a booked hire, and share/past.stet is what such a change has to keep to. For the mail, news.stet is what's waiting, letters.stet words it and notices.stet sends it. The files that routes.stet lists export what the page calls.
-- site/src/ is the page, which starts at app.stet. picking.stet keeps a calendar's taps, and saves them. Most of its tests are beside the server's, since they run both.
+- site/src/ is the page, which starts at app.stet. day_editor.stet keeps a calendar's taps, and saves them. Most of its tests are beside the server's, since they run both.
 
 The page uses Stet's look, tabs, dialogs, toasts, avatars and icons, and extra/data_table for the shares. The builders, the payments, a proposal's changed days and the run sheet are short lists of sentences and buttons, so they aren't data tables. Stet has no calendar part, so that's our own.
 

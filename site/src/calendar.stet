@@ -4,16 +4,15 @@ import time { Date, YearMonth }
 import ../../share/details { Period }
 import ../../share/overview { Overview }
 import ../../share/wording
+import ./day_editor { day_editor }
 import ./parts { colour_of }
-import ./picking { picking }
-import ./picks { Aim, can_pick }
 import ./stays { Whereabouts, stays_of, whereabouts }
+import ./taps { can_tap }
 
-// `shown` is the hire with the unsaved `taps` made to it. `changed` are the days on which a
-// proposal has another holder than the booking.
-pub view Calendar(saved: Overview, shown: Overview, taps: picking, aim: Aim, changed: [Date] = []) {
-  live stays = stays_of(shown)
-  live period = saved.details.period
+// `changed` are the days on which a proposal has another holder than the booking.
+pub view Calendar(editor: day_editor, changed: [Date] = []) {
+  live stays = stays_of(editor.shown)
+  live period = editor.saved.details.period
 
   for month in @period.first.year_month().through(@period.last.year_month()) key "{month}" {
     <div class="month">
@@ -28,13 +27,13 @@ pub view Calendar(saved: Overview, shown: Overview, taps: picking, aim: Aim, cha
           <span class="day outside">{day.day}</span>
         } else {
           <Day
-            hire={shown}
+            hire={editor.shown}
             day={day}
             place={whereabouts(@stays, day)}
-            class.unsaved={taps.change.claiming.has(day) or taps.change.giving_up.has(day)}
+            class.unsaved={editor.taps.claiming.has(day) or editor.taps.giving_up.has(day)}
             class.changed={changed.has(day)}
-            disabled={not can_pick(saved, day, aim) or taps.days_saving.has(day)}
-            on.click={taps.tap(day)}
+            disabled={not can_tap(editor.saved, day, editor.aim) or editor.days_saving.has(day)}
+            on.click={editor.tap(day)}
           />
         }
       }
@@ -44,7 +43,7 @@ pub view Calendar(saved: Overview, shown: Overview, taps: picking, aim: Aim, cha
     <li><Icon name={icons.truck}/>"Delivery"</li>
     <li><span class="swatch on_site"></span>"Machine on site"</li>
     <li><span class="swatch spare"></span>"Paid for, and spare"</li>
-    if aim is :proposal {
+    if editor.aim is :proposal {
       <li><span class="swatch changed"></span>"Differs from the booking"</li>
     }
   </ul>

@@ -1,15 +1,12 @@
-// Where a builder picks their days, and sees what that does to the price.
+// Where a builder taps their days, and sees what that does to the price.
 import ../../share/overview { Overview }
 import ./builders_tab { InviteCard }
 import ./calendar { Calendar }
-import ./picking { picking }
-import ./picks { preview }
+import ./day_editor { day_editor }
 import ./price_cards { PlanCard, SharesCard, YourShare }
 import ./save_bar { SaveBar }
 
-pub view DaysTab(hire: Overview, taps: picking, on.propose) {
-  live shown = preview(hire, taps.change, hire.past)
-
+pub view DaysTab(hire: Overview, editor: day_editor, on.propose) {
   <div class="with-aside">
     <div class="stack">
       <section class="card stack" aria-label="Calendar">
@@ -21,16 +18,16 @@ pub view DaysTab(hire: Overview, taps: picking, on.propose) {
             "Tap the days that you need, or tap one of yours to give it up."
           }
         </p>
-        <Calendar saved={hire} shown={@shown} taps={taps} aim={:days}/>
+        <Calendar editor={editor}/>
       </section>
-      <SharesCard hire={@shown}/>
+      <SharesCard hire={editor.shown}/>
     </div>
     <aside class="stack">
       if hire.builders.size == 1 and hire.invite_code is some(code) {
         <InviteCard id={hire.id} code={code}/>
       }
-      <YourShare hire={@shown} is_preview={not taps.change.is_empty()}/>
-      <PlanCard hire={@shown}/>
+      <YourShare hire={editor.shown} is_preview={editor.taps.any_in_time()}/>
+      <PlanCard hire={editor.shown}/>
       if not hire.details.notes.is_blank() {
         <section class="card stack">
           <h2>"Notes from {hire.name_of(hire.organiser_id)}"</h2>
@@ -39,12 +36,5 @@ pub view DaysTab(hire: Overview, taps: picking, on.propose) {
       }
     </aside>
   </div>
-  <SaveBar
-    saved={hire}
-    shown={@shown}
-    taps={taps}
-    label="Save my days"
-    verb="Save"
-    would_be_asked={@shown.quote.share_of(hire.my_id) is not none}
-  />
+  <SaveBar editor={editor} would_be_asked={editor.shown.quote.share_of(hire.my_id) is not none}/>
 }

@@ -4,15 +4,15 @@ import widgets/tabs
 import ../../share/overview { Overview }
 import ../../src/hires
 import ./builders_tab { BuildersTab }
+import ./day_editor { day_editor }
 import ./days_tab { DaysTab }
 import ./layout { Shell }
 import ./messages_tab { MessagesTab }
 import ./next_step { NextStep }
 import ./parts { RateList }
 import ./payments_tab { PaymentsTab }
-import ./picking { picking }
 import ./proposal_step { ProposalStep }
-import ./proposal_tab { ProposalTab, starting_point }
+import ./proposal_tab { ProposalTab }
 import ./run_sheet_tab { RunSheetTab }
 
 table Tab   | label: Str {
@@ -26,53 +26,41 @@ table Tab   | label: Str {
 
 view HireScreen(id: Text, edit tab: Tab = :days) at "/hires/{id}" in Shell {
   live hire = await Server.hires.one(id)
-  live taps = picking(@hire, :days)
-  live proposed_taps = picking(starting_point(@hire), :proposal)
-  live is_proposing = @proposed_taps.is_pending
-  live has_unsaved_days = @is_proposing or @taps.is_pending
-  live is_saving = @taps.is_saving or @proposed_taps.is_saving
-  live picking_tab = if @is_proposing { Tab.proposal } else { Tab.days }
-
-  // If it's reopened, this stays for as long as it has to say that picks came too late.
-  live offers_proposal = @hire.is_booked or @tab is :proposal or @proposed_taps.has_taps
-
-  task keep_picks {
-    run while @has_unsaved_days
-    restart on @is_saving
-
-    await router.ask_before_leaving(
-      if @is_saving {
-        "Your days are still saving, and leaving won't stop that. Leave anyway?"
-      } else {
-        "The days that you picked aren't saved. Leave without them?"
-      }
-    )
+  live days_editor = day_editor(@hire, :days)
+  live proposal_editor = day_editor(@hire, :proposal)
+  live pending_tab: Tab? = if @proposal_editor.has_pending_days {
+    Tab.proposal
+  } else if @days_editor.has_pending_days {
+    Tab.days
+  } else {
+    none
   }
+
+  // If it's reopened, this stays for as long as it has to say that taps came too late.
+  live offers_proposal = @hire.is_booked or @tab is :proposal or @proposal_editor.has_taps
 
   <title>{@hire.details.machine}</title>
   <main class="flow hire">
     <Heading hire={@hire}/>
-    <NextStep hire={@hire} has_unsaved_days={@has_unsaved_days}/>
+    <NextStep hire={@hire} has_pending_days={@pending_tab is not none}/>
     if @hire.proposal is some(proposal) and @hire.as_proposed() is some(proposed) {
       <ProposalStep
         booked={@hire}
         proposal={proposal}
         proposed={proposed}
-        has_unsaved_days={@has_unsaved_days}
+        has_pending_days={@pending_tab is not none}
       >
         if @tab is not :proposal {
           <button on.click={@tab = :proposal}>"See the change"</button>
         }
       </ProposalStep>
     }
-    if @has_unsaved_days and @tab != @picking_tab {
-      <p class="alert warning">
-        if @is_saving {
-          "Your days are still saving."
-        } else {
-          "You've picked days that aren't saved yet. Save or discard them under {@picking_tab.label}."
-        }
-      </p>
+    if @pending_tab is some(calendar_tab) {
+      <PendingDays
+        calendar_tab={calendar_tab}
+        open_tab={@tab}
+        is_saving={@days_editor.is_saving or @proposal_editor.is_saving}
+      />
     }
     <tabs.Tabs
       id="hire"
@@ -85,8 +73,8 @@ view HireScreen(id: Text, edit tab: Tab = :days) at "/hires/{id}" in Shell {
     </tabs.Tabs>
     <tabs.Panel id="hire">
       match @tab {
-        :days => <DaysTab hire={@hire} taps={@taps} on.propose={@tab = :proposal}/>
-        :proposal => <ProposalTab hire={@hire} taps={@proposed_taps}/>
+        :days => <DaysTab hire={@hire} editor={@days_editor} on.propose={@tab = :proposal}/>
+        :proposal => <ProposalTab hire={@hire} editor={@proposal_editor}/>
         :run_sheet => <RunSheetTab hire={@hire}/>
         :payments => <PaymentsTab hire={@hire}/>
         :builders => <BuildersTab hire={@hire}/>
@@ -94,6 +82,31 @@ view HireScreen(id: Text, edit tab: Tab = :days) at "/hires/{id}" in Shell {
       }
     </tabs.Panel>
   </main>
+}
+
+// Reminds the builder of their pending days on every other tab, and asks before the page is left.
+view PendingDays(calendar_tab: Tab, open_tab: Tab, is_saving: Bool) {
+  task ask_before_leaving {
+    restart on is_saving
+
+    await router.ask_before_leaving(
+      if is_saving {
+        "Your days are still saving, and leaving won't stop that. Leave anyway?"
+      } else {
+        "The days that you picked aren't saved. Leave without them?"
+      }
+    )
+  }
+
+  if open_tab == calendar_tab { return }
+
+  <p class="alert warning">
+    if is_saving {
+      "Your days are still saving."
+    } else {
+      "You've picked days that aren't saved yet. Save or discard them under {calendar_tab.label}."
+    }
+  </p>
 }
 
 view Heading(hire: Overview) {

@@ -6,16 +6,16 @@ import ../../share/wording { money }
 import ../../src/agreement
 import ./stray_taps
 
-// While days are unsaved the page shows two prices, so nothing can be decided.
-pub view NextStep(hire: Overview, has_unsaved_days: Bool) {
+// While days are pending the page shows two prices, so nothing can be decided.
+pub view NextStep(hire: Overview, has_pending_days: Bool) {
   if hire.is_booked {
     <Booked hire={hire}/>
   } else {
-    <Deciding hire={hire} has_unsaved_days={has_unsaved_days}/>
+    <Deciding hire={hire} has_pending_days={has_pending_days}/>
   }
 }
 
-view Deciding(hire: Overview, has_unsaved_days: Bool) {
+view Deciding(hire: Overview, has_pending_days: Bool) {
   live decision = calls.deciding_on(hire.terms())
   live share = money(hire.quote.due_from(hire.my_id))
   live must_agree = hire.yet_to_agree().any(builder => builder.id == hire.my_id)
@@ -51,13 +51,13 @@ view Deciding(hire: Overview, has_unsaved_days: Bool) {
       if @must_agree {
         <button
           class="primary"
-          disabled={has_unsaved_days or stray_taps.is_too_soon}
+          disabled={has_pending_days or stray_taps.is_too_soon}
           on.click={await Server.agreement.agree(@decision.seen)}
         >
           "Agree to {@share}"
         </button>
       }
-      if @must_book { <BookButton hire={hire} disabled={has_unsaved_days}/> }
+      if @must_book { <BookButton hire={hire} disabled={has_pending_days}/> }
     </div>
   </section>
 }

@@ -7,13 +7,13 @@ import ../../src/proposals
 import ./proposal_cards { WorseOff }
 import ./stray_taps
 
-// `proposed` is the hire as `proposal` would have it. While days are unsaved the page shows another
+// `proposed` is the hire as `proposal` would have it. While days are pending the page shows another
 // price, so nothing can be agreed or confirmed.
 pub view ProposalStep(
   booked: Overview,
   proposal: Proposed,
   proposed: Overview,
-  has_unsaved_days: Bool,
+  has_pending_days: Bool,
   children: view(),
 ) {
   live decision = calls.deciding_on(proposed.terms())
@@ -66,7 +66,7 @@ pub view ProposalStep(
       if @must_agree {
         <button
           class="primary"
-          disabled={has_unsaved_days or stray_taps.is_too_soon}
+          disabled={has_pending_days or stray_taps.is_too_soon}
           on.click={await Server.proposals.agree(@decision.seen)}
         >
           "Agree to {@share}"
@@ -75,7 +75,7 @@ pub view ProposalStep(
       if @must_confirm {
         <button
           class="primary"
-          disabled={has_unsaved_days}
+          disabled={has_pending_days}
           on.click={
             detail = if proposed.holders.is_empty() {
               "No days are left, so the hire will no longer be booked."

@@ -1,26 +1,17 @@
 // Where builders propose a change to a booked hire, and see what it would do.
 import ../../share/overview { Overview }
-import ../../share/past { Past }
 import ./calendar { Calendar }
-import ./picking { picking }
-import ./picks { preview }
+import ./day_editor { day_editor }
 import ./proposal_cards {
   ChangedDaysCard, ComparedSharesCard, ProposedOrderCard, WorseOff, changed_days,
 }
 import ./save_bar { SaveBar }
 
-// What taps on the proposal's calendar start from.
-pub fn starting_point(hire: Overview) -> Overview {
-  hire.as_proposed() else Overview { ..hire, agreed: [] }
-}
-
-pub view ProposalTab(hire: Overview, taps: picking) {
-  live start = starting_point(hire)
-  live shown = preview(@start, taps.change, Past.of(hire.quote.plan, hire.today))
-  live changed = changed_days(hire, @shown)
+pub view ProposalTab(hire: Overview, editor: day_editor) {
+  live changed = changed_days(hire, editor.shown)
   live would_be_asked = not @changed.is_empty()
-    and @shown.quote.worse_off().is_empty()
-    and hire.holders_in_either(@shown).any(builder => builder.id == hire.my_id)
+    and editor.shown.quote.worse_off().is_empty()
+    and hire.holders_in_either(editor.shown).any(builder => builder.id == hire.my_id)
 
   <div class="with-aside proposal">
     <div class="stack">
@@ -39,9 +30,11 @@ pub view ProposalTab(hire: Overview, taps: picking) {
             "This hire isn't booked, so you can change your days under Days."
           }
         </p>
-        <Calendar saved={@start} shown={@shown} taps={taps} aim={:proposal} changed={@changed}/>
+        <Calendar editor={editor} changed={@changed}/>
       </section>
-      if not @changed.is_empty() { <ComparedSharesCard booked={hire} proposed={@shown}/> }
+      if not @changed.is_empty() {
+        <ComparedSharesCard booked={hire} proposed={editor.shown}/>
+      }
     </div>
     <aside class="stack">
       if @changed.is_empty() {
@@ -49,22 +42,15 @@ pub view ProposalTab(hire: Overview, taps: picking) {
           "A booking only changes once everyone who has a day has agreed to their new share, and the organiser has confirmed it with the supplier."
         </p>
       } else {
-        <ChangedDaysCard booked={hire} proposed={@shown}/>
-        <ProposedOrderCard proposed={@shown}/>
+        <ChangedDaysCard booked={hire} proposed={editor.shown}/>
+        <ProposedOrderCard proposed={editor.shown}/>
       }
     </aside>
   </div>
-  <SaveBar
-    saved={@start}
-    shown={@shown}
-    taps={taps}
-    label="Propose this"
-    verb="Propose"
-    would_be_asked={@would_be_asked}
-  >
+  <SaveBar editor={editor} would_be_asked={@would_be_asked}>
     if @changed.is_empty() {
       <p>"That leaves the days as they're booked, so it ends the proposal."</p>
     }
-    <WorseOff proposed={@shown}/>
+    <WorseOff proposed={editor.shown}/>
   </SaveBar>
 }
