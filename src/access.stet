@@ -49,7 +49,7 @@ pub fn organised_hire(db: State, user: User, id: Str) -> Hire {
 }
 
 pub fn may_turn_down(user: User, found: Hire, proposal: Proposal) -> Bool {
-  may_organise(user, found) or found.deciders_of(proposal).has(user.id)
+  may_organise(user, found) or proposal.deciders(found).has(user.id)
 }
 
 pub fn invite_code(user: User, found: Hire) -> Text? {

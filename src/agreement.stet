@@ -9,6 +9,7 @@ import ./event { Happening }
 import ./hire { Hire }
 import ./news { News }
 import ./notices
+import ./proposal { open_proposal }
 import ./rules
 import ./state { State }
 
@@ -76,10 +77,10 @@ export mutation reopen(user: User, edit db: State, edit tx: Tx, id: Text) {
     )
   }
 
-  ended = hire.open_proposal(today)
+  ended = open_proposal(hire, today)
   what: Happening = if ended is none { :reopened } else { :reopened_over_proposal }
   told: News = if ended is none { :reopened } else { :reopened_over_proposal }
-  readers = if ended is some(proposal) { hire.deciders_of(proposal) } else { hire.holder_ids() }
+  readers = if ended is some(proposal) { proposal.deciders(hire) } else { hire.holder_ids() }
   hire.is_booked = false
   hire.proposal = none
   hire.lapsed_after = none

@@ -6,7 +6,7 @@ import ../share/overview { Balance, Terms }
 import ../share/past { Past }
 import ../share/quote { Holders, Quote, are_distinct, share_in }
 import ./news { Label }
-import ./proposal { Freed, Outcome, Proposal, Schedule, lapses_after }
+import ./proposal { Proposal }
 import ./rules
 
 // `site` is where the machine has to go on their days, such as a lot number.
@@ -214,199 +214,4 @@ pub fn Hire.free_days_of(edit self, builder_id: Str) {
   claim every day, holder in @holders { holder != builder_id and held.get(day) == holder }
 
   @holders.retain((_, holder) => holder != builder_id)
-}
-
-// ## Changing a booked hire
-
-pub fn Hire.quote_for(self, proposal: Proposal) -> Quote {
-  quote.quote(@details.rates, proposal.holders, proposal.past)
-}
-
-// The last day to confirm it, which is the first on which it differs from the booking.
-pub fn Hire.last_day_for(self, proposal: Proposal) -> Date {
-  claim every today: Date {
-    (today <= result) == rules.keeps_passed_days(self, proposal.holders, proposal.past, today)
-  }
-
-  booked = Schedule { holders: @holders, plan: @quote().plan }
-  proposed = Schedule { holders: proposal.holders, plan: @quote_for(proposal).plan }
-  first = booked.first_difference(proposed) else panic("a proposal's days aren't the booking's")
-  proof lapses_after(booked, proposed, first)
-  first
-}
-
-// Returns none if there's no proposal, or it has lapsed.
-pub fn Hire.open_proposal(self, today: Date) -> Proposal? {
-  claim identical(result, rules.open_proposal(self, today))
-
-  proposal = try @proposal
-  if today <= @last_day_for(proposal) { proposal } else { none }
-}
-
-// Call this before changing what a proposal depends on, so that a lapsed one can't come back.
-pub fn Hire.note_lapse(edit self, today: Date) {
-  claim identical(self, Hire { ..old self, proposal: @proposal, lapsed_after: @lapsed_after })
-  claim identical(@proposal, rules.open_proposal(old self, today))
-  claim if @proposal is some(open) {
-    identical(@proposal, old @proposal)
-      and rules.keeps_passed_holders(@holders, open.holders, today)
-  }
-
-  last_day = @last_day_for(@proposal else return)
-  if today <= last_day { return }
-  @proposal = none
-  @lapsed_after = last_day
-}
-
-pub fn Hire.proposed_days(self) -> Holders { @proposal?.holders else @holders }
-
-// Returns the days that it started from and what it did, or none if it changed nothing. A proposal
-// that this starts gets `new_id`.
-pub fn Hire.change_proposed_days(
-  edit self,
-  builder_id: Str,
-  claiming: [Date],
-  giving_up: [Date],
-  today: Date,
-  new_id: Str,
-) -> (Holders, Outcome)? {
-  spec was = old self
-  claim identical(self, Hire { ..was, proposal: @proposal, lapsed_after: @lapsed_after })
-  claim if succeeds and result is not none and @proposal is some(made) { made.agreed.is_empty() }
-  claim if succeeds and result is not none {
-    rules.only_own_days_are_proposed(was, self, builder_id, today)
-  }
-
-  claim if succeeds and result is not none {
-    rules.a_proposal_is_ended_fairly(was, self, builder_id, today)
-  }
-
-  claim if succeeds and rules.is_whole(was) and was.is_booked and was.has_builder(builder_id) {
-    rules.is_whole(self)
-  }
-
-  @note_lapse(today)
-  earlier = @proposed_days()
-  later = @proposed_days_after(builder_id, claiming, giving_up, today)
-  if later == earlier { return none }
-  prove rules.keeps_passed_holders(@holders, later, today)
-  outcome = @propose(@proposal?.id else new_id, later, today)
-  prove if rules.is_whole(was) and was.is_booked and was.has_builder(builder_id) {
-    rules.proposal_belongs(self)
-  }
-
-  (earlier, outcome)
-}
-
-// What the proposed days would be once this builder had made this change to them.
-fn Hire.proposed_days_after(
-  self,
-  builder_id: Str,
-  claiming: [Date],
-  giving_up: [Date],
-  today: Date,
-) -> Holders {
-  // Only their own days change, from today on and within the hire's dates.
-  spec earlier = @proposed_days()
-  claim if succeeds {
-    every day, holder in earlier {
-      result.get(day) == holder or (holder == builder_id and today <= day)
-    }
-  }
-
-  claim if succeeds {
-    every day, holder in result {
-      earlier.get(day) == holder
-        or (holder == builder_id
-          and not earlier.has(day)
-          and today <= day
-          and @details.period.has(day))
-    }
-  }
-
-  if giving_up.first_where(day => day < today) is some(day) { fail DayRefusal.passed(day) }
-  var draft = Hire { ..self, holders: @proposed_days() }
-  draft.change_days(builder_id, claiming, giving_up, today)
-  draft.holders
-}
-
-// Makes these the days of the proposal with this id, priced afresh and agreed by nobody.
-pub fn Hire.propose(edit self, id: Str, holders: Holders, today: Date) -> Outcome {
-  claim identical(self, Hire { ..old self, proposal: @proposal, lapsed_after: none })
-  claim (@proposal is none) == (holders == @holders)
-  claim if @proposal is some(made) { identical(made.holders, holders) and made.agreed.is_empty() }
-  claim if @proposal is some(made)
-      and @past.suits(@holders)
-      and rules.keeps_passed_holders(@holders, holders, today) {
-    made.past.suits(holders) and (made.past.is_empty() or not holders.is_empty())
-  }
-
-  earlier = @proposal.take()
-  @lapsed_after = none
-  if holders == @holders { return :withdrawn }
-  plan = @quote().plan
-  prove if @past.suits(@holders) and rules.keeps_passed_holders(@holders, holders, today) {
-    Past.of(plan, today).suits(holders)
-      and (Past.of(plan, today).is_empty() or not holders.is_empty())
-  } by {
-    past.suits_later_days(plan, @holders, @past, holders, today)
-  }
-
-  @proposal = Proposal { id, holders, past: Past.of(plan, today) }
-  changed = earlier else return :made
-  if changed.agreed.is_empty() { :changed } else { :cleared }
-}
-
-// Returns none if they had no days in an open proposal.
-pub fn Hire.free_proposed_days_of(edit self, builder_id: Str, today: Date) -> Freed? {
-  spec was = old self
-  claim identical(self, Hire { ..was, proposal: @proposal, lapsed_after: @lapsed_after })
-  claim if @proposal is some(left) {
-    was.proposal is some(earlier)
-      and (identical(left, earlier) or left.agreed.is_empty())
-      and every day, holder in left.holders {
-        holder != builder_id and earlier.holders.get(day) == holder
-      }
-  }
-
-  claim if @proposal is some(left) {
-    rules.open_proposal(was, today) is some(open) and every day, holder in open.holders {
-      holder == builder_id or left.holders.get(day) == holder
-    }
-  }
-
-  claim rules.a_proposal_is_ended_fairly(was, self, builder_id, today)
-  claim if rules.is_whole(was) and not was.has_days(builder_id) { rules.proposal_belongs(self) }
-
-  @note_lapse(today)
-  Proposal { id, holders: earlier, .. } = copy (try @proposal)
-  days = earlier.keys().filter(day => earlier[day] == builder_id)
-  if not earlier.any((_, holder) => holder == builder_id) { return none }
-  later = earlier.filter((_, holder) => holder != builder_id)
-  prove if not was.has_days(builder_id) { rules.keeps_passed_holders(@holders, later, today) }
-  Freed { days: days.sorted(), outcome: @propose(id, later, today) }
-}
-
-// Those who hold a day in the booking or in the proposal.
-pub fn Hire.deciders_of(self, proposal: Proposal) -> List<Text> {
-  @builders
-    .map(builder => builder.id)
-    .filter(id => @has_days(id) or proposal.holders.any((_, holder) => holder == id))
-}
-
-pub fn Hire.have_all_agreed_to(self, proposal: Proposal) -> Bool {
-  @holders.all((_, holder) => proposal.agreed.has(holder))
-    and proposal.holders.all((_, holder) => proposal.agreed.has(holder))
-}
-
-// The proposal becomes the booking, agreed by its holders.
-pub fn Hire.adopt(edit self, proposal: Proposal) {
-  spec was = old self
-  claim if rules.is_whole(was) and identical(was.proposal, some(proposal)) { rules.is_whole(self) }
-
-  @holders = proposal.holders
-  @past = proposal.past
-  @agreed = proposal.agreed.filter(id => proposal.holders.any((_, holder) => holder == id))
-  @is_booked = not proposal.holders.is_empty()
-  @proposal = none
 }

@@ -13,7 +13,7 @@ import ./clock
 import ./event { Revision, Swap }
 import ./hire { Builder, Hire }
 import ./notices
-import ./proposal { Proposal }
+import ./proposal { Proposal, note_lapse, proposed_days }
 import ./rules
 import ./state { State }
 
@@ -81,12 +81,12 @@ fn proposal_in(user: User, hire: Hire, today: Date) -> (Proposed?, Date?) {
   claim shows_proposal(result.0, hire, today)
 
   proposal = hire.proposal else return (none, hire.lapsed_after)
-  last_day = hire.last_day_for(proposal)
+  last_day = proposal.last_day(hire)
   if last_day < today { return (none, last_day) }
   Proposal { holders, past, agreed, .. } = proposal
   may_turn_down = access.may_turn_down(user, hire, proposal)
   (
-    Proposed { holders, past, quote: hire.quote_for(proposal), agreed, last_day, may_turn_down },
+    Proposed { holders, past, quote: proposal.quote(hire), agreed, last_day, may_turn_down },
     none,
   )
 }
@@ -128,8 +128,8 @@ export mutation update(
   }
 
   if details == hire.details { return details }
-  hire.note_lapse(clock.today_in(hire.details.region, tx.now))
-  if hire.proposed_days().keys().first_where(day => not details.period.has(day)) is some(day) {
+  note_lapse(edit hire, clock.today_in(hire.details.region, tx.now))
+  if proposed_days(hire).keys().first_where(day => not details.period.has(day)) is some(day) {
     fail calls.invalid("{wording.date(day)} is proposed, so the dates have to include it.")
   }
 

@@ -7,6 +7,7 @@ import ./access
 import ./account
 import ./clock
 import ./hire { Hire }
+import ./proposal { open_proposal }
 import ./state { State }
 
 // Where a hire has got to, for one of its builders.
@@ -65,13 +66,12 @@ spec fn share_in(hire: Hire, builder_id: Str) -> Int {
 }
 
 fn standing(hire: Hire, builder_id: Str, today: Date) -> Standing {
-  if hire.open_proposal(today) is some(proposal)
-      and hire.quote_for(proposal).worse_off().is_empty() {
-    if hire.deciders_of(proposal).has(builder_id) and not proposal.agreed.has(builder_id) {
+  if open_proposal(hire, today) is some(proposal) and proposal.quote(hire).worse_off().is_empty() {
+    if proposal.deciders(hire).has(builder_id) and not proposal.agreed.has(builder_id) {
       return :must_agree_to_change
     }
 
-    if hire.have_all_agreed_to(proposal) and builder_id == hire.organiser_id {
+    if proposal.has_everyone_agreed(hire) and builder_id == hire.organiser_id {
       return :ready_to_confirm
     }
   }

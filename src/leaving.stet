@@ -9,7 +9,7 @@ import ./clock
 import ./event { Happening }
 import ./hire { Hire }
 import ./notices
-import ./proposal { Freed }
+import ./proposal { Freed, free_proposed_days_of }
 import ./proposals
 import ./rules
 import ./state { State }
@@ -149,7 +149,7 @@ fn take_out(edit hire: Hire, builder_id: Str, today: Date) -> (List<Text>, Freed
 
   // Only a booked hire has a proposal, and nobody leaves one of those with days.
   if not has_days {
-    freed = hire.free_proposed_days_of(builder_id, today)
+    freed = free_proposed_days_of(edit hire, builder_id, today)
     hire.builders.retain(builder => builder.id != builder_id)
     prove not rules.is_in(hire, builder_id)
     prove if hire.proposal is some(left) {

@@ -6,7 +6,7 @@ import ./account
 import ./clock
 import ./hire { Hire }
 import ./news { Fact, News, Occasion, Turn }
-import ./proposal { Proposal }
+import ./proposal { Proposal, open_proposal }
 import ./state { State }
 
 pub data Letter { subject: Text, text: Text }
@@ -129,7 +129,7 @@ fn words_for_turn(hire: Hire, id: Str, turn: Turn, now: Moment) -> Letter? {
   stands = "so the booking stands. Your share is still {money(due)}."
   (subject, text): (Text, Text) = match turn {
     :made(proposal_id) | :changed(proposal_id) | :all_agreed(proposal_id) => {
-      proposal = try hire.open_proposal(clock.today_in(hire.details.region, now))
+      proposal = try open_proposal(hire, clock.today_in(hire.details.region, now))
       return if proposal.id == proposal_id {
         words_while_open(hire, proposal, id, turn)
       } else {
@@ -153,16 +153,16 @@ fn words_for_turn(hire: Hire, id: Str, turn: Turn, now: Moment) -> Letter? {
 }
 
 fn words_while_open(hire: Hire, proposal: Proposal, id: Str, turn: Turn) -> Letter? {
-  (price, last_day) = (hire.quote_for(proposal), wording.date(hire.last_day_for(proposal)))
+  (price, last_day) = (proposal.quote(hire), wording.date(proposal.last_day(hire)))
   if turn is :all_agreed(_) {
-    if not hire.have_all_agreed_to(proposal) { return none }
+    if not proposal.has_everyone_agreed(hire) { return none }
     return Letter {
       subject: "A change to your hire is ready to confirm",
       text: "Everyone has agreed to the proposal, which comes to {money(price.total)}. Check with the supplier, and confirm it by {last_day}.",
     }
   }
 
-  if proposal.agreed.has(id) or not hire.deciders_of(proposal).has(id) { return none }
+  if proposal.agreed.has(id) or not proposal.deciders(hire).has(id) { return none }
   opening = if turn is :made(_) {
     "A change to the booking has been proposed."
   } else {

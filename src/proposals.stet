@@ -1,4 +1,5 @@
-// Changing a booked hire, which takes a proposal that everyone it touches has agreed to.
+// The calls for changing a booked hire, which takes a proposal that everyone it touches has agreed
+// to. proposal.stet works out what each does to the hire, and these save that and send the mail.
 import calls { Seen }
 import time { Date }
 import server/backend { Tx, User }
@@ -14,7 +15,9 @@ import ./event { Happening }
 import ./hire { Hire }
 import ./news { Turn }
 import ./notices
-import ./proposal { Freed, Outcome, Proposal }
+import ./proposal {
+  Freed, Outcome, Proposal, adopt, change_proposed_days, open_proposal, proposed_days,
+}
 import ./rules
 import ./state { State }
 
@@ -57,7 +60,8 @@ export mutation change(
 
   today = clock.today_in(saved.details.region, tx.now)
   var hire = copy saved
-  revised = hire.change_proposed_days(
+  revised = change_proposed_days(
+    edit hire,
     user.id,
     claiming,
     giving_up,
@@ -68,7 +72,7 @@ export mutation change(
   }
 
   (earlier, outcome) = revised else return
-  later = hire.proposed_days()
+  later = proposed_days(hire)
   what = Happening.proposed(days.only_in(later, earlier), days.only_in(earlier, later), outcome)
   prove rules.may_be_edited(saved, hire, user.id)
   changes.save(edit db, edit tx, id, hire, what)
@@ -95,7 +99,7 @@ export mutation agree(user: User, edit db: State, edit tx: Tx, seen: Seen<Terms>
   var hire = access.hire(db, user, id)
   spec saved = hire
   var proposal = as_seen(hire, seen, tx.now)
-  if not hire.deciders_of(proposal).has(user.id) {
+  if not proposal.deciders(hire).has(user.id) {
     fail calls.invalid("You have no days, so there's nothing for you to agree to.")
   }
 
@@ -106,7 +110,7 @@ export mutation agree(user: User, edit db: State, edit tx: Tx, seen: Seen<Terms>
   prove rules.each_agrees_to_a_proposal_themselves(saved, hire, user.id)
   prove rules.may_be_edited(saved, hire, user.id)
   changes.save(edit db, edit tx, id, hire, :agreed_to_proposal(price.due_from(user.id)), seen: seen)
-  if hire.have_all_agreed_to(proposal) {
+  if proposal.has_everyone_agreed(hire) {
     notices.queue(
       edit db,
       edit tx,
@@ -158,7 +162,7 @@ export mutation turn_down(user: User, edit db: State, edit tx: Tx, seen: Seen<Te
     edit db,
     edit tx,
     id,
-    hire.deciders_of(proposal),
+    proposal.deciders(hire),
     hire.quote(),
     share => :turned_down(share),
   )
@@ -170,7 +174,7 @@ export mutation confirm(user: User, edit db: State, edit tx: Tx, seen: Seen<Term
   saved = access.organised_hire(db, user, id)
   proposal = as_seen(saved, seen, tx.now)
   price = fair_price(db, saved, proposal)
-  if not saved.have_all_agreed_to(proposal) {
+  if not proposal.has_everyone_agreed(saved) {
     fail calls.invalid("It can't be confirmed until everyone who has a day has agreed.")
   }
 
@@ -179,14 +183,14 @@ export mutation confirm(user: User, edit db: State, edit tx: Tx, seen: Seen<Term
   }
 
   var hire = copy saved
-  hire.adopt(proposal)
+  adopt(edit hire, proposal)
   prove rules.changes_a_booking(saved, hire)
   prove rules.is_confirmed_by_consent(saved, hire, user.id)
   prove rules.may_be_edited(saved, hire, user.id)
   prove rules.a_change_keeps_the_past(saved, hire, tx.now)
   prove if rules.is_whole(saved) { rules.is_whole(hire) }
   changes.save(edit db, edit tx, id, hire, :confirmed(saved.quote().total, price.total), seen: seen)
-  tell_shares(edit db, edit tx, id, saved.deciders_of(proposal), price, share => {
+  tell_shares(edit db, edit tx, id, proposal.deciders(saved), price, share => {
     if hire.is_booked { :confirmed(share) } else { :called_off }
   })
 }
@@ -207,7 +211,7 @@ fn as_seen(hire: Hire, seen: Seen<Terms>, now: Moment) -> Proposal {
   }
 
   today = clock.today_in(hire.details.region, now)
-  proposal = hire.open_proposal(today) else {
+  proposal = open_proposal(hire, today) else {
     has_lapsed = hire.proposal is not none or hire.lapsed_after is not none
     fail calls.invalid(
       if has_lapsed { "That proposal has lapsed." } else { "That proposal has ended." }
@@ -229,10 +233,10 @@ fn as_seen(hire: Hire, seen: Seen<Terms>, now: Moment) -> Proposal {
 
 fn fair_price(db: State, hire: Hire, proposal: Proposal) -> Quote {
   claim if succeeds {
-    hire.quote_for(proposal).shares.all(share => share.pays <= share.alone)
+    proposal.quote(hire).shares.all(share => share.pays <= share.alone)
   }
 
-  price = hire.quote_for(proposal)
+  price = proposal.quote(hire)
   if price.worse_off().first() is some(share) {
     reason = wording.over_alone(account.name_of(db, share.builder_id), share.pays, share.alone)
     fail calls.invalid("This proposal can't go ahead. {reason}")
@@ -256,7 +260,7 @@ fn announce(edit db: State, edit tx: Tx, id: Str, hire: Hire, outcome: Outcome) 
 
   if hire.proposal is some(proposal) {
     turn: Turn = if outcome is :made { :made(proposal.id) } else { :changed(proposal.id) }
-    notices.queue(edit db, edit tx, id, hire.deciders_of(proposal), :proposal(turn))
+    notices.queue(edit db, edit tx, id, proposal.deciders(hire), :proposal(turn))
   } else {
     tell_shares(edit db, edit tx, id, hire.holder_ids(), hire.quote(), share => :withdrawn(share))
   }

@@ -4,7 +4,7 @@ import ../share/details { Region }
 import ./event { Happening, Revision, Swap }
 import ./hire { Builder, Payment }
 import ./news { Fact, Item, News }
-import ./proposal { Proposal }
+import ./proposal { Proposal, adopt, propose }
 import ./samples { digger, march }
 
 const usual_time = march(2).start_of_day()  // That's 11 am in Sydney.
@@ -289,7 +289,7 @@ test "removing someone who has proposed days clears even the organiser's agreeme
 
 fn confirmed(hire: Hire) -> Hire {
   var changed = copy hire
-  changed.adopt(hire.proposal else panic("there's a proposal"))
+  adopt(edit changed, hire.proposal else panic("there's a proposal"))
   changed
 }
 
@@ -324,7 +324,7 @@ test "no confirmed change leaves someone paying more than they would have alone"
   hire.details.rates.delivery = 500
   hire.holders[march(10)] = "cy"
   day = each(9, 10)
-  _ = hire.propose("p", sample_hire().holders, march(day))
+  _ = propose(edit hire, "p", sample_hire().holders, march(day))
   if edit hire.proposal is some(proposal) { proposal.agreed = ["bo", "cy"] }
   expect allows_step("ann", hire, confirmed(hire), day) == (day == 9)
 }
