@@ -1,17 +1,14 @@
-// Claiming days and giving them up.
+// The calls for claiming days and giving them up, in a hire that isn't booked.
 import calls { Seen }
 import time { Date }
 import server/backend { Tx, User }
 import ../share/overview { Terms }
-import ../share/quote { Holders }
-import ../share/wording
 import ./access
-import ./account
 import ./agreement
 import ./changes
 import ./clock
 import ./event { Happening }
-import ./hire { DayRefusal }
+import ./holdings
 import ./rules
 import ./state { State }
 
@@ -28,15 +25,15 @@ export mutation change(
   saved.check_not_booked()
   var hire = copy saved
   today = clock.today_in(saved.details.region, tx.now)
-  hire.change_days(user.id, claiming, giving_up, today) catch refusal {
-    fail calls.invalid("{explain(db, refusal)}, so your days weren't changed.")
+  holdings.change(edit hire, user.id, claiming, giving_up, today) catch refusal {
+    fail calls.invalid("{holdings.explain(db, refusal)}, so your days weren't changed.")
   }
 
   if hire.holders == saved.holders { return }
   cleared = hire.clear_agreement()
   what = Happening.changed_days(
-    only_in(hire.holders, saved.holders),
-    only_in(saved.holders, hire.holders),
+    holdings.only_in(hire.holders, saved.holders),
+    holdings.only_in(saved.holders, hire.holders),
   )
   prove rules.may_be_edited(saved, hire, user.id)
   prove every day, _ in hire.holders {
@@ -66,16 +63,4 @@ export mutation change_and_agree(
 
   change(user, edit db, edit tx, seen.value.id, claiming, giving_up)
   agreement.agree(user, edit db, edit tx, seen)
-}
-
-pub fn only_in(holders: Holders, other: Holders) -> List<Date> {
-  holders.keys().filter(day => not other.has(day)).sorted()
-}
-
-pub fn explain(db: State, refusal: DayRefusal) -> Text {
-  match refusal {
-    :held(day, holder) => "{wording.date(day)} is held by {account.name_of(db, holder)}"
-    :passed(day) => "{wording.date(day)} has already passed"
-    :outside_period(day) => "{wording.date(day)} is outside this hire's dates"
-  }
 }

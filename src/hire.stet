@@ -128,90 +128,3 @@ pub fn Hire.check_terms(self, seen: Seen<Terms>) {
 pub fn Hire.has_begun(self, today: Date) -> Bool {
   @holders.any((day, _) => day <= today) or not @past.is_empty()
 }
-
-pub type DayRefusal = held(day: Date, holder: Text) | passed(Date) | outside_period(Date)
-
-// A day that's in both lists is claimed.
-pub fn Hire.change_days(
-  edit self,
-  builder_id: Str,
-  claiming: [Date],
-  giving_up: [Date],
-  today: Date,
-) {
-  spec held = old @holders
-  claim succeeds
-    == ((every day in giving_up { (held.get(day) else builder_id) == builder_id })
-      and every day in claiming { (old self).can_have(builder_id, day, today) })
-
-  // Those days change as asked, and nothing else does.
-  claim identical(self, Hire { ..old self, holders: @holders })
-  claim if succeeds {
-    every day: Date {
-      if claiming.has(day) {
-        @holders.get(day) == builder_id
-      } else if giving_up.has(day) {
-        not @holders.has(day)
-      } else {
-        @holders.get(day) == held.get(day)
-      }
-    }
-  }
-
-  // Nobody else gains or loses a day.
-  claim every day, holder in held { holder == builder_id or @holders.get(day) == holder }
-  claim every day, holder in @holders {
-    held.get(day) == holder or (holder == builder_id and not held.has(day))
-  }
-
-  for at, day in giving_up {
-    invariant every i in 0..at { (held.get(giving_up[i]) else builder_id) == builder_id }
-
-    @check_not_anothers(builder_id, day)
-  }
-
-  for at, day in claiming {
-    invariant every i in 0..at { @can_have(builder_id, claiming[i], today) }
-
-    @check_not_anothers(builder_id, day)
-    if @holders.has(day) { continue }
-    if not @details.period.has(day) { fail DayRefusal.outside_period(day) }
-    if day < today { fail DayRefusal.passed(day) }
-  }
-
-  @holders.retain((day, _) => not giving_up.has(day))
-  spec kept = @holders
-  for at, day in claiming {
-    invariant every other: Date {
-      if claiming[..at].has(other) {
-        @holders.get(other) == builder_id
-      } else {
-        @holders.get(other) == kept.get(other)
-      }
-    }
-
-    @holders[day] = builder_id
-  }
-}
-
-spec fn Hire.can_have(self, builder_id: Str, day: Date, today: Date) -> Bool {
-  match @holders.get(day) {
-    some(holder) => holder == builder_id
-    none => today <= day and @details.period.first <= day <= @details.period.last
-  }
-}
-
-fn Hire.check_not_anothers(self, builder_id: Str, day: Date) {
-  if @holders.get(day) is some(holder) and holder != builder_id {
-    fail DayRefusal.held(day, holder)
-  }
-}
-
-pub fn Hire.free_days_of(edit self, builder_id: Str) {
-  spec held = old @holders
-  claim identical(self, Hire { ..old self, holders: @holders })
-  claim every day, holder in held { holder == builder_id or @holders.get(day) == holder }
-  claim every day, holder in @holders { holder != builder_id and held.get(day) == holder }
-
-  @holders.retain((_, holder) => holder != builder_id)
-}

@@ -8,6 +8,7 @@ import ./changes
 import ./clock
 import ./event { Happening }
 import ./hire { Hire }
+import ./holdings
 import ./notices
 import ./proposal { Freed, free_proposed_days_of }
 import ./proposals
@@ -166,7 +167,7 @@ fn take_out(edit hire: Hire, builder_id: Str, today: Date) -> (List<Text>, Freed
   }
 
   hire.builders.retain(builder => builder.id != builder_id)
-  hire.free_days_of(builder_id)
+  holdings.free_days_of(edit hire, builder_id)
   cleared = hire.clear_agreement()
   prove hire.proposal?.holders == was.proposal?.holders
     and hire.proposal?.past == was.proposal?.past

@@ -3,7 +3,8 @@
 import time { Date }
 import ../share/past { Past }
 import ../share/quote { Holders, Quote }
-import ./hire { DayRefusal, Hire }
+import ./hire { Hire }
+import ./holdings { DayRefusal }
 import ./rules
 import ./schedule { Schedule, lapses_after }
 
@@ -143,7 +144,7 @@ fn proposed_days_after(
 
   if giving_up.first_where(day => day < today) is some(day) { fail DayRefusal.passed(day) }
   var draft = Hire { ..hire, holders: proposed_days(hire) }
-  draft.change_days(builder_id, claiming, giving_up, today)
+  holdings.change(edit draft, builder_id, claiming, giving_up, today)
   draft.holders
 }
 

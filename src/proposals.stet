@@ -10,9 +10,9 @@ import ./access
 import ./account
 import ./changes
 import ./clock
-import ./days
 import ./event { Happening }
 import ./hire { Hire }
+import ./holdings
 import ./news { Turn }
 import ./notices
 import ./proposal {
@@ -68,12 +68,13 @@ export mutation change(
     today,
     tx.new_id(),
   ) catch refusal {
-    fail calls.invalid("{days.explain(db, refusal)}, so nothing was proposed.")
+    fail calls.invalid("{holdings.explain(db, refusal)}, so nothing was proposed.")
   }
 
   (earlier, outcome) = revised else return
   later = proposed_days(hire)
-  what = Happening.proposed(days.only_in(later, earlier), days.only_in(earlier, later), outcome)
+  what =
+    Happening.proposed(holdings.only_in(later, earlier), holdings.only_in(earlier, later), outcome)
   prove rules.may_be_edited(saved, hire, user.id)
   changes.save(edit db, edit tx, id, hire, what)
   announce(edit db, edit tx, id, hire, outcome)

@@ -3,6 +3,7 @@
 import ../share/details { Region }
 import ./event { Happening, Revision, Swap }
 import ./hire { Builder, Payment }
+import ./holdings
 import ./news { Fact, Item, News }
 import ./proposal { Proposal, adopt, propose }
 import ./samples { digger, march }
@@ -144,7 +145,7 @@ test "only a builder who changes their own days can agree in the same change, an
 
   expect not allows("ann", saved: saved, hire => {
     _ = hire.builders.pop()
-    hire.free_days_of("bo")
+    holdings.free_days_of(edit hire, "bo")
     hire.agreed = ["ann"]
   })
 }
