@@ -51,7 +51,7 @@ For every save, even by code that's added later, but not for what an earlier rel
 For saving and agreeing in one tap (src/days.stet and src/proposals.stet):
 - Once it has succeeded, the hire or its proposal has the days that the request named, and that builder has agreed. That a refusal or a crash saves neither comes from the store, and is only tested here.
 
-For the figures that the server sends (src/hire.stet, src/hires.stet and src/home.stet):
+For the figures that the server sends (src/balances.stet, src/hires.stet and src/home.stet):
 - A hire's page gets its saved days and rates, and their price. What it's told is due from each builder is their share, and what they've paid is the sum of their records. The home screen gets the same share.
 - It gets the saved proposal's days and their price, unless a day has passed on which that differs from the booking. The last day to confirm it is the first such day. That the page is sent that date, and who has agreed, is only tested.
 - Nobody is billed twice. What's due from everyone and the organiser's own share add up to the total.

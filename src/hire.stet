@@ -1,13 +1,13 @@
-// One shared hire, as it's saved.
+// One shared hire, as it's saved. holdings.stet changes its days, balances.stet works out what's
+// owed, and proposal.stet changes it once it's booked.
 import calls { Seen }
 import time { Date }
 import ../share/details { Details, ShortText }
-import ../share/overview { Balance, Terms }
+import ../share/overview { Terms }
 import ../share/past { Past }
-import ../share/quote { Holders, Quote, are_distinct, share_in }
+import ../share/quote { Holders, Quote }
 import ./news { Label }
 import ./proposal { Proposal }
-import ./rules
 
 // `site` is where the machine has to go on their days, such as a lot number.
 pub data Builder { id: Text, site: ShortText = "" }
@@ -52,56 +52,6 @@ pub fn Hire.quote(self) -> Quote { quote.quote(@details.rates, @holders, @past) 
 
 pub fn Hire.paid_by(self, builder_id: Str) -> Int {
   @payments.filter(payment => payment.builder_id == builder_id).sum(payment => payment.cents)
-}
-
-// There's one for each builder who has a share or has made a payment, apart from the organiser.
-pub fn Hire.balances(self, hire_id: Str) -> List<Balance> {
-  spec price = quote.quote(@details.rates, @holders, @past)
-  spec shares = price.shares
-  claim every balance in result {
-    balance.hire_id == hire_id
-      and balance.builder_id != @organiser_id
-      and balance.due == share_in(shares, balance.builder_id)
-      and balance.paid
-        == @payments.sum(it => if it.builder_id == balance.builder_id { it.cents } else { 0 })
-  }
-
-  claim every builder in @builders {
-    builder.id == @organiser_id
-      or result.any(it => it.builder_id == builder.id)
-      or (share_in(shares, builder.id) == 0 and @paid_by(builder.id) == 0)
-  }
-
-  // Nobody is asked twice, and with the organiser's own share it all comes to the total.
-  claim if rules.is_whole(self) {
-    are_distinct(result.map(balance => balance.builder_id))
-      and result.sum(balance => balance.due) + share_in(shares, @organiser_id) == price.total
-  }
-
-  priced = @quote()
-  ids = @builders.map(builder => builder.id)
-  payers = ids.filter(id => id != @organiser_id and (@has_records(id) or @has_days(id)))
-  prove if rules.is_whole(self) { are_distinct(ids) }
-  prove if rules.is_whole(self) { are_distinct(payers) }
-  prove if rules.is_whole(self) {
-    payers.sum(id => share_in(shares, id)) + share_in(shares, @organiser_id) == priced.total
-  } by {
-    prove every share in shares { @has_days(share.builder_id) }
-    prove every share in shares { ids.has(share.builder_id) }
-    quote.shares_are_all_counted(shares, payers + [@organiser_id])
-  }
-
-  payers.map(id => Balance {
-    hire_id,
-    builder_id: id,
-    due: priced.due_from(id),
-    paid: @paid_by(id),
-    has_records: @has_records(id),
-  })
-}
-
-fn Hire.has_records(self, builder_id: Str) -> Bool {
-  @payments.any(it => it.builder_id == builder_id)
 }
 
 // Call this before changing the days, the rates or who has agreed.

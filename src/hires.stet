@@ -8,6 +8,7 @@ import ../share/quote { Quote, share_in }
 import ../share/wording
 import ./access
 import ./account
+import ./balances
 import ./changes
 import ./clock
 import ./event { Revision, Swap }
@@ -40,7 +41,7 @@ export query one(user: User, db: State, now: Now, id: Text) -> Overview {
     agreed: hire.agreed,
     is_booked: hire.is_booked,
     has_begun: hire.has_begun(today),
-    balances: hire.balances(id),
+    balances: balances.of(hire, id),
     proposal,
     lapsed_after,
     my_id: user.id,
@@ -61,7 +62,7 @@ spec fn shows(shown: Overview, saved: Hire) -> Bool {
     and (not saved.past.suits(saved.holders) or shown.has_sound_plan())
     and (every id: Text { shown.quote.due_from(id) == share_in(shares, id) })
     and shows_proposal(shown.proposal, saved, shown.today)
-    and identical(shown.balances, saved.balances(shown.id))
+    and identical(shown.balances, balances.of(saved, shown.id))
     and (not rules.is_whole(saved)
       or shown.balances.sum(balance => balance.due) + shown.quote.due_from(shown.organiser_id)
         == total)
@@ -85,10 +86,7 @@ fn proposal_in(user: User, hire: Hire, today: Date) -> (Proposed?, Date?) {
   if last_day < today { return (none, last_day) }
   Proposal { holders, past, agreed, .. } = proposal
   may_turn_down = access.may_turn_down(user, hire, proposal)
-  (
-    Proposed { holders, past, quote: proposal.quote(hire), agreed, last_day, may_turn_down },
-    none,
-  )
+  (Proposed { holders, past, quote: proposal.quote(hire), agreed, last_day, may_turn_down }, none)
 }
 
 fn neighbours(db: State, hire: Hire) -> List<Neighbour> {

@@ -4,6 +4,7 @@ import calls { Seen }
 import server/backend { Tx, User }
 import ../share/overview { Balance }
 import ./access
+import ./balances
 import ./changes
 import ./hire { Hire, Payment }
 import ./notices
@@ -14,7 +15,7 @@ import ./state { State }
 export mutation settle(user: User, edit db: State, edit tx: Tx, seen: Seen<Balance>) {
   id = seen.value.hire_id
   var hire = access.organised_hire(db, user, id)
-  balance = confirmed(hire, seen)
+  balance = as_seen(hire, seen)
   if not balance.can_settle(hire.is_booked) {
     fail calls.invalid("Nothing is due from them at the moment.")
   }
@@ -27,7 +28,7 @@ export mutation settle(user: User, edit db: State, edit tx: Tx, seen: Seen<Balan
 export mutation undo(user: User, edit db: State, edit tx: Tx, seen: Seen<Balance>) {
   id = seen.value.hire_id
   var hire = access.organised_hire(db, user, id)
-  balance = confirmed(hire, seen)
+  balance = as_seen(hire, seen)
   at = hire.payments.find_last_where(payment => payment.builder_id == balance.builder_id)
     else fail calls.invalid("No payment has been recorded for them.")
   proof rules.undoing_keeps_whole(hire, at)
@@ -38,10 +39,10 @@ export mutation undo(user: User, edit db: State, edit tx: Tx, seen: Seen<Balance
 
 // The saved balance, if it's still what the organiser saw. That stops a payment being recorded
 // twice.
-fn confirmed(hire: Hire, seen: Seen<Balance>) -> Balance {
+fn as_seen(hire: Hire, seen: Seen<Balance>) -> Balance {
   claim if succeeds { hire.has_builder(result.builder_id) }
 
-  balance = hire.balances(seen.value.hire_id)
+  balance = balances.of(hire, seen.value.hire_id)
       .first_where(it => it.builder_id == seen.value.builder_id)
     else fail calls.invalid("They have nothing to pay in this hire.")
   seen.check_unchanged(balance, message: "What they owe has just changed. Check it, and try again.")
