@@ -1,5 +1,6 @@
 // An entry in a hire's history, as it's saved. Amounts are in cents.
 import time { Date }
+import ../share/details { Details }
 import ../share/rates { Rates }
 import ./proposal { Freed, Outcome }
 
@@ -19,6 +20,15 @@ pub data Revision {
   supplier: Swap? = none,
   new_rates: Rates? = none,
   is_new_pay_to: Bool = false,
+}
+
+pub fn Revision.between(was: Details, now: Details) -> Revision {
+  Revision {
+    machine: Swap.between(was.machine, now.machine),
+    supplier: Swap.between(was.supplier, now.supplier),
+    new_rates: if now.rates == was.rates { none } else { now.rates },
+    is_new_pay_to: now.pay_to != was.pay_to,
+  }
 }
 
 pub type Happening =

@@ -2,16 +2,16 @@
 import calls { Edit }
 import time { Date }
 import server/backend { Now, Tx, User }
-import ../share/details { Details, Region }
+import ../share/details { Details, Period, Region }
 import ../share/overview { Neighbour, Overview, Proposed }
-import ../share/quote { Quote, share_in }
+import ../share/quote { Holders, Quote, share_in }
 import ../share/wording
 import ./access
 import ./account
 import ./balances
 import ./changes
 import ./clock
-import ./event { Revision, Swap }
+import ./event { Revision }
 import ./hire { Builder, Hire }
 import ./notices
 import ./proposal { Proposal, note_lapse, proposed_days }
@@ -121,29 +121,12 @@ export mutation update(
   var hire = access.organised_hire(db, user, id)
   spec saved = hire
   details = change.over(hire.details)
-  if hire.holders.keys().first_where(day => not details.period.has(day)) is some(day) {
-    fail calls.invalid("{wording.date(day)} is claimed, so the dates have to include it.")
-  }
-
   if details == hire.details { return details }
   note_lapse(edit hire, clock.today_in(hire.details.region, tx.now))
-  if proposed_days(hire).keys().first_where(day => not details.period.has(day)) is some(day) {
-    fail calls.invalid("{wording.date(day)} is proposed, so the dates have to include it.")
-  }
+  check_edit(hire, details, tx.now)
 
-  if details.period != hire.details.period { check_not_over(details, tx.now) }
-  check_stays_begun(hire, details.region, tx.now)
-  check_days_stay_passed(hire, details.region, tx.now)
-  has_new_rates = details.rates != hire.details.rates
-  if has_new_rates { hire.check_not_booked() }
-  cleared = if has_new_rates { hire.clear_agreement() } else { [] }
-  revision = Revision {
-    machine: Swap.between(hire.details.machine, details.machine),
-    supplier: Swap.between(hire.details.supplier, details.supplier),
-    new_rates: if has_new_rates { details.rates } else { none },
-    is_new_pay_to: details.pay_to != hire.details.pay_to,
-  }
-
+  revision = Revision.between(hire.details, details)
+  cleared = if revision.new_rates is none { [] } else { hire.clear_agreement() }
   hire.details = copy details
   prove rules.may_be_edited(saved, hire, user.id)
   changes.save(edit db, edit tx, id, hire, :revised(revision), cleared: cleared)
@@ -165,23 +148,37 @@ fn announce(edit db: State, edit tx: Tx, id: Str, holder_ids: [Text], revision: 
   if is_new_pay_to { notices.queue(edit db, edit tx, id, holder_ids, :new_pay_to) }
 }
 
-// Just after midnight, it's still yesterday further west, where the hire could be reopened.
-fn check_stays_begun(hire: Hire, new_region: Region, now: Moment) {
-  has_begun = hire.is_booked and hire.has_begun(clock.today_in(hire.details.region, now))
-  if has_begun and not hire.has_begun(clock.today_in(new_region, now)) {
-    fail calls.invalid(
-      "Its first day has begun, but not yet in that state. Try again in the morning."
-    )
+// An edit that's wrong in several ways is refused for the first of these.
+fn check_edit(hire: Hire, edited: Details, now: Moment) {
+  check_dates_include(edited.period, hire.holders, "claimed")
+  check_dates_include(edited.period, proposed_days(hire), "proposed")
+  if edited.period != hire.details.period { check_not_over(edited, now) }
+  check_days_stay_passed(hire, edited.region, now)
+  if edited.rates != hire.details.rates { hire.check_not_booked() }
+}
+
+fn check_dates_include(period: Period, holders: Holders, held_as: Str) {
+  if holders.keys().first_where(day => not period.has(day)) is some(day) {
+    fail calls.invalid("{wording.date(day)} is {held_as}, so the dates have to include it.")
   }
 }
 
-// Further west, a proposal could change a day that has passed, or outlive its last day.
+// Just after midnight, it's still yesterday further west. There a booking that has begun could be
+// reopened, and a proposal could change a day that has passed, or outlive its last day.
 fn check_days_stay_passed(hire: Hire, new_region: Region, now: Moment) {
   today = clock.today_in(hire.details.region, now)
-  is_at_stake = hire.is_booked and (hire.has_begun(today) or hire.proposal is not none)
-  if is_at_stake and clock.today_in(new_region, now) < today {
-    fail calls.invalid("It's still yesterday in that state. Try again in the morning.")
+  has_begun = hire.has_begun(today)
+  is_at_stake = hire.is_booked and (has_begun or hire.proposal is not none)
+  if not is_at_stake { return }
+  today_there = clock.today_in(new_region, now)
+  if today <= today_there { return }
+  reason = if has_begun and not hire.has_begun(today_there) {
+    "Its first day has begun, but not yet in that state."
+  } else {
+    "It's still yesterday in that state."
   }
+
+  fail calls.invalid("{reason} Try again in the morning.")
 }
 
 fn check_not_over(details: Details, now: Moment) {
