@@ -4,6 +4,7 @@ import widgets/dialog
 import ../../share/overview { Overview }
 import ../../share/wording { money }
 import ../../src/agreement
+import ./agreeing { AgreeButton, progress }
 import ./stray_taps
 
 // While days are pending the page shows two prices, so nothing can be decided.
@@ -18,7 +19,8 @@ pub view NextStep(hire: Overview, has_pending_days: Bool) {
 view Deciding(hire: Overview, has_pending_days: Bool) {
   live decision = calls.deciding_on(hire.terms())
   live share = money(hire.quote.due_from(hire.my_id))
-  live must_agree = hire.yet_to_agree().any(builder => builder.id == hire.my_id)
+  live waiting = hire.yet_to_agree()
+  live must_agree = @waiting.any(builder => builder.id == hire.my_id)
   live must_book = hire.may_organise and hire.has_everyone_agreed()
 
   <section class="card next-step" class.urgent={@must_agree or @must_book} aria-label="Next step">
@@ -32,7 +34,14 @@ view Deciding(hire: Overview, has_pending_days: Bool) {
       } else {
         <h2>"Pick the days that you need"</h2>
       }
-      <p class="muted">{progress(hire)}</p>
+      <p class="muted">
+        if hire.holders.is_empty() {
+          "Nobody has claimed a day yet, so you have first choice."
+        } else {
+          if not @waiting.is_empty() { "{hire.agreed.size} of {hire.quote.shares.size} agreed. " }
+          {progress(hire, @waiting, "book it")}
+        }
+      </p>
       if hire.holders.any((day, _) => day < hire.today) {
         <p class="warning">
           "Some claimed days have passed. If the machine didn't come, their holders should give them up."
@@ -49,13 +58,11 @@ view Deciding(hire: Overview, has_pending_days: Bool) {
         </button>
       }
       if @must_agree {
-        <button
-          class="primary"
-          disabled={has_pending_days or stray_taps.is_too_soon}
+        <AgreeButton
+          share={@share}
+          has_pending_days={has_pending_days}
           on.click={await Server.agreement.agree(@decision.seen)}
-        >
-          "Agree to {@share}"
-        </button>
+        />
       }
       if @must_book { <BookButton hire={hire} disabled={has_pending_days}/> }
     </div>
@@ -111,21 +118,6 @@ view Booked(hire: Overview) {
     </div>
     if hire.may_organise and not hire.has_begun { <button on.click={reopen()}>"Reopen"</button> }
   </section>
-}
-
-fn progress(hire: Overview) -> Text {
-  if hire.holders.is_empty() {
-    return "Nobody has claimed a day yet, so you have first choice."
-  }
-
-  waiting: List<Text> =
-    hire.yet_to_agree().map(it => if it.id == hire.my_id { "you" } else { it.name })
-  if waiting.is_empty() {
-    if hire.may_organise { return "Everyone has agreed." }
-    return "Everyone has agreed. {hire.name_of(hire.organiser_id)} can now book it."
-  }
-
-  "{hire.agreed.size} of {hire.quote.shares.size} agreed. Waiting on {wording.list(waiting)}."
 }
 
 fn money_left(hire: Overview) -> Text {

@@ -1,11 +1,11 @@
 // The banner that says where a proposal stands, and what this builder has to do about it.
 import calls
 import widgets/dialog
-import ../../share/overview { Neighbour, Overview, Proposed }
+import ../../share/overview { Overview, Proposed }
 import ../../share/wording { money }
 import ../../src/proposals
+import ./agreeing { AgreeButton, progress }
 import ./proposal_cards { WorseOff }
-import ./stray_taps
 
 // `proposed` is the hire as `proposal` would have it. While days are pending the page shows another
 // price, so nothing can be agreed or confirmed.
@@ -40,7 +40,7 @@ pub view ProposalStep(
       }
       <WorseOff proposed={proposed}/>
       <p class="muted">
-        if @is_fair { "{progress(booked, @waiting)} " }
+        if @is_fair { "{progress(booked, @waiting, "confirm it")} " }
         "The last day to confirm it is {wording.date(proposal.last_day)}."
       </p>
     </div>
@@ -64,13 +64,11 @@ pub view ProposalStep(
         </button>
       }
       if @must_agree {
-        <button
-          class="primary"
-          disabled={has_pending_days or stray_taps.is_too_soon}
+        <AgreeButton
+          share={@share}
+          has_pending_days={has_pending_days}
           on.click={await Server.proposals.agree(@decision.seen)}
-        >
-          "Agree to {@share}"
-        </button>
+        />
       }
       if @must_confirm {
         <button
@@ -97,14 +95,4 @@ pub view ProposalStep(
       }
     </div>
   </section>
-}
-
-fn progress(booked: Overview, waiting: [Neighbour]) -> Text {
-  if waiting.is_empty() {
-    if booked.may_organise { return "Everyone has agreed." }
-    return "Everyone has agreed. {booked.name_of(booked.organiser_id)} can now confirm it."
-  }
-
-  names: List<Text> = waiting.map(it => if it.id == booked.my_id { "you" } else { it.name })
-  "Waiting on {wording.list(names)}."
 }
