@@ -30,7 +30,8 @@ pub fn of(hire: Hire, hire_id: Str) -> List<Balance> {
 
   priced = hire.quote()
   ids = hire.builders.map(builder => builder.id)
-  payers = ids.filter(id => id != hire.organiser_id and (has_records(hire, id) or hire.has_days(id)))
+  payers =
+    ids.filter(id => id != hire.organiser_id and (has_records(hire, id) or hire.has_days(id)))
   prove if rules.is_whole(hire) { are_distinct(ids) }
   prove if rules.is_whole(hire) { are_distinct(payers) }
   prove if rules.is_whole(hire) {

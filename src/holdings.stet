@@ -17,13 +17,7 @@ pub fn explain(db: State, refusal: DayRefusal) -> Text {
 }
 
 // A day that's in both lists is claimed.
-pub fn change(
-  edit hire: Hire,
-  builder_id: Str,
-  claiming: [Date],
-  giving_up: [Date],
-  today: Date,
-) {
+pub fn change(edit hire: Hire, builder_id: Str, claiming: [Date], giving_up: [Date], today: Date) {
   spec held = (old hire).holders
   claim succeeds
     == ((every day in giving_up { (held.get(day) else builder_id) == builder_id })

@@ -60,7 +60,12 @@ pub fn open_proposal(hire: Hire, today: Date) -> Proposal? {
 
 // Call this before changing what a proposal depends on, so that a lapsed one can't come back.
 pub fn note_lapse(edit hire: Hire, today: Date) {
-  claim identical(hire, Hire { ..old hire, proposal: hire.proposal, lapsed_after: hire.lapsed_after })
+  claim identical(hire, Hire {
+    ..old hire,
+    proposal: hire.proposal,
+    lapsed_after: hire.lapsed_after,
+  })
+
   claim identical(hire.proposal, rules.open_proposal(old hire, today))
   claim if hire.proposal is some(open) {
     identical(hire.proposal, (old hire).proposal)
@@ -90,7 +95,10 @@ pub fn change_proposed_days(
 ) -> (Holders, Outcome)? {
   spec was = old hire
   claim identical(hire, Hire { ..was, proposal: hire.proposal, lapsed_after: hire.lapsed_after })
-  claim if succeeds and result is not none and hire.proposal is some(made) { made.agreed.is_empty() }
+  claim if succeeds and result is not none and hire.proposal is some(made) {
+    made.agreed.is_empty()
+  }
+
   claim if succeeds and result is not none {
     rules.only_own_days_are_proposed(was, hire, builder_id, today)
   }
@@ -152,7 +160,10 @@ fn proposed_days_after(
 pub fn propose(edit hire: Hire, id: Str, holders: Holders, today: Date) -> Outcome {
   claim identical(hire, Hire { ..old hire, proposal: hire.proposal, lapsed_after: none })
   claim (hire.proposal is none) == (holders == hire.holders)
-  claim if hire.proposal is some(made) { identical(made.holders, holders) and made.agreed.is_empty() }
+  claim if hire.proposal is some(made) {
+    identical(made.holders, holders) and made.agreed.is_empty()
+  }
+
   claim if hire.proposal is some(made)
       and hire.past.suits(hire.holders)
       and rules.keeps_passed_holders(hire.holders, holders, today) {
@@ -163,7 +174,8 @@ pub fn propose(edit hire: Hire, id: Str, holders: Holders, today: Date) -> Outco
   hire.lapsed_after = none
   if holders == hire.holders { return :withdrawn }
   plan = hire.quote().plan
-  prove if hire.past.suits(hire.holders) and rules.keeps_passed_holders(hire.holders, holders, today) {
+  prove if hire.past.suits(hire.holders)
+      and rules.keeps_passed_holders(hire.holders, holders, today) {
     Past.of(plan, today).suits(holders)
       and (Past.of(plan, today).is_empty() or not holders.is_empty())
   } by {

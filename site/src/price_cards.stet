@@ -4,7 +4,7 @@ import extra/data_table
 import ../../share/overview { Overview }
 import ../../share/quote { Share }
 import ../../share/wording { money }
-import ./parts { BuilderName }
+import ./shares_table { SharesTable }
 import ./stays { Stay, stays_of }
 
 pub view YourShare(hire: Overview, is_preview: Bool) {
@@ -75,42 +75,33 @@ fn row_for(hire: Overview, share: Share) -> ShareRow {
 }
 
 pub view SharesCard(hire: Overview) {
-  var query = data_table.Query { page_size: 50 }  // That's room for every builder.
   live rows = hire.quote.shares.map(share => row_for(hire, share))
   live columns = [
-    data_table.column("name", "Builder", cell_class: "wrap"),
     data_table.column("days", "Days"),
     data_table.column("alone", "Alone"),
     data_table.column("pays", "Share"),
     data_table.column("saves", "Saves"),
   ]
-  live table = data_table.table(
-    @rows,
-    row => row.id,
-    @columns,
-    @query,
-    default_sort: "name",
-    on.query: @query = value,
-  )
 
   <section class="card stack shares">
     <h2>"Who pays what"</h2>
-    <data_table.Table
-      table={@table}
+    <SharesTable
+      hire={hire}
+      rows={@rows}
+      builder_id={row => row.id}
+      columns={@columns}
       label="Shares"
-      cards={false}
       empty="Nobody has claimed a day yet."
     >
-      view cell(row, field) {
+      view figure(row, field) {
         match field {
-          "name" => if hire.builder(row.id) is some(builder) { <BuilderName builder={builder}/> }
           "days" => "{row.days}"
           "alone" => "{money(row.alone)}"
           "pays" => <b>{money(row.pays)}</b>
           else => "{money(row.saves)}"
         }
       }
-    </data_table.Table>
+    </SharesTable>
     if hire.quote.saving() > 0 {
       (total, saving) = (hire.quote.total, hire.quote.saving())
       <p class="muted">

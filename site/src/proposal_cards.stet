@@ -4,8 +4,9 @@ import time { Date }
 import extra/data_table
 import ../../share/overview { Overview }
 import ../../share/wording { money }
-import ./parts { BuilderName, CopyButton }
+import ./parts { CopyButton }
 import ./run_sheet { order_text }
+import ./shares_table { SharesTable }
 
 pub fn changed_days(booked: Overview, proposed: Overview) -> List<Date> {
   days = booked.holders.keys() + proposed.holders.keys().filter(day => not booked.holders.has(day))
@@ -50,7 +51,6 @@ data ComparedRow { id: Text, name: Text, before: Int, after: Int, alone: Int }
 ComparedRow is Fields
 
 pub view ComparedSharesCard(booked: Overview, proposed: Overview) {
-  var query = data_table.Query { page_size: 50 }  // That's room for every builder.
   live rows = booked.holders_in_either(proposed).map(builder => ComparedRow {
     id: builder.id,
     name: builder.name,
@@ -60,32 +60,28 @@ pub view ComparedSharesCard(booked: Overview, proposed: Overview) {
   })
 
   live columns = [
-    data_table.column("name", "Builder", cell_class: "wrap"),
     data_table.column("before", "Booked"),
     data_table.column("after", "Proposed"),
     data_table.column("alone", "Alone"),
   ]
-  live table = data_table.table(
-    @rows,
-    row => row.id,
-    @columns,
-    @query,
-    default_sort: "name",
-    on.query: @query = value,
-  )
 
   <section class="card stack shares">
     <h2>"Who would pay what"</h2>
-    <data_table.Table table={@table} label="Shares before and after" cards={false}>
-      view cell(row, field) {
+    <SharesTable
+      hire={booked}
+      rows={@rows}
+      builder_id={row => row.id}
+      columns={@columns}
+      label="Shares before and after"
+    >
+      view figure(row, field) {
         match field {
-          "name" => if booked.builder(row.id) is some(builder) { <BuilderName builder={builder}/> }
           "before" => "{money(row.before)}"
           "after" => <b>{money(row.after)}</b>
           else => "{money(row.alone)}"
         }
       }
-    </data_table.Table>
+    </SharesTable>
     <p class="muted">
       "It's booked for {money(booked.quote.total)}, and would cost {money(proposed.quote.total)}. That's split in proportion to what each builder's new days would cost alone, and what's been paid counts toward it."
     </p>
