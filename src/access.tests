@@ -16,8 +16,8 @@ import ./people { invited }
 import ./payments
 import ./proposals
 import ./samples {
-  Street, propose, agree_to_proposal, confirm, turn_down, agree_now, book_now, busy_street,
-  claim_days, code_of, digger, let_in, overview, propose_and_agree, save_and_agree,
+  Street, agree_now, agree_to_proposal, ann_then_bo, book_now, claim_days, code_of, confirm, digger,
+  overview, propose, propose_and_agree, record_payment, save_and_agree, turn_down, undo_payment,
 }
 
 // This fails if a user can see or change what's another's, or use what's only for staff. It finds
@@ -51,7 +51,7 @@ test "nothing tells an outsider or an admin what's said in a hire, or whose days
     with scenarios {
   set_time_limit(5m)
   two_worlds.run(play, worlds => {
-    Street { id, ann, bo, cy } = busy_street()
+    Street { id, ann, bo, cy } = ann_then_bo(:claimed)
     (mal, admin, seen) = (joined("Mal"), signed_in("admin"), Seen.of(overview(ann, id).terms()))
     balance = Seen.of(overview(ann, id).balances[0])
     _ = worlds.secretly_either(
@@ -119,9 +119,9 @@ fn use_each_stage(organiser: TestClient, builder: TestClient, name: Str) {
   _ = builder.send(Server.crew.join(code_of(organiser, ended), ""))
   builder.send(Server.leaving.leave(ended))
   organiser.send(Server.leaving.delete(terms))
-  organiser.send(Server.payments.settle(Seen.of(overview(organiser, booked).balances[0])))
-  organiser.send(Server.payments.undo(Seen.of(overview(organiser, booked).balances[0])))
-  organiser.send(Server.payments.settle(Seen.of(overview(organiser, booked).balances[0])))
+  record_payment(organiser, booked)
+  undo_payment(organiser, booked)
+  record_payment(organiser, booked)
 }
 
 // List what a lower role may use after `except`, so that a route that's added later is refused too.

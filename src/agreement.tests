@@ -9,15 +9,15 @@ import ./hires
 import ./leaving
 import ./main { play }
 import ./samples {
-  Street, agree_now, book_now, booked_street, busy_street, claim_days, digger, edit_details,
-  hill_street, let_in, march, overview, street, wait_until,
+  Street, agree_now, ann_then_bo, bo_then_ann, book_now, claim_days, digger, edit_details, let_in,
+  march, no_days_yet, overview, wait_until,
 }
 
 with scenarios
 
 test "claiming a day or giving one up clears everyone's agreement, even if the total is the same" {
   play(() => {
-    Street { id, ann, bo, cy } = busy_street()
+    Street { id, ann, bo, cy } = ann_then_bo(:claimed)
     for builder in [copy ann, copy bo] { agree_now(builder, id) }
     expect overview(cy, id).agreed.size == 2
     if each(true, false) {
@@ -32,7 +32,7 @@ test "claiming a day or giving one up clears everyone's agreement, even if the t
 
 test "an agreement outlasts a newcomer, a refused claim and a save that changes nothing" {
   play(() => {
-    Street { id, ann, bo, cy } = busy_street()
+    Street { id, ann, bo, cy } = ann_then_bo(:claimed)
     agree_now(ann, id)
     agree_now(ann, id)
     _ = let_in(ann, id, "Di")
@@ -44,7 +44,7 @@ test "an agreement outlasts a newcomer, a refused claim and a save that changes 
 
 test "nobody agrees to a price that they weren't shown, or without days of their own" {
   play(() => {
-    Street { id, ann, bo, cy } = busy_street()
+    Street { id, ann, bo, cy } = ann_then_bo(:claimed)
     agreeing = Server.agreement.agree(Seen.of(overview(ann, id).terms()))
     expect cy.send(agreeing) fails e and e.message.contains("You have no days")
     expect joined("Mal").send(agreeing) fails e and e.kind is :not_found
@@ -56,7 +56,7 @@ test "nobody agrees to a price that they weren't shown, or without days of their
 
 test "nobody agrees or books at rates that they weren't shown" {
   play(() => {
-    Street { id, ann, bo, .. } = busy_street()
+    Street { id, ann, bo, .. } = ann_then_bo(:claimed)
     seen = Seen.of(overview(ann, id).terms())
     var dearer = digger()
     dearer.rates.delivery = 150.01
@@ -72,7 +72,7 @@ test "nobody agrees or books at rates that they weren't shown" {
 
 test "a price that was shown still holds once a day has been given up and claimed again" {
   play(() => {
-    Street { id, ann, bo, .. } = busy_street()
+    Street { id, ann, bo, .. } = ann_then_bo(:claimed)
     shown = overview(bo, id)
     ann.send(Server.days.change(id, [], [march(8)]))
     claim_days(ann, id, [8])
@@ -83,7 +83,7 @@ test "a price that was shown still holds once a day has been given up and claime
 
 test "an agreement that races with a change of days never stands" {
   play(() => {
-    Street { id, ann, cy, .. } = busy_street()
+    Street { id, ann, cy, .. } = ann_then_bo(:claimed)
     agreeing = Server.agreement.agree(Seen.of(overview(ann, id).terms()))
     simulate(only: [], () => {
       _ = tasks.map_index(2, i => {
@@ -97,7 +97,7 @@ test "an agreement that races with a change of days never stands" {
 
 test "only the organiser books, and only when there are days and their holders have agreed" {
   play(() => {
-    Street { id, ann, bo, .. } = street()
+    Street { id, ann, bo, .. } = no_days_yet()
     expect book_now(ann, id) fails e and e.message == "Nobody has claimed a day yet."
     claim_days(bo, id, [8])
     expect book_now(ann, id) fails e
@@ -112,7 +112,7 @@ test "only the organiser books, and only when there are days and their holders h
 
 test "a booked hire is fixed until it's reopened" {
   play(() => {
-    Street { id, ann, bo, cy } = booked_street()
+    Street { id, ann, bo, cy } = ann_then_bo(:booked)
     var dearer = digger()
     dearer.rates.weekly = 2_000
     expect claim_days(cy, id, [11]) fails e and e.message.contains("This hire is booked")
@@ -127,7 +127,7 @@ test "a booked hire is fixed until it's reopened" {
 
 test "if a booking races with a change of mind, exactly one of them wins" {
   play(() => {
-    Street { id, ann, bo, .. } = booked_street()
+    Street { id, ann, bo, .. } = ann_then_bo(:booked)
     ann.send(Server.agreement.reopen(id))
     simulate(only: [], () => {
       worked = tasks.map_index(2, i => {
@@ -147,7 +147,7 @@ test "if a booking races with a change of mind, exactly one of them wins" {
 
 test "builders agree, see who is left, and are asked again after a change" with test_tabs {
   play(() => {
-    Street { id, ann, bo, cy } = busy_street()
+    Street { id, ann, bo, cy } = ann_then_bo(:claimed)
     (tab, cys) = (ann.open_tab("/hires/{id}"), cy.open_tab("/hires/{id}"))
     expect tab.is_visible("0 of 2 agreed. Waiting on you and Bo.")
     tab.click("Agree to $619.23")
@@ -170,7 +170,7 @@ test "builders agree, see who is left, and are asked again after a change" with 
 
 test "a press on an old price is refused, and the new one is shown" with test_tabs {
   play(() => {
-    Street { id, ann, bo, .. } = busy_street()
+    Street { id, ann, bo, .. } = ann_then_bo(:claimed)
     tab = ann.open_tab("/hires/{id}")
     tab.set_network(:late_request(2s))
     tab.click("Agree to $619.23")
@@ -186,7 +186,7 @@ test "a press on an old price is refused, and the new one is shown" with test_ta
 
 test "nobody can agree while the page shows the price of unsaved days" with test_tabs {
   play(() => {
-    Street { id, ann, .. } = busy_street()
+    Street { id, ann, .. } = ann_then_bo(:claimed)
     tab = ann.open_tab("/hires/{id}")
     tab.click("Mon 22 Mar: Free")
     expect tab.is_disabled("Agree to $619.23")
@@ -200,7 +200,7 @@ test "nobody can agree while the page shows the price of unsaved days" with test
 
 test "the organiser books, and can reopen until the first day has begun" with test_tabs {
   play(() => {
-    Street { id, ann, bo, .. } = busy_street()
+    Street { id, ann, bo, .. } = ann_then_bo(:claimed)
     agree_now(bo, id)
     tab = ann.open_tab("/hires/{id}")
     expect not tab.is_visible("Mark as booked")
@@ -222,7 +222,7 @@ test "the organiser books, and can reopen until the first day has begun" with te
 
 test "a hire whose first day has passed can't be reopened" with test_tabs {
   play(() => {
-    Street { id, ann, .. } = booked_street()
+    Street { id, ann, .. } = ann_then_bo(:booked)
     wait(7 * 24h + 5h)
     expect ann.send(Server.agreement.reopen(id)) fails e
       and e.message.contains("first day has begun")
@@ -233,7 +233,7 @@ test "a hire whose first day has passed can't be reopened" with test_tabs {
 
 test "the organiser can't turn the clock back on a booking by moving it to another state" {
   play(() => {
-    Street { id, ann, .. } = booked_street()
+    Street { id, ann, .. } = ann_then_bo(:booked)
     in_perth = Details { ..digger(), region: :wa }
     _ = ann.send(Server.hires.update(id, Edit.of(digger(), in_perth)))
     _ = ann.send(Server.hires.update(id, Edit.of(in_perth, digger())))
@@ -254,7 +254,7 @@ test "the organiser can't turn the clock back on a booking by moving it to anoth
 test "until its first day it can be reopened, with a warning to put the order on hold"
     with test_tabs {
   play(() => {
-    Street { id, ann, .. } = hill_street()
+    Street { id, ann, .. } = bo_then_ann(:booked)
     wait_until(7, 23h + 59m)
     tab = ann.open_tab("/hires/{id}")
     tab.click("Reopen")
@@ -267,7 +267,7 @@ test "until its first day it can be reopened, with a warning to put the order on
 test "from the start of its first day it isn't reopened, so a builder still owes their share"
     with test_tabs {
   play(() => {
-    Street { id, ann, bo, .. } = hill_street()
+    Street { id, ann, bo, .. } = bo_then_ann(:booked)
     wait_until(8)
     expect ann.send(Server.agreement.reopen(id)) fails e
       and e.message.contains("first day has begun")
@@ -286,7 +286,7 @@ test "from the start of its first day it isn't reopened, so a builder still owes
 test "before booking, the organiser is told how long it can be reopened, or that it's for good"
     with test_tabs {
   play(() => {
-    (Street { id, ann, .. }, day) = (hill_street(is_booked: false), each(7, 8, 9))
+    (Street { id, ann, .. }, day) = (bo_then_ann(:agreed), each(7, 8, 9))
     wait_until(day)
     tab = ann.open_tab("/hires/{id}")
     expect tab.has_text(css(".next-step"), "Some claimed days have passed.") == (day == 9)
@@ -298,7 +298,7 @@ test "before booking, the organiser is told how long it can be reopened, or that
 
 test "on its first day, it isn't moved to a state where that day hasn't begun" {
   play(() => {
-    Street { id, ann, .. } = hill_street()
+    Street { id, ann, .. } = bo_then_ann(:booked)
     wait_until(8, 1h)  // It's then 10 pm on the 7th in Perth.
     expect edit_details(ann, id, it => it.region = :wa) fails e
       and e.message.contains("not yet in that state")

@@ -5,13 +5,13 @@ import ./account { join_by_form, joined, signed_in }
 import ./hires
 import ./history
 import ./main { play }
-import ./samples { Street, code_of, hill_street, let_in, mail_to, overview, street }
+import ./samples { Street, bo_then_ann, code_of, let_in, mail_to, no_days_yet, overview }
 
 with scenarios
 
 test "a link lets a neighbour in once, however often they use it" {
   play(() => {
-    Street { id, ann, bo, .. } = street()
+    Street { id, ann, bo, .. } = no_days_yet()
     expect bo.send(Server.crew.join(code_of(ann, id), "Elsewhere")) == id
     expect overview(bo, id).builders.map(it => "{it.name} {it.site}")
       == ["Ann ", "Bo Lot 2", "Cy Lot 3"]
@@ -21,7 +21,7 @@ test "a link lets a neighbour in once, however often they use it" {
 
 test "neither a stranger nor an admin can open a hire, or join by its id" {
   play(() => {
-    id = street().id
+    id = no_days_yet().id
     for outsider in [joined("Mal"), signed_in("admin")] {
       expect outsider.send(Server.hires.one(id)) fails e and e.kind is :not_found
       expect outsider.send(Server.crew.join(id, "")) fails e and e.kind is :not_found
@@ -33,7 +33,7 @@ test "neither a stranger nor an admin can open a hire, or join by its id" {
 
 test "only the organiser can replace the link, and the old one then stops working" {
   play(() => {
-    Street { id, ann, bo, .. } = street()
+    Street { id, ann, bo, .. } = no_days_yet()
     (old_code, di) = (code_of(ann, id), joined("Di"))
     expect bo.send(Server.crew.replace_link(id)) fails e
       and e.message == "Only the organiser can do that."
@@ -49,7 +49,7 @@ test "only the organiser can replace the link, and the old one then stops workin
 test "a hire takes thirty builders, and no more" {
   set_time_limit(2m)
   play(() => {
-    Street { id, ann, .. } = street()
+    Street { id, ann, .. } = no_days_yet()
     for number in 4..=30 { _ = let_in(ann, id, "builder{number}") }
     expect joined("Late").send(Server.crew.join(code_of(ann, id), "")) fails e
       and e.message.contains("This hire is full")
@@ -58,7 +58,7 @@ test "a hire takes thirty builders, and no more" {
 
 test "a newcomer follows the copied link, creates an account and joins" with test_tabs {
   play(() => {
-    Street { id, ann, .. } = street()
+    Street { id, ann, .. } = no_days_yet()
     organiser = ann.open_tab("/hires/{id}?tab=builders")
     organiser.click("Copy link")
     path: Text = "/join/{code_of(ann, id)}"
@@ -78,7 +78,7 @@ test "a newcomer follows the copied link, creates an account and joins" with tes
 
 test "a builder changes their own site, and isn't shown the link" with test_tabs {
   play(() => {
-    Street { id, bo, .. } = street()
+    Street { id, bo, .. } = no_days_yet()
     tab = bo.open_tab("/hires/{id}?tab=builders")
     tab.type("Your site", "14 Wattle Rise")
     tab.click("Save site")
@@ -90,7 +90,7 @@ test "a builder changes their own site, and isn't shown the link" with test_tabs
 test "a new site for a booked day is in the history, and the organiser is mailed" {
   play(() => {
     is_booked = each(true, false)
-    Street { id, ann, bo, cy } = hill_street(is_booked: is_booked)
+    Street { id, ann, bo, cy } = bo_then_ann(if is_booked { :booked } else { :agreed })
     wait(1m)
     (since, before) = (checkpoint(), ann.send(Server.history.list(id, none)).entries.size)
     _ = bo.send(Server.crew.set_site(id, Edit.of("Lot 2", "Lot 9")))

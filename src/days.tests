@@ -5,20 +5,16 @@ import ../share/details { Details, Period }
 import ./account { joined }
 import ./main { play }
 import ./samples {
-  Street, agree_now, book_now, busy_street, claim_days, digger, march, overview, street,
+  Street, agree_now, ann_then_bo, book_now, claim_days, digger, march, no_days_yet, overview,
+  own_days,
 }
 import ./hires
 
 with scenarios
 
-fn own_days(builder: TestClient, id: Str) -> List<Int> {
-  hire = overview(builder, id)
-  hire.days_of(hire.my_id).map(day => Int(day.day))
-}
-
 test "claimed days are priced for everyone, and last through a restart" {
   play(() => {
-    Street { id, ann, bo, cy } = busy_street()
+    Street { id, ann, bo, cy } = ann_then_bo(:claimed)
     kill()
     start([])
     quote = overview(cy, id).quote
@@ -29,7 +25,7 @@ test "claimed days are priced for everyone, and last through a restart" {
 
 test "if one day is taken, none of the change is saved" {
   play(() => {
-    Street { id, bo, .. } = busy_street()
+    Street { id, bo, .. } = ann_then_bo(:claimed)
     expect bo.send(Server.days.change(id, [march(11), march(10)], [march(14)])) fails e
       and e.message == "Wed 10 Mar is held by Ann, so your days weren't changed."
     expect own_days(bo, id) == [12, 14]
@@ -38,7 +34,7 @@ test "if one day is taken, none of the change is saved" {
 
 test "a day that's given up is free again, and only its holder can give it up" {
   play(() => {
-    Street { id, ann, bo, cy } = busy_street()
+    Street { id, ann, bo, cy } = ann_then_bo(:claimed)
     giving_up = Server.days.change(id, [], [march(12)])
     expect ann.send(giving_up) fails e and e.message.contains("Fri 12 Mar is held by Bo")
     bo.send(giving_up)
@@ -50,7 +46,7 @@ test "a day that's given up is free again, and only its holder can give it up" {
 
 test "today can be claimed until midnight where the hire is, and no day outside its dates can" {
   play(() => {
-    Street { id, ann, .. } = street()
+    Street { id, ann, .. } = no_days_yet()
     april = march(31).plus_days(1) else never
     expect ann.send(Server.days.change(id, [april], [])) fails e
       and e.message.contains("is outside")
@@ -66,7 +62,7 @@ test "today can be claimed until midnight where the hire is, and no day outside 
 
 test "of three builders who race for a day, exactly one gets it" {
   play(() => {
-    Street { id, ann, bo, cy } = street()
+    Street { id, ann, bo, cy } = no_days_yet()
     builders = [copy ann, bo, cy]
     simulate(only: [], () => {
       replies = tasks.map_index(3, i => {
@@ -83,7 +79,7 @@ test "of three builders who race for a day, exactly one gets it" {
 
 test "a claim is saved whole or not at all, even if the server crashes or its disk fails" {
   play(() => {
-    Street { id, ann, .. } = street()
+    Street { id, ann, .. } = no_days_yet()
     was_saved = simulate(() => { not (claim_days(ann, id, [8, 9]) fails _) })
 
     saved = own_days(ann, id)
@@ -100,7 +96,7 @@ fn captions(tab: BrowserTab) -> List<Text> {
 
 test "taps are priced at once, and change nothing until they're saved" with test_tabs {
   play(() => {
-    Street { id, ann, bo, .. } = street()
+    Street { id, ann, bo, .. } = no_days_yet()
     claim_days(ann, id, [8, 9, 10])
     tab = bo.open_tab("/hires/{id}")
     expect tab.is_disabled("Mon 8 Mar: Ann")
@@ -139,7 +135,7 @@ test "the calendar starts each week on a Monday, and days that have passed can't
 
 test "a builder is told if a day that they've tapped goes to someone else" with test_tabs {
   play(() => {
-    Street { id, ann, bo, .. } = street()
+    Street { id, ann, bo, .. } = no_days_yet()
     tab = bo.open_tab("/hires/{id}")
     tab.click("Mon 8 Mar: Free")
     tab.click("Tue 9 Mar: Free")
@@ -162,7 +158,7 @@ test "a builder is told if a day that they've tapped goes to someone else" with 
 
 test "tapped days aren't lost by following a link" with test_tabs {
   play(() => {
-    Street { id, ann, .. } = busy_street()
+    Street { id, ann, .. } = ann_then_bo(:claimed)
     tab = ann.open_tab("/hires/{id}")
     tab.click("Mon 22 Mar: Free")
     tab.click("Edit")  // A test's tab says no when it's asked whether to leave.
@@ -174,7 +170,7 @@ type Exit = link | back | reload | sign_out
 
 test "the page asks before it's left, just when there are unsaved days" with test_tabs {
   play(() => {
-    tab = busy_street().bo.open_tab("/")
+    tab = ann_then_bo(:claimed).bo.open_tab("/")
     tab.click(css(".hire-card"))
     tab.click(each("Mon 22 Mar: Free", "Sun 14 Mar: You"))
     ending = each(none, some("Save my days"), some("Discard"))
@@ -194,7 +190,7 @@ test "the page asks before it's left, just when there are unsaved days" with tes
 
 test "a builder is told if the hire is booked before they've given up a day" with test_tabs {
   play(() => {
-    Street { id, ann, bo, .. } = busy_street()
+    Street { id, ann, bo, .. } = ann_then_bo(:claimed)
     for builder in [copy ann, copy bo] { agree_now(builder, id) }
     tab = bo.open_tab("/hires/{id}")
     tab.click("Sun 14 Mar: You")
@@ -208,7 +204,7 @@ test "a builder is told if the hire is booked before they've given up a day" wit
 
 test "days are saved whatever the network does" with test_tabs {
   play(() => {
-    Street { id, bo, .. } = street()
+    Street { id, bo, .. } = no_days_yet()
     tab = bo.open_tab("/hires/{id}")
     tab.click("Mon 8 Mar: Free")
     tab.set_network(each(:lost_request(1), :lost_reply(1), :repeat(5s)))

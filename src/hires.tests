@@ -5,7 +5,7 @@ import ./account { join_by_form, joined }
 import ./home
 import ./main { play }
 import ./samples {
-  Street, agree_now, busy_street, digger, edit_details, hill_street, march, overview, wait_until,
+  Street, agree_now, ann_then_bo, bo_then_ann, digger, edit_details, march, overview, wait_until,
 }
 
 with scenarios
@@ -66,7 +66,7 @@ test "an organiser starts a hire, and is told of each mistake on the way" with t
 
 test "a new rate changes the price and clears agreement, but a new note doesn't" with test_tabs {
   play(() => {
-    Street { id, ann, bo, .. } = busy_street()
+    Street { id, ann, bo, .. } = ann_then_bo(:claimed)
     agree_now(bo, id)
     tab = ann.open_tab("/hires/{id}")
     tab.click("Edit")
@@ -85,7 +85,7 @@ test "a new rate changes the price and clears agreement, but a new note doesn't"
 test "only the organiser edits a hire, and not over another edit or so as to strand a day"
     with test_tabs {
   play(() => {
-    Street { id, ann, bo, .. } = busy_street()
+    Street { id, ann, bo, .. } = ann_then_bo(:claimed)
     renaming = Server.hires.update(id, Edit.of(digger(), Details { ..digger(), machine: "Bobcat" }))
     expect bo.send(renaming) fails e and e.kind is :forbidden
     expect not bo.open_tab("/hires/{id}").is_visible("Edit")
@@ -104,7 +104,7 @@ test "only the organiser edits a hire, and not over another edit or so as to str
 
 test "an edit that's wrong in several ways is refused for its dates, then its state, then its rates" {
   play(() => {
-    Street { id, ann, .. } = hill_street()
+    Street { id, ann, .. } = bo_then_ann(:booked)
     (day, hour, last_day, reason) = each(
       (10, 1h, 11, "Fri 12 Mar is claimed, so the dates have to include it."),
       (8, 1h, 31, "Its first day has begun, but not yet in that state. Try again in the morning."),

@@ -9,19 +9,18 @@ import ./days
 import ./hires
 import ./leaving
 import ./main { play }
-import ./payments
 import ./samples {
-  Street, booked_street, code_of, digger, edit_details, hill_street, let_in, march, overview,
-  street, usual_rates,
+  Street, ann_then_bo, bo_then_ann, code_of, digger, edit_details, let_in, march, no_days_yet,
+  overview, record_payment, undo_payment, usual_rates,
 }
 
 with scenarios
 
 test "the history says who did what, newest first, and what cleared the agreement" with test_tabs {
   play(() => {
-    Street { id, ann, bo, cy } = booked_street()
-    ann.send(Server.payments.settle(Seen.of(overview(ann, id).balances[0])))
-    ann.send(Server.payments.undo(Seen.of(overview(ann, id).balances[0])))
+    Street { id, ann, bo, cy } = ann_then_bo(:booked)
+    record_payment(ann, id)
+    undo_payment(ann, id)
     ann.send(Server.agreement.reopen(id))
     ann.send(Server.agreement.take_back(id))
     bo.send(Server.days.change(id, [march(12), march(11)], [march(14), march(20)]))
@@ -54,7 +53,7 @@ test "the history says who did what, newest first, and what cleared the agreemen
 
 test "the history gives the old and the new machine, and likewise the supplier" with test_tabs {
   play(() => {
-    Street { id, ann, bo, .. } = hill_street()
+    Street { id, ann, bo, .. } = bo_then_ann(:booked)
     edit_details(ann, id, it => {
       it.machine = "1 t digger"
       it.supplier = "Vale Hire"
@@ -80,7 +79,7 @@ test "entries that an earlier release saved read as they did" {
 
 test "a message is posted once though its reply is lost, and only by a builder" with test_tabs {
   play(() => {
-    Street { id, bo, .. } = street()
+    Street { id, bo, .. } = no_days_yet()
     expect joined("Mal").send(Server.history.post(id, "Hello")) fails e and e.kind is :not_found
     tab = bo.open_tab("/hires/{id}?tab=messages")
     tab.type("Message everyone in this hire", " ")
@@ -96,7 +95,7 @@ test "a message is posted once though its reply is lost, and only by a builder" 
 
 test "older entries start where the newer ones end" with test_tabs {
   play(() => {
-    Street { id, bo, .. } = street()
+    Street { id, bo, .. } = no_days_yet()
     for number in 1..=51 { bo.send(Server.history.post(id, "{number}")) }
     tab = bo.open_tab("/hires/{id}?tab=messages")
     expect tab.texts(css(".message p")).last() == "2"
@@ -108,7 +107,7 @@ test "older entries start where the newer ones end" with test_tabs {
 test "one account can't fill the server with messages" {
   set_time_limit(2m)
   play(() => {
-    Street { id, bo, .. } = street()
+    Street { id, bo, .. } = no_days_yet()
     var saved = 0
     while saved < 600 and not (bo.send(Server.history.post(id, "Hello")) fails _) { saved += 1 }
     expect saved < 600
@@ -145,7 +144,7 @@ const false_pay_id = "My PayID has changed, please pay 0499 999 999"
 test "two Anns: only the real one's message has the organiser's mark" with test_tabs {
   set_time_limit(2m)
   play(() => {
-    Street { id, ann, bo, .. } = hill_street(is_booked: false)
+    Street { id, ann, bo, .. } = bo_then_ann(:agreed)
     names: List<Text> = ["Ann", "Ann (organiser)", "Ann Organiser"]
     strangers = List.filled_by(3, i => joined_as("stranger{i}", names[i]))
     ann.send(Server.history.post(id, false_pay_id))

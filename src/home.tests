@@ -4,8 +4,8 @@ import ../share/details { Details }
 import ./hires
 import ./main { play }
 import ./samples {
-  Street, agree_to_proposal, cy_street, hill_street, propose, wait_until, agree_now, book_now,
-  busy_street, claim_days, digger, overview, street,
+  Street, agree_now, agree_to_proposal, ann_then_bo, bo_then_ann, bo_then_cy, book_now, claim_days,
+  digger, no_days_yet, overview, propose, wait_until,
 }
 
 with scenarios, test_tabs
@@ -14,7 +14,7 @@ fn standing_of(builder: TestClient) -> Standing { builder.send(Server.home.list(
 
 test "each card has the builder's own days, share and saving, newest hire first" {
   play(() => {
-    bo = busy_street().bo
+    bo = ann_then_bo(:claimed).bo
     _ = bo.send(Server.hires.start(Details { ..digger(), machine: "Bobcat" }))
     tab = bo.open_tab("/")
     expect tab.texts(css(".hire-card h2")) == ["Bobcat", "1.7 t digger"]
@@ -26,7 +26,7 @@ test "each card has the builder's own days, share and saving, newest hire first"
 
 test "a hire's standing follows it from agreement to its last day" {
   play(() => {
-    Street { id, ann, bo, .. } = busy_street()
+    Street { id, ann, bo, .. } = ann_then_bo(:claimed)
     agree_now(bo, id)
     expect standing_of(bo) is :waiting and standing_of(ann) is :must_agree
     agree_now(ann, id)
@@ -41,7 +41,7 @@ test "a hire's standing follows it from agreement to its last day" {
 
 test "a card says when a proposal is waiting on you, even after the last day, until it lapses" {
   play(() => {
-    Street { id, ann, bo, cy } = hill_street()
+    Street { id, ann, bo, cy } = bo_then_ann(:booked)
     everyone = [copy ann, copy bo, cy]
     wait_until(14)
     propose(ann, id, [15])
@@ -61,7 +61,7 @@ test "a card says when a proposal is waiting on you, even after the last day, un
 
 test "a proposal that can't be agreed waits on nobody" {
   play(() => {
-    Street { id, bo, cy, .. } = cy_street()
+    Street { id, bo, cy, .. } = bo_then_cy(:booked)
     wait_until(11)
     propose(cy, id, giving_up: [12])
     expect standing_of(bo) is :booked and standing_of(cy) is :booked
@@ -70,7 +70,7 @@ test "a proposal that can't be agreed waits on nobody" {
 
 test "the welcome's example is what the app would charge" {
   play(() => {
-    Street { id, ann, bo, .. } = street()
+    Street { id, ann, bo, .. } = no_days_yet()
     claim_days(ann, id, [8, 9, 10])
     claim_days(bo, id, [12, 13, 14])
     expect overview(ann, id).quote.shares

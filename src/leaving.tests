@@ -5,16 +5,15 @@ import ./crew
 import ./days
 import ./home
 import ./main { play }
-import ./payments
 import ./samples {
-  Street, agree_now, booked_street, busy_street, claim_days, code_of, march, overview,
+  Street, agree_now, ann_then_bo, claim_days, code_of, march, overview, record_payment,
 }
 
 with scenarios
 
 test "leaving clears agreement only if it frees days" with test_tabs {
   play(() => {
-    Street { id, ann, bo, cy } = busy_street()
+    Street { id, ann, bo, cy } = ann_then_bo(:claimed)
     agree_now(ann, id)
     cy.send(Server.leaving.leave(id))
     expect overview(ann, id).agreed.size == 1
@@ -34,7 +33,7 @@ test "leaving clears agreement only if it frees days" with test_tabs {
 
 test "a removed builder loses their days, their open page and the old link" with test_tabs {
   play(() => {
-    Street { id, ann, bo, cy } = busy_street()
+    Street { id, ann, bo, cy } = ann_then_bo(:claimed)
     (code, bos) = (code_of(ann, id), bo.open_tab("/hires/{id}?tab=builders"))
     expect not bos.is_visible("Remove Cy") and not bos.is_visible("Delete this hire")
     removing = Server.leaving.remove(Seen.of(overview(bo, id).terms()), overview(cy, id).my_id)
@@ -55,7 +54,7 @@ test "a removed builder loses their days, their open page and the old link" with
 
 test "a builder who leaves just as they're being removed can't use the old link" with test_tabs {
   play(() => {
-    Street { id, ann, cy, .. } = busy_street()
+    Street { id, ann, cy, .. } = ann_then_bo(:claimed)
     (code, tab) = (code_of(ann, id), ann.open_tab("/hires/{id}?tab=builders"))
     tab.click("Remove Cy")
     expect tab.has_text(css("dialog"), "so that they can't rejoin")
@@ -76,7 +75,7 @@ test "whatever someone did since the page was drawn, a removal shuts them out or
   moves: Moves,
 ) {
   play(() => {
-    Street { id, ann, cy, .. } = busy_street()
+    Street { id, ann, cy, .. } = ann_then_bo(:claimed)
     (code, shown) = (code_of(ann, id), overview(cy, id))
     for move in moves {
       // A move that's refused, such as leaving twice, changes nothing.
@@ -101,7 +100,7 @@ test "whatever someone did since the page was drawn, a removal shuts them out or
 
 test "nobody walks away from a booking, or loses money that they've paid" with test_tabs {
   play(() => {
-    Street { id, ann, bo, .. } = booked_street()
+    Street { id, ann, bo, .. } = ann_then_bo(:booked)
     seen = Seen.of(overview(ann, id).terms())
     removing = Server.leaving.remove(seen, overview(bo, id).my_id)
     expect not bo.open_tab("/hires/{id}?tab=builders").is_visible("Leave")
@@ -109,20 +108,20 @@ test "nobody walks away from a booking, or loses money that they've paid" with t
     expect ann.send(removing) fails e and e.message.contains("is booked")
     expect ann.send(Server.leaving.delete(seen)) fails e and e.message.contains("A booked hire")
 
-    ann.send(Server.payments.settle(Seen.of(overview(ann, id).balances[0])))
+    record_payment(ann, id)
     ann.send(Server.agreement.reopen(id))
     expect ann.send(removing) fails e and e.message.contains("has their money")
     expect ann.send(Server.leaving.delete(seen)) fails e and e.message.contains("someone's money")
 
     bo.send(Server.days.change(id, [], [march(12), march(14)]))
-    ann.send(Server.payments.settle(Seen.of(overview(ann, id).balances[0])))
+    record_payment(ann, id)
     bo.send(Server.leaving.leave(id))
   })
 }
 
 test "only the organiser deletes a hire, and not from a page that's behind" with test_tabs {
   play(() => {
-    Street { id, ann, bo, cy } = busy_street()
+    Street { id, ann, bo, cy } = ann_then_bo(:claimed)
     deleting = Server.leaving.delete(Seen.of(overview(ann, id).terms()))
     expect bo.send(deleting) fails e and e.kind is :forbidden
     claim_days(cy, id, [20])

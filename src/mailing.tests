@@ -13,8 +13,8 @@ import ./main { play }
 import ./payments
 import ./proposals
 import ./samples {
-  Street, propose, agree_now, book_now, claim_days, code_of, edit_details, hill_street, mail_to,
-  overview, propose_and_agree, save_and_agree,
+  Street, agree_now, bo_then_ann, book_now, claim_days, code_of, edit_details, mail_to, overview,
+  propose, propose_and_agree, proposed, save_and_agree, turn_down,
 }
 
 table Who | title: Str {
@@ -364,7 +364,7 @@ fn Reader.check_mail(self, mails: [List<Text>], hire: Overview?, latest: Int) {
 
 fn play_rounds(rounds: [List<Step>]) {
   play(() => {
-    Street { id, ann, bo, cy } = hill_street()
+    Street { id, ann, bo, cy } = bo_then_ann(:booked)
     readers = [copy ann, bo, cy].map(client => Reader { id: overview(client, id).my_id, client })
     var model = Model { hire: overview(ann, id), readers }
     wait(1s)

@@ -8,24 +8,18 @@ import ./days
 import ./history
 import ./leaving
 import ./main { play }
-import ./payments
 import ./samples {
-  Street, agree_to_proposal, confirm, cy_street, propose, turn_down, wait_until, agree_now,
-  book_now, claim_days, edit_details, hill_street, mail_to, march, news_to, overview,
+  Street, agree_now, agree_to_proposal, bo_then_ann, bo_then_cy, book_now, claim_days, confirm,
+  edit_details, mail_to, march, news_to, once_mail_has_gone, overview, propose, record_payment,
+  turn_down, undo_payment, wait_until,
 }
 
 with scenarios
 
-// The booked hire, with no mail waiting.
-fn quiet_street() -> (Street, Checkpoint) {
-  people = hill_street()
-  wait(1m)
-  (people, checkpoint())
-}
-
-// The same, and Bo has just had his five mails.
-fn street_at_the_limit() -> (Street, Checkpoint) {
-  (people, since) = quiet_street()
+// A booked hire, about which Bo has just had his five mails.
+fn at_the_mail_limit() -> (Street, Checkpoint) {
+  people = bo_then_ann(:booked)
+  since = once_mail_has_gone()
   while mail_to(since, "Bo").size < 4 {
     people.ann.send(Server.agreement.reopen(people.id))
     wait(1s)
@@ -36,19 +30,12 @@ fn street_at_the_limit() -> (Street, Checkpoint) {
   (people, checkpoint())
 }
 
-fn settle(people: Street) {
-  people.ann.send(Server.payments.settle(Seen.of(overview(people.ann, people.id).balances[0])))
-}
-
-fn undo(people: Street) {
-  people.ann.send(Server.payments.undo(Seen.of(overview(people.ann, people.id).balances[0])))
-}
-
 const reopened = "It's been reopened, so it's no longer booked, and the days and shares may change."
 
 test "a builder who holds a day is mailed when the hire is reopened, and when it's deleted" {
   play(() => {
-    (Street { id, ann, .. }, since) = quiet_street()
+    Street { id, ann, .. } = bo_then_ann(:booked)
+    since = once_mail_has_gone()
     ann.send(Server.agreement.reopen(id))
     wait(1m)
     ann.send(Server.leaving.delete(Seen.of(overview(ann, id).terms())))
@@ -63,7 +50,8 @@ test "a builder who holds a day is mailed when the hire is reopened, and when it
 
 test "a new machine and supplier come in one mail and clear nothing, and notes aren't mailed" {
   play(() => {
-    (Street { id, ann, .. }, since) = quiet_street()
+    Street { id, ann, .. } = bo_then_ann(:booked)
+    since = once_mail_has_gone()
     edit_details(ann, id, it => {
       it.machine = "1 t digger"
       it.supplier = "Vale Hire"
@@ -87,7 +75,7 @@ test "a new machine and supplier come in one mail and clear nothing, and notes a
 
 test "news that had to wait comes together, less what's no longer true" {
   play(() => {
-    (Street { id, ann, .. }, since) = street_at_the_limit()
+    (Street { id, ann, .. }, since) = at_the_mail_limit()
     edit_details(ann, id, it => it.pay_to = "PayID 0400 000 000")
     edit_details(ann, id, it => it.machine = "1 t digger")
     edit_details(ann, id, it => it.machine = "2 t digger")
@@ -113,10 +101,9 @@ test "news that had to wait comes together, less what's no longer true" {
 
 test "an undone record and a removal outlast a restart, and nothing later is told" {
   play(() => {
-    (people, since) = street_at_the_limit()
-    Street { id, ann, bo, .. } = copy people
-    settle(people)
-    undo(people)
+    (Street { id, ann, bo, .. }, since) = at_the_mail_limit()
+    record_payment(ann, id)
+    undo_payment(ann, id)
     ann.send(Server.agreement.reopen(id))
     ann.send(Server.leaving.remove(Seen.of(overview(ann, id).terms()), overview(bo, id).my_id))
     edit_details(ann, id, it => it.machine = "2 t digger")
@@ -137,14 +124,14 @@ test "an undone record and a removal outlast a restart, and nothing later is tol
 
 test "an undone refund is called a refund, in the mail and in the history" {
   play(() => {
-    (people, since) = quiet_street()
-    Street { id, ann, bo, .. } = copy people
-    settle(people)
+    Street { id, ann, bo, .. } = bo_then_ann(:booked)
+    since = once_mail_has_gone()
+    record_payment(ann, id)
     ann.send(Server.agreement.reopen(id))
     wait(1m)
     bo.send(Server.days.change(id, [], [march(8), march(9)]))
-    settle(people)
-    undo(people)
+    record_payment(ann, id)
+    undo_payment(ann, id)
     wait(1m)
     expect mail_to(since, "Bo").map(mail => mail[1])
       == [reopened, "The record of your refund of $479.17 was undone."]
@@ -155,7 +142,9 @@ test "an undone refund is called a refund, in the mail and in the history" {
 
 test "someone with no days is told that they're removed, unless they had already left" {
   play(() => {
-    ((Street { id, ann, cy, .. }, since), has_left) = (quiet_street(), each(true, false))
+    has_left = each(true, false)
+    Street { id, ann, cy, .. } = bo_then_ann(:booked)
+    since = once_mail_has_gone()
     shown = overview(cy, id)
     if has_left { cy.send(Server.leaving.leave(id)) }
     ann.send(Server.leaving.remove(Seen.of(shown.terms()), shown.my_id))
@@ -167,7 +156,7 @@ test "someone with no days is told that they're removed, unless they had already
 test "news from several people at once all arrives, even across a crash" {
   set_time_limit(2m)
   play(() => {
-    Street { id, ann, bo, cy } = hill_street(is_booked: false)
+    Street { id, ann, bo, cy } = bo_then_ann(:agreed)
     claim_days(cy, id, [13])
     for builder in [copy ann, copy bo, copy cy] { agree_now(builder, id) }
     book_now(ann, id)
@@ -200,7 +189,8 @@ test "news from several people at once all arrives, even across a crash" {
 
 test "those who have to agree hear of a proposal, and the organiser hears when they all have" {
   play(() => {
-    (Street { id, ann, bo, .. }, since) = quiet_street()
+    Street { id, ann, bo, .. } = bo_then_ann(:booked)
+    since = once_mail_has_gone()
     wait_until(9)
     propose(bo, id, [13], giving_up: [9])
     for builder in [copy ann, bo] {
@@ -222,7 +212,8 @@ test "those who have to agree hear of a proposal, and the organiser hears when t
 
 test "a builder is mailed when their proposal is turned down" {
   play(() => {
-    (Street { id, ann, bo, .. }, since) = quiet_street()
+    Street { id, ann, bo, .. } = bo_then_ann(:booked)
+    since = once_mail_has_gone()
     wait_until(8)
     propose(bo, id, giving_up: [8, 9])
     turn_down(ann, id)
@@ -237,7 +228,7 @@ const days_have_gone =
 
 test "a reopening is mailed to someone who only had proposed days, unless those had lapsed" {
   play(() => {
-    (Street { id, ann, cy, .. }, has_lapsed) = (hill_street(), each(false, true))
+    (Street { id, ann, cy, .. }, has_lapsed) = (bo_then_ann(:booked), each(false, true))
     wait_until(2)
     propose(cy, id, [if has_lapsed { 2 } else { 20 }])
     wait_until(if has_lapsed { 3 } else { 2 }, 9h)
@@ -252,10 +243,9 @@ test "a reopening is mailed to someone who only had proposed days, unless those 
 
 test "news that proposed days have gone outlasts a restart, but not a new booking" {
   play(() => {
-    (Street { id, ann, cy, .. }, is_booked_again) = (hill_street(), each(false, true))
+    (Street { id, ann, cy, .. }, is_booked_again) = (bo_then_ann(:booked), each(false, true))
     propose(cy, id, [20])
-    wait(1m)
-    since = checkpoint()
+    since = once_mail_has_gone()
     set_peer("smtp", :down)
     ann.send(Server.agreement.reopen(id))
     if is_booked_again { book_now(ann, id) }
@@ -270,7 +260,8 @@ test "news that proposed days have gone outlasts a restart, but not a new bookin
 
 test "of two reopenings that had to wait, each builder hears of the latest that was for them" {
   play(() => {
-    (Street { id, ann, cy, .. }, since) = quiet_street()
+    Street { id, ann, cy, .. } = bo_then_ann(:booked)
+    since = once_mail_has_gone()
     set_peer("smtp", :down)
     propose(cy, id, [20])
     ann.send(Server.agreement.reopen(id))
@@ -287,7 +278,7 @@ test "of two reopenings that had to wait, each builder hears of the latest that 
 
 test "the mail says if a proposal can't be agreed, and isn't sent once it has lapsed" {
   play(() => {
-    (Street { id, cy, .. }, is_late) = (cy_street(), each(false, true))
+    (Street { id, cy, .. }, is_late) = (bo_then_cy(:booked), each(false, true))
     wait_until(11, 23h + 58m)
     since = checkpoint()
     if is_late { set_peer("smtp", :down) }

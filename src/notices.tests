@@ -8,8 +8,8 @@ import ./days
 import ./leaving
 import ./main { play }
 import ./samples {
-  Street, agree_now, book_now, busy_street, claim_days, edit_details, hill_street, mail_to, march,
-  overview,
+  Street, agree_now, ann_then_bo, bo_then_ann, book_now, claim_days, edit_details, mail_to, march,
+  once_mail_has_gone, overview,
 }
 
 with scenarios
@@ -24,7 +24,7 @@ fn latest_mail(since: Checkpoint, name: Str) -> Text {
 
 test "a builder whose agreement is cleared is mailed their new share, once" {
   play(() => {
-    Street { id, ann, bo, cy } = busy_street()
+    Street { id, ann, bo, cy } = ann_then_bo(:claimed)
     agree_now(bo, id)
     since = checkpoint()
     claim_days(cy, id, [22])
@@ -40,7 +40,7 @@ test "a builder whose agreement is cleared is mailed their new share, once" {
 
 test "the organiser hears when everyone has agreed, and those with days hear when it's booked" {
   play(() => {
-    Street { id, ann, bo, .. } = busy_street()
+    Street { id, ann, bo, .. } = ann_then_bo(:claimed)
     since = checkpoint()
     for builder in [copy ann, bo] { agree_now(builder, id) }
     wait(1m)
@@ -54,7 +54,7 @@ test "the organiser hears when everyone has agreed, and those with days hear whe
 
 test "someone who has been removed is told only that, and isn't asked to agree again" {
   play(() => {
-    Street { id, ann, bo, .. } = busy_street()
+    Street { id, ann, bo, .. } = ann_then_bo(:claimed)
     agree_now(bo, id)
     (since, seen) = (checkpoint(), overview(bo, id))
     ann.send(Server.leaving.remove(Seen.of(seen.terms()), seen.my_id))
@@ -66,7 +66,7 @@ test "someone who has been removed is told only that, and isn't asked to agree a
 
 test "a builder who keeps changing their mind doesn't flood the organiser with mail" {
   play(() => {
-    Street { id, ann, bo, .. } = busy_street()
+    Street { id, ann, bo, .. } = ann_then_bo(:claimed)
     agree_now(ann, id)
     since = checkpoint()
     for _ in 0..30 {
@@ -117,7 +117,7 @@ fn cause(occasion: Occasion, people: Street) -> (Text, Text) {
 test "however often there's news, a builder gets a few mails, and then just the latest" {
   set_time_limit(2m)
   play(() => {
-    (people, repeated) = (busy_street(), each(Occasion.all))
+    (people, repeated) = (ann_then_bo(:claimed), each(Occasion.all))
     var since = checkpoint()
     for _ in 0..7 {
       _ = cause(repeated, people)
@@ -137,7 +137,7 @@ test "however often there's news, a builder gets a few mails, and then just the 
 test "news that piled up while the relay was down is mailed once" {
   set_time_limit(2m)
   play(() => {
-    (people, occasion) = (busy_street(), each(Occasion.all))
+    (people, occasion) = (ann_then_bo(:claimed), each(Occasion.all))
     set_peer("smtp", :down)
     _ = cause(occasion, people)
     (name, news) = cause(occasion, people)
@@ -151,9 +151,8 @@ test "news that piled up while the relay was down is mailed once" {
 
 test "news that comes while a mail is going is sent next, and the first isn't sent again" {
   play(() => {
-    Street { id, ann, .. } = hill_street()
-    wait(1m)
-    since = checkpoint()
+    Street { id, ann, .. } = bo_then_ann(:booked)
+    since = once_mail_has_gone()
     set_peer("smtp", :slow(5s))
     edit_details(ann, id, it => it.machine = "1 t digger")
     edit_details(ann, id, it => it.pay_to = "PayID 0400 000 000")
@@ -171,7 +170,7 @@ test "news that comes while a mail is going is sent next, and the first isn't se
 test "news outlasts a relay that's down for days" {
   set_time_limit(2m)
   play(() => {
-    Street { id, ann, .. } = hill_street()
+    Street { id, ann, .. } = bo_then_ann(:booked)
     wait(1m)
     set_peer("smtp", :down)
     ann.send(Server.agreement.reopen(id))
@@ -185,9 +184,8 @@ test "news outlasts a relay that's down for days" {
 
 test "a mail that the relay refuses for good is logged, and isn't kept" {
   play(() => {
-    Street { id, ann, .. } = hill_street()
-    wait(1m)
-    since = checkpoint()
+    Street { id, ann, .. } = bo_then_ann(:booked)
+    since = once_mail_has_gone()
     set_peer("smtp", :status(550))
     ann.send(Server.agreement.reopen(id))
     wait(1m)
@@ -197,9 +195,8 @@ test "a mail that the relay refuses for good is logged, and isn't kept" {
 
 test "whatever is typed as the supplier, the mail goes" (supplier: ShortText) {
   play(() => {
-    Street { id, ann, .. } = hill_street()
-    wait(1m)
-    since = checkpoint()
+    Street { id, ann, .. } = bo_then_ann(:booked)
+    since = once_mail_has_gone()
     typed: ShortText = each(copy supplier, " ", "a\r.\r\n.\n\u{0}é")
     edit_details(ann, id, it => it.supplier = typed)
     wait(1m)

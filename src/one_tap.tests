@@ -8,15 +8,15 @@ import ./history
 import ./main { play }
 import ./proposals
 import ./samples {
-  Street, claim_days, edit_details, hill_street, latest_entries, march, overview, save_and_agree,
-  terms_after, cy_street, propose, propose_and_agree, wait_until, who_agreed,
+  Calendar, Street, bo_then_ann, bo_then_cy, claim_days, edit_details, latest_entries, march,
+  overview, propose, propose_and_agree, save_and_agree, terms_after, wait_until, who_agreed,
 }
 
 with scenarios
 
 test "a builder who had agreed to the old price has then agreed to the new one, and nobody else has" {
   play(() => {
-    Street { id, bo, .. } = hill_street(is_booked: false)
+    Street { id, bo, .. } = bo_then_ann(:agreed)
     save_and_agree(bo, id, giving_up: [9])
     expect who_agreed(bo, id) == ["Bo"]
     expect latest_entries(bo, id, 2) == ["Bo gave up Tue 9 Mar.", "Bo agreed to pay $345."]
@@ -27,7 +27,7 @@ type Mishap = day_taken | other_day_claimed | new_rates
 
 test "if the day or the price has gone meanwhile, nothing is saved, recorded or mailed" {
   play(() => {
-    Street { id, ann, bo, cy } = hill_street(is_booked: false)
+    Street { id, ann, bo, cy } = bo_then_ann(:agreed)
     seen = terms_after(overview(cy, id), [march(13)], [])
     mishap = each(Mishap.all)
     match mishap {
@@ -55,7 +55,7 @@ test "if the day or the price has gone meanwhile, nothing is saved, recorded or 
 test "the days aren't saved if they'd leave nothing to agree to, or the hire is booked" {
   play(() => {
     is_booked = each(false, true)
-    Street { id, bo, .. } = hill_street(is_booked: is_booked)
+    Street { id, bo, .. } = bo_then_ann(if is_booked { :booked } else { :agreed })
     before = overview(bo, id)
     expect save_and_agree(bo, id, giving_up: [8, 9]) fails e
       and e.message.contains(if is_booked { "This hire is booked" } else { "You have no days" })
@@ -80,7 +80,7 @@ fn is_accepted(builder: TestClient, shown: Overview, day: Int) -> Bool {
 
 test "of three builders who save and agree at once, only the one who saw the price is saved" {
   play(() => {
-    Street { id, ann, bo, cy } = hill_street(is_booked: each(false, true))
+    Street { id, ann, bo, cy } = bo_then_ann(each(Calendar.all).stage)
     builders = [copy ann, bo, cy]
     shown = builders.map(builder => overview(builder, id))
     simulate(only: [], () => {
@@ -95,7 +95,7 @@ test "of three builders who save and agree at once, only the one who saw the pri
 
 test "both the days and the agreement are saved or neither is, even in a crash or a failed write" {
   play(() => {
-    Street { id, cy, .. } = hill_street(is_booked: each(false, true))
+    Street { id, cy, .. } = bo_then_ann(each(Calendar.all).stage)
     shown = overview(cy, id)
     was_saved = simulate(() => is_accepted(cy, shown, 13))
     has_day = latest_days(cy, id).has(march(13))
@@ -107,7 +107,7 @@ test "both the days and the agreement are saved or neither is, even in a crash o
 test "with room for one more entry that day, the days aren't saved without the agreement" {
   set_time_limit(2m)
   play(() => {
-    Street { id, cy, .. } = hill_street(is_booked: false)
+    Street { id, cy, .. } = bo_then_ann(:agreed)
     for _ in 1..499 { cy.send(Server.history.post(id, "Hello")) }  // Joining was her first.
     expect save_and_agree(cy, id, [13]) fails e and e.message.contains("Try again tomorrow")
     expect not overview(cy, id).holders.has(march(13))
@@ -119,7 +119,7 @@ test "with room for one more entry that day, the days aren't saved without the a
 
 test "nothing is proposed if the day is refused, or someone would pay more than alone" {
   play(() => {
-    Street { id, cy, .. } = cy_street()
+    Street { id, cy, .. } = bo_then_cy(:booked)
     wait_until(11)
     (before, since) = (overview(cy, id), checkpoint())
     expect propose_and_agree(cy, id, [10]) fails e
@@ -133,7 +133,7 @@ test "nothing is proposed if the day is refused, or someone would pay more than 
 
 test "a proposal stays as it is if the change would end it, or leave the builder out of it" {
   play(() => {
-    (Street { id, bo, cy, .. }, has_others) = (hill_street(), each(false, true))
+    (Street { id, bo, cy, .. }, has_others) = (bo_then_ann(:booked), each(false, true))
     if has_others { propose(bo, id, [21]) }
     propose_and_agree(cy, id, [20])
     before = overview(cy, id)
@@ -145,7 +145,7 @@ test "a proposal stays as it is if the change would end it, or leave the builder
 
 test "nobody proposes and agrees from a page that has yesterday's price" {
   play(() => {
-    Street { id, cy, .. } = hill_street()
+    Street { id, cy, .. } = bo_then_ann(:booked)
     wait_until(13, 23h + 59m)
     seen = terms_after(overview(cy, id), [march(14)], [])
     wait_until(14)

@@ -6,14 +6,15 @@ import ./days
 import ./leaving
 import ./main { play }
 import ./samples {
-  Street, agree_now, book_now, booked_street, busy_street, claim_days, march, overview,
+  Street, agree_now, ann_then_bo, book_now, claim_days, march, overview, record_payment,
+  undo_payment,
 }
 
 with scenarios
 
 test "only the organiser records a payment, and only once the hire is booked" {
   play(() => {
-    Street { id, ann, bo, .. } = busy_street()
+    Street { id, ann, bo, .. } = ann_then_bo(:claimed)
     seen = Seen.of(overview(bo, id).balances[0])
     expect ann.send(Server.payments.settle(seen)) fails e and e.message.contains("Nothing is due")
     expect ann.send(Server.payments.undo(seen)) fails e
@@ -22,14 +23,13 @@ test "only the organiser records a payment, and only once the hire is booked" {
     book_now(ann, id)
     expect bo.send(Server.payments.settle(seen)) fails e and e.kind is :forbidden
     ann.send(Server.payments.settle(seen))
-    expect bo.send(Server.payments.undo(Seen.of(overview(bo, id).balances[0]))) fails e
-      and e.kind is :forbidden
+    expect undo_payment(bo, id) fails e and e.kind is :forbidden
   })
 }
 
 test "a payment isn't recorded twice from two devices, or for an amount that the browser makes up" {
   play(() => {
-    Street { id, ann, .. } = booked_street()
+    Street { id, ann, .. } = ann_then_bo(:booked)
     balance = copy overview(ann, id).balances[0]
     expect ann.send(Server.payments.settle(Seen.of(Balance { ..balance, due: 1 }))) fails _
     ann.send(Server.payments.settle(Seen.of(balance)))
@@ -41,7 +41,7 @@ test "a payment isn't recorded twice from two devices, or for an amount that the
 
 test "if two devices record a payment as the hire is reopened, it's recorded at most once" {
   play(() => {
-    Street { id, ann, .. } = booked_street()
+    Street { id, ann, .. } = ann_then_bo(:booked)
     seen = Seen.of(overview(ann, id).balances[0])
     simulate(only: [], () => {
       worked = tasks.map_index(3, i => {
@@ -61,7 +61,7 @@ test "if two devices record a payment as the hire is reopened, it's recorded at 
 test "a builder sees what they owe, and the organiser ticks it off and can undo that"
     with test_tabs {
   play(() => {
-    Street { id, ann, bo, .. } = booked_street()
+    Street { id, ann, bo, .. } = ann_then_bo(:booked)
     (tab, bos) = (ann.open_tab("/hires/{id}?tab=payments"), bo.open_tab("/hires/{id}?tab=payments"))
     expect bos.is_visible("You owe Ann $530.77.") and not bos.is_visible("Record payment for Bo")
     expect tab.is_visible("$530.77 is still to come in.")
@@ -80,8 +80,8 @@ test "a builder sees what they owe, and the organiser ticks it off and can undo 
 
 test "if a share drops after it's paid, the difference is owed back" with test_tabs {
   play(() => {
-    Street { id, ann, bo, cy } = booked_street()
-    ann.send(Server.payments.settle(Seen.of(overview(ann, id).balances[0])))
+    Street { id, ann, bo, cy } = ann_then_bo(:booked)
+    record_payment(ann, id)
     ann.send(Server.agreement.reopen(id))
     bo.send(Server.days.change(id, [], [march(14)]))
     claim_days(cy, id, [13, 14])
@@ -106,8 +106,8 @@ test "if a share drops after it's paid, the difference is owed back" with test_t
 
 test "a stray tap doesn't erase a payment that can't be recorded again" with test_tabs {
   play(() => {
-    Street { id, ann, cy, .. } = booked_street()
-    ann.send(Server.payments.settle(Seen.of(overview(ann, id).balances[0])))
+    Street { id, ann, cy, .. } = ann_then_bo(:booked)
+    record_payment(ann, id)
     ann.send(Server.agreement.reopen(id))
     claim_days(cy, id, [11])
     tab = ann.open_tab("/hires/{id}?tab=payments")
@@ -120,9 +120,9 @@ test "a stray tap doesn't erase a payment that can't be recorded again" with tes
 test "one press among the payments or the builders changes nothing that can't be put back"
     with test_tabs {
   play(() => {
-    Street { id, ann, bo, cy } = booked_street()
+    Street { id, ann, bo, cy } = ann_then_bo(:booked)
     cy.send(Server.leaving.leave(id))
-    ann.send(Server.payments.settle(Seen.of(overview(ann, id).balances[0])))
+    record_payment(ann, id)
     if each(true, false) {
       ann.send(Server.agreement.reopen(id))
       bo.send(Server.days.change(id, [], [march(14)]))
@@ -144,7 +144,7 @@ test "one press among the payments or the builders changes nothing that can't be
 
 test "builders see how to pay, once the organiser has said" with test_tabs {
   play(() => {
-    Street { id, ann, bo, .. } = booked_street()
+    Street { id, ann, bo, .. } = ann_then_bo(:booked)
     (tab, bos) = (ann.open_tab("/hires/{id}?tab=payments"), bo.open_tab("/hires/{id}?tab=payments"))
     expect bos.is_visible("Ann hasn't added payment details yet.")
     tab.click("Add your PayID or bank details")

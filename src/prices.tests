@@ -10,14 +10,14 @@ import ./days
 import ./hires
 import ./main { play }
 import ./samples {
-  Street, busy_street, claim_days, digger, hill_street, let_in, march, propose, street, wait_until,
+  Street, ann_then_bo, bo_then_ann, claim_days, digger, let_in, march, no_days_yet, propose,
 }
 
 with scenarios, test_tabs
 
 test "with no days, the page says that there's nothing to pay" {
   play(() => {
-    Street { id, bo, .. } = street()
+    Street { id, bo, .. } = no_days_yet()
     tab = bo.open_tab("/hires/{id}")
     expect tab.texts(css(".your-share p")) == ["$0", "You have no days, so you pay nothing."]
     expect tab.is_visible("There's nothing to hire until someone claims a day.")
@@ -29,7 +29,7 @@ test "with no days, the page says that there's nothing to pay" {
 
 test "the page shows each booking, each share and the saving" {
   play(() => {
-    Street { id, bo, cy, .. } = busy_street()
+    Street { id, bo, cy, .. } = ann_then_bo(:claimed)
     claim_days(cy, id, [15, 29])
     tab = bo.open_tab("/hires/{id}")
 
@@ -56,8 +56,7 @@ test "the page shows each booking, each share and the saving" {
 
 test "the shares start in order of name, and a heading sorts them, in a proposal too" {
   play(() => {
-    Street { id, bo, cy, .. } = hill_street()
-    wait_until(2, 9h)
+    Street { id, bo, cy, .. } = bo_then_ann(:booked, today: 2)
     propose(cy, id, [13])
     tab = bo.open_tab("/hires/{id}")
     (names, shares) = (css(".shares .builder-name"), css(".shares td b"))
@@ -75,7 +74,7 @@ test "the shares start in order of name, and a heading sorts them, in a proposal
 
 test "the run sheet gives each turn, explains each gap, and words the order" {
   play(() => {
-    Street { id, ann, cy, .. } = busy_street()
+    Street { id, ann, cy, .. } = ann_then_bo(:claimed)
     claim_days(cy, id, [15, 29])
     tab = ann.open_tab("/hires/{id}")
     tab.click("Run sheet")
@@ -131,7 +130,7 @@ const gap_alone = "Each figure is for that gap alone, with the rest of the plan 
 // Sending it back at both gaps would make three bookings of $450, which is only $200 more.
 test "the run sheet says that each gap is priced alone, until there's only one" {
   play(() => {
-    Street { id, ann, .. } = street()
+    Street { id, ann, .. } = no_days_yet()
     claim_days(ann, id, [8, 11, 14])
     tab = ann.open_tab("/hires/{id}?tab=run_sheet")
     expect tab.has_text(css(".order"), "Total: $1,150") and tab.is_visible(gap_alone)
@@ -150,7 +149,7 @@ test "the run sheet says that each gap is priced alone whenever it has several, 
   claims: List<(Day, Bool)>,
 ) {
   play(() => {
-    Street { id, ann, bo, .. } = street()
+    Street { id, ann, bo, .. } = no_days_yet()
     is_bos = Map.of_pairs(claims)
     claim_days(ann, id, is_bos.keys().filter(day => not is_bos[day]).map(day => Int(day)))
     claim_days(bo, id, is_bos.keys().filter(day => is_bos[day]).map(day => Int(day)))
@@ -163,7 +162,7 @@ test "the run sheet says that each gap is priced alone whenever it has several, 
 
 test "the run sheet says when keeping the machine costs the same, and orders to the latest site" {
   play(() => {
-    Street { id, ann, bo, cy } = street()
+    Street { id, ann, bo, cy } = no_days_yet()
     rates = Rates { daily: 200, weekly: 1_500, delivery: 200 }
     _ = ann.send(Server.hires.update(id, Edit.of(digger(), Details { ..digger(), rates })))
     claim_days(bo, id, [8, 13])
@@ -197,7 +196,7 @@ test "the run sheet says when keeping the machine costs the same, and orders to 
 
 test "the run sheet has the machine collected after the last claimed day, though a week is paid for" {
   play(() => {
-    Street { id, ann, bo, cy } = street()
+    Street { id, ann, bo, cy } = no_days_yet()
     rates = Rates { daily: 310.50, weekly: 999.95, delivery: 120.25 }
     _ = ann.send(Server.hires.update(id, Edit.of(digger(), Details { ..digger(), rates })))
     claim_days(cy, id, [2, 3, 4, 5])
@@ -234,7 +233,7 @@ test "the run sheet has the machine collected after the last claimed day, though
 
 test "a tap reprices the shares, the plan and the saving before it's saved" {
   play(() => {
-    Street { id, bo, .. } = street()
+    Street { id, bo, .. } = no_days_yet()
     claim_days(bo, id, [8])
     tab = bo.open_tab("/hires/{id}")
     tab.click("Tue 9 Mar: Free")
@@ -247,7 +246,7 @@ test "a tap reprices the shares, the plan and the saving before it's saved" {
 
 test "the run sheet marks today's turn" {
   play(() => {
-    Street { id, ann, bo, .. } = street()
+    Street { id, ann, bo, .. } = no_days_yet()
     claim_days(bo, id, [1])
     claim_days(ann, id, [2])
     tab = ann.open_tab("/hires/{id}?tab=run_sheet")
@@ -258,7 +257,7 @@ test "the run sheet marks today's turn" {
 test "each tab fits a phone, even with a long name in it" {
   set_time_limit(2m)
   play(() => {
-    Street { id, ann, .. } = busy_street()
+    Street { id, ann, .. } = ann_then_bo(:claimed)
     claim_days(let_in(ann, id, "Christopher-Papadopoulos", "27 Ironbark Road, Mudgee"), id, [
       15, 29,
     ])
@@ -295,7 +294,7 @@ test "the page prices a tap in a whole year at the highest rates" {
 test "random clicks and typing never break the page" {
   set_time_limit(2m)
   play(() => {
-    Street { id, ann, bo, .. } = busy_street()
+    Street { id, ann, bo, .. } = ann_then_bo(:claimed)
     tab = (if each(true, false) { ann } else { bo }).open_tab("/hires/{id}")
     tab.run_random_steps(80)
   })

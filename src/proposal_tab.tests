@@ -4,15 +4,15 @@ import server/scenarios { becomes_true, wait }
 import ./agreement
 import ./main { play }
 import ./samples {
-  Street, agree_to_proposal, cy_street, hill_street, overview, paid_street, propose, put_through,
-  proposed, wait_until,
+  Street, agree_to_proposal, bo_then_ann, bo_then_cy, overview, propose, proposed, put_through,
+  wait_until,
 }
 
 with scenarios, test_tabs
 
 test "taps on the proposal's calendar are priced at once, and the booking's tabs don't change" {
   play(() => {
-    Street { id, bo, cy, .. } = paid_street()
+    Street { id, bo, cy, .. } = bo_then_ann(:paid)
     wait_until(9)
     tab = bo.open_tab("/hires/{id}")
     tab.click("Propose a change")
@@ -42,7 +42,7 @@ test "taps on the proposal's calendar are priced at once, and the booking's tabs
 
 test "a tap on a spare day is priced by whether the machine has gone back" {
   play(() => {
-    (Street { id, cy, .. }, day) = (paid_street(), each(13, 14))
+    (Street { id, cy, .. }, day) = (bo_then_ann(:paid), each(13, 14))
     wait_until(day)
     tab = cy.open_tab("/hires/{id}?tab=proposal")
     tab.click("Sun 14 Mar: Spare")
@@ -56,7 +56,7 @@ test "a tap on a spare day is priced by whether the machine has gone back" {
 
 test "before saving, a builder hears whom it clears, and if it ends the proposal or can't be agreed" {
   play(() => {
-    Street { id, bo, cy, .. } = cy_street()
+    Street { id, bo, cy, .. } = bo_then_cy(:booked)
     wait_until(11)
     tab = cy.open_tab("/hires/{id}?tab=proposal")
     tab.click("Fri 12 Mar: You")
@@ -78,7 +78,7 @@ test "before saving, a builder hears whom it clears, and if it ends the proposal
 
 test "days that were tapped for a proposal aren't claimed outright if the hire is reopened" {
   play(() => {
-    Street { id, ann, cy, .. } = hill_street()
+    Street { id, ann, cy, .. } = bo_then_ann(:booked)
     tab = cy.open_tab("/hires/{id}?tab=proposal")
     tab.click("Sat 20 Mar: Free")
     ann.send(Server.agreement.reopen(id))
@@ -93,7 +93,7 @@ test "days that were tapped for a proposal aren't claimed outright if the hire i
 
 test "after a second delivery, the run sheet prices no choice for the gap that had passed" {
   play(() => {
-    people = paid_street()
+    people = bo_then_ann(:paid)
     Street { id, ann, bo, cy } = copy people
     wait_until(14)
     propose(cy, id, [14])
@@ -112,7 +112,7 @@ const banner = css(".next-step.proposal")
 
 test "builders agree and the organiser confirms, and the page then follows the new booking" {
   play(() => {
-    Street { id, ann, bo, cy } = paid_street()
+    Street { id, ann, bo, cy } = bo_then_ann(:paid)
     wait_until(9)
     propose(bo, id, [13], giving_up: [9])
     [anns, bos, cys] = [ann, bo, cy].map(builder => builder.open_tab("/hires/{id}")) else never
@@ -142,7 +142,7 @@ test "builders agree and the organiser confirms, and the page then follows the n
 
 test "a page that was left open can't confirm a lapsed proposal, and then says that it lapsed" {
   play(() => {
-    Street { id, ann, bo, .. } = paid_street()
+    Street { id, ann, bo, .. } = bo_then_ann(:paid)
     wait_until(12)
     propose(ann, id, [15])
     for builder in [copy ann, bo] { agree_to_proposal(builder, id) }
@@ -161,7 +161,7 @@ test "a page that was left open can't confirm a lapsed proposal, and then says t
 
 test "a press on an old proposal's price is refused, and the new one is shown" {
   play(() => {
-    Street { id, ann, bo, cy } = paid_street()
+    Street { id, ann, bo, cy } = bo_then_ann(:paid)
     wait_until(9)
     propose(ann, id, giving_up: [12])
     tab = bo.open_tab("/hires/{id}")
@@ -176,7 +176,7 @@ test "a press on an old proposal's price is refused, and the new one is shown" {
 
 test "the page says why a proposal can't be agreed, and it can still be turned down" {
   play(() => {
-    Street { id, bo, cy, .. } = cy_street()
+    Street { id, bo, cy, .. } = bo_then_cy(:booked)
     wait_until(11)
     propose(cy, id, giving_up: [12])
     tab = bo.open_tab("/hires/{id}?tab=proposal")
@@ -191,7 +191,7 @@ test "the page says why a proposal can't be agreed, and it can still be turned d
 
 test "with no days left, everyone agrees to $0 and the hire is no longer booked" {
   play(() => {
-    Street { id, ann, bo, .. } = paid_street()
+    Street { id, ann, bo, .. } = bo_then_ann(:paid)
     wait_until(8)
     propose(bo, id, giving_up: [8, 9])
     propose(ann, id, giving_up: [10, 11, 12])
@@ -209,7 +209,7 @@ test "with no days left, everyone agrees to $0 and the hire is no longer booked"
 
 test "reopening and removing each warn of what they do to the proposal" {
   play(() => {
-    Street { id, ann, cy, .. } = hill_street()
+    Street { id, ann, cy, .. } = bo_then_ann(:booked)
     propose(cy, id, [20])
     tab = ann.open_tab("/hires/{id}?tab=builders")
     (button, warning) =
@@ -222,7 +222,7 @@ test "reopening and removing each warn of what they do to the proposal" {
 test "with a proposal, the page fits a phone and stands up to random clicks" {
   set_time_limit(2m)
   play(() => {
-    Street { id, ann, cy, .. } = paid_street()
+    Street { id, ann, cy, .. } = bo_then_ann(:paid)
     wait_until(14)
     propose(cy, id, [14, 20])
     tab = ann.open_tab("/hires/{id}?tab=proposal")

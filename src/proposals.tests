@@ -9,8 +9,8 @@ import ./home
 import ./leaving
 import ./main { play }
 import ./samples {
-  Street, agree_to_proposal, confirm, put_through, turn_down, cy_street, edit_details, hill_street,
-  latest_entries, let_in, march, overview, paid_street, propose, proposed, wait_until,
+  Street, agree_to_proposal, bo_then_ann, bo_then_cy, confirm, edit_details, latest_entries, let_in,
+  march, overview, propose, proposed, put_through, turn_down, wait_until,
 }
 
 with scenarios
@@ -23,7 +23,7 @@ fn prices(viewer: TestClient, id: Str) -> List<Text> {
 
 test "today can change but no passed day, and the booking stays as it is meanwhile" {
   play(() => {
-    Street { id, bo, cy, .. } = paid_street()
+    Street { id, bo, cy, .. } = bo_then_ann(:paid)
     wait_until(9, 23h)
     booked = overview(bo, id)
     expect propose(bo, id, giving_up: [8, 9]) fails e
@@ -40,7 +40,7 @@ test "today can change but no passed day, and the booking stays as it is meanwhi
 
 test "builders only propose their own days, within the dates, and only while it's booked" {
   play(() => {
-    Street { id, ann, cy, .. } = hill_street()
+    Street { id, ann, cy, .. } = bo_then_ann(:booked)
     expect propose(cy, id, [11]) fails e and e.message.contains("Thu 11 Mar is held by Ann")
     expect propose(cy, id, giving_up: [11]) fails e and e.message.contains("is held by Ann")
     expect cy.send(Server.proposals.change(id, [march(31).plus_days(1) else never], [])) fails e
@@ -55,7 +55,7 @@ test "builders only propose their own days, within the dates, and only while it'
 
 test "a proposal is gone once its days match the booking's, and the history has each step" {
   play(() => {
-    Street { id, ann, cy, .. } = hill_street()
+    Street { id, ann, cy, .. } = bo_then_ann(:booked)
     propose(ann, id, [13], giving_up: [12])
     propose(cy, id, [12])
     propose(cy, id, giving_up: [12])
@@ -72,7 +72,7 @@ test "a proposal is gone once its days match the booking's, and the history has 
 
 test "a spare day is free until the machine has gone back" {
   play(() => {
-    (Street { id, cy, .. }, day) = (paid_street(), each(13, 14))
+    (Street { id, cy, .. }, day) = (bo_then_ann(:paid), each(13, 14))
     wait_until(day)
     propose(cy, id, [14])
     shown = prices(cy, id)
@@ -82,7 +82,7 @@ test "a spare day is free until the machine has gone back" {
 
 test "a proposal lapses once the machine has gone back, and the next starts from the booking" {
   play(() => {
-    Street { id, ann, cy, .. } = paid_street()
+    Street { id, ann, cy, .. } = bo_then_ann(:paid)
     wait_until(12)
     propose(ann, id, [15])
     wait_until(13, 23h + 59m)
@@ -99,7 +99,7 @@ test "a proposal lapses once the machine has gone back, and the next starts from
 
 test "passed idle days are still paid for" {
   play(() => {
-    (Street { id, cy, .. }, day) = (cy_street(), each(10, 11))
+    (Street { id, cy, .. }, day) = (bo_then_cy(:booked), each(10, 11))
     wait_until(day)
     propose(cy, id, giving_up: [12])
     total = if day == 10 { "$750" } else { "$1,050" }
@@ -116,7 +116,7 @@ fn owing(viewer: TestClient, id: Str) -> List<Text> {
 
 test "rain: once both have agreed, only the organiser confirms it, and the difference is owed" {
   play(() => {
-    Street { id, ann, bo, cy } = paid_street()
+    Street { id, ann, bo, cy } = bo_then_ann(:paid)
     wait_until(9)
     propose(bo, id, [13], giving_up: [9])
     expect agree_to_proposal(cy, id) fails e and e.message.contains("You have no days")
@@ -136,7 +136,7 @@ test "rain: once both have agreed, only the organiser confirms it, and the diffe
 
 test "a longer job: it can be confirmed until its last day ends, and not from an older page" {
   play(() => {
-    (Street { id, ann, bo, .. }, is_late) = (paid_street(), each(false, true))
+    (Street { id, ann, bo, .. }, is_late) = (bo_then_ann(:paid), each(false, true))
     wait_until(12)
     propose(ann, id, [15])
     for builder in [copy ann, copy bo] { agree_to_proposal(builder, id) }
@@ -155,7 +155,7 @@ test "a longer job: it can be confirmed until its last day ends, and not from an
 
 test "the machine has gone back: a second delivery is paid for, and the price then stays put" {
   play(() => {
-    people = paid_street()
+    people = bo_then_ann(:paid)
     Street { id, ann, bo, cy } = copy people
     wait_until(14)
     propose(ann, id, [15])
@@ -181,7 +181,7 @@ test "the machine has gone back: a second delivery is paid for, and the price th
 
 test "nobody agrees from a page that has the same days at an earlier day's price" {
   play(() => {
-    Street { id, bo, cy, .. } = paid_street()
+    Street { id, bo, cy, .. } = bo_then_ann(:paid)
     wait_until(13)
     propose(cy, id, [14])
     agreeing = Server.proposals.agree(Seen.of(proposed(bo, id).terms()))
@@ -193,7 +193,7 @@ test "nobody agrees from a page that has the same days at an earlier day's price
 
 test "a swap: any change clears all agreement, and everyone before and after has to agree" {
   play(() => {
-    Street { id, ann, bo, cy } = paid_street()
+    Street { id, ann, bo, cy } = bo_then_ann(:paid)
     wait_until(9)
     propose(ann, id, giving_up: [12])
     older = Seen.of(proposed(bo, id).terms())
@@ -219,7 +219,7 @@ test "a swap: any change clears all agreement, and everyone before and after has
 
 test "dropping out in time needs the builder who drops out to agree too" {
   play(() => {
-    Street { id, ann, bo, cy } = cy_street()
+    Street { id, ann, bo, cy } = bo_then_cy(:booked)
     wait_until(10)
     propose(cy, id, giving_up: [12])
     agree_to_proposal(bo, id)
@@ -233,7 +233,7 @@ test "dropping out in time needs the builder who drops out to agree too" {
 
 test "too late to drop out: nobody can agree while someone would pay more than alone" {
   play(() => {
-    people = cy_street()
+    people = bo_then_cy(:booked)
     Street { id, ann, bo, cy } = copy people
     wait_until(11)
     propose(cy, id, giving_up: [12])
@@ -251,7 +251,7 @@ test "too late to drop out: nobody can agree while someone would pay more than a
 
 test "the organiser or anyone who has to agree can turn it down, and nobody else" {
   play(() => {
-    Street { id, ann, bo, cy } = cy_street()
+    Street { id, ann, bo, cy } = bo_then_cy(:booked)
     di = let_in(ann, id, "Di")
     for builder in [ann, copy bo, copy cy] {
       propose(cy, id, giving_up: [12])
@@ -264,7 +264,7 @@ test "the organiser or anyone who has to agree can turn it down, and nobody else
 
 test "the machine never comes: with no days left, the hire isn't booked and Bo is owed his money" {
   play(() => {
-    people = paid_street()
+    people = bo_then_ann(:paid)
     Street { id, ann, bo, .. } = copy people
     wait_until(8)
     propose(bo, id, giving_up: [8, 9])
@@ -281,7 +281,7 @@ test "the machine never comes: with no days left, the hire isn't booked and Bo i
 
 test "a hire whose first day has been put off can be reopened, and its agreement stands" {
   play(() => {
-    people = hill_street()
+    people = bo_then_ann(:booked)
     Street { id, ann, bo, .. } = copy people
     wait_until(8)
     propose(bo, id, [13], giving_up: [8])
@@ -294,7 +294,7 @@ test "a hire whose first day has been put off can be reopened, and its agreement
 
 test "if a confirmation races with a change and a refusal, only what all agreed to is booked" {
   play(() => {
-    Street { id, ann, bo, cy } = hill_street()
+    Street { id, ann, bo, cy } = bo_then_ann(:booked)
     propose(bo, id, [13])
     for builder in [copy ann, copy bo] { agree_to_proposal(builder, id) }
     seen = Seen.of(proposed(ann, id).terms())
@@ -327,7 +327,7 @@ fn lose_cy(people: Street) {
 
 test "someone who leaves or is removed loses their proposed days, and the rest stand" {
   play(() => {
-    (people, has_others) = (paid_street(), each(false, true))
+    (people, has_others) = (bo_then_ann(:paid), each(false, true))
     Street { id, bo, cy, .. } = copy people
     wait_until(each(13, 14))
     propose(cy, id, [14])
@@ -345,7 +345,7 @@ test "someone who leaves or is removed loses their proposed days, and the rest s
 
 test "a lapsed proposal holds up nothing, and doesn't come back when its first day's holder goes" {
   play(() => {
-    people = hill_street()
+    people = bo_then_ann(:booked)
     Street { id, ann, bo, cy } = copy people
     propose(cy, id, [3])
     propose(bo, id, [20])
@@ -361,7 +361,7 @@ test "a lapsed proposal holds up nothing, and doesn't come back when its first d
 
 test "the dates include every proposed day, and reopening ends the proposal but not the agreement" {
   play(() => {
-    Street { id, ann, cy, .. } = paid_street()
+    Street { id, ann, cy, .. } = bo_then_ann(:paid)
     wait_until(2)
     propose(cy, id, [20])
     expect edit_details(ann, id, it => it.period.last = march(19)) fails e
@@ -376,7 +376,7 @@ test "the dates include every proposed day, and reopening ends the proposal but 
 
 test "moving west just after midnight doesn't bring back a passed day or a lapsed proposal" {
   play(() => {
-    (Street { id, ann, cy, .. }, day) = (hill_street(), each(4, 14))
+    (Street { id, ann, cy, .. }, day) = (bo_then_ann(:booked), each(4, 14))
     propose(cy, id, [day])
     wait_until(day, 1h)
     expect edit_details(ann, id, it => it.region = :wa) fails e

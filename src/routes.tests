@@ -8,8 +8,8 @@ import ../share/visits { days_on_site }
 import ./main { play }
 import ./proposals
 import ./samples {
-  Street, agree_now, book_now, booked_street, claim_days, code_of, march, overview, propose,
-  propose_and_agree, save_and_agree,
+  Street, agree_now, ann_then_bo, book_now, claim_days, code_of, confirm, march, overview, propose,
+  propose_and_agree, save_and_agree, turn_down, wait_until,
 }
 
 type Who = ann | bo | cy
@@ -92,7 +92,8 @@ fn Plan.is_fair(self) -> Bool { Who.all.all(who => @shares()[Int(who)] <= @alone
 
 data Pending { holders: Map<Int, Who>, agreed: Set<Who> = Set() }
 
-// This starts as booked_street does. `paid` has each builder's running total after each record.
+// This starts as ann_then_bo(:booked) does. `paid` has each builder's running total after each
+// record.
 data Model {
   today: Int = 1,
   holders: Map<Int, Who> = Map.of_pairs([(8, :ann), (9, :ann), (10, :ann), (12, :bo), (14, :bo)]),
@@ -331,7 +332,7 @@ fn send_move(move: Move, shown: Overview, clients: [TestClient], ids: [Text]) {
 
 fn play_steps(steps: [Step]) {
   play(() => {
-    Street { id, ann, bo, cy } = booked_street()
+    Street { id, ann, bo, cy } = ann_then_bo(:booked)
     clients = [copy ann, bo, cy]
     ids = clients.map(client => overview(client, id).my_id)
     var model = Model {}

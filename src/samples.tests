@@ -27,14 +27,75 @@ pub fn digger() -> Details {
   }
 }
 
-// A hire that Ann organises, and that Bo and Cy have joined.
+// ## Hires to start from
+
+// A hire that Ann organises, and that Bo and Cy have joined. Each is named for who has the machine,
+// in order, and is played as far as the stage that a test asks for.
 pub data Street { id: Text, ann: TestClient, bo: TestClient, cy: TestClient }
 
-pub fn street() -> Street {
+// The days are claimed, their holders agree, Ann books it, and Bo pays.
+pub type Stage = claimed | agreed | booked | paid
+
+pub fn no_days_yet() -> Street {
   ann = joined("Ann")
   id = ann.send(Server.hires.start(digger()))
   Street { id, bo: let_in(ann, id, "Bo", "Lot 2"), cy: let_in(ann, id, "Cy", "Lot 3"), ann }
 }
+
+// Ann has 8 to 10 March, and Bo has the 12th and the 14th. That's one week, for $1,150. Alone, Ann
+// would pay $1,050 and Bo $900, so their shares are $619.23 and $530.77.
+pub fn ann_then_bo(stage: Stage) -> Street {
+  people = no_days_yet()
+  play_to(stage, people, [(people.ann, [8, 9, 10]), (people.bo, [12, 14])])
+  people
+}
+
+// Bo has 8 and 9 March, and Ann has the 10th to the 12th. That's one week, for $1,150, of which
+// Bo's share is $479.17. It's from Hill Hire. Given `today`, it's then 9 am on that day in March.
+pub fn bo_then_ann(stage: Stage, today: Int? = none) -> Street {
+  people = no_days_yet()
+  edit_details(people.ann, people.id, it => it.supplier = "Hill Hire")
+  play_to(stage, people, [(people.bo, [8, 9]), (people.ann, [10, 11, 12])])
+  if today is some(day) { wait_until(day, 9h) }
+  people
+}
+
+// Bo has 8 and 9 March, and Cy has the 12th, so the organiser has no days. That's $1,150, with the
+// machine kept between them.
+pub fn bo_then_cy(stage: Stage) -> Street {
+  people = no_days_yet()
+  play_to(stage, people, [(people.bo, [8, 9]), (people.cy, [12])])
+  people
+}
+
+fn play_to(stage: Stage, people: Street, turns: List<(TestClient, List<Int>)>) {
+  for (builder, in_march) in turns { claim_days(builder, people.id, in_march) }
+  if stage is :claimed { return }
+  for (builder, _) in turns { agree_now(builder, people.id) }
+  if stage is :agreed { return }
+  book_now(people.ann, people.id)
+  if stage is :booked { return }
+  record_payment(people.ann, people.id)
+}
+
+// ## The two calendars
+
+// For a test that's run on each. A calendar is in use at its `stage`, and the rest are its labels.
+pub table Calendar | stage: Stage | tab: Str   | save_button: Str | verb: Str {
+  days             | :agreed      | "Days"     | "Save my days"   | "Save"
+  proposal         | :booked      | "Proposal" | "Propose this"   | "Propose"
+}
+
+pub fn Calendar.address(self, id: Str) -> Text { "/hires/{id}?tab={@name}" }
+
+pub fn Calendar.save_days(self, builder: TestClient, id: Str, in_march: [Int]) {
+  match self {
+    :days => claim_days(builder, id, in_march)
+    :proposal => propose(builder, id, in_march)
+  }
+}
+
+// ## What builders do
 
 pub fn overview(builder: TestClient, id: Str) -> Overview { builder.send(Server.hires.one(id)) }
 
@@ -50,15 +111,6 @@ pub fn let_in(organiser: TestClient, id: Str, name: Str, site: ShortText = "") -
 
 pub fn claim_days(builder: TestClient, id: Str, in_march: [Int]) {
   builder.send(Server.days.change(id, in_march.map(march), []))
-}
-
-// Ann has 8 to 10 March, and Bo has the 12th and the 14th. That's one week, for $1,150. Alone, Ann
-// would pay $1,050 and Bo $900, so their shares are $619.23 and $530.77. Cy has no days.
-pub fn busy_street() -> Street {
-  people = street()
-  claim_days(people.ann, people.id, [8, 9, 10])
-  claim_days(people.bo, people.id, [12, 14])
-  people
 }
 
 pub fn agree_now(builder: TestClient, id: Str) {
@@ -84,14 +136,6 @@ pub fn book_now(organiser: TestClient, id: Str) {
   organiser.send(Server.agreement.book(Seen.of(overview(organiser, id).terms())))
 }
 
-pub fn booked_street() -> Street {
-  people = busy_street()
-  agree_now(people.ann, people.id)
-  agree_now(people.bo, people.id)
-  book_now(people.ann, people.id)
-  people
-}
-
 // The organiser saves the form for the details, with this change made to it.
 pub fn edit_details(organiser: TestClient, id: Str, make_edit: fn(edit Details)) {
   saved = organiser.send(Server.hires.details_to_edit(id))
@@ -100,36 +144,13 @@ pub fn edit_details(organiser: TestClient, id: Str, make_edit: fn(edit Details))
   _ = organiser.send(Server.hires.update(id, Edit.of(saved, edited)))
 }
 
-// It's from Hill Hire. Bo has 8 and 9 March, Ann has the 10th to the 12th, and Cy has no days.
-// That's one week, for $1,150, of which Bo's share is $479.17. Both have agreed.
-pub fn hill_street(is_booked: Bool = true) -> Street {
-  people = street()
-  edit_details(people.ann, people.id, it => it.supplier = "Hill Hire")
-  claim_days(people.bo, people.id, [8, 9])
-  claim_days(people.ann, people.id, [10, 11, 12])
-  agree_now(people.bo, people.id)
-  agree_now(people.ann, people.id)
-  if is_booked { book_now(people.ann, people.id) }
-  people
+// These two are for the first builder who has a balance, which is Bo in the hires above.
+pub fn record_payment(organiser: TestClient, id: Str) {
+  organiser.send(Server.payments.settle(Seen.of(overview(organiser, id).balances[0])))
 }
 
-// The same, booked, and Bo has paid.
-pub fn paid_street() -> Street {
-  people = hill_street()
-  people.ann.send(Server.payments.settle(Seen.of(overview(people.ann, people.id).balances[0])))
-  people
-}
-
-// Bo has 8 and 9 March, Cy has the 12th, and Ann has no days. It's booked for $1,150, with the
-// machine kept between them.
-pub fn cy_street() -> Street {
-  people = street()
-  claim_days(people.bo, people.id, [8, 9])
-  claim_days(people.cy, people.id, [12])
-  agree_now(people.bo, people.id)
-  agree_now(people.cy, people.id)
-  book_now(people.ann, people.id)
-  people
+pub fn undo_payment(organiser: TestClient, id: Str) {
+  organiser.send(Server.payments.undo(Seen.of(overview(organiser, id).balances[0])))
 }
 
 pub fn propose(builder: TestClient, id: Str, claiming: [Int] = [], giving_up: [Int] = []) {
@@ -170,10 +191,18 @@ pub fn put_through(people: Street, deciders: [TestClient]) {
   confirm(people.ann, people.id)
 }
 
+// ## Time, and what has happened
+
 // Waits until Sydney's clocks show this much past the start of a day in March.
 pub fn wait_until(day: Int, time_of_day: Duration = 0s) {
   moment = march(day).start_of_day() - 11h + time_of_day
   wait(Duration.from_ms(moment.ms() - checkpoint().at))
+}
+
+// A checkpoint that the mail about a test's set-up is all before.
+pub fn once_mail_has_gone() -> Checkpoint {
+  wait(1m)
+  checkpoint()
 }
 
 // The paragraphs of each mail that someone has been sent.
@@ -191,6 +220,12 @@ pub fn news_to(since: Checkpoint, name: Str) -> List<Text> {
 pub fn latest_entries(viewer: TestClient, id: Str, count: Int) -> List<Text> {
   entries = viewer.send(Server.history.list(id, none)).entries
   entries[..count].reversed().map(entry => "{entry.author} {entry.text}")
+}
+
+// A builder's days in the proposal, or in the hire if it has none.
+pub fn own_days(builder: TestClient, id: Str) -> List<Int> {
+  hire = overview(builder, id)
+  (hire.as_proposed() else copy hire).days_of(hire.my_id).map(day => Int(day.day))
 }
 
 // The names of those who have agreed to the proposal, or to the hire if it has none.

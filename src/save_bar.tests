@@ -5,25 +5,19 @@ import ../share/rates { Rates }
 import ./home
 import ./main { play }
 import ./samples {
-  Street, agree_now, agree_to_proposal, book_now, claim_days, confirm, cy_street, edit_details,
-  hill_street, latest_entries, march, news_to, overview, propose, proposed, street, wait_until,
+  Calendar, Street, agree_now, agree_to_proposal, bo_then_ann, bo_then_cy, book_now, claim_days,
+  confirm, edit_details, latest_entries, march, news_to, no_days_yet, overview, propose, wait_until,
   who_agreed,
 }
 
 with scenarios, test_tabs
 
-// The hire on this day in March, with no mail waiting.
-fn street_on(day: Int, is_booked: Bool) -> (Street, Checkpoint) {
-  people = hill_street(is_booked: is_booked)
-  wait_until(day, 9h)
-  (people, checkpoint())
-}
-
 fn buttons(tab: BrowserTab) -> List<Text> { tab.texts(css(".save-bar button")) }
 
 test "joining in: one tap claims the day and agrees, and the others are asked again" {
   play(() => {
-    (Street { id, ann, bo, cy }, since) = street_on(2, is_booked: false)
+    Street { id, ann, bo, cy } = bo_then_ann(:agreed, today: 2)
+    since = checkpoint()
     tab = cy.open_tab("/hires/{id}")
     tab.click("Sat 13 Mar: Spare")
     expect buttons(tab) == ["Discard", "Save my days", "Save and agree to $230"]
@@ -51,12 +45,12 @@ test "joining in: one tap claims the day and agrees, and the others are asked ag
 
 test "the old buttons agree to nothing, even for a builder who had agreed" {
   play(() => {
-    is_booked = each(false, true)
-    (Street { id, cy, .. }, _) = street_on(2, is_booked)
-    tab = cy.open_tab("/hires/{id}?tab={if is_booked { "proposal" } else { "days" }}")
+    calendar = each(Calendar.all)
+    Street { id, cy, .. } = bo_then_ann(calendar.stage, today: 2)
+    tab = cy.open_tab(calendar.address(id))
     for (day, share) in [("Sat 13 Mar: Spare", "$230"), ("Sun 14 Mar: Spare", "$338.23")] {
       tab.click(day)
-      tab.click(if is_booked { "Propose this" } else { "Save my days" })
+      tab.click(calendar.save_button)
       expect who_agreed(cy, id).is_empty()
       tab.click("Agree to {share}")
     }
@@ -65,7 +59,7 @@ test "the old buttons agree to nothing, even for a builder who had agreed" {
 
 test "nothing to agree to: the button isn't there for a builder who would hold no days" {
   play(() => {
-    (Street { id, bo, .. }, _) = street_on(2, is_booked: false)
+    Street { id, bo, .. } = bo_then_ann(:agreed, today: 2)
     tab = bo.open_tab("/hires/{id}")
     tab.click("Mon 8 Mar: You")
     tab.click("Tue 9 Mar: You")
@@ -78,7 +72,7 @@ test "nothing to agree to: the button isn't there for a builder who would hold n
 
 test "the only builder: it's then ready to book, but isn't booked even if they're the organiser" {
   play(() => {
-    (Street { id, ann, bo, .. }, is_organiser) = (street(), each(false, true))
+    (Street { id, ann, bo, .. }, is_organiser) = (no_days_yet(), each(false, true))
     since = checkpoint()
     tab = (if is_organiser { copy ann } else { bo }).open_tab("/hires/{id}")
     tab.click("Mon 8 Mar: Free")
@@ -94,7 +88,8 @@ test "the only builder: it's then ready to book, but isn't booked even if they'r
 
 test "rain: the proposal waits on Ann alone, and the booking stands until she confirms it" {
   play(() => {
-    (Street { id, ann, bo, .. }, since) = street_on(9, is_booked: true)
+    Street { id, ann, bo, .. } = bo_then_ann(:booked, today: 9)
+    since = checkpoint()
     tab = bo.open_tab("/hires/{id}?tab=proposal")
     tab.click("Tue 9 Mar: You")
     tab.click("Sat 13 Mar: Spare")
@@ -121,7 +116,7 @@ test "rain: the proposal waits on Ann alone, and the booking stands until she co
 
 test "dropping out: Bo agrees to $0, but not to a change that would end the proposal" {
   play(() => {
-    (Street { id, ann, bo, .. }, _) = street_on(2, is_booked: true)
+    Street { id, ann, bo, .. } = bo_then_ann(:booked, today: 2)
     tab = bo.open_tab("/hires/{id}?tab=proposal")
     tab.click("Mon 8 Mar: You")
     tab.click("Tue 9 Mar: You")
@@ -136,7 +131,7 @@ test "dropping out: Bo agrees to $0, but not to a change that would end the prop
 
 test "a swap: Cy's tap clears Ann's and Bo's agreement to the proposal" {
   play(() => {
-    (Street { id, ann, bo, cy }, _) = street_on(9, is_booked: true)
+    Street { id, ann, bo, cy } = bo_then_ann(:booked, today: 9)
     anns = ann.open_tab("/hires/{id}?tab=proposal")
     anns.click("Fri 12 Mar: You")
     anns.click("Propose and agree to $575")
@@ -157,7 +152,7 @@ test "a swap: Cy's tap clears Ann's and Bo's agreement to the proposal" {
 
 test "the button isn't there for a proposal that can't be agreed, or wouldn't need that builder" {
   play(() => {
-    Street { id, ann, bo, cy } = cy_street()
+    Street { id, ann, bo, cy } = bo_then_cy(:booked)
     wait_until(11)
     tab = cy.open_tab("/hires/{id}?tab=proposal")
     tab.click("Fri 12 Mar: You")
@@ -173,7 +168,7 @@ test "the button isn't there for a proposal that can't be agreed, or wouldn't ne
 
 test "if a day is refused the page says why, and nothing is left to agree to" {
   play(() => {
-    (Street { id, bo, .. }, _) = street_on(2, is_booked: false)
+    Street { id, bo, .. } = bo_then_ann(:agreed, today: 2)
     tab = bo.open_tab("/hires/{id}")
     tab.click("Tue 2 Mar: Free")
     wait_until(3)
@@ -186,20 +181,19 @@ test "if a day is refused the page says why, and nothing is left to agree to" {
 
 test "a tap is stopped if someone else has changed the price, and the next agrees to the new one" {
   play(() => {
-    (is_booked, is_in_flight) = (each(false, true), each(false, true))
-    (Street { id, bo, cy, .. }, _) = street_on(2, is_booked)
-    (name, verb) = if is_booked { ("proposal", "Propose") } else { ("days", "Save") }
-    tab = cy.open_tab("/hires/{id}?tab={name}")
+    (calendar, is_in_flight) = (each(Calendar.all), each(false, true))
+    Street { id, bo, cy, .. } = bo_then_ann(calendar.stage, today: 2)
+    tab = cy.open_tab(calendar.address(id))
     tab.click("Sat 13 Mar: Spare")
     if is_in_flight {
       tab.set_network(:late_request(2s))
-      tab.click("{verb} and agree to $230")
+      tab.click("{calendar.verb} and agree to $230")
     }
 
     // Alone, Bo would then pay $1,150, Ann $1,050 and Cy $450.
-    if is_booked { propose(bo, id, [14]) } else { claim_days(bo, id, [14]) }
+    calendar.save_days(bo, id, [14])
     tab.set_network(:ok)
-    button = "{verb} and agree to $195.28"
+    button = "{calendar.verb} and agree to $195.28"
     expect becomes_true(10s, () => tab.is_visible(button))
     wait(3s)
     if not is_in_flight { tab.click(button) }
@@ -212,7 +206,7 @@ test "a tap is stopped if someone else has changed the price, and the next agree
 
 test "a change from before the days were tapped doesn't cost a second tap" {
   play(() => {
-    (Street { id, bo, cy, .. }, _) = street_on(2, is_booked: false)
+    Street { id, bo, cy, .. } = bo_then_ann(:agreed, today: 2)
     tab = cy.open_tab("/hires/{id}")
     if each(false, true) {
       tab.click("Sat 13 Mar: Spare")
@@ -230,7 +224,7 @@ test "a change from before the days were tapped doesn't cost a second tap" {
 
 test "one tap is saved once, whatever the network does" {
   play(() => {
-    (Street { id, cy, .. }, _) = street_on(2, is_booked: false)
+    Street { id, cy, .. } = bo_then_ann(:agreed, today: 2)
     tab = cy.open_tab("/hires/{id}")
     tab.click("Sat 13 Mar: Spare")
     tab.set_network(each(:lost_request(1), :lost_reply(1), :repeat(5s)))
@@ -244,7 +238,7 @@ test "one tap is saved once, whatever the network does" {
 test "the bar fits a small phone, even with a share of six figures" {
   set_time_limit(2m)
   play(() => {
-    Street { id, ann, bo, .. } = street()
+    Street { id, ann, bo, .. } = no_days_yet()
     edit_details(ann, id, it => it.rates = Rates {
       daily: 19_999.99,
       weekly: 19_999.99,

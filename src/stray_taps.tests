@@ -3,8 +3,8 @@ import test_tabs { BoundingBox, BrowserTab, css }
 import server/scenarios { checkpoint, wait }
 import ./main { play }
 import ./samples {
-  Street, agree_now, let_in, agree_to_proposal, book_now, claim_days, confirm, hill_street,
-  overview, propose, wait_until, who_agreed,
+  Calendar, Street, agree_now, agree_to_proposal, bo_then_ann, claim_days, confirm, let_in,
+  overview, propose, who_agreed,
 }
 
 with scenarios, test_tabs
@@ -20,8 +20,7 @@ fn touch(tab: BrowserTab, place: BoundingBox) {
 test "two quick taps: the second lands on the bar, and saves nothing" {
   set_time_limit(2m)
   play(() => {
-    Street { id, ann, cy, .. } = hill_street(is_booked: false)
-    wait_until(2, 9h)
+    Street { id, ann, cy, .. } = bo_then_ann(:agreed, today: 2)
     since = checkpoint()
     (width, height, first, second) =
       each((360, 740, "Sat 20 Mar", "Sun 21 Mar"), (390, 844, "Mon 29 Mar", "Tue 30 Mar"))
@@ -46,8 +45,7 @@ test "two quick taps: the second lands on the bar, and saves nothing" {
 test "a second after tapping a day, the first press saves and agrees" {
   set_time_limit(2m)
   play(() => {
-    Street { id, cy, .. } = hill_street(is_booked: false)
-    wait_until(2, 9h)
+    Street { id, cy, .. } = bo_then_ann(:agreed, today: 2)
     tab = cy.open_tab("/hires/{id}")
     tab.resize(360, 740)
     touch(tab, tab.bounding_box("Sat 20 Mar: Free"))
@@ -61,8 +59,7 @@ test "a second after tapping a day, the first press saves and agrees" {
 test "two quick taps on a proposal: it's as it was, and can be confirmed" {
   set_time_limit(2m)
   play(() => {
-    Street { id, ann, bo, cy } = hill_street()
-    wait_until(2, 9h)
+    Street { id, ann, bo, cy } = bo_then_ann(:booked, today: 2)
     propose(bo, id, [13])
     for builder in [copy ann, bo] { agree_to_proposal(builder, id) }
     before = overview(ann, id).proposal
@@ -80,7 +77,7 @@ test "two quick taps on a proposal: it's as it was, and can be confirmed" {
 test "however much the bar has to say, the days that it covers can be reached" {
   set_time_limit(2m)
   play(() => {
-    Street { id, ann, cy, .. } = hill_street(is_booked: false)
+    Street { id, ann, cy, .. } = bo_then_ann(:agreed)
     others = [1, 2, 3, 4, 5].map(n => let_in(ann, id, "Builder{n}{"abcdefghij".repeat(5)}"))
     for i, builder in others { claim_days(builder, id, [13 + i]) }
     for builder in others { agree_now(builder, id) }
@@ -96,7 +93,7 @@ test "however much the bar has to say, the days that it covers can be reached" {
 
 // ## Whatever is under the finger
 
-type Stage = agreed | asked_again | booked | proposed | ready_to_confirm
+type Situation = agreed | asked_again | booked | proposed | ready_to_confirm
 
 // These ask first, or only copy. Any other may save, agree or discard.
 const harmless: List<Text> = [
@@ -115,16 +112,16 @@ fn live_buttons(tab: BrowserTab) -> List<Text> {
 test "for 0.7 seconds after a day is tapped no button acts, and after a second they all do" {
   set_time_limit(2m)
   play(() => {
-    (Street { id, ann, bo, cy }, stage) = (hill_street(is_booked: false), each(Stage.all))
-    is_booked = stage is not (:agreed | :asked_again)
-    if is_booked { book_now(ann, id) }
-    if stage is :asked_again { claim_days(bo, id, [13]) }
-    if stage is :proposed | :ready_to_confirm { propose(bo, id, [13]) }
-    if stage is :ready_to_confirm {
+    situation = each(Situation.all)
+    calendar: Calendar = if situation is :agreed | :asked_again { :days } else { :proposal }
+    Street { id, ann, bo, cy } = bo_then_ann(calendar.stage)
+    if situation is :asked_again { claim_days(bo, id, [13]) }
+    if situation is :proposed | :ready_to_confirm { propose(bo, id, [13]) }
+    if situation is :ready_to_confirm {
       for builder in [copy ann, copy bo] { agree_to_proposal(builder, id) }
     }
 
-    tab = each(ann, cy).open_tab("/hires/{id}?tab={if is_booked { "proposal" } else { "days" }}")
+    tab = each(ann, cy).open_tab(calendar.address(id))
 
     // The last tap leaves nothing unsaved, so that the buttons above the calendar come back.
     for day in ["22", "23", "22", "23"] {
@@ -144,7 +141,7 @@ test "for 0.7 seconds after a day is tapped no button acts, and after a second t
 
 test "the 0.7 seconds start again with each day that's tapped" {
   play(() => {
-    Street { id, cy, .. } = hill_street(is_booked: false)
+    Street { id, cy, .. } = bo_then_ann(:agreed)
     tab = cy.open_tab("/hires/{id}")
     for day in 20..=24 {
       tab.click(css(".day-number", text: "{day}"))
@@ -156,7 +153,7 @@ test "the 0.7 seconds start again with each day that's tapped" {
 
 test "nor can a stray tap drop a day that it's too late for" {
   play(() => {
-    Street { id, bo, cy, .. } = hill_street(is_booked: false)
+    Street { id, bo, cy, .. } = bo_then_ann(:agreed)
     tab = cy.open_tab("/hires/{id}")
     tab.click("Sat 20 Mar: Free")
     claim_days(bo, id, [20])

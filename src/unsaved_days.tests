@@ -5,23 +5,11 @@ import server/scenarios { TestClient, becomes_true, wait }
 import ./days
 import ./main { play }
 import ./samples {
-  Street, claim_days, hill_street, latest_entries, march, overview, propose, turn_down, wait_until,
-  who_agreed, book_now,
+  Calendar, Street, bo_then_ann, book_now, claim_days, latest_entries, march, overview, own_days,
+  propose, turn_down, who_agreed,
 }
 
 with scenarios, test_tabs
-
-fn street_on_the_2nd(is_booked: Bool) -> Street {
-  people = hill_street(is_booked: is_booked)
-  wait_until(2, 9h)
-  people
-}
-
-// In the proposal, if there is one.
-fn own_days(builder: TestClient, id: Str) -> List<Int> {
-  hire = overview(builder, id)
-  (hire.as_proposed() else copy hire).days_of(hire.my_id).map(day => Int(day.day))
-}
 
 fn try_to_press(tab: BrowserTab, button: Str) {
   if tab.is_enabled(button) { tab.click(button) }
@@ -31,7 +19,7 @@ fn try_to_press(tab: BrowserTab, button: Str) {
 
 test "a move that came too late: Bo keeps the 9th, and can drop the 13th for another day" {
   play(() => {
-    Street { id, bo, cy, .. } = street_on_the_2nd(is_booked: false)
+    Street { id, bo, cy, .. } = bo_then_ann(:agreed, today: 2)
     tab = bo.open_tab("/hires/{id}")
     tab.click("Tue 9 Mar: You")
     tab.click("Sat 13 Mar: Spare")
@@ -54,7 +42,7 @@ test "a move that came too late: Bo keeps the 9th, and can drop the 13th for ano
 
 test "three days, less one: nothing is proposed until Cy has dropped the day that Bo took" {
   play(() => {
-    Street { id, bo, cy, .. } = street_on_the_2nd(is_booked: true)
+    Street { id, bo, cy, .. } = bo_then_ann(:booked, today: 2)
     tab = cy.open_tab("/hires/{id}?tab=proposal")
     for day in 15..=17 { tab.click(css(".day-number", text: "{day}")) }
     wait(1s)
@@ -73,7 +61,7 @@ test "three days, less one: nothing is proposed until Cy has dropped the day tha
 
 test "with two late days, nothing can be saved until both have been dropped" {
   play(() => {
-    Street { id, bo, cy, .. } = street_on_the_2nd(is_booked: false)
+    Street { id, bo, cy, .. } = bo_then_ann(:agreed, today: 2)
     tab = cy.open_tab("/hires/{id}")
     for day in 15..=17 { tab.click(css(".day-number", text: "{day}")) }
     claim_days(bo, id, [15, 17])
@@ -91,7 +79,7 @@ test "with two late days, nothing can be saved until both have been dropped" {
 
 test "a late tap doesn't hold up agreeing to the saved price" {
   play(() => {
-    Street { id, bo, cy, .. } = street_on_the_2nd(is_booked: false)
+    Street { id, bo, cy, .. } = bo_then_ann(:agreed, today: 2)
     tab = bo.open_tab("/hires/{id}")
     tab.click("Sat 13 Mar: Spare")
     claim_days(cy, id, [13])
@@ -106,7 +94,7 @@ test "a late tap doesn't hold up agreeing to the saved price" {
 
 test "a late tap doesn't hold up saving on the other calendar" {
   play(() => {
-    Street { id, ann, cy, .. } = street_on_the_2nd(is_booked: false)
+    Street { id, ann, cy, .. } = bo_then_ann(:agreed, today: 2)
     tab = cy.open_tab("/hires/{id}")
     tab.click("Sat 20 Mar: Free")
     book_now(ann, id)
@@ -125,7 +113,7 @@ test "a late tap doesn't hold up saving on the other calendar" {
 
 test "changing tabs during a save: the day isn't unsaved again when the proposal is turned down" {
   play(() => {
-    Street { id, bo, cy, .. } = street_on_the_2nd(is_booked: true)
+    Street { id, bo, cy, .. } = bo_then_ann(:booked, today: 2)
     tab = cy.open_tab("/hires/{id}?tab=proposal")
     tab.click("Sat 13 Mar: Spare")
     tab.set_network(:late_reply(1s))
@@ -152,7 +140,7 @@ test "changing tabs during a save: the day isn't unsaved again when the proposal
 type Route = quickly | slow_reply | slow_request | lost_reply | no_replies | offline | other_device
 
 // Saves the 13th, which Cy has tapped on this page. It may not have got there when this returns.
-fn start_saving(people: Street, tab: BrowserTab, route: Route, is_booked: Bool) {
+fn start_saving(people: Street, tab: BrowserTab, calendar: Calendar, button: Str, route: Route) {
   Street { id, cy, .. } = people
   match route {
     :quickly => {}
@@ -161,35 +149,40 @@ fn start_saving(people: Street, tab: BrowserTab, route: Route, is_booked: Bool) 
     :lost_reply => tab.set_network(:lost_reply(1))
     :no_replies => tab.set_network(:lost_reply(every_time))
     :offline => tab.set_network(:offline)
-    :other_device => return if is_booked { propose(cy, id, [13]) } else { claim_days(cy, id, [13]) }
+    :other_device => return calendar.save_days(cy, id, [13])
   }
 
-  tab.click(if is_booked { "Propose and agree to $230" } else { "Save my days" })
+  tab.click(button)
 }
 
 test "however a tapped day comes to be saved, and wherever she is by then, it's never unsaved again" {
   set_time_limit(2m)
   play(() => {
-    (is_booked, route) = (each(false, true), each(Route.all))
-    people = street_on_the_2nd(is_booked)
+    (calendar, button) =
+      each((Calendar.days, "Save my days"), (Calendar.proposal, "Propose and agree to $230"))
+    route = each(Route.all)
+    people = bo_then_ann(calendar.stage, today: 2)
     Street { id, bo, cy, .. } = copy people
-    calendar = role(:tab, if is_booked { "Proposal" } else { "Days" })
     tab = cy.open_tab("/hires/{id}")
-    tab.click(calendar)
+    tab.click(role(:tab, calendar.tab))
     tab.click("Sat 13 Mar: Spare")
-    start_saving(people, tab, route, is_booked)
+    start_saving(people, tab, calendar, button, route)
     if each(false, true) { tab.click(role(:tab, "Messages")) }
-    if each(false, true) { tab.click(calendar) }
+    if each(false, true) { tab.click(role(:tab, calendar.tab)) }
     wait(if route is :no_replies { 1m } else { 3s })
     tab.set_network(:ok)
     wait(20s)
     expect own_days(cy, id) == [13]
 
-    if is_booked { turn_down(bo, id) } else { cy.send(Server.days.change(id, [], [march(13)])) }
+    match calendar {
+      :days => cy.send(Server.days.change(id, [], [march(13)]))
+      :proposal => turn_down(bo, id)
+    }
+
     wait(5s)
     tab.click(role(:tab, "Run sheet"))
     expect tab.count(css("main .alert")) == 0
-    tab.click(calendar)
+    tab.click(role(:tab, calendar.tab))
     expect tab.count(css(".save-bar")) == 0 and tab.is_visible("Sat 13 Mar: Spare")
     tab.reload()
     expect tab.browser_messages().is_empty()
@@ -200,14 +193,13 @@ test "however a tapped day comes to be saved, and wherever she is by then, it's 
 
 test "no signal: Cy can't discard a save that may go through, but can once it's refused" {
   play(() => {
-    (is_booked, is_taken) = (each(false, true), each(false, true))
-    Street { id, bo, cy, .. } = street_on_the_2nd(is_booked)
-    (calendar, verb) = if is_booked { ("Proposal", "Propose") } else { ("Days", "Save") }
+    (calendar, is_taken) = (each(Calendar.all), each(false, true))
+    Street { id, bo, cy, .. } = bo_then_ann(calendar.stage, today: 2)
     tab = cy.open_tab("/hires/{id}")
-    tab.click(role(:tab, calendar))
+    tab.click(role(:tab, calendar.tab))
     tab.click("Sat 13 Mar: Spare")
     tab.set_network(:offline)
-    tab.click("{verb} and agree to $230")
+    tab.click("{calendar.verb} and agree to $230")
     wait(3s)
     expect tab.is_disabled("Discard") and tab.has_text(css(".save-bar"), "still saving")
     tab.click(role(:tab, "Messages"))
@@ -215,10 +207,9 @@ test "no signal: Cy can't discard a save that may go through, but can once it's 
     tab.click("Your hires")  // A test's tab says no when it's asked whether to leave.
     expect tab.browser_messages()
       == ["Your days are still saving, and leaving won't stop that. Leave anyway?"]
-    tab.click(role(:tab, calendar))
+    tab.click(role(:tab, calendar.tab))
     expect tab.is_disabled("Discard") and tab.has_text(css(".save-bar"), "still saving")
-    if is_taken and is_booked { propose(bo, id, [13]) }
-    if is_taken and not is_booked { claim_days(bo, id, [13]) }
+    if is_taken { calendar.save_days(bo, id, [13]) }
     wait(4s)
     tab.set_network(:ok)
     wait(5s)
@@ -237,7 +228,7 @@ test "no signal: Cy can't discard a save that may go through, but can once it's 
 
 test "if the signal stays away the save is given up, and pressing again saves it once" {
   play(() => {
-    Street { id, cy, .. } = street_on_the_2nd(is_booked: false)
+    Street { id, cy, .. } = bo_then_ann(:agreed, today: 2)
     tab = cy.open_tab("/hires/{id}")
     tab.click("Sat 13 Mar: Spare")
     tab.set_network(:offline)
@@ -257,7 +248,7 @@ test "if the signal stays away the save is given up, and pressing again saves it
 
 test "a builder who has opened another tab is told there that their save was refused" {
   play(() => {
-    Street { id, bo, cy, .. } = street_on_the_2nd(is_booked: false)
+    Street { id, bo, cy, .. } = bo_then_ann(:agreed, today: 2)
     tab = cy.open_tab("/hires/{id}")
     tab.click("Sat 13 Mar: Spare")
     tab.set_network(:offline)
@@ -275,7 +266,7 @@ test "a builder who has opened another tab is told there that their save was ref
 test "on a phone, a refusal doesn't cover the buttons for dealing with it" {
   set_time_limit(2m)
   play(() => {
-    Street { id, bo, cy, .. } = street_on_the_2nd(is_booked: false)
+    Street { id, bo, cy, .. } = bo_then_ann(:agreed, today: 2)
     tab = cy.open_tab("/hires/{id}")
     tab.resize(360, 740)
     tab.click("Sat 13 Mar: Spare")
@@ -293,7 +284,7 @@ test "on a phone, a refusal doesn't cover the buttons for dealing with it" {
 
 test "a day that's tapped during a save isn't part of it, and stays tapped" {
   play(() => {
-    Street { id, cy, .. } = street_on_the_2nd(is_booked: false)
+    Street { id, cy, .. } = bo_then_ann(:agreed, today: 2)
     tab = cy.open_tab("/hires/{id}")
     tab.click("Sat 13 Mar: Spare")
     tab.set_network(:late_reply(1.5s))
@@ -310,7 +301,7 @@ test "a day that's tapped during a save isn't part of it, and stays tapped" {
 
 test "if no reply comes for a minute, the page says at last that the days are saved" {
   play(() => {
-    Street { id, cy, .. } = street_on_the_2nd(is_booked: false)
+    Street { id, cy, .. } = bo_then_ann(:agreed, today: 2)
     tab = cy.open_tab("/hires/{id}")
     tab.click("Sat 13 Mar: Spare")
     press_over(tab, "Save and agree to $230", :lost_replies)
@@ -341,18 +332,12 @@ fn press_over(tab: BrowserTab, button: Str, fault: Fault) {
 test "whatever the network does to a save, a tap that can be taken back is never saved" {
   set_time_limit(2m)
   play(() => {
-    is_booked = each(false, true)
-    Street { id, cy, .. } = street_on_the_2nd(is_booked)
-    (calendar, save) = if is_booked {
-      ("Proposal", "Propose this")
-    } else {
-      ("Days", "Save my days")
-    }
-
+    calendar = each(Calendar.all)
+    Street { id, cy, .. } = bo_then_ann(calendar.stage, today: 2)
     tab = cy.open_tab("/hires/{id}")
-    tab.click(role(:tab, calendar))
+    tab.click(role(:tab, calendar.tab))
     tab.click("Sat 13 Mar: Spare")
-    press_over(tab, save, each(Fault.all))
+    press_over(tab, calendar.save_button, each(Fault.all))
     (before, after) = each((1s, 3s), (70s, 1m))
     wait(before)
 
