@@ -184,20 +184,6 @@ test "a press on an old price is refused, and the new one is shown" with test_ta
   })
 }
 
-test "nobody can agree while the page shows the price of unsaved days" with test_tabs {
-  play(() => {
-    Street { id, ann, .. } = ann_then_bo(:claimed)
-    tab = ann.open_tab("/hires/{id}")
-    tab.click("Mon 22 Mar: Free")
-    expect tab.is_disabled("Agree to $619.23")
-    tab.click("Builders")
-    expect tab.has_text(css(".alert"), "You've picked days that aren't saved yet.")
-    tab.click("Days")
-    tab.click("Discard")
-    expect not tab.is_disabled("Agree to $619.23")
-  })
-}
-
 test "the organiser books, and can reopen until the first day has begun" with test_tabs {
   play(() => {
     Street { id, ann, bo, .. } = ann_then_bo(:claimed)

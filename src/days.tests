@@ -1,14 +1,16 @@
+// The server's side of claiming days and giving them up. The page's side is in taps/.
 import tasks
-import test_tabs { BrowserTab, css, role }
-import server/scenarios { TestClient, becomes_true, kill, start, wait }
-import ../share/details { Details, Period }
+import server/scenarios { TestClient, checkpoint, kill, start, wait }
+import ../share/overview as views { Overview }
+import ../share/quote { Holders }
 import ./account { joined }
+import ./history
 import ./main { play }
+import ./proposals
 import ./samples {
-  Street, agree_now, ann_then_bo, book_now, claim_days, digger, march, no_days_yet, overview,
-  own_days,
+  Calendar, Street, ann_then_bo, bo_then_ann, claim_days, edit_details, latest_entries, march,
+  no_days_yet, overview, own_days, save_and_agree, terms_after, wait_until, who_agreed,
 }
-import ./hires
 
 with scenarios
 
@@ -51,11 +53,10 @@ test "today can be claimed until midnight where the hire is, and no day outside 
     expect ann.send(Server.days.change(id, [april], [])) fails e
       and e.message.contains("is outside")
 
-    // The scene starts at 8 pm in Sydney.
-    wait(3h + 50m)
+    wait_until(1, 23h + 50m)
     claim_days(ann, id, [1])
     ann.send(Server.days.change(id, [], [march(1)]))
-    wait(15m)
+    wait_until(2, 5m)
     expect claim_days(ann, id, [1]) fails e and e.message.contains("Mon 1 Mar has already passed")
   })
 }
@@ -87,129 +88,105 @@ test "a claim is saved whole or not at all, even if the server crashes or its di
   })
 }
 
-// ## Through the page
+// ## Saving and agreeing in one call
 
-// What's written under the dates, in order.
-fn captions(tab: BrowserTab) -> List<Text> {
-  tab.texts(css(".day .caption")).filter(text => not text.is_empty())
+test "a builder who had agreed to the old price has then agreed to the new one, and nobody else has" {
+  play(() => {
+    Street { id, bo, .. } = bo_then_ann(:agreed)
+    save_and_agree(bo, id, giving_up: [9])
+    expect who_agreed(bo, id) == ["Bo"]
+    expect latest_entries(bo, id, 2) == ["Bo gave up Tue 9 Mar.", "Bo agreed to pay $345."]
+  })
 }
 
-test "taps are priced at once, and change nothing until they're saved" with test_tabs {
+type Mishap = day_taken | other_day_claimed | new_rates
+
+test "if the day or the price has gone meanwhile, nothing is saved, recorded or mailed" {
   play(() => {
-    Street { id, ann, bo, .. } = no_days_yet()
-    claim_days(ann, id, [8, 9, 10])
-    tab = bo.open_tab("/hires/{id}")
-    expect tab.is_disabled("Mon 8 Mar: Ann")
-    for label in ["Fri 12 Mar: Free", "Sat 13 Mar: Spare", "Sun 14 Mar: Spare", "Sat 13 Mar: You"] {
-      tab.click(label)
+    Street { id, ann, bo, cy } = bo_then_ann(:agreed)
+    seen = terms_after(overview(cy, id), [march(13)], [])
+    mishap = each(Mishap.all)
+    match mishap {
+      :day_taken => save_and_agree(bo, id, [13])
+      :other_day_claimed => save_and_agree(bo, id, [14])
+      :new_rates => edit_details(ann, id, it => it.rates.delivery = 200)
     }
 
-    expect tab.is_visible("Claiming 2 days. Your share would be $530.77.")
-    expect captions(tab) == ["Ann", "Ann", "Ann", "Idle", "You", "Idle", "You"]
-    expect own_days(bo, id).is_empty()
-    tab.click("Save my days")
-    expect own_days(bo, id) == [12, 14] and not tab.is_visible("Save my days")
-
-    tab.click("Sun 14 Mar: You")
-    expect tab.is_visible("Giving up 1 day. Your share would be $345.")
-    expect captions(tab) == ["Ann", "Ann", "Ann", "Idle", "You", "Spare", "Spare"]
-    tab.click("Discard")
-    expect tab.is_visible("Sun 14 Mar: You") and own_days(bo, id) == [12, 14]
-  })
-}
-
-test "the calendar starts each week on a Monday, and days that have passed can't be tapped"
-    with test_tabs {
-  play(() => {
-    ann = joined("Ann")
-    period = Period { first: march(2), last: Date.of(2027, 4, 2) else never }
-    id = ann.send(Server.hires.start(Details { ..digger(), period }))
-    wait(48h)
-    tab = ann.open_tab("/hires/{id}")
-    expect tab.texts(css(".month h3")) == ["March 2027", "April 2027"]
-    expect tab.texts(css(".day.outside")) == ["1", "3", "4"]
-    expect tab.count(css(".month > span:empty")) == 4 + 3
-    expect tab.is_disabled("Tue 2 Mar: Free") and not tab.is_disabled("Wed 3 Mar: Free")
-  })
-}
-
-test "a builder is told if a day that they've tapped goes to someone else" with test_tabs {
-  play(() => {
-    Street { id, ann, bo, .. } = no_days_yet()
-    tab = bo.open_tab("/hires/{id}")
-    tab.click("Mon 8 Mar: Free")
-    tab.click("Tue 9 Mar: Free")
-    tab.set_network(:late_request(2s))
-    tab.click("Save my days")
-    claim_days(ann, id, [9])
-    tab.set_network(:ok)
-    expect becomes_true(
-      10s,
-      () => tab.is_visible("Tue 9 Mar is held by Ann, so your days weren't changed."),
-    )
-    expect becomes_true(10s, () => tab.is_visible("You can no longer have Tue 9 Mar."))
-    expect own_days(bo, id).is_empty()
-    wait(1s)
-    tab.click("Drop Tue 9 Mar")
-    tab.click("Save my days")
-    expect own_days(bo, id) == [8] and own_days(ann, id) == [9]
-  })
-}
-
-test "tapped days aren't lost by following a link" with test_tabs {
-  play(() => {
-    Street { id, ann, .. } = ann_then_bo(:claimed)
-    tab = ann.open_tab("/hires/{id}")
-    tab.click("Mon 22 Mar: Free")
-    tab.click("Edit")  // A test's tab says no when it's asked whether to leave.
-    expect tab.is_visible("Mon 22 Mar: You")
-  })
-}
-
-type Exit = link | back | reload | sign_out
-
-test "the page asks before it's left, just when there are unsaved days" with test_tabs {
-  play(() => {
-    tab = ann_then_bo(:claimed).bo.open_tab("/")
-    tab.click(css(".hire-card"))
-    tab.click(each("Mon 22 Mar: Free", "Sun 14 Mar: You"))
-    ending = each(none, some("Save my days"), some("Discard"))
-    if ending is some(button) { tab.click(button) }
-    tab.click(role(:tab, each("Days", "Messages")))
-    expect tab.browser_messages().is_empty()
-    match each(Exit.all) {
-      :link => tab.click("Your hires")
-      :back => tab.back()
-      :reload => tab.reload()
-      :sign_out => tab.click("Sign out")
+    wait(1m)
+    (before, entries, since) = (overview(cy, id), latest_entries(cy, id, 2), checkpoint())
+    reason = if mishap is :day_taken {
+      "Sat 13 Mar is held by Bo, so your days weren't changed."
+    } else {
+      "The days or rates have just changed. Check the new price, and try again."
     }
 
-    expect tab.browser_messages().is_empty() == (ending is not none)
+    expect cy.send(Server.days.change_and_agree(seen, [march(13)], [])) fails e
+      and e.message == reason
+    wait(1m)
+    expect overview(cy, id) == before and latest_entries(cy, id, 2) == entries
+    expect since.outgoing_calls("MAIL").is_empty()
   })
 }
 
-test "a builder is told if the hire is booked before they've given up a day" with test_tabs {
+test "the days aren't saved if they'd leave nothing to agree to, or the hire is booked" {
   play(() => {
-    Street { id, ann, bo, .. } = ann_then_bo(:claimed)
-    for builder in [copy ann, copy bo] { agree_now(builder, id) }
-    tab = bo.open_tab("/hires/{id}")
-    tab.click("Sun 14 Mar: You")
-    book_now(ann, id)
-    expect becomes_true(5s, () => tab.is_visible("You can no longer give up Sun 14 Mar."))
-    wait(1s)
-    tab.click("Discard")
-    expect tab.count(css(".save-bar")) == 0 and own_days(bo, id) == [12, 14]
+    is_booked = each(false, true)
+    Street { id, bo, .. } = bo_then_ann(if is_booked { :booked } else { :agreed })
+    before = overview(bo, id)
+    expect save_and_agree(bo, id, giving_up: [8, 9]) fails e
+      and e.message.contains(if is_booked { "This hire is booked" } else { "You have no days" })
+    expect overview(bo, id) == before
   })
 }
 
-test "days are saved whatever the network does" with test_tabs {
+fn latest_days(viewer: TestClient, id: Str) -> Holders {
+  hire = overview(viewer, id)
+  hire.proposal?.holders else hire.holders
+}
+
+// Claims a day and agrees, on whichever calendar is open on a page that shows this hire.
+fn is_accepted(builder: TestClient, shown: Overview, day: Int) -> Bool {
+  seen = terms_after(shown, [march(day)], [])
+  if shown.is_booked {
+    not (builder.send(Server.proposals.change_and_agree(seen, [march(day)], [])) fails _)
+  } else {
+    not (builder.send(Server.days.change_and_agree(seen, [march(day)], [])) fails _)
+  }
+}
+
+test "of three builders who save and agree at once, only the one who saw the price is saved" {
   play(() => {
-    Street { id, bo, .. } = no_days_yet()
-    tab = bo.open_tab("/hires/{id}")
-    tab.click("Mon 8 Mar: Free")
-    tab.set_network(each(:lost_request(1), :lost_reply(1), :repeat(5s)))
-    tab.click("Save my days")
-    wait(45s)
-    expect own_days(bo, id) == [8] and not tab.is_visible("Save my days")
+    Street { id, ann, bo, cy } = bo_then_ann(each(Calendar.all).stage)
+    builders = [copy ann, bo, cy]
+    shown = builders.map(builder => overview(builder, id))
+    simulate(only: [], () => {
+      worked = tasks.map_index(3, i => is_accepted(builders[i], shown[i], 20 + i))
+      expect worked.count(it => it) == 1
+      winner = worked.find(true) else never
+      expect latest_days(ann, id).keys().filter(day => day.day >= 20) == [march(20 + winner)]
+      expect who_agreed(ann, id) == [["Ann", "Bo", "Cy"][winner]]
+    })
+  })
+}
+
+test "both the days and the agreement are saved or neither is, even in a crash or a failed write" {
+  play(() => {
+    Street { id, cy, .. } = bo_then_ann(each(Calendar.all).stage)
+    shown = overview(cy, id)
+    was_saved = simulate(() => is_accepted(cy, shown, 13))
+    has_day = latest_days(cy, id).has(march(13))
+    expect who_agreed(cy, id).join(", ") == if has_day { "Cy" } else { "Bo, Ann" }
+    expect has_day or was_saved != true
+  })
+}
+
+test "with room for one more entry that day, the days aren't saved without the agreement" {
+  set_time_limit(2m)
+  play(() => {
+    Street { id, cy, .. } = bo_then_ann(:agreed)
+    for _ in 1..499 { cy.send(Server.history.post(id, "Hello")) }  // Joining was her first.
+    expect save_and_agree(cy, id, [13]) fails e and e.message.contains("Try again tomorrow")
+    expect not overview(cy, id).holders.has(march(13))
+    claim_days(cy, id, [13])
   })
 }

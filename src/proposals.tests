@@ -1,7 +1,7 @@
-// The ticket's cases for changing a booked hire, through the server.
+// The server's side of changing a booked hire. The page's side is in proposal_tab.tests and taps/.
 import calls { Seen }
 import tasks
-import server/scenarios { TestClient, kill, start }
+import server/scenarios { TestClient, checkpoint, kill, start, wait }
 import ../share/wording { money }
 import ./account { joined }
 import ./agreement
@@ -10,7 +10,8 @@ import ./leaving
 import ./main { play }
 import ./samples {
   Street, agree_to_proposal, bo_then_ann, bo_then_cy, confirm, edit_details, latest_entries, let_in,
-  march, overview, propose, proposed, put_through, turn_down, wait_until,
+  march, overview, propose, propose_and_agree, proposed, put_through, terms_after, turn_down,
+  wait_until,
 }
 
 with scenarios
@@ -114,7 +115,7 @@ fn owing(viewer: TestClient, id: Str) -> List<Text> {
   overview(viewer, id).balances.map(balance => money(balance.owing()))
 }
 
-test "rain: once both have agreed, only the organiser confirms it, and the difference is owed" {
+test "once both have agreed, only the organiser confirms it, and the difference is owed" {
   play(() => {
     Street { id, ann, bo, cy } = bo_then_ann(:paid)
     wait_until(9)
@@ -134,7 +135,7 @@ test "rain: once both have agreed, only the organiser confirms it, and the diffe
   })
 }
 
-test "a longer job: it can be confirmed until its last day ends, and not from an older page" {
+test "a proposal can be confirmed until its last day ends, and not from an older page" {
   play(() => {
     (Street { id, ann, bo, .. }, is_late) = (bo_then_ann(:paid), each(false, true))
     wait_until(12)
@@ -153,7 +154,7 @@ test "a longer job: it can be confirmed until its last day ends, and not from an
   })
 }
 
-test "the machine has gone back: a second delivery is paid for, and the price then stays put" {
+test "once the machine has gone back a second delivery is paid for, and the price then stays put" {
   play(() => {
     people = bo_then_ann(:paid)
     Street { id, ann, bo, cy } = copy people
@@ -191,7 +192,7 @@ test "nobody agrees from a page that has the same days at an earlier day's price
   })
 }
 
-test "a swap: any change clears all agreement, and everyone before and after has to agree" {
+test "any change clears all agreement, and everyone before and after has to agree" {
   play(() => {
     Street { id, ann, bo, cy } = bo_then_ann(:paid)
     wait_until(9)
@@ -231,7 +232,7 @@ test "dropping out in time needs the builder who drops out to agree too" {
   })
 }
 
-test "too late to drop out: nobody can agree while someone would pay more than alone" {
+test "nobody can agree while someone would pay more than alone" {
   play(() => {
     people = bo_then_cy(:booked)
     Street { id, ann, bo, cy } = copy people
@@ -262,7 +263,7 @@ test "the organiser or anyone who has to agree can turn it down, and nobody else
   })
 }
 
-test "the machine never comes: with no days left, the hire isn't booked and Bo is owed his money" {
+test "with no days left, the hire isn't booked and Bo is owed his money" {
   play(() => {
     people = bo_then_ann(:paid)
     Street { id, ann, bo, .. } = copy people
@@ -310,6 +311,46 @@ test "if a confirmation races with a change and a refusal, only what all agreed 
       expect proposed(ann, id).holders.size == if worked[1] { 6 } else { 7 }
       expect proposed(ann, id).agreed.is_empty()
     })
+  })
+}
+
+// ## Proposing and agreeing in one call
+
+test "nothing is proposed if the day is refused, or someone would pay more than alone" {
+  play(() => {
+    Street { id, cy, .. } = bo_then_cy(:booked)
+    wait_until(11)
+    (before, since) = (overview(cy, id), checkpoint())
+    expect propose_and_agree(cy, id, [10]) fails e
+      and e.message == "Wed 10 Mar has already passed, so nothing was proposed."
+    expect propose_and_agree(cy, id, giving_up: [12]) fails e
+      and e.message.contains("Bo would pay $1,050, which is more than $750 alone.")
+    wait(1m)
+    expect overview(cy, id) == before and since.outgoing_calls("MAIL").is_empty()
+  })
+}
+
+test "a proposal stays as it is if the change would end it, or leave the builder out of it" {
+  play(() => {
+    (Street { id, bo, cy, .. }, has_others) = (bo_then_ann(:booked), each(false, true))
+    if has_others { propose(bo, id, [21]) }
+    propose_and_agree(cy, id, [20])
+    before = overview(cy, id)
+    expect propose_and_agree(cy, id, giving_up: [20]) fails e
+      and e.message.contains(if has_others { "You have no days" } else { "as they're booked" })
+    expect overview(cy, id) == before
+  })
+}
+
+test "nobody proposes and agrees from a page that has yesterday's price" {
+  play(() => {
+    Street { id, cy, .. } = bo_then_ann(:booked)
+    wait_until(13, 23h + 59m)
+    seen = terms_after(overview(cy, id), [march(14)], [])
+    wait_until(14)
+    expect cy.send(Server.proposals.change_and_agree(seen, [march(14)], [])) fails e
+      and e.message.contains("Check the new price")
+    expect overview(cy, id).proposal is none
   })
 }
 

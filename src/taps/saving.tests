@@ -1,117 +1,44 @@
-// What becomes of tapped days when the hire changes under them, or their save is slow.
+// Saving tapped days over a network that's slow, lossy or dead.
 import test_server { every_time }
 import test_tabs { BrowserTab, css, role }
-import server/scenarios { TestClient, becomes_true, wait }
-import ./days
-import ./main { play }
-import ./samples {
-  Calendar, Street, bo_then_ann, book_now, claim_days, latest_entries, march, overview, own_days,
-  propose, turn_down, who_agreed,
+import server/scenarios { becomes_true, wait }
+import ../days
+import ../main { play }
+import ../samples {
+  Calendar, Street, bo_then_ann, claim_days, latest_entries, march, no_days_yet, own_days, propose,
+  turn_down, who_agreed,
 }
 
 with scenarios, test_tabs
 
-fn try_to_press(tab: BrowserTab, button: Str) {
-  if tab.is_enabled(button) { tab.click(button) }
-}
-
-// ## Too late
-
-test "a move that came too late: Bo keeps the 9th, and can drop the 13th for another day" {
+test "days are saved whatever the network does" {
   play(() => {
-    Street { id, bo, cy, .. } = bo_then_ann(:agreed, today: 2)
+    Street { id, bo, .. } = no_days_yet()
     tab = bo.open_tab("/hires/{id}")
-    tab.click("Tue 9 Mar: You")
-    tab.click("Sat 13 Mar: Spare")
-    wait(1s)
-    claim_days(cy, id, [13])
-    wait(each(0s, 400ms, 1m))
-    try_to_press(tab, css(".save-bar button", showing: each("Save my days", "Save and agree")))
-    wait(2s)
-    expect own_days(bo, id) == [8, 9] and latest_entries(bo, id, 1) == ["Cy claimed Sat 13 Mar."]
-    expect tab.is_visible("You can no longer have Sat 13 Mar.")
-    expect not tab.is_visible("Your days are saved")
-
-    tab.click("Drop Sat 13 Mar")
-    tab.click("Sun 14 Mar: Spare")
-    tab.click("Save and agree to $431.25")
-    expect own_days(bo, id) == [8, 14] and who_agreed(bo, id) == ["Bo"]
-    expect tab.is_visible("Your days are saved")
+    tab.click("Mon 8 Mar: Free")
+    tab.set_network(each(:lost_request(1), :lost_reply(1), :repeat(5s)))
+    tab.click("Save my days")
+    wait(45s)
+    expect own_days(bo, id) == [8] and not tab.is_visible("Save my days")
   })
 }
 
-test "three days, less one: nothing is proposed until Cy has dropped the day that Bo took" {
+test "one tap is saved once, whatever the network does" {
   play(() => {
-    Street { id, bo, cy, .. } = bo_then_ann(:booked, today: 2)
-    tab = cy.open_tab("/hires/{id}?tab=proposal")
-    for day in 15..=17 { tab.click(css(".day-number", text: "{day}")) }
-    wait(1s)
-    propose(bo, id, [16])
-    wait(each(0s, 400ms, 1m))
-    try_to_press(tab, "Propose this")
-    wait(2s)
-    expect own_days(cy, id) == [] and own_days(bo, id) == [8, 9, 16]
-    expect tab.is_visible("You can no longer have Tue 16 Mar.")
-
-    tab.click("Drop Tue 16 Mar")
-    tab.click("Propose this")
-    expect own_days(cy, id) == [15, 17]
-  })
-}
-
-test "with two late days, nothing can be saved until both have been dropped" {
-  play(() => {
-    Street { id, bo, cy, .. } = bo_then_ann(:agreed, today: 2)
+    Street { id, cy, .. } = bo_then_ann(:agreed, today: 2)
     tab = cy.open_tab("/hires/{id}")
-    for day in 15..=17 { tab.click(css(".day-number", text: "{day}")) }
-    claim_days(bo, id, [15, 17])
-    wait(2s)
-    expect tab.is_visible("You can no longer have Mon 15 Mar and Wed 17 Mar.")
-    expect tab.is_visible("Nothing can be saved until you drop them.")
-    tab.click("Drop Mon 15 Mar")
-    expect tab.is_visible("Nothing can be saved until you drop it.")
-    expect tab.texts(css(".save-bar button:enabled")) == ["Drop Wed 17 Mar", "Discard"]
-    tab.click("Drop Wed 17 Mar")
-    tab.click("Save and agree to $292.86")
-    expect own_days(cy, id) == [16] and overview(cy, id).quote.total == 205_000
-  })
-}
-
-test "a late tap doesn't hold up agreeing to the saved price" {
-  play(() => {
-    Street { id, bo, cy, .. } = bo_then_ann(:agreed, today: 2)
-    tab = bo.open_tab("/hires/{id}")
     tab.click("Sat 13 Mar: Spare")
-    claim_days(cy, id, [13])
-    wait(2s)
-    expect tab.is_visible("You can no longer have Sat 13 Mar.")
-    expect tab.texts(css(".save-bar button")) == ["Discard", "Save my days"]
-    expect tab.texts(css(".save-bar button:enabled")) == ["Discard"]
-    tab.click("Agree to $383.33")
-    expect who_agreed(bo, id) == ["Bo"] and own_days(bo, id) == [8, 9]
-  })
-}
-
-test "a late tap doesn't hold up saving on the other calendar" {
-  play(() => {
-    Street { id, ann, cy, .. } = bo_then_ann(:agreed, today: 2)
-    tab = cy.open_tab("/hires/{id}")
-    tab.click("Sat 20 Mar: Free")
-    book_now(ann, id)
-    wait(2s)
-    tab.click(role(:tab, "Proposal"))
-    tab.click("Sat 13 Mar: Spare")
-    tab.click("Propose and agree to $230")
-    expect latest_entries(cy, id, 2)
-      == ["Cy proposed claiming Sat 13 Mar.", "Cy agreed to the proposal, and to pay $230."]
-    tab.click(role(:tab, "Days"))
-    expect tab.is_visible("You can no longer have Sat 20 Mar.")
+    tab.set_network(each(:lost_request(1), :lost_reply(1), :repeat(5s)))
+    tab.click("Save and agree to $230")
+    wait(45s)
+    expect tab.is_visible("You've agreed to pay $230") and tab.count(css(".save-bar button")) == 0
+    expect latest_entries(cy, id, 2) == ["Cy claimed Sat 13 Mar.", "Cy agreed to pay $230."]
   })
 }
 
 // ## Once they're saved
 
-test "changing tabs during a save: the day isn't unsaved again when the proposal is turned down" {
+test "after changing tabs during a save, the day isn't unsaved again when the proposal is turned down" {
   play(() => {
     Street { id, bo, cy, .. } = bo_then_ann(:booked, today: 2)
     tab = cy.open_tab("/hires/{id}?tab=proposal")
@@ -191,7 +118,7 @@ test "however a tapped day comes to be saved, and wherever she is by then, it's 
 
 // ## While they're saving
 
-test "no signal: Cy can't discard a save that may go through, but can once it's refused" {
+test "with no signal, Cy can't discard a save that may go through, but can once it's refused" {
   play(() => {
     (calendar, is_taken) = (each(Calendar.all), each(false, true))
     Street { id, bo, cy, .. } = bo_then_ann(calendar.stage, today: 2)

@@ -1,10 +1,10 @@
 // The button that saves a builder's days and agrees to their price, on both calendars.
 import test_tabs { BrowserTab, css, role }
-import server/scenarios { Checkpoint, becomes_true, checkpoint, kill, start, wait }
-import ../share/rates { Rates }
-import ./home
-import ./main { play }
-import ./samples {
+import server/scenarios { becomes_true, checkpoint, kill, start, wait }
+import ../../share/rates { Rates }
+import ../home
+import ../main { play }
+import ../samples {
   Calendar, Street, agree_now, agree_to_proposal, bo_then_ann, bo_then_cy, book_now, claim_days,
   confirm, edit_details, latest_entries, march, news_to, no_days_yet, overview, propose, wait_until,
   who_agreed,
@@ -14,7 +14,7 @@ with scenarios, test_tabs
 
 fn buttons(tab: BrowserTab) -> List<Text> { tab.texts(css(".save-bar button")) }
 
-test "joining in: one tap claims the day and agrees, and the others are asked again" {
+test "one tap claims a day and agrees, and the others are asked again" {
   play(() => {
     Street { id, ann, bo, cy } = bo_then_ann(:agreed, today: 2)
     since = checkpoint()
@@ -43,7 +43,7 @@ test "joining in: one tap claims the day and agrees, and the others are asked ag
   })
 }
 
-test "the old buttons agree to nothing, even for a builder who had agreed" {
+test "a button that only saves agrees to nothing, even for a builder who had agreed" {
   play(() => {
     calendar = each(Calendar.all)
     Street { id, cy, .. } = bo_then_ann(calendar.stage, today: 2)
@@ -57,7 +57,7 @@ test "the old buttons agree to nothing, even for a builder who had agreed" {
   })
 }
 
-test "nothing to agree to: the button isn't there for a builder who would hold no days" {
+test "the button isn't there for a builder who would hold no days" {
   play(() => {
     Street { id, bo, .. } = bo_then_ann(:agreed, today: 2)
     tab = bo.open_tab("/hires/{id}")
@@ -70,7 +70,7 @@ test "nothing to agree to: the button isn't there for a builder who would hold n
   })
 }
 
-test "the only builder: it's then ready to book, but isn't booked even if they're the organiser" {
+test "the only builder's tap makes it ready to book, but doesn't book it even for the organiser" {
   play(() => {
     (Street { id, ann, bo, .. }, is_organiser) = (no_days_yet(), each(false, true))
     since = checkpoint()
@@ -86,7 +86,7 @@ test "the only builder: it's then ready to book, but isn't booked even if they'r
   })
 }
 
-test "rain: the proposal waits on Ann alone, and the booking stands until she confirms it" {
+test "Bo's move waits on Ann alone, and the booking stands until she confirms it" {
   play(() => {
     Street { id, ann, bo, .. } = bo_then_ann(:booked, today: 9)
     since = checkpoint()
@@ -114,7 +114,7 @@ test "rain: the proposal waits on Ann alone, and the booking stands until she co
   })
 }
 
-test "dropping out: Bo agrees to $0, but not to a change that would end the proposal" {
+test "Bo drops out by agreeing to $0, but can't agree to a change that would end the proposal" {
   play(() => {
     Street { id, ann, bo, .. } = bo_then_ann(:booked, today: 2)
     tab = bo.open_tab("/hires/{id}?tab=proposal")
@@ -129,7 +129,7 @@ test "dropping out: Bo agrees to $0, but not to a change that would end the prop
   })
 }
 
-test "a swap: Cy's tap clears Ann's and Bo's agreement to the proposal" {
+test "Cy's tap clears Ann's and Bo's agreement to the proposal" {
   play(() => {
     Street { id, ann, bo, cy } = bo_then_ann(:booked, today: 9)
     anns = ann.open_tab("/hires/{id}?tab=proposal")
@@ -163,19 +163,6 @@ test "the button isn't there for a proposal that can't be agreed, or wouldn't ne
     anns = ann.open_tab("/hires/{id}?tab=proposal")
     anns.click("Sun 14 Mar: You")
     expect buttons(anns) == ["Discard", "Propose this"]
-  })
-}
-
-test "if a day is refused the page says why, and nothing is left to agree to" {
-  play(() => {
-    Street { id, bo, .. } = bo_then_ann(:agreed, today: 2)
-    tab = bo.open_tab("/hires/{id}")
-    tab.click("Tue 2 Mar: Free")
-    wait_until(3)
-    tab.click("Save and agree to $853.33")
-    expect tab.is_visible("Tue 2 Mar has already passed, so your days weren't changed.")
-    expect becomes_true(5s, () => tab.is_visible("You can no longer have Tue 2 Mar."))
-    expect buttons(tab) == ["Discard", "Save my days"] and who_agreed(bo, id) == ["Bo", "Ann"]
   })
 }
 
@@ -219,19 +206,6 @@ test "a change from before the days were tapped doesn't cost a second tap" {
     tab.click("Sat 13 Mar: Idle")
     tab.click("Save and agree to $195.28")
     expect who_agreed(cy, id) == ["Cy"]
-  })
-}
-
-test "one tap is saved once, whatever the network does" {
-  play(() => {
-    Street { id, cy, .. } = bo_then_ann(:agreed, today: 2)
-    tab = cy.open_tab("/hires/{id}")
-    tab.click("Sat 13 Mar: Spare")
-    tab.set_network(each(:lost_request(1), :lost_reply(1), :repeat(5s)))
-    tab.click("Save and agree to $230")
-    wait(45s)
-    expect tab.is_visible("You've agreed to pay $230") and buttons(tab).is_empty()
-    expect latest_entries(cy, id, 2) == ["Cy claimed Sat 13 Mar.", "Cy agreed to pay $230."]
   })
 }
 

@@ -1,8 +1,8 @@
 // A tap that comes straight after one on a day, and so may have been meant for another day.
 import test_tabs { BoundingBox, BrowserTab, css }
 import server/scenarios { checkpoint, wait }
-import ./main { play }
-import ./samples {
+import ../main { play }
+import ../samples {
   Calendar, Street, agree_now, agree_to_proposal, bo_then_ann, claim_days, confirm, let_in,
   overview, propose, who_agreed,
 }
@@ -17,7 +17,7 @@ fn touch(tab: BrowserTab, place: BoundingBox) {
   tab.finger_up()
 }
 
-test "two quick taps: the second lands on the bar, and saves nothing" {
+test "if the second of two quick taps lands on the bar, it saves nothing" {
   set_time_limit(2m)
   play(() => {
     Street { id, ann, cy, .. } = bo_then_ann(:agreed, today: 2)
@@ -56,7 +56,7 @@ test "a second after tapping a day, the first press saves and agrees" {
   })
 }
 
-test "two quick taps on a proposal: it's as it was, and can be confirmed" {
+test "two quick taps leave a proposal as it was, and it can be confirmed" {
   set_time_limit(2m)
   play(() => {
     Street { id, ann, bo, cy } = bo_then_ann(:booked, today: 2)
