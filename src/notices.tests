@@ -1,68 +1,17 @@
-import calls { Seen }
-import server/scenarios {
-  Checkpoint, becomes_true, checkpoint, last_as_reply, set_peer, stored_rows, wait,
-}
+// Getting a mail sent, whatever it says: the limit on how often, the relay's failures, and crashes.
+import calls { Edit }
+import tasks
+import server/scenarios { becomes_true, checkpoint, kill, set_peer, start, stored_rows, wait }
 import ../share/details { ShortText }
 import ./agreement
-import ./days
-import ./leaving
+import ./crew
 import ./main { play }
 import ./samples {
-  Street, agree_now, ann_then_bo, bo_then_ann, book_now, claim_days, edit_details, mail_to, march,
-  once_mail_has_gone, overview,
+  Street, agree_now, ann_then_bo, bo_then_ann, book_now, claim_days, edit_details, latest_mail,
+  mail_count, mail_to, once_mail_has_gone,
 }
 
 with scenarios
-
-fn mail_count(since: Checkpoint, name: Str) -> Int {
-  since.outgoing_calls("MAIL {name}@example.com").size
-}
-
-fn latest_mail(since: Checkpoint, name: Str) -> Text {
-  copy last_as_reply(since.outgoing_calls("MAIL {name}@example.com")).body
-}
-
-test "a builder whose agreement is cleared is mailed their new share, once" {
-  play(() => {
-    Street { id, ann, bo, cy } = ann_then_bo(:claimed)
-    agree_now(bo, id)
-    since = checkpoint()
-    claim_days(cy, id, [22])
-    wait(1m)
-    expect latest_mail(since, "Bo").contains("Your share is now $600.")
-    expect latest_mail(since, "Bo").contains("https://app.example/hires/{id}")
-    agree_now(ann, id)
-    claim_days(ann, id, [23])
-    wait(1m)
-    expect ["Ann", "Bo", "Cy"].map(name => mail_count(since, name)) == [0, 1, 0]
-  })
-}
-
-test "the organiser hears when everyone has agreed, and those with days hear when it's booked" {
-  play(() => {
-    Street { id, ann, bo, .. } = ann_then_bo(:claimed)
-    since = checkpoint()
-    for builder in [copy ann, bo] { agree_now(builder, id) }
-    wait(1m)
-    expect latest_mail(since, "Ann").contains("book it with the supplier for $1,150.")
-    book_now(ann, id)
-    wait(1m)
-    expect latest_mail(since, "Bo").contains("It's booked, and your share is $530.77.")
-    expect ["Ann", "Bo", "Cy"].map(name => mail_count(since, name)) == [1, 1, 0]
-  })
-}
-
-test "someone who has been removed is told only that, and isn't asked to agree again" {
-  play(() => {
-    Street { id, ann, bo, .. } = ann_then_bo(:claimed)
-    agree_now(bo, id)
-    (since, seen) = (checkpoint(), overview(bo, id))
-    ann.send(Server.leaving.remove(Seen.of(seen.terms()), seen.my_id))
-    wait(1m)
-    expect mail_to(since, "Bo")
-      == [["1.7 t digger, organised by Ann", "You were removed from this hire."]]
-  })
-}
 
 test "a builder who keeps changing their mind doesn't flood the organiser with mail" {
   play(() => {
@@ -82,70 +31,6 @@ test "a builder who keeps changing their mind doesn't flood the organiser with m
     wait(1s)
     book_now(ann, id)
     expect becomes_true(5s, () => mail_count(since, "Bo") == 1)
-  })
-}
-
-// Ends a round of changes with a reason to mail someone. Returns who, and what they're to be told.
-// Cy's day comes and goes, and the price with it.
-fn cause(occasion: Occasion, people: Street) -> (Text, Text) {
-  Street { id, ann, bo, cy } = people
-  ann.send(Server.agreement.reopen(id))
-  cy_has_day = overview(cy, id).holders.has(march(22))
-  if cy_has_day { agree_now(cy, id) }
-  for builder in [copy ann, copy bo] { agree_now(builder, id) }
-  match occasion {
-    :ready_to_book => {
-      bo.send(Server.agreement.take_back(id))
-      agree_now(bo, id)
-      ("Ann", "with the supplier for {if cy_has_day { "$1,600" } else { "$1,150" }}.")
-    }
-    :booked => {
-      book_now(ann, id)
-      ("Bo", "It's booked, and your share is {if cy_has_day { "$600" } else { "$530.77" }}.")
-    }
-    :agree_again if cy_has_day => {
-      cy.send(Server.days.change(id, [], [march(22)]))
-      ("Bo", "Your share is now $530.77.")
-    }
-    :agree_again => {
-      claim_days(cy, id, [22])
-      ("Bo", "Your share is now $600.")
-    }
-  }
-}
-
-test "however often there's news, a builder gets a few mails, and then just the latest" {
-  set_time_limit(2m)
-  play(() => {
-    (people, repeated) = (ann_then_bo(:claimed), each(Occasion.all))
-    var since = checkpoint()
-    for _ in 0..7 {
-      _ = cause(repeated, people)
-      wait(1s)
-    }
-
-    (name, news) = cause(each(Occasion.all), people)
-    expect ["Ann", "Bo"].all(it => mail_count(since, it) <= 5)
-    wait(11m, jumps: 20)
-    expect mail_count(since, name) <= 6 and latest_mail(since, name).contains(news)
-    since = checkpoint()
-    wait(1h, jumps: 10)
-    expect since.outgoing_calls("MAIL").is_empty()
-  })
-}
-
-test "news that piled up while the relay was down is mailed once" {
-  set_time_limit(2m)
-  play(() => {
-    (people, occasion) = (ann_then_bo(:claimed), each(Occasion.all))
-    set_peer("smtp", :down)
-    _ = cause(occasion, people)
-    (name, news) = cause(occasion, people)
-    wait(5m, jumps: 20)
-    since = checkpoint()
-    set_peer("smtp", :ok)
-    wait(30m, jumps: 30)
-    expect mail_count(since, name) == 1 and latest_mail(since, name).contains(news)
   })
 }
 
@@ -190,6 +75,38 @@ test "a mail that the relay refuses for good is logged, and isn't kept" {
     ann.send(Server.agreement.reopen(id))
     wait(1m)
     expect since.was_logged("the relay refused it") and stored_rows("mailboxes").is_empty()
+  })
+}
+
+test "news from several people at once all arrives, even across a crash" {
+  set_time_limit(2m)
+  play(() => {
+    Street { id, ann, bo, cy } = bo_then_ann(:agreed)
+    claim_days(cy, id, [13])
+    for builder in [copy ann, copy bo, copy cy] { agree_now(builder, id) }
+    book_now(ann, id)
+    wait(1h)
+    (since, crashes) = (checkpoint(), each(false, true))
+    simulate(only: [], () => {
+      _ = tasks.map_index(3, i => match i {
+        0 => edit_details(ann, id, it => it.machine = "1 t digger")
+        1 => _ = bo.send(Server.crew.set_site(id, Edit.of("Lot 2", "Lot 9")))
+        else => _ = cy.send(Server.crew.set_site(id, Edit.of("Lot 3", "Lot 8")))
+      })
+
+      if crashes {
+        kill()
+        start([])
+      }
+
+      wait(1m)
+      for (name, news) in [("Ann", "Lot 9"), ("Ann", "Lot 8"), ("Bo", "is now"), ("Cy", "is now")] {
+        times = mail_to(since, name).count(mail => mail.any(line => line.contains(news)))
+
+        // A crash just after the relay has taken a mail can repeat it.
+        expect times == 1 or (crashes and times == 2)
+      }
+    })
   })
 }
 

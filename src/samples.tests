@@ -1,7 +1,7 @@
 // Values that several files' tests share. A scene starts on Monday 1 March 2027.
 import calls { Edit, Seen }
 import time { Date }
-import server/scenarios { Checkpoint, TestClient, checkpoint, wait }
+import server/scenarios { Checkpoint, TestClient, checkpoint, last_as_reply, wait }
 import ../share/details { Details, Period, ShortText }
 import ../share/overview { Overview, Terms }
 import ../share/past { Past }
@@ -215,6 +215,14 @@ pub fn mail_to(since: Checkpoint, name: Str) -> List<List<Text>> {
 // The first piece of news in each of those.
 pub fn news_to(since: Checkpoint, name: Str) -> List<Text> {
   mail_to(since, name).map(mail => mail[1])
+}
+
+pub fn mail_count(since: Checkpoint, name: Str) -> Int {
+  since.outgoing_calls("MAIL {name}@example.com").size
+}
+
+pub fn latest_mail(since: Checkpoint, name: Str) -> Text {
+  copy last_as_reply(since.outgoing_calls("MAIL {name}@example.com")).body
 }
 
 pub fn latest_entries(viewer: TestClient, id: Str, count: Int) -> List<Text> {
