@@ -2,7 +2,6 @@ import calls { Edit }
 import tasks
 import test_tabs { css }
 import server/scenarios { becomes_true, wait }
-import ../share/details { Details }
 import ./account { joined }
 import ./days
 import ./hires
@@ -184,7 +183,7 @@ test "a press on an old price is refused, and the new one is shown" with test_ta
   })
 }
 
-test "the organiser books, and can reopen until the first day has begun" with test_tabs {
+test "the organiser books, which fixes the days, and reopening frees them" with test_tabs {
   play(() => {
     Street { id, ann, bo, .. } = ann_then_bo(:claimed)
     agree_now(bo, id)
@@ -198,49 +197,24 @@ test "the organiser books, and can reopen until the first day has begun" with te
     tab.click("Reopen")
     tab.click("Reopen it")
     expect not tab.is_disabled("Thu 11 Mar: Idle")
-    tab.close()
-
-    book_now(ann, id)
-    wait(6 * 24h)
-    expect ann.open_tab("/hires/{id}", browser: "phone").is_visible("Reopen")
-  })
-}
-
-test "a hire whose first day has passed can't be reopened" with test_tabs {
-  play(() => {
-    Street { id, ann, .. } = ann_then_bo(:booked)
-    wait(7 * 24h + 5h)
-    expect ann.send(Server.agreement.reopen(id)) fails e
-      and e.message.contains("first day has begun")
-    tab = ann.open_tab("/hires/{id}")
-    expect tab.is_visible("Booked, from Mon 8 Mar") and not tab.is_visible("Reopen")
-  })
-}
-
-test "the organiser can't turn the clock back on a booking by moving it to another state" {
-  play(() => {
-    Street { id, ann, .. } = ann_then_bo(:booked)
-    in_perth = Details { ..digger(), region: :wa }
-    _ = ann.send(Server.hires.update(id, Edit.of(digger(), in_perth)))
-    _ = ann.send(Server.hires.update(id, Edit.of(in_perth, digger())))
-
-    // It's then 1 am on the 8th in Sydney, and still the 7th in Perth.
-    wait(6 * 24h + 5h)
-    expect ann.send(Server.hires.update(id, Edit.of(digger(), in_perth))) fails e
-      and e.message.contains("first day has begun")
-    expect ann.send(Server.agreement.reopen(id)) fails e
-      and e.message.contains("first day has begun")
-    wait(3h)
-    _ = ann.send(Server.hires.update(id, Edit.of(digger(), in_perth)))
   })
 }
 
 // ## The first day
 
+// A hire that's booked from the 8th, which is the organiser's day or else Bo's, and Bo's share.
+fn booked_from_the_8th() -> (Street, Text) {
+  if each(true, false) {
+    (ann_then_bo(:booked), "$530.77")
+  } else {
+    (bo_then_ann(:booked), "$479.17")
+  }
+}
+
 test "until its first day it can be reopened, with a warning to put the order on hold"
     with test_tabs {
   play(() => {
-    Street { id, ann, .. } = bo_then_ann(:booked)
+    (Street { id, ann, .. }, _) = booked_from_the_8th()
     wait_until(7, 23h + 59m)
     tab = ann.open_tab("/hires/{id}")
     tab.click("Reopen")
@@ -253,8 +227,9 @@ test "until its first day it can be reopened, with a warning to put the order on
 test "from the start of its first day it isn't reopened, so a builder still owes their share"
     with test_tabs {
   play(() => {
-    Street { id, ann, bo, .. } = bo_then_ann(:booked)
-    wait_until(8)
+    (Street { id, ann, bo, .. }, share) = booked_from_the_8th()
+    (day, time_of_day) = each((8, 0h), (9, 1h))
+    wait_until(day, time_of_day)
     expect ann.send(Server.agreement.reopen(id)) fails e
       and e.message.contains("first day has begun")
     tab = ann.open_tab("/hires/{id}")
@@ -265,7 +240,7 @@ test "from the start of its first day it isn't reopened, so a builder still owes
     expect bo.send(Server.days.change(id, [], [march(8)])) fails e
       and e.message.contains("is booked")
     wait_until(10, 9h)
-    expect bo.open_tab("/hires/{id}", browser: "phone").is_visible("You owe Ann $479.17.")
+    expect bo.open_tab("/hires/{id}", browser: "phone").is_visible("You owe Ann {share}.")
   })
 }
 
@@ -284,10 +259,16 @@ test "before booking, the organiser is told how long it can be reopened, or that
 
 test "on its first day, it isn't moved to a state where that day hasn't begun" {
   play(() => {
-    Street { id, ann, .. } = bo_then_ann(:booked)
+    (Street { id, ann, .. }, _) = booked_from_the_8th()
+    edit_details(ann, id, it => it.region = :wa)
+    edit_details(ann, id, it => it.region = :nsw)
+
     wait_until(8, 1h)  // It's then 10 pm on the 7th in Perth.
     expect edit_details(ann, id, it => it.region = :wa) fails e
-      and e.message.contains("not yet in that state")
+      and e.message.contains("first day has begun, but not yet in that state")
+    expect ann.send(Server.agreement.reopen(id)) fails e
+      and e.message.contains("first day has begun")
+
     wait_until(8, 4h)
     edit_details(ann, id, it => it.region = :wa)
     expect ann.send(Server.agreement.reopen(id)) fails e
