@@ -27,7 +27,7 @@ Agreement
 - A hire is only booked once it has a claimed day, and everyone who has one has agreed. Its rates then stay as they are.
 - A booked hire's days and shares change only when everyone who holds a day, before or after, has agreed to the price that they were shown, even $0.
 - Only a booked hire has a proposal, and it has at most one. One that has lapsed never comes back.
-- From the start of a booked hire's first claimed day, it isn't reopened. From then on, or while it has a proposal, it isn't moved to a state where it's still yesterday. Only a confirmed change can put off its first day, or end the booking by leaving no days.
+- From the start of a booked hire's first claimed day, it isn't reopened. From then on, or while it has a proposal, it isn't moved to a state where it's still yesterday. Only a confirmed change can end the booking, by leaving no days, or put off its first day so that it can be reopened again.
 
 The money
 - What each builder is shown as due is their share. With the organiser's own share, it all comes to the total.
